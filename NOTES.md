@@ -1,0 +1,38 @@
+# Notes
+
+## Open questions
+The brief is silent on these. Each says what the app does today.
+
+1. **May a clerk overrule the answers?** No. A clerk grants a case that qualifies and refuses one that doesn't. A clerk who doubts an answer writes to the student, who alone can change it.
+2. **Is there any way back from a final decision?** Only by the bursar, who can reopen a case and has to give a reason. Otherwise one slip of a student's finger could cost them the waiver for good. The decision stays in the case's history.
+3. **Which routes apply if the bursar changes them midway?** The newest, for every case that has no decision yet, even one that qualified before. The bursar sees how many results would change before publishing.
+4. **Does a student apply again each year?** No. There's one waiver, and each student has one case.
+
+## Rules that always hold
+
+### Who may do what
+- **A visitor** can only join or sign in. Whoever joins is a student.
+- **A student** sees the published routes and their own case, answers its questions, and writes to the office about it.
+- **A clerk** also sees every case, writes to its student, and records final decisions.
+- **The bursar** can do all that a clerk can, and also drafts and publishes the routes, reopens cases and gives out roles.
+
+### Results
+- I qualify when I meet every condition on one route.
+- I don't qualify only when every route has a condition that I definitely fail.
+- Until then I'm undecided. "Not sure" never counts as no, or as yes, and nor does a question that I haven't reached.
+- I'm only asked about conditions on routes that are still open, and only if my answer could change the result.
+- Once my result is settled, I'm asked nothing more.
+
+### Cases
+- No other student can see my case, or tell that I have one.
+- Nobody but me can change my answers.
+- Only a clerk or the bursar decides a case, and never their own.
+- Only a settled case is decided, and the decision agrees with its result.
+- A clerk can't finalize answers that have changed since they saw them, even if they were changed back. The same goes if new routes have been published.
+- A decision is never edited, and the answers behind it are locked. Only the bursar can reopen a case, and never their own.
+- Nothing is ever changed in a case's history, or removed from it.
+
+### Routes
+- Only the bursar sees the draft, changes it or publishes it.
+- What's been published is never changed. A later change is a new edition, and a decided case keeps the edition that it was decided under.
+- There's always at least one route in an edition, and at least one condition on a route.
