@@ -1,0 +1,22 @@
+// What the bursar describes: the routes to a waiver, and the conditions on each.
+
+// A form shows the message that follows each `where`.
+pub type Question = Text
+  where not it.is_blank() and it.char_count() <= 200, "Write a question of up to 200 characters."
+
+pub type Hint = Text where it.char_count() <= 500, "Keep this to 500 characters."
+
+pub type RouteName = Text
+  where not it.is_blank() and it.char_count() <= 60, "Give it a name of up to 60 characters."
+
+pub type YesOrNo = yes | no
+
+// `hint` tells a student who isn't sure how to find out. `met_by` is the answer that meets the
+// condition, which is no for a question such as "Does a sponsor pay your fees?".
+pub data Condition { question: Question, hint: Hint = "", met_by: YesOrNo = :yes }
+
+// A route with no conditions would let everyone through.
+pub data Route { name: RouteName, conditions: List<Condition> } where conditions.size > 0
+
+// With no routes, every route would have failed, and everyone would be refused.
+pub type Routes = List<Route> where it.size > 0
