@@ -1,0 +1,61 @@
+// Works out which missing facts could change a student's result. Nothing else is asked.
+part asking_proofs
+
+import ./scheme { Condition, Route }
+import ./verdict
+import ./verdict { Answers, condition_standing, route_standing, verdict_for }
+
+// The conditions to ask about, each once. They're unanswered, or were answered "not sure".
+pub fn deciding_conditions(routes: [Route], answers: Answers) -> List<Condition> {
+  claim every condition in result {
+    verdict_for(routes, answers) == :undecided and condition_standing(condition, answers) == :open
+  }
+
+  claim every condition in result {
+    any route in routes {
+      is_worth_pursuing(route, routes, answers) and route.conditions.has(condition)
+    }
+  }
+
+  claim if verdict_for(routes, answers) == :undecided {
+    every route in routes {
+      every condition in route.conditions {
+        not is_worth_pursuing(route, routes, answers)
+          or condition_standing(condition, answers) != :open
+          or result.has(condition)
+      }
+    }
+  }
+
+  var found = List<Condition>()
+  if verdict_for(routes, answers) != :undecided { return found }
+  for route in routes {
+    if not is_worth_pursuing(route, routes, answers) { continue }
+    for condition in route.conditions {
+      is_missing = condition_standing(condition, answers) == :open
+      if is_missing and not found.has(condition) { found.push(condition) }
+    }
+  }
+
+  found
+}
+
+// An open route is set aside if another needs only some of the same facts, since finishing the
+// longer one would finish the shorter one on the way.
+pub fn is_worth_pursuing(route: Route, routes: [Route], answers: Answers) -> Bool {
+  claim if result { route_standing(route, answers) == :open }
+
+  route_standing(route, answers) == :open
+    and not routes.any(other => is_shortcut(other, route, answers))
+}
+
+fn is_shortcut(other: Route, route: Route, answers: Answers) -> Bool {
+  route_standing(other, answers) == :open
+    and has_all_missing(route, other, answers)
+    and not has_all_missing(other, route, answers)
+}
+
+// Whether `route` has every condition that `other` is still waiting for.
+fn has_all_missing(route: Route, other: Route, answers: Answers) -> Bool {
+  other.conditions.all(it => condition_standing(it, answers) != :open or route.conditions.has(it))
+}
