@@ -1,7 +1,7 @@
 // Works out which missing facts could change a student's result. Nothing else is asked.
 part asking_proofs
 
-import ./scheme { Condition, Route }
+import ./scheme { Condition, Route, has_one_condition_per_question }
 import ./verdict
 import ./verdict { Answers, condition_standing, route_standing, verdict_for }
 

@@ -131,13 +131,6 @@ spec fn hangs_on(asked: Condition, routes: [Route], answers: Answers, rest: Answ
     and verdict_for(routes, answered(rest, asked, is_met: false)) == :does_not_qualify
 }
 
-spec fn has_one_condition_per_question(routes: [Route]) -> Bool {
-  spec all = routes.flat_map(it => it.conditions)
-  every a in all {
-    every b in all { a.question != b.question or a == b }
-  }
-}
-
 fn answered(take answers: Answers, condition: Condition, is_met: Bool) -> Answers {
   answers[condition.question] = if is_met == (condition.met_by == :yes) { :yes } else { :no }
   answers

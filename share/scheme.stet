@@ -19,4 +19,13 @@ pub data Condition { question: Question, hint: Hint = "", met_by: YesOrNo = :yes
 pub data Route { name: RouteName, conditions: List<Condition> } where conditions.size > 0
 
 // With no routes, every route would have failed, and everyone would be refused.
-pub type Routes = List<Route> where it.size > 0
+pub type Routes = List<Route> where it.size > 0 and has_one_condition_per_question(it)
+
+// Routes may share a condition, but they can't want different answers to the same question.
+pub fn has_one_condition_per_question(routes: [Route]) -> Bool {
+  conditions = routes.flat_map(it => it.conditions)
+  conditions.all(a => conditions.all(b => a.question != b.question or a == b))
+}
+
+// A route as the bursar drafts it. It names its conditions, so that routes can share them.
+pub data RoutePlan { name: RouteName, condition_ids: List<Text> }

@@ -3,12 +3,16 @@
 import server/members
 import server/saved_state
 import server/store
-import ../share/scheme { Routes }
+import ../share/scheme { Condition, RoutePlan, Routes }
 import ./roles { Role }
 
 // A form shows the message that follows each `where`.
 pub type UserName = Text
   where not it.is_blank() and it.char_count() <= 100, "Enter a name of up to 100 characters."
+
+// The page sends and gets what's inside these, and never a whole row.
+pub data ConditionRow { condition: Condition }
+pub data PlanRow { plan: RoutePlan }
 
 // The routes as the bursar published them.
 pub data Edition { routes: Routes, published_at: Moment }
@@ -16,6 +20,10 @@ pub data Edition { routes: Routes, published_at: Moment }
 pub type State {
   // By user id. Show these to others, and not email addresses.
   pub names: store.Table<Text, UserName> = store.Table(),
+
+  // The bursar's draft, by id.
+  pub conditions: store.Table<Text, ConditionRow> = store.Table(),
+  pub plans: store.Table<Text, PlanRow> = store.Table(),
 
   // By number, from 1. The last one is in force.
   pub editions: store.Table<Int, Edition> = store.Table(),
@@ -44,12 +52,17 @@ pub State is saved_state.Stored {
   // This runs after every change, whichever mutation, job or sign-up made it. If a rule is broken,
   // nothing is saved. `stet prove` shows that no code can break one that has a `proved require`.
   fn rules(before: State, after: State, edit tx: saved_state.Tx) {
-    State { names, editions } = after
+    State { names, conditions, plans, editions } = after
     is_staff = tx.role >= Role.clerk.rank()
     is_bursar = tx.role >= Role.bursar.rank()
 
     only_own_name = names.all_changes(before.names, (member_id, _, _) => member_id == tx.user_id)
     tx.guard_rule("only staff can set someone else's name", only_own_name or is_staff)
+
+    draft_is_untouched = conditions.all_changes(before.conditions, (_, _, _) => false)
+      and plans.all_changes(before.plans, (_, _, _) => false)
+    kept_draft = tx.keeps_rule("only the bursar changes the draft", is_bursar or draft_is_untouched)
+    proved require kept_draft
 
     only_new_editions = editions.all_changes(before.editions, (number, old_edition, _) => {
       is_bursar and old_edition is none and number == before.current_edition() + 1

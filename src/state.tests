@@ -35,3 +35,12 @@ test "only the bursar publishes, and an edition never changes" {
   expect not is_allowed("bea", :bursar, db => db.editions.put(each(1, 3), next))
   expect not is_allowed("bea", :bursar, db => db.editions.remove(1))
 }
+
+test "only the bursar changes the draft" {
+  condition = ConditionRow { condition: Condition { question: "A carer?" } }
+  plan = PlanRow { plan: RoutePlan { name: "Carers", condition_ids: [] } }
+  for role in Role.all {
+    expect is_allowed("cal", role, db => db.conditions.put("1", condition)) == (role is :bursar)
+    expect is_allowed("cal", role, db => db.plans.put("1", plan)) == (role is :bursar)
+  }
+}

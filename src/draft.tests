@@ -1,0 +1,96 @@
+import server/scenarios { TestClient }
+import ./account { joined, signed_in }
+import ./main { play }
+import ./people { invited }
+
+with scenarios
+
+pub fn bench(bursar: TestClient) -> Workbench { bursar.send(Server.draft.workbench()) }
+
+// Adds a route to the draft, along with any of its conditions that are new.
+pub fn draft_route(bursar: TestClient, name: Str, conditions: [Condition]) {
+  for condition in conditions {
+    if not bench(bursar).conditions.any(it => it.condition == condition) {
+      bursar.send(Server.draft.add_condition(condition))
+    }
+  }
+
+  chosen = bench(bursar).conditions.filter(it => conditions.has(it.condition))
+  bursar.send(Server.draft.add_route(RoutePlan { name, condition_ids: chosen.map(it => it.id) }))
+}
+
+fn asking(question: Str) -> Condition { Condition { question } }
+
+test "a change to a shared condition reaches every route that has it" {
+  play(() => {
+    bursar = signed_in("bursar")
+    draft_route(bursar, "Care", [asking("Enrolled?"), asking("In care?")])
+    draft_route(bursar, "Income", [asking("Enrolled?"), asking("Low income?")])
+    change = Edit.of(asking("Enrolled?"), asking(" Full time? "))
+    _ = bursar.send(Server.draft.change_condition(bench(bursar).conditions[0].id, change))
+    expect bench(bursar).routes.map(route => route.conditions.map(it => it.question).join(" "))
+      == ["Full time? In care?", "Full time? Low income?"]
+  })
+}
+
+test "a route needs a name of its own, and conditions that exist" {
+  play(() => {
+    bursar = signed_in("bursar")
+    draft_route(bursar, "Care", [asking("In care?")])
+    id = copy bench(bursar).conditions[0].id
+    for (plan, reason) in [
+      (RoutePlan { name: "Empty", condition_ids: [] }, "Tick at least one"),
+      (RoutePlan { name: "Ghost", condition_ids: [id, "gone"] }, "has been removed"),
+      (RoutePlan { name: "care ", condition_ids: [id] }, "already has that name"),
+    ] {
+      expect bursar.send(Server.draft.add_route(plan)) fails e and e.message.contains(reason)
+    }
+
+    bursar.send(Server.draft.add_route(RoutePlan { name: "Twice", condition_ids: [id, id] }))
+    expect bench(bursar).routes.map(it => it.conditions.size) == [1, 1]
+  })
+}
+
+test "no two conditions ask the same question" {
+  play(() => {
+    bursar = signed_in("bursar")
+    bursar.send(Server.draft.add_condition(asking("In care?")))
+    opposite = Condition { question: " in CARE?", met_by: :no }
+    expect bursar.send(Server.draft.add_condition(opposite)) fails e
+      and e.message == "Another condition already asks that."
+  })
+}
+
+test "a condition can only be removed once no route has it" {
+  play(() => {
+    bursar = signed_in("bursar")
+    draft_route(bursar, "Care", [asking("In care?")])
+    removal = Server.draft.remove_condition(Seen.of(bench(bursar).conditions[0]))
+    expect bursar.send(removal) fails e and e.message.contains("“Care” has this condition")
+    bursar.send(Server.draft.remove_route(Seen.of(bench(bursar).plans[0])))
+    bursar.send(removal)
+    expect bench(bursar).conditions.is_empty()
+  })
+}
+
+test "a screen that's out of date can't overwrite or remove a route" {
+  play(() => {
+    bursar = signed_in("bursar")
+    draft_route(bursar, "Care", [asking("In care?")])
+    seen = copy bench(bursar).plans[0]
+    (first, second) = (RoutePlan { ..seen.plan, name: "A" }, RoutePlan { ..seen.plan, name: "B" })
+    _ = bursar.send(Server.draft.change_route(seen.id, Edit.of(seen.plan, first)))
+    expect bursar.send(Server.draft.change_route(seen.id, Edit.of(seen.plan, second))) fails _
+    expect bursar.send(Server.draft.remove_route(Seen.of(seen))) fails _
+    expect bench(bursar).routes[0].name == "A"
+  })
+}
+
+test "clerks and students can't see or change the draft" {
+  play(() => {
+    for person in [joined("ann"), invited("cal", :clerk).0] {
+      expect person.send(Server.draft.workbench()) fails e and e.kind is :forbidden
+      expect person.send(Server.draft.add_condition(asking("Me?"))) fails e and e.kind is :forbidden
+    }
+  })
+}
