@@ -15,3 +15,17 @@
 .sign-in-again > .row { order: -1 }
 .sign-in-again::backdrop { background: var(--background) }
 fieldset[name=code] { display: contents }
+
+/* Routes, as cards side by side */
+.routes { display: grid; gap: 1rem; grid-template-columns: repeat(auto-fill, minmax(min(100%, 22rem), 1fr)) }
+.route { display: flex; flex-direction: column; gap: .75rem }
+.route > header { display: flex; align-items: center; justify-content: space-between; gap: .5rem }
+.route h3 { margin: 0; overflow-wrap: anywhere }
+.route ul { display: grid; gap: .625rem; margin: 0; padding: 0; list-style: none }
+.route li { display: flex; align-items: start; gap: .625rem }
+.route li > span:first-of-type { flex: 1; overflow-wrap: anywhere }
+.route .badge, .row-buttons { flex: none; white-space: nowrap }
+
+/* The bursar's dialogs */
+.editor { width: 38rem }
+.choices { display: grid; gap: .5rem }

@@ -1,0 +1,61 @@
+import test_tabs { BrowserTab, css }
+import server/scenarios
+import ../../src/account { signed_in }
+import ../../src/main { play }
+
+with scenarios, test_tabs
+
+fn add_condition(tab: BrowserTab, question: Str, met_by: Str = "yes") {
+  tab.click("Add a condition")
+  tab.type("Question", question)
+  tab.type("The answer that meets it", met_by)
+  tab.click("Save to the draft")
+}
+
+fn add_route(tab: BrowserTab, name: Str, choices: [Str]) {
+  tab.click("Add a route")
+  tab.type("Name", name)
+  for choice in choices { tab.click(choice) }
+  tab.click("Save to the draft")
+}
+
+test "the bursar writes conditions, groups them into a route, and edits both" {
+  play(() => {
+    tab = signed_in("bursar").open_tab("/routes")
+    expect tab.is_disabled("Add a route")
+    add_condition(tab, "In care?")
+    add_condition(tab, "Sponsored?", "no")
+    add_route(tab, "Care", ["Sponsored? (no)"])
+    expect tab.texts(css(".conditions small")) == ["On no route, so nobody is asked it", "Care"]
+
+    tab.click("Edit Care")
+    tab.click("In care? (yes)")
+    tab.click("Save to the draft")
+    tab.click("Edit In care?")
+    tab.type("Question", "Ever in care?")
+    tab.click("Save to the draft")
+    expect tab.texts(css(".route li span"))
+      == ["Ever in care?", "Needs yes", "Sponsored?", "Needs no"]
+
+    tab.click("Remove Care")
+    tab.click("Remove")
+    expect tab.count(css(".route")) == 0
+  })
+}
+
+test "the bursar is told of an empty route, a repeated question and a route that adds nobody" {
+  play(() => {
+    tab = signed_in("bursar").open_tab("/routes")
+    for question in ["A?", "B?", "a?"] { add_condition(tab, question) }
+    expect tab.is_visible("Another condition already asks that.")
+    tab.click("Cancel")
+
+    add_route(tab, "Short", [])
+    expect tab.is_visible("Tick at least one condition, or everyone would qualify.")
+    tab.click("A? (yes)")
+    tab.click("Save to the draft")
+    add_route(tab, "Long", ["A? (yes)", "B? (yes)"])
+    expect tab.texts(css(".route .alert"))
+      == ["Anyone who meets this route also meets “Short”, so it adds nobody."]
+  })
+}
