@@ -29,3 +29,7 @@ fieldset[name=code] { display: contents }
 /* The bursar's dialogs */
 .editor { width: 38rem }
 .choices { display: grid; gap: .5rem }
+
+/* A line of news, with its buttons at the end */
+.notice { display: flex; flex-wrap: wrap; align-items: center; gap: .5rem }
+.notice > p { flex: 1 1 18rem; margin: 0 }

@@ -34,7 +34,8 @@ test "only staff can tell what a member's email address is" with scenarios {
 
 // List what a lower role may use after `except`, so that a route that's added later is refused too.
 const only_for_bursars = """
-  /_calls/people/* /_calls/draft/* except /_calls/people/list /_calls/people/invite /_calls/people/withdraw
+  /_calls/people/* /_calls/draft/* /_calls/publishing/*
+  except /_calls/people/list /_calls/people/invite /_calls/people/withdraw
   /_calls/people/set_disabled
   """
 
@@ -48,7 +49,7 @@ fn set_up_users(name: Str) -> Customer {
   Customer {
     people: [user],
     staff: [copy bursar, copy clerk],  // They may see every user's data.
-    staff_only: ["/_calls/people/*", "/_calls/draft/*"],
+    staff_only: ["/_calls/people/*", "/_calls/draft/*", "/_calls/publishing/*"],
     refused: [(signed_out, "/_calls/account/me"), (clerk, only_for_bursars)],
     leavers: [(leaver, bursar.new_call(Server.people.set_disabled(leaver_id, true)))],
   }

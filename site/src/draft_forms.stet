@@ -44,7 +44,7 @@ pub view ConditionDialog(saved: DraftCondition? = none, on.close) {
 }
 
 pub view RouteDialog(saved: DraftRoute? = none, choices: List<DraftCondition>, on.close) {
-  var typed = Draft.of(saved?.plan)
+  var typed = Draft.of(copy saved?.plan)
 
   <dialog.AlertDialog class="editor" aria-label="Route" on.close={on.close()}>
     <h2>

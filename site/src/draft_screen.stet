@@ -4,11 +4,14 @@ import icons { Icon }
 import widgets/dialog
 import ../../share/scheme { Route }
 import ../../src/draft { DraftCondition, DraftRoute, Workbench }
+import ../../src/editions
 import ./draft_forms { ConditionDialog, RouteDialog }
 import ./layout { Shell }
+import ./publish_bar { PublishBar }
 
 view DraftScreen() at "/routes" in Shell {
   live bench = await Server.draft.workbench()
+  live published = await Server.editions.current()
 
   <title>"Routes to a waiver"</title>
   <header>
@@ -17,6 +20,7 @@ view DraftScreen() at "/routes" in Shell {
       <p>"A student qualifies by meeting every condition on any one route."</p>
     </hgroup>
   </header>
+  <PublishBar bench={@bench} published={@published}/>
   <RouteCards bench={@bench}/>
   <ConditionList bench={@bench}/>
 }

@@ -59,3 +59,21 @@ test "the bursar is told of an empty route, a repeated question and a route that
       == ["Anyone who meets this route also meets “Short”, so it adds nobody."]
   })
 }
+
+test "the bursar publishes the example, changes it, and discards the change" {
+  play(() => {
+    tab = signed_in("bursar").open_tab("/routes")
+    tab.click("Start from an example")
+    expect tab.count(css(".route")) == 4 and tab.count(css(".conditions > li")) == 9
+    tab.click("Review and publish")
+    tab.click("Publish")
+    expect tab.has_text(css(".notice"), "They're edition 1")
+
+    tab.click("Remove Care leaver")
+    tab.click("Remove")
+    expect tab.is_visible("This draft has changes. Students still have edition 1.")
+    tab.click("Discard changes")
+    tab.click("Discard")
+    expect tab.count(css(".route")) == 4 and tab.has_text(css(".notice"), "They're edition 1")
+  })
+}

@@ -1,0 +1,80 @@
+import server/scenarios { TestClient }
+import ../share/scheme { Condition }
+import ./account { joined, signed_in }
+import ./draft { bench, draft_route }
+import ./editions
+import ./main { play }
+import ./people { invited }
+
+with scenarios
+
+pub fn proposal(bursar: TestClient) -> Seen<Proposal> {
+  replaces = bursar.send(Server.editions.current())?.number else 0
+  Seen.of(Proposal { routes: bench(bursar).routes, replaces })
+}
+
+pub fn publish_draft(bursar: TestClient) {
+  bursar.send(Server.publishing.publish(proposal(bursar)))
+}
+
+// Publishes the routes that most scenes use, and returns the bursar.
+pub fn open_applications() -> TestClient {
+  bursar = signed_in("bursar")
+  enrolled = Condition { question: "Enrolled?" }
+  income = Condition { question: "Low income?", hint: "See your tax return." }
+  sponsored = Condition { question: "Sponsored?", met_by: :no }
+  draft_route(bursar, "Income", [enrolled, income, sponsored])
+  draft_route(bursar, "Care", [enrolled, Condition { question: "In care?" }])
+  publish_draft(bursar)
+  bursar
+}
+
+fn published_names(person: TestClient) -> List<Text> {
+  person.send(Server.editions.current())?.routes.map(it => Text(it.name)) else []
+}
+
+test "students get a change to the routes only when it's published" {
+  play(() => {
+    (bursar, ann) = (open_applications(), joined("ann"))
+    draft_route(bursar, "Carer", [Condition { question: "A carer?" }])
+    expect published_names(ann) == ["Income", "Care"]
+    publish_draft(bursar)
+    expect published_names(ann) == ["Income", "Care", "Carer"]
+    expect ann.send(Server.editions.current())?.number == 2
+  })
+}
+
+test "a draft isn't published if it's empty, unchanged, or not what the bursar saw" {
+  play(() => {
+    bursar = signed_in("bursar")
+    expect publish_draft(bursar) fails e and e.message == "Add at least one route first."
+    _ = open_applications()
+    expect publish_draft(bursar) fails e and e.message == "These routes are already published."
+
+    draft_route(bursar, "Carer", [Condition { question: "A carer?" }])
+    seen = proposal(bursar)
+    draft_route(invited("bea", :bursar).0, "Anyone", [Condition { question: "A student?" }])
+    expect bursar.send(Server.publishing.publish(seen)) fails e and e.code == "changed_elsewhere"
+    expect bursar.send(Server.publishing.discard(seen)) fails e and e.code == "changed_elsewhere"
+  })
+}
+
+test "discarding brings back the published routes, and the example overwrites nothing" {
+  play(() => {
+    bursar = open_applications()
+    published = bench(bursar).routes
+    expect bursar.send(Server.publishing.load_example()) fails e and e.kind is :invalid
+    draft_route(bursar, "Carer", [Condition { question: "A carer?" }])
+    bursar.send(Server.publishing.discard(proposal(bursar)))
+    expect bench(bursar).routes == published and bench(bursar).conditions.size == 4
+  })
+}
+
+test "a clerk can't publish or discard the draft" {
+  play(() => {
+    (bursar, (cal, _)) = (open_applications(), invited("cal", :clerk))
+    draft_route(bursar, "Carer", [Condition { question: "A carer?" }])
+    expect cal.send(Server.publishing.publish(proposal(bursar))) fails e and e.kind is :forbidden
+    expect cal.send(Server.publishing.discard(proposal(bursar))) fails e and e.kind is :forbidden
+  })
+}
