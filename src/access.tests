@@ -2,14 +2,16 @@ import server/access_test { Customer }
 import server/scenarios { anonymous }
 import server/two_worlds
 import ./account { joined, signed_in }
+import ./cases { say }
 import ./main { play }
 import ./people { invited }
+import ./publishing { open_applications }
 
 // This fails if a user can see or change what's another's, or use what's only for staff. It finds
 // each export by itself. What the app is meant to share is listed here.
 test "each route keeps users apart" with scenarios {
   set_time_limit(5m)
-  access_test.run(play, set_up_users, [
+  access_test.run(play_when_open, set_up_users, [
     :shared("/_calls/account/join"),
     :shared("/_calls/reset/*"),
     :shared("/_calls/editions/current"),
@@ -32,6 +34,21 @@ test "only staff can tell what a member's email address is" with scenarios {
   })
 }
 
+test "another student can't tell whether Ann has a case" with scenarios {
+  set_time_limit(5m)
+  two_worlds.run(play, worlds => {
+    (_, ann, bo) = (open_applications(), joined("ann"), joined("bo"))
+    answering =
+      Server.cases.answer(calls.Seen.of(cases.Entry { question: "In care?", answer: none }), :yes)
+    _ = worlds.secretly(
+      owner: ann,
+      outsiders: [copy bo, anonymous()],
+      () => ann.post_call(answering),
+    )
+    say(bo, "In care?", :no)
+  })
+}
+
 // List what a lower role may use after `except`, so that a route that's added later is refused too.
 const only_for_bursars = """
   /_calls/people/* /_calls/draft/* /_calls/publishing/*
@@ -39,10 +56,18 @@ const only_for_bursars = """
   /_calls/people/set_disabled
   """
 
+fn play_when_open(scene: fn()) {
+  play(() => {
+    _ = open_applications()
+    scene()
+  })
+}
+
 // This is called for each of two users, on one server. If the test can't make an export work, it
 // prints a line to add here, and a release waits for that.
 fn set_up_users(name: Str) -> Customer {
   (user, signed_out, bursar) = (joined(name), joined("old-{name}"), signed_in("bursar"))
+  say(user, "Enrolled?", :yes)
   expect signed_out.post("/_calls/sign_out", "").status() == 204
   ((clerk, _), (leaver, leaver_id)) =
     (invited("clerk-{name}", :clerk), invited("left-{name}", :clerk))

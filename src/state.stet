@@ -1,9 +1,12 @@
 // What the server saves, and the rules that it follows. Rows are held in memory, and each change is
 // synced to a log on disk before the reply is sent.
 import server/members
+import server/private_rows
+import server/private_rows { Private }
 import server/saved_state
 import server/store
 import ../share/scheme { Condition, RoutePlan, Routes }
+import ../share/verdict { Answers }
 import ./roles { Role }
 
 // A form shows the message that follows each `where`.
@@ -17,6 +20,9 @@ pub data PlanRow { plan: RoutePlan }
 // The routes as the bursar published them.
 pub data Edition { routes: Routes, published_at: Moment }
 
+// A case begins with its first answer. `revision` goes up with each change to the answers.
+pub data Case { email: Text, answers: Answers, revision: Int, changed_at: Moment }
+
 pub type State {
   // By user id. Show these to others, and not email addresses.
   pub names: store.Table<Text, UserName> = store.Table(),
@@ -27,6 +33,9 @@ pub type State {
 
   // By number, from 1. The last one is in force.
   pub editions: store.Table<Int, Edition> = store.Table(),
+
+  // By the student's id, which is also each row's owner.
+  pub cases: store.Table<Text, Private<Case>> = store.Table(),
 }
 
 pub State is store.Tables
@@ -52,7 +61,7 @@ pub State is saved_state.Stored {
   // This runs after every change, whichever mutation, job or sign-up made it. If a rule is broken,
   // nothing is saved. `stet prove` shows that no code can break one that has a `proved require`.
   fn rules(before: State, after: State, edit tx: saved_state.Tx) {
-    State { names, conditions, plans, editions } = after
+    State { names, conditions, plans, editions, cases } = after
     is_staff = tx.role >= Role.clerk.rank()
     is_bursar = tx.role >= Role.bursar.rank()
 
@@ -71,6 +80,24 @@ pub State is saved_state.Stored {
     kept_editions =
       tx.keeps_rule("only the bursar publishes, and an edition never changes", only_new_editions)
     proved require kept_editions
+
+    only_own_case = cases.all_changes(before.cases, (student_id, _, new_case) => {
+      student_id == tx.user_id and new_case?.owner == student_id
+    })
+
+    kept_own_case =
+      tx.keeps_rule("only its student changes a case, and it's never removed", only_own_case)
+    proved require kept_own_case
+
+    // A clerk's screen says which revision it shows, so a change that kept its number would be
+    // missed.
+    is_counted = cases.all_changes(before.cases, (student_id, old_case, new_case) => {
+      reader = private_rows.read_as(student_id)
+      new_case?.read(reader)?.revision == (old_case?.read(reader)?.revision else 0) + 1
+    })
+
+    kept_counted = tx.keeps_rule("each change to a case gives it the next revision", is_counted)
+    proved require kept_counted
   }
 }
 

@@ -7,9 +7,19 @@ fn edition_asking(question: Str) -> Edition {
   Edition { routes: [route], published_at: Moment.epoch() }
 }
 
+fn case_of(student_id: Str, answer: verdict.Answer, revision: Int) -> Private<Case> {
+  var answers = Answers()
+  answers["In care?"] = answer
+  Private(student_id, Case { email: "", answers, revision, changed_at: Moment.epoch() })
+}
+
+// Ann qualifies, Bo doesn't, and Cy isn't sure.
 fn sample_state() -> State {
   var sample = State {}
   sample.editions.insert(1, edition_asking("In care?"))
+  sample.cases.insert("ann", case_of("ann", :yes, revision: 2))
+  sample.cases.insert("bo", case_of("bo", :no, revision: 2))
+  sample.cases.insert("cy", case_of("cy", :not_sure, revision: 2))
   sample
 }
 
@@ -43,4 +53,22 @@ test "only the bursar changes the draft" {
     expect is_allowed("cal", role, db => db.conditions.put("1", condition)) == (role is :bursar)
     expect is_allowed("cal", role, db => db.plans.put("1", plan)) == (role is :bursar)
   }
+}
+
+test "only its student changes a case, and it's never removed" {
+  changed = case_of("ann", :no, revision: 3)
+  expect is_allowed("ann", :student, db => db.cases.put("ann", changed))
+  for role in Role.all {
+    expect not is_allowed("bo", role, db => db.cases.put("ann", changed))
+    expect not is_allowed("bo", role, db => db.cases.put("bo", changed))
+    expect not is_allowed("ann", role, db => db.cases.remove("ann"))
+  }
+}
+
+test "each change to a case gives it the next revision" {
+  expect not is_allowed(
+    "ann",
+    :student,
+    db => db.cases.put("ann", case_of("ann", :no, each(1, 2, 4))),
+  )
 }

@@ -1,0 +1,77 @@
+// A student's case: reading it, and answering its questions.
+import calls { Seen }
+import server/backend { Tx, User }
+import server/private_rows { Private }
+import ../share/asking
+import ../share/scheme { Routes }
+import ../share/verdict { Answer, Answers }
+import ./access
+import ./account
+import ./state { Case, State }
+
+// All that the page needs to show where a student stands. `changed_at` is none until their first
+// answer.
+pub data CaseFile {
+  student_id: Text,
+  name: Text,
+  email: Text,
+  edition: Int,
+  routes: Routes,
+  answers: Answers,
+  revision: Int,
+  changed_at: Moment?,
+}
+
+// Gives none until the bursar has published something.
+export query mine(user: User, db: State) -> CaseFile? { file_of(db, user, user.id) }
+
+pub fn file_of(db: State, user: User, student_id: Str) -> CaseFile? {
+  case = access.case(db, user, student_id)
+  edition = db.current_edition()
+  CaseFile {
+    student_id,
+    name: account.name_of(db, student_id),
+    email: case?.email else "",
+    edition,
+    routes: try db.editions.get(edition)?.routes,
+    answers: case?.answers else Answers(),
+    revision: case?.revision else 0,
+    changed_at: case?.changed_at,
+  }
+}
+
+// A question, and what the student's screen showed as their answer to it.
+pub data Entry { question: Text, answer: Answer? }
+
+// A student may answer a question that they're being asked, or change an answer that they've given.
+export mutation answer(user: User, edit db: State, edit tx: Tx, seen: Seen<Entry>, answer: Answer) {
+  file = file_of(db, user, tx.user_id) else fail calls.invalid("Applications haven't opened yet.")
+  question = seen.value.question
+  previous = file.answers.get(question)
+  if previous == answer { return }
+
+  seen.check_unchanged(
+    Entry { question, answer: previous },
+    message: "You've answered that somewhere else meanwhile. Check it, and choose again.",
+  )
+  check_is_wanted(file, question)
+
+  var answers = copy file.answers
+  answers[question] = answer
+  email = tx.members.get(tx.user_id)?.name else panic("whoever is signed in is a member")
+  case = Case { email, answers, revision: file.revision + 1, changed_at: tx.now }
+  db.cases.put(tx.user_id, Private(tx.user_id, case))
+}
+
+// The office keeps no fact about a student that it had no reason to ask for.
+fn check_is_wanted(file: CaseFile, question: Str) {
+  if not file.routes.any(route => route.conditions.any(it => it.question == question)) {
+    fail calls.invalid("The bursar has changed that question, so your answer wasn't saved.")
+  }
+
+  is_asked =
+    asking.deciding_conditions(file.routes, file.answers).any(it => it.question == question)
+  if not is_asked and not file.answers.has(question) {
+    fail calls.invalid("That question can't change your result now, so your answer wasn't saved.")
+  }
+}
