@@ -59,3 +59,19 @@ fn is_shortcut(other: Route, route: Route, answers: Answers) -> Bool {
 fn has_all_missing(route: Route, other: Route, answers: Answers) -> Bool {
   other.conditions.all(it => condition_standing(it, answers) != :open or route.conditions.has(it))
 }
+
+// The same conditions, with those that bear on most routes first, and then those that are nearest
+// to finishing one.
+pub fn in_asking_order(routes: [Route], answers: Answers) -> List<Condition> {
+  claim is_permutation(result, deciding_conditions(routes, answers))
+
+  pursued = routes.filter(it => is_worth_pursuing(it, routes, answers))
+  deciding_conditions(routes, answers).sorted_by(condition => {
+    having_it = pursued.filter(route => route.conditions.has(condition))
+    (-having_it.size, having_it.map(route => missing_count(route, answers)).min() else 0)
+  })
+}
+
+pub fn missing_count(route: Route, answers: Answers) -> Int {
+  route.conditions.count(it => condition_standing(it, answers) == :open)
+}

@@ -26,6 +26,11 @@ test "a question on an open route is skipped if a shorter way would settle thing
   expect asked(["ab", "ba"], answers_of()) == "ab"
 }
 
+test "shared questions come first, and then the shortest way to finish" {
+  routes = [route_of("abcx"), route_of("dex"), route_of("f")]
+  expect in_asking_order(routes, answers_of()).map(it => it.question).join("") == "xfdeabc"
+}
+
 // ## A slow model, which tries every way that the missing facts could turn out
 
 const letters = "abCd"

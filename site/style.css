@@ -19,12 +19,14 @@ fieldset[name=code] { display: contents }
 /* Routes, as cards side by side */
 .routes { display: grid; gap: 1rem; grid-template-columns: repeat(auto-fill, minmax(min(100%, 22rem), 1fr)) }
 .route { display: flex; flex-direction: column; gap: .75rem }
-.route > header { display: flex; align-items: center; justify-content: space-between; gap: .5rem }
+.route > header { display: flex; margin: 0; align-items: center; justify-content: space-between; gap: .5rem }
 .route h3 { margin: 0; overflow-wrap: anywhere }
 .route ul { display: grid; gap: .625rem; margin: 0; padding: 0; list-style: none }
 .route li { display: flex; align-items: start; gap: .625rem }
 .route li > span:first-of-type { flex: 1; overflow-wrap: anywhere }
 .route .badge, .row-buttons { flex: none; white-space: nowrap }
+
+.conditions > li { align-items: center }
 
 /* The bursar's dialogs */
 .editor { width: 38rem }
@@ -32,4 +34,43 @@ fieldset[name=code] { display: contents }
 
 /* A line of news, with its buttons at the end */
 .notice { display: flex; flex-wrap: wrap; align-items: center; gap: .5rem }
-.notice > p { flex: 1 1 18rem; margin: 0 }
+.notice > p { flex: 1 1 18rem; max-width: none; margin: 0 }
+
+/* A case: the work on one side, and the routes on the other */
+.case { display: grid; gap: 2rem; align-items: start; grid-template-columns: minmax(0, 3fr) minmax(0, 2fr) }
+.case > * { display: grid; gap: 1.5rem; min-width: 0 }
+.case section { display: grid; gap: .75rem }
+.case h2 { margin: 0 }
+@media (max-width: 56rem) { .case { grid-template-columns: minmax(0, 1fr) } }
+
+/* Each standing has one color, wherever it's shown. */
+.is-met { --tone: light-dark(#17703f, #6fd39a) }
+.is-failed { --tone: light-dark(#a8352b, #f59b91) }
+.is-unsure { --tone: light-dark(#8a5a00, #f0bf5c) }
+.is-waiting { --tone: var(--primary-text) }
+.is-idle { --tone: var(--muted-foreground) }
+
+.result { display: flex; gap: 1rem; align-items: center; padding: 1.25rem 1.5rem; border-radius: var(--radius); background: color-mix(in oklab, var(--tone) 11%, var(--background)) }
+.result > svg { flex: none; width: 2.5rem; height: 2.5rem; color: var(--tone) }
+.result h2 { font: 600 1.5rem/1.2 var(--font-heading); color: var(--tone); margin: 0 0 .25rem }
+.result p { margin: 0; overflow-wrap: anywhere }
+
+.question { display: grid; gap: 1rem; padding: 1.75rem }
+.question h2 { font: 600 1.625rem/1.25 var(--font-heading); overflow-wrap: anywhere }
+.question p { margin: 0 }
+.question .answer-buttons { display: grid; grid-template-columns: repeat(3, 1fr); gap: .75rem }
+.question .answer-buttons button { min-height: 3.25rem; font-size: 1.0625rem }
+.entries > li { align-items: center; flex-wrap: wrap }
+.entries > li > div:first-child { flex: 1 1 16rem; overflow-wrap: anywhere }
+.entries .answer-buttons { flex: none }
+.entries [aria-pressed=true] { background: var(--primary); color: var(--primary-foreground) }
+
+.route-map .route { padding: 1rem }
+.route-map li { font-size: .875rem }
+.route-map li > svg { flex: none; margin-top: .125rem; color: var(--tone) }
+.route-map li > small { flex: none; color: var(--tone); font-weight: 600 }
+.route-map li.is-idle { color: var(--muted-foreground) }
+.route-map .closed { background: none; border-style: dashed; box-shadow: none }
+.track { display: flex; gap: 3px }
+.track > span { flex: 1; height: .375rem; border-radius: 1rem; background: var(--tone) }
+.track > .is-waiting, .track > .is-idle { background: var(--border) }

@@ -5,6 +5,7 @@ import ./layout { Layout }
 import ./account_screen
 import ./draft_screen
 import ./home_screen
+import ./my_case_screen
 import ./people_screen
 import ./reset_screens
 import ./sign_in { SignInForm }

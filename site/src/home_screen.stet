@@ -1,13 +1,14 @@
-import ../../src/editions
+// Sends each person to where their work is.
+import router
+import ../../src/account
 import ./layout { Shell }
 
 view Home() at "/" in Shell {
-  live published = await Server.editions.current()
+  live me = await Server.account.me()
 
-  if @published is none {
-    <div class="empty">
-      <h1>"Applications haven't opened yet"</h1>
-      <p>"The bursar is still setting out the routes to a fee waiver."</p>
-    </div>
+  task go_on {
+    if @me.role is :student { router.replace("/my-case") } else { router.replace("/routes") }
   }
+
+  <p class="sr-only">"Opening…"</p>
 }

@@ -36,6 +36,9 @@ pub view Shell(children: view()) in Layout {
     <header>
       <a class="brand" href="/"><Icon name={icons.signpost}/>{app_name}</a>
       <nav>
+        if @me.role is :student {
+          <NavLink section="my-case"><Icon name={icons.list_checks}/>"My case"</NavLink>
+        }
         if @me.role is :bursar {
           <NavLink section="routes"><Icon name={icons.route}/>"Routes"</NavLink>
         }

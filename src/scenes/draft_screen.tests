@@ -1,7 +1,7 @@
 import test_tabs { BrowserTab, css }
 import server/scenarios
-import ../../src/account { signed_in }
-import ../../src/main { play }
+import ../account { signed_in }
+import ../main { play }
 
 with scenarios, test_tabs
 

@@ -1,0 +1,43 @@
+// A student's own case.
+import calls { Seen }
+import ../../src/cases { CaseFile, Entry }
+import ./layout { Shell }
+import ./questionnaire { Questionnaire }
+import ./result { Result }
+import ./route_map { RouteMap }
+
+view MyCaseScreen() at "/my-case" in Shell {
+  live mine = await Server.cases.mine()
+
+  <title>"Your fee waiver"</title>
+  if @mine is some(file) {
+    <MyCase file={file}/>
+  } else {
+    <div class="empty">
+      <h1>"Applications haven't opened yet"</h1>
+      <p>"The bursar is still setting out the routes to a fee waiver."</p>
+    </div>
+  }
+}
+
+view MyCase(file: CaseFile) {
+  <hgroup>
+    <h1>"Your fee waiver"</h1>
+    <p>"Answer what you can. Each answer is saved at once, and the bursar's office can see it."</p>
+  </hgroup>
+  <div class="case">
+    <div>
+      <Result routes={file.routes} answers={file.answers}/>
+      <Questionnaire
+        routes={file.routes}
+        answers={file.answers}
+        on.choose={
+          shown = Entry { question: value.question, answer: value.was }
+          // allow(unchecked-edit): The student picks the answer itself, and `shown` only stops a late one.
+          await Server.cases.answer(Seen.of(shown), value.answer)
+        }
+      />
+    </div>
+    <aside><RouteMap routes={file.routes} answers={file.answers}/></aside>
+  </div>
+}

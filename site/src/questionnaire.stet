@@ -1,0 +1,90 @@
+// The next question, the facts that are worth finding out, and the answers so far.
+import ../../share/asking
+import ../../share/scheme { Condition, Route }
+import ../../share/verdict { Answer, Answers }
+import ./wording { answer_label }
+
+// `was` is the answer that the screen showed when the student chose.
+pub data Choice { question: Text, was: Answer?, answer: Answer }
+
+pub view Questionnaire(routes: List<Route>, answers: Answers, on.choose: Choice) {
+  live deciding = asking.in_asking_order(routes, answers)
+  live unanswered = @deciding.filter(it => not answers.has(it.question))
+  live to_find_out = @deciding.filter(it => answers.has(it.question))
+  live answered = answered_conditions(routes, answers).filter(it => not @deciding.has(it))
+
+  if @unanswered.first() is some(next) {
+    <QuestionCard
+      key={next.question}
+      condition={next}
+      left={@unanswered.size}
+      takes_focus={not answers.is_empty()}
+      on.choose={await on.choose(value)}
+    />
+  }
+  if not @to_find_out.is_empty() {
+    <section class="to-find-out">
+      <h2>"Worth finding out"</h2>
+      <p class="muted">"You weren't sure of these, and each could still change your result."</p>
+      <ul class="list entries" tabindex="-1">
+        for condition in @to_find_out key condition.question {
+          <EntryRow condition={condition} answer={:not_sure} note={condition.hint} on.choose={await on.choose(value)}/>
+        }
+      </ul>
+    </section>
+  }
+  if not @answered.is_empty() {
+    <section class="answered">
+      <h2>"Your answers"</h2>
+      <ul class="list entries" tabindex="-1">
+        for condition in @answered key condition.question {
+          answer = answers.get(condition.question) else continue
+          note = if answer is :not_sure { "No need to find out. It can't change your result." } else { "" }
+          <EntryRow condition={condition} answer={answer} note={note} on.choose={await on.choose(value)}/>
+        }
+      </ul>
+    </section>
+  }
+}
+
+// In the order that they were first answered. This leaves out questions that are no longer asked.
+fn answered_conditions(routes: [Route], answers: Answers) -> List<Condition> {
+  conditions = routes.flat_map(it => it.conditions)
+  answers.keys().filter_map(question => conditions.first_where(it => it.question == question))
+}
+
+view QuestionCard(condition: Condition, left: Int, takes_focus: Bool, on.choose: Choice) {
+  <div class="card question">
+    <p class="muted">
+      if left == 1 { "Last question" } else { "At most {left} questions left" }
+    </p>
+    <h2 tabindex="-1" autofocus={takes_focus}>{condition.question}</h2>
+    if not condition.hint.is_blank() { <p>{condition.hint}</p> }
+    <AnswerButtons question={condition.question} chosen={none} on.choose={await on.choose(value)}/>
+    <p class="muted">"“Not sure” never counts as no. You can change any answer later."</p>
+  </div>
+}
+
+view EntryRow(condition: Condition, answer: Answer, note: Str, on.choose: Choice) {
+  <li>
+    <div>
+      <span>{condition.question}</span>
+      if not note.is_blank() { <small>{note}</small> }
+    </div>
+    <AnswerButtons question={condition.question} chosen={answer} on.choose={await on.choose(value)}/>
+  </li>
+}
+
+view AnswerButtons(question: Str, chosen: Answer?, on.choose: Choice) {
+  <div class="answer-buttons" class.segmented={chosen is not none} role="group" aria-label={question}>
+    for answer in Answer.all key answer {
+      <button
+        aria-label="{answer_label(answer)}: {question}"
+        aria-pressed={chosen.map(it => it == answer)}
+        on.click={await on.choose(Choice { question, was: chosen, answer })}
+      >
+        {answer_label(answer)}
+      </button>
+    }
+  </div>
+}

@@ -1,0 +1,37 @@
+// The banner that tells a student where they stand.
+import icons { Icon }
+import ../../share/asking
+import ../../share/scheme { Route }
+import ../../share/verdict { Answers, route_standing, verdict_for }
+import ./wording { routes_that_are }
+
+pub view Result(routes: List<Route>, answers: Answers) {
+  <div role="status">
+    match verdict_for(routes, answers) {
+      :qualifies => <Banner tone={:met} title="You qualify">
+        "You meet every condition of {routes_that_are(:met, routes, answers)}. A clerk will record the final decision."
+      </Banner>
+      :does_not_qualify => <Banner tone={:failed} title="You don't qualify">
+        "Each route has a condition that you don't meet. If an answer is wrong, change it before a clerk records the final decision."
+      </Banner>
+      :undecided => <Banner tone={:open} title="Still undecided">{whats_left(routes, answers)}</Banner>
+    }
+  </div>
+}
+
+fn whats_left(routes: [Route], answers: Answers) -> Text {
+  open = routes.count(it => route_standing(it, answers) == :open)
+  facts = asking.deciding_conditions(routes, answers).size
+  "{open.with_noun("route is", "routes are")} open, and {facts.with_noun("fact", "facts")} could change your result."
+}
+
+pub view Banner(tone: verdict.Standing, title: Str, children: view()) {
+  <div class="result" class.is-met={tone is :met} class.is-failed={tone is :failed} class.is-waiting={tone is :open}>
+    match tone {
+      :met => <Icon name={icons.circle_check}/>
+      :failed => <Icon name={icons.circle_x}/>
+      :open => <Icon name={icons.circle_dashed}/>
+    }
+    <div><h2>{title}</h2><p>children()</p></div>
+  </div>
+}

@@ -1,0 +1,82 @@
+// Each route, and how far a student's answers go along it.
+import icons { Icon }
+import ../../share/asking
+import ../../share/scheme { Condition, Route }
+import ../../share/verdict { Answers, condition_standing, route_standing, verdict_for }
+import ./wording { answer_label }
+
+// How a condition is drawn. An `idle` one is missing, but couldn't change the result.
+type Mark = met | failed | unsure | waiting | idle
+
+fn mark_for(condition: Condition, answers: Answers, deciding: [Condition]) -> Mark {
+  match condition_standing(condition, answers) {
+    :met => :met
+    :failed => :failed
+    :open if not deciding.has(condition) => :idle
+    :open => if answers.has(condition.question) { :unsure } else { :waiting }
+  }
+}
+
+pub view RouteMap(routes: List<Route>, answers: Answers) {
+  live deciding = asking.deciding_conditions(routes, answers)
+  live is_settled = verdict_for(routes, answers) != :undecided
+
+  <section class="route-map">
+    <h2>"Routes to a waiver"</h2>
+    for route in routes key route.name {
+      <RouteProgress route={route} answers={answers} deciding={@deciding} is_settled={@is_settled}/>
+    }
+  </section>
+}
+
+view RouteProgress(route: Route, answers: Answers, deciding: List<Condition>, is_settled: Bool) {
+  live standing = route_standing(route, answers)
+
+  <article class="card route" class.closed={@standing is :failed}>
+    <header>
+      <h3>{route.name}</h3>
+      match @standing {
+        :met => <span class="badge success">"Met"</span>
+        :failed => <span class="badge danger">"Closed"</span>
+        :open if is_settled => <span class="badge">"Not needed"</span>
+        :open => <span class="badge primary">"Open, {asking.missing_count(route, answers)} to go"</span>
+      }
+    </header>
+    <div class="track" aria-hidden="true">
+      for condition in route.conditions key condition.question {
+        <span class="is-{mark_for(condition, answers, deciding).name}"></span>
+      }
+    </div>
+    <ul>
+      for condition in route.conditions key condition.question {
+        mark = mark_for(condition, answers, deciding)
+
+        // A closed route only needs to say what closed it.
+        if @standing is :failed and mark is not :failed { continue }
+        <ConditionLine condition={condition} mark={mark} answer={answers.get(condition.question)}/>
+      }
+    </ul>
+  </article>
+}
+
+view ConditionLine(condition: Condition, mark: Mark, answer: verdict.Answer?) {
+  <li class="is-{mark.name}">
+    match mark {
+      :met => <Icon name={icons.check}/>
+      :failed => <Icon name={icons.x}/>
+      :unsure => <Icon name={icons.circle_question_mark}/>
+      :waiting => <Icon name={icons.circle_dashed}/>
+      :idle => <Icon name={icons.minus}/>
+    }
+    <span>{condition.question}</span>
+    <small>
+      if mark is :idle {
+        "Not needed"
+      } else if answer is some(given) {
+        {answer_label(given)}
+      } else {
+        "Needs {condition.met_by.name}"
+      }
+    </small>
+  </li>
+}

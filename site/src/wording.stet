@@ -1,0 +1,14 @@
+// The words that several screens share.
+import ../../share/scheme { Route }
+import ../../share/verdict { Answer, Answers, Standing, route_standing }
+
+pub table answer_label(answer: Answer) -> Str {
+  :yes      => "Yes"
+  :no       => "No"
+  :not_sure => "Not sure"
+}
+
+// As in “Income” and “Care”.
+pub fn routes_that_are(standing: Standing, routes: [Route], answers: Answers) -> Text {
+  routes.filter(it => route_standing(it, answers) == standing).map(it => "“{it.name}”").join(" and ")
+}
