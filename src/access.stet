@@ -1,12 +1,12 @@
 // Who may see and do what. Queries and mutations get their rows from these functions, and don't
 // test the user themselves.
 import calls
-import server/backend { Staff, User }
+import server/backend { Staff, Tx, User }
 import server/private_rows
 import server/private_rows { Private }
 import ./roles
 import ./roles { Role }
-import ./state { Case, Edition, State }
+import ./state { Case, Decision, Edition, State }
 
 // Everyone who is signed in may read what has been published.
 pub fn current_edition(db: State, _user: User) -> Edition? { db.editions.get(db.current_edition()) }
@@ -38,6 +38,15 @@ fn check_may_see_case(user: User, student_id: Str) {
 pub fn case(db: State, user: User, student_id: Str) -> Case? {
   check_may_see_case(user, student_id)
   open_for(user, student_id, try db.cases.get(student_id))
+}
+
+pub fn decision(db: State, user: User, student_id: Str) -> Decision? {
+  check_may_see_case(user, student_id)
+  open_for(user, student_id, try db.decisions.get(student_id))
+}
+
+pub fn check_may_decide(tx: Tx, student_id: Str) {
+  if student_id == tx.user_id { fail calls.forbidden("A colleague has to deal with your own case.") }
 }
 
 fn open_for<T: Copy + Owned>(user: User, student_id: Str, stored: Private<T>) -> T {

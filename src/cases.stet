@@ -7,7 +7,9 @@ import ../share/scheme { Routes }
 import ../share/verdict { Answer, Answers }
 import ./access
 import ./account
-import ./state { Case, State }
+import ./state { Case, Outcome, State }
+
+pub data Ruling { outcome: Outcome, clerk: Text, note: Text, at: Moment }
 
 // All that the page needs to show where a student stands. `changed_at` is none until their first
 // answer.
@@ -20,6 +22,7 @@ pub data CaseFile {
   answers: Answers,
   revision: Int,
   changed_at: Moment?,
+  decision: Ruling?,
 }
 
 // Gives none until the bursar has published something.
@@ -27,7 +30,8 @@ export query mine(user: User, db: State) -> CaseFile? { file_of(db, user, user.i
 
 pub fn file_of(db: State, user: User, student_id: Str) -> CaseFile? {
   case = access.case(db, user, student_id)
-  edition = db.current_edition()
+  decision = access.decision(db, user, student_id)
+  edition = decision?.edition else db.current_edition()
   CaseFile {
     student_id,
     name: account.name_of(db, student_id),
@@ -37,7 +41,19 @@ pub fn file_of(db: State, user: User, student_id: Str) -> CaseFile? {
     answers: case?.answers else Answers(),
     revision: case?.revision else 0,
     changed_at: case?.changed_at,
+    decision: decision.map(it => Ruling {
+      outcome: it.outcome,
+      clerk: account.name_of(db, it.clerk_id),
+      note: it.note,
+      at: it.at,
+    }),
   }
+}
+
+// For the office, which only deals with students who have begun.
+pub fn existing_file(db: State, user: User, student_id: Str) -> CaseFile {
+  if file_of(db, user, student_id) is some(file) and file.changed_at is not none { return file }
+  fail calls.not_found("There's no such case.")
 }
 
 // A question, and what the student's screen showed as their answer to it.
@@ -46,6 +62,10 @@ pub data Entry { question: Text, answer: Answer? }
 // A student may answer a question that they're being asked, or change an answer that they've given.
 export mutation answer(user: User, edit db: State, edit tx: Tx, seen: Seen<Entry>, answer: Answer) {
   file = file_of(db, user, tx.user_id) else fail calls.invalid("Applications haven't opened yet.")
+  if file.decision is not none {
+    fail calls.invalid("A clerk has recorded the final decision, so your answers can't change.")
+  }
+
   question = seen.value.question
   previous = file.answers.get(question)
   if previous == answer { return }

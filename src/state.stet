@@ -6,7 +6,7 @@ import server/private_rows { Private }
 import server/saved_state
 import server/store
 import ../share/scheme { Condition, RoutePlan, Routes }
-import ../share/verdict { Answers }
+import ../share/verdict { Answers, verdict_for }
 import ./roles { Role }
 
 // A form shows the message that follows each `where`.
@@ -23,6 +23,19 @@ pub data Edition { routes: Routes, published_at: Moment }
 // A case begins with its first answer. `revision` goes up with each change to the answers.
 pub data Case { email: Text, answers: Answers, revision: Int, changed_at: Moment }
 
+pub type Outcome = granted | refused
+pub type Note = Text where it.char_count() <= 2_000, "Keep this to 2,000 characters."
+
+// `revision` and `edition` are the answers and the routes that the clerk was shown.
+pub data Decision {
+  outcome: Outcome,
+  revision: Int,
+  edition: Int,
+  clerk_id: Text,
+  note: Note,
+  at: Moment,
+}
+
 pub type State {
   // By user id. Show these to others, and not email addresses.
   pub names: store.Table<Text, UserName> = store.Table(),
@@ -36,6 +49,7 @@ pub type State {
 
   // By the student's id, which is also each row's owner.
   pub cases: store.Table<Text, Private<Case>> = store.Table(),
+  pub decisions: store.Table<Text, Private<Decision>> = store.Table(),
 }
 
 pub State is store.Tables
@@ -61,7 +75,7 @@ pub State is saved_state.Stored {
   // This runs after every change, whichever mutation, job or sign-up made it. If a rule is broken,
   // nothing is saved. `stet prove` shows that no code can break one that has a `proved require`.
   fn rules(before: State, after: State, edit tx: saved_state.Tx) {
-    State { names, conditions, plans, editions, cases } = after
+    State { names, conditions, plans, editions, cases, decisions } = after
     is_staff = tx.role >= Role.clerk.rank()
     is_bursar = tx.role >= Role.bursar.rank()
 
@@ -98,8 +112,45 @@ pub State is saved_state.Stored {
 
     kept_counted = tx.keeps_rule("each change to a case gives it the next revision", is_counted)
     proved require kept_counted
+
+    is_unlocked = cases.all_changes(before.cases, (student_id, _, _) => {
+      not before.decisions.has(student_id)
+    })
+
+    kept_locks = tx.keeps_rule("the answers behind a decision are locked", is_unlocked)
+    proved require kept_locks
+
+    is_impartial = decisions.all_changes(before.decisions, (student_id, old_row, _) => {
+      is_staff and student_id != tx.user_id and old_row is none
+    })
+
+    kept_impartial =
+      tx.keeps_rule("only staff decide, never their own case, and only once", is_impartial)
+    proved require kept_impartial
+
+    is_founded = decisions.all_changes(before.decisions, (student_id, _, new_row) => {
+      stored = new_row else return true
+      reader = private_rows.read_as(student_id)
+      decision = stored.read(reader) else return false
+      stored_case = cases.get(student_id) else return false
+      case = stored_case.read(reader) else return false
+      decision.clerk_id == tx.user_id and after.supports(decision, case)
+    })
+
+    kept_founded = tx.keeps_rule("a decision agrees with the latest answers and routes", is_founded)
+    proved require kept_founded
   }
 }
 
 // The number of the edition that's in force, or 0 if nothing has been published.
 pub fn State.current_edition(self) -> Int { @editions.size() }
+
+fn State.supports(self, decision: Decision, case: Case) -> Bool {
+  if decision.revision != case.revision or decision.edition != @current_edition() { return false }
+  edition = @editions.get(decision.edition) else return false
+  match verdict_for(edition.routes, case.answers) {
+    :qualifies => decision.outcome == :granted
+    :does_not_qualify => decision.outcome == :refused
+    :undecided => false
+  }
+}

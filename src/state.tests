@@ -13,13 +13,32 @@ fn case_of(student_id: Str, answer: verdict.Answer, revision: Int) -> Private<Ca
   Private(student_id, Case { email: "", answers, revision, changed_at: Moment.epoch() })
 }
 
-// Ann qualifies, Bo doesn't, and Cy isn't sure.
+fn decision_on(
+  student_id: Str,
+  outcome: Outcome,
+  revision: Int = 2,
+  edition: Int = 1,
+  by: Str = "cal",
+) -> Private<Decision> {
+  Private(student_id, Decision {
+    outcome,
+    revision,
+    edition,
+    clerk_id: by,
+    note: "",
+    at: Moment.epoch(),
+  })
+}
+
+// Ann qualifies, Bo doesn't, and Cy isn't sure. Di has been granted a waiver.
 fn sample_state() -> State {
   var sample = State {}
   sample.editions.insert(1, edition_asking("In care?"))
   sample.cases.insert("ann", case_of("ann", :yes, revision: 2))
   sample.cases.insert("bo", case_of("bo", :no, revision: 2))
   sample.cases.insert("cy", case_of("cy", :not_sure, revision: 2))
+  sample.cases.insert("di", case_of("di", :yes, revision: 2))
+  sample.decisions.insert("di", decision_on("di", :granted))
   sample
 }
 
@@ -71,4 +90,40 @@ test "each change to a case gives it the next revision" {
     :student,
     db => db.cases.put("ann", case_of("ann", :no, each(1, 2, 4))),
   )
+}
+
+test "the answers behind a decision are locked" {
+  expect not is_allowed("di", :student, db => db.cases.put("di", case_of("di", :no, revision: 3)))
+}
+
+fn may_record(user_id: Str, role: Role, decision: Private<Decision>) -> Bool {
+  is_allowed(user_id, role, db => db.decisions.put(decision.owner, decision))
+}
+
+test "only staff decide, never their own case, and only once" {
+  expect may_record("cal", :clerk, decision_on("ann", :granted))
+  expect not may_record("cal", :student, decision_on("ann", :granted))
+  expect not may_record("ann", :bursar, decision_on("ann", :granted, by: "ann"))
+  expect not may_record("bea", :bursar, decision_on("di", :granted, by: "bea"))
+  expect not is_allowed("cal", :clerk, db => db.decisions.remove("di"))
+}
+
+test "a decision agrees with the latest answers and routes" {
+  expect may_record("cal", :clerk, decision_on("bo", :refused))
+  for wrong in [
+    decision_on("ann", :refused),
+    decision_on("bo", :granted),
+    decision_on("cy", :refused),
+    decision_on("cy", :granted),
+    decision_on("nobody", :refused),
+    decision_on("ann", :granted, revision: 1),
+    decision_on("ann", :granted, by: "someone else"),
+  ] {
+    expect not may_record("cal", :clerk, wrong)
+  }
+
+  expect not is_allowed("cal", :bursar, db => {
+    db.editions.put(2, edition_asking("A carer?"))
+    db.decisions.put("ann", decision_on("ann", :granted))
+  })
 }

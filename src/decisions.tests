@@ -1,0 +1,113 @@
+import tasks
+import server/scenarios { TestClient }
+import ../share/scheme { Condition }
+import ./account { joined }
+import ./cases { own_case, say }
+import ./draft { draft_route }
+import ./main { play }
+import ./people { invited }
+import ./publishing { open_applications, publish_draft }
+
+with scenarios
+
+pub fn qualified(name: Str) -> TestClient {
+  student = joined(name)
+  say(student, "Enrolled?", :yes)
+  say(student, "In care?", :yes)
+  student
+}
+
+pub fn basis_of(student: TestClient) -> Seen<Basis> {
+  file = own_case(student)
+  Seen.of(Basis { student_id: file.student_id, revision: file.revision, edition: file.edition })
+}
+
+pub fn finalize(clerk: TestClient, student: TestClient, outcome: Outcome) {
+  clerk.send(Server.decisions.decide(basis_of(student), outcome, ""))
+}
+
+pub fn new_clerk(name: Str = "cal") -> TestClient { invited(name, :clerk).0 }
+
+test "a clerk grants a case that qualifies, which locks it" {
+  play(() => {
+    (bursar, ann, cal) = (open_applications(), qualified("ann"), new_clerk())
+    expect finalize(cal, ann, :refused) fails e and e.message.contains("has to agree")
+    finalize(cal, ann, :granted)
+    expect own_case(ann).decision?.outcome == :granted
+    expect say(ann, "In care?", :no) fails e and e.message.contains("final decision")
+    expect finalize(bursar, ann, :granted) fails e
+      and e.message == "cal has already decided this case."
+  })
+}
+
+test "a student who isn't sure can't be refused, or granted" {
+  play(() => {
+    (_, ann, cal) = (open_applications(), joined("ann"), new_clerk())
+    expect finalize(cal, ann, :refused) fails e and e.kind is :not_found
+    say(ann, "Enrolled?", :not_sure)
+    for outcome in Outcome.all {
+      expect finalize(cal, ann, outcome) fails e and e.message.contains("still undecided")
+    }
+
+    say(ann, "Enrolled?", :no)
+    expect finalize(cal, ann, :granted) fails e and e.message.contains("has to agree")
+    finalize(cal, ann, :refused)
+  })
+}
+
+test "answers that have changed aren't finalized, even if they were changed back" {
+  play(() => {
+    (_, ann, cal) = (open_applications(), qualified("ann"), new_clerk())
+    seen = basis_of(ann)
+    say(ann, "In care?", :no)
+    say(ann, "In care?", :yes)
+    expect cal.send(Server.decisions.decide(seen, :granted, "")) fails e
+      and e.message == "ann has changed an answer since you looked. Check the case again."
+    finalize(cal, ann, :granted)
+  })
+}
+
+test "new routes stop a decision that's under way, and leave one that's been made" {
+  play(() => {
+    (bursar, ann, bo, cal) = (open_applications(), qualified("ann"), qualified("bo"), new_clerk())
+    finalize(cal, ann, :granted)
+    seen = basis_of(bo)
+    draft_route(bursar, "Carer", [Condition { question: "A carer?" }])
+    publish_draft(bursar)
+    expect cal.send(Server.decisions.decide(seen, :granted, "")) fails e
+      and e.message.contains("New routes")
+    expect own_case(ann).routes.size == 2 and own_case(bo).routes.size == 3
+  })
+}
+
+test "students can't decide, and nor can a clerk whose case it is" {
+  play(() => {
+    (bursar, ann, bo) = (open_applications(), qualified("ann"), joined("bo"))
+    for student in [copy ann, bo] {
+      expect finalize(student, ann, :granted) fails e and e.kind is :forbidden
+    }
+
+    bursar.send(Server.people.set_role(own_case(ann).student_id, :clerk))
+    expect finalize(ann, ann, :granted) fails e and e.message.contains("your own case")
+  })
+}
+
+test "of two clerks and a student who act at once, just one gets through" {
+  play(() => {
+    simulate(only: [], () => {
+      (bursar, ann, cal) = (open_applications(), qualified("ann"), new_clerk())
+      granting = Server.decisions.decide(basis_of(ann), :granted, "")
+      changing =
+        Server.cases.answer(Seen.of(cases.Entry { question: "In care?", answer: :yes }), :no)
+      replies = tasks.map_index(3, i => match i {
+        0 => cal.post_call(granting)
+        1 => ann.post_call(changing)
+        else => bursar.post_call(granting)
+      })
+
+      expect replies.count(it => it.status() == 200) == 1
+      file = own_case(ann)
+      expect (file.decision is none) == (file.answers.get("In care?") == :no)
+    })
+  })
+}
