@@ -74,3 +74,10 @@ fieldset[name=code] { display: contents }
 .track { display: flex; gap: 3px }
 .track > span { flex: 1; height: .375rem; border-radius: 1rem; background: var(--tone) }
 .track > .is-waiting, .track > .is-idle { background: var(--border) }
+
+/* The office's lists */
+.person { display: grid; line-height: 1.3 }
+.person small { color: var(--muted-foreground); font-weight: 400 }
+.holdups > li { align-items: center }
+.holdups progress { flex: none; width: min(14rem, 20vw) }
+.holdups span { flex: none; width: 6.5rem; text-align: end }

@@ -46,7 +46,9 @@ pub fn decision(db: State, user: User, student_id: Str) -> Decision? {
 }
 
 pub fn check_may_decide(tx: Tx, student_id: Str) {
-  if student_id == tx.user_id { fail calls.forbidden("A colleague has to deal with your own case.") }
+  if student_id == tx.user_id {
+    fail calls.forbidden("A colleague has to deal with your own case.")
+  }
 }
 
 fn open_for<T: Copy + Owned>(user: User, student_id: Str, stored: Private<T>) -> T {

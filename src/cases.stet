@@ -56,6 +56,10 @@ pub fn existing_file(db: State, user: User, student_id: Str) -> CaseFile {
   fail calls.not_found("There's no such case.")
 }
 
+pub fn all_files(db: State, user: User) -> List<CaseFile> {
+  db.cases.all().keys().map(student_id => existing_file(db, user, student_id))
+}
+
 // A question, and what the student's screen showed as their answer to it.
 pub data Entry { question: Text, answer: Answer? }
 

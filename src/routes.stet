@@ -9,6 +9,7 @@ import ./draft
 import ./editions
 import ./people
 import ./publishing
+import ./queue
 import ./reset
 import ./state { database }
 
@@ -28,6 +29,7 @@ pub fn add(edit router: backend.Router) {
   editions.add_routes(edit router)
   people.add_routes(edit router)
   publishing.add_routes(edit router)
+  queue.add_routes(edit router)
   reset.add_routes(edit router)
   backend.add_sign_out(edit router, database)
   router.background(() => account_mail.send_codes(database))

@@ -7,6 +7,7 @@ import ./draft_screen
 import ./home_screen
 import ./my_case_screen
 import ./people_screen
+import ./queue_screen
 import ./reset_screens
 import ./sign_in { SignInForm }
 

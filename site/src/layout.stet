@@ -39,6 +39,9 @@ pub view Shell(children: view()) in Layout {
         if @me.role is :student {
           <NavLink section="my-case"><Icon name={icons.list_checks}/>"My case"</NavLink>
         }
+        if @me.role is not :student {
+          <NavLink section="cases"><Icon name={icons.inbox}/>"Cases"</NavLink>
+        }
         if @me.role is :bursar {
           <NavLink section="routes"><Icon name={icons.route}/>"Routes"</NavLink>
         }

@@ -28,7 +28,12 @@ pub view Questionnaire(routes: List<Route>, answers: Answers, on.choose: Choice)
       <p class="muted">"You weren't sure of these, and each could still change your result."</p>
       <ul class="list entries" tabindex="-1">
         for condition in @to_find_out key condition.question {
-          <EntryRow condition={condition} answer={:not_sure} note={condition.hint} on.choose={await on.choose(value)}/>
+          <EntryRow
+            condition={condition}
+            answer={:not_sure}
+            note={condition.hint}
+            on.choose={await on.choose(value)}
+          />
         }
       </ul>
     </section>
@@ -39,8 +44,17 @@ pub view Questionnaire(routes: List<Route>, answers: Answers, on.choose: Choice)
       <ul class="list entries" tabindex="-1">
         for condition in @answered key condition.question {
           answer = answers.get(condition.question) else continue
-          note = if answer is :not_sure { "No need to find out. It can't change your result." } else { "" }
-          <EntryRow condition={condition} answer={answer} note={note} on.choose={await on.choose(value)}/>
+          note = if answer is :not_sure {
+            "No need to find out. It can't change your result."
+          } else {
+            ""
+          }
+          <EntryRow
+            condition={condition}
+            answer={answer}
+            note={note}
+            on.choose={await on.choose(value)}
+          />
         }
       </ul>
     </section>
@@ -71,12 +85,21 @@ view EntryRow(condition: Condition, answer: Answer, note: Str, on.choose: Choice
       <span>{condition.question}</span>
       if not note.is_blank() { <small>{note}</small> }
     </div>
-    <AnswerButtons question={condition.question} chosen={answer} on.choose={await on.choose(value)}/>
+    <AnswerButtons
+      question={condition.question}
+      chosen={answer}
+      on.choose={await on.choose(value)}
+    />
   </li>
 }
 
 view AnswerButtons(question: Str, chosen: Answer?, on.choose: Choice) {
-  <div class="answer-buttons" class.segmented={chosen is not none} role="group" aria-label={question}>
+  <div
+    class="answer-buttons"
+    class.segmented={chosen is not none}
+    role="group"
+    aria-label={question}
+  >
     for answer in Answer.all key answer {
       <button
         aria-label="{answer_label(answer)}: {question}"

@@ -14,7 +14,9 @@ pub view Result(routes: List<Route>, answers: Answers) {
       :does_not_qualify => <Banner tone={:failed} title="You don't qualify">
         "Each route has a condition that you don't meet. If an answer is wrong, change it before a clerk records the final decision."
       </Banner>
-      :undecided => <Banner tone={:open} title="Still undecided">{whats_left(routes, answers)}</Banner>
+      :undecided => <Banner tone={:open} title="Still undecided">
+        {whats_left(routes, answers)}
+      </Banner>
     }
   </div>
 }
@@ -26,7 +28,12 @@ fn whats_left(routes: [Route], answers: Answers) -> Text {
 }
 
 pub view Banner(tone: verdict.Standing, title: Str, children: view()) {
-  <div class="result" class.is-met={tone is :met} class.is-failed={tone is :failed} class.is-waiting={tone is :open}>
+  <div
+    class="result"
+    class.is-met={tone is :met}
+    class.is-failed={tone is :failed}
+    class.is-waiting={tone is :open}
+  >
     match tone {
       :met => <Icon name={icons.circle_check}/>
       :failed => <Icon name={icons.circle_x}/>

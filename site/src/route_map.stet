@@ -39,7 +39,9 @@ view RouteProgress(route: Route, answers: Answers, deciding: List<Condition>, is
         :met => <span class="badge success">"Met"</span>
         :failed => <span class="badge danger">"Closed"</span>
         :open if is_settled => <span class="badge">"Not needed"</span>
-        :open => <span class="badge primary">"Open, {asking.missing_count(route, answers)} to go"</span>
+        :open => <span class="badge primary">
+          "Open, {asking.missing_count(route, answers)} to go"
+        </span>
       }
     </header>
     <div class="track" aria-hidden="true">

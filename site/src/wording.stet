@@ -10,5 +10,8 @@ pub table answer_label(answer: Answer) -> Str {
 
 // As in “Income” and “Care”.
 pub fn routes_that_are(standing: Standing, routes: [Route], answers: Answers) -> Text {
-  routes.filter(it => route_standing(it, answers) == standing).map(it => "“{it.name}”").join(" and ")
+  routes
+    .filter(it => route_standing(it, answers) == standing)
+    .map(it => "“{it.name}”")
+    .join(" and ")
 }

@@ -1,0 +1,131 @@
+// The office's list of cases, in piles.
+import extra/data_table
+import extra/data_table { DataTable, Query }
+import widgets/relative_time { RelativeTime }
+import widgets/tabs
+import ../../src/queue { CaseRow, Holdup, Pile, Queue, Stage }
+import ./layout { Shell }
+
+table pile_label(pile: Pile) -> Str {
+  :ready     => "Ready to decide"
+  :undecided => "Undecided"
+  :decided   => "Decided"
+}
+
+table empty_text(pile: Pile) -> Str {
+  :ready     => "Nothing is waiting for a decision. A case comes here once its answers settle it."
+  :undecided => "No student is undecided."
+  :decided   => "No final decisions have been recorded yet."
+}
+
+fn size_of(pile: Pile, found: Queue) -> Int {
+  match pile {
+    :ready => found.ready
+    :undecided => found.undecided
+    :decided => found.decided
+  }
+}
+
+view QueueScreen(
+  edit pile: Pile = :ready,
+  edit search: Text = "",
+  edit sort: Text = "",
+  edit page: Int = 1,
+  edit page_size: Int = 25,
+) at "/cases" in Shell {
+  live query = Query { search: @search, sort: @sort, page: @page, page_size: @page_size }
+  live found = await Server.queue.list(@pile, Query {
+    search: @search,
+    sort: @sort,
+    page: @page,
+    page_size: @page_size,
+  })
+
+  <title>"Cases"</title>
+  <header><h1>"Cases"</h1></header>
+  <tabs.Tabs
+    id="piles"
+    aria-label="Cases"
+    items={Pile.all}
+    selected={@pile}
+    on.select={(@pile, @page) = (value, 1)}
+  >
+    view label(each_pile) { "{pile_label(each_pile)} ({size_of(each_pile, @found)})" }
+  </tabs.Tabs>
+  <tabs.Panel id="piles">
+    if size_of(@pile, @found) == 0 {
+      <p class="empty">{empty_text(@pile)}</p>
+    } else {
+      <CaseTable
+        page={@found.page}
+        query={@query}
+        on.query={
+          (@search, @sort, @page, @page_size) =
+            (value.search, value.sort, value.page, value.page_size)
+        }
+      />
+    }
+  </tabs.Panel>
+  if @pile is :undecided and not @found.holdups.is_empty() {
+    <Holdups holdups={@found.holdups} out_of={@found.undecided}/>
+  }
+}
+
+view CaseTable(page: data_table.ServerPage<CaseRow>, query: Query, on.query: Query) {
+  live columns = [
+    data_table.column("name", "Student"),
+    data_table.column("stage", "Result"),
+    data_table.column("detail", "Why", sortable: false, cell_class: "wrap"),
+    data_table.column("changed_at", "Last change"),
+  ]
+  live table = data_table.table(
+    page.rows,
+    row => row.id,
+    @columns,
+    query,
+    default_sort: "changed_at",
+    server_total: page.total,
+    is_loading: page.query != query,
+    on.query: on.query(value),
+  )
+
+  <DataTable table={@table} label="Cases">
+    view cell(row, field) {
+      match field {
+        "name" => <div class="person">
+          <a class="row-link" href="/cases/{row.id}">{row.name}</a>
+          <small>{row.email}</small>
+        </div>
+        "stage" => <StageBadge stage={row.stage}/>
+        "detail" => <span class="detail">{row.detail}</span>
+        else => <RelativeTime at={row.changed_at} is_past={true}/>
+      }
+    }
+  </DataTable>
+}
+
+view StageBadge(stage: Stage) {
+  match stage {
+    :qualifies => <span class="badge success">"Qualifies"</span>
+    :does_not_qualify => <span class="badge danger">"Doesn't qualify"</span>
+    :undecided => <span class="badge primary">"Undecided"</span>
+    :granted => <span class="badge success">"Granted"</span>
+    :refused => <span class="badge danger">"Refused"</span>
+  }
+}
+
+view Holdups(holdups: List<Holdup>, out_of: Int) {
+  <section>
+    <h2>"What students aren't sure of"</h2>
+    <p class="muted">"This only counts a “not sure” that could still change someone's result."</p>
+    <ul class="list holdups">
+      for holdup in holdups {
+        <li>
+          <div>{holdup.question}</div>
+          <progress aria-hidden="true" max={out_of} value={holdup.students}></progress>
+          <span>{holdup.students.with_noun("student", "students")}</span>
+        </li>
+      }
+    </ul>
+  </section>
+}

@@ -1,0 +1,123 @@
+// The office's list of cases.
+import fields
+import text_search
+import unicode
+import extra/data_table
+import extra/data_table { Query }
+import server/backend { Staff, User }
+import ../share/asking
+import ../share/verdict { route_standing, verdict_for }
+import ./cases { CaseFile }
+import ./state { State }
+
+pub type Pile = ready | undecided | decided
+pub type Stage = qualifies | does_not_qualify | undecided | granted | refused
+
+// `detail` is the routes that are met, or what the case is waiting for.
+pub data CaseRow {
+  id: Text,
+  name: Text,
+  email: Text,
+  stage: Stage,
+  detail: Text,
+  changed_at: Moment,
+}
+
+pub CaseRow is fields.Fields
+
+// A question whose "not sure" is keeping some students undecided.
+pub data Holdup { key question: Text, students: Int }
+
+// The counts and the holdups are of every case, whatever is being searched for.
+pub data Queue {
+  page: data_table.ServerPage<CaseRow>,
+  ready: Int,
+  undecided: Int,
+  decided: Int,
+  holdups: List<Holdup>,
+}
+
+export query list(staff: Staff, db: State, pile: Pile, query: Query) -> Queue {
+  files = cases.all_files(db, User.of_staff(staff))
+  rows = files.map(row_for)
+  Queue {
+    page: query.page_of(matching(rows.filter(row => is_in(row, pile)), query)),
+    ready: rows.count(row => is_in(row, :ready)),
+    undecided: rows.count(row => is_in(row, :undecided)),
+    decided: rows.count(row => is_in(row, :decided)),
+    holdups: holdups_in(files),
+  }
+}
+
+fn is_in(row: CaseRow, pile: Pile) -> Bool {
+  match pile {
+    :ready => row.stage is :qualifies | :does_not_qualify
+    :undecided => row.stage is :undecided
+    :decided => row.stage is :granted | :refused
+  }
+}
+
+fn row_for(file: CaseFile) -> CaseRow {
+  stage = stage_of(file)
+  CaseRow {
+    id: file.student_id,
+    name: file.name,
+    email: file.email,
+    stage,
+    detail: match stage {
+      :qualifies | :granted => routes_met(file)
+      :does_not_qualify | :refused => "Every route is closed"
+      :undecided => whats_missing(file)
+    },
+    changed_at: file.decision?.at else file.changed_at else panic("a case has an answer"),
+  }
+}
+
+fn stage_of(file: CaseFile) -> Stage {
+  match (file.decision?.outcome, verdict_for(file.routes, file.answers)) {
+    (some(:granted), _) => :granted
+    (some(:refused), _) => :refused
+    (none, :qualifies) => :qualifies
+    (none, :does_not_qualify) => :does_not_qualify
+    (none, :undecided) => :undecided
+  }
+}
+
+fn routes_met(file: CaseFile) -> Text {
+  file.routes.filter(it => route_standing(it, file.answers) == :met).map(it => it.name).join(", ")
+}
+
+fn whats_missing(file: CaseFile) -> Text {
+  deciding = asking.deciding_conditions(file.routes, file.answers)
+  unsure = deciding.count(it => file.answers.has(it.question))
+  match (unsure, deciding.size - unsure) {
+    (0, unanswered) => "{unanswered} unanswered"
+    (_, 0) => "{unsure} not sure"
+    (_, unanswered) => "{unsure} not sure, {unanswered} unanswered"
+  }
+}
+
+fn matching(take rows: List<CaseRow>, query: Query) -> List<CaseRow> {
+  words = query.search_words()
+  rows.retain(row => words.all(word => text_search.contains("{row.name} {row.email}", word)))
+  order = query.order("changed_at")
+  match order.field {
+    "name" => rows.sort_by(row => unicode.name_key(row.name))
+    "stage" => rows.sort_by(row => (Int(row.stage), row.changed_at))
+    else => rows.sort_by(row => row.changed_at)
+  }
+
+  if order.is_descending { rows.reverse() }
+  rows
+}
+
+fn holdups_in(files: [CaseFile]) -> List<Holdup> {
+  var counts = Map<Text, Int>()
+  for file in files {
+    for condition in asking.deciding_conditions(file.routes, file.answers) {
+      if file.answers.has(condition.question) { counts.get_or_insert(condition.question, 0) += 1 }
+    }
+  }
+
+  counts.map((question, students) => Holdup { question, students }).sorted_by(it => -it.students)
+}

@@ -1,0 +1,64 @@
+import test_tabs { BrowserTab, css }
+import server/scenarios { becomes_true }
+import ../account { joined }
+import ../cases { say }
+import ../decisions { finalize, new_clerk, qualified }
+import ../main { play }
+import ../publishing { open_applications }
+
+with scenarios, test_tabs
+
+fn names(tab: BrowserTab) -> List<Text> { tab.texts(css(".row-link")) }
+
+test "each case is in the right pile, with its reason, and the longest wait comes first" {
+  play(() => {
+    (_, cal) = (open_applications(), new_clerk())
+    (_, bo, cy, di) = (qualified("zed"), joined("bo"), joined("cy"), joined("di"))
+    say(bo, "Enrolled?", :no)
+    say(cy, "Low income?", :not_sure)
+    say(cy, "In care?", :not_sure)
+    say(cy, "Sponsored?", :yes)
+    say(di, "Enrolled?", :not_sure)
+    say(di, "In care?", :not_sure)
+    finalize(cal, qualified("ed"), :granted)
+    _ = joined("never-began")
+
+    tab = cal.open_tab("/")
+    expect tab.texts(css("[role=tab]"))[..3]
+      == ["Ready to decide (2)", "Undecided (2)", "Decided (1)"]
+    expect names(tab) == ["zed", "bo"]
+    expect tab.texts(css("td .badge, .detail"))
+      == ["Qualifies", "Care", "Doesn't qualify", "Every route is closed"]
+
+    tab.click("Undecided (2)")
+    expect names(tab) == ["cy", "di"]
+    expect tab.texts(css(".detail")) == ["1 not sure, 1 unanswered", "2 not sure, 2 unanswered"]
+    expect tab.texts(css(".holdups li > :not(progress)"))
+      == ["In care?", "2 students", "Enrolled?", "1 student"]
+
+    tab.click("Decided (1)")
+    expect names(tab) == ["ed"] and tab.texts(css("td .badge")) == ["Granted"]
+  })
+}
+
+test "the list follows students' answers, and can be searched, sorted and paged" {
+  play(() => {
+    tab = open_applications().open_tab("/cases")
+    expect tab.has_text(css(".empty"), "Nothing is waiting for a decision.")
+    for name in ["cy", "Ann", "bo"] { _ = qualified(name) }
+    expect becomes_true(15s, () => names(tab) == ["cy", "Ann", "bo"])
+    tab.visit("/cases?sort=-name")
+    expect names(tab) == ["cy", "bo", "Ann"]
+    tab.visit("/cases?search=bo@")
+    expect names(tab) == ["bo"] and tab.is_visible("Ready to decide (3)")
+    tab.visit("/cases?page_size=2&page=2")
+    expect names(tab) == ["bo"]
+  })
+}
+
+test "a student who opens the list sees nobody" {
+  play(() => {
+    (_, _, tab) = (open_applications(), qualified("ann"), joined("bo").open_tab("/cases"))
+    expect tab.is_visible("Back to the start") and not tab.screen().contains("ann")
+  })
+}
