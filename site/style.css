@@ -55,6 +55,8 @@ fieldset[name=code] { display: contents }
 .result h2 { font: 600 1.5rem/1.2 var(--font-heading); color: var(--tone); margin: 0 0 .25rem }
 .result p { margin: 0; overflow-wrap: anywhere }
 
+.written { margin: 0; white-space: pre-wrap; overflow-wrap: anywhere }
+
 .question { display: grid; gap: 1rem; padding: 1.75rem }
 .question h2 { font: 600 1.625rem/1.25 var(--font-heading); overflow-wrap: anywhere }
 .question p { margin: 0 }

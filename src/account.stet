@@ -11,10 +11,15 @@ pub type UserName = state.UserName
 
 pub fn name_of(db: State, user_id: Str) -> Text { db.names.get(user_id) else "" }
 
-pub data Me { name: Text, role: Role }
+// A student who becomes a clerk keeps their case.
+pub data Me { name: Text, role: Role, has_case: Bool }
 
 export query me(user: User, db: State) -> Me {
-  Me { name: name_of(db, user.id), role: roles.with_rank(user.role) }
+  Me {
+    name: name_of(db, user.id),
+    role: roles.with_rank(user.role),
+    has_case: db.cases.has(user.id),
+  }
 }
 
 // The page calls this twice: the first call mails a code, and the second brings it. Without that, a

@@ -5,7 +5,16 @@ import server/private_rows { Private }
 import ../share/verdict { verdict_for }
 import ./access
 import ./cases { CaseFile }
-import ./state { Decision, Note, Outcome, State }
+import ./state { Decision, State }
+
+pub type Note = state.Note
+pub type Outcome = state.Outcome
+
+pub data Review { file: CaseFile, is_own: Bool }
+
+export query review(staff: Staff, db: State, id: Text) -> Review {
+  Review { file: cases.existing_file(db, User.of_staff(staff), id), is_own: id == staff.id }
+}
 
 // What the clerk had in front of them: which answers, under which routes.
 pub data Basis { student_id: Text, revision: Int, edition: Int }

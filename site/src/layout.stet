@@ -36,7 +36,7 @@ pub view Shell(children: view()) in Layout {
     <header>
       <a class="brand" href="/"><Icon name={icons.signpost}/>{app_name}</a>
       <nav>
-        if @me.role is :student {
+        if @me.role is :student or @me.has_case {
           <NavLink section="my-case"><Icon name={icons.list_checks}/>"My case"</NavLink>
         }
         if @me.role is not :student {

@@ -3,7 +3,7 @@ import calls { Seen }
 import ../../src/cases { CaseFile, Entry }
 import ./layout { Shell }
 import ./questionnaire { Questionnaire }
-import ./result { Result }
+import ./result { FinalDecision, Result }
 import ./route_map { RouteMap }
 
 view MyCaseScreen() at "/my-case" in Shell {
@@ -23,20 +23,28 @@ view MyCaseScreen() at "/my-case" in Shell {
 view MyCase(file: CaseFile) {
   <hgroup>
     <h1>"Your fee waiver"</h1>
-    <p>"Answer what you can. Each answer is saved at once, and the bursar's office can see it."</p>
+    if file.decision is none {
+      <p>
+        "Answer what you can. Each answer is saved at once, and the bursar's office can see it."
+      </p>
+    }
   </hgroup>
   <div class="case">
     <div>
-      <Result routes={file.routes} answers={file.answers}/>
-      <Questionnaire
-        routes={file.routes}
-        answers={file.answers}
-        on.choose={
-          shown = Entry { question: value.question, answer: value.was }
-          // allow(unchecked-edit): The student picks the answer itself, and `shown` only stops a late one.
-          await Server.cases.answer(Seen.of(shown), value.answer)
-        }
-      />
+      if file.decision is some(decision) {
+        <FinalDecision decision={decision} file={file}/>
+      } else {
+        <Result routes={file.routes} answers={file.answers}/>
+        <Questionnaire
+          routes={file.routes}
+          answers={file.answers}
+          on.choose={
+            shown = Entry { question: value.question, answer: value.was }
+            // allow(unchecked-edit): The student picks the answer itself, and `shown` only stops a late one.
+            await Server.cases.answer(Seen.of(shown), value.answer)
+          }
+        />
+      }
     </div>
     <aside><RouteMap routes={file.routes} answers={file.answers}/></aside>
   </div>

@@ -1,8 +1,10 @@
 // The banner that tells a student where they stand.
 import icons { Icon }
+import locale
 import ../../share/asking
 import ../../share/scheme { Route }
 import ../../share/verdict { Answers, route_standing, verdict_for }
+import ../../src/cases { CaseFile, Ruling }
 import ./wording { routes_that_are }
 
 pub view Result(routes: List<Route>, answers: Answers) {
@@ -25,6 +27,20 @@ fn whats_left(routes: [Route], answers: Answers) -> Text {
   open = routes.count(it => route_standing(it, answers) == :open)
   facts = asking.deciding_conditions(routes, answers).size
   "{open.with_noun("route is", "routes are")} open, and {facts.with_noun("fact", "facts")} could change your result."
+}
+
+pub view FinalDecision(decision: Ruling, file: CaseFile) {
+  live signed = "{decision.clerk} recorded this final decision on {locale.date_time(decision.at)}."
+
+  match decision.outcome {
+    :granted => <Banner tone={:met} title="Waiver granted">
+      "Every condition of {routes_that_are(:met, file.routes, file.answers)} is met. {@signed}"
+    </Banner>
+    :refused => <Banner tone={:failed} title="Waiver refused">
+      "Each route has a condition that isn't met. {@signed}"
+    </Banner>
+  }
+  if not decision.note.is_blank() { <blockquote class="written">{decision.note}</blockquote> }
 }
 
 pub view Banner(tone: verdict.Standing, title: Str, children: view()) {
