@@ -83,3 +83,11 @@ fieldset[name=code] { display: contents }
 .holdups > li { align-items: center }
 .holdups progress { flex: none; width: min(14rem, 20vw) }
 .holdups span { flex: none; width: 6.5rem; text-align: end }
+
+.history ol { display: grid; gap: .875rem; margin: .5rem 0 0; padding: 0; list-style: none }
+.history li { display: grid; gap: .375rem }
+.history li > p:first-child { display: flex; justify-content: space-between; gap: 1rem; max-width: none; margin: 0; font-size: .875rem; color: var(--muted-foreground); overflow-wrap: anywhere }
+.history b { color: var(--foreground); font-weight: 600 }
+.history time { flex: none }
+.history .written { justify-self: start; padding: .625rem .875rem; border-radius: var(--radius); background: var(--muted) }
+.history .from-office .written { background: color-mix(in oklab, var(--primary) 12%, var(--background)) }

@@ -4,9 +4,10 @@ import calls
 import server/backend { Staff, Tx, User }
 import server/private_rows
 import server/private_rows { Private }
+import server/store
 import ./roles
 import ./roles { Role }
-import ./state { Case, Decision, Edition, State }
+import ./state { Case, Decision, Edition, Event, State }
 
 // Everyone who is signed in may read what has been published.
 pub fn current_edition(db: State, _user: User) -> Edition? { db.editions.get(db.current_edition()) }
@@ -31,7 +32,7 @@ fn may_see_case(user: User, student_id: Str) -> Bool {
 
 // A student gets the same refusal for anyone else's id, whether or not that person has a case.
 fn check_may_see_case(user: User, student_id: Str) {
-  if not may_see_case(user, student_id) { fail calls.not_found("There's no such case.") }
+  if not may_see_case(user, student_id) { fail no_such_case() }
 }
 
 // Gives none if the student hasn't answered anything.
@@ -44,6 +45,29 @@ pub fn decision(db: State, user: User, student_id: Str) -> Decision? {
   check_may_see_case(user, student_id)
   open_for(user, student_id, try db.decisions.get(student_id))
 }
+
+// A page of a case's history, newest first, with each event's id.
+pub fn events(
+  db: State,
+  user: User,
+  student_id: Str,
+  cursor: Str,
+  limit: Int,
+) -> store.Page<(Text, Event)> {
+  check_may_see_case(user, student_id)
+  newest_first = db.history.all().under(student_id).reversed()
+  newest_first.page(
+    cursor,
+    limit,
+    (key, stored) => some((copy key.1, open_for(user, student_id, stored))),
+  )
+}
+
+pub fn check_may_write(tx: Tx, student_id: Str) {
+  if student_id != tx.user_id and tx.role < Role.clerk.rank() { fail no_such_case() }
+}
+
+pub fn no_such_case() -> calls.CallError { calls.not_found("There's no such case.") }
 
 pub fn check_may_decide(tx: Tx, student_id: Str) {
   if student_id == tx.user_id {

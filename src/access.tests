@@ -1,8 +1,10 @@
 import server/access_test { Customer }
 import server/scenarios { anonymous }
 import server/two_worlds
+import ../share/verdict
 import ./account { joined, signed_in }
-import ./cases { say }
+import ./cases { own_case, say }
+import ./history
 import ./main { play }
 import ./people { invited }
 import ./publishing { open_applications }
@@ -67,7 +69,8 @@ fn play_when_open(scene: fn()) {
 // prints a line to add here, and a release waits for that.
 fn set_up_users(name: Str) -> Customer {
   (user, signed_out, bursar) = (joined(name), joined("old-{name}"), signed_in("bursar"))
-  say(user, "Enrolled?", :yes)
+  for answer in verdict.Answer.all { say(user, "Enrolled?", answer) }
+  user.send(Server.history.write(own_case(user).student_id, "A message from {name}"))
   expect signed_out.post("/_calls/sign_out", "").status() == 204
   ((clerk, _), (leaver, leaver_id)) =
     (invited("clerk-{name}", :clerk), invited("left-{name}", :clerk))
@@ -76,7 +79,7 @@ fn set_up_users(name: Str) -> Customer {
     staff: [copy bursar, copy clerk],  // They may see every user's data.
     staff_only: [
       "/_calls/people/*", "/_calls/draft/*", "/_calls/publishing/*", "/_calls/decisions/*",
-      "/_calls/queue/*",
+      "/_calls/queue/*", "/_calls/history/mark_read",
     ],
     refused: [(signed_out, "/_calls/account/me"), (clerk, only_for_bursars)],
     leavers: [(leaver, bursar.new_call(Server.people.set_disabled(leaver_id, true)))],

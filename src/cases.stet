@@ -7,6 +7,7 @@ import ../share/scheme { Routes }
 import ../share/verdict { Answer, Answers }
 import ./access
 import ./account
+import ./history
 import ./state { Case, Outcome, State }
 
 pub data Ruling { outcome: Outcome, clerk: Text, note: Text, at: Moment }
@@ -53,7 +54,7 @@ pub fn file_of(db: State, user: User, student_id: Str) -> CaseFile? {
 // For the office, which only deals with students who have begun.
 pub fn existing_file(db: State, user: User, student_id: Str) -> CaseFile {
   if file_of(db, user, student_id) is some(file) and file.changed_at is not none { return file }
-  fail calls.not_found("There's no such case.")
+  fail access.no_such_case()
 }
 
 pub fn all_files(db: State, user: User) -> List<CaseFile> {
@@ -85,6 +86,9 @@ export mutation answer(user: User, edit db: State, edit tx: Tx, seen: Seen<Entry
   email = tx.members.get(tx.user_id)?.name else panic("whoever is signed in is a member")
   case = Case { email, answers, revision: file.revision + 1, changed_at: tx.now }
   db.cases.put(tx.user_id, Private(tx.user_id, case))
+  if previous is some(was) {
+    history.record(edit db, edit tx, copy tx.user_id, :changed_answer(question, was, answer))
+  }
 }
 
 // The office keeps no fact about a student that it had no reason to ask for.

@@ -5,6 +5,7 @@ import server/private_rows { Private }
 import ../share/verdict { verdict_for }
 import ./access
 import ./cases { CaseFile }
+import ./history
 import ./state { Decision, State }
 
 pub type Note = state.Note
@@ -42,6 +43,7 @@ export mutation decide(
   }
 
   db.decisions.insert(basis.student_id, Private(basis.student_id, decision))
+  history.record(edit db, edit tx, basis.student_id, :decided(outcome, note))
 }
 
 // The store's rules would all hold if nothing could be decided, so this claims exactly when it can.

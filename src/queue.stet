@@ -10,7 +10,8 @@ import ../share/verdict { route_standing, verdict_for }
 import ./cases { CaseFile }
 import ./state { State }
 
-pub type Pile = ready | undecided | decided
+// A case with an unread message is in that pile as well as its own.
+pub type Pile = ready | undecided | unread | decided
 pub type Stage = qualifies | does_not_qualify | undecided | granted | refused
 
 // `detail` is the routes that are met, or what the case is waiting for.
@@ -21,6 +22,7 @@ pub data CaseRow {
   stage: Stage,
   detail: Text,
   changed_at: Moment,
+  has_unread: Bool,
 }
 
 pub CaseRow is fields.Fields
@@ -33,17 +35,19 @@ pub data Queue {
   page: data_table.ServerPage<CaseRow>,
   ready: Int,
   undecided: Int,
+  unread: Int,
   decided: Int,
   holdups: List<Holdup>,
 }
 
 export query list(staff: Staff, db: State, pile: Pile, query: Query) -> Queue {
   files = cases.all_files(db, User.of_staff(staff))
-  rows = files.map(row_for)
+  rows = files.map(file => row_for(file, has_unread: db.unread.has(file.student_id)))
   Queue {
     page: query.page_of(matching(rows.filter(row => is_in(row, pile)), query)),
     ready: rows.count(row => is_in(row, :ready)),
     undecided: rows.count(row => is_in(row, :undecided)),
+    unread: rows.count(row => is_in(row, :unread)),
     decided: rows.count(row => is_in(row, :decided)),
     holdups: holdups_in(files),
   }
@@ -53,11 +57,12 @@ fn is_in(row: CaseRow, pile: Pile) -> Bool {
   match pile {
     :ready => row.stage is :qualifies | :does_not_qualify
     :undecided => row.stage is :undecided
+    :unread => row.has_unread
     :decided => row.stage is :granted | :refused
   }
 }
 
-fn row_for(file: CaseFile) -> CaseRow {
+fn row_for(file: CaseFile, has_unread: Bool) -> CaseRow {
   stage = stage_of(file)
   CaseRow {
     id: file.student_id,
@@ -70,6 +75,7 @@ fn row_for(file: CaseFile) -> CaseRow {
       :undecided => whats_missing(file)
     },
     changed_at: file.decision?.at else file.changed_at else panic("a case has an answer"),
+    has_unread,
   }
 }
 

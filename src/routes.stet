@@ -7,6 +7,7 @@ import ./cases
 import ./decisions
 import ./draft
 import ./editions
+import ./history
 import ./people
 import ./publishing
 import ./queue
@@ -27,6 +28,7 @@ pub fn add(edit router: backend.Router) {
   decisions.add_routes(edit router)
   draft.add_routes(edit router)
   editions.add_routes(edit router)
+  history.add_routes(edit router)
   people.add_routes(edit router)
   publishing.add_routes(edit router)
   queue.add_routes(edit router)

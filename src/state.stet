@@ -6,7 +6,7 @@ import server/private_rows { Private }
 import server/saved_state
 import server/store
 import ../share/scheme { Condition, RoutePlan, Routes }
-import ../share/verdict { Answers, verdict_for }
+import ../share/verdict { Answer, Answers, verdict_for }
 import ./roles { Role }
 
 // A form shows the message that follows each `where`.
@@ -36,6 +36,16 @@ pub data Decision {
   at: Moment,
 }
 
+pub type Message = Text
+  where not it.is_blank() and it.char_count() <= 2_000, "Write up to 2,000 characters."
+
+pub type Happening =
+  | wrote(message: Text)
+  | changed_answer(question: Text, was: Answer, now: Answer)
+  | decided(outcome: Outcome, note: Text)
+
+pub data Event { at: Moment, author_id: Text, what: Happening }
+
 pub type State {
   // By user id. Show these to others, and not email addresses.
   pub names: store.Table<Text, UserName> = store.Table(),
@@ -50,6 +60,12 @@ pub type State {
   // By the student's id, which is also each row's owner.
   pub cases: store.Table<Text, Private<Case>> = store.Table(),
   pub decisions: store.Table<Text, Private<Decision>> = store.Table(),
+
+  // By the student's id, and then in order. This only grows, so it's kept out of memory.
+  pub history: store.Table<(Text, Text), Private<Event>, store.OnDisk> = store.Table(),
+
+  // The id of each student's last message, until the office has dealt with it.
+  pub unread: store.Table<Text, Text> = store.Table(),
 }
 
 pub State is store.Tables
@@ -75,7 +91,7 @@ pub State is saved_state.Stored {
   // This runs after every change, whichever mutation, job or sign-up made it. If a rule is broken,
   // nothing is saved. `stet prove` shows that no code can break one that has a `proved require`.
   fn rules(before: State, after: State, edit tx: saved_state.Tx) {
-    State { names, conditions, plans, editions, cases, decisions } = after
+    State { names, conditions, plans, editions, cases, decisions, history, unread: _ } = after
     is_staff = tx.role >= Role.clerk.rank()
     is_bursar = tx.role >= Role.bursar.rank()
 
@@ -139,6 +155,14 @@ pub State is saved_state.Stored {
 
     kept_founded = tx.keeps_rule("a decision agrees with the latest answers and routes", is_founded)
     proved require kept_founded
+
+    only_additions = history.all_changes(before.history, (key, old_row, new_row) => {
+      old_row is none and new_row?.owner == key.0 and (is_staff or key.0 == tx.user_id)
+    })
+
+    kept_history =
+      tx.keeps_rule("a history is only added to, by its student or staff", only_additions)
+    proved require kept_history
   }
 }
 

@@ -39,6 +39,8 @@ fn sample_state() -> State {
   sample.cases.insert("cy", case_of("cy", :not_sure, revision: 2))
   sample.cases.insert("di", case_of("di", :yes, revision: 2))
   sample.decisions.insert("di", decision_on("di", :granted))
+  greeting = Event { at: Moment.epoch(), author_id: "ann", what: :wrote("Hi") }
+  sample.history.insert(("ann", "1"), Private("ann", greeting))
   sample
 }
 
@@ -126,4 +128,14 @@ test "a decision agrees with the latest answers and routes" {
     db.editions.put(2, edition_asking("A carer?"))
     db.decisions.put("ann", decision_on("ann", :granted))
   })
+}
+
+test "a history is only added to, by its student or staff" {
+  line = Private("ann", Event { at: Moment.epoch(), author_id: "ann", what: :wrote("Hello") })
+  expect is_allowed("ann", :student, db => db.history.put(("ann", "2"), line))
+  expect is_allowed("cal", :clerk, db => db.history.put(("ann", "2"), line))
+  expect not is_allowed("bo", :student, db => db.history.put(("ann", "2"), line))
+  expect not is_allowed("cal", :clerk, db => db.history.put(("bo", "2"), line))
+  expect not is_allowed("bea", :bursar, db => db.history.put(("ann", "1"), line))
+  expect not is_allowed("bea", :bursar, db => db.history.remove(("ann", "1")))
 }

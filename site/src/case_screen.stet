@@ -7,6 +7,7 @@ import ../../share/asking
 import ../../share/verdict { verdict_for }
 import ../../src/cases { CaseFile }
 import ../../src/decisions { Basis, Outcome }
+import ./history_panel { HistoryPanel }
 import ./layout { Shell }
 import ./result { Banner, FinalDecision }
 import ./route_map { RouteMap }
@@ -37,6 +38,7 @@ view CaseScreen(id: Text) at "/cases/{id}" in Shell {
       } else {
         <OpenCase file={@file} is_own={@review.is_own}/>
       }
+      <HistoryPanel student_id={id} is_office={not @review.is_own}/>
     </div>
     <aside><RouteMap routes={@file.routes} answers={@file.answers}/></aside>
   </div>

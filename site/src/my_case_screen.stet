@@ -1,6 +1,7 @@
 // A student's own case.
 import calls { Seen }
 import ../../src/cases { CaseFile, Entry }
+import ./history_panel { HistoryPanel }
 import ./layout { Shell }
 import ./questionnaire { Questionnaire }
 import ./result { FinalDecision, Result }
@@ -44,6 +45,9 @@ view MyCase(file: CaseFile) {
             await Server.cases.answer(Seen.of(shown), value.answer)
           }
         />
+      }
+      if file.changed_at is not none {
+        <HistoryPanel student_id={file.student_id} is_office={false}/>
       }
     </div>
     <aside><RouteMap routes={file.routes} answers={file.answers}/></aside>

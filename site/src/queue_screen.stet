@@ -9,12 +9,14 @@ import ./layout { Shell }
 table pile_label(pile: Pile) -> Str {
   :ready     => "Ready to decide"
   :undecided => "Undecided"
+  :unread    => "Needs a reply"
   :decided   => "Decided"
 }
 
 table empty_text(pile: Pile) -> Str {
   :ready     => "Nothing is waiting for a decision. A case comes here once its answers settle it."
   :undecided => "No student is undecided."
+  :unread    => "Every message has been dealt with."
   :decided   => "No final decisions have been recorded yet."
 }
 
@@ -22,6 +24,7 @@ fn size_of(pile: Pile, found: Queue) -> Int {
   match pile {
     :ready => found.ready
     :undecided => found.undecided
+    :unread => found.unread
     :decided => found.decided
   }
 }
@@ -96,7 +99,10 @@ view CaseTable(page: data_table.ServerPage<CaseRow>, query: Query, on.query: Que
           <a class="row-link" href="/cases/{row.id}">{row.name}</a>
           <small>{row.email}</small>
         </div>
-        "stage" => <StageBadge stage={row.stage}/>
+        "stage" => <span class="row">
+          <StageBadge stage={row.stage}/>
+          if row.has_unread { <span class="badge warning">"New message"</span> }
+        </span>
         "detail" => <span class="detail">{row.detail}</span>
         else => <RelativeTime at={row.changed_at} is_past={true}/>
       }

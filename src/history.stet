@@ -1,0 +1,61 @@
+// What has happened on a case, including the messages between the student and the office.
+import calls { Seen }
+import server/backend { Staff, Tx, User }
+import server/private_rows { Private }
+import ./access
+import ./account
+import ./cases
+import ./state { Event, State }
+
+pub type Happening = state.Happening
+pub type Message = state.Message
+
+pub data Line { key id: Text, at: Moment, author: Text, is_by_student: Bool, what: Happening }
+
+// `next` is the cursor for the earlier lines. `unread` is the id of the student's last message, if
+// the office hasn't dealt with it.
+pub data Lines { lines: List<Line>, next: Text?, unread: Text? }
+
+const page_size = 25
+
+// Gives the newest lines first. The first cursor is "".
+export query lines(user: User, db: State, student_id: Text, cursor: Text) -> Lines {
+  page = access.events(db, user, student_id, cursor, page_size)
+  Lines {
+    lines: page.items.map(((id, event)) => Line {
+      id,
+      at: event.at,
+      author: account.name_of(db, event.author_id),
+      is_by_student: event.author_id == student_id,
+      what: event.what,
+    }),
+    next: page.next,
+    unread: db.unread.get(student_id),
+  }
+}
+
+export mutation write(user: User, edit db: State, edit tx: Tx, student_id: Text, message: Message) {
+  access.check_may_write(tx, student_id)
+  _ = cases.existing_file(db, user, student_id)
+  id = record(edit db, edit tx, student_id, :wrote(message))
+  if student_id == tx.user_id {
+    db.unread.put(student_id, id)
+  } else {
+    db.unread.remove(student_id)
+  }
+}
+
+// For a message that needs no reply. `seen` is its id, so that a later one isn't cleared unread.
+export mutation mark_read(_: Staff, edit db: State, student_id: Text, seen: Seen<Text>) {
+  newest = db.unread.get(student_id) else return
+  seen.check_unchanged(newest, message: "They've written again since you looked.")
+  db.unread.remove(student_id)
+}
+
+// Returns the new line's id.
+pub fn record(edit db: State, edit tx: Tx, student_id: Str, what: Happening) -> ignorable Text {
+  id = tx.new_id()
+  event = Event { at: tx.now, author_id: tx.user_id, what }
+  db.history.insert((student_id, id), Private(student_id, event))
+  id
+}

@@ -1,0 +1,84 @@
+import calls { Seen }
+import test_tabs { BrowserTab, css }
+import server/scenarios { becomes_true }
+import ../account { joined }
+import ../cases { own_case, say }
+import ../decisions { finalize, new_clerk, qualified }
+import ../history
+import ../main { play }
+import ../publishing { open_applications }
+import ./case_screen { open_case }
+
+with scenarios, test_tabs
+
+pub fn history_on(tab: BrowserTab) -> List<Text> {
+  tab.texts(css(".history li span, .history .written"))
+}
+
+test "a student asks for help, a clerk replies, and both see all that has happened" {
+  play(() => {
+    (_, ann, cal) = (open_applications(), joined("ann"), new_clerk())
+    say(ann, "Enrolled?", :not_sure)
+    home = ann.open_tab("/")
+    home.type("Write to the bursar's office", "Does part time count?")
+    home.click("Send")
+
+    office = cal.open_tab("/")
+    office.click("Needs a reply (1)")
+    office.click("ann")
+    office.type("Write to the student", "Not this year.")
+    office.click("Send")
+    say(ann, "Enrolled?", :no)
+    finalize(cal, ann, :refused)
+
+    expected: List<Text> = [
+      "cal refused the waiver",
+      "ann changed “Enrolled?” from Not sure to No",
+      "cal wrote",
+      "Not this year.",
+      "ann wrote",
+      "Does part time count?",
+    ]
+    expect becomes_true(15s, () => history_on(home) == expected and history_on(office) == expected)
+    office.click("All cases")
+    expect office.is_visible("Needs a reply (0)")
+  })
+}
+
+test "a message can be cleared with no reply, but not one that came after the clerk looked" {
+  play(() => {
+    (_, ann, cal) = (open_applications(), qualified("ann"), new_clerk())
+    id = own_case(ann).student_id
+    ann.send(Server.history.write(id, "Thanks!"))
+    seen = Seen.of(cal.send(Server.history.lines(id, "")).unread else never)
+    ann.send(Server.history.write(id, "Wait, one answer is wrong."))
+    expect cal.send(Server.history.mark_read(id, seen)) fails e
+      and e.message.contains("written again")
+    expect ann.send(Server.history.mark_read(id, seen)) fails e and e.kind is :forbidden
+
+    open_case(cal, ann).click("No reply needed")
+    expect cal.open_tab("/").is_visible("Needs a reply (0)")
+  })
+}
+
+test "a long history comes a page at a time" {
+  play(() => {
+    (_, ann) = (open_applications(), qualified("ann"))
+    for number in 1..=27 {
+      ann.send(Server.history.write(own_case(ann).student_id, "{number}"))
+    }
+
+    tab = ann.open_tab("/")
+    expect tab.count(css(".history .written")) == 25
+    tab.click("Show earlier")
+    expect tab.texts(css(".history .written"))[23..] == ["4", "3", "2", "1"]
+  })
+}
+
+test "another student can't read a case's history, or write in it" {
+  play(() => {
+    (_, id, bo) = (open_applications(), own_case(qualified("ann")).student_id, qualified("bo"))
+    expect bo.send(Server.history.lines(id, "")) fails e and e.kind is :not_found
+    expect bo.send(Server.history.write(id, "Hello")) fails e and e.kind is :not_found
+  })
+}
