@@ -69,6 +69,15 @@ pub fn check_may_write(tx: Tx, student_id: Str) {
 
 pub fn no_such_case() -> calls.CallError { calls.not_found("There's no such case.") }
 
+pub fn may_reopen(user: User, student_id: Str) -> Bool {
+  user.role >= Role.bursar.rank() and student_id != user.id
+}
+
+pub fn check_may_reopen(tx: Tx, student_id: Str) {
+  roles.check_is_bursar(tx.role)
+  check_may_decide(tx, student_id)
+}
+
 pub fn check_may_decide(tx: Tx, student_id: Str) {
   if student_id == tx.user_id {
     fail calls.forbidden("A colleague has to deal with your own case.")

@@ -53,7 +53,7 @@ test "another student can't tell whether Ann has a case" with scenarios {
 
 // List what a lower role may use after `except`, so that a route that's added later is refused too.
 const only_for_bursars = """
-  /_calls/people/* /_calls/draft/* /_calls/publishing/*
+  /_calls/people/* /_calls/draft/* /_calls/publishing/* /_calls/decisions/reopen
   except /_calls/people/list /_calls/people/invite /_calls/people/withdraw
   /_calls/people/set_disabled
   """

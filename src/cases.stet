@@ -24,6 +24,7 @@ pub data CaseFile {
   revision: Int,
   changed_at: Moment?,
   decision: Ruling?,
+  reopenings: Int,
 }
 
 // Gives none until the bursar has published something.
@@ -48,6 +49,7 @@ pub fn file_of(db: State, user: User, student_id: Str) -> CaseFile? {
       note: it.note,
       at: it.at,
     }),
+    reopenings: db.reopenings.get(student_id) else 0,
   }
 }
 

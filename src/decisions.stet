@@ -1,4 +1,4 @@
-// Recording the final decision on a settled case.
+// Recording the final decision on a settled case, and reopening one.
 import calls { Seen }
 import server/backend { Staff, Tx, User }
 import server/private_rows { Private }
@@ -11,14 +11,31 @@ import ./state { Decision, State }
 pub type Note = state.Note
 pub type Outcome = state.Outcome
 
-pub data Review { file: CaseFile, is_own: Bool }
+// What the clerk had in front of them: which answers, under which routes, and after how many
+// reopenings.
+pub data Basis { student_id: Text, revision: Int, edition: Int, reopenings: Int }
 
-export query review(staff: Staff, db: State, id: Text) -> Review {
-  Review { file: cases.existing_file(db, User.of_staff(staff), id), is_own: id == staff.id }
+fn Basis.new(file: CaseFile) -> Basis {
+  Basis {
+    student_id: file.student_id,
+    revision: file.revision,
+    edition: file.edition,
+    reopenings: file.reopenings,
+  }
 }
 
-// What the clerk had in front of them: which answers, under which routes.
-pub data Basis { student_id: Text, revision: Int, edition: Int }
+pub data Review { file: CaseFile, basis: Basis, is_own: Bool, may_reopen: Bool }
+
+export query review(staff: Staff, db: State, id: Text) -> Review {
+  user = User.of_staff(staff)
+  file = cases.existing_file(db, user, id)
+  Review {
+    file,
+    basis: Basis(file),
+    is_own: id == user.id,
+    may_reopen: access.may_reopen(user, id),
+  }
+}
 
 export mutation decide(
   staff: Staff,
@@ -50,7 +67,9 @@ export mutation decide(
 fn check_can_finalize(file: CaseFile, basis: Basis, outcome: Outcome) {
   claim succeeds
     == (file.decision is none
-      and (basis.revision, basis.edition) == (file.revision, file.edition)
+      and basis.revision == file.revision
+      and basis.edition == file.edition
+      and basis.reopenings == file.reopenings
       and verdict_for(file.routes, file.answers)
         == (if outcome == :granted { :qualifies } else { :does_not_qualify }))
 
@@ -66,9 +85,31 @@ fn check_can_finalize(file: CaseFile, basis: Basis, outcome: Outcome) {
     fail calls.invalid("New routes have been published since you looked. Check the case again.")
   }
 
+  if basis.reopenings != file.reopenings {
+    fail calls.invalid("The bursar has reopened this case since you looked. Check it again.")
+  }
+
   match (verdict_for(file.routes, file.answers), outcome) {
     (:qualifies, :granted) | (:does_not_qualify, :refused) => return
     (:undecided, _) => fail calls.invalid("This case is still undecided, so it can't be finalized.")
     else => fail calls.invalid("A decision has to agree with the student's answers.")
   }
+}
+
+export mutation reopen(
+  staff: Staff,
+  edit db: State,
+  edit tx: Tx,
+  seen: Seen<Basis>,
+  reason: state.Message,
+) {
+  student_id = seen.value.student_id
+  access.check_may_reopen(tx, student_id)
+  file = cases.existing_file(db, User.of_staff(staff), student_id)
+  if file.decision is none { fail calls.invalid("This case is already open.") }
+  seen.check_unchanged(Basis(file))
+
+  db.decisions.remove(student_id)
+  db.reopenings.put(student_id, file.reopenings + 1)
+  history.record(edit db, edit tx, student_id, :reopened(reason))
 }

@@ -17,10 +17,7 @@ pub fn qualified(name: Str) -> TestClient {
   student
 }
 
-pub fn basis_of(student: TestClient) -> Seen<Basis> {
-  file = own_case(student)
-  Seen.of(Basis { student_id: file.student_id, revision: file.revision, edition: file.edition })
-}
+pub fn basis_of(student: TestClient) -> Seen<Basis> { Seen.of(Basis(own_case(student))) }
 
 pub fn finalize(clerk: TestClient, student: TestClient, outcome: Outcome) {
   clerk.send(Server.decisions.decide(basis_of(student), outcome, ""))
@@ -109,5 +106,24 @@ test "of two clerks and a student who act at once, just one gets through" {
       file = own_case(ann)
       expect (file.decision is none) == (file.answers.get("In care?") == :no)
     })
+  })
+}
+
+test "only the bursar reopens a case, and screens from before that can't undo it" {
+  play(() => {
+    (bursar, ann, cal) = (open_applications(), qualified("ann"), new_clerk())
+    at_first = basis_of(ann)
+    reopening = Server.decisions.reopen(at_first, "An appeal")
+    expect bursar.send(reopening) fails e and e.message == "This case is already open."
+    finalize(cal, ann, :granted)
+    for person in [copy cal, copy ann] {
+      expect person.send(reopening) fails e and e.kind is :forbidden
+    }
+
+    bursar.send(reopening)
+    expect cal.send(Server.decisions.decide(at_first, :granted, "")) fails e
+      and e.message.contains("reopened")
+    finalize(cal, ann, :granted)
+    expect bursar.send(reopening) fails e and e.code == "changed_elsewhere"
   })
 }

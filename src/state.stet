@@ -43,6 +43,7 @@ pub type Happening =
   | wrote(message: Text)
   | changed_answer(question: Text, was: Answer, now: Answer)
   | decided(outcome: Outcome, note: Text)
+  | reopened(reason: Text)
 
 pub data Event { at: Moment, author_id: Text, what: Happening }
 
@@ -60,6 +61,9 @@ pub type State {
   // By the student's id, which is also each row's owner.
   pub cases: store.Table<Text, Private<Case>> = store.Table(),
   pub decisions: store.Table<Text, Private<Decision>> = store.Table(),
+
+  // How often each student's case has been reopened.
+  pub reopenings: store.Table<Text, Int> = store.Table(),
 
   // By the student's id, and then in order. This only grows, so it's kept out of memory.
   pub history: store.Table<(Text, Text), Private<Event>, store.OnDisk> = store.Table(),
@@ -91,7 +95,8 @@ pub State is saved_state.Stored {
   // This runs after every change, whichever mutation, job or sign-up made it. If a rule is broken,
   // nothing is saved. `stet prove` shows that no code can break one that has a `proved require`.
   fn rules(before: State, after: State, edit tx: saved_state.Tx) {
-    State { names, conditions, plans, editions, cases, decisions, history, unread: _ } = after
+    State { names, conditions, plans, editions, cases, decisions, reopenings, history, unread: _ } =
+      after
     is_staff = tx.role >= Role.clerk.rank()
     is_bursar = tx.role >= Role.bursar.rank()
 
@@ -136,13 +141,22 @@ pub State is saved_state.Stored {
     kept_locks = tx.keeps_rule("the answers behind a decision are locked", is_unlocked)
     proved require kept_locks
 
-    is_impartial = decisions.all_changes(before.decisions, (student_id, old_row, _) => {
-      is_staff and student_id != tx.user_id and old_row is none
+    is_impartial = decisions.all_changes(before.decisions, (student_id, old_row, new_row) => {
+      is_staff and student_id != tx.user_id and (old_row is none or new_row is none)
     })
 
-    kept_impartial =
-      tx.keeps_rule("only staff decide, never their own case, and only once", is_impartial)
+    kept_impartial = tx.keeps_rule(
+      "only staff decide, never their own case, and never over a decision",
+      is_impartial,
+    )
     proved require kept_impartial
+
+    is_reopened_properly = decisions.all_changes(before.decisions, (student_id, _, new_row) => {
+      new_row is not none or (is_bursar and reopenings.has(student_id))
+    })
+
+    kept_final = tx.keeps_rule("only the bursar reopens a case, and it shows", is_reopened_properly)
+    proved require kept_final
 
     is_founded = decisions.all_changes(before.decisions, (student_id, _, new_row) => {
       stored = new_row else return true

@@ -102,12 +102,23 @@ fn may_record(user_id: Str, role: Role, decision: Private<Decision>) -> Bool {
   is_allowed(user_id, role, db => db.decisions.put(decision.owner, decision))
 }
 
-test "only staff decide, never their own case, and only once" {
+test "only staff decide, never their own case, and never over a decision" {
   expect may_record("cal", :clerk, decision_on("ann", :granted))
   expect not may_record("cal", :student, decision_on("ann", :granted))
   expect not may_record("ann", :bursar, decision_on("ann", :granted, by: "ann"))
   expect not may_record("bea", :bursar, decision_on("di", :granted, by: "bea"))
-  expect not is_allowed("cal", :clerk, db => db.decisions.remove("di"))
+}
+
+fn reopen_di(edit db: State) {
+  db.decisions.remove("di")
+  db.reopenings.put("di", 1)
+}
+
+test "only the bursar reopens a case, and it shows" {
+  expect is_allowed("bea", :bursar, reopen_di)
+  expect not is_allowed("cal", :clerk, reopen_di)
+  expect not is_allowed("di", :bursar, reopen_di)
+  expect not is_allowed("bea", :bursar, db => db.decisions.remove("di"))
 }
 
 test "a decision agrees with the latest answers and routes" {

@@ -1,12 +1,11 @@
 // One student's case, as the office sees it.
-import calls
 import icons { Icon }
-import widgets/dialog
 import widgets/relative_time { RelativeTime }
 import ../../share/asking
 import ../../share/verdict { verdict_for }
 import ../../src/cases { CaseFile }
-import ../../src/decisions { Basis, Outcome }
+import ../../src/decisions { Basis }
+import ./decision_forms { DecisionForm, ReopenForm }
 import ./history_panel { HistoryPanel }
 import ./layout { Shell }
 import ./result { Banner, FinalDecision }
@@ -35,8 +34,9 @@ view CaseScreen(id: Text) at "/cases/{id}" in Shell {
     <div>
       if @file.decision is some(decision) {
         <FinalDecision decision={decision} file={@file}/>
+        if @review.may_reopen { <ReopenForm basis={@review.basis}/> }
       } else {
-        <OpenCase file={@file} is_own={@review.is_own}/>
+        <OpenCase file={@file} basis={@review.basis} is_own={@review.is_own}/>
       }
       <HistoryPanel student_id={id} is_office={not @review.is_own}/>
     </div>
@@ -44,7 +44,7 @@ view CaseScreen(id: Text) at "/cases/{id}" in Shell {
   </div>
 }
 
-view OpenCase(file: CaseFile, is_own: Bool) {
+view OpenCase(file: CaseFile, basis: Basis, is_own: Bool) {
   live result = verdict_for(file.routes, file.answers)
 
   match @result {
@@ -58,12 +58,17 @@ view OpenCase(file: CaseFile, is_own: Bool) {
       "It can't be finalized until the answers settle it."
     </Banner>
   }
+  if file.reopenings > 0 {
+    <p class="alert warning">
+      "The bursar reopened this case. Read why below before you decide it."
+    </p>
+  }
   if @result is :undecided {
     <MissingFacts file={file}/>
   } else if is_own {
     <p class="alert">"A colleague has to deal with your own case."</p>
   }
-  <DecisionForm file={file} is_offered={@result is not :undecided and not is_own}/>
+  <DecisionForm file={file} basis={basis} is_offered={@result is not :undecided and not is_own}/>
 }
 
 view MissingFacts(file: CaseFile) {
@@ -85,40 +90,4 @@ view MissingFacts(file: CaseFile) {
       }
     </ul>
   </section>
-}
-
-// This stays while it isn't offered, so that it notices a case that's unsettled and settled again.
-view DecisionForm(file: CaseFile, is_offered: Bool) {
-  live basis = Basis { student_id: file.student_id, revision: file.revision, edition: file.edition }
-  live decision = calls.deciding_on(@basis)
-  live is_granting = verdict_for(file.routes, file.answers) is :qualifies
-  var note = ""
-
-  fn finalize(outcome: Outcome) {
-    (verb, is_destructive) = if outcome is :granted { ("Grant", false) } else { ("Refuse", true) }
-    detail = "This is final, and locks their answers. Only the bursar can reopen the case."
-    if await dialog.confirm(
-      "{verb} {file.name}'s waiver?",
-      detail,
-      accept: verb,
-      is_destructive: is_destructive,
-    ) {
-      await Server.decisions.decide(@decision.seen, outcome, @note)
-    }
-  }
-
-  if is_offered {
-    <form class="card" on.submit={await finalize(if @is_granting { :granted } else { :refused })}>
-      <h2>"Final decision"</h2>
-      <label>
-        "Note to the student (optional)"
-        <textarea rows="2" maxlength="2000" value={edit @note}></textarea>
-      </label>
-      <footer>
-        <button class="primary">
-          if @is_granting { "Grant the waiver" } else { "Refuse the waiver" }
-        </button>
-      </footer>
-    </form>
-  }
 }

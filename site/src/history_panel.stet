@@ -65,7 +65,7 @@ view HistoryLine(line: Line) {
       <span><b>{line.author}</b>" {summary(line.what)}"</span>
       <RelativeTime at={line.at} is_past={true}/>
     </p>
-    if line.what is :wrote(text) { <p class="written">{text}</p> }
+    if line.what is :wrote(text) | :reopened(text) { <p class="written">{text}</p> }
     if line.what is :decided(_, note) and not note.is_blank() { <p class="written">{note}</p> }
   </li>
 }
@@ -76,5 +76,6 @@ fn summary(what: Happening) -> Text {
     :changed_answer(question, was, now) =>
       "changed “{question}” from {answer_label(was)} to {answer_label(now)}"
     :decided(outcome, _) => "{outcome.name} the waiver"
+    :reopened(_) => "reopened the case"
   }
 }

@@ -4,7 +4,7 @@ import ../../share/verdict
 import ../people
 import ../account { joined }
 import ../cases { own_case, say }
-import ../decisions { new_clerk, qualified }
+import ../decisions { finalize, new_clerk, qualified }
 import ../main { play }
 import ../publishing { open_applications }
 
@@ -96,5 +96,25 @@ test "a student can't open another's case, and a clerk isn't offered their own" 
     expect not own.is_visible("Grant the waiver")
     own.click("My case")
     expect own.is_visible("You qualify")
+  })
+}
+
+test "the bursar reopens a refusal, which stays in the history, and the student can go on" {
+  play(() => {
+    (bursar, ann, cal) = (open_applications(), joined("ann"), new_clerk())
+    say(ann, "Enrolled?", :no)
+    finalize(cal, ann, :refused)
+    expect not open_case(cal, ann).is_visible("Reopen this case")
+    office = open_case(bursar, ann)
+    office.click("Reopen this case")
+    office.type("Why are you reopening it?", "She pressed the wrong button.")
+    office.click("Reopen")
+    expect office.is_visible("The bursar reopened this case. Read why below before you decide it.")
+
+    home = ann.open_tab("/")
+    expect home.texts(css(".history li span, .history .written"))
+      == ["The Bursar reopened the case", "She pressed the wrong button.", "cal refused the waiver"]
+    home.click("Yes: Enrolled?")
+    expect home.is_visible("Still undecided")
   })
 }
