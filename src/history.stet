@@ -5,6 +5,7 @@ import server/private_rows { Private }
 import ./access
 import ./account
 import ./cases
+import ./notices
 import ./state { Event, State }
 
 pub type Happening = state.Happening
@@ -52,10 +53,11 @@ export mutation mark_read(_: Staff, edit db: State, student_id: Text, seen: Seen
   db.unread.remove(student_id)
 }
 
-// Returns the new line's id.
+// Returns the new line's id. The student is told of whatever they didn't do themselves.
 pub fn record(edit db: State, edit tx: Tx, student_id: Str, what: Happening) -> ignorable Text {
   id = tx.new_id()
   event = Event { at: tx.now, author_id: tx.user_id, what }
   db.history.insert((student_id, id), Private(student_id, event))
+  if student_id != tx.user_id { notices.add(edit tx, student_id) }
   id
 }

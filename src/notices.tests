@@ -1,0 +1,25 @@
+import server/scenarios { checkpoint, last_as_reply, wait }
+import ./cases { own_case }
+import ./decisions { finalize, new_clerk, qualified }
+import ./history
+import ./main { play }
+import ./publishing { open_applications }
+
+test "a student is mailed when the office acts, but not what it did" with scenarios {
+  play(() => {
+    (_, ann, cal) = (open_applications(), qualified("ann"), new_clerk())
+    (id, since) = (own_case(ann).student_id, checkpoint())
+    ann.send(Server.history.write(id, "Hello"))
+    cal.send(Server.history.write(id, "About your time in care"))
+    finalize(cal, ann, :granted)
+    wait(1m)
+
+    mails = since.outgoing_calls("MAIL ann@example.com")
+    expect mails.size == 2 and since.outgoing_calls("MAIL").size == 2
+    expect last_as_reply(mails).body.lines() == [
+      "There's news about your fee waiver. Sign in to read it:",
+      "",
+      "https://app.example/my-case",
+    ]
+  })
+}
