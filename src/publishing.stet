@@ -1,10 +1,13 @@
 // What the bursar does with the draft as a whole: starting it, publishing it and giving it up.
 import calls { Seen }
-import server/backend { Staff, Tx }
+import server/backend { Staff, Tx, User }
 import ../share/scheme { Route, RoutePlan, Routes }
+import ../share/verdict { Verdict, verdict_for }
 import ./access
+import ./cases
 import ./draft
 import ./example
+import ./history
 import ./state { ConditionRow, Edition, PlanRow, State }
 
 // The drafted routes, and the number of the edition that they would replace.
@@ -14,6 +17,34 @@ fn proposal_in(db: State) -> Proposal {
   Proposal { routes: draft.drafted_routes(db), replaces: db.current_edition() }
 }
 
+// How many students would go from one result to another.
+pub data Shift { was: Verdict, now: Verdict, students: Int }
+
+// What publishing the draft would do to the cases that have no final decision.
+export query impact(staff: Staff, db: State) -> List<Shift> {
+  access.check_may_draft(staff)
+  routes = Routes.of(draft.drafted_routes(db)) else return []
+  var counts = Map<(Verdict, Verdict), Int>()
+  for change in changed_results(db, staff, routes) {
+    counts.get_or_insert((change.was, change.now), 0) += 1
+  }
+
+  counts.map((results, students) => Shift { was: results.0, now: results.1, students })
+}
+
+data ChangedResult { student_id: Text, was: Verdict, now: Verdict }
+
+fn changed_results(db: State, staff: Staff, routes: Routes) -> List<ChangedResult> {
+  open_files = cases.all_files(db, User.of_staff(staff)).filter(file => file.decision is none)
+  open_files
+    .map(file => ChangedResult {
+      student_id: file.student_id,
+      was: verdict_for(file.routes, file.answers),
+      now: verdict_for(routes, file.answers),
+    })
+    .filter(it => it.was != it.now)
+}
+
 export mutation publish(staff: Staff, edit db: State, edit tx: Tx, seen: Seen<Proposal>) {
   access.check_may_draft(staff)
   proposal = proposal_in(db)
@@ -21,6 +52,10 @@ export mutation publish(staff: Staff, edit db: State, edit tx: Tx, seen: Seen<Pr
   routes = Routes.of(proposal.routes) else fail calls.invalid("Add at least one route first.")
   if db.editions.get(proposal.replaces)?.routes == routes {
     fail calls.invalid("These routes are already published.")
+  }
+
+  for change in changed_results(db, staff, routes) {
+    history.record(edit db, edit tx, change.student_id, :changed_routes(change.was, change.now))
   }
 
   db.editions.insert(db.current_edition() + 1, Edition { routes, published_at: tx.now })

@@ -6,7 +6,7 @@ import server/private_rows { Private }
 import server/saved_state
 import server/store
 import ../share/scheme { Condition, RoutePlan, Routes }
-import ../share/verdict { Answer, Answers, verdict_for }
+import ../share/verdict { Answer, Answers, Verdict, verdict_for }
 import ./roles { Role }
 
 // A form shows the message that follows each `where`.
@@ -44,6 +44,7 @@ pub type Happening =
   | changed_answer(question: Text, was: Answer, now: Answer)
   | decided(outcome: Outcome, note: Text)
   | reopened(reason: Text)
+  | changed_routes(was: Verdict, now: Verdict)
 
 pub data Event { at: Moment, author_id: Text, what: Happening }
 

@@ -2,7 +2,7 @@
 import calls
 import widgets/relative_time { RelativeTime }
 import ../../src/history { Happening, Line }
-import ./wording { answer_label }
+import ./wording { answer_label, verdict_label }
 
 pub view HistoryPanel(student_id: Text, is_office: Bool) {
   live newest = Server.history.lines(student_id, "")
@@ -77,5 +77,6 @@ fn summary(what: Happening) -> Text {
       "changed “{question}” from {answer_label(was)} to {answer_label(now)}"
     :decided(outcome, _) => "{outcome.name} the waiver"
     :reopened(_) => "reopened the case"
+    :changed_routes(was, now) => "published new routes, which changed the result from “{verdict_label(was)}” to “{verdict_label(now)}”"
   }
 }

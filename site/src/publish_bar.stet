@@ -5,7 +5,8 @@ import widgets/dialog
 import widgets/toasts
 import ../../src/draft { Workbench }
 import ../../src/editions { Published }
-import ../../src/publishing { Proposal }
+import ../../src/publishing { Proposal, Shift }
+import ./wording { verdict_label }
 
 pub view PublishBar(bench: Workbench, published: Published?) {
   live proposal = Proposal { routes: bench.routes, replaces: published?.number else 0 }
@@ -57,16 +58,35 @@ pub view PublishBar(bench: Workbench, published: Published?) {
 }
 
 view PublishDialog(proposal: Proposal, on.publish, on.close) {
+  live impact = Server.publishing.impact()
+
   <dialog.Dialog class="editor" aria-label="Publish" on.close={on.close()}>
     <h2>"Publish edition {proposal.replaces + 1}?"</h2>
     <form on.submit={await on.publish()}>
       <p>
         "Its {proposal.routes.size.with_noun("route", "routes")} will apply at once to every case that has no final decision."
       </p>
+      if @impact is some(shifts) { <Impact shifts={shifts}/> }
       <footer>
         <button type="button" on.click={on.close()}>"Not yet"</button>
-        <button class="primary">"Publish"</button>
+        <button class="primary" disabled={@impact is none}>"Publish"</button>
       </footer>
     </form>
   </dialog.Dialog>
+}
+
+view Impact(shifts: List<Shift>) {
+  if shifts.is_empty() {
+    <p class="alert success">"No student's result will change."</p>
+  } else {
+    <p class="alert warning">"Some results will change, and those students will be emailed."</p>
+    <ul class="list shifts">
+      for shift in shifts key (shift.was, shift.now) {
+        <li>
+          <div>"{verdict_label(shift.was)} → {verdict_label(shift.now)}"</div>
+          <b>{shift.students.with_noun("student", "students")}</b>
+        </li>
+      }
+    </ul>
+  }
 }

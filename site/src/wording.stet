@@ -1,11 +1,17 @@
 // The words that several screens share.
 import ../../share/scheme { Route }
-import ../../share/verdict { Answer, Answers, Standing, route_standing }
+import ../../share/verdict { Answer, Answers, Standing, Verdict, route_standing }
 
 pub table answer_label(answer: Answer) -> Str {
   :yes      => "Yes"
   :no       => "No"
   :not_sure => "Not sure"
+}
+
+pub table verdict_label(result: Verdict) -> Str {
+  :qualifies        => "Qualifies"
+  :does_not_qualify => "Doesn't qualify"
+  :undecided        => "Undecided"
 }
 
 // As in “Income” and “Care”.

@@ -1,7 +1,11 @@
 import test_tabs { BrowserTab, css }
 import server/scenarios
-import ../account { signed_in }
+import ../account { joined, signed_in }
+import ../cases { reword, say }
+import ../decisions { finalize, qualified }
 import ../main { play }
+import ../publishing { open_applications }
+import ./history_panel { history_on }
 
 with scenarios, test_tabs
 
@@ -75,5 +79,28 @@ test "the bursar publishes the example, changes it, and discards the change" {
     tab.click("Discard changes")
     tab.click("Discard")
     expect tab.count(css(".route")) == 4 and tab.has_text(css(".notice"), "They're edition 1")
+  })
+}
+
+test "the bursar sees whose results would change before publishing, and they're told after" {
+  play(() => {
+    (bursar, ann, _, decided) =
+      (open_applications(), qualified("ann"), qualified("bo"), qualified("cy"))
+    finalize(bursar, decided, :granted)
+    (refused, unaffected) = (joined("di"), joined("ed"))
+    say(refused, "Enrolled?", :no)
+    say(unaffected, "Enrolled?", :not_sure)
+    reword(bursar, "Enrolled?", "Full time?")
+
+    tab = bursar.open_tab("/routes")
+    tab.click("Review and publish")
+    expect tab.texts(css(".shifts li > *"))
+      == ["Qualifies → Undecided", "2 students", "Doesn't qualify → Undecided", "1 student"]
+    tab.click("Publish")
+    expect history_on(ann.open_tab("/")) == [
+      "The Bursar published new routes, which changed the result from “Qualifies” to “Undecided”",
+    ]
+    expect history_on(unaffected.open_tab("/")).is_empty()
+    expect decided.open_tab("/").is_visible("Waiver granted")
   })
 }
