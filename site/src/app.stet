@@ -10,6 +10,7 @@ import ./my_case_screen
 import ./people_screen
 import ./queue_screen
 import ./reset_screens
+import ./trial_screen
 import ./sign_in { SignInForm }
 
 const config = site.Config {}

@@ -19,6 +19,9 @@ view DraftScreen() at "/routes" in Shell {
       <h1>"Routes to a waiver"</h1>
       <p>"A student qualifies by meeting every condition on any one route."</p>
     </hgroup>
+    if not @bench.routes.is_empty() {
+      <a class="button" href="/routes/try"><Icon name={icons.play}/>"Try it as a student"</a>
+    }
   </header>
   <PublishBar bench={@bench} published={@published}/>
   <RouteCards bench={@bench}/>

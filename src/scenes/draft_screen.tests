@@ -104,3 +104,17 @@ test "the bursar sees whose results would change before publishing, and they're 
     expect decided.open_tab("/").is_visible("Waiver granted")
   })
 }
+
+test "the bursar tries the draft before it's published, which makes no case" {
+  play(() => {
+    bursar = open_applications()
+    reword(bursar, "Enrolled?", "Full time?")
+    tab = bursar.open_tab("/routes")
+    tab.click("Try it as a student")
+    tab.click("Yes: Full time?")
+    tab.click("Yes: In care?")
+    expect tab.is_visible("You qualify") and not bursar.send(Server.account.me()).has_case
+    tab.click("Start again")
+    expect tab.texts(css(".question h2")) == ["Full time?"]
+  })
+}
