@@ -91,3 +91,12 @@ fieldset[name=code] { display: contents }
 .history time { flex: none }
 .history .written { justify-self: start; padding: .625rem .875rem; border-radius: var(--radius); background: var(--muted) }
 .history .from-office .written { background: color-mix(in oklab, var(--primary) 12%, var(--background)) }
+
+/* The visitor's screen */
+.welcome { display: grid; grid-template-columns: repeat(auto-fit, minmax(min(100%, 22rem), 1fr)); gap: 2.5rem 4rem; align-items: center; align-content: center; max-width: 64rem; min-height: 100dvh; margin-inline: auto; padding: 2rem 1.25rem }
+.welcome > div:first-child { display: grid; gap: 1rem; font-size: 1.0625rem }
+.welcome h1 { font-size: clamp(2rem, 5vw, 3.25rem); line-height: 1.08 }
+.welcome-name { display: flex; align-items: center; gap: .5rem; color: var(--primary-text); font-weight: 600 }
+.welcome ul { display: grid; gap: .875rem; margin: .75rem 0 0; padding: 0; list-style: none }
+.welcome li { display: flex; gap: .75rem }
+.welcome li > svg { flex: none; width: 1.375rem; height: 1.375rem; color: var(--tone) }

@@ -23,6 +23,7 @@ test "a bursar invites a clerk, demotes them, and disables them" with scenarios,
   play(() => {
     (office, since) = (signed_in("bursar").open_tab("/"), checkpoint())
     office.click("People")
+    office.click("Invite someone")
     office.type("Their name", "ann")
     office.type("Their email", "ann@example.com")
     office.type("Their role", "clerk")
@@ -31,9 +32,11 @@ test "a bursar invites a clerk, demotes them, and disables them" with scenarios,
 
     ann = signed_in("ann")
     expect ann.send(Server.people.list()).size == 2
-    office.click("Make ann@example.com student")
+    office.click("Change ann@example.com")
+    office.click("Make a student")
     expect ann.send(Server.people.list()) fails e and e.kind is :forbidden
-    office.click("Disable ann@example.com")
+    office.click("Change ann@example.com")
+    office.click("Disable")
     expect ann.send(Server.people.list()) fails e and e.kind is :signed_out
   })
 }
