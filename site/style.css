@@ -21,6 +21,7 @@ fieldset[name=code] { display: contents }
 .route { display: flex; flex-direction: column; gap: .75rem }
 .route > header { display: flex; margin: 0; align-items: center; justify-content: space-between; gap: .5rem }
 .route h3 { margin: 0; overflow-wrap: anywhere }
+.route ul:empty { display: none }
 .route ul { display: grid; gap: .625rem; margin: 0; padding: 0; list-style: none }
 .route li { display: flex; align-items: start; gap: .625rem }
 .route li > span:first-of-type { flex: 1; overflow-wrap: anywhere }
@@ -40,7 +41,9 @@ fieldset[name=code] { display: contents }
 .case { display: grid; gap: 2rem; align-items: start; grid-template-columns: minmax(0, 3fr) minmax(0, 2fr) }
 .case > * { display: grid; gap: 1.5rem; min-width: 0 }
 .case section { display: grid; gap: .75rem }
-.case h2 { margin: 0 }
+.case h2, .case section > *, .route > * { margin: 0 }
+.case form { max-width: none }
+.list small { white-space: normal }
 @media (max-width: 56rem) { .case { grid-template-columns: minmax(0, 1fr) } }
 
 /* Each standing has one color, wherever it's shown. */
@@ -55,6 +58,8 @@ fieldset[name=code] { display: contents }
 .result h2 { font: 600 1.5rem/1.2 var(--font-heading); color: var(--tone); margin: 0 0 .25rem }
 .result p { margin: 0; overflow-wrap: anywhere }
 
+.news { display: grid; gap: .25rem }
+.news p { margin: 0; max-width: none }
 .written { margin: 0; white-space: pre-wrap; overflow-wrap: anywhere }
 
 .question { display: grid; gap: 1rem; padding: 1.75rem }
@@ -78,6 +83,7 @@ fieldset[name=code] { display: contents }
 .track > .is-waiting, .track > .is-idle { background: var(--border) }
 
 /* The office's lists */
+[role=tablist] { flex-wrap: wrap }
 .person { display: grid; line-height: 1.3 }
 .person small { color: var(--muted-foreground); font-weight: 400 }
 .holdups > li { align-items: center }
@@ -95,6 +101,7 @@ fieldset[name=code] { display: contents }
 /* The visitor's screen */
 .welcome { display: grid; grid-template-columns: repeat(auto-fit, minmax(min(100%, 22rem), 1fr)); gap: 2.5rem 4rem; align-items: center; align-content: center; max-width: 64rem; min-height: 100dvh; margin-inline: auto; padding: 2rem 1.25rem }
 .welcome > div:first-child { display: grid; gap: 1rem; font-size: 1.0625rem }
+.welcome h1, .welcome p { margin: 0 }
 .welcome h1 { font-size: clamp(2rem, 5vw, 3.25rem); line-height: 1.08 }
 .welcome-name { display: flex; align-items: center; gap: .5rem; color: var(--primary-text); font-weight: 600 }
 .welcome ul { display: grid; gap: .875rem; margin: .75rem 0 0; padding: 0; list-style: none }

@@ -24,7 +24,7 @@ fn Basis.new(file: CaseFile) -> Basis {
   }
 }
 
-pub data Review { file: CaseFile, basis: Basis, is_own: Bool, may_reopen: Bool }
+pub data Review { file: CaseFile, basis: Basis, is_own: Bool, may_reopen: Bool, has_unread: Bool }
 
 export query review(staff: Staff, db: State, id: Text) -> Review {
   user = User.of_staff(staff)
@@ -34,6 +34,7 @@ export query review(staff: Staff, db: State, id: Text) -> Review {
     basis: Basis(file),
     is_own: id == user.id,
     may_reopen: access.may_reopen(user, id),
+    has_unread: db.unread.has(id),
   }
 }
 

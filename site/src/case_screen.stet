@@ -6,6 +6,7 @@ import ../../share/verdict { verdict_for }
 import ../../src/cases { CaseFile }
 import ../../src/decisions { Basis }
 import ./decision_forms { DecisionForm, ReopenForm }
+import ./answer_list { AnswerList }
 import ./history_panel { HistoryPanel }
 import ./layout { Shell }
 import ./result { Banner, FinalDecision }
@@ -36,8 +37,12 @@ view CaseScreen(id: Text) at "/cases/{id}" in Shell {
         <FinalDecision decision={decision} file={@file}/>
         if @review.may_reopen { <ReopenForm basis={@review.basis}/> }
       } else {
+        if @review.has_unread {
+          <p class="alert warning">"There's a message below that needs a reply."</p>
+        }
         <OpenCase file={@file} basis={@review.basis} is_own={@review.is_own}/>
       }
+      <AnswerList routes={@file.routes} answers={@file.answers}/>
       <HistoryPanel student_id={id} is_office={not @review.is_own}/>
     </div>
     <aside><RouteMap routes={@file.routes} answers={@file.answers}/></aside>

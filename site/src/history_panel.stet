@@ -30,6 +30,21 @@ pub view HistoryPanel(student_id: Text, is_office: Bool) {
   </section>
 }
 
+// Puts the office's last word at the top of a student's screen, until something else happens. A
+// decision has a banner of its own.
+pub view LatestNews(student_id: Text) {
+  live newest = Server.history.lines(student_id, "")
+
+  if @newest?.lines.first() is some(line)
+      and not line.is_by_student
+      and line.what is not :decided(_, _) {
+    <div class="alert warning news">
+      <p><b>{line.author}</b>" {summary(line.what)}"</p>
+      if line.what is :wrote(text) | :reopened(text) { <p class="written">{text}</p> }
+    </div>
+  }
+}
+
 view MarkRead(student_id: Text, message_id: Text) {
   live decision = calls.deciding_on(message_id)
 

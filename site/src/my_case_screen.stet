@@ -1,7 +1,8 @@
 // A student's own case.
 import calls { Seen }
 import ../../src/cases { CaseFile, Entry }
-import ./history_panel { HistoryPanel }
+import ./answer_list { AnswerList }
+import ./history_panel { HistoryPanel, LatestNews }
 import ./layout { Shell }
 import ./questionnaire { Questionnaire }
 import ./result { FinalDecision, Result }
@@ -22,18 +23,22 @@ view MyCaseScreen() at "/my-case" in Shell {
 }
 
 view MyCase(file: CaseFile) {
-  <hgroup>
-    <h1>"Your fee waiver"</h1>
-    if file.decision is none {
-      <p>
-        "Answer what you can. Each answer is saved at once, and the bursar's office can see it."
-      </p>
-    }
-  </hgroup>
+  <header>
+    <hgroup>
+      <h1>"Your fee waiver"</h1>
+      if file.decision is none {
+        <p>
+          "Answer what you can. Each answer is saved at once, and the bursar's office can see it."
+        </p>
+      }
+    </hgroup>
+  </header>
   <div class="case">
     <div>
+      <LatestNews student_id={file.student_id}/>
       if file.decision is some(decision) {
         <FinalDecision decision={decision} file={file}/>
+        <AnswerList routes={file.routes} answers={file.answers}/>
       } else {
         <Result routes={file.routes} answers={file.answers}/>
         <Questionnaire

@@ -2,6 +2,7 @@
 import ../../share/asking
 import ../../share/scheme { Condition, Route }
 import ../../share/verdict { Answer, Answers }
+import ./answer_list { answered_conditions }
 import ./wording { answer_label }
 
 // `was` is the answer that the screen showed when the student chose.
@@ -61,12 +62,6 @@ pub view Questionnaire(routes: List<Route>, answers: Answers, on.choose: Choice)
   }
 }
 
-// In the order that they were first answered. This leaves out questions that are no longer asked.
-fn answered_conditions(routes: [Route], answers: Answers) -> List<Condition> {
-  conditions = routes.flat_map(it => it.conditions)
-  answers.keys().filter_map(question => conditions.first_where(it => it.question == question))
-}
-
 view QuestionCard(condition: Condition, left: Int, takes_focus: Bool, on.choose: Choice) {
   <div class="card question">
     <p class="muted">
@@ -75,7 +70,9 @@ view QuestionCard(condition: Condition, left: Int, takes_focus: Bool, on.choose:
     <h2 tabindex="-1" autofocus={takes_focus}>{condition.question}</h2>
     if not condition.hint.is_blank() { <p>{condition.hint}</p> }
     <AnswerButtons question={condition.question} chosen={none} on.choose={await on.choose(value)}/>
-    <p class="muted">"“Not sure” never counts as no. You can change any answer later."</p>
+    <p class="muted">
+      "“Not sure” never counts as no. You can change an answer until the final decision."
+    </p>
   </div>
 }
 

@@ -23,7 +23,7 @@ pub view RouteMap(routes: List<Route>, answers: Answers) {
 
   <section class="route-map">
     <h2>"Routes to a waiver"</h2>
-    for route in routes key route.name {
+    for route in routes.sorted_by(it => route_standing(it, answers) != :met) key route.name {
       <RouteProgress route={route} answers={answers} deciding={@deciding} is_settled={@is_settled}/>
     }
   </section>
@@ -53,7 +53,8 @@ view RouteProgress(route: Route, answers: Answers, deciding: List<Condition>, is
       for condition in route.conditions key condition.question {
         mark = mark_for(condition, answers, deciding)
 
-        // A closed route only needs to say what closed it.
+        // A closed route only needs to say what closed it, and one that isn't needed says nothing.
+        if @standing is :open and is_settled { continue }
         if @standing is :failed and mark is not :failed { continue }
         <ConditionLine condition={condition} mark={mark} answer={answers.get(condition.question)}/>
       }

@@ -52,6 +52,8 @@ test "an undecided case lists just what could decide it, and offers no decision"
     office = open_case(new_clerk(), ann)
     expect office.texts(css(".missing span")) == ["Enrolled?", "Unanswered", "In care?", "Not sure"]
     expect not office.is_visible("Final decision")
+    office.click("All answers (2)")
+    expect office.texts(css(".all-answers li > *")) == ["Low income?", "No", "In care?", "Not sure"]
   })
 }
 

@@ -26,8 +26,10 @@ test "a student asks for help, a clerk replies, and both see all that has happen
     office = cal.open_tab("/")
     office.click("Needs a reply (1)")
     office.click("ann")
+    expect office.is_visible("There's a message below that needs a reply.")
     office.type("Write to the student", "Not this year.")
     office.click("Send")
+    expect becomes_true(15s, () => home.texts(css(".news p")) == ["cal wrote", "Not this year."])
     say(ann, "Enrolled?", :no)
     finalize(cal, ann, :refused)
 

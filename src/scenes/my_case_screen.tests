@@ -55,7 +55,7 @@ test "changing a mistaken answer opens its routes again" {
     expect result(tab)[0] == "You don't qualify" and question(tab).is_empty()
     tab.click("Yes: Enrolled?")
     tab.click("Yes: In care?")
-    expect badges(tab) == ["Not needed", "Met"] and question(tab).is_empty()
+    expect badges(tab) == ["Met", "Not needed"] and question(tab).is_empty()
     expect tab.count(css(".track .is-met")) == 3 and tab.count(css(".track .is-idle")) == 2
   })
 }
