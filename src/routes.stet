@@ -1,6 +1,7 @@
 // The server's routes.
 import server/backend
 import server/http
+import server/verbs { Verbs }
 import ./account
 import ./account_mail
 import ./cases
@@ -13,6 +14,7 @@ import ./people
 import ./publishing
 import ./queue
 import ./reset
+import ./spreadsheet
 import ./state { database }
 
 // To keep one user from filling the server, add `calls_per_tenant` (`stet doc OVERLOAD`).
@@ -34,6 +36,7 @@ pub fn add(edit router: backend.Router) {
   publishing.add_routes(edit router)
   queue.add_routes(edit router)
   reset.add_routes(edit router)
+  router.read("GET /decisions.csv", spreadsheet.download)
   backend.add_sign_out(edit router, database)
   router.background(() => account_mail.send_codes(database))
   router.background(() => account_mail.send_links(database))

@@ -1,4 +1,5 @@
 // The office's list of cases, in piles.
+import icons { Icon }
 import extra/data_table
 import extra/data_table { DataTable, Query }
 import widgets/relative_time { RelativeTime }
@@ -45,7 +46,14 @@ view QueueScreen(
   })
 
   <title>"Cases"</title>
-  <header><h1>"Cases"</h1></header>
+  <header>
+    <h1>"Cases"</h1>
+    if @found.decided > 0 {
+      <a class="button" href="/decisions.csv" rel="external" download>
+        <Icon name={icons.download}/>"Download decisions"
+      </a>
+    }
+  </header>
   <tabs.Tabs
     id="piles"
     aria-label="Cases"

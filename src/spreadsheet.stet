@@ -1,0 +1,30 @@
+// The final decisions as a file, for whoever adjusts the bills.
+import csv
+import time
+import server/backend { Staff, User }
+import server/http
+import server/sheets
+import ./cases
+import ./state { database }
+
+pub fn download(staff: Staff, request: http.Request) -> http.Response {
+  database.read(request, db => {
+    var sheet = csv.Writer.for_people(',', [:words, :words, :words, :general, :words, :general])
+    sheet.write_row(["Student", "Email", "Decision", "Date (UTC)", "Decided by", "Edition"])
+    files = cases.all_files(db, User.of_staff(staff)) catch _ { panic("staff may see every case") }
+    for file in files {
+      decision = file.decision else continue
+      day = time.date(decision.at)
+      sheet.write_row([
+        file.name,
+        file.email,
+        decision.outcome.name,
+        "{day}",
+        decision.clerk,
+        "{file.edition}",
+      ])
+    }
+
+    sheets.download("decisions.csv", sheet)
+  })
+}
