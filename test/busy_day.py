@@ -1,0 +1,118 @@
+#!/usr/bin/env python3
+"""Has many students answer at once on the built server, kills it, and checks the office's counts.
+
+Set STUDENTS to try more of them.
+"""
+import http.client
+import json
+import os
+import re
+import subprocess
+import tempfile
+import time
+from concurrent.futures import ThreadPoolExecutor
+
+PORT = int(os.environ["PORT"])
+EACH_KIND = int(os.environ.get("STUDENTS", 120)) // 3
+PASSWORD = "a long enough password"
+
+
+class Person:
+    def __init__(self, number=0):
+        # The server limits sign-ups from one address, so students come from several local ones.
+        self.source = (f"127.0.0.{1 + number // 250}", 0)
+        self.cookie = ""
+
+    def call(self, export, **arguments):
+        connection = http.client.HTTPConnection("127.0.0.1", PORT, 60, self.source)
+        headers = {"content-type": "application/json", "cookie": self.cookie}
+        connection.request("POST", f"/_calls/{export}", json.dumps(arguments), headers)
+        reply = connection.getresponse()
+        body = reply.read()
+        connection.close()
+        assert reply.status == 200, (export, reply.status, body)
+        self.cookie = reply.getheader("set-cookie", self.cookie).split(";")[0]
+        return json.loads(body)
+
+
+def wait_for(attempt):
+    for _ in range(6000):
+        if found := attempt():
+            return found
+        time.sleep(0.01)
+    raise TimeoutError
+
+
+def is_up():
+    try:
+        connection = http.client.HTTPConnection("127.0.0.1", PORT, 5)
+        connection.request("GET", "/healthz")
+        return connection.getresponse().status == 200
+    except OSError:
+        return False
+
+
+def start(folder):
+    settings = {
+        "DATA": f"{folder}/data",
+        "SMTP": "log",
+        "ADMIN_EMAIL": "b@example.com",
+        "ADMIN_PASSWORD": PASSWORD,
+    }
+    with open(f"{folder}/log", "a") as log:
+        return subprocess.Popen([os.environ["PROGRAM"]], env=os.environ | settings, stderr=log)
+
+
+def next_code(log):
+    """Reads on through the server's log, where it prints each mail."""
+    found = re.search(r"mail: +(\w{4}-\w{4}-\w{4})$", log.read(), re.M)
+    return found and found[1]
+
+
+def joined(number, log):
+    """Students join one at a time, since the log doesn't keep the lines of a mail together."""
+    student = Person(number)
+    details = {"name": f"Student {number}", "email": f"s{number}@example.com", "password": PASSWORD}
+    student.call("account/join", **details)
+    student.call("account/join", **details, code=wait_for(lambda: next_code(log)))
+    return student
+
+
+def apply(student, number, conditions):
+    """A third of the students qualify, a third don't, and a third aren't sure."""
+    answers = [[it["met_by"] for it in conditions], ["no"], ["not_sure"] * len(conditions)][number % 3]
+    for condition, answer in zip(conditions, answers):
+        student.call("cases/answer", seen={"question": condition["question"]}, answer=answer)
+
+
+def main(folder):
+    server = start(folder)
+    try:
+        wait_for(is_up)
+        bursar = Person()
+        bursar.call("account/sign_in", email="b@example.com", password=PASSWORD)
+        bursar.call("publishing/load_example")
+        routes = bursar.call("draft/workbench")["routes"]
+        bursar.call("publishing/publish", seen={"routes": routes, "replaces": 0})
+        with open(f"{folder}/log") as log:
+            students = [joined(number, log) for number in range(3 * EACH_KIND)]
+        conditions = routes[0]["conditions"]
+        with ThreadPoolExecutor(8) as pool:
+            list(pool.map(lambda n: apply(students[n], n, conditions), range(len(students))))
+
+        server.kill()
+        server.wait()
+        server = start(folder)
+        wait_for(is_up)
+        began = time.monotonic()
+        queue = bursar.call("queue/list", pile="ready", query={})
+        print(f"The list of {3 * EACH_KIND} cases took {time.monotonic() - began:.3f} s.")
+        assert (queue["ready"], queue["undecided"]) == (2 * EACH_KIND, EACH_KIND), queue
+        assert [it["students"] for it in queue["holdups"]] == [EACH_KIND] * 4, queue
+    finally:
+        server.kill()
+        server.wait()
+
+
+with tempfile.TemporaryDirectory() as temporary:
+    main(temporary)
