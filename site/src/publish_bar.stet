@@ -13,7 +13,7 @@ pub view PublishBar(bench: Workbench, published: Published?) {
   live decision = calls.deciding_on(@proposal)
   var is_reviewing = false
 
-  if bench.conditions.is_empty() {
+  if bench.conditions.is_empty() and published is none {
     <div class="alert notice">
       <p>"Write your own conditions and routes, or begin with an example and change it."</p>
       <button on.click={await Server.publishing.load_example()}>"Start from an example"</button>

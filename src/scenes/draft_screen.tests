@@ -118,3 +118,18 @@ test "the bursar tries the draft before it's published, which makes no case" {
     expect tab.texts(css(".question h2")) == ["Full time?"]
   })
 }
+
+test "a draft that's been emptied can't be published, but can be discarded" {
+  play(() => {
+    tab = open_applications().open_tab("/routes")
+    for name in ["Income", "Care", "Enrolled?", "Low income?", "Sponsored?", "In care?"] {
+      tab.click("Remove {name}")
+      tab.click("Remove")
+    }
+
+    expect tab.is_disabled("Review and publish")
+    tab.click("Discard changes")
+    tab.click("Discard")
+    expect tab.texts(css(".route h3")) == ["Income", "Care"]
+  })
+}
