@@ -65,6 +65,8 @@ pub proof fn each_question_could_decide_it(routes: [Route], answers: Answers, as
   rest = only_meeting(route, routes.flat_map(it => it.conditions), answers)
   only_that_route_is_left(route, routes, answers, rest)
   turns_on_one_answer(asked, route, routes, rest)
+
+  // So `rest` is the way of turning out that the claim asks for.
   prove hangs_on(asked, routes, answers, rest)
 }
 
@@ -91,10 +93,6 @@ proof fn only_that_route_is_left(route: Route, routes: [Route], answers: Answers
   prove every other in routes {
     route_standing(other, rest) == :failed or route_standing(other, answers) == :open
   }
-
-  prove every other in routes {
-    route_standing(other, rest) == :failed or has_all_missing(route, other, answers)
-  }
 }
 
 proof fn turns_on_one_answer(asked: Condition, route: Route, routes: [Route], rest: Answers) {
@@ -109,18 +107,11 @@ proof fn turns_on_one_answer(asked: Condition, route: Route, routes: [Route], re
 
   with_it = answered(rest, asked, is_met: true)
   prove every condition in route.conditions { condition_standing(condition, with_it) == :met }
-  prove route_standing(route, with_it) == :met
 
   without = answered(rest, asked, is_met: false)
   prove every other in routes { route_standing(other, without) == :failed } by {
     prove every condition in other.conditions {
       condition.question != asked.question or condition == asked
-    }
-
-    if not other.conditions.has(asked) {
-      prove every condition in other.conditions {
-        condition_standing(condition, without) == condition_standing(condition, rest)
-      }
     }
   }
 }

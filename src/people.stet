@@ -1,4 +1,4 @@
-// What staff and bursars do to other people's accounts. Each can change those of a lower rank, and
+// What clerks and bursars do to other people's accounts. Each can change those of a lower rank, and
 // bursars can also demote or disable each other. Nobody can change their own, so a bursar is always
 // left.
 //

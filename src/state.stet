@@ -1,5 +1,5 @@
-// What the server saves, and the rules that it follows. Rows are held in memory, and each change is
-// synced to a log on disk before the reply is sent.
+// What the server saves, and the rules that it follows. Each change is synced to disk before the
+// reply is sent.
 import server/members
 import server/private_rows
 import server/private_rows { Private }
@@ -49,7 +49,7 @@ pub type Happening =
 pub data Event { at: Moment, author_id: Text, what: Happening }
 
 pub type State {
-  // By user id. Show these to others, and not email addresses.
+  // By user id. Students are shown these, and never anyone else's email address.
   pub names: store.Table<Text, UserName> = store.Table(),
 
   // The bursar's draft, by id.
@@ -83,7 +83,7 @@ pub const store_options: saved_state.Options = saved_state.Options {
     token_transport: :cookie,
     names: :confirmed_emails,
     // So that a bursar who leaves can be removed by another. Any bursar can then demote or disable
-    // the rest, so say that in your README.
+    // the rest.
     top_role: Role.bursar.rank(),
   },
 }
