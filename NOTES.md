@@ -6,7 +6,8 @@ The brief is silent on these. Each says what the app does today.
 1. **May a clerk overrule the answers?** No. A clerk grants a case that qualifies and refuses one that doesn't. A clerk who doubts an answer writes to the student, who alone can change it.
 2. **Is there any way back from a final decision?** Only by the bursar, who can reopen a case and has to give a reason. Otherwise one slip of a student's finger could cost them the waiver for good. The decision stays in the case's history.
 3. **Which routes apply if the bursar changes them midway?** The newest, for every case that has no decision yet, even one that qualified before. The bursar sees how many results would change before publishing.
-4. **Does a student apply again each year?** No. There's one waiver, and each student has one case.
+4. **Who counts as a student?** Anyone who confirms an email address. Clerks see that address on the case. To admit only invited people, change share/joining.stet.
+5. **Does a student apply again each year?** No. There's one waiver, and each student has one case.
 
 ## Rules that always hold
 
@@ -36,3 +37,17 @@ The brief is silent on these. Each says what the app does today.
 - Only the bursar sees the draft, changes it or publishes it.
 - What's been published is never changed. A later change is a new edition, and a decided case keeps the edition that it was decided under.
 - There's always at least one route in an edition, and at least one condition on a route.
+
+## Other rules that a user would notice
+- A condition can be met by a no, as for "Does a sponsor pay your fees?". Routes that share a condition want the same answer to it.
+- An answer belongs to the exact words of its question. A reworded question is asked afresh, but a new hint changes nothing. If the old words come back, so does the answer.
+- A question on an open route is skipped if another open route needs only some of the same facts, and not that one.
+- Questions that bear on the most routes come first, and then those that are nearest to finishing one.
+- A student can change any answer until the final decision. An answer to a question that they haven't been asked is refused.
+- There's no step to submit. A case begins with its first answer, and the office sees it from then on.
+- A history shows messages, changed answers, decisions, reopenings, and any change of result that new routes caused. The student sees all of it, and can still write after a decision.
+- A student is emailed whenever the office adds to their history. The mail never says what happened.
+- A student's message is under "Needs a reply" until a clerk replies or clears it. Deciding the case doesn't clear it.
+- A reopened case comes under the newest routes. A clerk's screen from before the reopening can't finalize it.
+- No two conditions have the same question, and no two routes the same name. A condition can't be removed while a route has it.
+- A student who becomes a clerk keeps their case. Clerks can invite and disable students, and any bursar can demote or disable another.
