@@ -21,6 +21,8 @@ test "a student who isn't sure is chased for that fact, finds it out, and qualif
     for choice in ["Yes: Enrolled?", "No: In care?", "Not sure: Low income?"] { tab.click(choice) }
     expect question(tab) == ["Sponsored?"] and tab.is_visible("Last question")
     expect tab.texts(css(".route-map li small")) == ["Yes", "Not sure", "Needs no", "No"]
+    expect tab.texts(css(".route-map li.is-unsure span")) == ["Low income?"]
+    expect tab.texts(css(".route-map li.is-waiting span")) == ["Sponsored?"]
 
     tab.click("No: Sponsored?")
     expect result(tab)
