@@ -91,8 +91,8 @@ test "students can't decide, and nor can a clerk whose case it is" {
 
 test "of two clerks and a student who act at once, just one gets through" {
   play(() => {
+    (bursar, ann, cal) = (open_applications(), qualified("ann"), new_clerk())
     simulate(only: [], () => {
-      (bursar, ann, cal) = (open_applications(), qualified("ann"), new_clerk())
       granting = Server.decisions.decide(basis_of(ann), :granted, "")
       changing =
         Server.cases.answer(Seen.of(cases.Entry { question: "In care?", answer: :yes }), :no)
