@@ -12,6 +12,8 @@ pub view DecisionForm(file: CaseFile, basis: Basis, is_offered: Bool) {
   var note = ""
 
   fn finalize(outcome: Outcome) {
+    // The dialog hides the case, so whatever arrives while it's open hasn't been seen.
+    seen = @decision.seen
     (verb, is_destructive) = if outcome is :granted { ("Grant", false) } else { ("Refuse", true) }
     detail = "This is final, and locks their answers. Only the bursar can reopen the case."
     if await dialog.confirm(
@@ -20,7 +22,7 @@ pub view DecisionForm(file: CaseFile, basis: Basis, is_offered: Bool) {
       accept: verb,
       is_destructive: is_destructive,
     ) {
-      await Server.decisions.decide(@decision.seen, outcome, @note)
+      await Server.decisions.decide(seen, outcome, @note)
     }
   }
 

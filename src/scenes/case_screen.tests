@@ -1,12 +1,14 @@
 import test_tabs { BrowserTab, css }
 import server/scenarios { TestClient, becomes_true, wait }
+import ../../share/scheme { Condition }
 import ../../share/verdict
 import ../people
 import ../account { joined }
 import ../cases { own_case, say }
-import ../decisions { finalize, new_clerk, qualified }
+import ../draft { draft_route }
+import ../decisions { basis_of, finalize, new_clerk, qualified }
 import ../main { play }
-import ../publishing { open_applications }
+import ../publishing { open_applications, publish_draft }
 
 with scenarios, test_tabs
 
@@ -85,6 +87,88 @@ test "answers that change under the clerk's eyes stop their next press" {
     expect office.screen().contains("has changed since") and own_case(ann).decision is none
     grant(office)
     expect office.is_visible("Waiver granted")
+  })
+}
+
+// Each of these leaves Ann qualified, so granting would still agree with her answers.
+type Upset = new_answers | answer_changed_back | new_routes | decided_and_reopened
+
+fn cause(upset: Upset, bursar: TestClient, ann: TestClient) {
+  match upset {
+    :new_answers => {
+      say(ann, "In care?", :no)
+      say(ann, "Low income?", :yes)
+      say(ann, "Sponsored?", :no)
+    }
+    :answer_changed_back => {
+      say(ann, "In care?", :no)
+      say(ann, "In care?", :yes)
+    }
+    :new_routes => {
+      draft_route(bursar, "Carer", [Condition { question: "A carer?" }])
+      publish_draft(bursar)
+    }
+    :decided_and_reopened => {
+      finalize(bursar, ann, :granted)
+      bursar.send(Server.decisions.reopen(basis_of(ann), "A mistake"))
+    }
+  }
+}
+
+// What the server says to a decision that's sent from before the upset.
+table refusal_after(upset: Upset) -> Str {
+  :new_answers or :answer_changed_back => "ann has changed an answer since you looked."
+  :new_routes                          => "New routes have been published since you looked."
+  :decided_and_reopened                => "The bursar has reopened this case since you looked."
+}
+
+test "a case that changes while the dialog is open isn't finalized until the clerk looks again" {
+  play(() => {
+    (bursar, ann) = (open_applications(), qualified("ann"))
+    (office, upset) = (open_case(new_clerk(), ann), each(Upset.all))
+    office.click("Grant the waiver")
+    expect office.is_visible("Grant ann's waiver?")
+    cause(upset, bursar, ann)
+
+    // The page stops the decision if the change has reached it, and otherwise the server does.
+    pause = each(0s, 15s, 11m)
+    wait(pause)
+    office.click("Grant")
+    refusal = if pause == 0s { refusal_after(upset) } else { "has changed since you opened it" }
+    expect office.screen().contains(refusal) and own_case(ann).decision is none
+
+    office.reload()
+    grant(office)
+    expect own_case(ann).decision?.outcome == :granted
+  })
+}
+
+// A page takes whatever comes with the reply to a save for that person's own change.
+test "nor is it finalized if the change comes with the reply to the clerk's own message" {
+  play(() => {
+    (bursar, ann) = (open_applications(), qualified("ann"))
+    (office, upset) = (open_case(new_clerk(), ann), each(Upset.all))
+    office.set_network(:lost_reply(3))
+    office.type("Write to the student", "This looks fine.")
+    office.click("Send")
+    office.click("Grant the waiver")
+    cause(upset, bursar, ann)
+    wait(40s)
+    office.click("Grant")
+    expect office.screen().contains(refusal_after(upset)) and own_case(ann).decision is none
+  })
+}
+
+test "a dialog that says Grant never refuses a case whose result turned while it was open" {
+  play(() => {
+    (_, ann) = (open_applications(), qualified("ann"))
+    office = open_case(new_clerk(), ann)
+    office.click("Grant the waiver")
+    say(ann, "Enrolled?", :no)
+    wait(each(0s, 15s))
+    office.click("Grant")
+    expect becomes_true(15s, () => office.is_visible("Refuse the waiver"))
+    expect own_case(ann).decision is none
   })
 }
 
