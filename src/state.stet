@@ -153,11 +153,23 @@ pub State is saved_state.Stored {
     proved require kept_impartial
 
     is_reopened_properly = decisions.all_changes(before.decisions, (student_id, _, new_row) => {
-      new_row is not none or (is_bursar and reopenings.has(student_id))
+      count = before.reopenings.get(student_id) else 0
+      new_row is not none or (is_bursar and reopenings.get(student_id) == count + 1)
     })
 
-    kept_final = tx.keeps_rule("only the bursar reopens a case, and it shows", is_reopened_properly)
+    kept_final = tx.keeps_rule(
+      "only the bursar reopens a case, and each time is counted",
+      is_reopened_properly,
+    )
     proved require kept_final
+
+    // With the rule above, a count never goes back to what a clerk's old screen has.
+    only_by_reopening = reopenings.all_changes(before.reopenings, (student_id, _, _) => {
+      before.decisions.has(student_id) and not decisions.has(student_id)
+    })
+
+    kept_reopenings = tx.keeps_rule("only a reopening changes that count", only_by_reopening)
+    proved require kept_reopenings
 
     is_founded = decisions.all_changes(before.decisions, (student_id, _, new_row) => {
       stored = new_row else return true

@@ -30,7 +30,8 @@ fn decision_on(
   })
 }
 
-// Ann qualifies, Bo doesn't, and Cy isn't sure. Di has been granted a waiver.
+// Ann qualifies, Bo doesn't, and Cy isn't sure. Di has been granted a waiver. Bo's case and Di's
+// have each been reopened twice.
 fn sample_state() -> State {
   var sample = State {}
   sample.editions.insert(1, edition_asking("In care?"))
@@ -39,18 +40,24 @@ fn sample_state() -> State {
   sample.cases.insert("cy", case_of("cy", :not_sure, revision: 2))
   sample.cases.insert("di", case_of("di", :yes, revision: 2))
   sample.decisions.insert("di", decision_on("di", :granted))
+  sample.reopenings.insert("bo", 2)
+  sample.reopenings.insert("di", 2)
   greeting = Event { at: Moment.epoch(), author_id: "ann", what: :wrote("Hi") }
   sample.history.insert(("ann", "1"), Private("ann", greeting))
   sample
 }
 
-// Returns whether the rules let this person make this edit to the sample.
-fn is_allowed(user_id: Str, role: Role, make_edit: fn(edit State)) -> Bool {
+// Returns the first rule that this person would break by making this edit to the sample.
+fn broken_rule(user_id: Str, role: Role, make_edit: fn(edit State)) -> Text? {
   before = sample_state()
   var after = copy before, tx = saved_state.fake_tx(user_id, Moment.epoch(), role.rank())
   make_edit(edit after)
   saved_state.run_rules(before, after, edit tx)
-  tx.broken_rule is none
+  (tx.broken_rule?.text()).map(line => copy Str(line))
+}
+
+fn is_allowed(user_id: Str, role: Role, make_edit: fn(edit State)) -> Bool {
+  broken_rule(user_id, role, make_edit) is none
 }
 
 test "only staff can set someone else's name" {
@@ -109,16 +116,27 @@ test "only staff decide, never their own case, and never over a decision" {
   expect not may_record("bea", :bursar, decision_on("di", :granted, by: "bea"))
 }
 
-fn reopen_di(edit db: State) {
+fn reopen_di(edit db: State, count: Int = 3) {
   db.decisions.remove("di")
-  db.reopenings.put("di", 1)
+  db.reopenings.put("di", count)
 }
 
-test "only the bursar reopens a case, and it shows" {
-  expect is_allowed("bea", :bursar, reopen_di)
-  expect not is_allowed("cal", :clerk, reopen_di)
-  expect not is_allowed("di", :bursar, reopen_di)
-  expect not is_allowed("bea", :bursar, db => db.decisions.remove("di"))
+test "only the bursar reopens a case, and each time is counted" {
+  rule = "only the bursar reopens a case, and each time is counted"
+  expect is_allowed("bea", :bursar, db => reopen_di(edit db))
+  expect broken_rule("cal", :clerk, db => reopen_di(edit db)) == rule
+  expect not is_allowed("di", :bursar, db => reopen_di(edit db))
+  expect broken_rule("bea", :bursar, db => db.decisions.remove("di")) == rule
+  for count in [0, 1, 2, 4] {
+    expect broken_rule("bea", :bursar, db => reopen_di(edit db, count: count)) == rule
+  }
+}
+
+test "only a reopening changes that count" {
+  (rule, id) = ("only a reopening changes that count", each("bo", "di"))
+  expect broken_rule("bea", :bursar, db => db.reopenings.put(id, each(1, 3))) == rule
+  expect broken_rule("bea", :bursar, db => db.reopenings.remove(id)) == rule
+  expect broken_rule("bea", :bursar, db => db.reopenings.put("ann", 1)) == rule
 }
 
 test "a decision agrees with the latest answers and routes" {
