@@ -2,7 +2,7 @@
 // reply is sent.
 import server/members
 import server/private_rows
-import server/private_rows { Private }
+import server/private_rows { Private, Reader }
 import server/saved_state
 import server/store
 import ../share/scheme { Condition, RoutePlan, Routes }
@@ -190,6 +190,34 @@ pub State is saved_state.Stored {
     kept_history =
       tx.keeps_rule("a history is only added to, by its student or staff", only_additions)
     proved require kept_history
+
+    // A reopening removes the decision, so its line is then the only record of it.
+    is_decision_told = decisions.all_changes(before.decisions, (student_id, _, new_row) => {
+      reader = private_rows.read_as(student_id)
+      stored = new_row else return after.gained_line(before, reader, what => what is :reopened(_))
+      decision = stored.read(reader) else return false
+      after.gained_line(before, reader, what => what == :decided(decision.outcome, decision.note))
+    })
+
+    kept_decision_told =
+      tx.keeps_rule("each decision and each reopening has its line", is_decision_told)
+    proved require kept_decision_told
+
+    is_answer_told = cases.all_changes(before.cases, (student_id, _, _) => {
+      reader = private_rows.read_as(student_id)
+      new_answers = after.answers_of(reader)
+      before.answers_of(reader).all((question, was) => {
+        now = new_answers.get(question) else return false
+        now == was
+          or after.gained_line(before, reader, what => what == :changed_answer(question, was, now))
+      })
+    })
+
+    kept_answer_told = tx.keeps_rule(
+      "an answer is never removed, and each change to one has its line",
+      is_answer_told,
+    )
+    proved require kept_answer_told
   }
 }
 
@@ -204,4 +232,21 @@ fn State.supports(self, decision: Decision, case: Case) -> Bool {
     :does_not_qualify => decision.outcome == :refused
     :undecided => false
   }
+}
+
+// Whether the change since `before` added such a line to the history of the reader's student.
+fn State.gained_line(
+  self,
+  before: State,
+  reader: Reader,
+  is_wanted: fn(Happening) -> Bool,
+) -> Bool {
+  not @history.all_changes(before.history, (_, _, new_row) => {
+    not (new_row?.read(reader) is some(event) and is_wanted(event.what))
+  })
+}
+
+fn State.answers_of(self, reader: Reader) -> Answers {
+  stored = @cases.get(reader.owner) else return Answers()
+  stored.read(reader)?.answers else Answers()
 }

@@ -1,5 +1,6 @@
 // These tests break each rule in `State.rules` on purpose. The mutations never do, so nothing else
-// would notice if a rule were weakened or removed.
+// would notice if a rule were weakened or removed. Where a change could break several rules, they
+// name the one that they mean.
 import ../share/scheme { Condition, Route }
 
 fn edition_asking(question: Str) -> Edition {
@@ -28,6 +29,11 @@ fn decision_on(
     note: "",
     at: Moment.epoch(),
   })
+}
+
+fn add_line(edit db: State, student_id: Str, by: Str, what: Happening) {
+  event = Event { at: Moment.epoch(), author_id: by, what }
+  db.history.insert((student_id, "line {db.history.size()}"), Private(student_id, event))
 }
 
 // Ann qualifies, Bo doesn't, and Cy isn't sure. Di has been granted a waiver. Bo's case and Di's
@@ -83,49 +89,64 @@ test "only the bursar changes the draft" {
   }
 }
 
+fn change_anns_answer(edit db: State, revision: Int = 3) {
+  db.cases.put("ann", case_of("ann", :no, revision))
+  add_line(edit db, "ann", "ann", :changed_answer("In care?", :yes, :no))
+}
+
 test "only its student changes a case, and it's never removed" {
+  rule = "only its student changes a case, and it's never removed"
   changed = case_of("ann", :no, revision: 3)
-  expect is_allowed("ann", :student, db => db.cases.put("ann", changed))
+  expect is_allowed("ann", :student, db => change_anns_answer(edit db))
   for role in Role.all {
-    expect not is_allowed("bo", role, db => db.cases.put("ann", changed))
-    expect not is_allowed("bo", role, db => db.cases.put("bo", changed))
-    expect not is_allowed("ann", role, db => db.cases.remove("ann"))
+    expect broken_rule("bo", role, db => db.cases.put("ann", changed)) == rule
+    expect broken_rule("bo", role, db => db.cases.put("bo", changed)) == rule
+    expect broken_rule("ann", role, db => db.cases.remove("ann")) == rule
   }
 }
 
 test "each change to a case gives it the next revision" {
-  expect not is_allowed(
-    "ann",
-    :student,
-    db => db.cases.put("ann", case_of("ann", :no, each(1, 2, 4))),
-  )
+  expect broken_rule("ann", :student, db => change_anns_answer(edit db, revision: each(1, 2, 4)))
+    == "each change to a case gives it the next revision"
 }
 
 test "the answers behind a decision are locked" {
-  expect not is_allowed("di", :student, db => db.cases.put("di", case_of("di", :no, revision: 3)))
+  expect broken_rule("di", :student, db => db.cases.put("di", case_of("di", :no, revision: 3)))
+    == "the answers behind a decision are locked"
 }
 
-fn may_record(user_id: Str, role: Role, decision: Private<Decision>) -> Bool {
-  is_allowed(user_id, role, db => db.decisions.put(decision.owner, decision))
+// Saves a decision along with its line.
+fn record(edit db: State, stored: Private<Decision>) {
+  decision = stored.read(private_rows.read_as(stored.owner)) else never
+  db.decisions.put(stored.owner, stored)
+  add_line(edit db, stored.owner, decision.clerk_id, :decided(decision.outcome, decision.note))
 }
 
 test "only staff decide, never their own case, and never over a decision" {
-  expect may_record("cal", :clerk, decision_on("ann", :granted))
-  expect not may_record("cal", :student, decision_on("ann", :granted))
-  expect not may_record("ann", :bursar, decision_on("ann", :granted, by: "ann"))
-  expect not may_record("bea", :bursar, decision_on("di", :granted, by: "bea"))
+  rule = "only staff decide, never their own case, and never over a decision"
+  expect is_allowed("cal", :clerk, db => record(edit db, decision_on("ann", :granted)))
+  for (user_id, role, student_id) in [
+    ("cal", Role.student, "ann"),
+    ("ann", Role.bursar, "ann"),
+    ("bea", Role.bursar, "di"),
+  ] {
+    decision = decision_on(student_id, :granted, by: user_id)
+    expect broken_rule(user_id, role, db => record(edit db, decision)) == rule
+  }
 }
 
 fn reopen_di(edit db: State, count: Int = 3) {
   db.decisions.remove("di")
   db.reopenings.put("di", count)
+  add_line(edit db, "di", "bea", :reopened("An appeal"))
 }
 
 test "only the bursar reopens a case, and each time is counted" {
   rule = "only the bursar reopens a case, and each time is counted"
   expect is_allowed("bea", :bursar, db => reopen_di(edit db))
   expect broken_rule("cal", :clerk, db => reopen_di(edit db)) == rule
-  expect not is_allowed("di", :bursar, db => reopen_di(edit db))
+  expect broken_rule("di", :bursar, db => reopen_di(edit db))
+    == "only staff decide, never their own case, and never over a decision"
   expect broken_rule("bea", :bursar, db => db.decisions.remove("di")) == rule
   for count in [0, 1, 2, 4] {
     expect broken_rule("bea", :bursar, db => reopen_di(edit db, count: count)) == rule
@@ -140,7 +161,8 @@ test "only a reopening changes that count" {
 }
 
 test "a decision agrees with the latest answers and routes" {
-  expect may_record("cal", :clerk, decision_on("bo", :refused))
+  rule = "a decision agrees with the latest answers and routes"
+  expect is_allowed("cal", :clerk, db => record(edit db, decision_on("bo", :refused)))
   for wrong in [
     decision_on("ann", :refused),
     decision_on("bo", :granted),
@@ -150,12 +172,12 @@ test "a decision agrees with the latest answers and routes" {
     decision_on("ann", :granted, revision: 1),
     decision_on("ann", :granted, by: "someone else"),
   ] {
-    expect not may_record("cal", :clerk, wrong)
+    expect broken_rule("cal", :clerk, db => record(edit db, wrong)) == rule
   }
 
-  expect not is_allowed("cal", :bursar, db => {
+  expect rule == broken_rule("cal", :bursar, db => {
     db.editions.put(2, edition_asking("A carer?"))
-    db.decisions.put("ann", decision_on("ann", :granted))
+    record(edit db, decision_on("ann", :granted))
   })
 }
 
@@ -167,4 +189,60 @@ test "a history is only added to, by its student or staff" {
   expect not is_allowed("cal", :clerk, db => db.history.put(("bo", "2"), line))
   expect not is_allowed("bea", :bursar, db => db.history.put(("ann", "1"), line))
   expect not is_allowed("bea", :bursar, db => db.history.remove(("ann", "1")))
+}
+
+test "each decision and each reopening has its line" {
+  rule = "each decision and each reopening has its line"
+  (student_id, what) = each(
+    ("ann", Happening.wrote("Granted")),
+    ("ann", Happening.decided(:refused, "")),
+    ("ann", Happening.decided(:granted, "Another note")),
+    ("bo", Happening.decided(:granted, "")),
+    ("bo", Happening.reopened("An appeal")),
+    ("di", Happening.wrote("Reopened")),
+  )
+
+  expect rule == broken_rule("cal", :clerk, db => {
+    db.decisions.put("ann", decision_on("ann", :granted))
+    add_line(edit db, student_id, "cal", what)
+  })
+
+  expect rule == broken_rule("bea", :bursar, db => {
+    db.decisions.remove("di")
+    db.reopenings.put("di", 3)
+    add_line(edit db, student_id, "bea", what)
+  })
+}
+
+fn set_anns_answers(edit db: State, given: [(Str, Answer)]) {
+  answers = Map.of(given, it => (Text(it.0), it.1))
+  case = Case { email: "", answers, revision: 3, changed_at: Moment.epoch() }
+  db.cases.put("ann", Private("ann", case))
+}
+
+test "an answer is never removed, and each change to one has its line" {
+  rule = "an answer is never removed, and each change to one has its line"
+  with_another: [(Str, Answer)] = [("In care?", :yes), ("A carer?", :no)]
+  expect is_allowed("ann", :student, db => set_anns_answers(edit db, with_another))
+  expect broken_rule("ann", :student, db => set_anns_answers(edit db, with_another[1..])) == rule
+  expect broken_rule("ann", :student, db => set_anns_answers(edit db, [("In care?", :no)])) == rule
+  for wrong in [
+    Happening.changed_answer("A carer?", :yes, :no),
+    Happening.changed_answer("In care?", :not_sure, :no),
+    Happening.changed_answer("In care?", :yes, :not_sure),
+  ] {
+    expect rule == broken_rule("ann", :student, db => {
+      set_anns_answers(edit db, [("In care?", :no)])
+      add_line(edit db, "ann", "ann", wrong)
+    })
+  }
+}
+
+test "a line from an earlier change doesn't count for a later one" {
+  var before = sample_state(), tx = saved_state.fake_tx("cal", Moment.epoch(), Role.clerk.rank())
+  add_line(edit before, "ann", "cal", :decided(:granted, ""))
+  var after = copy before
+  after.decisions.put("ann", decision_on("ann", :granted))
+  saved_state.run_rules(before, after, edit tx)
+  expect tx.broken_rule?.text() == "each decision and each reopening has its line"
 }
