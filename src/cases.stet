@@ -55,12 +55,32 @@ pub fn file_of(db: State, user: User, student_id: Str) -> CaseFile? {
 
 // For the office, which only deals with students who have begun.
 pub fn existing_file(db: State, user: User, student_id: Str) -> CaseFile {
+  claim if succeeds { result.student_id == student_id and is_as_saved(result, db) }
+
   if file_of(db, user, student_id) is some(file) and file.changed_at is not none { return file }
   fail access.no_such_case()
 }
 
 pub fn all_files(db: State, user: User) -> List<CaseFile> {
+  claim if succeeds {
+    every file in result { is_as_saved(file, db) }
+  }
+
   db.cases.all().keys().map(student_id => existing_file(db, user, student_id))
+}
+
+// A case is shown under the edition that it was decided under, or else the newest.
+pub spec fn is_as_saved(file: CaseFile, db: State) -> Bool {
+  decision = db.saved_decision(file.student_id)
+  db.saved_case(file.student_id) is some(case)
+    and identical(file.answers, case.answers)
+    and file.revision == case.revision
+    and file.decision?.outcome == decision?.outcome
+    and (file.decision is none) == (db.decisions.row(file.student_id) is none)
+    and file.edition == (decision?.edition else db.current_edition())
+    and db.editions.row(file.edition) is some(edition)
+    and identical(file.routes, edition.routes)
+    and file.reopenings == (db.reopenings.row(file.student_id) else 0)
 }
 
 // A question, and what the student's screen showed as their answer to it.

@@ -55,6 +55,13 @@ export mutation mark_read(_: Staff, edit db: State, student_id: Text, seen: Seen
 
 // Returns the new line's id. The student is told of whatever they didn't do themselves.
 pub fn record(edit db: State, edit tx: Tx, student_id: Str, what: Happening) -> ignorable Text {
+  spec line = Event { at: old tx.now, author_id: old tx.user_id, what }
+  claim if succeeds {
+    db.history.differs_only_at(old db.history, (student_id, result))
+      and (old db.history).row((student_id, result)) is none
+      and identical(db.history.row((student_id, result)), some(Private(student_id, line)))
+  }
+
   id = tx.new_id()
   event = Event { at: tx.now, author_id: tx.user_id, what }
   db.history.insert((student_id, id), Private(student_id, event))

@@ -1,6 +1,7 @@
 // What the bursar does with the draft as a whole: starting it, publishing it and giving it up.
 import calls { Seen }
 import server/backend { Staff, Tx, User }
+import server/private_rows
 import ../share/scheme { Route, RoutePlan, Routes }
 import ../share/verdict { Verdict, verdict_for }
 import ./access
@@ -35,6 +36,12 @@ export query impact(staff: Staff, db: State) -> List<Shift> {
 data ChangedResult { student_id: Text, was: Verdict, now: Verdict }
 
 fn changed_results(db: State, staff: Staff, routes: Routes) -> List<ChangedResult> {
+  claim if succeeds {
+    every change in result {
+      would_change(change.student_id, change.was, change.now, db, routes)
+    }
+  }
+
   open_files = cases.all_files(db, User.of_staff(staff)).filter(file => file.decision is none)
   open_files
     .map(file => ChangedResult {
@@ -43,6 +50,22 @@ fn changed_results(db: State, staff: Staff, routes: Routes) -> List<ChangedResul
       now: verdict_for(routes, file.answers),
     })
     .filter(it => it.was != it.now)
+}
+
+// Whether publishing `routes` would change the result of this student's open case in that way.
+spec fn would_change(
+  student_id: Str,
+  was: Verdict,
+  now: Verdict,
+  db: State,
+  routes: Routes,
+) -> Bool {
+  db.saved_case(student_id) is some(case)
+    and db.editions.row(db.current_edition()) is some(edition)
+    and db.decisions.row(student_id) is none
+    and was != now
+    and was == verdict_for(edition.routes, case.answers)
+    and now == verdict_for(routes, case.answers)
 }
 
 export mutation publish(staff: Staff, edit db: State, edit tx: Tx, seen: Seen<Proposal>) {
@@ -55,6 +78,16 @@ export mutation publish(staff: Staff, edit db: State, edit tx: Tx, seen: Seen<Pr
   }
 
   for change in changed_results(db, staff, routes) {
+    invariant tx.user_id == old tx.user_id and tx.now == old tx.now
+    invariant every key: (Text, Text) {
+      identical(db.history.row(key), old db.history.row(key))
+        or (db.history.row(key)?.read(private_rows.read_as(key.0)) is some(event)
+          and event.author_id == tx.user_id
+          and event.at == tx.now
+          and event.what is :changed_routes(was, now)
+          and would_change(key.0, was, now, old db, routes))
+    }
+
     history.record(edit db, edit tx, change.student_id, :changed_routes(change.was, change.now))
   }
 

@@ -218,6 +218,17 @@ pub State is saved_state.Stored {
       is_answer_told,
     )
     proved require kept_answer_told
+
+    is_true = history.all_changes(before.history, (key, _, new_row) => {
+      reader = private_rows.read_as(key.0)
+      event = new_row?.read(reader) else return false
+      event.author_id == tx.user_id
+        and event.at == tx.now
+        and after.bears_out(event.what, before, reader)
+    })
+
+    kept_true = tx.keeps_rule("a line says what happened, who did it and when", is_true)
+    proved require kept_true
   }
 }
 
@@ -246,7 +257,47 @@ fn State.gained_line(
   })
 }
 
+// Whether the change since `before` did this to the case of the reader's student.
+fn State.bears_out(self, what: Happening, before: State, reader: Reader) -> Bool {
+  (was_decided, is_decided) = (before.decisions.has(reader.owner), @decisions.has(reader.owner))
+  match what {
+    :wrote(_) => @cases.has(reader.owner)
+    :changed_answer(question, was, now) => was != now
+      and before.answers_of(reader).get(question) == was
+      and @answers_of(reader).get(question) == now
+    :decided(outcome, note) => {
+      stored = @decisions.get(reader.owner) else return false
+      decision = stored.read(reader) else return false
+      not was_decided and decision.outcome == outcome and decision.note == note
+    }
+    :reopened(_) => was_decided and not is_decided
+    :changed_routes(was, now) => was != now
+      and not is_decided
+      and @current_edition() > before.current_edition()
+      and before.result_of(reader) == was
+      and @result_of(reader) == now
+  }
+}
+
+// Under the edition that's in force, if there is one.
+fn State.result_of(self, reader: Reader) -> Verdict? {
+  edition = try @editions.get(@current_edition())
+  stored = try @cases.get(reader.owner)
+  case = try stored.read(reader)
+  verdict_for(edition.routes, case.answers)
+}
+
 fn State.answers_of(self, reader: Reader) -> Answers {
   stored = @cases.get(reader.owner) else return Answers()
   stored.read(reader)?.answers else Answers()
+}
+
+// ## What's inside a student's rows, for claims
+
+pub spec fn State.saved_case(self, student_id: Str) -> Case? {
+  @cases.row(student_id)?.read(private_rows.read_as(student_id))
+}
+
+pub spec fn State.saved_decision(self, student_id: Str) -> Decision? {
+  @decisions.row(student_id)?.read(private_rows.read_as(student_id))
 }

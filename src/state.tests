@@ -182,13 +182,15 @@ test "a decision agrees with the latest answers and routes" {
 }
 
 test "a history is only added to, by its student or staff" {
-  line = Private("ann", Event { at: Moment.epoch(), author_id: "ann", what: :wrote("Hello") })
-  expect is_allowed("ann", :student, db => db.history.put(("ann", "2"), line))
-  expect is_allowed("cal", :clerk, db => db.history.put(("ann", "2"), line))
-  expect not is_allowed("bo", :student, db => db.history.put(("ann", "2"), line))
-  expect not is_allowed("cal", :clerk, db => db.history.put(("bo", "2"), line))
-  expect not is_allowed("bea", :bursar, db => db.history.put(("ann", "1"), line))
-  expect not is_allowed("bea", :bursar, db => db.history.remove(("ann", "1")))
+  rule = "a history is only added to, by its student or staff"
+  expect is_allowed("ann", :student, db => add_line(edit db, "ann", "ann", :wrote("Hello")))
+  expect is_allowed("cal", :clerk, db => add_line(edit db, "ann", "cal", :wrote("Hello")))
+  expect broken_rule("bo", :student, db => add_line(edit db, "ann", "bo", :wrote("Hello"))) == rule
+
+  line = Private("ann", Event { at: Moment.epoch(), author_id: "bea", what: :wrote("Hello") })
+  expect broken_rule("bea", :bursar, db => db.history.put(("bo", "2"), line)) == rule
+  expect broken_rule("bea", :bursar, db => db.history.put(("ann", "1"), line)) == rule
+  expect broken_rule("bea", :bursar, db => db.history.remove(("ann", "1"))) == rule
 }
 
 test "each decision and each reopening has its line" {
@@ -245,4 +247,54 @@ test "a line from an earlier change doesn't count for a later one" {
   after.decisions.put("ann", decision_on("ann", :granted))
   saved_state.run_rules(before, after, edit tx)
   expect tx.broken_rule?.text() == "each decision and each reopening has its line"
+}
+
+const true_lines = "a line says what happened, who did it and when"
+
+test "a line can't be put in someone else's name, or backdated" {
+  expect broken_rule("ann", :student, db => add_line(edit db, "ann", "cal", :wrote("Granted")))
+    == true_lines
+  line = Private("ann", Event { at: Moment.epoch() - 1s, author_id: "cal", what: :wrote("Hello") })
+  expect broken_rule("cal", :clerk, db => db.history.put(("ann", "2"), line)) == true_lines
+}
+
+test "a line can't tell of something that didn't happen" {
+  (student_id, what) = each(
+    ("nobody", Happening.wrote("Hello")),
+    ("ann", Happening.changed_answer("In care?", :no, :yes)),
+    ("ann", Happening.changed_answer("In care?", :yes, :no)),
+    ("ann", Happening.changed_answer("In care?", :yes, :yes)),
+    ("ann", Happening.decided(:granted, "")),
+    ("di", Happening.decided(:granted, "")),
+    ("ann", Happening.reopened("An appeal")),
+    ("di", Happening.reopened("An appeal")),
+    ("ann", Happening.changed_routes(:qualifies, :undecided)),
+  )
+
+  expect broken_rule("bea", :bursar, db => add_line(edit db, student_id, "bea", what)) == true_lines
+}
+
+test "a decision can't come with a second line that contradicts it" {
+  expect true_lines == broken_rule("cal", :clerk, db => {
+    record(edit db, decision_on("ann", :granted))
+    add_line(edit db, "ann", "cal", each(Happening.decided(:refused, ""), :decided(:granted, "No")))
+  })
+}
+
+fn publish_and_tell(edit db: State, student_id: Str, was: Verdict, now: Verdict) {
+  db.editions.put(2, edition_asking("A carer?"))
+  add_line(edit db, student_id, "bea", :changed_routes(was, now))
+}
+
+test "a line about new routes gives an open case's results before and after them" {
+  expect is_allowed("bea", :bursar, db => publish_and_tell(edit db, "ann", :qualifies, :undecided))
+  (student_id, was, now) = each(
+    ("ann", Verdict.does_not_qualify, Verdict.undecided),
+    ("ann", Verdict.qualifies, Verdict.does_not_qualify),
+    ("cy", Verdict.undecided, Verdict.undecided),
+    ("di", Verdict.qualifies, Verdict.undecided),
+  )
+
+  expect broken_rule("bea", :bursar, db => publish_and_tell(edit db, student_id, was, now))
+    == true_lines
 }
