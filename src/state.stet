@@ -96,7 +96,7 @@ pub State is saved_state.Stored {
   // This runs after every change, whichever mutation, job or sign-up made it. If a rule is broken,
   // nothing is saved. `stet prove` shows that no code can break one that has a `proved require`.
   fn rules(before: State, after: State, edit tx: saved_state.Tx) {
-    State { names, conditions, plans, editions, cases, decisions, reopenings, history, unread: _ } =
+    State { names, conditions, plans, editions, cases, decisions, reopenings, history, unread } =
       after
     is_staff = tx.role >= Role.clerk.rank()
     is_bursar = tx.role >= Role.bursar.rank()
@@ -229,6 +229,22 @@ pub State is saved_state.Stored {
 
     kept_true = tx.keeps_rule("a line says what happened, who did it and when", is_true)
     proved require kept_true
+
+    is_flagged = history.all_changes(before.history, (key, _, new_row) => {
+      event = new_row?.read(private_rows.read_as(key.0)) else return true
+      event.author_id != key.0 or event.what is not :wrote(_) or unread.get(key.0) == key.1
+    })
+
+    is_cleared_properly = unread.all_changes(before.unread, (student_id, _, new_id) => {
+      if new_id is not none { return student_id == tx.user_id }
+      is_staff and decisions.has(student_id) == before.decisions.has(student_id)
+    })
+
+    kept_unread = tx.keeps_rule(
+      "a student's message needs a reply until staff clear it, which a decision doesn't",
+      is_flagged and is_cleared_properly,
+    )
+    proved require kept_unread
   }
 }
 

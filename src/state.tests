@@ -31,13 +31,18 @@ fn decision_on(
   })
 }
 
-fn add_line(edit db: State, student_id: Str, by: Str, what: Happening) {
-  event = Event { at: Moment.epoch(), author_id: by, what }
-  db.history.insert((student_id, "line {db.history.size()}"), Private(student_id, event))
+fn add_line(edit db: State, student_id: Str, by: Str, what: Happening) -> ignorable Text {
+  (id, event) = ("line {db.history.size()}", Event { at: Moment.epoch(), author_id: by, what })
+  db.history.insert((student_id, id), Private(student_id, event))
+  id
+}
+
+fn ann_writes(edit db: State) {
+  db.unread.put("ann", add_line(edit db, "ann", "ann", :wrote("Hello")))
 }
 
 // Ann qualifies, Bo doesn't, and Cy isn't sure. Di has been granted a waiver. Bo's case and Di's
-// have each been reopened twice.
+// have each been reopened twice, and Ann's message needs a reply.
 fn sample_state() -> State {
   var sample = State {}
   sample.editions.insert(1, edition_asking("In care?"))
@@ -50,6 +55,7 @@ fn sample_state() -> State {
   sample.reopenings.insert("di", 2)
   greeting = Event { at: Moment.epoch(), author_id: "ann", what: :wrote("Hi") }
   sample.history.insert(("ann", "1"), Private("ann", greeting))
+  sample.unread.insert("ann", "1")
   sample
 }
 
@@ -183,7 +189,7 @@ test "a decision agrees with the latest answers and routes" {
 
 test "a history is only added to, by its student or staff" {
   rule = "a history is only added to, by its student or staff"
-  expect is_allowed("ann", :student, db => add_line(edit db, "ann", "ann", :wrote("Hello")))
+  expect is_allowed("ann", :student, db => ann_writes(edit db))
   expect is_allowed("cal", :clerk, db => add_line(edit db, "ann", "cal", :wrote("Hello")))
   expect broken_rule("bo", :student, db => add_line(edit db, "ann", "bo", :wrote("Hello"))) == rule
 
@@ -297,4 +303,17 @@ test "a line about new routes gives an open case's results before and after them
 
   expect broken_rule("bea", :bursar, db => publish_and_tell(edit db, student_id, was, now))
     == true_lines
+}
+
+test "a student's message needs a reply until staff clear it, which a decision doesn't" {
+  rule = "a student's message needs a reply until staff clear it, which a decision doesn't"
+  expect broken_rule("ann", :student, db => add_line(edit db, "ann", "ann", :wrote("Hello")))
+    == rule
+  expect is_allowed("cal", :clerk, db => db.unread.remove("ann"))
+  expect broken_rule(each("ann", "bo"), :student, db => db.unread.remove("ann")) == rule
+  expect broken_rule("cal", :clerk, db => db.unread.put("bo", "1")) == rule
+  expect rule == broken_rule("cal", :clerk, db => {
+    record(edit db, decision_on("ann", :granted))
+    db.unread.remove("ann")
+  })
 }
