@@ -3,7 +3,7 @@
 import calls
 import server/backend { Staff, Tx, User }
 import server/private_rows
-import server/private_rows { Private }
+import server/private_rows { Private, Reader }
 import server/store
 import ./roles
 import ./roles { Role }
@@ -15,35 +15,34 @@ pub fn current_edition(db: State, _user: User) -> Edition? { db.editions.get(db.
 // The draft is the bursar's alone.
 pub fn check_may_draft(staff: Staff) { roles.check_is_bursar(staff.role) }
 
-// The only way to look inside a private row. It gives none unless the row is the user's own, or the
-// user works in the office.
-pub fn open<T>(user: User, stored: Private<T>) -> read T? {
-  from stored
+// The only way to look inside a student's private rows, which is open to them and to the office. A
+// student gets the same refusal for anyone else's id, whether or not that person has a case.
+fn reader_for(user: User, student_id: Str) -> Reader {
+  claim succeeds == (student_id == user.id or user.role >= Role.clerk.rank())
+  claim if succeeds { result.owner == student_id }
 
-  claim (result is not none) == (stored.owner == user.id or user.role >= Role.clerk.rank())
-
-  if not may_see_case(user, stored.owner) { return none }
-  stored.read(private_rows.read_as(stored.owner))
-}
-
-fn may_see_case(user: User, student_id: Str) -> Bool {
-  student_id == user.id or user.role >= Role.clerk.rank()
-}
-
-// A student gets the same refusal for anyone else's id, whether or not that person has a case.
-fn check_may_see_case(user: User, student_id: Str) {
-  if not may_see_case(user, student_id) { fail no_such_case() }
+  if student_id != user.id and user.role < Role.clerk.rank() { fail no_such_case() }
+  private_rows.read_as(student_id)
 }
 
 // Gives none if the student hasn't answered anything.
 pub fn case(db: State, user: User, student_id: Str) -> Case? {
-  check_may_see_case(user, student_id)
-  open_for(user, student_id, try db.cases.get(student_id))
+  reader = reader_for(user, student_id)
+  open(reader, try db.cases.get(student_id))
 }
 
 pub fn decision(db: State, user: User, student_id: Str) -> Decision? {
-  check_may_see_case(user, student_id)
-  open_for(user, student_id, try db.decisions.get(student_id))
+  reader = reader_for(user, student_id)
+  open(reader, try db.decisions.get(student_id))
+}
+
+pub fn reopenings(db: State, user: User, student_id: Str) -> Int {
+  db.reopening_count(reader_for(user, student_id))
+}
+
+// The id of the student's last message, if the office hasn't dealt with it.
+pub fn unread(db: State, user: User, student_id: Str) -> Text? {
+  db.unread_message(reader_for(user, student_id))
 }
 
 // A page of a case's history, newest first, with each event's id.
@@ -54,13 +53,9 @@ pub fn events(
   cursor: Str,
   limit: Int,
 ) -> store.Page<(Text, Event)> {
-  check_may_see_case(user, student_id)
+  reader = reader_for(user, student_id)
   newest_first = db.history.all().under(student_id).reversed()
-  newest_first.page(
-    cursor,
-    limit,
-    (key, stored) => some((copy key.1, open_for(user, student_id, stored))),
-  )
+  newest_first.page(cursor, limit, (key, stored) => some((copy key.1, open(reader, stored))))
 }
 
 pub fn check_may_write(tx: Tx, student_id: Str) {
@@ -84,7 +79,6 @@ pub fn check_may_decide(tx: Tx, student_id: Str) {
   }
 }
 
-fn open_for<T: Copy + Owned>(user: User, student_id: Str, stored: Private<T>) -> T {
-  if stored.owner != student_id { panic("a row is kept under its owner's id") }
-  open(user, stored) else panic("the user may see this student's rows")
+fn open<T: Copy + Owned>(reader: Reader, stored: Private<T>) -> T {
+  stored.read(reader) else panic("a row is kept under its owner's id")
 }

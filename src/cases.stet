@@ -49,7 +49,7 @@ pub fn file_of(db: State, user: User, student_id: Str) -> CaseFile? {
       note: it.note,
       at: it.at,
     }),
-    reopenings: db.reopenings.get(student_id) else 0,
+    reopenings: access.reopenings(db, user, student_id),
   }
 }
 
@@ -80,7 +80,7 @@ pub spec fn is_as_saved(file: CaseFile, db: State) -> Bool {
     and file.edition == (decision?.edition else db.current_edition())
     and db.editions.row(file.edition) is some(edition)
     and identical(file.routes, edition.routes)
-    and file.reopenings == (db.reopenings.row(file.student_id) else 0)
+    and file.reopenings == db.saved_reopenings(file.student_id)
 }
 
 // A question, and what the student's screen showed as their answer to it.

@@ -34,7 +34,7 @@ export query review(staff: Staff, db: State, id: Text) -> Review {
     basis: Basis(file),
     is_own: id == user.id,
     may_reopen: access.may_reopen(user, id),
-    has_unread: db.unread.has(id),
+    has_unread: access.unread(db, user, id) is not none,
   }
 }
 
@@ -111,6 +111,6 @@ export mutation reopen(
   seen.check_unchanged(Basis(file))
 
   db.decisions.remove(student_id)
-  db.reopenings.put(student_id, file.reopenings + 1)
+  db.set_reopening_count(student_id, file.reopenings + 1)
   history.record(edit db, edit tx, student_id, :reopened(reason))
 }

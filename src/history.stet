@@ -31,7 +31,7 @@ export query lines(user: User, db: State, student_id: Text, cursor: Text) -> Lin
       what: event.what,
     }),
     next: page.next,
-    unread: db.unread.get(student_id),
+    unread: access.unread(db, user, student_id),
   }
 }
 
@@ -39,18 +39,14 @@ export mutation write(user: User, edit db: State, edit tx: Tx, student_id: Text,
   access.check_may_write(tx, student_id)
   _ = cases.existing_file(db, user, student_id)
   id = record(edit db, edit tx, student_id, :wrote(message))
-  if student_id == tx.user_id {
-    db.unread.put(student_id, id)
-  } else {
-    db.unread.remove(student_id)
-  }
+  db.set_unread_message(student_id, if student_id == tx.user_id { id } else { none })
 }
 
 // For a message that needs no reply. `seen` is its id, so that a later one isn't cleared unread.
-export mutation mark_read(_: Staff, edit db: State, student_id: Text, seen: Seen<Text>) {
-  newest = db.unread.get(student_id) else return
+export mutation mark_read(staff: Staff, edit db: State, student_id: Text, seen: Seen<Text>) {
+  newest = access.unread(db, User.of_staff(staff), student_id) else return
   seen.check_unchanged(newest, message: "They've written again since you looked.")
-  db.unread.remove(student_id)
+  db.set_unread_message(student_id, none)
 }
 
 // Returns the new line's id. The student is told of whatever they didn't do themselves.

@@ -18,8 +18,9 @@ import ./people
 import ./routes
 import ./state { database }
 
-// Only access.open and the store's rules can look inside a case. This doesn't cover a copy of one.
-claim never uses private_rows.read_as except [access.open, state.State.rules]
+// Only access.reader_for and the store's rules can look inside a case. This doesn't cover a copy of
+// one.
+claim never uses private_rows.read_as except [access.reader_for, state.State.rules]
 
 fn main() {
   system.private_file_modes()  // so that this machine's other users can't read what it saves

@@ -7,6 +7,7 @@ import extra/data_table { Query }
 import server/backend { Staff, User }
 import ../share/asking
 import ../share/verdict { route_standing, verdict_for }
+import ./access
 import ./cases { CaseFile }
 import ./state { State }
 
@@ -41,8 +42,12 @@ pub data Queue {
 }
 
 export query list(staff: Staff, db: State, pile: Pile, query: Query) -> Queue {
-  files = cases.all_files(db, User.of_staff(staff))
-  rows = files.map(file => row_for(file, has_unread: db.unread.has(file.student_id)))
+  user = User.of_staff(staff)
+  files = cases.all_files(db, user)
+  rows = files.map(file => {
+    row_for(file, has_unread: access.unread(db, user, file.student_id) is not none)
+  })
+
   Queue {
     page: query.page_of(matching(rows.filter(row => is_in(row, pile)), query)),
     ready: rows.count(row => is_in(row, :ready)),

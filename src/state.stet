@@ -63,14 +63,15 @@ pub type State {
   pub cases: store.Table<Text, Private<Case>> = store.Table(),
   pub decisions: store.Table<Text, Private<Decision>> = store.Table(),
 
-  // How often each student's case has been reopened.
-  pub reopenings: store.Table<Text, Int> = store.Table(),
+  // How often each student's case has been reopened. This and `unread` aren't `pub`, since even
+  // whether a student has a row is private. Reading either takes their Reader (below).
+  reopenings: store.Table<Text, Int> = store.Table(),
 
   // By the student's id, and then in order. This only grows, so it's kept out of memory.
   pub history: store.Table<(Text, Text), Private<Event>, store.OnDisk> = store.Table(),
 
   // The id of each student's last message, until the office has dealt with it.
-  pub unread: store.Table<Text, Text> = store.Table(),
+  unread: store.Table<Text, Text> = store.Table(),
 }
 
 pub State is store.Tables
@@ -251,6 +252,20 @@ pub State is saved_state.Stored {
 // The number of the edition that's in force, or 0 if nothing has been published.
 pub fn State.current_edition(self) -> Int { @editions.size() }
 
+pub fn State.reopening_count(self, reader: Reader) -> Int { @reopenings.get(reader.owner) else 0 }
+
+pub fn State.set_reopening_count(edit self, student_id: Str, count: Int) {
+  @reopenings.put(student_id, count)
+}
+
+pub fn State.unread_message(self, reader: Reader) -> Text? { @unread.get(reader.owner) }
+
+pub fn State.set_unread_message(edit self, student_id: Str, line_id: Text?) {
+  if line_id is some(id) { @unread.put(student_id, id) } else { @unread.remove(student_id) }
+}
+
+// ## For the rules
+
 fn State.supports(self, decision: Decision, case: Case) -> Bool {
   if decision.revision != case.revision or decision.edition != @current_edition() { return false }
   edition = @editions.get(decision.edition) else return false
@@ -316,4 +331,8 @@ pub spec fn State.saved_case(self, student_id: Str) -> Case? {
 
 pub spec fn State.saved_decision(self, student_id: Str) -> Decision? {
   @decisions.row(student_id)?.read(private_rows.read_as(student_id))
+}
+
+pub spec fn State.saved_reopenings(self, student_id: Str) -> Int {
+  @reopenings.row(student_id) else 0
 }
