@@ -3,7 +3,8 @@ import calls { Seen }
 import server/backend { Tx, User }
 import server/private_rows { Private }
 import ../share/asking
-import ../share/scheme { Routes }
+import ../share/scheme { Route, Routes }
+import ../share/verdict
 import ../share/verdict { Answer, Answers }
 import ./access
 import ./account
@@ -88,6 +89,38 @@ pub data Entry { question: Text, answer: Answer? }
 
 // A student may answer a question that they're being asked, or change an answer that they've given.
 export mutation answer(user: User, edit db: State, edit tx: Tx, seen: Seen<Entry>, answer: Answer) {
+  // The server gives `user` and `tx` the same id, which a proof doesn't know.
+  spec is_caller = user.id == old tx.user_id
+  spec pressed = seen.value.question
+  spec earlier = (old db).saved_answers(user.id)
+  spec is_open = (old db).decisions.row(user.id) is none
+
+  // It saves the answer that was pressed, and leaves the others alone.
+  claim if succeeds and is_caller { db.saved_answers(user.id).get(pressed) == answer }
+  claim if succeeds and is_caller {
+    every other: Text {
+      other == pressed or db.saved_answers(user.id).get(other) == earlier.get(other)
+    }
+  }
+
+  // It's accepted exactly when it's wanted, and the screen wasn't behind. A repeat does no harm.
+  claim if is_caller {
+    succeeds
+      == (is_open
+        and (old db).newest_routes() is some(routes)
+        and (earlier.get(pressed) == answer
+          or (earlier.get(pressed) == seen.value.answer and is_wanted(pressed, routes, earlier))))
+  }
+
+  // The office never learns a new fact that's only on closed routes, or once the result is settled.
+  claim if succeeds and is_caller and not earlier.has(pressed) {
+    (old db).newest_routes() is some(routes)
+      and not (any route in routes { verdict.is_wholly_met(route, earlier) })
+      and any route in routes {
+        has_question(route, pressed) and not verdict.has_definite_failure(route, earlier)
+      }
+  }
+
   file = file_of(db, user, tx.user_id) else fail calls.invalid("Applications haven't opened yet.")
   if file.decision is not none {
     fail calls.invalid("A clerk has recorded the final decision, so your answers can't change.")
@@ -111,6 +144,16 @@ export mutation answer(user: User, edit db: State, edit tx: Tx, seen: Seen<Entry
   if previous is some(was) {
     history.record(edit db, edit tx, copy tx.user_id, :changed_answer(question, was, answer))
   }
+}
+
+// Whether it's being asked, or has been answered and is still on a route.
+spec fn is_wanted(question: Str, routes: [Route], answers: Answers) -> Bool {
+  (any asked in asking.deciding_conditions(routes, answers) { asked.question == question })
+    or (answers.has(question) and any route in routes { has_question(route, question) })
+}
+
+spec fn has_question(route: Route, question: Str) -> Bool {
+  any condition in route.conditions { condition.question == question }
 }
 
 // The office keeps no fact about a student that it had no reason to ask for.

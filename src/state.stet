@@ -329,6 +329,12 @@ pub spec fn State.saved_case(self, student_id: Str) -> Case? {
   @cases.row(student_id)?.read(private_rows.read_as(student_id))
 }
 
+pub spec fn State.saved_answers(self, student_id: Str) -> Answers {
+  @saved_case(student_id)?.answers else Answers()
+}
+
+pub spec fn State.newest_routes(self) -> Routes? { @editions.row(@current_edition())?.routes }
+
 pub spec fn State.saved_decision(self, student_id: Str) -> Decision? {
   @decisions.row(student_id)?.read(private_rows.read_as(student_id))
 }
