@@ -2,10 +2,11 @@
 import calls { Seen }
 import server/backend { Staff, Tx, User }
 import server/private_rows { Private }
-import ../share/verdict { verdict_for }
+import ../share/verdict { Verdict, verdict_for }
 import ./access
 import ./cases { CaseFile }
 import ./history
+import ./roles { Role }
 import ./state { Decision, State }
 
 pub type Note = state.Note
@@ -24,9 +25,23 @@ fn Basis.new(file: CaseFile) -> Basis {
   }
 }
 
+// Whether nothing has happened to the case since a screen was given this.
+spec fn is_current(basis: Basis, db: State) -> Bool {
+  db.saved_case(basis.student_id)?.revision == basis.revision
+    and basis.edition == (db.saved_decision(basis.student_id)?.edition else db.current_edition())
+    and basis.reopenings == db.saved_reopenings(basis.student_id)
+}
+
 pub data Review { file: CaseFile, basis: Basis, is_own: Bool, may_reopen: Bool, has_unread: Bool }
 
 export query review(staff: Staff, db: State, id: Text) -> Review {
+  claim if succeeds {
+    result.file.student_id == id
+      and cases.is_as_saved(result.file, db)
+      and result.basis.student_id == id
+      and is_current(result.basis, db)
+  }
+
   user = User.of_staff(staff)
   file = cases.existing_file(db, user, id)
   Review {
@@ -46,6 +61,26 @@ export mutation decide(
   outcome: Outcome,
   note: Note,
 ) {
+  spec id = seen.value.student_id
+  spec wanted = if outcome == :granted { Verdict.qualifies } else { :does_not_qualify }
+
+  // Only staff get this far, which a claim here doesn't know.
+  claim if staff.role >= Role.clerk.rank() {
+    succeeds
+      == (id != old tx.user_id
+        and (old db).decisions.row(id) is none
+        and is_current(seen.value, old db)
+        and (old db).newest_routes() is some(routes)
+        and verdict_for(routes, (old db).saved_answers(id)) == wanted)
+  }
+
+  claim if succeeds {
+    db.decisions.differs_only_at(old db.decisions, id)
+      and db.saved_decision(id) is some(saved)
+      and saved.outcome == outcome
+      and saved.note == note
+  }
+
   basis = seen.value
   access.check_may_decide(tx, basis.student_id)
   file = cases.existing_file(db, User.of_staff(staff), basis.student_id)
@@ -104,6 +139,22 @@ export mutation reopen(
   seen: Seen<Basis>,
   reason: state.Message,
 ) {
+  spec id = seen.value.student_id
+
+  // The server gives `staff` and `tx` the same role, which a proof doesn't know.
+  claim if staff.role == old tx.role {
+    succeeds
+      == (staff.role >= Role.bursar.rank()
+        and id != old tx.user_id
+        and (old db).decisions.row(id) is not none
+        and is_current(seen.value, old db)
+        and (old db).editions.row(seen.value.edition) is not none)
+  }
+
+  claim if succeeds {
+    db.decisions.differs_only_at(old db.decisions, id) and db.decisions.row(id) is none
+  }
+
   student_id = seen.value.student_id
   access.check_may_reopen(tx, student_id)
   file = cases.existing_file(db, User.of_staff(staff), student_id)
