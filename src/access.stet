@@ -53,9 +53,17 @@ pub fn events(
   cursor: Str,
   limit: Int,
 ) -> store.Page<(Text, Event)> {
+  claim if succeeds {
+    every item in result.items { identical(db.saved_event(student_id, item.0), some(item.1)) }
+  }
+
   reader = reader_for(user, student_id)
   newest_first = db.history.all().under(student_id).reversed()
-  newest_first.page(cursor, limit, (key, stored) => some((copy key.1, open(reader, stored))))
+  page = newest_first.page(cursor, limit, (key, stored) => some((copy key.1, copy stored)))
+  store.Page {
+    items: page.items.map(((id, stored)) => (id, open(reader, stored))),
+    next: page.next,
+  }
 }
 
 pub fn check_may_write(tx: Tx, student_id: Str) {

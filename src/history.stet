@@ -21,6 +21,11 @@ const page_size = 25
 
 // Gives the newest lines first. The first cursor is "".
 export query lines(user: User, db: State, student_id: Text, cursor: Text) -> Lines {
+  claim if succeeds {
+    result.unread == db.saved_unread(student_id)
+      and every line in result.lines { is_as_saved(line, db, student_id) }
+  }
+
   page = access.events(db, user, student_id, cursor, page_size)
   Lines {
     lines: page.items.map(((id, event)) => Line {
@@ -33,6 +38,14 @@ export query lines(user: User, db: State, student_id: Text, cursor: Text) -> Lin
     next: page.next,
     unread: access.unread(db, user, student_id),
   }
+}
+
+spec fn is_as_saved(line: Line, db: State, student_id: Str) -> Bool {
+  db.saved_event(student_id, line.id) is some(event)
+    and line.at == event.at
+    and line.what == event.what
+    and line.author == account.name_of(db, event.author_id)
+    and line.is_by_student == (event.author_id == student_id)
 }
 
 export mutation write(user: User, edit db: State, edit tx: Tx, student_id: Text, message: Message) {

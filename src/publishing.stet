@@ -1,7 +1,6 @@
 // What the bursar does with the draft as a whole: starting it, publishing it and giving it up.
 import calls { Seen }
 import server/backend { Staff, Tx, User }
-import server/private_rows
 import ../share/scheme { Route, RoutePlan, Routes }
 import ../share/verdict { Verdict, verdict_for }
 import ./access
@@ -81,7 +80,7 @@ export mutation publish(staff: Staff, edit db: State, edit tx: Tx, seen: Seen<Pr
     invariant tx.user_id == old tx.user_id and tx.now == old tx.now
     invariant every key: (Text, Text) {
       identical(db.history.row(key), old db.history.row(key))
-        or (db.history.row(key)?.read(private_rows.read_as(key.0)) is some(event)
+        or (db.saved_event(key.0, key.1) is some(event)
           and event.author_id == tx.user_id
           and event.at == tx.now
           and event.what is :changed_routes(was, now)

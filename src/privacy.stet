@@ -1,0 +1,155 @@
+// Proves that a reply doesn't depend on what its caller may not see. Each function makes the same
+// call on two states, which can differ in any way that's hidden from that caller. Nothing runs
+// this. Add each new export that reads the State here.
+import calls { CallError, Seen }
+import extra/data_table
+import server/backend { Staff, Tx, User }
+import ../share/verdict { Answer }
+import ./account
+import ./cases
+import ./decisions
+import ./draft
+import ./editions
+import ./history
+import ./publishing
+import ./queue
+import ./roles { Role }
+import ./state { State }
+
+type Outcome<T, E> = replied(T) | refused(E)
+
+// A refusal can give a secret away too, so those are compared as well.
+fn outcome<T, E>(call: fn() -> T fails E) -> Outcome<T, E> {
+  :replied(call() catch refusal { return :refused(refusal) })
+}
+
+// ## What a student can tell
+
+// This asks nothing of the draft or of anyone else's rows, not even that they exist in both.
+spec fn is_student_with_same_case(user: User, one: State, other: State) -> Bool {
+  user.role < Role.clerk.rank()
+    and identical(one.names, other.names)
+    and identical(one.editions, other.editions)
+    and identical(one.cases.row(user.id), other.cases.row(user.id))
+    and identical(one.decisions.row(user.id), other.decisions.row(user.id))
+    and one.saved_reopenings(user.id) == other.saved_reopenings(user.id)
+    and one.saved_unread(user.id) == other.saved_unread(user.id)
+}
+
+pub fn a_student_reads_only_their_own_case(user: User, one: State, other: State) -> ProofOnly<Bool>
+    fails nothing {
+  claim result
+
+  first = (
+    outcome(() => account.me(user, one)),
+    outcome(() => editions.current(user, one)),
+    outcome(() => cases.mine(user, one)),
+  )
+  second = (
+    outcome(() => account.me(user, other)),
+    outcome(() => editions.current(user, other)),
+    outcome(() => cases.mine(user, other)),
+  )
+  proof_only(not is_student_with_same_case(user, one, other) or identical(first, second))
+}
+
+pub fn asking_for_another_history_tells_nothing(
+  user: User,
+  one: State,
+  other: State,
+  student_id: Text,
+  cursor: Text,
+) -> ProofOnly<Bool> fails nothing {
+  claim result
+
+  first = outcome(() => history.lines(user, one, student_id, cursor))
+  second = outcome(() => history.lines(user, other, student_id, cursor))
+  proof_only(user.role >= Role.clerk.rank() or student_id == user.id or identical(first, second))
+}
+
+pub fn answering_tells_nothing(
+  user: User,
+  edit one: State,
+  edit other: State,
+  edit tx: Tx,
+  edit other_tx: Tx,
+  seen: Seen<cases.Entry>,
+  answer: Answer,
+) -> ProofOnly<Bool> fails nothing {
+  claim result
+
+  spec applies = is_student_with_same_case(user, one, other)
+    and identical(tx, other_tx)
+    and tx.user_id == user.id
+  first = outcome(() => cases.answer(user, edit one, edit tx, seen, answer))
+  second = outcome(() => cases.answer(user, edit other, edit other_tx, seen, answer))
+  proof_only(not applies or identical(first, second))
+}
+
+pub fn writing_tells_nothing(
+  user: User,
+  edit one: State,
+  edit other: State,
+  edit tx: Tx,
+  edit other_tx: Tx,
+  student_id: Text,
+  message: state.Message,
+) -> ProofOnly<Bool> fails nothing {
+  claim result
+
+  spec applies = is_student_with_same_case(user, one, other)
+    and identical(tx, other_tx)
+    and tx.user_id == user.id
+  first = outcome(() => history.write(user, edit one, edit tx, student_id, message))
+  second = outcome(() => history.write(user, edit other, edit other_tx, student_id, message))
+  proof_only(not applies or identical(first, second))
+}
+
+// ## What a clerk can tell
+
+pub fn a_clerk_gets_nothing_from_the_draft(
+  staff: Staff,
+  one: State,
+  other: State,
+) -> ProofOnly<Bool> fails nothing {
+  claim result
+
+  first = (outcome(() => draft.workbench(staff, one)), outcome(() => publishing.impact(staff, one)))
+  second =
+    (outcome(() => draft.workbench(staff, other)), outcome(() => publishing.impact(staff, other)))
+  proof_only(staff.role >= Role.bursar.rank() or identical(first, second))
+}
+
+pub fn a_review_shows_nothing_of_the_draft(
+  staff: Staff,
+  edit db: State,
+  other: State,
+  id: Text,
+) -> ProofOnly<Bool> fails nothing {
+  claim result
+
+  first = outcome(() => decisions.review(staff, db, id))
+  swap_in_draft(edit db, other)
+  second = outcome(() => decisions.review(staff, db, id))
+  proof_only(identical(first, second))
+}
+
+pub fn the_queue_shows_nothing_of_the_draft(
+  staff: Staff,
+  edit db: State,
+  other: State,
+  pile: queue.Pile,
+  query: data_table.Query,
+) -> ProofOnly<Bool> fails nothing {
+  claim result
+
+  first = outcome(() => queue.list(staff, db, pile, query))
+  swap_in_draft(edit db, other)
+  second = outcome(() => queue.list(staff, db, pile, query))
+  proof_only(identical(first, second))
+}
+
+fn swap_in_draft(edit db: State, other: State) {
+  db.conditions = copy other.conditions
+  db.plans = copy other.plans
+}
