@@ -138,6 +138,7 @@ export mutation answer(user: User, edit db: State, edit tx: Tx, seen: Seen<Entry
 
   var answers = copy file.answers
   answers[question] = answer
+  prove every other, was in file.answers { other == question or answers.get(other) == was }
   email = tx.members.get(tx.user_id)?.name else panic("whoever is signed in is a member")
   case = Case { email, answers, revision: file.revision + 1, changed_at: tx.now }
   db.cases.put(tx.user_id, Private(tx.user_id, case))

@@ -319,6 +319,8 @@ fn State.result_of(self, reader: Reader) -> Verdict? {
 }
 
 fn State.answers_of(self, reader: Reader) -> Answers {
+  claim identical(result, @saved_answers(reader.owner))
+
   stored = @cases.get(reader.owner) else return Answers()
   stored.read(reader)?.answers else Answers()
 }

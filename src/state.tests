@@ -3,6 +3,8 @@
 // name the one that they mean.
 import ../share/scheme { Condition, Route }
 
+pub fn empty_state() -> State { State {} }
+
 fn edition_asking(question: Str) -> Edition {
   route = Route { name: "Only route", conditions: [Condition { question }] }
   Edition { routes: [route], published_at: Moment.epoch() }

@@ -1,0 +1,29 @@
+import server/saved_state
+import server/scenarios
+import ./cases { own_case, reword }
+import ./decisions { qualified }
+import ./main { play }
+import ./publishing { open_applications, publish_draft }
+import ./state
+
+test "a line's id doesn't count the other students whose results changed" with scenarios {
+  play(() => {
+    (bursar, students) = (open_applications(), [qualified("ann"), qualified("bo")])
+    reword(bursar, "Enrolled?", "Full time?")
+    publish_draft(bursar)
+    for student in students {
+      page = student.send(Server.history.lines(own_case(student).student_id, ""))
+      expect page.lines.map(it => it.id) == ["line-000000000000"]
+    }
+  })
+}
+
+test "new lines come after those that an earlier release saved" {
+  var db = state.empty_state(), tx = saved_state.fake_tx("ann", Clock.now())
+  first = Event { at: tx.now, author_id: "ann", what: :wrote("0") }
+  db.history.insert(("ann", tx.new_id()), Private("ann", first))
+  for number in 1..=11 { record(edit db, edit tx, "ann", :wrote("{number}")) }
+
+  page = lines(backend.fake_user("ann"), db, "ann", "")
+  expect page.lines.map(it => it.what).reversed() == List.filled_by(12, i => Happening.wrote("{i}"))
+}
