@@ -1,6 +1,5 @@
 import server/access_test { Customer }
-import server/scenarios { anonymous }
-import server/two_worlds
+import server/scenarios
 import ../share/verdict
 import ./account { joined, signed_in }
 import ./cases { own_case, say }
@@ -10,7 +9,8 @@ import ./people { invited }
 import ./publishing { open_applications }
 
 // This fails if a user can see or change what's another's, or use what's only for staff. It finds
-// each export by itself. What the app is meant to share is listed here.
+// each export by itself. What the app is meant to share is listed here, and
+// privacy.tests checks that those routes give away no secret.
 test "each route keeps users apart" with scenarios {
   set_time_limit(5m)
   access_test.run(play_when_open, set_up_users, [
@@ -18,36 +18,6 @@ test "each route keeps users apart" with scenarios {
     :shared("/_calls/reset/*"),
     :shared("/_calls/editions/current"),
   ])
-}
-
-// The test above lets a `:shared` route send anything. This one plays a scene twice, changing only
-// a secret, and fails if any route then sends an outsider something different.
-test "only staff can tell what a member's email address is" with scenarios {
-  set_time_limit(5m)
-  two_worlds.run(play, worlds => {
-    (bursar, (bo, _)) = (signed_in("bursar"), invited("bo"))
-    _ = worlds.secretly_either(
-      owner: bursar,
-      outsiders: [bo, anonymous()],
-      () => bursar.post_call(Server.people.invite("Ann", "ann@example.com", :student)),
-      () => bursar.post_call(Server.people.invite("Ann", "amy@example.com", :student)),
-    )
-  })
-}
-
-test "another student can't tell whether Ann has a case" with scenarios {
-  set_time_limit(5m)
-  two_worlds.run(play, worlds => {
-    (_, ann, bo) = (open_applications(), joined("ann"), joined("bo"))
-    answering =
-      Server.cases.answer(calls.Seen.of(cases.Entry { question: "In care?", answer: none }), :yes)
-    _ = worlds.secretly(
-      owner: ann,
-      outsiders: [copy bo, anonymous()],
-      () => ann.post_call(answering),
-    )
-    say(bo, "In care?", :no)
-  })
 }
 
 // List what a lower role may use after `except`, so that a route that's added later is refused too.

@@ -1,0 +1,168 @@
+// Each test plays a scene twice, changing only a secret, and fails if any route then sends an
+// outsider something different. Unlike the proofs, these find new exports by themselves.
+import calls { Edit }
+import server/scenarios { Reply, TestClient, anonymous, checkpoint }
+import server/two_worlds
+import ../share/scheme { Condition, RoutePlan }
+import ./account { joined, mailed_code, signed_in }
+import ./cases { Entry, own_case, reword, say }
+import ./decisions { basis_of, finalize, new_clerk, qualified }
+import ./draft { Workbench, bench }
+import ./main { play }
+import ./people { invited }
+import ./reset
+import ./publishing { Proposal, open_applications, proposal, publish_draft }
+
+with scenarios
+
+fn entry(question: Str, answer: Answer?) -> Seen<Entry> { Seen.of(Entry { question, answer }) }
+
+type Secret =
+  | has_case
+  | changed_answer
+  | her_message
+  | clerks_message
+  | cleared_message
+  | decision
+  | reopening
+
+// Does what has to come before the secret, in both worlds.
+fn lead_up_to(secret: Secret, ann: TestClient, bursar: TestClient) {
+  if secret is :has_case { return }
+  say(ann, "Enrolled?", :yes)
+  say(ann, "In care?", :yes)
+  if secret is :cleared_message {
+    ann.send(Server.history.write(own_case(ann).student_id, "Thanks"))
+  }
+
+  if secret is :reopening { finalize(bursar, ann, :granted) }
+}
+
+fn make(secret: Secret, ann: TestClient, bursar: TestClient) -> Reply {
+  id = own_case(ann).student_id
+  match secret {
+    :has_case => ann.post_call(Server.cases.answer(entry("Enrolled?", none), :no))
+    :changed_answer => ann.post_call(Server.cases.answer(entry("In care?", :yes), :no))
+    :her_message => ann.post_call(Server.history.write(id, "I left care in May"))
+    :clerks_message => bursar.post_call(Server.history.write(id, "When did you leave care?"))
+    :cleared_message => {
+      unread = bursar.send(Server.history.lines(id, "")).unread else never
+      bursar.post_call(Server.history.mark_read(id, Seen.of(unread)))
+    }
+    :decision => bursar.post_call(Server.decisions.decide(basis_of(ann), :granted, "Good luck"))
+    :reopening => bursar.post_call(Server.decisions.reopen(basis_of(ann), "An appeal"))
+  }
+}
+
+// A run can't make up a mailed code. This signs them out, so give it an outsider of their own.
+fn reset_password(outsider: TestClient, name: Str) {
+  since = checkpoint()
+  outsider.send(Server.reset.send_link("{name}@example.com"))
+  outsider.send(Server.reset.set_password(mailed_code(name, since), "another-password"))
+}
+
+test "another student can't tell anything that happens on Ann's case" {
+  set_time_limit(5m)
+  secret = each(Secret.all)
+  two_worlds.run(play, worlds => {
+    (bursar, ann, bo, visitor) = (open_applications(), joined("ann"), qualified("bo"), anonymous())
+    _ = joined("cy")
+    lead_up_to(secret, ann, bursar)
+    (anns_id, bos_id, basis) = (own_case(ann).student_id, own_case(bo).student_id, basis_of(ann))
+    made = worlds.secretly(
+      owner: ann,
+      outsiders: [copy bo, copy visitor],
+      () => make(secret, ann, bursar),
+    )
+    expect made.status() == 200
+
+    // Bo tries what he would if he knew all about her case.
+    _ = bo.post_call(Server.history.write(anns_id, "Hello"))
+    _ = bo.post_call(Server.decisions.decide(basis, :granted, ""))
+    _ = bo.post_call(Server.decisions.reopen(basis, "An appeal"))
+
+    // His own case then goes through everything, including new routes, which touch hers as well.
+    bo.send(Server.history.write(bos_id, "Any news?"))
+    say(bo, "In care?", :no)
+    say(bo, "In care?", :yes)
+    finalize(bursar, bo, :granted)
+    bursar.send(Server.decisions.reopen(basis_of(bo), "A mistake"))
+    reword(bursar, "Enrolled?", "Full time?")
+    publish_draft(bursar)
+    say(bo, "Full time?", :no)
+    reset_password(visitor, "cy")
+  })
+}
+
+type DraftChange = new_condition | new_route | new_wording | removed_route
+
+fn change_draft(change: DraftChange, bursar: TestClient) -> Reply {
+  before = bench(bursar)
+  (first, carer) = (before.conditions[0], Condition { question: "A carer?" })
+  match change {
+    :new_condition => bursar.post_call(Server.draft.add_condition(carer))
+    :new_route => bursar.post_call(Server.draft.add_route(RoutePlan {
+      name: "Carer",
+      condition_ids: [first.id],
+    }))
+    :new_wording =>
+      bursar.post_call(Server.draft.change_condition(first.id, Edit.of(first.condition, carer)))
+    :removed_route => bursar.post_call(Server.draft.remove_route(Seen.of(before.plans[0])))
+  }
+}
+
+// Sends each of the bursar's writes, with arguments that would clash with a change to the draft.
+fn pry_at_draft(outsider: TestClient, known: Workbench, seen: Seen<Proposal>) {
+  (row, route, carer) = (known.conditions[0], known.plans[0], Condition { question: "A carer?" })
+  plan = RoutePlan { name: "Carer", condition_ids: [row.id] }
+  for reply in [
+    outsider.post_call(Server.draft.add_condition(carer)),
+    outsider.post_call(Server.draft.change_condition(row.id, Edit.of(row.condition, carer))),
+    outsider.post_call(Server.draft.remove_condition(Seen.of(row))),
+    outsider.post_call(Server.draft.add_route(plan)),
+    outsider.post_call(Server.draft.change_route(route.id, Edit.of(route.plan, plan))),
+    outsider.post_call(Server.draft.remove_route(Seen.of(route))),
+    outsider.post_call(Server.publishing.publish(seen)),
+    outsider.post_call(Server.publishing.discard(seen)),
+    outsider.post_call(Server.publishing.load_example()),
+  ] {
+    expect reply.status() == 403
+  }
+}
+
+test "neither a clerk nor a student can tell what's in the draft" {
+  set_time_limit(5m)
+  change = each(DraftChange.all)
+  two_worlds.run(play, worlds => {
+    (bursar, cal, bo, visitor) = (open_applications(), new_clerk(), qualified("bo"), anonymous())
+    (known, seen, _) = (bench(bursar), proposal(bursar), joined("cy"))
+    made = worlds.secretly(
+      owner: bursar,
+      outsiders: [copy cal, copy bo, copy visitor],
+      () => change_draft(change, bursar),
+    )
+    expect made.status() == 200
+
+    for outsider in [copy cal, copy bo] { pry_at_draft(outsider, known, seen) }
+    _ = bo.post_call(Server.cases.answer(entry("A carer?", none), :yes))
+    say(bo, "Enrolled?", :no)
+    finalize(cal, bo, :refused)
+    reset_password(visitor, "cy")
+  })
+}
+
+test "only staff can tell what a member's email address is" {
+  set_time_limit(5m)
+  two_worlds.run(play, worlds => {
+    (bursar, (bo, _)) = (open_applications(), invited("bo"))
+    (known, seen) = (bench(bursar), proposal(bursar))
+    _ = worlds.secretly_either(
+      owner: bursar,
+      outsiders: [copy bo, anonymous()],
+      () => bursar.post_call(Server.people.invite("Ann", "ann@example.com", :student)),
+      () => bursar.post_call(Server.people.invite("Ann", "amy@example.com", :student)),
+    )
+    pry_at_draft(bo, known, seen)
+    say(bo, "Enrolled?", :yes)
+  })
+}
