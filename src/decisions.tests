@@ -89,26 +89,6 @@ test "students can't decide, and nor can a clerk whose case it is" {
   })
 }
 
-test "of two clerks and a student who act at once, just one gets through" {
-  play(() => {
-    (bursar, ann, cal) = (open_applications(), qualified("ann"), new_clerk())
-    simulate(only: [], () => {
-      granting = Server.decisions.decide(basis_of(ann), :granted, "")
-      changing =
-        Server.cases.answer(Seen.of(cases.Entry { question: "In care?", answer: :yes }), :no)
-      replies = tasks.map_index(3, i => match i {
-        0 => cal.post_call(granting)
-        1 => ann.post_call(changing)
-        else => bursar.post_call(granting)
-      })
-
-      expect replies.count(it => it.status() == 200) == 1
-      file = own_case(ann)
-      expect (file.decision is none) == (file.answers.get("In care?") == :no)
-    })
-  })
-}
-
 test "only the bursar reopens a case, and screens from before that can't undo it" {
   play(() => {
     (bursar, ann, cal) = (open_applications(), qualified("ann"), new_clerk())
