@@ -29,7 +29,14 @@ pub data CaseFile {
 }
 
 // Gives none until the bursar has published something.
-export query mine(user: User, db: State) -> CaseFile? { file_of(db, user, user.id) }
+export query mine(user: User, db: State) -> CaseFile? {
+  claim if db.saved_case(user.id) is not none
+      and db.editions.row(edition_for(user.id, db)) is not none {
+    succeeds and result is some(file) and file.student_id == user.id and is_as_saved(file, db)
+  }
+
+  file_of(db, user, user.id)
+}
 
 pub fn file_of(db: State, user: User, student_id: Str) -> CaseFile? {
   case = access.case(db, user, student_id)
@@ -71,6 +78,10 @@ pub fn all_files(db: State, user: User) -> List<CaseFile> {
 }
 
 // A case is shown under the edition that it was decided under, or else the newest.
+pub spec fn edition_for(student_id: Str, db: State) -> Int {
+  db.saved_decision(student_id)?.edition else db.current_edition()
+}
+
 pub spec fn is_as_saved(file: CaseFile, db: State) -> Bool {
   decision = db.saved_decision(file.student_id)
   db.saved_case(file.student_id) is some(case)
@@ -78,7 +89,7 @@ pub spec fn is_as_saved(file: CaseFile, db: State) -> Bool {
     and file.revision == case.revision
     and file.decision?.outcome == decision?.outcome
     and (file.decision is none) == (db.decisions.row(file.student_id) is none)
-    and file.edition == (decision?.edition else db.current_edition())
+    and file.edition == edition_for(file.student_id, db)
     and db.editions.row(file.edition) is some(edition)
     and identical(file.routes, edition.routes)
     and file.reopenings == db.saved_reopenings(file.student_id)

@@ -28,7 +28,7 @@ fn Basis.new(file: CaseFile) -> Basis {
 // Whether nothing has happened to the case since a screen was given this.
 spec fn is_current(basis: Basis, db: State) -> Bool {
   db.saved_case(basis.student_id)?.revision == basis.revision
-    and basis.edition == (db.saved_decision(basis.student_id)?.edition else db.current_edition())
+    and basis.edition == cases.edition_for(basis.student_id, db)
     and basis.reopenings == db.saved_reopenings(basis.student_id)
 }
 

@@ -49,6 +49,13 @@ spec fn is_as_saved(line: Line, db: State, student_id: Str) -> Bool {
 }
 
 export mutation write(user: User, edit db: State, edit tx: Tx, student_id: Text, message: Message) {
+  claim if succeeds {
+    any id: Text {
+      (old db).history.row((student_id, id)) is none
+        and db.saved_event(student_id, id)?.what == :wrote(message)
+    }
+  }
+
   access.check_may_write(tx, student_id)
   _ = cases.existing_file(db, user, student_id)
   id = record(edit db, edit tx, student_id, :wrote(message))

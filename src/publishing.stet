@@ -68,6 +68,11 @@ spec fn would_change(
 }
 
 export mutation publish(staff: Staff, edit db: State, edit tx: Tx, seen: Seen<Proposal>) {
+  // Students get the routes that the bursar was shown.
+  claim if succeeds {
+    db.newest_routes() is some(routes) and routes == seen.value.routes
+  }
+
   access.check_may_draft(staff)
   proposal = proposal_in(db)
   seen.check_unchanged(proposal)

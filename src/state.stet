@@ -103,7 +103,8 @@ pub State is saved_state.Stored {
     is_bursar = tx.role >= Role.bursar.rank()
 
     only_own_name = names.all_changes(before.names, (member_id, _, _) => member_id == tx.user_id)
-    tx.guard_rule("only staff can set someone else's name", only_own_name or is_staff)
+    kept_names = tx.keeps_rule("only staff can set someone else's name", only_own_name or is_staff)
+    proved require kept_names
 
     draft_is_untouched = conditions.all_changes(before.conditions, (_, _, _) => false)
       and plans.all_changes(before.plans, (_, _, _) => false)
