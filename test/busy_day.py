@@ -1,5 +1,6 @@
 #!/usr/bin/env python3
 """Has many students answer at once on the built server, kills it, and checks the office's counts.
+The bursar then publishes routes that change many results, which the store's rules check one by one.
 
 Set STUDENTS to try more of them.
 """
@@ -85,6 +86,17 @@ def apply(student, number, conditions):
         student.call("cases/answer", seen={"question": condition["question"]}, answer=answer)
 
 
+def reword_first_question(bursar):
+    """It's on every route, so this leaves every student undecided."""
+    row = bursar.call("draft/workbench")["conditions"][0]
+    reworded = row["condition"] | {"question": "Are you studying here full time?"}
+    bursar.call("draft/change_condition", id=row["id"], change={"was": row["condition"], "now": reworded})
+    routes = bursar.call("draft/workbench")["routes"]
+    began = time.monotonic()
+    bursar.call("publishing/publish", seen={"routes": routes, "replaces": 1})
+    print(f"Changing {2 * EACH_KIND} results took {time.monotonic() - began:.3f} s.")
+
+
 def main(folder):
     server = start(folder)
     try:
@@ -109,6 +121,9 @@ def main(folder):
         print(f"The list of {3 * EACH_KIND} cases took {time.monotonic() - began:.3f} s.")
         assert (queue["ready"], queue["undecided"]) == (2 * EACH_KIND, EACH_KIND), queue
         assert [it["students"] for it in queue["holdups"]] == [EACH_KIND] * 4, queue
+        reword_first_question(bursar)
+        queue = bursar.call("queue/list", pile="ready", query={})
+        assert (queue["ready"], queue["undecided"]) == (0, 3 * EACH_KIND), queue
     finally:
         server.kill()
         server.wait()
