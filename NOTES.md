@@ -26,11 +26,12 @@ The brief is silent on these. Each says what the app does today.
 
 ### Cases
 - No other student can see my case, or tell that I have one.
-- Nobody but me can change my answers.
+- Nobody but me can change my answers. The answer that I press is the one that's saved, and my others stay as they were.
 - Only a clerk or the bursar decides a case, and never their own.
 - Only a settled case is decided, and the decision agrees with its result.
 - A clerk can't finalize answers that have changed since they saw them, even if they were changed back. The same goes if new routes have been published.
 - A decision is never edited, and the answers behind it are locked. Only the bursar can reopen a case, and never their own.
+- Every decision, reopening and changed answer has its line in the case's history, in the name of whoever made it.
 - Nothing is ever changed in a case's history, or removed from it.
 
 ### Routes

@@ -21,22 +21,41 @@ About the functions in share/ that work out a result, for any routes and answers
 - However each "not sure" and each unanswered question turned out, a settled result would be the same.
 - Every question that's picked is on an open route, and its answer alone could make the difference. A yes or a no to all of them always settles the case. None is picked once it's settled.
 
-About every change that the server can save (`State.rules`, in src/state.stet):
-- Only its student changes a case, and not while it has a decision.
+About every change that the server can save (`State.rules`, in src/state.stet), which is also checked as each is made:
+- Only its student changes a case, and not while it has a decision. Each change gets the next number, and no answer is ever removed.
 - Only staff record a decision, and never on their own case. It agrees with a settled result, under the newest answers and routes.
-- A decision is never edited, and only a bursar can remove one, by reopening someone else's case.
+- A decision is never edited, and only a bursar can remove one, by reopening someone else's case. Each reopening adds one to that case's count, and nothing else changes the count.
+- Each decision, reopening and changed answer adds its line to the history. A line names who made the change and when, and never tells of a decision, a reopening, an answer or a result that the change didn't bring. The wording of a reopening's reason is only tested, and so is that every result which new routes change gets a line.
+- A student's message is marked as needing a reply. Only staff clear that, and a decision doesn't.
 - Only a bursar changes the draft or publishes. Nothing published, and nothing in a history, is ever changed or removed.
+- Only staff set someone else's name.
 
-And about two checks:
-- Each change to the answers gets a new number, and the check before a decision refuses any number or edition but the current one. That the page sends the numbers that it showed is only tested.
-- Apart from the store's rules, only one function can look inside saved answers, decisions and histories, and it only does so for their student or for staff. That no reply gives them away, or shows that a case exists, is only tested.
+About what each call does with the saved data:
+- **Answering** saves the answer that was sent, and leaves the student's others alone. On an open case, it's accepted if the question is being asked, or was answered before and is still on a route, and the screen showed the answer that's saved. Anything else is refused, apart from repeating the saved answer.
+- **Finalizing** is accepted exactly when the case is open and someone else's, the decision agrees with its result, and the answers' number, the edition and the count of reopenings that were sent are the current ones. It saves the outcome and the note that were sent.
+- **Reopening** is accepted exactly when a bursar sends those numbers for someone else's decided case.
+- A student who has begun is sent their saved answers and the routes that apply to them. A clerk is sent the same, with the numbers that belong to them. That the page shows these, and sends back the answer that was pressed and the numbers that it showed, is only tested.
+- A message that's accepted is saved as it was sent, and what's published is the routes that the bursar sent as seen.
 
-These proofs take Stet's store and sign-in on trust.
+About what people can find out (src/privacy.stet, and src/access.stet):
+- What a student is sent about their account, their case and the routes doesn't depend on the draft, on anyone else's case, or on whether they have one. Nor does the reply when they answer, write a message, or ask for someone else's history.
+- Each line that a student is sent of their own history is one that's saved there. That its paging and the ids of its lines give nothing away is only tested.
+- A clerk's list of cases and their view of one don't depend on the draft, and nor does the refusal when they ask for the draft or its impact.
+- Apart from the store's rules, only one function can open saved answers, decisions, histories, unread messages and counts of reopenings, and it only does so for their student or for staff. Any code can still see who has a case, a decision or a history.
+
+Where the proofs stop:
+- They take Stet's store and sign-in on trust, including who the caller is, and that a student can't call what's for staff.
+- They say nothing of a call that panics or never ends, of how long a reply takes, or of rows that an earlier release saved.
+- The proofs about what people can find out cover the calls that are named above, and not one that's added later.
 
 ## What's only tested
-All that the screens show, the order of the questions, the office's lists and counts, the spreadsheet, mail, what gets written in a history, turning the draft into routes, and who can see the draft. So is that the answer which a student pressed is the one that's saved. The tests include screens that are out of date, people acting at once, lost replies and crashes.
+All that the screens show, the order of the questions, the office's lists and counts, the spreadsheet, mail, accounts and roles, and editing the draft and turning it into routes.
+- src/privacy.tests looks for a leak in every route, including new ones. It varies whether a case exists, a changed answer, a message each way, clearing one, a decision, a reopening, the draft and an email address.
+- src/case_model.tests compares the server with a plain model of a case, on generated steps that include crashes.
+- src/races.tests has two clerks decide, a student change an answer, and the bursar publish and reopen, in all 120 orders and also overlapping.
+- The other tests include screens that are out of date, a case that changes while the clerk's dialog is open, and lost replies.
 
-The office's list works out every case each time. That took 15 ms for 3,000 cases, with `STUDENTS=3000` for test/busy_day.py.
+The office's list works out every case each time. That took 15 ms for 3,000 cases, with `STUDENTS=3000` for test/busy_day.py. Publishing routes that changed 2,000 of their results took 40 ms.
 
 ## Where things are
 - share/ has the logic that the server and the page both use. Start with verdict.stet and asking.stet.
