@@ -159,6 +159,21 @@ test "nor is it finalized if the change comes with the reply to the clerk's own 
   })
 }
 
+test "answers that change while the clerk's own message is being sent stop their next press" {
+  play(() => {
+    (bursar, ann) = (open_applications(), qualified("ann"))
+    office = open_case(new_clerk(), ann)
+    office.type("Write to the student", "Your letter from the council is fine.")
+    office.set_network(:late_request(2s))
+    office.click("Send")
+    cause(:new_answers, bursar, ann)
+    office.set_network(:ok)
+    wait(15s)
+    grant(office)
+    expect own_case(ann).decision is none
+  })
+}
+
 test "a dialog that says Grant never refuses a case whose result turned while it was open" {
   play(() => {
     (_, ann) = (open_applications(), qualified("ann"))
