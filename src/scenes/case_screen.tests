@@ -2,6 +2,7 @@ import test_tabs { BrowserTab, css }
 import server/scenarios { TestClient, becomes_true, wait }
 import ../../share/scheme { Condition }
 import ../../share/verdict
+import ../history
 import ../people
 import ../account { joined }
 import ../cases { own_case, say }
@@ -93,23 +94,28 @@ test "answers that change under the clerk's eyes stop their next press" {
 // Each of these leaves Ann qualified, so granting would still agree with her answers.
 type Upset = new_answers | answer_changed_back | new_routes | decided_and_reopened
 
-fn cause(upset: Upset, bursar: TestClient, ann: TestClient) {
+// With a pause, the clerk's screen also draws the case as it is halfway.
+fn cause(upset: Upset, bursar: TestClient, ann: TestClient, pause: Duration = 0s) {
   match upset {
     :new_answers => {
       say(ann, "In care?", :no)
+      wait(pause)
       say(ann, "Low income?", :yes)
       say(ann, "Sponsored?", :no)
     }
     :answer_changed_back => {
       say(ann, "In care?", :no)
+      wait(pause)
       say(ann, "In care?", :yes)
     }
     :new_routes => {
       draft_route(bursar, "Carer", [Condition { question: "A carer?" }])
+      wait(pause)
       publish_draft(bursar)
     }
     :decided_and_reopened => {
       finalize(bursar, ann, :granted)
+      wait(pause)
       bursar.send(Server.decisions.reopen(basis_of(ann), "A mistake"))
     }
   }
@@ -171,6 +177,45 @@ test "answers that change while the clerk's own message is being sent stop their
     wait(15s)
     grant(office)
     expect own_case(ann).decision is none
+  })
+}
+
+// What the clerk is in the middle of, which decides how a change reaches their screen.
+type Errand = reading | writing | writing_with_lost_replies | clearing_a_message | offline
+
+fn begin(errand: Errand, office: BrowserTab) {
+  match errand {
+    :reading => return
+    :offline => office.set_network(:offline)
+    :clearing_a_message => {
+      office.set_network(:late_request(8s))
+      office.click("No reply needed")
+    }
+    :writing | :writing_with_lost_replies => {
+      office.type("Write to the student", "This looks fine.")
+      office.set_network(if errand is :writing { :late_request(8s) } else { :lost_reply(3) })
+      office.click("Send")
+    }
+  }
+}
+
+test "however a change reaches the clerk's screen, they're told of it before they can finalize" {
+  (upset, errand, pause) = (each(Upset.all), each(Errand.all), each(0s, 3s))
+  play(() => {
+    (bursar, ann) = (open_applications(), qualified("ann"))
+    ann.send(Server.history.write(own_case(ann).student_id, "Thanks!"))
+    office = open_case(new_clerk(), ann)
+    begin(errand, office)
+    cause(upset, bursar, ann, pause: pause)
+    wait(10s)
+    office.set_network(:ok)
+    wait(1m)
+
+    grant(office)
+    expect own_case(ann).decision is none and office.screen().contains(" since you ")
+    wait(1s)
+    grant(office)
+    expect own_case(ann).decision?.outcome == :granted
   })
 }
 
