@@ -53,7 +53,7 @@ All that the screens show, the order of the questions, the office's lists and co
 - src/privacy.tests looks for a leak in every route, including new ones. It varies whether a case exists, a changed answer, a message each way, clearing one, a decision, a reopening, the draft and an email address.
 - src/case_model.tests compares the server with a plain model of a case, on generated steps that include crashes.
 - src/races.tests has two clerks decide, a student change an answer, and the bursar publish and reopen, in all 120 orders and also overlapping.
-- The other tests include screens that are out of date, a case that changes while the clerk's dialog is open, and lost replies.
+- The other tests include screens that are out of date, a case that changes while the clerk's dialog is open or their own message is being sent, and lost replies.
 
 The office's list works out every case each time. That took 15 ms for 3,000 cases, with `STUDENTS=3000` for test/busy_day.py. Publishing routes that changed 2,000 of their results took 40 ms.
 

@@ -4,7 +4,7 @@ import widgets/relative_time { RelativeTime }
 import ../../share/asking
 import ../../share/verdict { verdict_for }
 import ../../src/cases { CaseFile }
-import ../../src/decisions { Basis }
+import ../../src/decisions
 import ./decision_forms { DecisionForm, ReopenForm }
 import ./answer_list { AnswerList }
 import ./history_panel { HistoryPanel }
@@ -40,8 +40,9 @@ view CaseScreen(id: Text) at "/cases/{id}" in Shell {
         if @review.has_unread {
           <p class="alert warning">"There's a message below that needs a reply."</p>
         }
-        <OpenCase file={@file} basis={@review.basis} is_own={@review.is_own}/>
+        <OpenCase file={@file} is_own={@review.is_own}/>
       }
+      <DecisionForm file={@file} basis={@review.basis} is_own={@review.is_own}/>
       <AnswerList routes={@file.routes} answers={@file.answers}/>
       <HistoryPanel student_id={id} is_office={not @review.is_own}/>
     </div>
@@ -49,7 +50,7 @@ view CaseScreen(id: Text) at "/cases/{id}" in Shell {
   </div>
 }
 
-view OpenCase(file: CaseFile, basis: Basis, is_own: Bool) {
+view OpenCase(file: CaseFile, is_own: Bool) {
   live result = verdict_for(file.routes, file.answers)
 
   match @result {
@@ -73,7 +74,6 @@ view OpenCase(file: CaseFile, basis: Basis, is_own: Bool) {
   } else if is_own {
     <p class="alert">"A colleague has to deal with your own case."</p>
   }
-  <DecisionForm file={file} basis={basis} is_offered={@result is not :undecided and not is_own}/>
 }
 
 view MissingFacts(file: CaseFile) {

@@ -4,16 +4,17 @@ import widgets/dialog
 import ../../share/verdict { verdict_for }
 import ../../src/cases { CaseFile }
 import ../../src/decisions { Basis, Outcome }
+import ./first_look { first_look }
 
-// This stays while it isn't offered, so that it notices a case that's unsettled and settled again.
-pub view DecisionForm(file: CaseFile, basis: Basis, is_offered: Bool) {
-  live decision = calls.deciding_on(basis)
-  live is_granting = verdict_for(file.routes, file.answers) is :qualifies
+// This stays while it isn't offered, so that it notices a case that's unsettled and settled again,
+// or decided and reopened.
+pub view DecisionForm(file: CaseFile, basis: Basis, is_own: Bool) {
+  live look = first_look(basis)
+  live result = verdict_for(file.routes, file.answers)
+  live is_granting = @result is :qualifies
   var note = ""
 
   fn finalize(outcome: Outcome) {
-    // The dialog hides the case, so whatever arrives while it's open hasn't been seen.
-    seen = @decision.seen
     (verb, is_destructive) = if outcome is :granted { ("Grant", false) } else { ("Refuse", true) }
     detail = "This is final, and locks their answers. Only the bursar can reopen the case."
     if await dialog.confirm(
@@ -22,11 +23,16 @@ pub view DecisionForm(file: CaseFile, basis: Basis, is_offered: Bool) {
       accept: verb,
       is_destructive: is_destructive,
     ) {
-      await Server.decisions.decide(seen, outcome, @note)
+      await Server.decisions.decide(@look.seen, outcome, @note) catch refusal {
+        @look.look_again_after(refusal)
+        fail refusal
+      }
+
+      @note = ""
     }
   }
 
-  if is_offered {
+  if file.decision is none and @result is not :undecided and not is_own {
     <form class="card" on.submit={await finalize(if @is_granting { :granted } else { :refused })}>
       <h2>"Final decision"</h2>
       <label>

@@ -85,7 +85,8 @@ test "answers that change under the clerk's eyes stop their next press" {
     }
 
     grant(office)
-    expect office.screen().contains("has changed since") and own_case(ann).decision is none
+    expect office.screen().contains("ann has changed an answer since you looked.")
+    expect own_case(ann).decision is none
     grant(office)
     expect office.is_visible("Waiver granted")
   })
@@ -136,12 +137,9 @@ test "a case that changes while the dialog is open isn't finalized until the cle
     expect office.is_visible("Grant ann's waiver?")
     cause(upset, bursar, ann)
 
-    // The page stops the decision if the change has reached it, and otherwise the server does.
-    pause = each(0s, 15s, 11m)
-    wait(pause)
+    wait(each(0s, 15s, 11m))
     office.click("Grant")
-    refusal = if pause == 0s { refusal_after(upset) } else { "has changed since you opened it" }
-    expect office.screen().contains(refusal) and own_case(ann).decision is none
+    expect office.screen().contains(refusal_after(upset)) and own_case(ann).decision is none
 
     office.reload()
     grant(office)
@@ -149,7 +147,6 @@ test "a case that changes while the dialog is open isn't finalized until the cle
   })
 }
 
-// A page takes whatever comes with the reply to a save for that person's own change.
 test "nor is it finalized if the change comes with the reply to the clerk's own message" {
   play(() => {
     (bursar, ann) = (open_applications(), qualified("ann"))
@@ -212,7 +209,7 @@ test "however a change reaches the clerk's screen, they're told of it before the
     wait(1m)
 
     grant(office)
-    expect own_case(ann).decision is none and office.screen().contains(" since you ")
+    expect own_case(ann).decision is none and office.screen().contains(refusal_after(upset))
     wait(1s)
     grant(office)
     expect own_case(ann).decision?.outcome == :granted
