@@ -1,6 +1,6 @@
 import calls { Seen }
 import test_tabs { BrowserTab, css }
-import server/scenarios { becomes_true }
+import server/scenarios { becomes_true, wait }
 import ../account { joined }
 import ../cases { own_case, say }
 import ../decisions { finalize, new_clerk, qualified }
@@ -60,6 +60,21 @@ test "a message can be cleared with no reply, but not one that came after the cl
 
     open_case(cal, ann).click("No reply needed")
     expect cal.open_tab("/").is_visible("Needs a reply (0)")
+  })
+}
+
+test "a reply doesn't clear a message that came after the clerk looked" {
+  play(() => {
+    (_, ann, cal) = (open_applications(), qualified("ann"), new_clerk())
+    id = own_case(ann).student_id
+    ann.send(Server.history.write(id, "Thanks!"))
+    office = open_case(cal, ann)
+    office.type("Write to the student", "You're welcome.")
+    office.set_network(:late_request(2s))
+    office.click("Send")
+    ann.send(Server.history.write(id, "Wait, one answer is wrong."))
+    wait(15s)
+    expect cal.open_tab("/").is_visible("Needs a reply (1)")
   })
 }
 
