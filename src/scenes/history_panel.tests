@@ -78,6 +78,45 @@ test "a reply doesn't clear a message that came after the clerk looked" {
   })
 }
 
+type Handling = reply | clear
+
+fn deal_with_message(handling: Handling, office: BrowserTab) {
+  if handling is :reply { office.type("Write to the student", "You're welcome.") }
+  office.click(if handling is :reply { "Send" } else { "No reply needed" })
+}
+
+// When a student's message arrives, on a screen that the clerk has already read.
+type Arrival = just_before | while_reading | during_a_decision
+
+test "however a new message reaches the clerk's screen, they're told of it before it's cleared" {
+  (handling, arrival) = (each(Handling.all), each(Arrival.all))
+  play(() => {
+    (_, ann, cal) = (open_applications(), qualified("ann"), new_clerk())
+    id = own_case(ann).student_id
+    if handling is :clear or each(true, false) { ann.send(Server.history.write(id, "Thanks!")) }
+    office = open_case(cal, ann)
+    if arrival is :during_a_decision {
+      office.set_network(:late_request(2s))
+      office.click("Grant the waiver")
+      office.click("Grant")
+    }
+
+    ann.send(Server.history.write(id, "Wait, one answer is wrong."))
+    office.set_network(:ok)
+    if arrival is not :just_before { wait(15s) }
+    deal_with_message(handling, office)
+    expect cal.send(Server.history.lines(id, "")).unread is not none
+    expect office.screen().contains("They've written again since you looked.")
+    if handling is :reply {
+      expect office.value("Write to the student") == "You're welcome."
+    }
+
+    wait(1s)
+    deal_with_message(handling, office)
+    expect cal.send(Server.history.lines(id, "")).unread is none
+  })
+}
+
 test "a long history comes a page at a time" {
   play(() => {
     (_, ann) = (open_applications(), qualified("ann"))
