@@ -5,12 +5,21 @@ import calls { CallError, Seen }
 // won't do for a case, since it takes whatever comes with the reply to a save for their own change.
 pub helper first_look<T: Owned + Copy>(shown: T) {
   var looked_at = copy shown
+  var is_told = false
 
   // allow(unchecked-edit): No refresh changes this.
   pub live seen = Seen.of(@looked_at)
 
   // The server looks for a change before it refuses a call as invalid for any other reason.
   pub fn look_again_after(refusal: CallError) {
-    if refusal.kind is :invalid { @looked_at = copy shown }
+    if refusal.kind is :invalid { @is_told = true }
+  }
+
+  // This is a task, since `shown` only has what came with the refusal once that's drawn.
+  task look_again {
+    run while @is_told
+
+    @looked_at = copy shown
+    @is_told = false
   }
 }

@@ -141,7 +141,7 @@ test "a case that changes while the dialog is open isn't finalized until the cle
     office.click("Grant")
     expect office.screen().contains(refusal_after(upset)) and own_case(ann).decision is none
 
-    office.reload()
+    wait(1s)
     grant(office)
     expect own_case(ann).decision?.outcome == :granted
   })
@@ -200,7 +200,7 @@ test "however a change reaches the clerk's screen, they're told of it before the
   (upset, errand, pause) = (each(Upset.all), each(Errand.all), each(0s, 3s))
   play(() => {
     (bursar, ann) = (open_applications(), qualified("ann"))
-    ann.send(Server.history.write(own_case(ann).student_id, "Thanks!"))
+    ann.send(Server.history.write("Thanks!"))
     office = open_case(new_clerk(), ann)
     begin(errand, office)
     cause(upset, bursar, ann, pause: pause)
