@@ -48,7 +48,7 @@ The brief is silent on these. Each says what the app does today.
 - There's no step to submit. A case begins with its first answer, and the office sees it from then on.
 - A history shows messages, changed answers, decisions, reopenings, and any change of result that new routes caused. The student sees all of it, and can still write after a decision.
 - A student is emailed whenever the office adds to their history. The mail never says what happened.
-- A student's message is under "Needs a reply" until a clerk replies or clears it. Deciding the case doesn't clear it.
+- A student's message is under "Needs a reply" until a clerk replies or clears it. Deciding the case doesn't clear it. If it came after the clerk opened the case, their first try at either is refused and says so.
 - If a case gets a new answer, new routes or a reopening while it's on a clerk's screen, their next try at finalizing it is refused and says why, even if they watched it change. The try after that works.
 - A reopened case comes under the newest routes. A clerk's screen from before the reopening can't finalize it.
 - No two conditions have the same question, and no two routes the same name. A condition can't be removed while a route has it.

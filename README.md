@@ -35,6 +35,7 @@ About what each call does with the saved data:
 - **Finalizing** is accepted exactly when the case is open and someone else's, the decision agrees with its result, and the answers' number, the edition and the count of reopenings that were sent are the current ones. It saves the outcome and the note that were sent.
 - **Reopening** is accepted exactly when a bursar sends those numbers for someone else's decided case.
 - A student who has begun is sent their saved answers and the routes that apply to them. A clerk is sent the same, with the numbers that belong to them. That the page shows these, and sends back the answer that was pressed and the numbers that it showed, is only tested.
+- Replying, or saying that no reply is needed, clears only the message that was sent as seen.
 - A message that's accepted is saved as it was sent, and what's published is the routes that the bursar sent as seen.
 
 About what people can find out (src/privacy.stet, and src/access.stet):

@@ -1,6 +1,6 @@
 // Who may see and do what. Queries and mutations get their rows from these functions, and don't
 // test the user themselves.
-import calls
+import calls { Seen }
 import server/backend { Staff, Tx, User }
 import server/private_rows
 import server/private_rows { Private, Reader }
@@ -45,6 +45,10 @@ pub fn unread(db: State, user: User, student_id: Str) -> Text? {
   db.unread_message(reader_for(user, student_id))
 }
 
+pub fn clear_unread(edit db: State, staff: Staff, student_id: Str, seen: Seen<Text?>) {
+  db.clear_unread_message(reader_for(User.of_staff(staff), student_id), seen)
+}
+
 // A page of a case's history, newest first, with each event's id.
 pub fn events(
   db: State,
@@ -64,10 +68,6 @@ pub fn events(
     items: page.items.map(((id, stored)) => (id, open(reader, stored))),
     next: page.next,
   }
-}
-
-pub fn check_may_write(tx: Tx, student_id: Str) {
-  if student_id != tx.user_id and tx.role < Role.clerk.rank() { fail no_such_case() }
 }
 
 pub fn no_such_case() -> calls.CallError { calls.not_found("There's no such case.") }

@@ -2,7 +2,7 @@ import server/access_test { Customer }
 import server/scenarios
 import ../share/verdict
 import ./account { joined, signed_in }
-import ./cases { own_case, say }
+import ./cases { say }
 import ./history
 import ./main { play }
 import ./people { invited }
@@ -39,7 +39,7 @@ fn play_when_open(scene: fn()) {
 fn set_up_users(name: Str) -> Customer {
   (user, signed_out, bursar) = (joined(name), joined("old-{name}"), signed_in("bursar"))
   for answer in verdict.Answer.all { say(user, "Enrolled?", answer) }
-  user.send(Server.history.write(own_case(user).student_id, "A message from {name}"))
+  user.send(Server.history.write("A message from {name}"))
   expect signed_out.post("/_calls/sign_out", "").status() == 204
   ((clerk, _), (leaver, leaver_id)) =
     (invited("clerk-{name}", :clerk), invited("left-{name}", :clerk))
@@ -48,7 +48,7 @@ fn set_up_users(name: Str) -> Customer {
     staff: [copy bursar, copy clerk],  // They may see every user's data.
     staff_only: [
       "/_calls/people/*", "/_calls/draft/*", "/_calls/publishing/*", "/_calls/decisions/*",
-      "/_calls/queue/*", "/decisions.csv", "/_calls/history/mark_read",
+      "/_calls/queue/*", "/decisions.csv", "/_calls/history/mark_read", "/_calls/history/reply",
     ],
     refused: [(signed_out, "/_calls/account/me"), (clerk, only_for_bursars)],
     leavers: [(leaver, bursar.new_call(Server.people.set_disabled(leaver_id, true)))],

@@ -6,7 +6,7 @@ import ../share/verdict { Answer, Verdict }
 import ./cases { Entry, own_case }
 import ./decisions { Basis, Outcome, new_clerk, qualified }
 import ./draft { bench, draft_route }
-import ./history { Happening }
+import ./history { Happening, unread_of }
 import ./main { play }
 import ./publishing { Proposal, open_applications, proposal }
 
@@ -21,6 +21,9 @@ pub table Fact | question: Str | met_by: Answer {
 
 pub type Officer = clerk | bursar
 
+// The id of the message that needs a reply, if there is one, and how many the student has written.
+pub data Unread { id: Text?, written: Int }
+
 // Each has what its sender's screen showed, which may be out of date.
 pub type Request =
   | answer(fact: Fact, shown: Answer?, pressed: Answer)
@@ -28,7 +31,7 @@ pub type Request =
   | reopen(shown: Basis)
   | publish(shown: Proposal)
   | student_writes
-  | clerk_replies
+  | clerk_replies(shown: Unread)
 
 // It starts as `new_office` leaves things.
 pub data Model {
@@ -38,6 +41,7 @@ pub data Model {
   reopenings: Int = 0,
   decision: (Outcome, Int)? = none,  // with the edition that it was made under
   needs_reply: Bool = false,
+  written: Int = 0,  // by the student
   history: List<Happening> = [],
 }
 
@@ -100,8 +104,14 @@ pub fn Model.handle(edit self, request: Request) -> Bool {
       @edition += 1
       if @decision is none and was != @result() { @history.push(:changed_routes(was, @result())) }
     }
-    :student_writes | :clerk_replies => {
-      @needs_reply = request is :student_writes
+    :student_writes => {
+      @needs_reply = true
+      @written += 1
+      @history.push(:wrote("Hello"))
+    }
+    :clerk_replies(shown) => {
+      if @needs_reply and shown.written != @written { return false }
+      @needs_reply = false
       @history.push(:wrote("Hello"))
     }
   }
@@ -144,8 +154,9 @@ pub fn Office.handle(self, request: Request) -> Bool {
     }
     :reopen(shown) => @bursar.post_call(Server.decisions.reopen(Seen.of(shown), "An appeal"))
     :publish(shown) => @bursar.post_call(Server.publishing.publish(Seen.of(shown)))
-    :student_writes => @student.post_call(Server.history.write(@student_id, "Hello"))
-    :clerk_replies => @clerk.post_call(Server.history.write(@student_id, "Hello"))
+    :student_writes => @student.post_call(Server.history.write("Hello"))
+    :clerk_replies(shown) =>
+      @clerk.post_call(Server.history.reply(@student_id, Seen.of(shown.id), "Hello"))
   }
 
   expect reply.status() is 200 | 400 | 409
@@ -164,6 +175,7 @@ pub fn Office.observed(self) -> Model {
     reopenings: file.reopenings,
     decision: file.decision.map(it => (it.outcome, file.edition)),
     needs_reply: page.unread is not none,
+    written: page.lines.count(it => it.is_by_student and it.what is :wrote(_)),
     history: page.lines.map(it => it.what).reversed(),
   }
 }
@@ -184,9 +196,13 @@ type Steps = List<Step> where it.size <= 24  // The history then fits on a page.
 test "the server agrees with the model, whatever is done to a case" (steps: Steps) {
   play(() => {
     office = new_office()
-    var model = Model {}, shown = office.look()
+    var model = Model {}, shown = office.look(), unread = Unread { id: none, written: 0 }
     for step in steps {
-      if step is :look | :look_and_decide { shown = office.look() }
+      if step is :look | :look_and_decide {
+        shown = office.look()
+        unread = Unread { id: unread_of(office.student).value, written: model.written }
+      }
+
       request: Request = match step {
         :answer(fact, pressed) => :answer(fact, model.answers[Int(fact)], pressed)
         :look => continue
@@ -195,7 +211,7 @@ test "the server agrees with the model, whatever is done to a case" (steps: Step
           :decide(:clerk, shown, if model.result() is :qualifies { :granted } else { :refused })
         :reopen => :reopen(shown)
         :publish => :publish(office.draft_next_edition())
-        :write(by_student) => if by_student { :student_writes } else { :clerk_replies }
+        :write(by_student) => if by_student { :student_writes } else { :clerk_replies(unread) }
         :crash => {
           kill()
           start([])

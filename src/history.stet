@@ -48,25 +48,54 @@ spec fn is_as_saved(line: Line, db: State, student_id: Str) -> Bool {
     and line.is_by_student == (event.author_id == student_id)
 }
 
-export mutation write(user: User, edit db: State, edit tx: Tx, student_id: Text, message: Message) {
-  claim if succeeds {
-    any id: Text {
-      (old db).history.row((student_id, id)) is none
-        and db.saved_event(student_id, id)?.what == :wrote(message)
-    }
-  }
+// A student writes to the office about their own case.
+export mutation write(user: User, edit db: State, edit tx: Tx, message: Message) {
+  claim if succeeds { has_gained_message(db, old db, old tx.user_id, message) }
 
-  access.check_may_write(tx, student_id)
+  student_id = copy tx.user_id
   _ = cases.existing_file(db, user, student_id)
   id = record(edit db, edit tx, student_id, :wrote(message))
-  db.set_unread_message(student_id, if student_id == tx.user_id { id } else { none })
+  db.set_unread_message(student_id, id)
 }
 
-// For a message that needs no reply. `seen` is its id, so that a later one isn't cleared unread.
-export mutation mark_read(staff: Staff, edit db: State, student_id: Text, seen: Seen<Text>) {
-  newest = access.unread(db, User.of_staff(staff), student_id) else return
-  seen.check_unchanged(newest, message: "They've written again since you looked.")
-  db.set_unread_message(student_id, none)
+// `seen` is the id of the message that needed a reply when the clerk looked, if one did.
+export mutation reply(
+  staff: Staff,
+  edit db: State,
+  edit tx: Tx,
+  student_id: Text,
+  seen: Seen<Text?>,
+  message: Message,
+) {
+  claim if succeeds { has_gained_message(db, old db, student_id, message) }
+  claim if succeeds { clears_only(seen.value, db, old db, student_id) }
+
+  access.check_may_decide(tx, student_id)
+  _ = cases.existing_file(db, User.of_staff(staff), student_id)
+  access.clear_unread(edit db, staff, student_id, seen)
+  record(edit db, edit tx, student_id, :wrote(message))
+}
+
+// For a message that needs no reply.
+export mutation mark_read(staff: Staff, edit db: State, student_id: Text, seen: Seen<Text?>) {
+  claim if succeeds { clears_only(seen.value, db, old db, student_id) }
+
+  access.clear_unread(edit db, staff, student_id, seen)
+}
+
+spec fn has_gained_message(db: State, before: State, student_id: Str, message: Str) -> Bool {
+  any id: Text {
+    before.history.row((student_id, id)) is none
+      and db.saved_event(student_id, id)?.what == :wrote(message)
+  }
+}
+
+// Whether the case now needs no reply, and no message but `seen` has stopped needing one.
+spec fn clears_only(seen: Text?, db: State, before: State, student_id: Str) -> Bool {
+  db.saved_unread(student_id) is none and every id: Text {
+    db.saved_unread(id) == before.saved_unread(id)
+      or (id == student_id and before.saved_unread(id) == seen)
+  }
 }
 
 // Returns the new line's id. The student is told of whatever they didn't do themselves.

@@ -1,10 +1,14 @@
 import server/saved_state
-import server/scenarios
+import server/scenarios { TestClient }
 import ./cases { own_case, reword }
 import ./decisions { qualified }
 import ./main { play }
 import ./publishing { open_applications, publish_draft }
 import ./state
+
+pub fn unread_of(student: TestClient) -> Seen<Text?> {
+  Seen.of(student.send(Server.history.lines(own_case(student).student_id, "")).unread)
+}
 
 test "a line's id doesn't count the other students whose results changed" with scenarios {
   play(() => {

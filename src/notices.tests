@@ -1,7 +1,7 @@
 import server/scenarios { checkpoint, last_as_reply, wait }
 import ./cases { own_case }
 import ./decisions { finalize, new_clerk, qualified }
-import ./history
+import ./history { unread_of }
 import ./main { play }
 import ./publishing { open_applications }
 
@@ -9,8 +9,8 @@ test "a student is mailed when the office acts, but not what it did" with scenar
   play(() => {
     (_, ann, cal) = (open_applications(), qualified("ann"), new_clerk())
     (id, since) = (own_case(ann).student_id, checkpoint())
-    ann.send(Server.history.write(id, "Hello"))
-    cal.send(Server.history.write(id, "About your time in care"))
+    ann.send(Server.history.write("Hello"))
+    cal.send(Server.history.reply(id, unread_of(ann), "About your time in care"))
     finalize(cal, ann, :granted)
     wait(1m)
 

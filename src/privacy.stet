@@ -92,7 +92,6 @@ pub fn writing_tells_nothing(
   edit other: State,
   edit tx: Tx,
   edit other_tx: Tx,
-  student_id: Text,
   message: state.Message,
 ) -> ProofOnly<Bool> fails nothing {
   claim result
@@ -100,8 +99,8 @@ pub fn writing_tells_nothing(
   spec applies = is_student_with_same_case(user, one, other)
     and identical(tx, other_tx)
     and tx.user_id == user.id
-  first = outcome(() => history.write(user, edit one, edit tx, student_id, message))
-  second = outcome(() => history.write(user, edit other, edit other_tx, student_id, message))
+  first = outcome(() => history.write(user, edit one, edit tx, message))
+  second = outcome(() => history.write(user, edit other, edit other_tx, message))
   proof_only(not applies or identical(first, second))
 }
 

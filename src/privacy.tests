@@ -8,6 +8,7 @@ import ./account { joined, mailed_code, signed_in }
 import ./cases { Entry, own_case, reword, say }
 import ./decisions { basis_of, finalize, new_clerk, qualified }
 import ./draft { Workbench, bench }
+import ./history { unread_of }
 import ./main { play }
 import ./people { invited }
 import ./reset
@@ -31,9 +32,7 @@ fn lead_up_to(secret: Secret, ann: TestClient, bursar: TestClient) {
   if secret is :has_case { return }
   say(ann, "Enrolled?", :yes)
   say(ann, "In care?", :yes)
-  if secret is :cleared_message {
-    ann.send(Server.history.write(own_case(ann).student_id, "Thanks"))
-  }
+  if secret is :cleared_message { ann.send(Server.history.write("Thanks")) }
 
   if secret is :reopening { finalize(bursar, ann, :granted) }
 }
@@ -43,12 +42,10 @@ fn make(secret: Secret, ann: TestClient, bursar: TestClient) -> Reply {
   match secret {
     :has_case => ann.post_call(Server.cases.answer(entry("Enrolled?", none), :no))
     :changed_answer => ann.post_call(Server.cases.answer(entry("In care?", :yes), :no))
-    :her_message => ann.post_call(Server.history.write(id, "I left care in May"))
-    :clerks_message => bursar.post_call(Server.history.write(id, "When did you leave care?"))
-    :cleared_message => {
-      unread = bursar.send(Server.history.lines(id, "")).unread else never
-      bursar.post_call(Server.history.mark_read(id, Seen.of(unread)))
-    }
+    :her_message => ann.post_call(Server.history.write("I left care in May"))
+    :clerks_message =>
+      bursar.post_call(Server.history.reply(id, unread_of(ann), "When did you leave care?"))
+    :cleared_message => bursar.post_call(Server.history.mark_read(id, unread_of(ann)))
     :decision => bursar.post_call(Server.decisions.decide(basis_of(ann), :granted, "Good luck"))
     :reopening => bursar.post_call(Server.decisions.reopen(basis_of(ann), "An appeal"))
   }
@@ -68,7 +65,7 @@ test "another student can't tell anything that happens on Ann's case" {
     (bursar, ann, bo, visitor) = (open_applications(), joined("ann"), qualified("bo"), anonymous())
     _ = joined("cy")
     lead_up_to(secret, ann, bursar)
-    (anns_id, bos_id, basis) = (own_case(ann).student_id, own_case(bo).student_id, basis_of(ann))
+    (anns_id, basis) = (own_case(ann).student_id, basis_of(ann))
     made = worlds.secretly(
       owner: ann,
       outsiders: [copy bo, copy visitor],
@@ -77,12 +74,12 @@ test "another student can't tell anything that happens on Ann's case" {
     expect made.status() == 200
 
     // Bo tries what he would if he knew all about her case.
-    _ = bo.post_call(Server.history.write(anns_id, "Hello"))
+    _ = bo.post_call(Server.history.reply(anns_id, Seen.of(none), "Hello"))
     _ = bo.post_call(Server.decisions.decide(basis, :granted, ""))
     _ = bo.post_call(Server.decisions.reopen(basis, "An appeal"))
 
     // His own case then goes through everything, including new routes, which touch hers as well.
-    bo.send(Server.history.write(bos_id, "Any news?"))
+    bo.send(Server.history.write("Any news?"))
     say(bo, "In care?", :no)
     say(bo, "In care?", :yes)
     finalize(bursar, bo, :granted)

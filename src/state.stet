@@ -1,5 +1,6 @@
 // What the server saves, and the rules that it follows. Each change is synced to disk before the
 // reply is sent.
+import calls { Seen }
 import server/members
 import server/private_rows
 import server/private_rows { Private, Reader }
@@ -261,8 +262,15 @@ pub fn State.set_reopening_count(edit self, student_id: Str, count: Int) {
 
 pub fn State.unread_message(self, reader: Reader) -> Text? { @unread.get(reader.owner) }
 
-pub fn State.set_unread_message(edit self, student_id: Str, line_id: Text?) {
-  if line_id is some(id) { @unread.put(student_id, id) } else { @unread.remove(student_id) }
+pub fn State.set_unread_message(edit self, student_id: Str, line_id: Str) {
+  @unread.put(student_id, line_id)
+}
+
+// This is the only way to clear a message, so one that came after the clerk looked can't be.
+pub fn State.clear_unread_message(edit self, reader: Reader, seen: Seen<Text?>) {
+  newest = @unread.get(reader.owner) else return
+  seen.check_unchanged(some(newest), message: "They've written again since you looked.")
+  @unread.remove(reader.owner)
 }
 
 // ## For the rules

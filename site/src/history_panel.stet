@@ -1,7 +1,7 @@
 // The messages on a case, among the other things that have happened to it.
-import calls
 import widgets/relative_time { RelativeTime }
-import ../../src/history { Happening, Line }
+import ../../src/history { Happening, Line, Message }
+import ./first_look { first_look }
 import ./wording { answer_label, verdict_label }
 
 pub view HistoryPanel(student_id: Text, is_office: Bool) {
@@ -9,23 +9,14 @@ pub view HistoryPanel(student_id: Text, is_office: Bool) {
 
   <section class="history">
     <h2>"Messages and history"</h2>
-    <form
-      on.submit={
-        await Server.history.write(student_id, form)
-        form.reset()
-      }
-    >
-      <label>
-        if is_office { "Write to the student" } else { "Write to the bursar's office" }
-        <textarea name="message" rows="2" required></textarea>
-      </label>
-      <div class="row">
-        <button>"Send"</button>
-        if is_office and @newest?.unread is some(id) {
-          <MarkRead student_id={student_id} message_id={id}/>
-        }
-      </div>
-    </form>
+    if not is_office {
+      <MessageForm
+        label="Write to the bursar's office"
+        on.send={await Server.history.write(value)}
+      />
+    } else if @newest is some(page) {
+      <ReplyForm student_id={student_id} unread={page.unread}/>
+    }
     <ol><LinesFrom student_id={student_id} cursor=""/></ol>
   </section>
 }
@@ -45,16 +36,42 @@ pub view LatestNews(student_id: Text) {
   }
 }
 
-view MarkRead(student_id: Text, message_id: Text) {
-  live decision = calls.deciding_on(message_id)
+view ReplyForm(student_id: Text, unread: Text?) {
+  live look = first_look(unread)
 
-  <button
-    type="button"
-    class="ghost"
-    on.click={await Server.history.mark_read(student_id, @decision.seen)}
+  fn reply(message: Message) {
+    await Server.history.reply(student_id, @look.seen, message) catch refusal {
+      @look.look_again_after(refusal)
+      fail refusal
+    }
+  }
+
+  fn clear() {
+    await Server.history.mark_read(student_id, @look.seen) catch refusal {
+      @look.look_again_after(refusal)
+      fail refusal
+    }
+  }
+
+  <MessageForm label="Write to the student" on.send={await reply(value)}>
+    if unread is not none {
+      <button type="button" class="ghost" on.click={await clear()}>"No reply needed"</button>
+    }
+  </MessageForm>
+}
+
+view MessageForm(label: Str, children: view(), on.send: Message) {
+  fn send(message: Message) { await on.send(message) }
+
+  <form
+    on.submit={
+      await send(form)
+      form.reset()
+    }
   >
-    "No reply needed"
-  </button>
+    <label>{label} <textarea name="message" rows="2" required></textarea></label>
+    <div class="row"><button>"Send"</button>children()</div>
+  </form>
 }
 
 // One page of lines, and then the earlier pages if they're asked for.

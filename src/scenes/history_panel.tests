@@ -4,7 +4,7 @@ import server/scenarios { becomes_true, wait }
 import ../account { joined }
 import ../cases { own_case, say }
 import ../decisions { finalize, new_clerk, qualified }
-import ../history
+import ../history { unread_of }
 import ../main { play }
 import ../publishing { open_applications }
 import ./case_screen { open_case }
@@ -51,9 +51,9 @@ test "a message can be cleared with no reply, but not one that came after the cl
   play(() => {
     (_, ann, cal) = (open_applications(), qualified("ann"), new_clerk())
     id = own_case(ann).student_id
-    ann.send(Server.history.write(id, "Thanks!"))
-    seen = Seen.of(cal.send(Server.history.lines(id, "")).unread else never)
-    ann.send(Server.history.write(id, "Wait, one answer is wrong."))
+    ann.send(Server.history.write("Thanks!"))
+    seen = unread_of(ann)
+    ann.send(Server.history.write("Wait, one answer is wrong."))
     expect cal.send(Server.history.mark_read(id, seen)) fails e
       and e.message.contains("written again")
     expect ann.send(Server.history.mark_read(id, seen)) fails e and e.kind is :forbidden
@@ -66,13 +66,12 @@ test "a message can be cleared with no reply, but not one that came after the cl
 test "a reply doesn't clear a message that came after the clerk looked" {
   play(() => {
     (_, ann, cal) = (open_applications(), qualified("ann"), new_clerk())
-    id = own_case(ann).student_id
-    ann.send(Server.history.write(id, "Thanks!"))
+    ann.send(Server.history.write("Thanks!"))
     office = open_case(cal, ann)
     office.type("Write to the student", "You're welcome.")
     office.set_network(:late_request(2s))
     office.click("Send")
-    ann.send(Server.history.write(id, "Wait, one answer is wrong."))
+    ann.send(Server.history.write("Wait, one answer is wrong."))
     wait(15s)
     expect cal.open_tab("/").is_visible("Needs a reply (1)")
   })
@@ -93,7 +92,7 @@ test "however a new message reaches the clerk's screen, they're told of it befor
   play(() => {
     (_, ann, cal) = (open_applications(), qualified("ann"), new_clerk())
     id = own_case(ann).student_id
-    if handling is :clear or each(true, false) { ann.send(Server.history.write(id, "Thanks!")) }
+    if handling is :clear or each(true, false) { ann.send(Server.history.write("Thanks!")) }
     office = open_case(cal, ann)
     if arrival is :during_a_decision {
       office.set_network(:late_request(2s))
@@ -101,7 +100,7 @@ test "however a new message reaches the clerk's screen, they're told of it befor
       office.click("Grant")
     }
 
-    ann.send(Server.history.write(id, "Wait, one answer is wrong."))
+    ann.send(Server.history.write("Wait, one answer is wrong."))
     office.set_network(:ok)
     if arrival is not :just_before { wait(15s) }
     deal_with_message(handling, office)
@@ -120,9 +119,7 @@ test "however a new message reaches the clerk's screen, they're told of it befor
 test "a long history comes a page at a time" {
   play(() => {
     (_, ann) = (open_applications(), qualified("ann"))
-    for number in 1..=27 {
-      ann.send(Server.history.write(own_case(ann).student_id, "{number}"))
-    }
+    for number in 1..=27 { ann.send(Server.history.write("{number}")) }
 
     tab = ann.open_tab("/")
     expect tab.count(css(".history .written")) == 25
@@ -135,6 +132,7 @@ test "another student can't read a case's history, or write in it" {
   play(() => {
     (_, id, bo) = (open_applications(), own_case(qualified("ann")).student_id, qualified("bo"))
     expect bo.send(Server.history.lines(id, "")) fails e and e.kind is :not_found
-    expect bo.send(Server.history.write(id, "Hello")) fails e and e.kind is :not_found
+    expect bo.send(Server.history.reply(id, Seen.of(none), "Hello")) fails e
+      and e.kind is :forbidden
   })
 }
