@@ -1,9 +1,12 @@
 import test_tabs { BrowserTab, css }
 import server/scenarios
+import ../../share/scheme { Condition }
 import ../account { joined, signed_in }
 import ../cases { reword, say }
 import ../decisions { finalize, qualified }
+import ../draft { bench }
 import ../main { play }
+import ../people { invited }
 import ../publishing { open_applications }
 import ./history_panel { history_on }
 
@@ -131,5 +134,17 @@ test "a draft that's been emptied can't be published, but can be discarded" {
     tab.click("Discard changes")
     tab.click("Discard")
     expect tab.texts(css(".route h3")) == ["Income", "Care"]
+  })
+}
+
+test "discarding doesn't delete a condition that another bursar has just written" {
+  play(() => {
+    (bursar, (bea, _)) = (open_applications(), invited("bea", :bursar))
+    reword(bursar, "Enrolled?", "Full time?")
+    tab = bursar.open_tab("/routes")
+    tab.click("Discard changes")
+    bea.send(Server.draft.add_condition(Condition { question: "A carer?" }))
+    tab.click("Discard")
+    expect bench(bea).conditions.any(it => it.condition.question == "A carer?")
   })
 }
