@@ -1,13 +1,14 @@
+import calls { Edit, Seen }
 import test_tabs { BrowserTab, css }
-import server/scenarios
-import ../../share/scheme { Condition }
+import server/scenarios { TestClient, wait }
+import ../../share/scheme { Condition, RoutePlan }
 import ../account { joined, signed_in }
 import ../cases { reword, say }
 import ../decisions { finalize, qualified }
-import ../draft { bench }
+import ../draft { bench, draft_route }
 import ../main { play }
 import ../people { invited }
-import ../publishing { open_applications }
+import ../publishing { open_applications, publish_draft }
 import ./history_panel { history_on }
 
 with scenarios, test_tabs
@@ -146,5 +147,49 @@ test "discarding doesn't delete a condition that another bursar has just written
     bea.send(Server.draft.add_condition(Condition { question: "A carer?" }))
     tab.click("Discard")
     expect bench(bea).conditions.any(it => it.condition.question == "A carer?")
+  })
+}
+
+// Ways to change a draft that has "Spare?" on no route.
+type Work =
+  | add_condition
+  | edit_spare
+  | edit_shared
+  | remove_spare
+  | add_route
+  | edit_route
+  | remove_route
+  | publish
+
+fn do_work(work: Work, bursar: TestClient) {
+  (route, spare) = (copy bench(bursar).plans[0], copy bench(bursar).conditions[4])
+  match work {
+    :add_condition => bursar.send(Server.draft.add_condition(Condition { question: "A carer?" }))
+    :edit_spare => reword(bursar, "Spare?", "A carer?")
+    :edit_shared => reword(bursar, "In care?", "Ever in care?")
+    :remove_spare => bursar.send(Server.draft.remove_condition(Seen.of(spare)))
+    :add_route => draft_route(bursar, "Spare", [spare.condition])
+    :edit_route => {
+      renaming = Edit.of(route.plan, RoutePlan { ..route.plan, name: "Hardship" })
+      _ = bursar.send(Server.draft.change_route(route.id, renaming))
+    }
+    :remove_route => bursar.send(Server.draft.remove_route(Seen.of(route)))
+    :publish => publish_draft(bursar)
+  }
+}
+
+test "whatever another bursar does to the draft, it stops a discard that's under way" {
+  (work, pause) = (each(Work.all), each(0s, 15s))
+  play(() => {
+    (bursar, (bea, _)) = (open_applications(), invited("bea", :bursar))
+    reword(bursar, "Enrolled?", "Full time?")
+    bursar.send(Server.draft.add_condition(Condition { question: "Spare?" }))
+    tab = bursar.open_tab("/routes")
+    tab.click("Discard changes")
+    do_work(work, bea)
+    as_bea_left_it = bench(bea)
+    wait(pause)
+    tab.click("Discard")
+    expect bench(bea) == as_bea_left_it and tab.screen().contains("has changed since")
   })
 }
