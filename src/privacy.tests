@@ -12,7 +12,7 @@ import ./history { unread_of }
 import ./main { play }
 import ./people { invited }
 import ./reset
-import ./publishing { Proposal, open_applications, proposal, publish_draft }
+import ./publishing { Discarded, Proposal, open_applications, proposal, publish_draft }
 
 with scenarios
 
@@ -112,6 +112,12 @@ fn change_draft(change: DraftChange, bursar: TestClient) -> Reply {
 fn pry_at_draft(outsider: TestClient, known: Workbench, seen: Seen<Proposal>) {
   (row, route, carer) = (known.conditions[0], known.plans[0], Condition { question: "A carer?" })
   plan = RoutePlan { name: "Carer", condition_ids: [row.id] }
+  whole = Discarded {
+    conditions: known.conditions,
+    plans: known.plans,
+    back_to: seen.value.replaces,
+  }
+
   for reply in [
     outsider.post_call(Server.draft.add_condition(carer)),
     outsider.post_call(Server.draft.change_condition(row.id, Edit.of(row.condition, carer))),
@@ -120,7 +126,7 @@ fn pry_at_draft(outsider: TestClient, known: Workbench, seen: Seen<Proposal>) {
     outsider.post_call(Server.draft.change_route(route.id, Edit.of(route.plan, plan))),
     outsider.post_call(Server.draft.remove_route(Seen.of(route))),
     outsider.post_call(Server.publishing.publish(seen)),
-    outsider.post_call(Server.publishing.discard(seen)),
+    outsider.post_call(Server.publishing.discard(Seen.of(whole))),
     outsider.post_call(Server.publishing.load_example()),
   ] {
     expect reply.status() == 403

@@ -5,7 +5,7 @@ import ../share/scheme { Route, RoutePlan, Routes }
 import ../share/verdict { Verdict, verdict_for }
 import ./access
 import ./cases
-import ./draft
+import ./draft { DraftCondition, DraftRoute, Workbench }
 import ./example
 import ./history
 import ./state { ConditionRow, Edition, PlanRow, State }
@@ -98,9 +98,14 @@ export mutation publish(staff: Staff, edit db: State, edit tx: Tx, seen: Seen<Pr
   db.editions.insert(db.current_edition() + 1, Edition { routes, published_at: tx.now })
 }
 
-export mutation discard(staff: Staff, edit db: State, edit tx: Tx, seen: Seen<Proposal>) {
+// All that a discard deletes, including any condition that's on no route, and the number of the
+// edition that takes its place.
+pub data Discarded { conditions: List<DraftCondition>, plans: List<DraftRoute>, back_to: Int }
+
+export mutation discard(staff: Staff, edit db: State, edit tx: Tx, seen: Seen<Discarded>) {
   access.check_may_draft(staff)
-  seen.check_unchanged(proposal_in(db))
+  Workbench { conditions, plans, routes: _ } = draft.workbench(staff, db)
+  seen.check_unchanged(Discarded { conditions, plans, back_to: db.current_edition() })
   edition = db.editions.get(db.current_edition())
     else fail calls.invalid("Nothing has been published to go back to.")
 

@@ -13,6 +13,11 @@ pub fn proposal(bursar: TestClient) -> Seen<Proposal> {
   Seen.of(Proposal { routes: bench(bursar).routes, replaces })
 }
 
+pub fn whole_draft(bursar: TestClient) -> Seen<Discarded> {
+  (shown, back_to) = (bench(bursar), proposal(bursar).value.replaces)
+  Seen.of(Discarded { conditions: shown.conditions, plans: shown.plans, back_to })
+}
+
 pub fn publish_draft(bursar: TestClient) {
   bursar.send(Server.publishing.publish(proposal(bursar)))
 }
@@ -52,10 +57,10 @@ test "a draft isn't published if it's empty, unchanged, or not what the bursar s
     expect publish_draft(bursar) fails e and e.message == "These routes are already published."
 
     draft_route(bursar, "Carer", [Condition { question: "A carer?" }])
-    seen = proposal(bursar)
+    (seen, whole) = (proposal(bursar), whole_draft(bursar))
     draft_route(invited("bea", :bursar).0, "Anyone", [Condition { question: "A student?" }])
     expect bursar.send(Server.publishing.publish(seen)) fails e and e.code == "changed_elsewhere"
-    expect bursar.send(Server.publishing.discard(seen)) fails e and e.code == "changed_elsewhere"
+    expect bursar.send(Server.publishing.discard(whole)) fails e and e.code == "changed_elsewhere"
   })
 }
 
@@ -65,7 +70,7 @@ test "discarding brings back the published routes, and the example overwrites no
     published = bench(bursar).routes
     expect bursar.send(Server.publishing.load_example()) fails e and e.kind is :invalid
     draft_route(bursar, "Carer", [Condition { question: "A carer?" }])
-    bursar.send(Server.publishing.discard(proposal(bursar)))
+    bursar.send(Server.publishing.discard(whole_draft(bursar)))
     expect bench(bursar).routes == published and bench(bursar).conditions.size == 4
   })
 }
@@ -75,6 +80,6 @@ test "a clerk can't publish or discard the draft" {
     (bursar, (cal, _)) = (open_applications(), invited("cal", :clerk))
     draft_route(bursar, "Carer", [Condition { question: "A carer?" }])
     expect cal.send(Server.publishing.publish(proposal(bursar))) fails e and e.kind is :forbidden
-    expect cal.send(Server.publishing.discard(proposal(bursar))) fails e and e.kind is :forbidden
+    expect cal.send(Server.publishing.discard(whole_draft(bursar))) fails e and e.kind is :forbidden
   })
 }

@@ -5,12 +5,18 @@ import widgets/dialog
 import widgets/toasts
 import ../../src/draft { Workbench }
 import ../../src/editions { Published }
-import ../../src/publishing { Proposal, Shift }
+import ../../src/publishing { Discarded, Proposal, Shift }
 import ./wording { verdict_label }
 
 pub view PublishBar(bench: Workbench, published: Published?) {
   live proposal = Proposal { routes: bench.routes, replaces: published?.number else 0 }
   live decision = calls.deciding_on(@proposal)
+  live discarding = calls.deciding_on(Discarded {
+    conditions: bench.conditions,
+    plans: bench.plans,
+    back_to: @proposal.replaces,
+  })
+
   var is_reviewing = false
 
   if bench.conditions.is_empty() and published is none {
@@ -28,9 +34,10 @@ pub view PublishBar(bench: Workbench, published: Published?) {
         <p>"This draft has changes. Students still have edition {edition.number}."</p>
         <button
           on.click={
-            detail = "The draft goes back to edition {edition.number}."
+            detail =
+              "The draft goes back to edition {edition.number}, and loses any other conditions."
             if await dialog.confirm("Discard?", detail, accept: "Discard", is_destructive: true) {
-              await Server.publishing.discard(@decision.seen)
+              await Server.publishing.discard(@discarding.seen)
             }
           }
         >

@@ -189,7 +189,13 @@ test "whatever another bursar does to the draft, it stops a discard that's under
     do_work(work, bea)
     as_bea_left_it = bench(bea)
     wait(pause)
-    tab.click("Discard")
-    expect bench(bea) == as_bea_left_it and tab.screen().contains("has changed since")
+    if work is :publish and pause > 0s {
+      expect tab.is_visible("This page changed before you could answer “Discard?”")
+    } else {
+      tab.click("Discard")
+      expect tab.screen().contains("has changed since")
+    }
+
+    expect bench(bea) == as_bea_left_it
   })
 }
