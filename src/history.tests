@@ -1,7 +1,7 @@
 import server/saved_state
 import server/scenarios { TestClient }
 import ./cases { own_case, reword }
-import ./decisions { qualified }
+import ./decisions { basis_of, finalize, qualified }
 import ./main { play }
 import ./publishing { open_applications, publish_draft }
 import ./state
@@ -19,6 +19,22 @@ test "a line's id doesn't count the other students whose results changed" with s
       page = student.send(Server.history.lines(own_case(student).student_id, ""))
       expect page.lines.map(it => it.id) == ["line-000000000000"]
     }
+  })
+}
+
+test "a reopening that brings in new routes says that they changed the result" with scenarios {
+  play(() => {
+    (bursar, ann) = (open_applications(), qualified("ann"))
+    finalize(bursar, ann, :granted)
+    reword(bursar, "Enrolled?", "Full time?")
+    publish_draft(bursar)
+    bursar.send(Server.decisions.reopen(basis_of(ann), "To mend the note"))
+    page = ann.send(Server.history.lines(own_case(ann).student_id, ""))
+    expect page.lines.map(it => it.what) == [
+      :reopened("To mend the note"),
+      :changed_routes(:qualifies, :undecided),
+      :decided(:granted, ""),
+    ]
   })
 }
 
