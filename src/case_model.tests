@@ -94,6 +94,8 @@ pub fn Model.handle(edit self, request: Request) -> Bool {
     }
     :reopen(shown) => {
       if @decision is none or not @is_as_shown(shown) { return false }
+      was: Verdict = if @decision?.0 == :granted { :qualifies } else { :does_not_qualify }
+      if was != @result() { @history.push(:changed_routes(was, @result())) }
       @decision = none
       @reopenings += 1
       @history.push(:reopened("An appeal"))

@@ -222,6 +222,16 @@ pub State is saved_state.Stored {
     )
     proved require kept_answer_told
 
+    is_result_told = decisions.all_changes(before.decisions, (student_id, _, _) => {
+      reader = private_rows.read_as(student_id)
+      (some(was), some(now)) = (before.result_of(reader), after.result_of(reader)) else return true
+      was == now or after.gained_line(before, reader, what => what == :changed_routes(was, now))
+    })
+
+    kept_result_told =
+      tx.keeps_rule("a reopening that changes a result has a line that says so", is_result_told)
+    proved require kept_result_told
+
     is_true = history.all_changes(before.history, (key, _, new_row) => {
       reader = private_rows.read_as(key.0)
       event = new_row?.read(reader) else return false
@@ -313,15 +323,16 @@ fn State.bears_out(self, what: Happening, before: State, reader: Reader) -> Bool
     :reopened(_) => was_decided and not is_decided
     :changed_routes(was, now) => was != now
       and not is_decided
-      and @current_edition() > before.current_edition()
+      and (was_decided or @current_edition() > before.current_edition())
       and before.result_of(reader) == was
       and @result_of(reader) == now
   }
 }
 
-// Under the edition that's in force, if there is one.
+// Under the edition that the case was decided under, or else the one that's in force.
 fn State.result_of(self, reader: Reader) -> Verdict? {
-  edition = try @editions.get(@current_edition())
+  decided = @decisions.get(reader.owner)
+  edition = try @editions.get(decided?.read(reader)?.edition else @current_edition())
   stored = try @cases.get(reader.owner)
   case = try stored.read(reader)
   verdict_for(edition.routes, case.answers)

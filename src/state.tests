@@ -307,6 +307,30 @@ test "a line about new routes gives an open case's results before and after them
     == true_lines
 }
 
+// Di's waiver was granted under edition 1, and she hasn't answered edition 2's question.
+fn reopen_di_under_new_routes(edit db: State) {
+  db.editions.put(2, edition_asking("A carer?"))
+  reopen_di(edit db)
+}
+
+test "a reopening that changes a result has a line that says so" {
+  rule = "a reopening that changes a result has a line that says so"
+  expect broken_rule("bea", :bursar, db => reopen_di_under_new_routes(edit db)) == rule
+  for now in [Verdict.undecided, Verdict.does_not_qualify] {
+    broken = broken_rule("bea", :bursar, db => {
+      reopen_di_under_new_routes(edit db)
+      add_line(edit db, "di", "bea", :changed_routes(:qualifies, now))
+    })
+
+    expect if now is :undecided { broken is none } else { broken == rule }
+  }
+
+  expect true_lines == broken_rule("bea", :bursar, db => {
+    reopen_di(edit db)
+    add_line(edit db, "di", "bea", :changed_routes(:qualifies, :undecided))
+  })
+}
+
 test "a student's message needs a reply until staff clear it, which a decision doesn't" {
   rule = "a student's message needs a reply until staff clear it, which a decision doesn't"
   expect broken_rule("ann", :student, db => add_line(edit db, "ann", "ann", :wrote("Hello")))
