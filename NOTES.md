@@ -50,7 +50,7 @@ The brief is silent on these. Each says what the app does today.
 - A student is emailed whenever the office adds to their history. The mail never says what happened.
 - A student's message is under "Needs a reply" until a clerk replies or clears it. Deciding the case doesn't clear it. If it came after the clerk opened the case, their first try at either is refused and says so.
 - If a case gets a new answer, new routes or a reopening while it's on a clerk's screen, their next try at finalizing it is refused and says why, even if they watched it change. The try after that works.
-- A reopened case comes under the newest routes. A clerk's screen from before the reopening can't finalize it.
+- A reopened case comes under the newest routes, and its history says so if they change its result. A clerk's screen from before the reopening can't finalize it.
 - No two conditions have the same question, and no two routes the same name. A condition can't be removed while a route has it.
 - Discarding the draft also deletes its conditions that are on no route. It's refused if anything in the draft has changed since the bursar saw it.
 - A student who becomes a clerk keeps their case. Clerks can invite and disable students, and any bursar can demote or disable another.

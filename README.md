@@ -25,7 +25,7 @@ About every change that the server can save (`State.rules`, in src/state.stet), 
 - Only its student changes a case, and not while it has a decision. Each change gets the next number, and no answer is ever removed.
 - Only staff record a decision, and never on their own case. It agrees with a settled result, under the newest answers and routes.
 - A decision is never edited, and only a bursar can remove one, by reopening someone else's case. Each reopening adds one to that case's count, and nothing else changes the count.
-- Each decision, reopening and changed answer adds its line to the history. A line names who made the change and when, and never tells of a decision, a reopening, an answer or a result that the change didn't bring. The wording of a reopening's reason is only tested, and so is that every result which new routes change gets a line.
+- Each decision, reopening and changed answer adds its line to the history, and so does a result that a reopening changes. A line names who made the change and when, and never tells of a decision, a reopening, an answer or a result that the change didn't bring. The wording of a reopening's reason is only tested, and so is that every result which publishing changes gets a line.
 - A student's message is marked as needing a reply. Only staff clear that, and a decision doesn't.
 - Only a bursar changes the draft or publishes. Nothing published, and nothing in a history, is ever changed or removed.
 - Only staff set someone else's name.

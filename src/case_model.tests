@@ -193,7 +193,8 @@ type Step =
   | write(by_student: Bool)
   | crash
 
-type Steps = List<Step> where it.size <= 24  // The history then fits on a page.
+// The history then fits on a page. A reopening only adds two lines after a step that added none.
+type Steps = List<Step> where it.size <= 24
 
 test "the server agrees with the model, whatever is done to a case" (steps: Steps) {
   play(() => {

@@ -163,5 +163,19 @@ export mutation reopen(
 
   db.decisions.remove(student_id)
   db.set_reopening_count(student_id, file.reopenings + 1)
+
+  // The newest routes now apply. The reason goes last, so that it tops the student's screen.
+  newest = db.editions.get(db.current_edition()) else panic("a decided case has an edition")
+  (was, now) = (verdict_for(file.routes, file.answers), verdict_for(newest.routes, file.answers))
+  result_line: Text? = if was == now {
+    none
+  } else {
+    history.record(edit db, edit tx, student_id, :changed_routes(was, now))
+  }
+
   history.record(edit db, edit tx, student_id, :reopened(reason))
+  prove if result_line is some(line_id) {
+    (old db).history.row((student_id, line_id)) is none
+      and db.saved_event(student_id, line_id)?.what == :changed_routes(was, now)
+  }
 }

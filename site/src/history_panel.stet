@@ -109,6 +109,6 @@ fn summary(what: Happening) -> Text {
       "changed “{question}” from {answer_label(was)} to {answer_label(now)}"
     :decided(outcome, _) => "{outcome.name} the waiver"
     :reopened(_) => "reopened the case"
-    :changed_routes(was, now) => "published new routes, which changed the result from “{verdict_label(was)}” to “{verdict_label(now)}”"
+    :changed_routes(was, now) => "applied new routes, which changed the result from “{verdict_label(was)}” to “{verdict_label(now)}”"
   }
 }

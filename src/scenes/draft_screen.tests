@@ -101,9 +101,8 @@ test "the bursar sees whose results would change before publishing, and they're 
     expect tab.texts(css(".shifts li > *"))
       == ["Qualifies → Undecided", "2 students", "Doesn't qualify → Undecided", "1 student"]
     tab.click("Publish")
-    expect history_on(ann.open_tab("/")) == [
-      "The Bursar published new routes, which changed the result from “Qualifies” to “Undecided”",
-    ]
+    expect history_on(ann.open_tab("/"))
+      == ["The Bursar applied new routes, which changed the result from “Qualifies” to “Undecided”"]
     expect history_on(unaffected.open_tab("/")).is_empty()
     expect decided.open_tab("/").is_visible("Waiver granted")
   })
