@@ -47,3 +47,11 @@ test "new lines come after those that an earlier release saved" {
   page = lines(backend.fake_user("ann"), db, "ann", "")
   expect page.lines.map(it => it.what).reversed() == List.filled_by(12, i => Happening.wrote("{i}"))
 }
+
+test "one student can't keep adding to the disk" with scenarios {
+  play(() => {
+    (_, ann) = (open_applications(), qualified("ann"))
+    statuses = List.filled_by(300, _ => ann.post_call(Server.history.write("Hello")).status())
+    expect statuses.first() == 200 and statuses.last() == 400
+  })
+}
