@@ -107,9 +107,8 @@ pub fn record(edit db: State, edit tx: Tx, student_id: Str, what: Happening) -> 
       and identical(db.history.row((student_id, result)), some(Private(student_id, line)))
   }
 
-  // Students see this id, and one from `tx.new_id()` would count the lines that the same change
-  // added to other cases. Earlier releases saved such ids, which are hex, so these sort after them.
-  id = "line-{db.history.count_under(student_id).zero_pad(12)}"
+  // An id from `tx.new_id()` would count the lines that the same change added to other cases.
+  id = state.line_id(db.history.count_under(student_id))
   event = Event { at: tx.now, author_id: tx.user_id, what }
   db.history.insert((student_id, id), Private(student_id, event))
   if student_id != tx.user_id { notices.add(edit tx, student_id) }

@@ -243,6 +243,13 @@ pub State is saved_state.Stored {
     kept_true = tx.keeps_rule("a line says what happened, who did it and when", is_true)
     proved require kept_true
 
+    is_within_allowance = history.all_changes(before.history, (key, _, _) => {
+      is_staff or before.has_room_for_line(private_rows.read_as(key.0), tx.now)
+    })
+
+    kept_allowance = tx.keeps_rule("a student only adds so many lines a day", is_within_allowance)
+    proved require kept_allowance
+
     is_flagged = history.all_changes(before.history, (key, _, new_row) => {
       event = new_row?.read(private_rows.read_as(key.0)) else return true
       event.author_id != key.0 or event.what is not :wrote(_) or unread.get(key.0) == key.1
@@ -281,6 +288,22 @@ pub fn State.clear_unread_message(edit self, reader: Reader, seen: Seen<Text?>) 
   newest = @unread.get(reader.owner) else return
   seen.check_unchanged(some(newest), message: "They've written again since you looked.")
   @unread.remove(reader.owner)
+}
+
+// Students see these, so they only count the lines of one case. Earlier releases saved ids that are
+// hex, and these sort after them.
+pub fn line_id(number: Int) -> Text { "line-{number.zero_pad(12)}" }
+
+// Anyone can join, and a history is kept for good, so without a limit one account could fill the
+// disk. This is far more than a person needs.
+pub const lines_a_day = 200
+
+// Whether the history of the reader's student has gained fewer than that in the last 24 hours.
+pub fn State.has_room_for_line(self, reader: Reader, now: Moment) -> Bool {
+  number = @history.count_under(reader.owner) - lines_a_day
+  if number < 0 { return true }
+  stored = @history.get((reader.owner, line_id(number))) else return true
+  stored.read(reader) is some(event) and event.at + 24h <= now
 }
 
 // ## For the rules

@@ -343,3 +343,27 @@ test "a student's message needs a reply until staff clear it, which a decision d
     db.unread.remove("ann")
   })
 }
+
+test "a student only adds so many lines a day" {
+  (count, age, role) =
+    (each(199, 200, 450), each(0s, 24h - 1ms, 24h), each(Role.student, Role.clerk))
+  var before = State {}, tx = saved_state.fake_tx("ann", Moment.epoch(), role.rank())
+  before.cases.insert("ann", case_of("ann", :yes, revision: 2))
+  for number in 0..count {
+    at = if number < count - 200 { tx.now - 48h } else { tx.now - age }
+    before.history.insert(("ann", line_id(number)), Private("ann", Event {
+      at,
+      author_id: "ann",
+      what: :wrote("Hi"),
+    }))
+  }
+
+  var after = copy before
+  if each(true, false) { ann_writes(edit after) } else { change_anns_answer(edit after) }
+  saved_state.run_rules(before, after, edit tx)
+  if role is :student and count >= 200 and age < 24h {
+    expect tx.broken_rule?.text() == "a student only adds so many lines a day"
+  } else {
+    expect tx.broken_rule is none
+  }
+}
