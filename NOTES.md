@@ -44,9 +44,10 @@ The brief is silent on these. Each says what the app does today.
 - An answer belongs to the exact words of its question. A reworded question is asked afresh, but a new hint changes nothing. If the old words come back, so does the answer.
 - A question on an open route is skipped if another open route needs only some of the same facts, and not that one.
 - Questions that bear on the most routes come first, and then those that are nearest to finishing one.
-- A student can change any answer until the final decision. An answer to a question that they haven't been asked is refused.
+- A student can change any answer until the final decision, within the daily limit below. An answer to a question that they haven't been asked is refused.
 - There's no step to submit. A case begins with its first answer, and the office sees it from then on.
 - A history shows messages, changed answers, decisions, reopenings, and any change of result that new routes caused. The student sees all of it, and can still write after a decision.
+- Once a case's history has gained 200 lines in 24 hours, its student has to wait before writing or changing an answer. They can still answer a new question, and the office isn't limited.
 - A student is emailed whenever the office adds to their history. The mail never says what happened.
 - A student's message is under "Needs a reply" until a clerk replies or clears it. Deciding the case doesn't clear it. If it came after the clerk opened the case, their first try at either is refused and says so.
 - If a case gets a new answer, new routes or a reopening while it's on a clerk's screen, their next try at finalizing it is refused and says why, even if they watched it change. The try after that works.

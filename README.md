@@ -27,16 +27,17 @@ About every change that the server can save (`State.rules`, in src/state.stet), 
 - A decision is never edited, and only a bursar can remove one, by reopening someone else's case. Each reopening adds one to that case's count, and nothing else changes the count.
 - Each decision, reopening and changed answer adds its line to the history, and so does a result that a reopening changes. A line names who made the change and when, and never tells of a decision, a reopening, an answer or a result that the change didn't bring. The wording of a reopening's reason is only tested, and so is that every result which publishing changes gets a line.
 - A student's message is marked as needing a reply. Only staff clear that, and a decision doesn't.
+- A student can't add to a history whose 200th-newest line is less than a day old.
 - Only a bursar changes the draft or publishes. Nothing published, and nothing in a history, is ever changed or removed.
 - Only staff set someone else's name.
 
 About what each call does with the saved data:
-- **Answering** saves the answer that was sent, and leaves the student's others alone. On an open case, it's accepted if the question is being asked, or was answered before and is still on a route, and the screen showed the answer that's saved. Anything else is refused, apart from repeating the saved answer.
+- **Answering** saves the answer that was sent, and leaves the student's others alone. On an open case, it's accepted if the question is being asked, or was answered before and is still on a route, and the screen showed the answer that's saved. A change also has to be within the daily limit. Anything else is refused, apart from repeating the saved answer.
 - **Finalizing** is accepted exactly when the case is open and someone else's, the decision agrees with its result, and the answers' number, the edition and the count of reopenings that were sent are the current ones. It saves the outcome and the note that were sent.
 - **Reopening** is accepted exactly when a bursar sends those numbers for someone else's decided case.
 - A student who has begun is sent their saved answers and the routes that apply to them. A clerk is sent the same, with the numbers that belong to them. That the page shows these, and sends back the answer that was pressed and the numbers that it showed, is only tested.
 - Replying, or saying that no reply is needed, clears only the message that was sent as seen.
-- A message that's accepted is saved as it was sent, and what's published is the routes that the bursar sent as seen.
+- A student who has begun can always write, unless they're at the daily limit. A message that's accepted is saved as it was sent, and what's published is the routes that the bursar sent as seen.
 
 About what people can find out (src/privacy.stet, and src/access.stet):
 - What a student is sent about their account, their case and the routes doesn't depend on the draft, on anyone else's case, or on whether they have one. Nor does the reply when they answer, write a message, or ask for someone else's history.

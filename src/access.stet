@@ -70,6 +70,13 @@ pub fn events(
   }
 }
 
+// For a line on the caller's own case. The office can always add to someone else's.
+pub fn check_may_add_line(db: State, user: User, tx: Tx) {
+  if not db.has_room_for_line(reader_for(user, tx.user_id), tx.now) {
+    fail calls.invalid("You've sent too many messages and changes for one day. Try again tomorrow.")
+  }
+}
+
 pub fn no_such_case() -> calls.CallError { calls.not_found("There's no such case.") }
 
 pub fn may_reopen(user: User, student_id: Str) -> Bool {

@@ -105,6 +105,7 @@ export mutation answer(user: User, edit db: State, edit tx: Tx, seen: Seen<Entry
   spec pressed = seen.value.question
   spec earlier = (old db).saved_answers(user.id)
   spec is_open = (old db).decisions.row(user.id) is none
+  spec is_over_limit = earlier.has(pressed) and (old db).is_at_daily_limit(user.id, old tx.now)
 
   // It saves the answer that was pressed, and leaves the others alone.
   claim if succeeds and is_caller { db.saved_answers(user.id).get(pressed) == answer }
@@ -120,7 +121,9 @@ export mutation answer(user: User, edit db: State, edit tx: Tx, seen: Seen<Entry
       == (is_open
         and (old db).newest_routes() is some(routes)
         and (earlier.get(pressed) == answer
-          or (earlier.get(pressed) == seen.value.answer and is_wanted(pressed, routes, earlier))))
+          or (earlier.get(pressed) == seen.value.answer
+            and is_wanted(pressed, routes, earlier)
+            and not is_over_limit)))
   }
 
   // The office never learns a new fact that's only on closed routes, or once the result is settled.
@@ -146,6 +149,7 @@ export mutation answer(user: User, edit db: State, edit tx: Tx, seen: Seen<Entry
     message: "You've answered that somewhere else meanwhile. Check it, and choose again.",
   )
   check_is_wanted(file, question)
+  if previous is not none { access.check_may_add_line(db, user, tx) }
 
   var answers = copy file.answers
   answers[question] = answer
@@ -154,7 +158,12 @@ export mutation answer(user: User, edit db: State, edit tx: Tx, seen: Seen<Entry
   case = Case { email, answers, revision: file.revision + 1, changed_at: tx.now }
   db.cases.put(tx.user_id, Private(tx.user_id, case))
   if previous is some(was) {
-    history.record(edit db, edit tx, copy tx.user_id, :changed_answer(question, was, answer))
+    line_id =
+      history.record(edit db, edit tx, copy tx.user_id, :changed_answer(question, was, answer))
+
+    // This is the line that the store's rule looks for.
+    prove (old db).history.row((tx.user_id, line_id)) is none
+      and db.saved_event(tx.user_id, line_id)?.what == :changed_answer(question, was, answer)
   }
 }
 

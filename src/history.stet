@@ -51,9 +51,15 @@ spec fn is_as_saved(line: Line, db: State, student_id: Str) -> Bool {
 // A student writes to the office about their own case.
 export mutation write(user: User, edit db: State, edit tx: Tx, message: Message) {
   claim if succeeds { has_gained_message(db, old db, old tx.user_id, message) }
+  claim if user.id == old tx.user_id
+      and (old db).saved_case(user.id) is not none
+      and (old db).editions.row(cases.edition_for(user.id, old db)) is not none {
+    succeeds == not (old db).is_at_daily_limit(user.id, old tx.now)
+  }
 
   student_id = copy tx.user_id
   _ = cases.existing_file(db, user, student_id)
+  access.check_may_add_line(db, user, tx)
   id = record(edit db, edit tx, student_id, :wrote(message))
   db.set_unread_message(student_id, id)
 }

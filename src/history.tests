@@ -1,6 +1,6 @@
 import server/saved_state
-import server/scenarios { TestClient }
-import ./cases { own_case, reword }
+import server/scenarios { TestClient, kill, start, wait }
+import ./cases { own_case, reword, say }
 import ./decisions { basis_of, finalize, qualified }
 import ./main { play }
 import ./publishing { open_applications, publish_draft }
@@ -50,8 +50,39 @@ test "new lines come after those that an earlier release saved" {
 
 test "one student can't keep adding to the disk" with scenarios {
   play(() => {
-    (_, ann) = (open_applications(), qualified("ann"))
+    (bursar, ann, bo) = (open_applications(), qualified("ann"), qualified("bo"))
     statuses = List.filled_by(300, _ => ann.post_call(Server.history.write("Hello")).status())
-    expect statuses.first() == 200 and statuses.last() == 400
+    expect statuses == List.filled(200, 200) + List.filled(100, 400)
+    expect say(ann, "In care?", :no) fails e and e.message.contains("Try again tomorrow.")
+
+    // It holds up nobody else, and a restart doesn't reset it.
+    bo.send(Server.history.write("Hello"))
+    bursar.send(Server.history.reply(own_case(ann).student_id, unread_of(ann), "Please stop."))
+    kill()
+    start([])
+    wait(23h)
+    expect ann.send(Server.history.write("Hello")) fails e and e.message.contains("for one day")
+    wait(1h)
+    say(ann, "In care?", :no)
+  })
+}
+
+// That's each answer to a long questionnaire changed three times, and a long conversation.
+test "the busiest real student is never held up" with scenarios {
+  play(() => {
+    (bursar, ann) = (open_applications(), qualified("ann"))
+    id = own_case(ann).student_id
+    for _ in 0..2 {
+      for turn in 0..120 {
+        say(ann, "In care?", if turn % 2 == 0 { :not_sure } else { :yes })
+      }
+
+      for _ in 0..30 {
+        ann.send(Server.history.write("Does this count?"))
+        bursar.send(Server.history.reply(id, unread_of(ann), "Tell me more."))
+      }
+
+      wait(24h)
+    }
   })
 }

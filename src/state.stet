@@ -303,7 +303,8 @@ pub fn State.has_room_for_line(self, reader: Reader, now: Moment) -> Bool {
   number = @history.count_under(reader.owner) - lines_a_day
   if number < 0 { return true }
   stored = @history.get((reader.owner, line_id(number))) else return true
-  stored.read(reader) is some(event) and event.at + 24h <= now
+  event = stored.read(reader) else panic("a row is kept under its owner's id")
+  event.at + 24h <= now
 }
 
 // ## For the rules
@@ -392,4 +393,12 @@ pub spec fn State.saved_unread(self, student_id: Str) -> Text? { @unread.row(stu
 
 pub spec fn State.saved_event(self, student_id: Str, line_id: Str) -> Event? {
   @history.row((student_id, line_id))?.read(private_rows.read_as(student_id))
+}
+
+// Whether that many lines back, the history is less than a day old.
+pub spec fn State.is_at_daily_limit(self, student_id: Str, now: Moment) -> Bool {
+  count = @history.count_in(:under(student_id))
+  count >= lines_a_day
+    and @saved_event(student_id, line_id(count - lines_a_day)) is some(event)
+    and now < event.at + 24h
 }
