@@ -1,6 +1,7 @@
 #!/usr/bin/env python3
 """Has many students answer at once on the built server, kills it, and checks the office's counts.
-The bursar then publishes routes that change many results, which the store's rules check one by one.
+The bursar then publishes routes that change many results, which the store's rules check one by one,
+and then routes that are far larger.
 
 Set STUDENTS to try more of them.
 """
@@ -14,7 +15,7 @@ import time
 from concurrent.futures import ThreadPoolExecutor
 
 PORT = int(os.environ["PORT"])
-EACH_KIND = int(os.environ.get("STUDENTS", 120)) // 3
+EACH_KIND = int(os.environ.get("STUDENTS", 600)) // 3
 PASSWORD = "a long enough password"
 
 
@@ -27,7 +28,7 @@ class Person:
     def call(self, export, **arguments):
         connection = http.client.HTTPConnection("127.0.0.1", PORT, 60, self.source)
         headers = {"content-type": "application/json", "cookie": self.cookie}
-        connection.request("POST", f"/_calls/{export}", json.dumps(arguments), headers)
+        connection.request("POST", f"/_calls/{export}", json.dumps(arguments, ensure_ascii=False).encode(), headers)
         reply = connection.getresponse()
         body = reply.read()
         connection.close()
@@ -97,6 +98,22 @@ def reword_first_question(bursar):
     print(f"Changing {2 * EACH_KIND} results took {time.monotonic() - began:.3f} s.")
 
 
+def publish(bursar):
+    replaces = bursar.call("editions/current")["number"]
+    routes = bursar.call("draft/workbench")["routes"]
+    bursar.call("publishing/publish", seen={"routes": routes, "replaces": replaces})
+
+
+def draft_more_routes(bursar, count, length, letter):
+    """Each has `length` conditions of its own, with the longest words that are allowed."""
+    for route in range(count):
+        for number in range(length):
+            question = f"{route} {number} ".ljust(200, letter)
+            bursar.call("draft/add_condition", condition={"question": question, "hint": letter * 500})
+        ids = [it["id"] for it in bursar.call("draft/workbench")["conditions"][-length:]]
+        bursar.call("draft/add_route", plan={"name": f"{letter} {route}", "condition_ids": ids})
+
+
 def main(folder):
     server = start(folder)
     try:
@@ -124,6 +141,10 @@ def main(folder):
         reword_first_question(bursar)
         queue = bursar.call("queue/list", pile="ready", query={})
         assert (queue["ready"], queue["undecided"]) == (0, 3 * EACH_KIND), queue
+
+        draft_more_routes(bursar, count=20, length=12, letter="語")
+        publish(bursar)
+        assert bursar.call("queue/list", pile="ready", query={})["undecided"] == 3 * EACH_KIND
     finally:
         server.kill()
         server.wait()
