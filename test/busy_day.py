@@ -25,16 +25,20 @@ class Person:
         self.source = (f"127.0.0.{1 + number // 250}", 0)
         self.cookie = ""
 
-    def call(self, export, **arguments):
+    def request(self, method, path, content=None):
         connection = http.client.HTTPConnection("127.0.0.1", PORT, 60, self.source)
         headers = {"content-type": "application/json", "cookie": self.cookie}
-        connection.request("POST", f"/_calls/{export}", json.dumps(arguments, ensure_ascii=False).encode(), headers)
+        connection.request(method, path, content, headers)
         reply = connection.getresponse()
         body = reply.read()
         connection.close()
-        assert reply.status == 200, (export, reply.status, body)
+        assert reply.status == 200, (path, reply.status, body)
         self.cookie = reply.getheader("set-cookie", self.cookie).split(";")[0]
-        return json.loads(body)
+        return body
+
+    def call(self, export, **arguments):
+        content = json.dumps(arguments, ensure_ascii=False).encode()
+        return json.loads(self.request("POST", f"/_calls/{export}", content))
 
 
 def wait_for(attempt):
@@ -104,14 +108,39 @@ def publish(bursar):
     bursar.call("publishing/publish", seen={"routes": routes, "replaces": replaces})
 
 
-def draft_more_routes(bursar, count, length, letter):
+def draft_more_routes(bursar, count, length):
     """Each has `length` conditions of its own, with the longest words that are allowed."""
+    letter = "語"
     for route in range(count):
         for number in range(length):
             question = f"{route} {number} ".ljust(200, letter)
             bursar.call("draft/add_condition", condition={"question": question, "hint": letter * 500})
         ids = [it["id"] for it in bursar.call("draft/workbench")["conditions"][-length:]]
-        bursar.call("draft/add_route", plan={"name": f"{letter} {route}", "condition_ids": ids})
+        bursar.call("draft/add_route", plan={"name": f"Route {route}", "condition_ids": ids})
+
+
+def try_large_routes(bursar, count, length):
+    """Makes every call that goes through all the cases, and then goes back to the smaller routes.
+
+    These routes take 500 KB, so a copy of them for each case is more than a request may hold.
+    """
+    small = bursar.call("draft/workbench")
+    draft_more_routes(bursar, count, length)
+    publish(bursar)
+    began = time.monotonic()
+    for pile in ["ready", "undecided", "unread", "decided"]:
+        queue = bursar.call("queue/list", pile=pile, query={})
+        assert queue["page"]["total"] == (3 * EACH_KIND if pile == "undecided" else 0), queue
+    print(f"With {count} more routes of {length}, the list took {(time.monotonic() - began) / 4:.3f} s.")
+    assert len(bursar.request("GET", "/decisions.csv").splitlines()) == 1
+
+    large = bursar.call("draft/workbench")
+    for route in large["plans"][len(small["plans"]) :]:
+        bursar.call("draft/remove_route", seen=route)
+    for condition in large["conditions"][len(small["conditions"]) :]:
+        bursar.call("draft/remove_condition", seen=condition)
+    assert bursar.call("publishing/impact") == []
+    publish(bursar)
 
 
 def main(folder):
@@ -142,9 +171,8 @@ def main(folder):
         queue = bursar.call("queue/list", pile="ready", query={})
         assert (queue["ready"], queue["undecided"]) == (0, 3 * EACH_KIND), queue
 
-        draft_more_routes(bursar, count=20, length=12, letter="語")
-        publish(bursar)
-        assert bursar.call("queue/list", pile="ready", query={})["undecided"] == 3 * EACH_KIND
+        for count, length in [(20, 12), (60, 4), (2, 120)]:
+            try_large_routes(bursar, count, length)
     finally:
         server.kill()
         server.wait()
