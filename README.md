@@ -57,7 +57,7 @@ All that the screens show, the order of the questions, the office's lists and co
 - src/races.tests has two clerks decide, a student change an answer, and the bursar publish and reopen, in all 120 orders and also overlapping.
 - The other tests include screens that are out of date, a case that changes while the clerk's dialog is open or their own message is being sent, and lost replies.
 
-The office's list works out every case each time. That took 15 ms for 3,000 cases, with `STUDENTS=3000` for test/busy_day.py. Publishing routes that changed 2,000 of their results took 40 ms.
+The office's list works out every case each time that anything is saved. For 10,000 cases, that took 35 ms under 8 routes, and 220 ms under 24. test/busy_day.py takes `STUDENTS=10000`.
 
 ## Where things are
 - share/ has the logic that the server and the page both use. Start with verdict.stet and asking.stet.

@@ -69,13 +69,9 @@ pub fn existing_file(db: State, user: User, student_id: Str) -> CaseFile {
   fail access.no_such_case()
 }
 
-pub fn all_files(db: State, user: User) -> List<CaseFile> {
-  claim if succeeds {
-    every file in result { is_as_saved(file, db) }
-  }
-
-  db.cases.all().keys().map(student_id => existing_file(db, user, student_id))
-}
+// Each file has its own copy of the routes, so go through these one at a time, and keep none. A
+// list of them all would be more than a request may hold.
+pub fn student_ids(db: State) -> List<Text> { db.cases.all().keys() }
 
 // A case is shown under the edition that it was decided under, or else the newest.
 pub spec fn edition_for(student_id: Str, db: State) -> Int {

@@ -41,14 +41,15 @@ fn changed_results(db: State, staff: Staff, routes: Routes) -> List<ChangedResul
     }
   }
 
-  open_files = cases.all_files(db, User.of_staff(staff)).filter(file => file.decision is none)
-  open_files
-    .map(file => ChangedResult {
-      student_id: file.student_id,
-      was: verdict_for(file.routes, file.answers),
-      now: verdict_for(routes, file.answers),
-    })
-    .filter(it => it.was != it.now)
+  var changes = List<ChangedResult>()
+  for student_id in cases.student_ids(db) {
+    file = cases.existing_file(db, User.of_staff(staff), student_id)
+    if file.decision is not none { continue }
+    (was, now) = (verdict_for(file.routes, file.answers), verdict_for(routes, file.answers))
+    if was != now { changes.push(ChangedResult { student_id, was, now }) }
+  }
+
+  changes
 }
 
 // Whether publishing `routes` would change the result of this student's open case in that way.

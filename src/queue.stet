@@ -6,6 +6,7 @@ import extra/data_table
 import extra/data_table { Query }
 import server/backend { Staff, User }
 import ../share/asking
+import ../share/scheme { Condition }
 import ../share/verdict { route_standing, verdict_for }
 import ./access
 import ./cases { CaseFile }
@@ -43,10 +44,17 @@ pub data Queue {
 
 export query list(staff: Staff, db: State, pile: Pile, query: Query) -> Queue {
   user = User.of_staff(staff)
-  files = cases.all_files(db, user)
-  rows = files.map(file => {
-    row_for(file, has_unread: access.unread(db, user, file.student_id) is not none)
-  })
+  var rows = List<CaseRow>(), unsure_counts = Map<Text, Int>()
+  for student_id in cases.student_ids(db) {
+    file = cases.existing_file(db, user, student_id)
+    deciding = asking.deciding_conditions(file.routes, file.answers)
+    rows.push(row_for(file, deciding, has_unread: access.unread(db, user, student_id) is not none))
+    for condition in deciding {
+      if file.answers.has(condition.question) {
+        unsure_counts.get_or_insert(condition.question, 0) += 1
+      }
+    }
+  }
 
   Queue {
     page: query.page_of(matching(rows.filter(row => is_in(row, pile)), query)),
@@ -54,7 +62,9 @@ export query list(staff: Staff, db: State, pile: Pile, query: Query) -> Queue {
     undecided: rows.count(row => is_in(row, :undecided)),
     unread: rows.count(row => is_in(row, :unread)),
     decided: rows.count(row => is_in(row, :decided)),
-    holdups: holdups_in(files),
+    holdups: unsure_counts
+      .map((question, students) => Holdup { question, students })
+      .sorted_by(it => -it.students),
   }
 }
 
@@ -67,7 +77,7 @@ fn is_in(row: CaseRow, pile: Pile) -> Bool {
   }
 }
 
-fn row_for(file: CaseFile, has_unread: Bool) -> CaseRow {
+fn row_for(file: CaseFile, deciding: [Condition], has_unread: Bool) -> CaseRow {
   stage = stage_of(file)
   CaseRow {
     id: file.student_id,
@@ -77,7 +87,7 @@ fn row_for(file: CaseFile, has_unread: Bool) -> CaseRow {
     detail: match stage {
       :qualifies | :granted => routes_met(file)
       :does_not_qualify | :refused => "Every route is closed"
-      :undecided => whats_missing(file)
+      :undecided => whats_missing(file, deciding)
     },
     changed_at: file.decision?.at else file.changed_at else panic("a case has an answer"),
     has_unread,
@@ -98,8 +108,7 @@ fn routes_met(file: CaseFile) -> Text {
   file.routes.filter(it => route_standing(it, file.answers) == :met).map(it => it.name).join(", ")
 }
 
-fn whats_missing(file: CaseFile) -> Text {
-  deciding = asking.deciding_conditions(file.routes, file.answers)
+fn whats_missing(file: CaseFile, deciding: [Condition]) -> Text {
   unsure = deciding.count(it => file.answers.has(it.question))
   match (unsure, deciding.size - unsure) {
     (0, unanswered) => "{unanswered} unanswered"
@@ -120,15 +129,4 @@ fn matching(take rows: List<CaseRow>, query: Query) -> List<CaseRow> {
 
   if order.is_descending { rows.reverse() }
   rows
-}
-
-fn holdups_in(files: [CaseFile]) -> List<Holdup> {
-  var counts = Map<Text, Int>()
-  for file in files {
-    for condition in asking.deciding_conditions(file.routes, file.answers) {
-      if file.answers.has(condition.question) { counts.get_or_insert(condition.question, 0) += 1 }
-    }
-  }
-
-  counts.map((question, students) => Holdup { question, students }).sorted_by(it => -it.students)
 }

@@ -11,8 +11,11 @@ pub fn download(staff: Staff, request: http.Request) -> http.Response {
   database.read(request, db => {
     var sheet = csv.Writer.for_people(',', [:words, :words, :words, :general, :words, :general])
     sheet.write_row(["Student", "Email", "Decision", "Date (UTC)", "Decided by", "Edition"])
-    files = cases.all_files(db, User.of_staff(staff)) catch _ { panic("staff may see every case") }
-    for file in files {
+    for student_id in cases.student_ids(db) {
+      file = cases.existing_file(db, User.of_staff(staff), student_id) catch _ {
+        panic("staff may see every case")
+      }
+
       decision = file.decision else continue
       day = time.date(decision.at)
       sheet.write_row([
