@@ -25,7 +25,7 @@ About every change that the server can save (`State.rules`, in src/state.stet), 
 - Only its student changes a case, and not while it has a decision. Each change gets the next number, and no answer is ever removed.
 - Only staff record a decision, and never on their own case. It agrees with a settled result, under the newest answers and routes.
 - A decision is never edited, and only a bursar can remove one, by reopening someone else's case. Each reopening adds one to that case's count, and nothing else changes the count.
-- Each decision, reopening and changed answer adds its line to the history, and so does a result that a reopening changes. A line names who made the change and when, and never tells of a decision, a reopening, an answer or a result that the change didn't bring. The wording of a reopening's reason is only tested, and so is that every result which publishing changes gets a line.
+- Each decision, reopening and changed answer adds its line to the history, and so does a result that a reopening changes. A line names who made the change and when, and never tells of a decision, a reopening, an answer or a result that the change didn't bring. The wording of a reopening's reason is only tested.
 - A student's message is marked as needing a reply. Only staff clear that, and a decision doesn't.
 - A student can't add to a history whose 200th-newest line is less than a day old.
 - Only a bursar changes the draft or publishes. Nothing published, and nothing in a history, is ever changed or removed.
@@ -38,6 +38,7 @@ About what each call does with the saved data:
 - A student who has begun is sent their saved answers and the routes that apply to them. A clerk is sent the same, with the numbers that belong to them. That the page shows these, and sends back the answer that was pressed and the numbers that it showed, is only tested.
 - Replying, or saying that no reply is needed, clears only the message that was sent as seen.
 - A student who has begun can always write, unless they're at the daily limit. A message that's accepted is saved as it was sent, and what's published is the routes that the bursar sent as seen.
+- **Publishing** adds a line to every open case whose result it changes.
 
 About what people can find out (src/privacy.stet, and src/access.stet):
 - What a student is sent about their account, their case and the routes doesn't depend on the draft, on anyone else's case, or on whether they have one. Nor does the reply when they answer, write a message, or ask for someone else's history.

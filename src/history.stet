@@ -50,7 +50,7 @@ spec fn is_as_saved(line: Line, db: State, student_id: Str) -> Bool {
 
 // A student writes to the office about their own case.
 export mutation write(user: User, edit db: State, edit tx: Tx, message: Message) {
-  claim if succeeds { has_gained_message(db, old db, old tx.user_id, message) }
+  claim if succeeds { has_gained(db, old db, old tx.user_id, :wrote(message)) }
   claim if user.id == old tx.user_id
       and (old db).saved_case(user.id) is not none
       and (old db).editions.row(cases.edition_for(user.id, old db)) is not none {
@@ -73,7 +73,7 @@ export mutation reply(
   seen: Seen<Text?>,
   message: Message,
 ) {
-  claim if succeeds { has_gained_message(db, old db, student_id, message) }
+  claim if succeeds { has_gained(db, old db, student_id, :wrote(message)) }
   claim if succeeds { clears_only(seen.value, db, old db, student_id) }
 
   access.check_may_decide(tx, student_id)
@@ -89,10 +89,9 @@ export mutation mark_read(staff: Staff, edit db: State, student_id: Text, seen: 
   access.clear_unread(edit db, staff, student_id, seen)
 }
 
-spec fn has_gained_message(db: State, before: State, student_id: Str, message: Str) -> Bool {
+pub spec fn has_gained(db: State, before: State, student_id: Str, what: Happening) -> Bool {
   any id: Text {
-    before.history.row((student_id, id)) is none
-      and db.saved_event(student_id, id)?.what == :wrote(message)
+    before.history.row((student_id, id)) is none and db.saved_event(student_id, id)?.what == what
   }
 }
 

@@ -36,13 +36,17 @@ data ChangedResult { student_id: Text, was: Verdict, now: Verdict }
 
 fn changed_results(db: State, staff: Staff, routes: Routes) -> List<ChangedResult> {
   claim if succeeds {
-    every change in result {
-      would_change(change.student_id, change.was, change.now, db, routes)
-    }
+    every change: ChangedResult { result.has(change) == would_change(change, db, routes) }
   }
 
   var changes = List<ChangedResult>()
-  for student_id in cases.student_ids(db) {
+  student_ids = cases.student_ids(db)
+  for done, student_id in student_ids {
+    invariant every change: ChangedResult {
+      changes.has(change)
+        == (would_change(change, db, routes) and student_ids[..done].has(change.student_id))
+    }
+
     file = cases.existing_file(db, User.of_staff(staff), student_id)
     if file.decision is not none { continue }
     (was, now) = (verdict_for(file.routes, file.answers), verdict_for(routes, file.answers))
@@ -53,13 +57,8 @@ fn changed_results(db: State, staff: Staff, routes: Routes) -> List<ChangedResul
 }
 
 // Whether publishing `routes` would change the result of this student's open case in that way.
-spec fn would_change(
-  student_id: Str,
-  was: Verdict,
-  now: Verdict,
-  db: State,
-  routes: Routes,
-) -> Bool {
+spec fn would_change(change: ChangedResult, db: State, routes: Routes) -> Bool {
+  ChangedResult { student_id, was, now } = change
   db.saved_case(student_id) is some(case)
     and db.editions.row(db.current_edition()) is some(edition)
     and db.decisions.row(student_id) is none
@@ -68,10 +67,21 @@ spec fn would_change(
     and now == verdict_for(routes, case.answers)
 }
 
+spec fn is_told(change: ChangedResult, db: State, before: State) -> Bool {
+  history.has_gained(db, before, change.student_id, :changed_routes(change.was, change.now))
+}
+
 export mutation publish(staff: Staff, edit db: State, edit tx: Tx, seen: Seen<Proposal>) {
   // Students get the routes that the bursar was shown.
   claim if succeeds {
     db.newest_routes() is some(routes) and routes == seen.value.routes
+  }
+
+  // No student's result changes without a line that tells them.
+  claim if succeeds and db.newest_routes() is some(routes) {
+    every change: ChangedResult {
+      not would_change(change, old db, routes) or is_told(change, db, old db)
+    }
   }
 
   access.check_may_draft(staff)
@@ -82,7 +92,9 @@ export mutation publish(staff: Staff, edit db: State, edit tx: Tx, seen: Seen<Pr
     fail calls.invalid("These routes are already published.")
   }
 
-  for change in changed_results(db, staff, routes) {
+  changes = changed_results(db, staff, routes)
+  for done, change in changes {
+    invariant every earlier in changes[..done] { is_told(earlier, db, old db) }
     invariant tx.user_id == old tx.user_id and tx.now == old tx.now
     invariant every key: (Text, Text) {
       identical(db.history.row(key), old db.history.row(key))
@@ -90,7 +102,7 @@ export mutation publish(staff: Staff, edit db: State, edit tx: Tx, seen: Seen<Pr
           and event.author_id == tx.user_id
           and event.at == tx.now
           and event.what is :changed_routes(was, now)
-          and would_change(key.0, was, now, old db, routes))
+          and would_change(ChangedResult { student_id: key.0, was, now }, old db, routes))
     }
 
     history.record(edit db, edit tx, change.student_id, :changed_routes(change.was, change.now))
