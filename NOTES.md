@@ -8,6 +8,12 @@ The brief is silent on these. Each says what the app does today.
 3. **Which routes apply if the bursar changes them midway?** The newest, for every case that has no decision yet, even one that qualified before. The bursar sees how many results would change before publishing.
 4. **Who counts as a student?** Anyone who confirms an email address. Clerks see that address on the case. To admit only invited people, change share/joining.stet.
 5. **Does a student apply again each year?** No. There's one waiver, and each student has one case.
+6. **Should a student's unread message hold up a decision?** No. The case shows a warning, but "Wait, that answer's wrong" doesn't stop a clerk, who won't see it if they're already confirming. It could be made to.
+7. **Should the spreadsheet show a decision that's been reopened?** No. Its row just goes, so whoever adjusted that bill isn't told. It could have a row marked "reopened".
+8. **May a clerk decide the case of a student who's been disabled?** Yes, even if that clerk disabled them, and the student then can't correct an answer or get mail. Disabling could be left to the bursar.
+9. **May a bursar who has a case publish routes?** Yes, even ones that make them qualify, and a clerk can then only grant it or leave it. Bursars could be kept from having a case.
+10. **Should a delayed answer lose to later ones?** It does, unless the student has meanwhile changed that answer and changed it back on another device. Then it's saved, and the history shows it. It could be refused if any of their answers has changed.
+11. **How much may one student send?** 200 messages and changed answers a day, so that nobody can fill the disk. The number is `lines_a_day` in src/state.stet.
 
 ## Rules that always hold
 

@@ -27,7 +27,7 @@ About every change that the server can save (`State.rules`, in src/state.stet), 
 - A decision is never edited, and only a bursar can remove one, by reopening someone else's case. Each reopening adds one to that case's count, and nothing else changes the count.
 - Each decision, reopening and changed answer adds its line to the history, and so does a result that a reopening changes. A line names who made the change and when, and never tells of a decision, a reopening, an answer or a result that the change didn't bring. The wording of a reopening's reason is only tested.
 - A student's message is marked as needing a reply. Only staff clear that, and a decision doesn't.
-- A student can't add to a history whose 200th-newest line is less than a day old.
+- A student can't add to a history whose 200th-newest line is less than a day old. Finding that line is only tested.
 - Only a bursar changes the draft or publishes. Nothing published, and nothing in a history, is ever changed or removed.
 - Only staff set someone else's name.
 
@@ -48,11 +48,11 @@ About what people can find out (src/privacy.stet, and src/access.stet):
 
 Where the proofs stop:
 - They take Stet's store and sign-in on trust, including who the caller is, and that a student can't call what's for staff.
-- They say nothing of a call that panics or never ends, of how long a reply takes, or of rows that an earlier release saved.
+- They say nothing of a call that panics or never ends, of how long a reply takes, or of rows that an earlier release saved. A history's lines from the first release have ids that count the other students whose results changed at the same time, and going back to that release puts new lines out of order.
 - The proofs about what people can find out cover the calls that are named above, and not one that's added later.
 
 ## What's only tested
-All that the screens show, the order of the questions, the office's lists and counts, the spreadsheet, mail, accounts and roles, and editing the draft and turning it into routes.
+All that the screens show, the order of the questions, the office's lists and counts, the spreadsheet, mail, accounts and roles, when a reply or a publication is accepted, and editing the draft and turning it into routes.
 - src/privacy.tests looks for a leak in every route, including new ones. It varies whether a case exists, a changed answer, a message each way, clearing one, a decision, a reopening, the draft and an email address.
 - src/case_model.tests compares the server with a plain model of a case, on generated steps that include crashes.
 - src/races.tests has two clerks decide, a student change an answer, and the bursar publish and reopen, in all 120 orders and also overlapping.
