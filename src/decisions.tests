@@ -4,9 +4,10 @@ import ../share/scheme { Condition }
 import ./account { joined }
 import ./cases { own_case, say }
 import ./draft { draft_route }
+import ./history { unread_of }
 import ./main { play }
 import ./people { invited }
-import ./publishing { open_applications, publish_draft }
+import ./publishing { open_applications, open_one_route, publish_draft }
 
 with scenarios
 
@@ -14,6 +15,14 @@ pub fn qualified(name: Str) -> TestClient {
   student = joined(name)
   say(student, "Enrolled?", :yes)
   say(student, "In care?", :yes)
+  student
+}
+
+// For `open_one_route`.
+pub fn yes_to_both(name: Str) -> TestClient {
+  student = joined(name)
+  say(student, "A?", :yes)
+  say(student, "B?", :yes)
   student
 }
 
@@ -105,5 +114,26 @@ test "only the bursar reopens a case, and screens from before that can't undo it
       and e.message.contains("reopened")
     finalize(cal, ann, :granted)
     expect bursar.send(reopening) fails e and e.code == "changed_elsewhere"
+  })
+}
+
+test "nobody decides a case while its message needs a reply, though it can be reopened" {
+  play(() => {
+    (bursar, di, cal) = (open_one_route(), yes_to_both("di"), new_clerk())
+    id = own_case(di).student_id
+    di.send(Server.history.write("Thank you"))
+    for officer in [copy cal, copy bursar] {
+      expect finalize(officer, di, :granted) fails e
+        and e.message == "di's message needs a reply first."
+    }
+
+    cal.send(Server.history.mark_read(id, unread_of(di)))
+    finalize(cal, di, :granted)
+
+    di.send(Server.history.write("When will my bill change?"))
+    bursar.send(Server.decisions.reopen(basis_of(di), "A mistake"))
+    expect finalize(cal, di, :granted) fails e and e.message == "di's message needs a reply first."
+    cal.send(Server.history.reply(id, unread_of(di), "Next week."))
+    finalize(cal, di, :granted)
   })
 }

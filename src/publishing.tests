@@ -34,6 +34,14 @@ pub fn open_applications() -> TestClient {
   bursar
 }
 
+// Publishes one route, with "A?" and "B?", and returns the bursar.
+pub fn open_one_route() -> TestClient {
+  bursar = signed_in("bursar")
+  draft_route(bursar, "Both", [Condition { question: "A?" }, Condition { question: "B?" }])
+  publish_draft(bursar)
+  bursar
+}
+
 fn published_names(person: TestClient) -> List<Text> {
   person.send(Server.editions.current())?.routes.map(it => Text(it.name)) else []
 }

@@ -7,9 +7,9 @@ import ../people
 import ../account { joined }
 import ../cases { own_case, say }
 import ../draft { draft_route }
-import ../decisions { basis_of, finalize, new_clerk, qualified }
+import ../decisions { basis_of, finalize, new_clerk, qualified, yes_to_both }
 import ../main { play }
-import ../publishing { open_applications, publish_draft }
+import ../publishing { open_applications, open_one_route, publish_draft }
 
 with scenarios, test_tabs
 
@@ -226,6 +226,47 @@ test "a dialog that says Grant never refuses a case whose result turned while it
     office.click("Grant")
     expect becomes_true(15s, () => office.is_visible("Refuse the waiver"))
     expect own_case(ann).decision is none
+  })
+}
+
+const needs_a_reply =
+  "A message below needs a reply. Reply, or say that none is needed, before you decide."
+
+test "a message that comes while the clerk is confirming stops the decision, and keeps their note" {
+  play(() => {
+    (_, ann) = (open_one_route(), joined("ann"))
+    say(ann, "A?", :no)
+    office = open_case(new_clerk(), ann)
+    office.type("Note to the student (optional)", "Sorry.")
+    office.click("Refuse the waiver")
+    ann.send(Server.history.write("Wait, that answer's wrong"))
+    wait(each(0s, 15s))
+    office.click("Refuse")
+    expect own_case(ann).decision is none
+    expect office.screen().contains("ann's message needs a reply first.")
+    expect office.value("Note to the student (optional)") == "Sorry."
+
+    say(ann, "A?", :yes)
+    expect ann.open_tab("/").is_visible("Still undecided")
+  })
+}
+
+test "a case that needs a reply says so by the decision, and is granted once that's dealt with" {
+  play(() => {
+    (_, di) = (open_one_route(), yes_to_both("di"))
+    di.send(Server.history.write("Thank you"))
+    office = new_clerk().open_tab("/")
+    expect office.texts(css("[role=tab]"))
+      == ["Ready to decide (1)", "Undecided (0)", "Needs a reply (1)", "Decided (0)"]
+    office.click("di")
+    expect office.is_disabled("Grant the waiver")
+    expect office.texts(css("form.card .alert")) == [needs_a_reply]
+
+    office.type("Note to the student (optional)", "Well done.")
+    office.click("No reply needed")
+    expect not office.is_visible(needs_a_reply)
+    grant(office)
+    expect own_case(di).decision?.note == "Well done."
   })
 }
 
