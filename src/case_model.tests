@@ -32,6 +32,7 @@ pub type Request =
   | publish(shown: Proposal)
   | student_writes
   | clerk_replies(shown: Unread)
+  | clerk_clears(shown: Unread)
 
 // It starts as `new_office` leaves things.
 pub data Model {
@@ -89,6 +90,7 @@ pub fn Model.handle(edit self, request: Request) -> Bool {
     :decide(_, shown, outcome) => {
       needed: Verdict = if outcome is :granted { :qualifies } else { :does_not_qualify }
       if @decision is not none or not @is_as_shown(shown) or @result() != needed { return false }
+      if @needs_reply { return false }
       @decision = (outcome, @edition)
       @history.push(:decided(outcome, "A note"))
     }
@@ -111,10 +113,10 @@ pub fn Model.handle(edit self, request: Request) -> Bool {
       @written += 1
       @history.push(:wrote("Hello"))
     }
-    :clerk_replies(shown) => {
+    :clerk_replies(shown) | :clerk_clears(shown) => {
       if @needs_reply and shown.written != @written { return false }
       @needs_reply = false
-      @history.push(:wrote("Hello"))
+      if request is :clerk_replies(_) { @history.push(:wrote("Hello")) }
     }
   }
 
@@ -159,6 +161,8 @@ pub fn Office.handle(self, request: Request) -> Bool {
     :student_writes => @student.post_call(Server.history.write("Hello"))
     :clerk_replies(shown) =>
       @clerk.post_call(Server.history.reply(@student_id, Seen.of(shown.id), "Hello"))
+    :clerk_clears(shown) =>
+      @clerk.post_call(Server.history.mark_read(@student_id, Seen.of(shown.id)))
   }
 
   expect reply.status() is 200 | 400 | 409
@@ -191,6 +195,7 @@ type Step =
   | reopen
   | publish
   | write(by_student: Bool)
+  | look_and_clear
   | crash
 
 // The history then fits on a page. A reopening only adds two lines after a step that added none.
@@ -201,7 +206,7 @@ test "the server agrees with the model, whatever is done to a case" (steps: Step
     office = new_office()
     var model = Model {}, shown = office.look(), unread = Unread { id: none, written: 0 }
     for step in steps {
-      if step is :look | :look_and_decide {
+      if step is :look | :look_and_decide | :look_and_clear {
         shown = office.look()
         unread = Unread { id: unread_of(office.student).value, written: model.written }
       }
@@ -215,6 +220,7 @@ test "the server agrees with the model, whatever is done to a case" (steps: Step
         :reopen => :reopen(shown)
         :publish => :publish(office.draft_next_edition())
         :write(by_student) => if by_student { :student_writes } else { :clerk_replies(unread) }
+        :look_and_clear => :clerk_clears(unread)
         :crash => {
           kill()
           start([])

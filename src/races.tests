@@ -98,3 +98,16 @@ test "of two clerks and a student who act at once, just one gets through" (
     expect (observed.decision is none) == (observed.answers[Int(Fact.in_care)] == :no)
   })
 }
+
+test "when a student writes as two clerks decide, no decision comes after the message" (
+  delays: [Milliseconds; 3],
+) {
+  play(() => {
+    office = new_office()
+    requests = rivals(office)[..2] + [Request.student_writes]
+    accepted = all_at_once(office, requests, delays)
+    observed = office.observed()
+    expect observed.history.last() == :wrote("Hello") and observed.needs_reply
+    expect accepted.count(it => it) == observed.history.size
+  })
+}

@@ -265,6 +265,13 @@ pub State is saved_state.Stored {
       is_flagged and is_cleared_properly,
     )
     proved require kept_unread
+
+    is_heard_first = decisions.all_changes(before.decisions, (student_id, _, new_row) => {
+      new_row is none or not (before.unread.has(student_id) or unread.has(student_id))
+    })
+
+    kept_heard = tx.keeps_rule("a case isn't decided while it needs a reply", is_heard_first)
+    proved require kept_heard
   }
 }
 

@@ -132,7 +132,7 @@ fn record(edit db: State, stored: Private<Decision>) {
 
 test "only staff decide, never their own case, and never over a decision" {
   rule = "only staff decide, never their own case, and never over a decision"
-  expect is_allowed("cal", :clerk, db => record(edit db, decision_on("ann", :granted)))
+  expect is_allowed("cal", :clerk, db => record(edit db, decision_on("bo", :refused)))
   for (user_id, role, student_id) in [
     ("cal", Role.student, "ann"),
     ("ann", Role.bursar, "ann"),
@@ -342,6 +342,13 @@ test "a student's message needs a reply until staff clear it, which a decision d
     record(edit db, decision_on("ann", :granted))
     db.unread.remove("ann")
   })
+}
+
+test "a case isn't decided while it needs a reply" {
+  for role in [Role.clerk, Role.bursar] {
+    expect broken_rule("cal", role, db => record(edit db, decision_on("ann", :granted)))
+      == "a case isn't decided while it needs a reply"
+  }
 }
 
 test "a student only adds so many lines a day" {
