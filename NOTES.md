@@ -8,7 +8,6 @@ The brief is silent on these. Each says what the app does today.
 3. **Which routes apply if the bursar changes them midway?** The newest, for every case that has no decision yet, even one that qualified before. The bursar sees how many results would change before publishing.
 4. **Who counts as a student?** Anyone who confirms an email address. Clerks see that address on the case. To admit only invited people, change share/joining.stet.
 5. **Does a student apply again each year?** No. There's one waiver, and each student has one case.
-6. **Should a student's unread message hold up a decision?** No. The case shows a warning, but "Wait, that answer's wrong" doesn't stop a clerk, who won't see it if they're already confirming. It could be made to.
 7. **Should the spreadsheet show a decision that's been reopened?** No. Its row just goes, so whoever adjusted that bill isn't told. It could have a row marked "reopened".
 8. **May a clerk decide the case of a student who's been disabled?** Yes, even if that clerk disabled them, and the student then can't correct an answer or get mail. Disabling could be left to the bursar.
 9. **May a bursar who has a case publish routes?** Yes, even ones that make them qualify, and a clerk can then only grant it or leave it. Bursars could be kept from having a case.
@@ -35,6 +34,7 @@ The brief is silent on these. Each says what the app does today.
 - Nobody but me can change my answers. The answer that I press is the one that's saved, and my others stay as they were.
 - Only a clerk or the bursar decides a case, and never their own.
 - Only a settled case is decided, and the decision agrees with its result.
+- No decision is recorded on my case while a message of mine is waiting for a reply.
 - A clerk can't finalize answers that have changed since they saw them, even if they were changed back. The same goes if new routes have been published.
 - A decision is never edited, and the answers behind it are locked. Only the bursar can reopen a case, and never their own.
 - Every decision, reopening and changed answer has its line in the case's history, in the name of whoever made it.
@@ -55,8 +55,9 @@ The brief is silent on these. Each says what the app does today.
 - A history shows messages, changed answers, decisions, reopenings, and any change of result that new routes caused. The student sees all of it, and can still write after a decision.
 - Once a case's history has gained 200 lines in 24 hours, its student has to wait before writing or changing an answer. They can still answer a new question, and the office isn't limited.
 - A student is emailed whenever the office adds to their history. The mail never says what happened.
-- A student's message is under "Needs a reply" until a clerk replies or clears it. Deciding the case doesn't clear it. If it came after the clerk opened the case, their first try at either is refused and says so.
-- If a case gets a new answer, new routes or a reopening while it's on a clerk's screen, their next try at finalizing it is refused and says why, even if they watched it change. The try after that works.
+- A student's message is under "Needs a reply" until a clerk replies or clears it. If it came after the clerk opened the case, their first try at either is refused and says so.
+- A case that's under "Needs a reply" stays in its other pile too, and can be reopened. Its screen says by the decision why it can't be decided. A try that's already under way is refused with that reason, and the clerk's note is kept.
+- If a case gets a new answer, new routes or a reopening while it's on a clerk's screen, their next try at finalizing it is refused and says why, even if they watched it change. The try after that works. A try that's refused for a waiting message doesn't count as that one.
 - A reopened case comes under the newest routes, and its history says so if they change its result. A clerk's screen from before the reopening can't finalize it.
 - No two conditions have the same question, and no two routes the same name. A condition can't be removed while a route has it.
 - Discarding the draft also deletes its conditions that are on no route. It's refused if anything in the draft has changed since the bursar saw it.

@@ -26,14 +26,14 @@ About every change that the server can save (`State.rules`, in src/state.stet), 
 - Only staff record a decision, and never on their own case. It agrees with a settled result, under the newest answers and routes.
 - A decision is never edited, and only a bursar can remove one, by reopening someone else's case. Each reopening adds one to that case's count, and nothing else changes the count.
 - Each decision, reopening and changed answer adds its line to the history, and so does a result that a reopening changes. A line names who made the change and when, and never tells of a decision, a reopening, an answer or a result that the change didn't bring. The wording of a reopening's reason is only tested.
-- A student's message is marked as needing a reply. Only staff clear that, and a decision doesn't.
+- A student's message is marked as needing a reply. Only staff clear that, and no decision is recorded on the case until they have.
 - A student can't add to a history whose 200th-newest line is less than a day old. Finding that line is only tested.
 - Only a bursar changes the draft or publishes. Nothing published, and nothing in a history, is ever changed or removed.
 - Only staff set someone else's name.
 
 About what each call does with the saved data:
 - **Answering** saves the answer that was sent, and leaves the student's others alone. On an open case, it's accepted if the question is being asked, or was answered before and is still on a route, and the screen showed the answer that's saved. A change also has to be within the daily limit. Anything else is refused, apart from repeating the saved answer.
-- **Finalizing** is accepted exactly when the case is open and someone else's, the decision agrees with its result, and the answers' number, the edition and the count of reopenings that were sent are the current ones. It saves the outcome and the note that were sent.
+- **Finalizing** is accepted exactly when the case is open, needs no reply and is someone else's, the decision agrees with its result, and the answers' number, the edition and the count of reopenings that were sent are the current ones. It saves the outcome and the note that were sent.
 - **Reopening** is accepted exactly when a bursar sends those numbers for someone else's decided case.
 - A student who has begun is sent their saved answers and the routes that apply to them. A clerk is sent the same, with the numbers that belong to them. That the page shows these, and sends back the answer that was pressed and the numbers that it showed, is only tested.
 - Replying, or saying that no reply is needed, clears only the message that was sent as seen.
@@ -55,7 +55,7 @@ Where the proofs stop:
 All that the screens show, the order of the questions, the office's lists and counts, the spreadsheet, mail, accounts and roles, when a reply or a publication is accepted, and editing the draft and turning it into routes.
 - src/privacy.tests looks for a leak in every route, including new ones. It varies whether a case exists, a changed answer, a message each way, clearing one, a decision, a reopening, the draft and an email address.
 - src/case_model.tests compares the server with a plain model of a case, on generated steps that include crashes.
-- src/races.tests has two clerks decide, a student change an answer, and the bursar publish and reopen, in all 120 orders and also overlapping.
+- src/races.tests has two clerks decide, a student change an answer, and the bursar publish and reopen, in all 120 orders and also overlapping. A student also writes as two clerks decide.
 - The other tests include screens that are out of date, a case that changes while the clerk's dialog is open or their own message is being sent, and lost replies.
 
 The office's list works out every case each time that anything is saved. For 10,000 cases, that took 35 ms under 8 routes, and 220 ms under 24. test/busy_day.py takes `STUDENTS=10000`.

@@ -69,6 +69,7 @@ export mutation decide(
     succeeds
       == (id != old tx.user_id
         and (old db).decisions.row(id) is none
+        and (old db).saved_unread(id) is none
         and is_current(seen.value, old db)
         and (old db).newest_routes() is some(routes)
         and verdict_for(routes, (old db).saved_answers(id)) == wanted)
@@ -83,8 +84,10 @@ export mutation decide(
 
   basis = seen.value
   access.check_may_decide(tx, basis.student_id)
-  file = cases.existing_file(db, User.of_staff(staff), basis.student_id)
-  check_can_finalize(file, basis, outcome)
+  user = User.of_staff(staff)
+  file = cases.existing_file(db, user, basis.student_id)
+  has_unread = access.unread(db, user, basis.student_id) is not none
+  check_can_finalize(file, has_unread, basis, outcome)
 
   decision = Decision {
     outcome,
@@ -100,9 +103,10 @@ export mutation decide(
 }
 
 // The store's rules would all hold if nothing could be decided, so this claims exactly when it can.
-fn check_can_finalize(file: CaseFile, basis: Basis, outcome: Outcome) {
+fn check_can_finalize(file: CaseFile, has_unread: Bool, basis: Basis, outcome: Outcome) {
   claim succeeds
     == (file.decision is none
+      and not has_unread
       and basis.revision == file.revision
       and basis.edition == file.edition
       and basis.reopenings == file.reopenings
@@ -111,6 +115,11 @@ fn check_can_finalize(file: CaseFile, basis: Basis, outcome: Outcome) {
 
   if file.decision is some(decision) {
     fail calls.invalid("{decision.clerk} has already decided this case.")
+  }
+
+  // By its code, the page knows that this hasn't told the clerk of any change below.
+  if has_unread {
+    fail calls.invalid("{file.name}'s message needs a reply first.").with_code("needs_reply")
   }
 
   if basis.revision != file.revision {

@@ -82,6 +82,7 @@ test "another student can't tell anything that happens on Ann's case" {
     bo.send(Server.history.write("Any news?"))
     say(bo, "In care?", :no)
     say(bo, "In care?", :yes)
+    bursar.send(Server.history.mark_read(own_case(bo).student_id, unread_of(bo)))
     finalize(bursar, bo, :granted)
     bursar.send(Server.decisions.reopen(basis_of(bo), "A mistake"))
     reword(bursar, "Enrolled?", "Full time?")

@@ -42,7 +42,12 @@ view CaseScreen(id: Text) at "/cases/{id}" in Shell {
         }
         <OpenCase file={@file} is_own={@review.is_own}/>
       }
-      <DecisionForm file={@file} basis={@review.basis} is_own={@review.is_own}/>
+      <DecisionForm
+        file={@file}
+        basis={@review.basis}
+        is_own={@review.is_own}
+        has_unread={@review.has_unread}
+      />
       <AnswerList routes={@file.routes} answers={@file.answers}/>
       <HistoryPanel student_id={id} is_office={not @review.is_own}/>
     </div>

@@ -8,7 +8,7 @@ import ./first_look { first_look }
 
 // This stays while it isn't offered, so that it notices a case that's unsettled and settled again,
 // or decided and reopened.
-pub view DecisionForm(file: CaseFile, basis: Basis, is_own: Bool) {
+pub view DecisionForm(file: CaseFile, basis: Basis, is_own: Bool, has_unread: Bool) {
   live look = first_look(basis)
   live result = verdict_for(file.routes, file.answers)
   live is_granting = @result is :qualifies
@@ -39,8 +39,13 @@ pub view DecisionForm(file: CaseFile, basis: Basis, is_own: Bool) {
         "Note to the student (optional)"
         <textarea rows="2" maxlength="2000" value={edit @note}></textarea>
       </label>
+      if has_unread {
+        <p class="alert warning">
+          "A message below needs a reply. Reply, or say that none is needed, before you decide."
+        </p>
+      }
       <footer>
-        <button class="primary">
+        <button class="primary" disabled={has_unread}>
           if @is_granting { "Grant the waiver" } else { "Refuse the waiver" }
         </button>
       </footer>

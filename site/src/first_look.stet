@@ -10,9 +10,10 @@ pub helper first_look<T: Owned + Copy>(shown: T) {
   // allow(unchecked-edit): No refresh changes this.
   pub live seen = Seen.of(@looked_at)
 
-  // The server looks for a change before it refuses a call as invalid for any other reason.
+  // The server looks for a change before it refuses a call as invalid for any other reason, apart
+  // from a message that needs a reply.
   pub fn look_again_after(refusal: CallError) {
-    if refusal.kind is :invalid { @is_told = true }
+    if refusal.kind is :invalid and refusal.code != "needs_reply" { @is_told = true }
   }
 
   // This is a task, since `shown` only has what came with the refusal once that's drawn.

@@ -2,7 +2,7 @@ import test_tabs { BrowserTab, css }
 import server/scenarios { TestClient, becomes_true, wait }
 import ../../share/scheme { Condition }
 import ../../share/verdict
-import ../history
+import ../history { unread_of }
 import ../people
 import ../account { joined }
 import ../cases { own_case, say }
@@ -115,6 +115,7 @@ fn cause(upset: Upset, bursar: TestClient, ann: TestClient, pause: Duration = 0s
       publish_draft(bursar)
     }
     :decided_and_reopened => {
+      bursar.send(Server.history.mark_read(own_case(ann).student_id, unread_of(ann)))
       finalize(bursar, ann, :granted)
       wait(pause)
       bursar.send(Server.decisions.reopen(basis_of(ann), "A mistake"))
@@ -200,7 +201,7 @@ test "however a change reaches the clerk's screen, they're told of it before the
   (upset, errand, pause) = (each(Upset.all), each(Errand.all), each(0s, 3s))
   play(() => {
     (bursar, ann) = (open_applications(), qualified("ann"))
-    ann.send(Server.history.write("Thanks!"))
+    if errand is not :reading | :offline { ann.send(Server.history.write("Thanks!")) }
     office = open_case(new_clerk(), ann)
     begin(errand, office)
     cause(upset, bursar, ann, pause: pause)
@@ -267,6 +268,26 @@ test "a case that needs a reply says so by the decision, and is granted once tha
     expect not office.is_visible(needs_a_reply)
     grant(office)
     expect own_case(di).decision?.note == "Well done."
+  })
+}
+
+test "a refusal for a message doesn't count as telling the clerk of a change that came with it" {
+  play(() => {
+    (bursar, ann) = (open_applications(), qualified("ann"))
+    (office, upset) = (open_case(new_clerk(), ann), each(Upset.all))
+    office.click("Grant the waiver")
+    cause(upset, bursar, ann)
+    ann.send(Server.history.write("Is that right now?"))
+    office.click("Grant")
+    expect office.screen().contains("ann's message needs a reply first.")
+
+    bursar.send(Server.history.mark_read(own_case(ann).student_id, unread_of(ann)))
+    wait(15s)
+    grant(office)
+    expect own_case(ann).decision is none and office.screen().contains(refusal_after(upset))
+    wait(1s)
+    grant(office)
+    expect own_case(ann).decision?.outcome == :granted
   })
 }
 

@@ -85,19 +85,30 @@ fn deal_with_message(handling: Handling, office: BrowserTab) {
 }
 
 // When a student's message arrives, on a screen that the clerk has already read.
-type Arrival = just_before | while_reading | during_a_decision
+type Arrival = just_before | while_reading | during_a_decision | during_a_reopening
 
 test "however a new message reaches the clerk's screen, they're told of it before it's cleared" {
   (handling, arrival) = (each(Handling.all), each(Arrival.all))
   play(() => {
-    (_, ann, cal) = (open_applications(), qualified("ann"), new_clerk())
+    (bursar, ann, cal) = (open_applications(), qualified("ann"), new_clerk())
     id = own_case(ann).student_id
-    if handling is :clear or each(true, false) { ann.send(Server.history.write("Thanks!")) }
-    office = open_case(cal, ann)
+    if arrival is :during_a_reopening { finalize(cal, ann, :granted) }
+
+    // A decision can't be begun while a message is waiting.
+    if arrival is not :during_a_decision and (handling is :clear or each(true, false)) {
+      ann.send(Server.history.write("Thanks!"))
+    }
+
+    office = open_case(if arrival is :during_a_reopening { bursar } else { cal }, ann)
     if arrival is :during_a_decision {
       office.set_network(:late_request(2s))
       office.click("Grant the waiver")
       office.click("Grant")
+    } else if arrival is :during_a_reopening {
+      office.click("Reopen this case")
+      office.type("Why are you reopening it?", "A mistake")
+      office.set_network(:late_request(2s))
+      office.click("Reopen")
     }
 
     ann.send(Server.history.write("Wait, one answer is wrong."))
