@@ -2,7 +2,7 @@ import test_tabs { BrowserTab, css }
 import server/scenarios { becomes_true }
 import ../account { joined }
 import ../cases { say }
-import ../decisions { finalize, new_clerk, qualified }
+import ../decisions { basis_of, finalize, new_clerk, qualified }
 import ../main { play }
 import ../publishing { open_applications }
 
@@ -53,6 +53,17 @@ test "the list follows students' answers, and can be searched, sorted and paged"
     expect names(tab) == ["bo"] and tab.is_visible("Ready to decide (3)")
     tab.visit("/cases?page_size=2&page=2")
     expect names(tab) == ["bo"]
+  })
+}
+
+test "the spreadsheet is offered from the first decision on, even if that's reopened" {
+  play(() => {
+    (bursar, ann) = (open_applications(), qualified("ann"))
+    expect not bursar.open_tab("/cases").is_visible("Download decisions")
+    finalize(bursar, ann, :granted)
+    expect bursar.open_tab("/cases").is_visible("Download decisions")
+    bursar.send(Server.decisions.reopen(basis_of(ann), "A mistake"))
+    expect bursar.open_tab("/cases").is_visible("Download decisions")
   })
 }
 
