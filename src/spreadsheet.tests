@@ -1,13 +1,17 @@
-import server/scenarios { TestClient, wait }
+import server/scenarios { TestClient, kill, start, wait }
+import ../share/scheme { Condition }
 import ./account { joined }
-import ./cases { say }
+import ./cases { own_case, say }
 import ./decisions { basis_of, finalize, new_clerk, qualified, yes_to_both }
 import ./main { play }
-import ./publishing { open_applications, open_one_route }
-import ./history
+import ./people { invited }
+import ./publishing { open_applications, open_one_route, publish_draft }
+import ./state { Outcome }
+import ./draft { draft_route }
+import ./history { unread_of }
 
 // The lines below the heading.
-pub fn sheet_rows(staff: TestClient) -> List<Text> {
+fn sheet_rows(staff: TestClient) -> List<Text> {
   staff.get("/decisions.csv").body.replace("\"", "").lines()[1..].map(it => Text(it))
 }
 
@@ -45,5 +49,63 @@ test "a reopened case keeps its one row, with the decisions that were withdrawn"
     wait(24h)
     bursar.send(Server.decisions.reopen(basis_of(bo), "An appeal"))
     expect sheet_rows(cal) == ["bo,bo@example.com,reopened,2027-03-05,The Bursar,,granted; refused"]
+  })
+}
+
+type OneOfTwo = Int where 0 <= it <= 1
+type Between = nothing | messages | new_routes | crash
+
+// Each day, an officer decides a student's case if it's open, and otherwise reopens it.
+data Day { student: OneOfTwo, officer: OneOfTwo, outcome: Outcome, then: Between }
+type Days = List<Day> where 6 <= it.size <= 12
+
+// What a row should say. `standing` is its cells from the decision to the edition.
+data Expected { standing: Text? = none, outcome: Outcome? = none, withdrawn: List<Text> = [] }
+
+test "a case is in the spreadsheet from its first decision on, as it stands that day" (days: Days)
+    with scenarios {
+  play(() => {
+    (bursar, bea) = (open_one_route(), invited("bea", :bursar).0)
+    officers = [(copy bursar, "The Bursar"), (bea, "bea")]
+    students = [(yes_to_both("bo"), "bo"), (yes_to_both("ann"), "ann")]
+    var expected = [Expected {}, Expected {}], edition = 1
+    for number, day in days {
+      ((student, _), (officer, by)) = (students[day.student], officers[day.officer])
+      date = "2027-03-{(number + 1).zero_pad(2)}"
+      edit row = expected[day.student]
+      if row.outcome.take() is some(outcome) {
+        officer.send(Server.decisions.reopen(basis_of(student), "An appeal"))
+        row.standing = "reopened,{date},{by},"
+        row.withdrawn.push(outcome.name)
+      } else {
+        say(student, "A?", if day.outcome is :granted { :yes } else { :no })
+        finalize(officer, student, day.outcome)
+        row.standing = "{day.outcome.name},{date},{by},{edition}"
+        row.outcome = day.outcome
+      }
+
+      wait(24h)
+      match day.then {
+        :nothing => {}
+        :messages => {
+          for _ in 0..26 { student.send(Server.history.write("Hello")) }
+          officer.send(Server.history.reply(own_case(student).student_id, unread_of(student), "Hi"))
+        }
+        :new_routes => {
+          edition += 1
+          draft_route(bursar, "Route {edition}", [Condition { question: "A?" }])
+          publish_draft(bursar)
+        }
+        :crash => {
+          kill()
+          start([])
+        }
+      }
+
+      expect sheet_rows(bursar) == [0, 1].filter_map(at => {
+        (name, earlier) = (students[at].1, expected[at].withdrawn.join("; "))
+        some("{name},{name}@example.com,{try expected[at].standing},{earlier}")
+      })
+    }
   })
 }
