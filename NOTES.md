@@ -8,7 +8,6 @@ The brief is silent on these. Each says what the app does today.
 3. **Which routes apply if the bursar changes them midway?** The newest, for every case that has no decision yet, even one that qualified before. The bursar sees how many results would change before publishing.
 4. **Who counts as a student?** Anyone who confirms an email address. Clerks see that address on the case. To admit only invited people, change share/joining.stet.
 5. **Does a student apply again each year?** No. There's one waiver, and each student has one case.
-7. **Should the spreadsheet show a decision that's been reopened?** No. Its row just goes, so whoever adjusted that bill isn't told. It could have a row marked "reopened".
 8. **May a clerk decide the case of a student who's been disabled?** Yes, even if that clerk disabled them, and the student then can't correct an answer or get mail. Disabling could be left to the bursar.
 9. **May a bursar who has a case publish routes?** Yes, even ones that make them qualify, and a clerk can then only grant it or leave it. Bursars could be kept from having a case.
 10. **Should a delayed answer lose to later ones?** It does, unless the student has meanwhile changed that answer and changed it back on another device. Then it's saved, and the history shows it. It could be refused if any of their answers has changed.
@@ -39,6 +38,7 @@ The brief is silent on these. Each says what the app does today.
 - A decision is never edited, and the answers behind it are locked. Only the bursar can reopen a case, and never their own.
 - Every decision, reopening and changed answer has its line in the case's history, in the name of whoever made it.
 - Nothing is ever changed in a case's history, or removed from it.
+- A case that has once been in the spreadsheet is always in it, and its row says how it stands today.
 
 ### Routes
 - Only the bursar sees the draft, changes it or publishes it.
@@ -59,6 +59,7 @@ The brief is silent on these. Each says what the app does today.
 - A case that's under "Needs a reply" stays in its other pile too, and can be reopened. Its screen says by the decision why it can't be decided. A try that's already under way is refused with that reason, and the clerk's note is kept.
 - If a case gets a new answer, new routes or a reopening while it's on a clerk's screen, their next try at finalizing it is refused and says why, even if they watched it change. The try after that works. A try that's refused for a waiting message doesn't count as that one.
 - A reopened case comes under the newest routes, and its history says so if they change its result. A clerk's screen from before the reopening can't finalize it.
+- The spreadsheet has one row for each case that has ever been decided, and is offered once there's one. While a case is reopened, "Decision" is `reopened`, the date and "Decided by" are those of its latest reopening, and "Edition" is empty. "Earlier decisions" has each one that a reopening withdrew, oldest first, as in `granted; refused`.
 - No two conditions have the same question, and no two routes the same name. A condition can't be removed while a route has it.
 - Discarding the draft also deletes its conditions that are on no route. It's refused if anything in the draft has changed since the bursar saw it.
 - A student who becomes a clerk keeps their case. Clerks can invite and disable students, and any bursar can demote or disable another.

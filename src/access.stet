@@ -70,6 +70,20 @@ pub fn events(
   }
 }
 
+// Each decision and reopening in a case's history, oldest first. A history may be too long to hold,
+// so this keeps no other line.
+pub fn decisions_and_reopenings(db: State, user: User, student_id: Str) -> List<Event> {
+  reader = reader_for(user, student_id)
+  var found = List<Event>()
+  for row in db.history.all().under(student_id) {
+    event = open(reader, row.value())
+    if event.what is :decided(_, _) | :reopened(_) { found.push(event) }
+  }
+
+  // The ids are out of order if the server ever went back to its first release.
+  found.sorted_by(event => event.at)
+}
+
 // For a line on the caller's own case. The office can always add to someone else's.
 pub fn check_may_add_line(db: State, user: User, tx: Tx) {
   if not db.has_room_for_line(reader_for(user, tx.user_id), tx.now) {

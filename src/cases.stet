@@ -28,6 +28,9 @@ pub data CaseFile {
   reopenings: Int,
 }
 
+// Only a reopening removes a decision, and the count of those never goes down.
+pub fn CaseFile.was_ever_decided(self) -> Bool { @decision is not none or @reopenings > 0 }
+
 // Gives none until the bursar has published something.
 export query mine(user: User, db: State) -> CaseFile? {
   claim if db.saved_case(user.id) is not none

@@ -40,13 +40,15 @@ pub data Queue {
   unread: Int,
   decided: Int,
   holdups: List<Holdup>,
+  has_spreadsheet: Bool,
 }
 
 export query list(staff: Staff, db: State, pile: Pile, query: Query) -> Queue {
   user = User.of_staff(staff)
-  var rows = List<CaseRow>(), unsure_counts = Map<Text, Int>()
+  var rows = List<CaseRow>(), unsure_counts = Map<Text, Int>(), has_spreadsheet = false
   for student_id in cases.student_ids(db) {
     file = cases.existing_file(db, user, student_id)
+    if file.was_ever_decided() { has_spreadsheet = true }
     deciding = asking.deciding_conditions(file.routes, file.answers)
     rows.push(row_for(file, deciding, has_unread: access.unread(db, user, student_id) is not none))
     for condition in deciding {
@@ -65,6 +67,7 @@ export query list(staff: Staff, db: State, pile: Pile, query: Query) -> Queue {
     holdups: unsure_counts
       .map((question, students) => Holdup { question, students })
       .sorted_by(it => -it.students),
+    has_spreadsheet,
   }
 }
 

@@ -1,3 +1,5 @@
+import server/private_rows { Private }
+import server/saved_state
 import server/scenarios { TestClient, kill, start, wait }
 import ../share/scheme { Condition }
 import ./account { joined }
@@ -6,7 +8,7 @@ import ./decisions { basis_of, finalize, new_clerk, qualified, yes_to_both }
 import ./main { play }
 import ./people { invited }
 import ./publishing { open_applications, open_one_route, publish_draft }
-import ./state { Outcome }
+import ./state { Event, Happening, Outcome }
 import ./draft { draft_route }
 import ./history { unread_of }
 
@@ -23,9 +25,12 @@ test "the spreadsheet has each final decision, and only staff can get it" with s
     finalize(cal, ann, :granted)
     finalize(bursar, bo, :refused)
 
+    expect cal.get("/decisions.csv").body
+      .lines()[0]
+      .ends_with("Student,Email,Decision,Date (UTC),Decided by,Edition,Earlier decisions")
     expect sheet_rows(cal) == [
-      "ann,ann@example.com,granted,2027-03-01,cal,1",
-      "bo,bo@example.com,refused,2027-03-01,The Bursar,1",
+      "ann,ann@example.com,granted,2027-03-01,cal,1,",
+      "bo,bo@example.com,refused,2027-03-01,The Bursar,1,",
     ]
     expect ann.get("/decisions.csv").status() == 403
   })
@@ -36,6 +41,7 @@ test "a reopened case keeps its one row, with the decisions that were withdrawn"
     (bursar, cal) = (open_one_route(), new_clerk())
     (_never_decided, bo) = (yes_to_both("ann"), yes_to_both("bo"))
     finalize(cal, bo, :granted)
+    expect sheet_rows(cal) == ["bo,bo@example.com,granted,2027-03-01,cal,1,"]
     wait(48h)
     bursar.send(Server.decisions.reopen(basis_of(bo), "A mistake"))
     expect sheet_rows(cal) == ["bo,bo@example.com,reopened,2027-03-03,The Bursar,,granted"]
@@ -50,6 +56,22 @@ test "a reopened case keeps its one row, with the decisions that were withdrawn"
     bursar.send(Server.decisions.reopen(basis_of(bo), "An appeal"))
     expect sheet_rows(cal) == ["bo,bo@example.com,reopened,2027-03-05,The Bursar,,granted; refused"]
   })
+}
+
+test "a row is the same whichever release saved each of its history's lines" {
+  var db = state.sample_state(), tx = saved_state.fake_tx("bea", Moment.epoch())
+  db.names.insert("bea", "Bea")
+  lines: [Happening] = [
+    :decided(:granted, ""), :reopened("A mistake"), :decided(:refused, ""), :reopened("An appeal"),
+  ]
+  for number, what in lines {
+    id = if each(true, false) { tx.new_id() } else { state.line_id(number) }
+    event = Event { at: Moment.epoch() + 24h * number, author_id: "bea", what }
+    db.history.insert(("bo", id), Private("bo", event))
+  }
+
+  expect row_for(db, backend.fake_user("bo"), "bo")?.join(",")
+    == ",,reopened,1970-01-04,Bea,,granted; refused"
 }
 
 type OneOfTwo = Int where 0 <= it <= 1

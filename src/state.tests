@@ -45,7 +45,7 @@ fn ann_writes(edit db: State) {
 
 // Ann qualifies, Bo doesn't, and Cy isn't sure. Di has been granted a waiver. Bo's case and Di's
 // have each been reopened twice, and Ann's message needs a reply.
-fn sample_state() -> State {
+pub fn sample_state() -> State {
   var sample = State {}
   sample.editions.insert(1, edition_asking("In care?"))
   sample.cases.insert("ann", case_of("ann", :yes, revision: 2))

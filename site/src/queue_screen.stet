@@ -48,7 +48,7 @@ view QueueScreen(
   <title>"Cases"</title>
   <header>
     <h1>"Cases"</h1>
-    if @found.decided > 0 {
+    if @found.has_spreadsheet {
       <a class="button" href="/decisions.csv" rel="external" download>
         <Icon name={icons.download}/>"Download decisions"
       </a>
