@@ -1,10 +1,14 @@
-import test_tabs { open_tab }
+import calls { Seen }
+import test_tabs { css, open_tab }
 import server/scenarios { TestClient, anonymous, checkpoint }
-import ./account { mailed_code, signed_in }
+import ./account { joined, mailed_code, signed_in }
+import ./decisions { new_clerk, qualified }
 import ./main { play }
 import ./people
+import ./publishing { open_applications }
 import ./reset
 import ./roles { Role }
+import ./cases
 
 // Returns someone whom the bursar has invited, and their account's id.
 pub fn invited(name: Str, role: Role = :student) -> (TestClient, Text) {
@@ -58,5 +62,42 @@ test "a bursar can disable another, even the first, but not themselves" with sce
     ann.send(Server.people.set_disabled(id_of(ann, "bursar"), true))
     expect first.send(Server.people.list()) fails e and e.kind is :signed_out
     expect ann.send(Server.people.set_disabled(ann_id, true)) fails e and e.kind is :forbidden
+  })
+}
+
+test "only a bursar disables or enables a student, whose case can still be decided" with scenarios {
+  play(() => {
+    (bursar, cy, cal) = (open_applications(), qualified("cy"), new_clerk())
+    id = id_of(cal, "cy")
+    expect cal.send(Server.people.set_disabled(id, true)) fails e and e.kind is :forbidden
+    expect cy.send(Server.account.me()).name == "cy"
+
+    bursar.send(Server.people.set_disabled(id, true))
+    expect cal.send(Server.people.set_disabled(id, false)) fails e and e.kind is :forbidden
+    expect anonymous().send(Server.account.sign_in("cy@example.com", "a-password")) fails _
+
+    basis = cal.send(Server.decisions.review(id)).basis
+    cal.send(Server.decisions.decide(Seen.of(basis), :granted, ""))
+    bursar.send(Server.people.set_disabled(id, false))
+    expect signed_in("cy").send(Server.cases.mine())?.decision?.outcome == :granted
+  })
+}
+
+test "a clerk is only offered inviting a student, and withdrawing that" with scenarios, test_tabs {
+  play(() => {
+    (_, _, cal) = (joined("cy"), joined("di"), new_clerk())
+    signed_in("bursar").send(Server.people.set_disabled(id_of(cal, "di"), true))
+    office = cal.open_tab("/people")
+    expect office.is_visible("cy@example.com") and office.is_visible("disabled")
+    expect office.count(css("[aria-label^='Change ']")) == 0
+
+    office.click("Invite someone")
+    office.type("Their name", "ed")
+    office.type("Their email", "ed@example.com")
+    office.click("Invite")
+    office.click("Change ed@example.com")
+    expect office.texts(css("[role=menuitem]")) == ["Withdraw the invitation"]
+    office.click("Withdraw the invitation")
+    expect not office.is_visible("ed@example.com")
   })
 }
