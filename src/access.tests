@@ -24,7 +24,6 @@ test "each route keeps users apart" with scenarios {
 const only_for_bursars = """
   /_calls/people/* /_calls/draft/* /_calls/publishing/* /_calls/decisions/reopen
   except /_calls/people/list /_calls/people/invite /_calls/people/withdraw
-  /_calls/people/set_disabled
   """
 
 fn play_when_open(scene: fn()) {

@@ -10,6 +10,7 @@ import server/compression
 import server/config
 import server/earlier_pages
 import server/http
+import server/members
 import server/private_rows
 import server/saved_state
 import server/saved_state_disk
@@ -22,6 +23,10 @@ import ./state { database }
 // Only access.reader_for and the store's rules can look inside a case. This doesn't cover a copy of
 // one.
 claim never uses private_rows.read_as except [access.reader_for, state.State.rules]
+
+// Only people.set_disabled shuts an account or opens it again, and it claims who may do that.
+claim never uses members.disable except [people.set_disabled]
+claim never uses members.enable except [people.set_disabled]
 
 fn main() {
   system.private_file_modes()  // so that this machine's other users can't read what it saves

@@ -8,7 +8,7 @@ import ./people
 import ./publishing { open_applications }
 import ./reset
 import ./roles { Role }
-import ./cases
+import ./cases { own_case, say }
 
 // Returns someone whom the bursar has invited, and their account's id.
 pub fn invited(name: Str, role: Role = :student) -> (TestClient, Text) {
@@ -99,5 +99,29 @@ test "a clerk is only offered inviting a student, and withdrawing that" with sce
     expect office.texts(css("[role=menuitem]")) == ["Withdraw the invitation"]
     office.click("Withdraw the invitation")
     expect not office.is_visible("ed@example.com")
+  })
+}
+
+type Meddling = disable | withdraw | invite_again | promote
+
+test "nothing that a clerk can send about a student's account shuts them out" with scenarios {
+  play(() => {
+    (_, cal) = (open_applications(), new_clerk())
+    cy = if each(true, false) { joined("cy") } else { invited("cy").0 }
+    say(cy, "Enrolled?", :no)
+    id = id_of(cal, "cy")
+    for attempt in Meddling.all {
+      reply = match attempt {
+        :disable => cal.post_call(Server.people.set_disabled(id, true))
+        :withdraw => cal.post_call(Server.people.withdraw(id))
+        :invite_again => cal.post_call(Server.people.invite("Cy", "cy@example.com", :student))
+        :promote => cal.post_call(Server.people.set_role(id, :clerk))
+      }
+
+      expect reply.status() is 403 | 409
+    }
+
+    say(cy, "Enrolled?", :yes)
+    expect own_case(signed_in("cy")).answers.get("Enrolled?") == :yes
   })
 }
