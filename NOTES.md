@@ -8,7 +8,6 @@ The brief is silent on these. Each says what the app does today.
 3. **Which routes apply if the bursar changes them midway?** The newest, for every case that has no decision yet, even one that qualified before. The bursar sees how many results would change before publishing.
 4. **Who counts as a student?** Anyone who confirms an email address. Clerks see that address on the case. To admit only invited people, change share/joining.stet.
 5. **Does a student apply again each year?** No. There's one waiver, and each student has one case.
-8. **May a clerk decide the case of a student who's been disabled?** Yes, even if that clerk disabled them, and the student then can't correct an answer or get mail. Disabling could be left to the bursar.
 9. **May a bursar who has a case publish routes?** Yes, even ones that make them qualify, and a clerk can then only grant it or leave it. Bursars could be kept from having a case.
 10. **Should a delayed answer lose to later ones?** It does, unless the student has meanwhile changed that answer and changed it back on another device. Then it's saved, and the history shows it. It could be refused if any of their answers has changed.
 11. **How much may one student send?** 200 messages and changed answers a day, so that nobody can fill the disk. The number is `lines_a_day` in src/state.stet.
@@ -19,7 +18,7 @@ The brief is silent on these. Each says what the app does today.
 - **A visitor** can only join or sign in. Whoever joins is a student.
 - **A student** sees the published routes and their own case, answers its questions, and writes to the office about it.
 - **A clerk** also sees every case, writes to its student, and records final decisions.
-- **The bursar** can do all that a clerk can, and also drafts and publishes the routes, reopens cases and gives out roles.
+- **The bursar** can do all that a clerk can, and also drafts and publishes the routes, reopens cases, gives out roles, and disables and enables accounts.
 
 ### Results
 - I qualify when I meet every condition on one route.
@@ -30,6 +29,7 @@ The brief is silent on these. Each says what the app does today.
 
 ### Cases
 - No other student can see my case, or tell that I have one.
+- No clerk can lock me out of my case.
 - Nobody but me can change my answers. The answer that I press is the one that's saved, and my others stay as they were.
 - Only a clerk or the bursar decides a case, and never their own.
 - Only a settled case is decided, and the decision agrees with its result.
@@ -62,4 +62,5 @@ The brief is silent on these. Each says what the app does today.
 - The spreadsheet has one row for each case that has ever been decided, and is offered once there's one. While a case is reopened, "Decision" is `reopened`, the date and "Decided by" are those of its latest reopening, and "Edition" is empty. "Earlier decisions" has each one that a reopening withdrew, oldest first, as in `granted; refused`.
 - No two conditions have the same question, and no two routes the same name. A condition can't be removed while a route has it.
 - Discarding the draft also deletes its conditions that are on no route. It's refused if anything in the draft has changed since the bursar saw it.
-- A student who becomes a clerk keeps their case. Clerks can invite and disable students, and any bursar can demote or disable another.
+- A student who becomes a clerk keeps their case, and the case of one who's been disabled can still be decided.
+- Clerks can invite students, and withdraw an invitation that hasn't been accepted. Any bursar can demote or disable another.

@@ -40,6 +40,7 @@ About what each call does with the saved data:
 - A student who has begun can always write, unless they're at the daily limit. A message that's accepted is saved as it was sent, and what's published is the routes that the bursar sent as seen.
 - **Publishing** adds a line to every open case whose result it changes.
 - A case's row for **the spreadsheet** is made exactly when it has a decision or has ever been reopened, and gives that decision or says `reopened`. Its other cells, and putting the rows in the file, are only tested.
+- Only one call **disables or enables an account**, and it refuses anyone but a bursar.
 
 About what people can find out (src/privacy.stet, and src/access.stet):
 - What a student is sent about their account, their case and the routes doesn't depend on the draft, on anyone else's case, or on whether they have one. Nor does the reply when they answer, write a message, or ask for someone else's history.
@@ -53,7 +54,7 @@ Where the proofs stop:
 - The proofs about what people can find out cover the calls that are named above, and not one that's added later.
 
 ## What's only tested
-All that the screens show, the order of the questions, the office's lists and counts, the rest of the spreadsheet, mail, accounts and roles, when a reply or a publication is accepted, and editing the draft and turning it into routes.
+All that the screens show, the order of the questions, the office's lists and counts, the rest of the spreadsheet, mail, all else about accounts and roles, when a reply or a publication is accepted, and editing the draft and turning it into routes.
 - src/privacy.tests looks for a leak in every route, including new ones. It varies whether a case exists, a changed answer, a message each way, clearing one, a decision, a reopening, the draft and an email address.
 - src/case_model.tests compares the server with a plain model of a case, on generated steps that include crashes.
 - src/spreadsheet.tests compares the spreadsheet with a plain record, on generated days of decisions and reopenings.

@@ -1,6 +1,6 @@
-// What clerks and bursars do to other people's accounts. Each can change those of a lower rank, and
-// bursars can also demote or disable each other. Nobody can change their own, so a bursar is always
-// left.
+// What clerks and bursars do to other people's accounts. A clerk only invites students, and
+// withdraws those invitations. Bursars also give roles and disable people, including each other.
+// Nobody can change their own account, so a bursar is always left.
 //
 // Nothing here sets a password or an address, since whoever can do that can sign in as anyone, and
 // read what's private to them. People choose their own passwords, by a link that's mailed to them.
@@ -47,8 +47,11 @@ export query list(staff: Staff) -> List<Person> {
     role: roles.with_rank(member.role),
     is_invited: member.invited,
     is_disabled: member.disabled,
-    may_change: member.role < staff.role
-      or (member.role == staff.role and staff.role >= Role.bursar.rank() and member.id != staff.id),
+    may_change: if staff.role >= Role.bursar.rank() {
+      member.id != staff.id
+    } else {
+      member.invited and member.role < staff.role
+    },
   })
 }
 
@@ -92,6 +95,7 @@ export mutation set_disabled(
 ) {
   claim if succeeds { staff.role >= Role.bursar.rank() }
 
+  roles.check_is_bursar(staff.role)
   if is_disabled {
     members.disable(edit tx, id, members.as_staff(staff), database)
   } else {
