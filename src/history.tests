@@ -1,7 +1,7 @@
 import server/saved_state
 import server/scenarios { TestClient, kill, start, wait }
 import ./cases { own_case, reword, say }
-import ./decisions { basis_of, finalize, qualified }
+import ./decisions { basis_of, finalize, new_clerk, qualified }
 import ./main { play }
 import ./publishing { open_applications, publish_draft }
 import ./state
@@ -64,6 +64,18 @@ test "one student can't keep adding to the disk" with scenarios {
     expect ann.send(Server.history.write("Hello")) fails e and e.message.contains("for one day")
     wait(1h)
     say(ann, "In care?", :no)
+  })
+}
+
+test "a clerk's messages don't use up a student's daily limit" with scenarios {
+  play(() => {
+    (_, ann, cal) = (open_applications(), qualified("ann"), new_clerk())
+    id = own_case(ann).student_id
+    say(ann, "Enrolled?", :no)
+    for _ in 0..200 { cal.send(Server.history.reply(id, Seen.of(none), "Hello")) }
+
+    ann.send(Server.history.write("Wait, that answer's wrong"))
+    say(ann, "Enrolled?", :yes)
   })
 }
 
