@@ -402,10 +402,17 @@ pub spec fn State.saved_event(self, student_id: Str, line_id: Str) -> Event? {
   @history.row((student_id, line_id))?.read(private_rows.read_as(student_id))
 }
 
-// Whether that many lines back, the history is less than a day old.
+// Only what the student has sent counts, so nobody else can bring them to the limit.
 pub spec fn State.is_at_daily_limit(self, student_id: Str, now: Moment) -> Bool {
-  count = @history.count_in(:under(student_id))
-  count >= lines_a_day
-    and @saved_event(student_id, line_id(count - lines_a_day)) is some(event)
-    and now < event.at + 24h
+  @sent_lately(student_id, now, @history.count_in(:under(student_id))) >= lines_a_day
+}
+
+// How many of a history's first `count` lines are by its student, back to one that's a day old.
+pub spec fn State.sent_lately(self, student_id: Str, now: Moment, count: Int) -> Int {
+  claim result >= 0
+
+  if count <= 0 { return 0 }
+  event = @saved_event(student_id, line_id(count - 1)) else return 0
+  if event.at + 24h <= now { return 0 }
+  @sent_lately(student_id, now, count - 1) + if event.author_id == student_id { 1 } else { 0 }
 }

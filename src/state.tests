@@ -374,3 +374,25 @@ test "a student only adds so many lines a day" {
     expect tx.broken_rule is none
   }
 }
+
+// Some lines in a row by one person, and the hours that then pass.
+data Burst { by_student: Bool, lines: BurstSize, hours: Pause }
+type BurstSize = Int where it is 1 | 99 | 100 | 199 | 200
+type Pause = Int where it is 0 | 1 | 12 | 23 | 24
+type Bursts = List<Burst> where it.size <= 6
+
+test "a student has room for a line unless they've sent 200 themselves in a day" (bursts: Bursts) {
+  var db = State {}, now = Moment.epoch(), sent_at = List<Moment>()
+  for burst in bursts {
+    author_id = if burst.by_student { "ann" } else { "cal" }
+    for _ in 0..burst.lines {
+      event = Event { at: now, author_id, what: :wrote("Hi") }
+      db.history.insert(("ann", line_id(db.history.size())), Private("ann", event))
+      if burst.by_student { sent_at.push(now) }
+    }
+
+    now += 1h * burst.hours
+    expect db.has_room_for_line(private_rows.read_as("ann"), now)
+      == (sent_at.count(at => now - at < 24h) < 200)
+  }
+}
