@@ -53,7 +53,7 @@ The brief is silent on these. Each says what the app does today.
 - A student can change any answer until the final decision, within the daily limit below. An answer to a question that they haven't been asked is refused.
 - There's no step to submit. A case begins with its first answer, and the office sees it from then on.
 - A history shows messages, changed answers, decisions, reopenings, and any change of result that new routes caused. The student sees all of it, and can still write after a decision.
-- Once a case's history has gained 200 lines in 24 hours, its student has to wait before writing or changing an answer. They can still answer a new question, and the office isn't limited.
+- Once a student has sent 200 messages and changed answers in 24 hours, they have to wait before sending another, so that nobody can fill the disk. They can still answer a new question. The office isn't limited, and its lines don't count against them.
 - A student is emailed whenever the office adds to their history. The mail never says what happened.
 - A student's message is under "Needs a reply" until a clerk replies or clears it. If it came after the clerk opened the case, their first try at either is refused and says so.
 - A case that's under "Needs a reply" stays in its other pile too, and can be reopened. Its screen says by the decision why it can't be decided. A try that's already under way is refused with that reason, and the clerk's note is kept.

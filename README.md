@@ -27,7 +27,7 @@ About every change that the server can save (`State.rules`, in src/state.stet), 
 - A decision is never edited, and only a bursar can remove one, by reopening someone else's case. Each reopening adds one to that case's count, and nothing else changes the count.
 - Each decision, reopening and changed answer adds its line to the history, and so does a result that a reopening changes. A line names who made the change and when, and never tells of a decision, a reopening, an answer or a result that the change didn't bring. The wording of a reopening's reason is only tested.
 - A student's message is marked as needing a reply. Only staff clear that, and no decision is recorded on the case until they have.
-- A student can't add to a history whose 200th-newest line is less than a day old. Finding that line is only tested.
+- A student can't add a line once they've added 200 themselves in the last 24 hours, and nobody else's lines count toward that. The count goes back through the history until a line is a day old, and leaves out the first release's lines.
 - Only a bursar changes the draft or publishes. Nothing published, and nothing in a history, is ever changed or removed.
 - Only staff set someone else's name.
 

@@ -40,6 +40,25 @@ spec fn is_student_with_same_case(user: User, one: State, other: State) -> Bool 
     }
 }
 
+// Code can't count a history that's too long for an Int, so this leaves that out.
+proof fn the_limit_is_the_same(user: User, one: State, other: State, now: Moment) {
+  spec count = one.history.count_in(:under(user.id))
+  claim if is_student_with_same_case(user, one, other) and count <= Int.max_value() {
+    one.is_at_daily_limit(user.id, now) == other.is_at_daily_limit(user.id, now)
+  }
+
+  if count <= Int.max_value() { as_many_were_sent(user, one, other, now, count) }
+}
+
+proof fn as_many_were_sent(user: User, one: State, other: State, now: Moment, count: Int) {
+  require count <= Int.max_value()
+  claim if is_student_with_same_case(user, one, other) {
+    one.sent_lately(user.id, now, count) == other.sent_lately(user.id, now, count)
+  }
+
+  if count > 0 { as_many_were_sent(user, one, other, now, count - 1) }
+}
+
 pub fn a_student_reads_only_their_own_case(user: User, one: State, other: State) -> ProofOnly<Bool>
     fails nothing {
   claim result
@@ -85,6 +104,7 @@ pub fn answering_tells_nothing(
   spec applies = is_student_with_same_case(user, one, other)
     and identical(tx, other_tx)
     and tx.user_id == user.id
+  proof the_limit_is_the_same(user, one, other, tx.now)
   first = outcome(() => cases.answer(user, edit one, edit tx, seen, answer))
   second = outcome(() => cases.answer(user, edit other, edit other_tx, seen, answer))
   proof_only(not applies or identical(first, second))
@@ -103,6 +123,7 @@ pub fn writing_tells_nothing(
   spec applies = is_student_with_same_case(user, one, other)
     and identical(tx, other_tx)
     and tx.user_id == user.id
+  proof the_limit_is_the_same(user, one, other, tx.now)
   first = outcome(() => history.write(user, edit one, edit tx, message))
   second = outcome(() => history.write(user, edit other, edit other_tx, message))
   proof_only(not applies or identical(first, second))

@@ -305,13 +305,27 @@ pub fn line_id(number: Int) -> Text { "line-{number.zero_pad(12)}" }
 // disk. This is far more than a person needs.
 pub const lines_a_day = 200
 
-// Whether the history of the reader's student has gained fewer than that in the last 24 hours.
+// Whether the reader's student has added fewer than that in the last 24 hours. The office's lines
+// don't count, or a clerk could silence a student by writing to them.
 pub fn State.has_room_for_line(self, reader: Reader, now: Moment) -> Bool {
-  number = @history.count_under(reader.owner) - lines_a_day
-  if number < 0 { return true }
-  stored = @history.get((reader.owner, line_id(number))) else return true
-  event = stored.read(reader) else panic("a row is kept under its owner's id")
-  event.at + 24h <= now
+  claim result == not @is_at_daily_limit(reader.owner, now)
+  claim @history.count_in(:under(reader.owner)) <= Int.max_value()
+
+  count = @history.count_under(reader.owner)
+  var unseen = count, sent = 0
+  while unseen > 0 and sent < lines_a_day {
+    invariant 0 <= sent <= lines_a_day
+    invariant @sent_lately(reader.owner, now, count)
+      == sent + @sent_lately(reader.owner, now, unseen)
+
+    unseen -= 1
+    stored = @history.get((reader.owner, line_id(unseen))) else return true
+    event = stored.read(reader) else panic("a row is kept under its owner's id")
+    if event.at + 24h <= now { return true }
+    if event.author_id == reader.owner { sent += 1 }
+  }
+
+  sent < lines_a_day
 }
 
 // ## For the rules
