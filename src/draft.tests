@@ -61,6 +61,26 @@ test "no two conditions ask the same question" {
   })
 }
 
+test "a question or a name that differs only in its spaces or unseen characters is a twin" {
+  play(() => {
+    bursar = signed_in("bursar")
+    draft_route(bursar, "Care leaver", [asking("Are you in care?"), asking("Enrolled?")])
+    other = copy bench(bursar).conditions[1]
+    for gap in ["  ", "\u{a0}", "\n", "\u{200b} "] {
+      twin = asking("Are you{gap}in care?")
+      expect bursar.send(Server.draft.add_condition(twin)) fails e
+        and e.message == "Another condition already asks that."
+      expect bursar.send(
+        Server.draft.change_condition(other.id, Edit.of(other.condition, twin))
+      ) fails e and e.message == "Another condition already asks that."
+    }
+
+    bursar.send(Server.draft.add_condition(asking("Are you incare?")))
+    expect draft_route(bursar, "Care  leaver", [other.condition]) fails e
+      and e.message == "Another route already has that name."
+  })
+}
+
 test "a condition can only be removed once no route has it" {
   play(() => {
     bursar = signed_in("bursar")
