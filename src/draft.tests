@@ -2,6 +2,7 @@ import server/scenarios { TestClient }
 import ./account { joined, signed_in }
 import ./main { play }
 import ./people { invited }
+import ./state
 
 with scenarios
 
@@ -79,6 +80,52 @@ test "a question or a name that differs only in its spaces or unseen characters 
     expect draft_route(bursar, "Care  leaver", [other.condition]) fails e
       and e.message == "Another route already has that name."
   })
+}
+
+table Filler         | text: Str  | is_space: Bool {
+  space              | " "        | true
+  tab                | "\t"       | true
+  line_break         | "\n"       | true
+  windows_line_break | "\r\n"     | true
+  line_separator     | "\u{2028}" | true
+  no_break_space     | "\u{a0}"   | true
+  thin_space         | "\u{2009}" | true
+  zero_width_space   | "\u{200b}" | false
+  non_joiner         | "\u{200c}" | false
+  joiner             | "\u{200d}" | false
+  word_joiner        | "\u{2060}" | false
+  byte_order_mark    | "\u{feff}" | false
+  soft_hyphen        | "\u{ad}"   | false
+  direction_mark     | "\u{200e}" | false
+}
+
+type Gap = List<Filler> where it.size <= 3
+
+// Three words, with a gap on each side of every one.
+data Pasted { gaps: [Gap; 4] }
+
+fn Pasted.text(self) -> Text {
+  [before, first, second, after] = @gaps.map(gap => gap.map(it => it.text).join("")) else never
+  "{before}in{first}foster{second}care{after}"
+}
+
+// Whether a reader sees a break at each of the two places between the words.
+fn Pasted.breaks(self) -> List<Bool> { @gaps[1..3].map(gap => gap.any(it => it.is_space)) }
+
+test "a question or a name is refused exactly when it reads as another does" (
+  first: Pasted,
+  second: Pasted,
+) {
+  var db = state.empty_state()
+  is_twin = first.breaks() == second.breaks()
+  _ = save_condition(edit db, "1", asking(first.text()))
+  _ = save_route(edit db, "1", RoutePlan { name: first.text(), condition_ids: ["1"] })
+  _ = save_condition(edit db, "2", asking(second.text())) catch _ { expect is_twin }
+  _ = save_route(edit db, "2", RoutePlan { name: second.text(), condition_ids: ["1"] }) catch _ {
+    expect is_twin
+  }
+
+  expect db.conditions.has("2") == not is_twin and db.plans.has("2") == not is_twin
 }
 
 test "a condition can only be removed once no route has it" {
