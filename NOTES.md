@@ -60,7 +60,9 @@ The brief is silent on these. Each says what the app does today.
 - If a case gets a new answer, new routes or a reopening while it's on a clerk's screen, their next try at finalizing it is refused and says why, even if they watched it change. The try after that works. A try that's refused for a waiting message doesn't count as that one.
 - A reopened case comes under the newest routes, and its history says so if they change its result. A clerk's screen from before the reopening can't finalize it.
 - The spreadsheet has one row for each case that has ever been decided, and is offered once there's one. While a case is reopened, "Decision" is `reopened`, the date and "Decided by" are those of its latest reopening, and "Edition" is empty. "Earlier decisions" has each one that a reopening withdrew, oldest first, as in `granted; refused`.
-- No two conditions have the same question, and no two routes the same name. A condition can't be removed while a route has it.
+- No two conditions have the same question, and no two routes the same name. For this, case is ignored, any run of spaces, tabs or line breaks counts as one space, and those at either end and characters with no width count for nothing.
+- Twins that an earlier release saved stay until the bursar rewords or removes one. Until then, any other edit to either is refused.
+- A condition can't be removed while a route has it.
 - Discarding the draft also deletes its conditions that are on no route. It's refused if anything in the draft has changed since the bursar saw it.
 - A student who becomes a clerk keeps their case, and the case of one who's been disabled can still be decided.
 - Clerks can invite students, and withdraw an invitation that hasn't been accepted. Any bursar can demote or disable another.

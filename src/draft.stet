@@ -61,8 +61,9 @@ fn save_condition(edit db: State, id: Str, typed: Condition) -> Condition {
   question = scheme.Question.of(unicode.trim(typed.question))
     else fail calls.invalid("Write a question.", field: "question")
 
+  wanted = reading_key(question)
   for row in db.conditions.all() {
-    if row.key() != id and is_same_name(row.value().condition.question, question) {
+    if row.key() != id and reading_key(row.value().condition.question) == wanted {
       fail calls.invalid("Another condition already asks that.", field: "question")
     }
   }
@@ -111,8 +112,9 @@ fn save_route(edit db: State, id: Str, typed: RoutePlan) -> RoutePlan {
     fail calls.invalid("One of those conditions has been removed. Open the route again.")
   }
 
+  wanted = reading_key(typed.name)
   for row in db.plans.all() {
-    if row.key() != id and is_same_name(row.value().plan.name, typed.name) {
+    if row.key() != id and reading_key(row.value().plan.name) == wanted {
       fail calls.invalid("Another route already has that name.", field: "name")
     }
   }
@@ -132,4 +134,13 @@ export mutation remove_route(staff: Staff, edit db: State, seen: Seen<DraftRoute
   db.plans.remove(id)
 }
 
-fn is_same_name(a: Str, b: Str) -> Bool { unicode.name_key(a) == unicode.name_key(b) }
+// Two questions, or two names, are twins if they have the same key. Text that's pasted from a
+// document brings odd spaces, and characters that can't be seen.
+fn reading_key(text: Str) -> Text {
+  var visible = ""
+  for character in text.chars {
+    if not unicode.is_default_ignorable(character) { visible.push_char(character) }
+  }
+
+  unicode.name_key(unicode.words(visible).join(" "))
+}

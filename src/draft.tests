@@ -128,6 +128,22 @@ test "a question or a name is refused exactly when it reads as another does" (
   expect db.conditions.has("2") == not is_twin and db.plans.has("2") == not is_twin
 }
 
+test "twins that an earlier release saved can be put right, and the other keeps its exact words" {
+  var db = state.empty_state()
+  for (id, words) in [("1", "In  care"), ("2", "In care")] {
+    db.conditions.put(id, ConditionRow { condition: asking("{words}?") })
+    db.plans.put(id, PlanRow { plan: RoutePlan { name: words, condition_ids: ["1", "2"] } })
+  }
+
+  _ = save_condition(edit db, "3", asking("Enrolled?"))
+  _ = save_condition(edit db, "2", asking("A carer?"))
+  _ = save_route(edit db, "2", RoutePlan { name: "Carer", condition_ids: ["2", "3"] })
+  _ = save_condition(edit db, "1", Condition { question: "In  care?", hint: "Ask the council." })
+  _ = save_route(edit db, "1", RoutePlan { name: "In  care", condition_ids: ["1"] })
+  expect drafted_routes(db).map(route => route.conditions.map(it => it.question).join(" "))
+    == ["In  care?", "A carer? Enrolled?"]
+}
+
 test "a condition can only be removed once no route has it" {
   play(() => {
     bursar = signed_in("bursar")
