@@ -1,16 +1,7 @@
 # Notes
 
 ## Open questions
-The brief is silent on these. Each says what the app does today.
-
-1. **May a clerk overrule the answers?** No. A clerk grants a case that qualifies and refuses one that doesn't. A clerk who doubts an answer writes to the student, who alone can change it.
-2. **Is there any way back from a final decision?** Only by the bursar, who can reopen a case and has to give a reason. Otherwise one slip of a student's finger could cost them the waiver for good. The decision stays in the case's history.
-3. **Which routes apply if the bursar changes them midway?** The newest, for every case that has no decision yet, even one that qualified before. The bursar sees how many results would change before publishing.
-4. **Who counts as a student?** Anyone who confirms an email address. Clerks see that address on the case. To admit only invited people, change share/joining.stet.
-5. **Does a student apply again each year?** No. There's one waiver, and each student has one case.
-9. **May a bursar who has a case publish routes?** Yes, even ones that make them qualify, and a clerk can then only grant it or leave it. Bursars could be kept from having a case.
-10. **Should a delayed answer lose to later ones?** It does, unless the student has meanwhile changed that answer and changed it back on another device. Then it's saved, and the history shows it. It could be refused if any of their answers has changed.
-11. **How much may one student send?** 200 messages and changed answers a day, so that nobody can fill the disk. The number is `lines_a_day` in src/state.stet.
+There are none.
 
 ## Rules that always hold
 
@@ -30,12 +21,12 @@ The brief is silent on these. Each says what the app does today.
 ### Cases
 - No other student can see my case, or tell that I have one.
 - No clerk can lock me out of my case.
-- Nobody but me can change my answers. The answer that I press is the one that's saved, and my others stay as they were.
+- Nobody but me can change my answers, so a clerk who doubts one has to write to me. The answer that I press is the one that's saved, and my others stay as they were.
 - Only a clerk or the bursar decides a case, and never their own.
 - Only a settled case is decided, and the decision agrees with its result.
 - No decision is recorded on my case while a message of mine is waiting for a reply.
 - A clerk can't finalize answers that have changed since they saw them, even if they were changed back. The same goes if new routes have been published.
-- A decision is never edited, and the answers behind it are locked. Only the bursar can reopen a case, and never their own.
+- A decision is never edited, and the answers behind it are locked. Only the bursar can reopen a case, and never their own. They have to give a reason.
 - Every decision, reopening and changed answer has its line in the case's history, in the name of whoever made it.
 - Nothing is ever changed in a case's history, or removed from it.
 - A case that has once been in the spreadsheet is always in it, and its row says how it stands today.
@@ -46,13 +37,18 @@ The brief is silent on these. Each says what the app does today.
 - There's always at least one route in an edition, and at least one condition on a route.
 
 ## Other rules that a user would notice
+- Anyone who confirms an email address is a student, and may choose any name. Clerks see that address on the case.
+- There's one waiver, and each student has one case. Nobody applies again each year.
+- The newest routes apply to every case that has no decision yet, even one that qualified before.
+- A bursar who has a case may publish routes, even ones that make them qualify.
 - A condition can be met by a no, as for "Does a sponsor pay your fees?". Routes that share a condition want the same answer to it.
 - An answer belongs to the exact words of its question. A reworded question is asked afresh, but a new hint changes nothing. If the old words come back, so does the answer.
 - A question on an open route is skipped if another open route needs only some of the same facts, and not that one.
 - Questions that bear on the most routes come first, and then those that are nearest to finishing one.
 - A student can change any answer until the final decision, within the daily limit below. An answer to a question that they haven't been asked is refused.
+- A delayed answer loses to a later one, unless the student has meanwhile changed that answer and changed it back on another device. Then it's saved, and the history shows it.
 - There's no step to submit. A case begins with its first answer, and the office sees it from then on.
-- A history shows messages, changed answers, decisions, reopenings, and any change of result that new routes caused. The student sees all of it, and can still write after a decision.
+- A history shows messages, changed answers, decisions, reopenings, and any change of result that new routes caused. The student sees all of it, and can still write after a decision. The first release's lines stay as they are.
 - Once a student has sent 200 messages and changed answers in 24 hours, they have to wait before sending another, so that nobody can fill the disk. They can still answer a new question. The office isn't limited, and its lines don't count against them.
 - A student is emailed whenever the office adds to their history. The mail never says what happened.
 - A student's message is under "Needs a reply" until a clerk replies or clears it. If it came after the clerk opened the case, their first try at either is refused and says so.

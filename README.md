@@ -6,7 +6,7 @@ A fee waiver questionnaire that accepts "not sure" as an answer, and chases only
 - **Clerks** see which cases are settled and what's holding up the rest, reply to students, and record final decisions, which they can download.
 - **The bursar** drafts the routes, tries them as a student, sees whose results would change, and publishes them.
 
-NOTES.md has the rules, and the questions that the brief left open.
+NOTES.md has the rules. To admit only invited students, change share/joining.stet.
 
 ## Starting it
     ADMIN_EMAIL=bursar@example.com ADMIN_PASSWORD='choose a long one' stet run --watch
