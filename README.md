@@ -61,7 +61,7 @@ All that the screens show, the order of the questions, the office's lists and co
 - src/races.tests has two clerks decide, a student change an answer, and the bursar publish and reopen, in all 120 orders and also overlapping. A student also writes as two clerks decide.
 - The other tests include screens that are out of date, a case that changes while the clerk's dialog is open or their own message is being sent, and lost replies.
 
-The office's list works out every case each time that anything is saved. For 10,000 cases, that took 35 ms under 8 routes, and 220 ms under 24. test/busy_day.py takes `STUDENTS=10000`.
+The office's list works out every case each time that anything is saved. For 10,000 cases, that took 35 ms under 8 routes, and 220 ms under 24. The spreadsheet reads the whole history of each case that's been reopened, which took 130 ms for 10,000 short ones. test/busy_day.py takes `STUDENTS=10000`.
 
 ## Where things are
 - share/ has the logic that the server and the page both use. Start with verdict.stet and asking.stet.

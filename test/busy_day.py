@@ -1,10 +1,11 @@
 #!/usr/bin/env python3
 """Has many students answer at once on the built server, kills it, and checks the office's counts.
 The bursar then publishes routes that change many results, which the store's rules check one by one,
-and then routes that are far larger.
+and then routes that are far larger. Last, every case is decided and reopened, for the spreadsheet.
 
 Set STUDENTS to try more of them.
 """
+import csv
 import http.client
 import json
 import os
@@ -143,6 +144,29 @@ def try_large_routes(bursar, count, length):
     publish(bursar)
 
 
+def refuse_and_reopen(signed_in, student, question):
+    # So many calls from the bursar's one address would use up its ports.
+    bursar = Person()
+    bursar.source, bursar.cookie = student.source, signed_in.cookie
+    student.call("cases/answer", seen={"question": question}, answer="no")
+    basis = bursar.call("decisions/review", id=student.call("cases/mine")["student_id"])["basis"]
+    bursar.call("decisions/decide", seen=basis, outcome="refused", note="語" * 2000)
+    bursar.call("decisions/reopen", seen=basis, reason="語" * 2000)
+
+
+def try_full_spreadsheet(bursar, students):
+    """Each row of a reopened case is read from its history, which is on disk."""
+    question = bursar.call("draft/workbench")["conditions"][0]["condition"]["question"]
+    with ThreadPoolExecutor(8) as pool:
+        list(pool.map(lambda student: refuse_and_reopen(bursar, student, question), students))
+
+    began = time.monotonic()
+    _, *rows = csv.reader(bursar.request("GET", "/decisions.csv").decode().splitlines())
+    print(f"The spreadsheet of {len(rows)} reopened cases took {time.monotonic() - began:.3f} s.")
+    expected = [(f"Student {number}", "reopened", "refused") for number in range(len(students))]
+    assert [(row[0], row[2], row[6]) for row in rows] == expected
+
+
 def main(folder):
     server = start(folder)
     try:
@@ -173,6 +197,7 @@ def main(folder):
 
         for count, length in [(20, 12), (60, 4), (2, 120)]:
             try_large_routes(bursar, count, length)
+        try_full_spreadsheet(bursar, students)
     finally:
         server.kill()
         server.wait()
