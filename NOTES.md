@@ -61,4 +61,4 @@ There are none.
 - A condition can't be removed while a route has it.
 - Discarding the draft also deletes its conditions that are on no route. It's refused if anything in the draft has changed since the bursar saw it.
 - A student who becomes a clerk keeps their case, and the case of one who's been disabled can still be decided.
-- Clerks can invite students, and withdraw an invitation that hasn't been accepted. Any bursar can demote or disable another.
+- Clerks can invite students, and withdraw an invitation that hasn't been accepted, which frees its address even if a bursar had disabled it. Any bursar can demote or disable another.

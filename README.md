@@ -63,6 +63,8 @@ All that the screens show, the order of the questions, the office's lists and co
 
 The office's list works out every case each time that anything is saved. For 10,000 cases, that took 35 ms under 8 routes, and 220 ms under 24. The spreadsheet reads the whole history of each case that's been reopened, which took 130 ms for 10,000 short ones. test/busy_day.py takes `STUDENTS=10000`.
 
+The daily limit reads back through a history's last day. After 100,000 lines from the office in one day, the student's message took 0.3 s, so some three million would take it past a request's 10 s.
+
 ## Where things are
 - share/ has the logic that the server and the page both use. Start with verdict.stet and asking.stet.
 - src/ is the server. state.stet has the saved data and its rules, and access.stet says who may do what. src/scenes/ tests the screens against the real server.
