@@ -1,14 +1,14 @@
 # Notes
 
 ## Open questions
-There are none.
+- **Should the seven days to object run while a student can't act on them?** The ticket counts 168 hours from the check, so they do: while the case is decided, while the question is off the routes, and while the student's account is disabled. A disabled student isn't mailed and can't write, so a bursar should enable them before a check is used to refuse them.
 
 ## Rules that always hold
 
 ### Who may do what
 - **A visitor** can only join or sign in. Whoever joins is a student.
 - **A student** sees the published routes and their own case, answers its questions, and writes to the office about it.
-- **A clerk** also sees every case, writes to its student, and records final decisions.
+- **A clerk** also sees every case, writes to its student, checks their answers, and records final decisions.
 - **The bursar** can do all that a clerk can, and also drafts and publishes the routes, reopens cases, gives out roles, and disables and enables accounts.
 
 ### Results
@@ -17,17 +17,21 @@ There are none.
 - Until then I'm undecided. "Not sure" never counts as no, or as yes, and nor does a question that I haven't reached.
 - I'm only asked about conditions on routes that are still open, and only if my answer could change the result.
 - Once my result is settled, I'm asked nothing more.
+- If the office has checked an answer of mine, the check counts in its place, in all of the above and everywhere else. "Couldn't confirm" counts as "not sure".
 
 ### Cases
 - No other student can see my case, or tell that I have one.
 - No clerk can lock me out of my case.
-- Nobody but me can change my answers, so a clerk who doubts one has to write to me. The answer that I press is the one that's saved, and my others stay as they were.
+- Nobody but me can change my answers, and a check never does. The answer that I press is the one that's saved, and my others stay as they were.
 - Only a clerk or the bursar decides a case, and never their own.
 - Only a settled case is decided, and the decision agrees with its result.
+- No waiver is granted unless one route is wholly met, with each of its marked conditions checked.
+- I'm never refused because of a check that differs from my answer until I've had seven days to object. Every route needs a definite failure that isn't open to objection, and a check is open to it for 168 hours after it's recorded or replaced, except while my own answer agrees with it.
+- Only staff check a case, and never their own. They can only check a question that I've answered and that's on the newest routes.
 - No decision is recorded on my case while a message of mine is waiting for a reply.
-- A clerk can't finalize answers that have changed since they saw them, even if they were changed back. The same goes if new routes have been published.
-- A decision is never edited, and the answers behind it are locked. Only the bursar can reopen a case, and never their own. They have to give a reason.
-- Every decision, reopening and changed answer has its line in the case's history, in the name of whoever made it.
+- A clerk can't finalize answers that have changed since they saw them, even if they were changed back. The same goes if new routes have been published, or a check has been changed from any other screen.
+- A decision is never edited, and the answers and checks behind it are locked. Only the bursar can reopen a case, and never their own. They have to give a reason.
+- Every decision, reopening and changed answer has its line in the case's history, in the name of whoever made it. So does each check that's recorded, replaced or withdrawn.
 - Nothing is ever changed in a case's history, or removed from it.
 - A case that has once been in the spreadsheet is always in it, and its row says how it stands today.
 
@@ -42,18 +46,27 @@ There are none.
 - The newest routes apply to every case that has no decision yet, even one that qualified before.
 - A bursar who has a case may publish routes, even ones that make them qualify.
 - A condition can be met by a no, as for "Does a sponsor pay your fees?". Routes that share a condition want the same answer to it.
-- An answer belongs to the exact words of its question. A reworded question is asked afresh, but a new hint changes nothing. If the old words come back, so does the answer.
+- An answer belongs to the exact words of its question. A reworded question is asked afresh, but a new hint changes nothing. If the old words come back, so does the answer. A check belongs to those words in the same way, and is still there after a reopening.
+- A check is Yes, No or Couldn't confirm, with a source. Any clerk or bursar can replace one, or withdraw it with a reason. A source or a reason has up to 500 characters, and can't be blank.
+- A try at a check is refused, and says who changed it, if that check has changed since the clerk began, even if it was changed back. The try after that works. A change to the answer, or to another check, doesn't stop it.
+- Replacing a check starts its 168 hours again, even if the finding is the same. A student who changes their answer doesn't start them again.
+- A check that was being withdrawn when its question left the routes can still be withdrawn.
+- Both sides see an answer beside its check, with the source, the author and the date. The student can still change the answer, and is told that the check counts instead. While a "Couldn't confirm" could change the result, they're told that the office needs proof.
+- The bursar marks a condition "Must be checked" in the draft, and publishes that like any other change. A mark changes no result, so it adds no line and sends no mail.
+- A student who qualifies but can't yet be granted is told that the office has checks to make. Their case is under "Needs checking" and not "Ready to decide", and its screen lists what's left to check on each wholly met route. A refusal needs no checks, and a grant doesn't wait for objections.
+- A case that's waiting for objections is under "Ready to decide". Its row, its screen and the student's screen give the earliest time that it can be refused, to the second, until the server's clock reaches it. The student objects by writing.
+- A check doesn't count as a reply, and doesn't move a case's "Last change".
 - A question on an open route is skipped if another open route needs only some of the same facts, and not that one.
 - Questions that bear on the most routes come first, and then those that are nearest to finishing one.
 - A student can change any answer until the final decision, within the daily limit below. An answer to a question that they haven't been asked is refused.
 - A delayed answer loses to a later one, unless the student has meanwhile changed that answer and changed it back on another device. Then it's saved, and the history shows it.
 - There's no step to submit. A case begins with its first answer, and the office sees it from then on.
-- A history shows messages, changed answers, decisions, reopenings, and any change of result that new routes caused. The student sees all of it, and can still write after a decision. The first release's lines stay as they are.
+- A history shows messages, changed answers, checks, decisions, reopenings, and any change of result that new routes caused. The student sees all of it, and can still write after a decision. The first release's lines stay as they are.
 - Once a student has sent 200 messages and changed answers in 24 hours, they have to wait before sending another, so that nobody can fill the disk. They can still answer a new question. The office isn't limited, and its lines don't count against them.
 - A student is emailed whenever the office adds to their history. The mail never says what happened.
 - A student's message is under "Needs a reply" until a clerk replies or clears it. If it came after the clerk opened the case, their first try at either is refused and says so.
-- A case that's under "Needs a reply" stays in its other pile too, and can be reopened. Its screen says by the decision why it can't be decided. A try that's already under way is refused with that reason, and the clerk's note is kept.
-- If a case gets a new answer, new routes or a reopening while it's on a clerk's screen, their next try at finalizing it is refused and says why, even if they watched it change. The try after that works. A try that's refused for a waiting message doesn't count as that one.
+- A case that's under "Needs a reply" stays in its other pile too, and can be reopened. An open case's screen warns of the message once, by the decision if one is offered, and only until it's dealt with. A try that's already under way is refused with that same warning, and the clerk's note is kept.
+- If a case gets a new answer, a change to its checks, new routes or a reopening while it's on a clerk's screen, their next try at finalizing it is refused and says why, even if they watched it change. The try after that works. A try that's refused for a waiting message doesn't count as that one. A check that was made on that screen doesn't stop it.
 - A reopened case comes under the newest routes, and its history says so if they change its result. A clerk's screen from before the reopening can't finalize it.
 - The spreadsheet has one row for each case that has ever been decided, and is offered once there's one. While a case is reopened, "Decision" is `reopened`, the date and "Decided by" are those of its latest reopening, and "Edition" is empty. "Earlier decisions" has each one that a reopening withdrew, oldest first, as in `granted; refused`.
 - No two conditions have the same question, and no two routes the same name. For this, case is ignored, any run of spaces, tabs or line breaks counts as one space, and those at either end and characters with no width count for nothing.
