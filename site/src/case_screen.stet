@@ -37,9 +37,6 @@ view CaseScreen(id: Text) at "/cases/{id}" in Shell {
         <FinalDecision decision={decision} file={@file}/>
         if @review.may_reopen { <ReopenForm basis={@review.basis}/> }
       } else {
-        if @review.has_unread {
-          <p class="alert warning">"There's a message below that needs a reply."</p>
-        }
         <OpenCase file={@file} is_own={@review.is_own}/>
       }
       <DecisionForm

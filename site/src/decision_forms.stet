@@ -1,5 +1,6 @@
 // The forms that finalize a case and reopen one.
 import calls
+import notices
 import widgets/dialog
 import ../../share/verdict { verdict_for }
 import ../../src/cases { CaseFile }
@@ -32,6 +33,16 @@ pub view DecisionForm(file: CaseFile, basis: Basis, is_own: Bool, has_unread: Bo
     }
   }
 
+  // The warnings below already say this, and unlike an error they go once it's no longer true. A
+  // `catch` won't do, since a refusal is shown anyway if its form has gone.
+  task drop_repeated_warning {
+    restart on notices.all
+
+    for notice in notices.all {
+      if notice.code == "needs_reply" { notice.choose(:dismiss) }
+    }
+  }
+
   if file.decision is none and @result is not :undecided and not is_own {
     <form class="card" on.submit={await finalize(if @is_granting { :granted } else { :refused })}>
       <h2>"Final decision"</h2>
@@ -40,8 +51,8 @@ pub view DecisionForm(file: CaseFile, basis: Basis, is_own: Bool, has_unread: Bo
         <textarea rows="2" maxlength="2000" value={edit @note}></textarea>
       </label>
       if has_unread {
-        <p class="alert warning">
-          "A message below needs a reply. Reply, or say that none is needed, before you decide."
+        <p class="alert warning" role="alert">
+          "{file.name}'s message needs a reply first. Reply below, or say that none is needed."
         </p>
       }
       <footer>
@@ -50,6 +61,8 @@ pub view DecisionForm(file: CaseFile, basis: Basis, is_own: Bool, has_unread: Bo
         </button>
       </footer>
     </form>
+  } else if file.decision is none and has_unread {
+    <p class="alert warning">"There's a message below that needs a reply."</p>
   }
 }
 

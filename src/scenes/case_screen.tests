@@ -230,8 +230,7 @@ test "a dialog that says Grant never refuses a case whose result turned while it
   })
 }
 
-const needs_a_reply =
-  "A message below needs a reply. Reply, or say that none is needed, before you decide."
+const needs_a_reply = "di's message needs a reply first. Reply below, or say that none is needed."
 
 test "a message that comes while the clerk is confirming stops the decision, and keeps their note" {
   play(() => {
@@ -268,6 +267,30 @@ test "a case that needs a reply says so by the decision, and is granted once tha
     expect not office.is_visible(needs_a_reply)
     grant(office)
     expect own_case(di).decision?.note == "Well done."
+  })
+}
+
+fn warnings_of_a_message(tab: BrowserTab) -> Int {
+  tab.screen().split_text("needs a reply").list().size - 1
+}
+
+test "a waiting message is warned of once, and only until it's dealt with" {
+  play(() => {
+    (bursar, di) = (open_one_route(), yes_to_both("di"))
+    office = open_case(new_clerk(), di)
+    office.click("Grant the waiver")
+    di.send(Server.history.write("Wait"))
+
+    // An unsettled case loses its form, and its dialog too if the screen has time to follow.
+    (answer, pause) = each<(verdict.Answer, Duration)>((:yes, 0s), (:yes, 15s), (:not_sure, 0s))
+    say(di, "B?", answer)
+    wait(pause)
+    office.click("Grant")
+    expect own_case(di).decision is none and warnings_of_a_message(office) == 1
+
+    bursar.send(Server.history.mark_read(own_case(di).student_id, unread_of(di)))
+    wait(15s)
+    expect warnings_of_a_message(office) == 0
   })
 }
 
