@@ -7,7 +7,7 @@ import server/private_rows { Private, Reader }
 import server/store
 import ./roles
 import ./roles { Role }
-import ./state { Case, Decision, Edition, Event, State }
+import ./state { Case, CaseChecks, Decision, Edition, Event, State }
 
 // Everyone who is signed in may read what has been published.
 pub fn current_edition(db: State, _user: User) -> Edition? { db.editions.get(db.current_edition()) }
@@ -29,6 +29,12 @@ fn reader_for(user: User, student_id: Str) -> Reader {
 pub fn case(db: State, user: User, student_id: Str) -> Case? {
   reader = reader_for(user, student_id)
   open(reader, try db.cases.get(student_id))
+}
+
+pub fn checks(db: State, user: User, student_id: Str) -> CaseChecks {
+  reader = reader_for(user, student_id)
+  stored = db.checks.get(student_id) else return CaseChecks {}
+  open(reader, stored)
 }
 
 pub fn decision(db: State, user: User, student_id: Str) -> Decision? {

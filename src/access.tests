@@ -48,6 +48,7 @@ fn set_up_users(name: Str) -> Customer {
     staff_only: [
       "/_calls/people/*", "/_calls/draft/*", "/_calls/publishing/*", "/_calls/decisions/*",
       "/_calls/queue/*", "/decisions.csv", "/_calls/history/mark_read", "/_calls/history/reply",
+      "/_calls/checks/*",
     ],
     refused: [(signed_out, "/_calls/account/me"), (clerk, only_for_bursars)],
     leavers: [(leaver, bursar.new_call(Server.people.set_disabled(leaver_id, true)))],

@@ -3,18 +3,23 @@ import calls { Seen }
 import server/backend { Tx, User }
 import server/private_rows { Private }
 import ../share/asking
+import ../share/checking { Checks, facts_from }
 import ../share/scheme { Route, Routes }
 import ../share/verdict
 import ../share/verdict { Answer, Answers }
 import ./access
 import ./account
 import ./history
-import ./state { Case, Outcome, State }
+import ./state { Case, CheckChange, Outcome, State }
 
 pub data Ruling { outcome: Outcome, clerk: Text, note: Text, at: Moment }
 
-// All that the page needs to show where a student stands. `changed_at` is none until their first
-// answer.
+// The last change to a question's check. If the check is still there, that's who made it.
+pub data LastChange { number: Int, author: Text }
+
+// All that the page needs to show where a student stands. `answers` are the student's own, and
+// `facts` are what counts, with each check in the place of its answer. `changed_at` is none until
+// their first answer.
 pub data CaseFile {
   student_id: Text,
   name: Text,
@@ -24,6 +29,10 @@ pub data CaseFile {
   answers: Answers,
   revision: Int,
   changed_at: Moment?,
+  checks: Checks,
+  check_changes: Map<Text, LastChange>,
+  check_revision: Int,
+  facts: Answers,
   decision: Ruling?,
   reopenings: Int,
 }
@@ -45,15 +54,20 @@ pub fn file_of(db: State, user: User, student_id: Str) -> CaseFile? {
   case = access.case(db, user, student_id)
   decision = access.decision(db, user, student_id)
   edition = decision?.edition else db.current_edition()
+  (answers, checked) = (case?.answers else Answers(), access.checks(db, user, student_id))
   CaseFile {
     student_id,
     name: account.name_of(db, student_id),
     email: case?.email else "",
     edition,
     routes: try db.editions.get(edition)?.routes,
-    answers: case?.answers else Answers(),
+    answers,
     revision: case?.revision else 0,
     changed_at: case?.changed_at,
+    checks: checked.checks,
+    check_changes: with_names(checked.last_changes, db),
+    check_revision: checked.revision,
+    facts: facts_from(answers, checked.checks),
     decision: decision.map(it => Ruling {
       outcome: it.outcome,
       clerk: account.name_of(db, it.clerk_id),
@@ -62,6 +76,16 @@ pub fn file_of(db: State, user: User, student_id: Str) -> CaseFile? {
     }),
     reopenings: access.reopenings(db, user, student_id),
   }
+}
+
+fn with_names(changes: Map<Text, CheckChange>, db: State) -> Map<Text, LastChange> {
+  var named = Map<Text, LastChange>()
+  for question, change in changes {
+    author = account.name_of(db, change.author_id)
+    named[question] = LastChange { number: change.number, author }
+  }
+
+  named
 }
 
 // For the office, which only deals with students who have begun.
@@ -86,6 +110,9 @@ pub spec fn is_as_saved(file: CaseFile, db: State) -> Bool {
   db.saved_case(file.student_id) is some(case)
     and identical(file.answers, case.answers)
     and file.revision == case.revision
+    and identical(file.checks, db.saved_checks(file.student_id).checks)
+    and file.check_revision == db.saved_checks(file.student_id).revision
+    and identical(file.facts, db.saved_facts(file.student_id))
     and file.decision?.outcome == decision?.outcome
     and (file.decision is none) == (db.decisions.row(file.student_id) is none)
     and file.edition == edition_for(file.student_id, db)
@@ -103,6 +130,7 @@ export mutation answer(user: User, edit db: State, edit tx: Tx, seen: Seen<Entry
   spec is_caller = user.id == old tx.user_id
   spec pressed = seen.value.question
   spec earlier = (old db).saved_answers(user.id)
+  spec facts = (old db).saved_facts(user.id)
   spec is_open = (old db).decisions.row(user.id) is none
   spec is_over_limit = earlier.has(pressed) and (old db).is_at_daily_limit(user.id, old tx.now)
 
@@ -121,16 +149,16 @@ export mutation answer(user: User, edit db: State, edit tx: Tx, seen: Seen<Entry
         and (old db).newest_routes() is some(routes)
         and (earlier.get(pressed) == answer
           or (earlier.get(pressed) == seen.value.answer
-            and is_wanted(pressed, routes, earlier)
+            and is_wanted(pressed, routes, earlier, facts)
             and not is_over_limit)))
   }
 
   // The office never learns a new fact that's only on closed routes, or once the result is settled.
   claim if succeeds and is_caller and not earlier.has(pressed) {
     (old db).newest_routes() is some(routes)
-      and not (any route in routes { verdict.is_wholly_met(route, earlier) })
+      and not (any route in routes { verdict.is_wholly_met(route, facts) })
       and any route in routes {
-        has_question(route, pressed) and not verdict.has_definite_failure(route, earlier)
+        has_question(route, pressed) and not verdict.has_definite_failure(route, facts)
       }
   }
 
@@ -167,8 +195,8 @@ export mutation answer(user: User, edit db: State, edit tx: Tx, seen: Seen<Entry
 }
 
 // Whether it's being asked, or has been answered and is still on a route.
-spec fn is_wanted(question: Str, routes: [Route], answers: Answers) -> Bool {
-  (any asked in asking.deciding_conditions(routes, answers) { asked.question == question })
+spec fn is_wanted(question: Str, routes: [Route], answers: Answers, facts: Answers) -> Bool {
+  (any asked in asking.deciding_conditions(routes, facts) { asked.question == question })
     or (answers.has(question) and any route in routes { has_question(route, question) })
 }
 
@@ -182,8 +210,7 @@ fn check_is_wanted(file: CaseFile, question: Str) {
     fail calls.invalid("The bursar has changed that question, so your answer wasn't saved.")
   }
 
-  is_asked =
-    asking.deciding_conditions(file.routes, file.answers).any(it => it.question == question)
+  is_asked = asking.deciding_conditions(file.routes, file.facts).any(it => it.question == question)
   if not is_asked and not file.answers.has(question) {
     fail calls.invalid("That question can't change your result now, so your answer wasn't saved.")
   }

@@ -12,14 +12,21 @@ import ./state { Decision, State }
 pub type Note = state.Note
 pub type Outcome = state.Outcome
 
-// What the clerk had in front of them: which answers, under which routes, and after how many
-// reopenings.
-pub data Basis { student_id: Text, revision: Int, edition: Int, reopenings: Int }
+// What the clerk had in front of them: which answers and checks, under which routes, and after how
+// many reopenings.
+pub data Basis {
+  student_id: Text,
+  revision: Int,
+  check_revision: Int,
+  edition: Int,
+  reopenings: Int,
+}
 
 fn Basis.new(file: CaseFile) -> Basis {
   Basis {
     student_id: file.student_id,
     revision: file.revision,
+    check_revision: file.check_revision,
     edition: file.edition,
     reopenings: file.reopenings,
   }
@@ -28,6 +35,7 @@ fn Basis.new(file: CaseFile) -> Basis {
 // Whether nothing has happened to the case since a screen was given this.
 spec fn is_current(basis: Basis, db: State) -> Bool {
   db.saved_case(basis.student_id)?.revision == basis.revision
+    and basis.check_revision == db.saved_checks(basis.student_id).revision
     and basis.edition == cases.edition_for(basis.student_id, db)
     and basis.reopenings == db.saved_reopenings(basis.student_id)
 }
@@ -72,7 +80,7 @@ export mutation decide(
         and (old db).saved_unread(id) is none
         and is_current(seen.value, old db)
         and (old db).newest_routes() is some(routes)
-        and verdict_for(routes, (old db).saved_answers(id)) == wanted)
+        and verdict_for(routes, (old db).saved_facts(id)) == wanted)
   }
 
   claim if succeeds {
@@ -108,9 +116,10 @@ fn check_can_finalize(file: CaseFile, has_unread: Bool, basis: Basis, outcome: O
     == (file.decision is none
       and not has_unread
       and basis.revision == file.revision
+      and basis.check_revision == file.check_revision
       and basis.edition == file.edition
       and basis.reopenings == file.reopenings
-      and verdict_for(file.routes, file.answers)
+      and verdict_for(file.routes, file.facts)
         == (if outcome == :granted { :qualifies } else { :does_not_qualify }))
 
   if file.decision is some(decision) {
@@ -126,6 +135,10 @@ fn check_can_finalize(file: CaseFile, has_unread: Bool, basis: Basis, outcome: O
     fail calls.invalid("{file.name} has changed an answer since you looked. Check the case again.")
   }
 
+  if basis.check_revision != file.check_revision {
+    fail calls.invalid("A check has changed since you looked. Look at the case again.")
+  }
+
   if basis.edition != file.edition {
     fail calls.invalid("New routes have been published since you looked. Check the case again.")
   }
@@ -134,7 +147,7 @@ fn check_can_finalize(file: CaseFile, has_unread: Bool, basis: Basis, outcome: O
     fail calls.invalid("The bursar has reopened this case since you looked. Check it again.")
   }
 
-  match (verdict_for(file.routes, file.answers), outcome) {
+  match (verdict_for(file.routes, file.facts), outcome) {
     (:qualifies, :granted) | (:does_not_qualify, :refused) => return
     (:undecided, _) => fail calls.invalid("This case is still undecided, so it can't be finalized.")
     else => fail calls.invalid("A decision has to agree with the student's answers.")
@@ -175,7 +188,7 @@ export mutation reopen(
 
   // The newest routes now apply. The reason goes last, so that it tops the student's screen.
   newest = db.editions.get(db.current_edition()) else panic("a decided case has an edition")
-  (was, now) = (verdict_for(file.routes, file.answers), verdict_for(newest.routes, file.answers))
+  (was, now) = (verdict_for(file.routes, file.facts), verdict_for(newest.routes, file.facts))
   result_line: Text? = if was == now {
     none
   } else {

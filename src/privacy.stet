@@ -31,6 +31,7 @@ spec fn is_student_with_same_case(user: User, one: State, other: State) -> Bool 
     and identical(one.names, other.names)
     and identical(one.editions, other.editions)
     and identical(one.cases.row(user.id), other.cases.row(user.id))
+    and identical(one.checks.row(user.id), other.checks.row(user.id))
     and identical(one.decisions.row(user.id), other.decisions.row(user.id))
     and one.saved_reopenings(user.id) == other.saved_reopenings(user.id)
     and one.saved_unread(user.id) == other.saved_unread(user.id)

@@ -49,7 +49,7 @@ fn changed_results(db: State, staff: Staff, routes: Routes) -> List<ChangedResul
 
     file = cases.existing_file(db, User.of_staff(staff), student_id)
     if file.decision is not none { continue }
-    (was, now) = (verdict_for(file.routes, file.answers), verdict_for(routes, file.answers))
+    (was, now) = (verdict_for(file.routes, file.facts), verdict_for(routes, file.facts))
     if was != now { changes.push(ChangedResult { student_id, was, now }) }
   }
 
@@ -59,12 +59,12 @@ fn changed_results(db: State, staff: Staff, routes: Routes) -> List<ChangedResul
 // Whether publishing `routes` would change the result of this student's open case in that way.
 spec fn would_change(change: ChangedResult, db: State, routes: Routes) -> Bool {
   ChangedResult { student_id, was, now } = change
-  db.saved_case(student_id) is some(case)
+  db.saved_case(student_id) is not none
     and db.editions.row(db.current_edition()) is some(edition)
     and db.decisions.row(student_id) is none
     and was != now
-    and was == verdict_for(edition.routes, case.answers)
-    and now == verdict_for(routes, case.answers)
+    and was == verdict_for(edition.routes, db.saved_facts(student_id))
+    and now == verdict_for(routes, db.saved_facts(student_id))
 }
 
 spec fn is_told(change: ChangedResult, db: State, before: State) -> Bool {

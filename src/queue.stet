@@ -49,10 +49,10 @@ export query list(staff: Staff, db: State, pile: Pile, query: Query) -> Queue {
   for student_id in cases.student_ids(db) {
     file = cases.existing_file(db, user, student_id)
     if file.was_ever_decided() { has_spreadsheet = true }
-    deciding = asking.deciding_conditions(file.routes, file.answers)
+    deciding = asking.deciding_conditions(file.routes, file.facts)
     rows.push(row_for(file, deciding, has_unread: access.unread(db, user, student_id) is not none))
     for condition in deciding {
-      if file.answers.has(condition.question) {
+      if file.facts.has(condition.question) {
         unsure_counts.get_or_insert(condition.question, 0) += 1
       }
     }
@@ -98,7 +98,7 @@ fn row_for(file: CaseFile, deciding: [Condition], has_unread: Bool) -> CaseRow {
 }
 
 fn stage_of(file: CaseFile) -> Stage {
-  match (file.decision?.outcome, verdict_for(file.routes, file.answers)) {
+  match (file.decision?.outcome, verdict_for(file.routes, file.facts)) {
     (some(:granted), _) => :granted
     (some(:refused), _) => :refused
     (none, :qualifies) => :qualifies
@@ -108,11 +108,11 @@ fn stage_of(file: CaseFile) -> Stage {
 }
 
 fn routes_met(file: CaseFile) -> Text {
-  file.routes.filter(it => route_standing(it, file.answers) == :met).map(it => it.name).join(", ")
+  file.routes.filter(it => route_standing(it, file.facts) == :met).map(it => it.name).join(", ")
 }
 
 fn whats_missing(file: CaseFile, deciding: [Condition]) -> Text {
-  unsure = deciding.count(it => file.answers.has(it.question))
+  unsure = deciding.count(it => file.facts.has(it.question))
   match (unsure, deciding.size - unsure) {
     (0, unanswered) => "{unanswered} unanswered"
     (_, 0) => "{unsure} not sure"

@@ -5,6 +5,7 @@ import server/verbs { Verbs }
 import ./account
 import ./account_mail
 import ./cases
+import ./checks
 import ./decisions
 import ./draft
 import ./editions
@@ -28,6 +29,7 @@ pub fn config() -> http.Config {
 pub fn add(edit router: backend.Router) {
   account.add_routes(edit router)
   cases.add_routes(edit router)
+  checks.add_routes(edit router)
   decisions.add_routes(edit router)
   draft.add_routes(edit router)
   editions.add_routes(edit router)

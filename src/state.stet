@@ -6,6 +6,7 @@ import server/private_rows
 import server/private_rows { Private, Reader }
 import server/saved_state
 import server/store
+import ../share/checking { Checks, facts_from }
 import ../share/scheme { Condition, RoutePlan, Routes }
 import ../share/verdict { Answer, Answers, Verdict, verdict_for }
 import ./roles { Role }
@@ -23,6 +24,20 @@ pub data Edition { routes: Routes, published_at: Moment }
 
 // A case begins with its first answer. `revision` goes up with each change to the answers.
 pub data Case { email: Text, answers: Answers, revision: Int, changed_at: Moment }
+
+// Who last recorded, replaced or withdrew a question's check, and the revision that it made.
+pub data CheckChange { number: Int, author_id: Text }
+
+// The office's checks on one case. `revision` goes up with each change to them. A question stays in
+// `last_changes` after its check is withdrawn, so that an older screen can't miss that.
+pub data CaseChecks {
+  checks: Checks = Checks(),
+  last_changes: Map<Text, CheckChange> = Map(),
+  revision: Int = 0,
+}
+
+pub type Reason = Text
+  where not it.is_blank() and it.char_count() <= 500, "Give a reason of up to 500 characters."
 
 pub type Outcome = granted | refused
 pub type Note = Text where it.char_count() <= 2_000, "Keep this to 2,000 characters."
@@ -46,6 +61,8 @@ pub type Happening =
   | decided(outcome: Outcome, note: Text)
   | reopened(reason: Text)
   | changed_routes(was: Verdict, now: Verdict)
+  | checked(question: Text, was: Answer?, now: Answer, source: Text)
+  | withdrew_check(question: Text, reason: Text)
 
 pub data Event { at: Moment, author_id: Text, what: Happening }
 
@@ -62,6 +79,7 @@ pub type State {
 
   // By the student's id, which is also each row's owner.
   pub cases: store.Table<Text, Private<Case>> = store.Table(),
+  pub checks: store.Table<Text, Private<CaseChecks>> = store.Table(),
   pub decisions: store.Table<Text, Private<Decision>> = store.Table(),
 
   // How often each student's case has been reopened. This and `unread` aren't `pub`, since even
@@ -98,8 +116,19 @@ pub State is saved_state.Stored {
   // This runs after every change, whichever mutation, job or sign-up made it. If a rule is broken,
   // nothing is saved. `stet prove` shows that no code can break one that has a `proved require`.
   fn rules(before: State, after: State, edit tx: saved_state.Tx) {
-    State { names, conditions, plans, editions, cases, decisions, reopenings, history, unread } =
-      after
+    State {
+      names,
+      conditions,
+      plans,
+      editions,
+      cases,
+      checks,
+      decisions,
+      reopenings,
+      history,
+      unread,
+    } = after
+
     is_staff = tx.role >= Role.clerk.rank()
     is_bursar = tx.role >= Role.bursar.rank()
 
@@ -180,7 +209,8 @@ pub State is saved_state.Stored {
       decision = stored.read(reader) else return false
       stored_case = cases.get(student_id) else return false
       case = stored_case.read(reader) else return false
-      decision.clerk_id == tx.user_id and after.supports(decision, case)
+      decision.clerk_id == tx.user_id
+        and after.supports(decision, case, after.checks_of(reader).checks)
     })
 
     kept_founded = tx.keeps_rule("a decision agrees with the latest answers and routes", is_founded)
@@ -237,7 +267,7 @@ pub State is saved_state.Stored {
       event = new_row?.read(reader) else return false
       event.author_id == tx.user_id
         and event.at == tx.now
-        and after.bears_out(event.what, before, reader)
+        and after.bears_out(event, before, reader)
     })
 
     kept_true = tx.keeps_rule("a line says what happened, who did it and when", is_true)
@@ -272,6 +302,43 @@ pub State is saved_state.Stored {
 
     kept_heard = tx.keeps_rule("a case isn't decided while it needs a reply", is_heard_first)
     proved require kept_heard
+
+    is_checked_by_office = checks.all_changes(before.checks, (student_id, _, new_row) => {
+      is_staff and student_id != tx.user_id and new_row?.owner == student_id
+    })
+
+    kept_checkers =
+      tx.keeps_rule("only staff check a case, and never their own", is_checked_by_office)
+    proved require kept_checkers
+
+    is_case_open = checks.all_changes(before.checks, (student_id, _, _) => {
+      not before.decisions.has(student_id) and not decisions.has(student_id)
+    })
+
+    kept_check_locks = tx.keeps_rule("the checks behind a decision are locked", is_case_open)
+    proved require kept_check_locks
+
+    is_check_counted = checks.all_changes(before.checks, (student_id, _, _) => {
+      reader = private_rows.read_as(student_id)
+      after.checks_of(reader).revision == before.checks_of(reader).revision + 1
+    })
+
+    kept_check_counted =
+      tx.keeps_rule("each change to a case's checks gives them the next revision", is_check_counted)
+    proved require kept_check_counted
+
+    // The rule on what a line says does the rest: it has to give the check as it's saved.
+    is_check_told = checks.all_changes(before.checks, (student_id, _, _) => {
+      reader = private_rows.read_as(student_id)
+      (was, now) = (before.checks_of(reader), after.checks_of(reader))
+      was.all_questions(now, question => {
+        was.agrees_on(question, now)
+          or after.gained_line(before, reader, what => what.checked_question() == question)
+      })
+    })
+
+    kept_check_told = tx.keeps_rule("each change to a check has its line", is_check_told)
+    proved require kept_check_told
   }
 }
 
@@ -330,10 +397,10 @@ pub fn State.has_room_for_line(self, reader: Reader, now: Moment) -> Bool {
 
 // ## For the rules
 
-fn State.supports(self, decision: Decision, case: Case) -> Bool {
+fn State.supports(self, decision: Decision, case: Case, checks: Checks) -> Bool {
   if decision.revision != case.revision or decision.edition != @current_edition() { return false }
   edition = @editions.get(decision.edition) else return false
-  match verdict_for(edition.routes, case.answers) {
+  match verdict_for(edition.routes, facts_from(case.answers, checks)) {
     :qualifies => decision.outcome == :granted
     :does_not_qualify => decision.outcome == :refused
     :undecided => false
@@ -353,9 +420,9 @@ fn State.gained_line(
 }
 
 // Whether the change since `before` did this to the case of the reader's student.
-fn State.bears_out(self, what: Happening, before: State, reader: Reader) -> Bool {
+fn State.bears_out(self, event: Event, before: State, reader: Reader) -> Bool {
   (was_decided, is_decided) = (before.decisions.has(reader.owner), @decisions.has(reader.owner))
-  match what {
+  match event.what {
     :wrote(_) => @cases.has(reader.owner)
     :changed_answer(question, was, now) => was != now
       and before.answers_of(reader).get(question) == was
@@ -371,7 +438,48 @@ fn State.bears_out(self, what: Happening, before: State, reader: Reader) -> Bool
       and (was_decided or @current_edition() > before.current_edition())
       and before.result_of(reader) == was
       and @result_of(reader) == now
+    :checked(question, was, now, source) => {
+      (earlier, later) = (before.checks_of(reader), @checks_of(reader))
+      check = later.checks.get(question) else return false
+      later.follows(earlier, question, event.author_id)
+        and earlier.checks.get(question)?.finding == was
+        and check.finding == now
+        and check.source == source
+        and check.at == event.at
+        and @answers_of(reader).has(question)
+        and @editions.get(@current_edition()) is some(edition)
+        and edition.routes.any(route => route.conditions.any(it => it.question == question))
+    }
+    :withdrew_check(question, _) => {
+      (earlier, later) = (before.checks_of(reader), @checks_of(reader))
+      later.follows(earlier, question, event.author_id)
+        and earlier.checks.has(question)
+        and not later.checks.has(question)
+    }
   }
+}
+
+fn Happening.checked_question(self) -> Text? {
+  if self is :checked(question, _, _, _) | :withdrew_check(question, _) { question } else { none }
+}
+
+// Whether these are the next revision, and name this author for the change to that question.
+fn CaseChecks.follows(self, earlier: CaseChecks, question: Str, author_id: Str) -> Bool {
+  @revision == earlier.revision + 1
+    and @last_changes.get(question) == CheckChange { number: @revision, author_id }
+}
+
+fn CaseChecks.agrees_on(self, question: Str, other: CaseChecks) -> Bool {
+  @checks.get(question) == other.checks.get(question)
+    and @last_changes.get(question) == other.last_changes.get(question)
+}
+
+// Whether this is true of each question that either of the two has anything on.
+fn CaseChecks.all_questions(self, other: CaseChecks, holds: fn(Str) -> Bool) -> Bool {
+  @checks.all((question, _) => holds(question))
+    and @last_changes.all((question, _) => holds(question))
+    and other.checks.all((question, _) => holds(question))
+    and other.last_changes.all((question, _) => holds(question))
 }
 
 // Under the edition that the case was decided under, or else the one that's in force.
@@ -380,7 +488,7 @@ fn State.result_of(self, reader: Reader) -> Verdict? {
   edition = try @editions.get(decided?.read(reader)?.edition else @current_edition())
   stored = try @cases.get(reader.owner)
   case = try stored.read(reader)
-  verdict_for(edition.routes, case.answers)
+  verdict_for(edition.routes, facts_from(case.answers, @checks_of(reader).checks))
 }
 
 fn State.answers_of(self, reader: Reader) -> Answers {
@@ -388,6 +496,13 @@ fn State.answers_of(self, reader: Reader) -> Answers {
 
   stored = @cases.get(reader.owner) else return Answers()
   stored.read(reader)?.answers else Answers()
+}
+
+fn State.checks_of(self, reader: Reader) -> CaseChecks {
+  claim identical(result, @saved_checks(reader.owner))
+
+  stored = @checks.get(reader.owner) else return CaseChecks {}
+  stored.read(reader) else CaseChecks {}
 }
 
 // ## What's inside a student's rows, for claims
@@ -398,6 +513,14 @@ pub spec fn State.saved_case(self, student_id: Str) -> Case? {
 
 pub spec fn State.saved_answers(self, student_id: Str) -> Answers {
   @saved_case(student_id)?.answers else Answers()
+}
+
+pub spec fn State.saved_checks(self, student_id: Str) -> CaseChecks {
+  @checks.row(student_id)?.read(private_rows.read_as(student_id)) else CaseChecks {}
+}
+
+pub spec fn State.saved_facts(self, student_id: Str) -> Answers {
+  facts_from(@saved_answers(student_id), @saved_checks(student_id).checks)
 }
 
 pub spec fn State.newest_routes(self) -> Routes? { @editions.row(@current_edition())?.routes }

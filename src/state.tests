@@ -1,6 +1,7 @@
 // These tests break each rule in `State.rules` on purpose. The mutations never do, so nothing else
 // would notice if a rule were weakened or removed. Where a change could break several rules, they
 // name the one that they mean.
+import ../share/checking { Check }
 import ../share/scheme { Condition, Route }
 
 pub fn empty_state() -> State { State {} }
@@ -63,7 +64,10 @@ pub fn sample_state() -> State {
 
 // Returns the first rule that this person would break by making this edit to the sample.
 fn broken_rule(user_id: Str, role: Role, make_edit: fn(edit State)) -> Text? {
-  before = sample_state()
+  broken_from(sample_state(), user_id, role, make_edit)
+}
+
+fn broken_from(before: State, user_id: Str, role: Role, make_edit: fn(edit State)) -> Text? {
   var after = copy before, tx = saved_state.fake_tx(user_id, Moment.epoch(), role.rank())
   make_edit(edit after)
   saved_state.run_rules(before, after, edit tx)
@@ -395,4 +399,100 @@ test "a student has room for a line unless they've sent 200 themselves in a day"
     expect db.has_room_for_line(private_rows.read_as("ann"), now)
       == (sent_at.count(at => now - at < 24h) < 200)
   }
+}
+
+// ## Checks
+
+// A case's checks once someone has made the first, of "In care?".
+fn first_check(finding: Answer, by: Str = "cal", at: Moment = Moment.epoch()) -> CaseChecks {
+  var row = CaseChecks { revision: 1 }
+  row.checks["In care?"] = Check { finding, source: "A list", at }
+  row.last_changes["In care?"] = CheckChange { number: 1, author_id: by }
+  row
+}
+
+fn save_with_line(edit db: State, student_id: Str, row: CaseChecks, by: Str = "cal") {
+  db.checks.put(student_id, Private(student_id, row))
+  add_line(edit db, student_id, by, :checked("In care?", none, :yes, "A list"))
+}
+
+test "only staff check a case, and never their own" {
+  rule = "only staff check a case, and never their own"
+  for role in Role.all {
+    expect is_allowed("cal", role, db => save_with_line(edit db, "cy", first_check(:yes)))
+      == (role is not :student)
+    own = first_check(:yes, by: "cy")
+    expect broken_rule("cy", role, db => save_with_line(edit db, "cy", own, by: "cy")) == rule
+  }
+
+  expect broken_rule("bo", :student, db => db.checks.put("cy", Private("cy", CaseChecks {})))
+    == rule
+  expect broken_rule("cal", :clerk, db => db.checks.put("cy", Private("bo", CaseChecks {}))) == rule
+}
+
+test "the checks behind a decision are locked" {
+  rule = "the checks behind a decision are locked"
+  expect broken_rule("cal", :clerk, db => save_with_line(edit db, "di", first_check(:yes))) == rule
+  expect rule == broken_rule("cal", :clerk, db => {
+    db.checks.put("bo", Private("bo", first_check(:no)))
+    record(edit db, decision_on("bo", :refused))
+  })
+}
+
+test "each change to a case's checks gives them the next revision" {
+  row = CaseChecks { revision: each(0, 2) }
+  expect broken_rule("cal", :clerk, db => db.checks.put("cy", Private("cy", row)))
+    == "each change to a case's checks gives them the next revision"
+}
+
+// As `broken_rule`, for a clerk, from a sample in which Dee has checked that student's answer.
+fn broken_after_check(student_id: Str, finding: Answer, make_edit: fn(edit State)) -> Text? {
+  var before = sample_state()
+  before.checks.put(student_id, Private(student_id, first_check(finding, by: "dee")))
+  broken_from(before, "cal", :clerk, make_edit)
+}
+
+test "each change to a check has its line" {
+  rule = "each change to a check has its line"
+  expect broken_rule("cal", :clerk, db => db.checks.put("cy", Private("cy", first_check(:yes))))
+    == rule
+
+  // It's changed, backdated, put in another name, or taken away.
+  row = each(
+    first_check(:no, by: "dee"),
+    first_check(:yes, by: "dee", at: Moment.epoch() - 168h),
+    first_check(:yes),
+    CaseChecks { last_changes: first_check(:yes, by: "dee").last_changes },
+  )
+  changed = Private("cy", CaseChecks { ..row, revision: 2 })
+  expect broken_after_check("cy", :yes, db => db.checks.put("cy", changed)) == rule
+}
+
+test "a check's line gives it as it's saved, on a question that's been answered and is asked" {
+  wrong = each(
+    first_check(:no),
+    first_check(:yes, by: "dee"),
+    first_check(:yes, at: Moment.epoch() - 168h),
+  )
+  expect broken_rule("cal", :clerk, db => save_with_line(edit db, "cy", wrong)) == true_lines
+  expect broken_rule("cal", :clerk, db => save_with_line(edit db, "nobody", first_check(:yes)))
+    == true_lines
+  expect true_lines == broken_rule("cal", :bursar, db => {
+    db.editions.put(2, edition_asking("A carer?"))
+    save_with_line(edit db, "cy", first_check(:yes))
+  })
+}
+
+test "a line can't tell of a check or a withdrawal that the change didn't bring" {
+  what = each<Happening>(
+    :checked("In care?", :yes, :yes, "A list"),
+    :withdrew_check("In care?", "A slip"),
+  )
+  expect broken_after_check("cy", :yes, db => add_line(edit db, "cy", "cal", what)) == true_lines
+}
+
+test "a decision goes by a check, and not by the answer that it replaces" {
+  expect broken_after_check("bo", :yes, db => record(edit db, decision_on("bo", :granted))) is none
+  expect broken_after_check("bo", :yes, db => record(edit db, decision_on("bo", :refused)))
+    == "a decision agrees with the latest answers and routes"
 }

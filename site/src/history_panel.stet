@@ -2,7 +2,7 @@
 import widgets/relative_time { RelativeTime }
 import ../../src/history { Happening, Line, Message }
 import ./first_look { first_look }
-import ./wording { answer_label, verdict_label }
+import ./wording { answer_label, finding_label, verdict_label }
 
 pub view HistoryPanel(student_id: Text, is_office: Bool) {
   live newest = Server.history.lines(student_id, "")
@@ -31,7 +31,7 @@ pub view LatestNews(student_id: Text) {
       and line.what is not :decided(_, _) {
     <div class="alert warning news">
       <p><b>{line.author}</b>" {summary(line.what)}"</p>
-      if line.what is :wrote(text) | :reopened(text) { <p class="written">{text}</p> }
+      if written_with(line.what) is some(text) { <p class="written">{text}</p> }
     </div>
   }
 }
@@ -97,8 +97,7 @@ view HistoryLine(line: Line) {
       <span><b>{line.author}</b>" {summary(line.what)}"</span>
       <RelativeTime at={line.at} is_past={true}/>
     </p>
-    if line.what is :wrote(text) | :reopened(text) { <p class="written">{text}</p> }
-    if line.what is :decided(_, note) and not note.is_blank() { <p class="written">{note}</p> }
+    if written_with(line.what) is some(text) { <p class="written">{text}</p> }
   </li>
 }
 
@@ -110,5 +109,18 @@ fn summary(what: Happening) -> Text {
     :decided(outcome, _) => "{outcome.name} the waiver"
     :reopened(_) => "reopened the case"
     :changed_routes(was, now) => "applied new routes, which changed the result from “{verdict_label(was)}” to “{verdict_label(now)}”"
+    :checked(question, none, now, _) => "checked “{question}”: {finding_label(now)}"
+    :checked(question, some(was), now, _) =>
+      "replaced the check of “{question}”: {finding_label(now)}, in place of {finding_label(was)}"
+    :withdrew_check(question, _) => "withdrew the check of “{question}”"
+  }
+}
+
+fn written_with(what: Happening) -> Text? {
+  match what {
+    :wrote(text) | :reopened(text) | :withdrew_check(_, text) => text
+    :decided(_, note) => if note.is_blank() { none } else { note }
+    :checked(_, _, _, source) => "Source: {source}"
+    :changed_answer(_, _, _) | :changed_routes(_, _) => none
   }
 }

@@ -8,6 +8,12 @@ pub table answer_label(answer: Answer) -> Str {
   :not_sure => "Not sure"
 }
 
+pub table finding_label(finding: Answer) -> Str {
+  :yes      => "Yes"
+  :no       => "No"
+  :not_sure => "Couldn't confirm"
+}
+
 pub table verdict_label(result: Verdict) -> Str {
   :qualifies        => "Qualifies"
   :does_not_qualify => "Doesn't qualify"
