@@ -71,6 +71,8 @@ fieldset[name=code] { display: contents }
 .entries > li > div:first-child { flex: 1 1 16rem; overflow-wrap: anywhere }
 .entries .answer-buttons { flex: none }
 .entries [aria-pressed=true] { background: var(--primary); color: var(--primary-foreground) }
+.check { display: grid; flex: 1 1 100%; gap: .125rem; max-width: none; margin: 0; padding: .125rem 0 .125rem .75rem; border-inline-start: 3px solid var(--primary); font-size: .875rem }
+.check small { color: var(--muted-foreground) }
 
 .route-map .route { padding: 1rem }
 .route-map li { font-size: .875rem }

@@ -45,19 +45,19 @@ view CaseScreen(id: Text) at "/cases/{id}" in Shell {
         is_own={@review.is_own}
         has_unread={@review.has_unread}
       />
-      <AnswerList routes={@file.routes} answers={@file.answers}/>
+      <AnswerList file={@file}/>
       <HistoryPanel student_id={id} is_office={not @review.is_own}/>
     </div>
-    <aside><RouteMap routes={@file.routes} answers={@file.answers}/></aside>
+    <aside><RouteMap routes={@file.routes} facts={@file.facts} checks={@file.checks}/></aside>
   </div>
 }
 
 view OpenCase(file: CaseFile, is_own: Bool) {
-  live result = verdict_for(file.routes, file.answers)
+  live result = verdict_for(file.routes, file.facts)
 
   match @result {
     :qualifies => <Banner tone={:met} title="Qualifies">
-      "Every condition of {routes_that_are(:met, file.routes, file.answers)} is met."
+      "Every condition of {routes_that_are(:met, file.routes, file.facts)} is met."
     </Banner>
     :does_not_qualify => <Banner tone={:failed} title="Doesn't qualify">
       "Every route has a definite failure."
@@ -82,13 +82,15 @@ view MissingFacts(file: CaseFile) {
   <section>
     <h2>"What could decide it"</h2>
     <ul class="list entries missing">
-      for condition in asking.in_asking_order(file.routes, file.answers) key condition.question {
+      for condition in asking.in_asking_order(file.routes, file.facts) key condition.question {
         <li>
           <div>
             <span>{condition.question}</span>
             if not condition.hint.is_blank() { <small>{condition.hint}</small> }
           </div>
-          if file.answers.has(condition.question) {
+          if file.checks.has(condition.question) {
+            <span class="badge warning">"Couldn't confirm"</span>
+          } else if file.answers.has(condition.question) {
             <span class="badge warning">"Not sure"</span>
           } else {
             <span class="badge">"Unanswered"</span>

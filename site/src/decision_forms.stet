@@ -11,7 +11,7 @@ import ./first_look { first_look }
 // or decided and reopened.
 pub view DecisionForm(file: CaseFile, basis: Basis, is_own: Bool, has_unread: Bool) {
   live look = first_look(basis)
-  live result = verdict_for(file.routes, file.answers)
+  live result = verdict_for(file.routes, file.facts)
   live is_granting = @result is :qualifies
   var note = ""
 

@@ -38,12 +38,14 @@ view MyCase(file: CaseFile) {
       <LatestNews student_id={file.student_id}/>
       if file.decision is some(decision) {
         <FinalDecision decision={decision} file={file}/>
-        <AnswerList routes={file.routes} answers={file.answers}/>
+        <AnswerList file={file}/>
       } else {
-        <Result routes={file.routes} answers={file.answers}/>
+        <Result routes={file.routes} facts={file.facts}/>
         <Questionnaire
           routes={file.routes}
           answers={file.answers}
+          checks={file.checks}
+          check_changes={file.check_changes}
           on.choose={
             shown = Entry { question: value.question, answer: value.was }
             // allow(unchecked-edit): The student picks the answer itself, and `shown` only stops a late one.
@@ -55,6 +57,6 @@ view MyCase(file: CaseFile) {
         <HistoryPanel student_id={file.student_id} is_office={false}/>
       }
     </div>
-    <aside><RouteMap routes={file.routes} answers={file.answers}/></aside>
+    <aside><RouteMap routes={file.routes} facts={file.facts} checks={file.checks}/></aside>
   </div>
 }

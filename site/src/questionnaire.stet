@@ -1,17 +1,26 @@
 // The next question, the facts that are worth finding out, and the answers so far.
 import ../../share/asking
+import ../../share/checking { Check, Checks, facts_from }
 import ../../share/scheme { Condition, Route }
 import ../../share/verdict { Answer, Answers }
-import ./answer_list { answered_conditions }
+import ../../src/cases { LastChange }
+import ./answer_list { CheckNote, answered_conditions }
 import ./wording { answer_label }
 
 // `was` is the answer that the screen showed when the student chose.
 pub data Choice { question: Text, was: Answer?, answer: Answer }
 
-pub view Questionnaire(routes: List<Route>, answers: Answers, on.choose: Choice) {
-  live deciding = asking.in_asking_order(routes, answers)
+pub view Questionnaire(
+  routes: List<Route>,
+  answers: Answers,
+  checks: Checks = Checks(),
+  check_changes: Map<Text, LastChange> = Map(),
+  on.choose: Choice,
+) {
+  live deciding = asking.in_asking_order(routes, facts_from(answers, checks))
   live unanswered = @deciding.filter(it => not answers.has(it.question))
-  live to_find_out = @deciding.filter(it => answers.has(it.question))
+  live to_prove = @deciding.filter(it => checks.has(it.question))
+  live to_find_out = @deciding.filter(it => answers.has(it.question) and not checks.has(it.question))
   live answered = answered_conditions(routes, answers).filter(it => not @deciding.has(it))
 
   if @unanswered.first() is some(next) {
@@ -22,6 +31,27 @@ pub view Questionnaire(routes: List<Route>, answers: Answers, on.choose: Choice)
       takes_focus={not answers.is_empty()}
       on.choose={await on.choose(value)}
     />
+  }
+  if not @to_prove.is_empty() {
+    <section class="to-prove">
+      <h2>"The office needs proof"</h2>
+      <p class="muted">
+        "It couldn't confirm these, and each could still change your result. Write to it below."
+      </p>
+      <ul class="list entries" tabindex="-1">
+        for condition in @to_prove key condition.question {
+          answer = answers.get(condition.question) else continue
+          <EntryRow
+            condition={condition}
+            answer={answer}
+            note={condition.hint}
+            check={checks.get(condition.question)}
+            change={check_changes.get(condition.question)}
+            on.choose={await on.choose(value)}
+          />
+        }
+      </ul>
+    </section>
   }
   if not @to_find_out.is_empty() {
     <section class="to-find-out">
@@ -45,7 +75,7 @@ pub view Questionnaire(routes: List<Route>, answers: Answers, on.choose: Choice)
       <ul class="list entries" tabindex="-1">
         for condition in @answered key condition.question {
           answer = answers.get(condition.question) else continue
-          note = if answer is :not_sure {
+          note = if answer is :not_sure and not checks.has(condition.question) {
             "No need to find out. It can't change your result."
           } else {
             ""
@@ -54,6 +84,8 @@ pub view Questionnaire(routes: List<Route>, answers: Answers, on.choose: Choice)
             condition={condition}
             answer={answer}
             note={note}
+            check={checks.get(condition.question)}
+            change={check_changes.get(condition.question)}
             on.choose={await on.choose(value)}
           />
         }
@@ -76,17 +108,21 @@ view QuestionCard(condition: Condition, left: Int, takes_focus: Bool, on.choose:
   </div>
 }
 
-view EntryRow(condition: Condition, answer: Answer, note: Str, on.choose: Choice) {
+view EntryRow(condition: Condition, answer: Answer, note: Str, check: Check? = none, change: LastChange? = none, on.choose: Choice) {
   <li>
     <div>
       <span>{condition.question}</span>
       if not note.is_blank() { <small>{note}</small> }
+      if check is not none {
+        <small>"You can change your answer, but the office's check counts instead."</small>
+      }
     </div>
     <AnswerButtons
       question={condition.question}
       chosen={answer}
       on.choose={await on.choose(value)}
     />
+    <CheckNote check={check} change={change}/>
   </li>
 }
 

@@ -7,26 +7,26 @@ import ../../share/verdict { Answers, route_standing, verdict_for }
 import ../../src/cases { CaseFile, Ruling }
 import ./wording { routes_that_are }
 
-pub view Result(routes: List<Route>, answers: Answers) {
+pub view Result(routes: List<Route>, facts: Answers) {
   <div role="status">
-    match verdict_for(routes, answers) {
+    match verdict_for(routes, facts) {
       :qualifies => <Banner tone={:met} title="You qualify">
-        "You meet every condition of {routes_that_are(:met, routes, answers)}. A clerk will record the final decision."
+        "You meet every condition of {routes_that_are(:met, routes, facts)}. A clerk will record the final decision."
       </Banner>
       :does_not_qualify => <Banner tone={:failed} title="You don't qualify">
         "Each route has a condition that you don't meet. If an answer is wrong, change it before a clerk records the final decision."
       </Banner>
       :undecided => <Banner tone={:open} title="Still undecided">
-        {whats_left(routes, answers)}
+        {whats_left(routes, facts)}
       </Banner>
     }
   </div>
 }
 
-fn whats_left(routes: [Route], answers: Answers) -> Text {
-  open = routes.count(it => route_standing(it, answers) == :open)
-  facts = asking.deciding_conditions(routes, answers).size
-  "{open.with_noun("route is", "routes are")} open, and {facts.with_noun("fact", "facts")} could change your result."
+fn whats_left(routes: [Route], facts: Answers) -> Text {
+  open = routes.count(it => route_standing(it, facts) == :open)
+  missing = asking.deciding_conditions(routes, facts).size
+  "{open.with_noun("route is", "routes are")} open, and {missing.with_noun("fact", "facts")} could change your result."
 }
 
 pub view FinalDecision(decision: Ruling, file: CaseFile) {
@@ -34,7 +34,7 @@ pub view FinalDecision(decision: Ruling, file: CaseFile) {
 
   match decision.outcome {
     :granted => <Banner tone={:met} title="Waiver granted">
-      "Every condition of {routes_that_are(:met, file.routes, file.answers)} is met. {@signed}"
+      "Every condition of {routes_that_are(:met, file.routes, file.facts)} is met. {@signed}"
     </Banner>
     :refused => <Banner tone={:failed} title="Waiver refused">
       "Each route has a condition that isn't met. {@signed}"

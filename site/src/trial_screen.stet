@@ -27,14 +27,14 @@ view TrialScreen() at "/routes/try" in Shell {
   } else {
     <div class="case">
       <div>
-        <Result routes={@bench.routes} answers={@answers}/>
+        <Result routes={@bench.routes} facts={@answers}/>
         <Questionnaire
           routes={@bench.routes}
           answers={@answers}
           on.choose={@answers[value.question] = value.answer}
         />
       </div>
-      <aside><RouteMap routes={@bench.routes} answers={@answers}/></aside>
+      <aside><RouteMap routes={@bench.routes} facts={@answers}/></aside>
     </div>
   }
 }
