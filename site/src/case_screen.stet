@@ -5,6 +5,7 @@ import ../../share/asking
 import ../../share/verdict { verdict_for }
 import ../../src/cases { CaseFile }
 import ../../src/decisions
+import ./check_forms { CheckList }
 import ./decision_forms { DecisionForm, ReopenForm }
 import ./answer_list { AnswerList }
 import ./history_panel { HistoryPanel }
@@ -16,6 +17,7 @@ import ./wording { routes_that_are }
 view CaseScreen(id: Text) at "/cases/{id}" in Shell {
   live review = await Server.decisions.review(id)
   live file = @review.file
+  var own_checks = List<Int>()
 
   <title>"{@file.name}'s case"</title>
   <header>
@@ -42,10 +44,15 @@ view CaseScreen(id: Text) at "/cases/{id}" in Shell {
       <DecisionForm
         file={@file}
         basis={@review.basis}
+        own_checks={@own_checks}
         is_own={@review.is_own}
         has_unread={@review.has_unread}
       />
-      <AnswerList file={@file}/>
+      if @file.decision is none and not @review.is_own {
+        <CheckList file={@file} on.save={@own_checks.push(value)}/>
+      } else {
+        <AnswerList file={@file}/>
+      }
       <HistoryPanel student_id={id} is_office={not @review.is_own}/>
     </div>
     <aside><RouteMap routes={@file.routes} facts={@file.facts} checks={@file.checks}/></aside>

@@ -1,5 +1,5 @@
 // The forms that finalize a case and reopen one.
-import calls
+import calls { Seen }
 import notices
 import widgets/dialog
 import ../../share/verdict { verdict_for }
@@ -7,9 +7,17 @@ import ../../src/cases { CaseFile }
 import ../../src/decisions { Basis, Outcome }
 import ./first_look { first_look }
 
+// A clerk needn't be told of their own checks, but one of those doesn't vouch for anyone else's
+// that came before it.
+fn past_own_checks(take basis: Basis, own_checks: [Int]) -> Basis {
+  while own_checks.has(basis.check_revision + 1) { basis.check_revision += 1 }
+  basis
+}
+
 // This stays while it isn't offered, so that it notices a case that's unsettled and settled again,
-// or decided and reopened.
-pub view DecisionForm(file: CaseFile, basis: Basis, is_own: Bool, has_unread: Bool) {
+// or decided and reopened. `own_checks` has the number of each change that this screen has made to
+// the checks.
+pub view DecisionForm(file: CaseFile, basis: Basis, own_checks: List<Int>, is_own: Bool, has_unread: Bool) {
   live look = first_look(basis)
   live result = verdict_for(file.routes, file.facts)
   live is_granting = @result is :qualifies
@@ -24,7 +32,8 @@ pub view DecisionForm(file: CaseFile, basis: Basis, is_own: Bool, has_unread: Bo
       accept: verb,
       is_destructive: is_destructive,
     ) {
-      await Server.decisions.decide(@look.seen, outcome, @note) catch refusal {
+      seen = Seen.of(past_own_checks(@look.seen.value, own_checks))
+      await Server.decisions.decide(seen, outcome, @note) catch refusal {
         @look.look_again_after(refusal)
         fail refusal
       }

@@ -17,7 +17,7 @@ pub fn open_case(clerk: TestClient, student: TestClient) -> BrowserTab {
   clerk.open_tab("/cases/{own_case(student).student_id}")
 }
 
-fn grant(tab: BrowserTab) {
+pub fn grant(tab: BrowserTab) {
   tab.click("Grant the waiver")
   tab.click("Grant")
 }
@@ -55,8 +55,8 @@ test "an undecided case lists just what could decide it, and offers no decision"
     office = open_case(new_clerk(), ann)
     expect office.texts(css(".missing span")) == ["Enrolled?", "Unanswered", "In care?", "Not sure"]
     expect not office.is_visible("Final decision")
-    office.click("All answers (2)")
-    expect office.texts(css(".all-answers li > *")) == ["Low income?", "No", "In care?", "Not sure"]
+    expect office.texts(css(".checks li > :is(div, b)"))
+      == ["Low income?", "No", "In care?", "Not sure"]
   })
 }
 
@@ -321,7 +321,7 @@ test "a student can't open another's case, and a clerk isn't offered their own" 
     bursar.send(Server.people.set_role(own_case(ann).student_id, :clerk))
     own = open_case(ann, ann)
     expect own.is_visible("A colleague has to deal with your own case.")
-    expect not own.is_visible("Grant the waiver")
+    expect not own.is_visible("Grant the waiver") and not own.is_visible("Check Enrolled?")
     own.click("My case")
     expect own.is_visible("You qualify")
   })

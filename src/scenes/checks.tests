@@ -1,11 +1,11 @@
 import test_tabs { BrowserTab, css }
-import server/scenarios { becomes_true }
+import server/scenarios { becomes_true, wait }
 import ../account { joined }
 import ../cases { own_case, say }
 import ../checks { check_as, open_care_and_income, take_back }
 import ../decisions { finalize, new_clerk, qualified }
 import ../main { play }
-import ./case_screen { open_case }
+import ./case_screen { grant, open_case }
 import ./history_panel { history_on }
 
 with scenarios, test_tabs
@@ -78,5 +78,129 @@ test "a history has each check, replacement and withdrawal" {
       "cal checked “In care?”: Couldn't confirm",
       "Source: Registry list",
     ]
+  })
+}
+
+// ## The office's screen
+
+fn fill_in(tab: BrowserTab, finding: Str, source: Str = "Registry list") {
+  tab.click(finding)
+  tab.type("Source", source)
+}
+
+fn check_on(tab: BrowserTab, question: Str, finding: Str) {
+  tab.click("Check {question}")
+  fill_in(tab, finding)
+  tab.click("Record the check")
+}
+
+const check_changed = "A check has changed since you looked."
+
+test "a clerk checks a not sure, and their first try grants it from the same screen" {
+  play(() => {
+    (_, ann) = (open_care_and_income(), joined("ann"))
+    say(ann, "Enrolled?", :not_sure)
+    say(ann, "In care?", :yes)
+    office = open_case(new_clerk(), ann)
+    expect not office.is_visible("Check Low income?")
+    office.set_network(each(:ok, :lost_reply(2), :repeat(5s)))
+    check_on(office, "Enrolled?", "Yes")
+    wait(45s)
+    expect result(office) == "Qualifies" and own_case(ann).check_revision == 1
+    expect office.texts(css(".checks li > b")) == ["Not sure", "Yes"]
+    expect checks_on(office)
+      == ["Office check: Yes", "Source: Registry list", "cal, Mar 1, 2027, 9:00 AM"]
+
+    grant(office)
+    expect result(office) == "Waiver granted" and office.count(css(".checks button")) == 0
+  })
+}
+
+test "a replacement is refused if a colleague withdraws the check meanwhile" {
+  play(() => {
+    (_, di) = (open_care_and_income(), joined("di"))
+    say(di, "Enrolled?", :no)
+    cals = open_case(new_clerk(), di)
+    check_on(cals, "Enrolled?", "Yes")
+    expect cals.texts(css(".missing li > div")) == ["In care?", "Low income?"]
+    cals.click("Replace the check of Enrolled?")
+    fill_in(cals, "Couldn't confirm", source: "Her tutor")
+
+    dees = open_case(new_clerk("dee"), di)
+    dees.click("Withdraw the check of Enrolled?")
+    dees.type("Reason", "That was another Di.")
+    dees.click("Withdraw the check")
+    wait(each(0s, 15s))
+    cals.click("Record the check")
+    expect cals.screen().contains("dee has withdrawn that check since you looked.")
+    expect cals.value("Source") == "Her tutor" and own_case(di).checks.is_empty()
+    expect result(dees) == "Doesn't qualify"
+
+    if each(true, false) {
+      wait(1s)
+      cals.click("Record the check")
+      expect own_case(di).checks.get("Enrolled?")?.source == "Her tutor"
+    } else {
+      dees.click("Refuse the waiver")
+      dees.click("Refuse")
+      expect result(dees) == "Waiver refused"
+      expect history_on(dees)[1..] == [
+        "dee withdrew the check of “Enrolled?”",
+        "That was another Di.",
+        "cal checked “Enrolled?”: Yes",
+        "Source: Registry list",
+      ]
+    }
+  })
+}
+
+test "a check stops a colleague's decision, and doesn't hide a changed answer from its maker" {
+  play(() => {
+    (_, ed) = (open_care_and_income(), qualified("ed"))
+    (cals, dees) = (open_case(new_clerk(), ed), open_case(new_clerk("dee"), ed))
+    check_on(cals, "Enrolled?", "Yes")
+    wait(each(0s, 15s))
+    grant(dees)
+    expect dees.screen().contains(check_changed) and own_case(ed).decision is none
+
+    say(ed, "Enrolled?", :no)
+    check_on(cals, "In care?", "Yes")
+    grant(cals)
+    expect cals.screen().contains("ed has changed an answer since you looked.")
+    expect own_case(ed).decision is none
+    wait(1s)
+    grant(cals)
+    expect own_case(ed).decision?.outcome == :granted
+  })
+}
+
+test "a clerk's own check doesn't hide one from another screen, before it or after" {
+  play(() => {
+    (bursar, ed, cal) = (open_care_and_income(), qualified("ed"), new_clerk())
+    (office, elsewhere, is_first) =
+      (open_case(cal, ed), [bursar, copy cal][each(0, 1)], each(true, false))
+    if is_first { check_as(elsewhere, ed, "In care?", :yes) }
+    check_on(office, "Enrolled?", "Yes")
+    if not is_first { check_as(elsewhere, ed, "In care?", :yes) }
+    grant(office)
+    expect office.screen().contains(check_changed) and own_case(ed).decision is none
+    wait(1s)
+    grant(office)
+    expect own_case(ed).decision?.outcome == :granted
+  })
+}
+
+test "the form says what's wrong with a source, and doesn't carry it to another question" {
+  play(() => {
+    (_, ed) = (open_care_and_income(), qualified("ed"))
+    office = open_case(new_clerk(), ed)
+    office.click("Check Enrolled?")
+    fill_in(office, "No", source: each(" ", "x".repeat(501)))
+    office.click("Record the check")
+    expect office.is_visible("Give a source of up to 500 characters.")
+    expect own_case(ed).checks.is_empty()
+    office.click("Cancel")
+    office.click("Check In care?")
+    expect office.value("Source") == "" and not office.is_checked("No")
   })
 }
