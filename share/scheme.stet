@@ -12,8 +12,14 @@ pub type RouteName = Text
 pub type YesOrNo = yes | no
 
 // `hint` tells a student who isn't sure how to find out. `met_by` is the answer that meets the
-// condition, which is no for a question such as "Does a sponsor pay your fees?".
-pub data Condition { question: Question, hint: Hint = "", met_by: YesOrNo = :yes }
+// condition, which is no for a question such as "Does a sponsor pay your fees?". If it
+// `must_be_checked`, a grant can't rest on the student's word for it.
+pub data Condition {
+  question: Question,
+  hint: Hint = "",
+  met_by: YesOrNo = :yes,
+  must_be_checked: Bool = false,
+}
 
 // A route with no conditions would let everyone through.
 pub data Route { name: RouteName, conditions: List<Condition> } where conditions.size > 0

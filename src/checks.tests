@@ -1,3 +1,4 @@
+import calls { Edit }
 import extra/data_table { Query }
 import server/scenarios { TestClient, checkpoint, wait }
 import ../share/asking
@@ -21,6 +22,14 @@ pub fn open_care_and_income() -> TestClient {
   draft_route(bursar, "Income", [enrolled, Condition { question: "Low income?" }])
   publish_draft(bursar)
   bursar
+}
+
+// Marks this condition in the draft, or takes its mark off.
+pub fn set_mark(bursar: TestClient, question: Str, must_be_checked: Bool) {
+  row = copy (bench(bursar).conditions.first_where(it => it.condition.question == question)
+    else never)
+  change = Edit.of(row.condition, Condition { ..row.condition, must_be_checked })
+  _ = bursar.send(Server.draft.change_condition(row.id, change))
 }
 
 pub fn target(student: TestClient, question: Str) -> Seen<Target> {

@@ -2,6 +2,7 @@
 import calls { Seen }
 import server/backend { Staff, Tx, User }
 import server/private_rows { Private }
+import ../share/checking
 import ../share/verdict { Verdict, verdict_for }
 import ./access
 import ./cases { CaseFile }
@@ -80,7 +81,8 @@ export mutation decide(
         and (old db).saved_unread(id) is none
         and is_current(seen.value, old db)
         and (old db).newest_routes() is some(routes)
-        and verdict_for(routes, (old db).saved_facts(id)) == wanted)
+        and verdict_for(routes, (old db).saved_facts(id)) == wanted
+        and (outcome == :refused or checking.can_be_granted(routes, (old db).saved_facts(id), (old db).saved_checks(id).checks)))
   }
 
   claim if succeeds {
@@ -120,7 +122,8 @@ fn check_can_finalize(file: CaseFile, has_unread: Bool, basis: Basis, outcome: O
       and basis.edition == file.edition
       and basis.reopenings == file.reopenings
       and verdict_for(file.routes, file.facts)
-        == (if outcome == :granted { :qualifies } else { :does_not_qualify }))
+        == (if outcome == :granted { :qualifies } else { :does_not_qualify })
+      and (outcome == :refused or checking.can_be_granted(file.routes, file.facts, file.checks)))
 
   if file.decision is some(decision) {
     fail calls.invalid("{decision.clerk} has already decided this case.")
@@ -148,6 +151,8 @@ fn check_can_finalize(file: CaseFile, has_unread: Bool, basis: Basis, outcome: O
   }
 
   match (verdict_for(file.routes, file.facts), outcome) {
+    (:qualifies, :granted) if checking.needs_checking(file.routes, file.facts, file.checks) =>
+      fail calls.invalid("This case has checks to be made before it can be granted.")
     (:qualifies, :granted) | (:does_not_qualify, :refused) => return
     (:undecided, _) => fail calls.invalid("This case is still undecided, so it can't be finalized.")
     else => fail calls.invalid("A decision has to agree with the student's answers.")

@@ -6,6 +6,7 @@ import extra/data_table
 import extra/data_table { Query }
 import server/backend { Staff, User }
 import ../share/asking
+import ../share/checking
 import ../share/scheme { Condition }
 import ../share/verdict { route_standing, verdict_for }
 import ./access
@@ -13,8 +14,8 @@ import ./cases { CaseFile }
 import ./state { State }
 
 // A case with an unread message is in that pile as well as its own.
-pub type Pile = ready | undecided | unread | decided
-pub type Stage = qualifies | does_not_qualify | undecided | granted | refused
+pub type Pile = ready | to_check | undecided | unread | decided
+pub type Stage = qualifies | to_check | does_not_qualify | undecided | granted | refused
 
 // `detail` is the routes that are met, or what the case is waiting for.
 pub data CaseRow {
@@ -36,6 +37,7 @@ pub data Holdup { key question: Text, students: Int }
 pub data Queue {
   page: data_table.ServerPage<CaseRow>,
   ready: Int,
+  to_check: Int,
   undecided: Int,
   unread: Int,
   decided: Int,
@@ -61,6 +63,7 @@ export query list(staff: Staff, db: State, pile: Pile, query: Query) -> Queue {
   Queue {
     page: query.page_of(matching(rows.filter(row => is_in(row, pile)), query)),
     ready: rows.count(row => is_in(row, :ready)),
+    to_check: rows.count(row => is_in(row, :to_check)),
     undecided: rows.count(row => is_in(row, :undecided)),
     unread: rows.count(row => is_in(row, :unread)),
     decided: rows.count(row => is_in(row, :decided)),
@@ -74,6 +77,7 @@ export query list(staff: Staff, db: State, pile: Pile, query: Query) -> Queue {
 fn is_in(row: CaseRow, pile: Pile) -> Bool {
   match pile {
     :ready => row.stage is :qualifies | :does_not_qualify
+    :to_check => row.stage is :to_check
     :undecided => row.stage is :undecided
     :unread => row.has_unread
     :decided => row.stage is :granted | :refused
@@ -88,7 +92,7 @@ fn row_for(file: CaseFile, deciding: [Condition], has_unread: Bool) -> CaseRow {
     email: file.email,
     stage,
     detail: match stage {
-      :qualifies | :granted => routes_met(file)
+      :qualifies | :to_check | :granted => routes_met(file)
       :does_not_qualify | :refused => "Every route is closed"
       :undecided => whats_missing(file, deciding)
     },
@@ -101,7 +105,8 @@ fn stage_of(file: CaseFile) -> Stage {
   match (file.decision?.outcome, verdict_for(file.routes, file.facts)) {
     (some(:granted), _) => :granted
     (some(:refused), _) => :refused
-    (none, :qualifies) => :qualifies
+    (none, :qualifies) =>
+      if checking.can_be_granted(file.routes, file.facts, file.checks) { :qualifies } else { :to_check }
     (none, :does_not_qualify) => :does_not_qualify
     (none, :undecided) => :undecided
   }

@@ -6,7 +6,7 @@ import server/private_rows
 import server/private_rows { Private, Reader }
 import server/saved_state
 import server/store
-import ../share/checking { Checks, facts_from }
+import ../share/checking { Checks, can_be_granted, facts_from }
 import ../share/scheme { Condition, RoutePlan, Routes }
 import ../share/verdict { Answer, Answers, Verdict, verdict_for }
 import ./roles { Role }
@@ -339,6 +339,20 @@ pub State is saved_state.Stored {
 
     kept_check_told = tx.keeps_rule("each change to a check has its line", is_check_told)
     proved require kept_check_told
+
+    is_grant_checked = decisions.all_changes(before.decisions, (student_id, _, new_row) => {
+      reader = private_rows.read_as(student_id)
+      if new_row?.read(reader)?.outcome != :granted { return true }
+      edition = editions.get(after.current_edition()) else return false
+      made = after.checks_of(reader).checks
+      can_be_granted(edition.routes, facts_from(after.answers_of(reader), made), made)
+    })
+
+    kept_grants = tx.keeps_rule(
+      "a grant needs a met route whose marked conditions are checked",
+      is_grant_checked,
+    )
+    proved require kept_grants
   }
 }
 

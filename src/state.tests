@@ -496,3 +496,22 @@ test "a decision goes by a check, and not by the answer that it replaces" {
   expect broken_after_check("bo", :yes, db => record(edit db, decision_on("bo", :refused)))
     == "a decision agrees with the latest answers and routes"
 }
+
+test "a grant needs a met route whose marked conditions are checked" {
+  marked = Route {
+    name: "Care",
+    conditions: [Condition { question: "In care?", must_be_checked: true }],
+  }
+
+  var before = sample_state()
+  before.editions.put(1, Edition { routes: [marked], published_at: Moment.epoch() })
+  before.unread.remove("ann")
+  grant = decision_on("ann", :granted)
+  expect broken_from(before, "cal", :clerk, db => record(edit db, grant))
+    == "a grant needs a met route whose marked conditions are checked"
+  expect broken_from(before, "cal", :clerk, db => record(edit db, decision_on("bo", :refused)))
+    is none
+
+  before.checks.put("ann", Private("ann", first_check(:yes)))
+  expect broken_from(before, "cal", :clerk, db => record(edit db, grant)) is none
+}

@@ -2,7 +2,8 @@
 import icons { Icon }
 import widgets/relative_time { RelativeTime }
 import ../../share/asking
-import ../../share/verdict { verdict_for }
+import ../../share/checking
+import ../../share/verdict { route_standing, verdict_for }
 import ../../src/cases { CaseFile }
 import ../../src/decisions
 import ./check_forms { CheckList }
@@ -78,11 +79,26 @@ view OpenCase(file: CaseFile, is_own: Bool) {
       "The bursar reopened this case. Read why below before you decide it."
     </p>
   }
+  if checking.needs_checking(file.routes, file.facts, file.checks) { <LeftToCheck file={file}/> }
   if @result is :undecided {
     <MissingFacts file={file}/>
   } else if is_own {
     <p class="alert">"A colleague has to deal with your own case."</p>
   }
+}
+
+view LeftToCheck(file: CaseFile) {
+  <section class="left-to-check">
+    <h2>"Left to check"</h2>
+    for route in file.routes.filter(it => route_standing(it, file.facts) == :met) key route.name {
+      <h3>{route.name}</h3>
+      <ul class="list entries">
+        for condition in checking.left_to_check(route, file.checks) key condition.question {
+          <li><div>{condition.question}</div></li>
+        }
+      </ul>
+    }
+  </section>
 }
 
 view MissingFacts(file: CaseFile) {

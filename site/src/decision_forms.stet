@@ -2,6 +2,7 @@
 import calls { Seen }
 import notices
 import widgets/dialog
+import ../../share/checking { needs_checking }
 import ../../share/verdict { verdict_for }
 import ../../src/cases { CaseFile }
 import ../../src/decisions { Basis, Outcome }
@@ -21,6 +22,7 @@ pub view DecisionForm(file: CaseFile, basis: Basis, own_checks: List<Int>, is_ow
   live look = first_look(basis)
   live result = verdict_for(file.routes, file.facts)
   live is_granting = @result is :qualifies
+  live is_unchecked = needs_checking(file.routes, file.facts, file.checks)
   var note = ""
 
   fn finalize(outcome: Outcome) {
@@ -64,8 +66,11 @@ pub view DecisionForm(file: CaseFile, basis: Basis, own_checks: List<Int>, is_ow
           "{file.name}'s message needs a reply first. Reply below, or say that none is needed."
         </p>
       }
+      if @is_unchecked {
+        <p class="alert warning">"It can't be granted until one route has all its checks."</p>
+      }
       <footer>
-        <button class="primary" disabled={has_unread}>
+        <button class="primary" disabled={has_unread or @is_unchecked}>
           if @is_granting { "Grant the waiver" } else { "Refuse the waiver" }
         </button>
       </footer>

@@ -35,6 +35,11 @@ pub view ConditionDialog(saved: DraftCondition? = none, on.close) {
         </select>
       </label>
       <label>
+        <input type="checkbox" checked={edit @typed.must_be_checked}/>
+        "Must be checked"
+      </label>
+      <p class="muted">"If it must, the office has to check the answer before a grant can rest on it."</p>
+      <label>
         "How a student can find out (optional)"
         <textarea rows="3" value={edit @typed.hint}></textarea>
       </label>

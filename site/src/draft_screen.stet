@@ -73,6 +73,7 @@ view RouteCard(drafted: DraftRoute, route: Route, bench: Workbench) {
       for condition in route.conditions key condition.question {
         <li>
           <span>{condition.question}</span>
+          if condition.must_be_checked { <span class="badge warning">"Must be checked"</span> }
           <span class="badge">"Needs {condition.met_by.name}"</span>
         </li>
       }
@@ -130,6 +131,7 @@ view ConditionRow(drafted: DraftCondition, route_names: List<Text>) {
         <small>{route_names.join(" · ")}</small>
       }
     </div>
+    if @condition.must_be_checked { <span class="badge warning">"Must be checked"</span> }
     <span class="badge">"Needs {@condition.met_by.name}"</span>
     <RowButtons
       name={@condition.question}

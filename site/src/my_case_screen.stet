@@ -40,7 +40,7 @@ view MyCase(file: CaseFile) {
         <FinalDecision decision={decision} file={file}/>
         <AnswerList file={file}/>
       } else {
-        <Result routes={file.routes} facts={file.facts}/>
+        <Result routes={file.routes} facts={file.facts} checks={file.checks}/>
         <Questionnaire
           routes={file.routes}
           answers={file.answers}

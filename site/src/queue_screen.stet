@@ -9,6 +9,7 @@ import ./layout { Shell }
 
 table pile_label(pile: Pile) -> Str {
   :ready     => "Ready to decide"
+  :to_check => "Needs checking"
   :undecided => "Undecided"
   :unread    => "Needs a reply"
   :decided   => "Decided"
@@ -16,6 +17,7 @@ table pile_label(pile: Pile) -> Str {
 
 table empty_text(pile: Pile) -> Str {
   :ready     => "Nothing is waiting for a decision. A case comes here once its answers settle it."
+  :to_check => "No grant is waiting for a check."
   :undecided => "No student is undecided."
   :unread    => "Every message has been dealt with."
   :decided   => "No final decisions have been recorded yet."
@@ -24,6 +26,7 @@ table empty_text(pile: Pile) -> Str {
 fn size_of(pile: Pile, found: Queue) -> Int {
   match pile {
     :ready => found.ready
+    :to_check => found.to_check
     :undecided => found.undecided
     :unread => found.unread
     :decided => found.decided
@@ -120,7 +123,7 @@ view CaseTable(page: data_table.ServerPage<CaseRow>, query: Query, on.query: Que
 
 view StageBadge(stage: Stage) {
   match stage {
-    :qualifies => <span class="badge success">"Qualifies"</span>
+    :qualifies | :to_check => <span class="badge success">"Qualifies"</span>
     :does_not_qualify => <span class="badge danger">"Doesn't qualify"</span>
     :undecided => <span class="badge primary">"Undecided"</span>
     :granted => <span class="badge success">"Granted"</span>

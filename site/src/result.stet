@@ -2,16 +2,22 @@
 import icons { Icon }
 import locale
 import ../../share/asking
+import ../../share/checking { Checks, needs_checking }
 import ../../share/scheme { Route }
 import ../../share/verdict { Answers, route_standing, verdict_for }
 import ../../src/cases { CaseFile, Ruling }
 import ./wording { routes_that_are }
 
-pub view Result(routes: List<Route>, facts: Answers) {
+pub view Result(routes: List<Route>, facts: Answers, checks: Checks = Checks()) {
   <div role="status">
     match verdict_for(routes, facts) {
       :qualifies => <Banner tone={:met} title="You qualify">
-        "You meet every condition of {routes_that_are(:met, routes, facts)}. A clerk will record the final decision."
+        "You meet every condition of {routes_that_are(:met, routes, facts)}. "
+        if needs_checking(routes, facts, checks) {
+          "The office has checks to make before it records the final decision."
+        } else {
+          "A clerk will record the final decision."
+        }
       </Banner>
       :does_not_qualify => <Banner tone={:failed} title="You don't qualify">
         "Each route has a condition that you don't meet. If an answer is wrong, change it before a clerk records the final decision."

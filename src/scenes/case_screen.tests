@@ -256,8 +256,13 @@ test "a case that needs a reply says so by the decision, and is granted once tha
     (_, di) = (open_one_route(), yes_to_both("di"))
     di.send(Server.history.write("Thank you"))
     office = new_clerk().open_tab("/")
-    expect office.texts(css("[role=tab]"))
-      == ["Ready to decide (1)", "Undecided (0)", "Needs a reply (1)", "Decided (0)"]
+    expect office.texts(css("[role=tab]")) == [
+      "Ready to decide (1)",
+      "Needs checking (0)",
+      "Undecided (0)",
+      "Needs a reply (1)",
+      "Decided (0)",
+    ]
     office.click("di")
     expect office.is_disabled("Grant the waiver")
     expect office.texts(css("form.card .alert")) == [needs_a_reply]

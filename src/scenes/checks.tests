@@ -1,10 +1,11 @@
 import test_tabs { BrowserTab, css }
-import server/scenarios { becomes_true, wait }
+import server/scenarios { TestClient, becomes_true, wait }
 import ../account { joined }
 import ../cases { own_case, say }
-import ../checks { check_as, open_care_and_income, take_back }
+import ../checks { check_as, open_care_and_income, set_mark, take_back }
 import ../decisions { finalize, new_clerk, qualified }
 import ../main { play }
+import ../publishing { publish_draft }
 import ./case_screen { grant, open_case }
 import ./history_panel { history_on }
 
@@ -202,5 +203,95 @@ test "the form says what's wrong with a source, and doesn't carry it to another 
     office.click("Cancel")
     office.click("Check In care?")
     expect office.value("Source") == "" and not office.is_checked("No")
+  })
+}
+
+// ## Conditions that must be checked
+
+fn left_to_check(tab: BrowserTab) -> List<Text> { tab.texts(css(".left-to-check :is(h3, li)")) }
+
+// The piles that have any cases.
+fn piles(clerk: TestClient) -> List<Text> {
+  clerk.open_tab("/cases").texts(css("[role=tab]")).filter(it => not it.ends_with("(0)"))
+}
+
+test "the bursar marks conditions, and a grant then waits for one route's checks" {
+  play(() => {
+    (bursar, cal) = (open_care_and_income(), new_clerk())
+    draft = bursar.open_tab("/routes")
+    expect not draft.screen().contains("Must be checked")
+    for question in ["In care?", "Low income?"] {
+      draft.click("Edit {question}")
+      draft.click("Must be checked")
+      draft.click("Save to the draft")
+    }
+
+    expect draft.texts(css(".conditions .badge"))
+      == ["Needs yes", "Must be checked", "Needs yes", "Must be checked", "Needs yes"]
+    draft.click("Review and publish")
+    draft.click("Publish")
+
+    gil = qualified("gil")
+    (home, office) = (gil.open_tab("/"), open_case(cal, gil))
+    expect result(home) == "You qualify" and home.screen().contains("The office has checks to make")
+    expect piles(cal) == ["Needs checking (1)"] and left_to_check(office) == ["Care", "In care?"]
+    expect office.is_disabled("Grant the waiver")
+    expect finalize(cal, gil, :granted) fails e
+      and e.message == "This case has checks to be made before it can be granted."
+
+    check_on(office, "In care?", "Couldn't confirm")
+    expect becomes_true(15s, () => home.is_visible("The office needs proof"))
+    expect piles(cal) == ["Undecided (1)"] and left_to_check(office).is_empty()
+    wait(1s)
+    home.click("Yes: Low income?")
+    expect becomes_true(15s, () => left_to_check(office) == ["Income", "Low income?"])
+
+    wait(1s)
+    check_on(office, "Low income?", "Yes")
+    expect piles(cal) == ["Ready to decide (1)"] and left_to_check(office).is_empty()
+    expect becomes_true(
+      15s,
+      () => home.screen().contains("A clerk will record the final decision."),
+    )
+
+    // He answered while this screen was open.
+    grant(office)
+    expect office.screen().contains("gil has changed an answer since you looked.")
+    wait(1s)
+    grant(office)
+    expect result(office) == "Waiver granted"
+  })
+}
+
+test "a mark applies once it's published, to open cases, and one checked route is enough" {
+  play(() => {
+    (bursar, cal, ann, bo) = (open_care_and_income(), new_clerk(), joined("ann"), joined("bo"))
+    for question in ["In care?", "Low income?", "Enrolled?"] { say(ann, question, :not_sure) }
+    for question in ["In care?", "Low income?", "Enrolled?"] {
+      say(ann, question, :yes)
+      set_mark(bursar, question, true)
+    }
+
+    say(bo, "Enrolled?", :no)
+    finalize(cal, qualified("cy"), :granted)
+    expect piles(cal) == ["Ready to decide (2)", "Decided (1)"]
+    trial = bursar.open_tab("/routes/try")
+    for choice in ["Yes: Enrolled?", "Yes: In care?"] { trial.click(choice) }
+    expect trial.screen().contains("The office has checks to make")
+
+    publish_draft(bursar)
+    expect piles(cal) == ["Ready to decide (1)", "Needs checking (1)", "Decided (1)"]
+    expect cal.open_tab("/cases?pile=to_check").texts(css(".row-link, td .badge, .detail"))
+      == ["ann", "Qualifies", "Care, Income"]
+    finalize(cal, bo, :refused)
+
+    office = open_case(cal, ann)
+    expect left_to_check(office)
+      == ["Care", "Enrolled?", "In care?", "Income", "Enrolled?", "Low income?"]
+    check_on(office, "Enrolled?", "Yes")
+    expect left_to_check(office) == ["Care", "In care?", "Income", "Low income?"]
+    check_on(office, "Low income?", "Yes")
+    grant(office)
+    expect result(office) == "Waiver granted"
   })
 }

@@ -24,8 +24,13 @@ test "each case is in the right pile, with its reason, and the longest wait come
     _ = joined("never-began")
 
     tab = cal.open_tab("/")
-    expect tab.texts(css("[role=tab]"))
-      == ["Ready to decide (2)", "Undecided (2)", "Needs a reply (0)", "Decided (1)"]
+    expect tab.texts(css("[role=tab]")) == [
+      "Ready to decide (2)",
+      "Needs checking (0)",
+      "Undecided (2)",
+      "Needs a reply (0)",
+      "Decided (1)",
+    ]
     expect names(tab) == ["zed", "bo"]
     expect tab.texts(css("td .badge, .detail"))
       == ["Qualifies", "Care", "Doesn't qualify", "Every route is closed"]
