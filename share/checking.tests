@@ -29,3 +29,32 @@ test "a grant needs one route that's both met and checked" {
   expect not is_grantable([marked("ab"), route_of("cd")], "abc", checked: "a")
   expect is_grantable([marked("ab"), route_of("cd")], "abcd", checked: "")
 }
+
+fn on_day(day: Int) -> Moment { Moment.epoch() + 24h * day }
+
+// Each of these questions is checked as No, on that day.
+fn noes(days: [(Str, Int)]) -> Checks {
+  Map.of(days, it => (Text(it.0), Check { finding: :no, source: "A list", at: on_day(it.1) }))
+}
+
+test "a refusal waits for the slowest route, and each route for its oldest failure" {
+  (routes, answers) = ([route_of("ab"), route_of("cd")], answers_of(yes: "abc", not_sure: "d"))
+  expect refusable_from(routes, answers, noes([("a", 5), ("b", 1), ("d", 3)])) == on_day(10)
+  expect refusable_from(routes, answers, noes([("a", 5), ("c", 9), ("d", 3)])) == on_day(12)
+  expect refusable_from(routes, answers, noes([("a", 5)])) is none
+  expect not can_be_refused(routes, answers, noes([("a", 5)]), on_day(99))
+}
+
+test "a check is open to objection for exactly 168 hours, unless the answer agrees" {
+  (routes, checks) = ([route_of("a")], noes([("a", 0)]))
+  expect not can_be_refused(routes, answers_of(yes: "a"), checks, on_day(7) - 1ms)
+  expect can_be_refused(routes, answers_of(yes: "a"), checks, on_day(7))
+  expect not can_be_refused(routes, answers_of(not_sure: "a"), checks, on_day(-1))
+  expect can_be_refused(routes, answers_of(no: "a"), checks, on_day(0))
+}
+
+test "a failure in the student's own words needs no wait, unless a check has overruled it" {
+  (routes, answers) = ([route_of("aB")], answers_of(yes: "ab"))
+  expect can_be_refused(routes, answers, noes([("a", 0)]), on_day(0))
+  expect refusable_from(routes, answers, noes([("a", 0), ("b", 0)])) == on_day(7)
+}

@@ -1,6 +1,6 @@
 // A student's case: reading it, and answering its questions.
 import calls { Seen }
-import server/backend { Tx, User }
+import server/backend { Now, Tx, User }
 import server/private_rows { Private }
 import ../share/asking
 import ../share/checking { Checks, facts_from }
@@ -120,6 +120,9 @@ pub spec fn is_as_saved(file: CaseFile, db: State) -> Bool {
     and identical(file.routes, edition.routes)
     and file.reopenings == db.saved_reopenings(file.student_id)
 }
+
+// For a screen that has to know when the time to object has passed.
+export query current_time(now: Now) -> Moment { now }
 
 // A question, and what the student's screen showed as their answer to it.
 pub data Entry { question: Text, answer: Answer? }

@@ -3,7 +3,9 @@ import calls { Seen }
 import server/backend { Staff, Tx, User }
 import server/private_rows { Private }
 import ../share/checking
-import ../share/verdict { Verdict, verdict_for }
+import ../share/checking { Checks }
+import ../share/scheme { Route }
+import ../share/verdict { Answers, Verdict, verdict_for }
 import ./access
 import ./cases { CaseFile }
 import ./history
@@ -82,7 +84,13 @@ export mutation decide(
         and is_current(seen.value, old db)
         and (old db).newest_routes() is some(routes)
         and verdict_for(routes, (old db).saved_facts(id)) == wanted
-        and (outcome == :refused or checking.can_be_granted(routes, (old db).saved_facts(id), (old db).saved_checks(id).checks)))
+        and allows(
+          outcome,
+          routes,
+          (old db).saved_answers(id),
+          (old db).saved_checks(id).checks,
+          old tx.now,
+        ))
   }
 
   claim if succeeds {
@@ -97,7 +105,7 @@ export mutation decide(
   user = User.of_staff(staff)
   file = cases.existing_file(db, user, basis.student_id)
   has_unread = access.unread(db, user, basis.student_id) is not none
-  check_can_finalize(file, has_unread, basis, outcome)
+  check_can_finalize(file, has_unread, basis, outcome, tx.now)
 
   decision = Decision {
     outcome,
@@ -112,8 +120,28 @@ export mutation decide(
   history.record(edit db, edit tx, basis.student_id, :decided(outcome, note))
 }
 
+// Whether a grant has the checks that it needs, or a refusal has waited for objections.
+spec fn allows(
+  outcome: Outcome,
+  routes: [Route],
+  answers: Answers,
+  checks: Checks,
+  now: Moment,
+) -> Bool {
+  match outcome {
+    :granted => checking.can_be_granted(routes, checking.facts_from(answers, checks), checks)
+    :refused => checking.can_be_refused(routes, answers, checks, now)
+  }
+}
+
 // The store's rules would all hold if nothing could be decided, so this claims exactly when it can.
-fn check_can_finalize(file: CaseFile, has_unread: Bool, basis: Basis, outcome: Outcome) {
+fn check_can_finalize(
+  file: CaseFile,
+  has_unread: Bool,
+  basis: Basis,
+  outcome: Outcome,
+  now: Moment,
+) {
   claim succeeds
     == (file.decision is none
       and not has_unread
@@ -123,7 +151,11 @@ fn check_can_finalize(file: CaseFile, has_unread: Bool, basis: Basis, outcome: O
       and basis.reopenings == file.reopenings
       and verdict_for(file.routes, file.facts)
         == (if outcome == :granted { :qualifies } else { :does_not_qualify })
-      and (outcome == :refused or checking.can_be_granted(file.routes, file.facts, file.checks)))
+      and (if outcome == :granted {
+        checking.can_be_granted(file.routes, file.facts, file.checks)
+      } else {
+        checking.can_be_refused(file.routes, file.answers, file.checks, now)
+      }))
 
   if file.decision is some(decision) {
     fail calls.invalid("{decision.clerk} has already decided this case.")
@@ -153,6 +185,9 @@ fn check_can_finalize(file: CaseFile, has_unread: Bool, basis: Basis, outcome: O
   match (verdict_for(file.routes, file.facts), outcome) {
     (:qualifies, :granted) if checking.needs_checking(file.routes, file.facts, file.checks) =>
       fail calls.invalid("This case has checks to be made before it can be granted.")
+    (:does_not_qualify, :refused)
+      if not checking.can_be_refused(file.routes, file.answers, file.checks, now) =>
+        fail calls.invalid("It was too early to refuse it, as {file.name} had time left to object.")
     (:qualifies, :granted) | (:does_not_qualify, :refused) => return
     (:undecided, _) => fail calls.invalid("This case is still undecided, so it can't be finalized.")
     else => fail calls.invalid("A decision has to agree with the student's answers.")

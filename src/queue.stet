@@ -17,13 +17,15 @@ import ./state { State }
 pub type Pile = ready | to_check | undecided | unread | decided
 pub type Stage = qualifies | to_check | does_not_qualify | undecided | granted | refused
 
-// `detail` is the routes that are met, or what the case is waiting for.
+// `detail` is the routes that are met, or what the case is waiting for. `refusable_from` may have
+// passed.
 pub data CaseRow {
   id: Text,
   name: Text,
   email: Text,
   stage: Stage,
   detail: Text,
+  refusable_from: Moment?,
   changed_at: Moment,
   has_unread: Bool,
 }
@@ -96,6 +98,11 @@ fn row_for(file: CaseFile, deciding: [Condition], has_unread: Bool) -> CaseRow {
       :does_not_qualify | :refused => "Every route is closed"
       :undecided => whats_missing(file, deciding)
     },
+    refusable_from: if stage is :does_not_qualify {
+      checking.refusable_from(file.routes, file.answers, file.checks)
+    } else {
+      none
+    },
     changed_at: file.decision?.at else file.changed_at else panic("a case has an answer"),
     has_unread,
   }
@@ -105,8 +112,11 @@ fn stage_of(file: CaseFile) -> Stage {
   match (file.decision?.outcome, verdict_for(file.routes, file.facts)) {
     (some(:granted), _) => :granted
     (some(:refused), _) => :refused
-    (none, :qualifies) =>
-      if checking.can_be_granted(file.routes, file.facts, file.checks) { :qualifies } else { :to_check }
+    (none, :qualifies) => if checking.can_be_granted(file.routes, file.facts, file.checks) {
+      :qualifies
+    } else {
+      :to_check
+    }
     (none, :does_not_qualify) => :does_not_qualify
     (none, :undecided) => :undecided
   }

@@ -6,7 +6,7 @@ import server/private_rows
 import server/private_rows { Private, Reader }
 import server/saved_state
 import server/store
-import ../share/checking { Checks, can_be_granted, facts_from }
+import ../share/checking { Checks, can_be_granted, can_be_refused, facts_from }
 import ../share/scheme { Condition, RoutePlan, Routes }
 import ../share/verdict { Answer, Answers, Verdict, verdict_for }
 import ./roles { Role }
@@ -353,6 +353,22 @@ pub State is saved_state.Stored {
       is_grant_checked,
     )
     proved require kept_grants
+
+    had_time_to_object = decisions.all_changes(before.decisions, (student_id, _, new_row) => {
+      reader = private_rows.read_as(student_id)
+      if new_row?.read(reader)?.outcome != :refused { return true }
+      edition = editions.get(after.current_edition()) else return false
+      can_be_refused(
+        edition.routes,
+        after.answers_of(reader),
+        after.checks_of(reader).checks,
+        tx.now,
+      )
+    })
+
+    kept_objections =
+      tx.keeps_rule("a refusal waits until the student has had time to object", had_time_to_object)
+    proved require kept_objections
   }
 }
 

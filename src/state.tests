@@ -515,3 +515,18 @@ test "a grant needs a met route whose marked conditions are checked" {
   before.checks.put("ann", Private("ann", first_check(:yes)))
   expect broken_from(before, "cal", :clerk, db => record(edit db, grant)) is none
 }
+
+test "a refusal waits until the student has had time to object" {
+  (student_id, age) = (each("bo", "cy"), each(0s, 168h - 1ms, 168h))
+  var before = sample_state()
+  before.checks.put(student_id, Private(student_id, first_check(:no, at: Moment.epoch() - age)))
+  broken =
+    broken_from(before, "cal", :clerk, db => record(edit db, decision_on(student_id, :refused)))
+
+  // Bo's own answer agrees with the check.
+  if student_id == "bo" or age == 168h {
+    expect broken is none
+  } else {
+    expect broken == "a refusal waits until the student has had time to object"
+  }
+}

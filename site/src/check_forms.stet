@@ -39,7 +39,11 @@ pub view CheckList(file: CaseFile, on.save: Int) {
                 "Withdraw"
               </button>
             } else {
-              <button class="small" aria-label="Check {question}" on.click={@begun = Task { question }}>
+              <button
+                class="small"
+                aria-label="Check {question}"
+                on.click={@begun = Task { question }}
+              >
                 "Check"
               </button>
             }
@@ -63,7 +67,8 @@ pub view CheckList(file: CaseFile, on.save: Int) {
 
 view CheckDialog(file: CaseFile, question: Text, is_withdrawal: Bool, on.save: Int, on.close) {
   live change = file.check_changes.get(question)
-  live look = first_look(Target { student_id: file.student_id, question, last_change: @change?.number })
+  live look =
+    first_look(Target { student_id: file.student_id, question, last_change: @change?.number })
 
   <dialog.AlertDialog class="editor" aria-label="Check" on.close={on.close()}>
     <h2>

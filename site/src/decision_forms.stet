@@ -7,6 +7,7 @@ import ../../share/verdict { verdict_for }
 import ../../src/cases { CaseFile }
 import ../../src/decisions { Basis, Outcome }
 import ./first_look { first_look }
+import ./objections { exact_time, refusal_wait }
 
 // A clerk needn't be told of their own checks, but one of those doesn't vouch for anyone else's
 // that came before it.
@@ -18,11 +19,18 @@ fn past_own_checks(take basis: Basis, own_checks: [Int]) -> Basis {
 // This stays while it isn't offered, so that it notices a case that's unsettled and settled again,
 // or decided and reopened. `own_checks` has the number of each change that this screen has made to
 // the checks.
-pub view DecisionForm(file: CaseFile, basis: Basis, own_checks: List<Int>, is_own: Bool, has_unread: Bool) {
+pub view DecisionForm(
+  file: CaseFile,
+  basis: Basis,
+  own_checks: List<Int>,
+  is_own: Bool,
+  has_unread: Bool,
+) {
   live look = first_look(basis)
   live result = verdict_for(file.routes, file.facts)
   live is_granting = @result is :qualifies
   live is_unchecked = needs_checking(file.routes, file.facts, file.checks)
+  live wait = refusal_wait(file)
   var note = ""
 
   fn finalize(outcome: Outcome) {
@@ -54,6 +62,11 @@ pub view DecisionForm(file: CaseFile, basis: Basis, own_checks: List<Int>, is_ow
     }
   }
 
+  if @wait.until is some(moment) {
+    <p class="alert warning objection">
+      "{file.name} has time to object to a check. The case can be refused from {exact_time(moment)}."
+    </p>
+  }
   if file.decision is none and @result is not :undecided and not is_own {
     <form class="card" on.submit={await finalize(if @is_granting { :granted } else { :refused })}>
       <h2>"Final decision"</h2>
@@ -70,7 +83,7 @@ pub view DecisionForm(file: CaseFile, basis: Basis, own_checks: List<Int>, is_ow
         <p class="alert warning">"It can't be granted until one route has all its checks."</p>
       }
       <footer>
-        <button class="primary" disabled={has_unread or @is_unchecked}>
+        <button class="primary" disabled={has_unread or @is_unchecked or @wait.until is not none}>
           if @is_granting { "Grant the waiver" } else { "Refuse the waiver" }
         </button>
       </footer>

@@ -38,7 +38,9 @@ pub view ConditionDialog(saved: DraftCondition? = none, on.close) {
         <input type="checkbox" checked={edit @typed.must_be_checked}/>
         "Must be checked"
       </label>
-      <p class="muted">"If it must, the office has to check the answer before a grant can rest on it."</p>
+      <p class="muted">
+        "If it must, the office has to check the answer before a grant can rest on it."
+      </p>
       <label>
         "How a student can find out (optional)"
         <textarea rows="3" value={edit @typed.hint}></textarea>

@@ -4,6 +4,7 @@ import ../../src/cases { CaseFile, Entry }
 import ./answer_list { AnswerList }
 import ./history_panel { HistoryPanel, LatestNews }
 import ./layout { Shell }
+import ./objections { exact_time, refusal_wait }
 import ./questionnaire { Questionnaire }
 import ./result { FinalDecision, Result }
 import ./route_map { RouteMap }
@@ -23,6 +24,8 @@ view MyCaseScreen() at "/my-case" in Shell {
 }
 
 view MyCase(file: CaseFile) {
+  live wait = refusal_wait(file)
+
   <header>
     <hgroup>
       <h1>"Your fee waiver"</h1>
@@ -41,6 +44,11 @@ view MyCase(file: CaseFile) {
         <AnswerList file={file}/>
       } else {
         <Result routes={file.routes} facts={file.facts} checks={file.checks}/>
+        if @wait.until is some(moment) {
+          <p class="alert warning objection">
+            "This rests on a check that differs from your answer. To object, write to the office below. Your waiver can be refused from {exact_time(moment)}."
+          </p>
+        }
         <Questionnaire
           routes={file.routes}
           answers={file.answers}

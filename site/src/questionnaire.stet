@@ -20,7 +20,8 @@ pub view Questionnaire(
   live deciding = asking.in_asking_order(routes, facts_from(answers, checks))
   live unanswered = @deciding.filter(it => not answers.has(it.question))
   live to_prove = @deciding.filter(it => checks.has(it.question))
-  live to_find_out = @deciding.filter(it => answers.has(it.question) and not checks.has(it.question))
+  live to_find_out =
+    @deciding.filter(it => answers.has(it.question) and not checks.has(it.question))
   live answered = answered_conditions(routes, answers).filter(it => not @deciding.has(it))
 
   if @unanswered.first() is some(next) {
@@ -108,7 +109,14 @@ view QuestionCard(condition: Condition, left: Int, takes_focus: Bool, on.choose:
   </div>
 }
 
-view EntryRow(condition: Condition, answer: Answer, note: Str, check: Check? = none, change: LastChange? = none, on.choose: Choice) {
+view EntryRow(
+  condition: Condition,
+  answer: Answer,
+  note: Str,
+  check: Check? = none,
+  change: LastChange? = none,
+  on.choose: Choice,
+) {
   <li>
     <div>
       <span>{condition.question}</span>

@@ -6,10 +6,11 @@ import widgets/relative_time { RelativeTime }
 import widgets/tabs
 import ../../src/queue { CaseRow, Holdup, Pile, Queue, Stage }
 import ./layout { Shell }
+import ./objections { exact_time, upcoming }
 
 table pile_label(pile: Pile) -> Str {
   :ready     => "Ready to decide"
-  :to_check => "Needs checking"
+  :to_check  => "Needs checking"
   :undecided => "Undecided"
   :unread    => "Needs a reply"
   :decided   => "Decided"
@@ -17,7 +18,7 @@ table pile_label(pile: Pile) -> Str {
 
 table empty_text(pile: Pile) -> Str {
   :ready     => "Nothing is waiting for a decision. A case comes here once its answers settle it."
-  :to_check => "No grant is waiting for a check."
+  :to_check  => "No grant is waiting for a check."
   :undecided => "No student is undecided."
   :unread    => "Every message has been dealt with."
   :decided   => "No final decisions have been recorded yet."
@@ -86,6 +87,7 @@ view QueueScreen(
 }
 
 view CaseTable(page: data_table.ServerPage<CaseRow>, query: Query, on.query: Query) {
+  live waits = upcoming(page.rows.filter_map(it => it.refusable_from))
   live columns = [
     data_table.column("name", "Student"),
     data_table.column("stage", "Result"),
@@ -114,7 +116,12 @@ view CaseTable(page: data_table.ServerPage<CaseRow>, query: Query, on.query: Que
           <StageBadge stage={row.stage}/>
           if row.has_unread { <span class="badge warning">"New message"</span> }
         </span>
-        "detail" => <span class="detail">{row.detail}</span>
+        "detail" => <span class="detail">
+          {row.detail}
+          if row.refusable_from is some(moment) and @waits.times.has(moment) {
+            ". It can be refused from {exact_time(moment)}."
+          }
+        </span>
         else => <RelativeTime at={row.changed_at} is_past={true}/>
       }
     }

@@ -21,6 +21,7 @@ pub view Result(routes: List<Route>, facts: Answers, checks: Checks = Checks()) 
       </Banner>
       :does_not_qualify => <Banner tone={:failed} title="You don't qualify">
         "Each route has a condition that you don't meet. If an answer is wrong, change it before a clerk records the final decision."
+        if not checks.is_empty() { " If a check is wrong, write to the office." }
       </Banner>
       :undecided => <Banner tone={:open} title="Still undecided">
         {whats_left(routes, facts)}

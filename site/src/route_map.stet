@@ -25,12 +25,24 @@ pub view RouteMap(routes: List<Route>, facts: Answers, checks: Checks = Checks()
   <section class="route-map">
     <h2>"Routes to a waiver"</h2>
     for route in routes.sorted_by(it => route_standing(it, facts) != :met) key route.name {
-      <RouteProgress route={route} facts={facts} checks={checks} deciding={@deciding} is_settled={@is_settled}/>
+      <RouteProgress
+        route={route}
+        facts={facts}
+        checks={checks}
+        deciding={@deciding}
+        is_settled={@is_settled}
+      />
     }
   </section>
 }
 
-view RouteProgress(route: Route, facts: Answers, checks: Checks, deciding: List<Condition>, is_settled: Bool) {
+view RouteProgress(
+  route: Route,
+  facts: Answers,
+  checks: Checks,
+  deciding: List<Condition>,
+  is_settled: Bool,
+) {
   live standing = route_standing(route, facts)
 
   <article class="card route" class.closed={@standing is :failed}>
@@ -57,7 +69,12 @@ view RouteProgress(route: Route, facts: Answers, checks: Checks, deciding: List<
         // A closed route only needs to say what closed it, and one that isn't needed says nothing.
         if @standing is :open and is_settled { continue }
         if @standing is :failed and mark is not :failed { continue }
-        <ConditionLine condition={condition} mark={mark} answer={facts.get(condition.question)} is_checked={checks.has(condition.question)}/>
+        <ConditionLine
+          condition={condition}
+          mark={mark}
+          answer={facts.get(condition.question)}
+          is_checked={checks.has(condition.question)}
+        />
       }
     </ul>
   </article>
