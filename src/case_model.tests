@@ -1,14 +1,17 @@
 // A plain model of one student's case, written from NOTES.md. It shares no logic with the server.
 import calls { Seen }
-import server/scenarios { TestClient, kill, start }
-import ../share/scheme { Condition }
+import server/scenarios { TestClient, kill, start, wait }
+import ../share/scheme { Condition, Route }
 import ../share/verdict { Answer, Verdict }
+import ./account { signed_in }
 import ./cases { Entry, own_case }
+import ./checks { Target, set_mark }
 import ./decisions { Basis, Outcome, new_clerk, qualified }
 import ./draft { bench, draft_route }
 import ./history { Happening, unread_of }
 import ./main { play }
 import ./publishing { Proposal, open_applications, proposal }
+import ./editions
 
 with scenarios
 
@@ -33,12 +36,19 @@ pub type Request =
   | student_writes
   | clerk_replies(shown: Unread)
   | clerk_clears(shown: Unread)
+  | check_fact(by: Officer, fact: Fact, shown: Int?, finding: Answer?)  // None withdraws it.
+
+pub data Checked { finding: Answer, hours_old: Int }
 
 // It starts as `new_office` leaves things.
 pub data Model {
   answers: [Answer?; 4] = [:yes, none, none, :yes],
   revision: Int = 2,
+  checks: [Checked?; 4] = [none; 4],
+  last_changes: [Int?; 4] = [none; 4],
+  check_revision: Int = 0,
   edition: Int = 1,
+  is_marked: Bool = false,  // Whether "Sponsored?" and "In care?" must be checked.
   reopenings: Int = 0,
   decision: (Outcome, Int)? = none,  // with the edition that it was made under
   needs_reply: Bool = false,
@@ -52,10 +62,16 @@ fn Model.would_qualify(self, met: Int) -> Bool {
   routes.any(route => route & met == route)
 }
 
-// Every set of facts that could turn out to be met, given the answers.
-fn Model.possible_truths(self) -> List<Int> {
+// Every set of facts that could turn out to be met, given the answers and the checks. With
+// `is_doubting`, a check that the student may still object to could turn out either way.
+fn Model.possible_truths(self, is_doubting: Bool = false) -> List<Int> {
   List.filled_by(16, met => met).filter(met => Fact.all.all(fact => {
-    given = @answers[Int(fact)] else return true
+    (own, checked) = (@answers[Int(fact)], @checks[Int(fact)])
+    if is_doubting and checked is some(it) and it.hours_old < 168 and it.finding != own {
+      return true
+    }
+
+    given = checked?.finding else own else return true
     given is :not_sure or (given == fact.met_by) == ((met >> Int(fact)) & 1 == 1)
   }))
 }
@@ -63,6 +79,17 @@ fn Model.possible_truths(self) -> List<Int> {
 fn Model.result(self) -> Verdict {
   if @possible_truths().all(met => @would_qualify(met)) { return :qualifies }
   if @possible_truths().any(met => @would_qualify(met)) { :undecided } else { :does_not_qualify }
+}
+
+// A grant has to stand if each marked fact that's unchecked is untrue, and a refusal if each check
+// that's in doubt is wrong.
+fn Model.is_safe(self, outcome: Outcome) -> Bool {
+  if outcome is :refused {
+    return not @possible_truths(is_doubting: true).any(met => @would_qualify(met))
+  }
+
+  unchecked = [Fact.sponsored, Fact.in_care].filter(it => @is_marked and @checks[Int(it)] is none)
+  @possible_truths().all(met => @would_qualify(met & ~unchecked.sum(it => 1 << Int(it))))
 }
 
 fn Model.could_hang_on(self, fact: Fact) -> Bool {
@@ -73,6 +100,7 @@ fn Model.edition_shown(self) -> Int { @decision?.1 else @edition }
 
 fn Model.is_as_shown(self, shown: Basis) -> Bool {
   (shown.revision, shown.edition, shown.reopenings) == (@revision, @edition_shown(), @reopenings)
+    and shown.check_revision == @check_revision
 }
 
 // Returns whether the request is accepted.
@@ -90,7 +118,7 @@ pub fn Model.handle(edit self, request: Request) -> Bool {
     :decide(_, shown, outcome) => {
       needed: Verdict = if outcome is :granted { :qualifies } else { :does_not_qualify }
       if @decision is not none or not @is_as_shown(shown) or @result() != needed { return false }
-      if @needs_reply { return false }
+      if @needs_reply or not @is_safe(outcome) { return false }
       @decision = (outcome, @edition)
       @history.push(:decided(outcome, "A note"))
     }
@@ -106,6 +134,7 @@ pub fn Model.handle(edit self, request: Request) -> Bool {
       if shown.replaces != @edition { return false }
       was = @result()
       @edition += 1
+      @is_marked = has_marks(shown.routes)
       if @decision is none and was != @result() { @history.push(:changed_routes(was, @result())) }
     }
     :student_writes => {
@@ -118,9 +147,25 @@ pub fn Model.handle(edit self, request: Request) -> Bool {
       @needs_reply = false
       if request is :clerk_replies(_) { @history.push(:wrote("Hello")) }
     }
+    :check_fact(_, fact, shown, finding) => {
+      was = @checks[Int(fact)]?.finding
+      if @decision is not none or shown != @last_changes[Int(fact)] { return false }
+      if @answers[Int(fact)] is none or (finding is none and was is none) { return false }
+      @checks[Int(fact)] = finding.map(it => Checked { finding: it, hours_old: 0 })
+      @check_revision += 1
+      @last_changes[Int(fact)] = @check_revision
+      @history.push(match finding {
+        some(now) => :checked(fact.question, was, now, "A list")
+        none => :withdrew_check(fact.question, "A slip")
+      })
+    }
   }
 
   true
+}
+
+fn has_marks(routes: [Route]) -> Bool {
+  routes.any(route => route.conditions.any(it => it.must_be_checked))
 }
 
 // ## The real server
@@ -132,10 +177,19 @@ pub fn new_office() -> Office {
   Office { bursar, clerk: new_clerk(), student, student_id: own_case(student).student_id }
 }
 
+// A session ends after a month.
+fn Office.sign_in_again(edit self) {
+  (@bursar, @clerk, @student) = (signed_in("bursar"), signed_in("cal"), signed_in("ann"))
+}
+
 pub fn Office.look(self) -> Basis { @clerk.send(Server.decisions.review(@student_id)).basis }
 
 // Adds the route for low income to the draft, or takes it out again.
-pub fn Office.draft_next_edition(self) -> Proposal {
+pub fn Office.draft_next_edition(self, is_marked: Bool = false) -> Proposal {
+  if has_marks(bench(@bursar).routes) != is_marked {
+    for question in ["Sponsored?", "In care?"] { set_mark(@bursar, question, is_marked) }
+  }
+
   if bench(@bursar).plans.get(2) is some(route) {
     @bursar.send(Server.draft.remove_route(Seen.of(route)))
   } else {
@@ -163,6 +217,15 @@ pub fn Office.handle(self, request: Request) -> Bool {
       @clerk.post_call(Server.history.reply(@student_id, Seen.of(shown.id), "Hello"))
     :clerk_clears(shown) =>
       @clerk.post_call(Server.history.mark_read(@student_id, Seen.of(shown.id)))
+    :check_fact(by, fact, shown, finding) => {
+      officer = if by is :clerk { @clerk } else { @bursar }
+      seen =
+        Seen.of(Target { student_id: @student_id, question: fact.question, last_change: shown })
+      match finding {
+        some(now) => officer.post_call(Server.checks.record(seen, now, "A list"))
+        none => officer.post_call(Server.checks.withdraw(seen, "A slip"))
+      }
+    }
   }
 
   expect reply.status() is 200 | 400 | 409
@@ -173,11 +236,23 @@ pub fn Office.handle(self, request: Request) -> Bool {
 pub fn Office.observed(self) -> Model {
   (file, page) = (own_case(@student), @student.send(Server.history.lines(@student_id, "")))
   var answers: [Answer?; 4] = [none; 4]
-  for fact in Fact.all { answers[Int(fact)] = file.answers.get(fact.question) }
+  var checks: [Checked?; 4] = [none; 4], last_changes: [Int?; 4] = [none; 4]
+  for fact in Fact.all {
+    answers[Int(fact)] = file.answers.get(fact.question)
+    last_changes[Int(fact)] = file.check_changes.get(fact.question)?.number
+    checks[Int(fact)] = file.checks.get(fact.question)
+      .map(it => Checked { finding: it.finding, hours_old: (Clock.now() - it.at).ms() / 1h.ms() })
+  }
+
+  published = @student.send(Server.editions.current()) else panic("nothing is published")
   Model {
     answers,
     revision: file.revision,
-    edition: proposal(@bursar).value.replaces,
+    checks,
+    last_changes,
+    check_revision: file.check_revision,
+    edition: published.number,
+    is_marked: has_marks(published.routes),
     reopenings: file.reopenings,
     decision: file.decision.map(it => (it.outcome, file.edition)),
     needs_reply: page.unread is not none,
@@ -193,21 +268,33 @@ type Step =
   | decide(Officer, Outcome)
   | look_and_decide
   | reopen
-  | publish
+  | publish(is_marked: Bool)
   | write(by_student: Bool)
   | look_and_clear
   | crash
+  | check_fact(Officer, Fact, Answer?)
+  | look_and_check(Fact, Answer?)
+  | pass_time(Pause)
+
+table Pause     | hours: Int {
+  brief         | 1
+  half_a_week   | 84
+  nearly_a_week | 167
+  a_week        | 168
+}
 
 // The history then fits on a page. A reopening only adds two lines after a step that added none.
 type Steps = List<Step> where it.size <= 24
 
-test "the server agrees with the model, whatever is done to a case" (steps: Steps) {
+fn compare_with_model(steps: [Step]) {
   play(() => {
-    office = new_office()
+    var office = new_office()
     var model = Model {}, shown = office.look(), unread = Unread { id: none, written: 0 }
+    var shown_changes = model.last_changes
     for step in steps {
-      if step is :look | :look_and_decide | :look_and_clear {
+      if step is :look | :look_and_decide | :look_and_clear | :look_and_check(_, _) {
         shown = office.look()
+        shown_changes = model.last_changes
         unread = Unread { id: unread_of(office.student).value, written: model.written }
       }
 
@@ -218,9 +305,21 @@ test "the server agrees with the model, whatever is done to a case" (steps: Step
         :look_and_decide =>
           :decide(:clerk, shown, if model.result() is :qualifies { :granted } else { :refused })
         :reopen => :reopen(shown)
-        :publish => :publish(office.draft_next_edition())
+        :publish(is_marked) => :publish(office.draft_next_edition(is_marked: is_marked))
         :write(by_student) => if by_student { :student_writes } else { :clerk_replies(unread) }
         :look_and_clear => :clerk_clears(unread)
+        :check_fact(by, fact, finding) => :check_fact(by, fact, shown_changes[Int(fact)], finding)
+        :look_and_check(fact, finding) =>
+          :check_fact(:clerk, fact, shown_changes[Int(fact)], finding)
+        :pass_time(pause) => {
+          wait(1h * pause.hours, jumps: 2)
+          office.sign_in_again()
+          for edit checked in model.checks {
+            if edit checked is some(it) { it.hours_old += pause.hours }
+          }
+
+          continue
+        }
         :crash => {
           kill()
           start([])
@@ -232,4 +331,35 @@ test "the server agrees with the model, whatever is done to a case" (steps: Step
       expect office.observed() == model
     }
   })
+}
+
+test "the server agrees with the model, whatever is done to a case" (steps: Steps) {
+  compare_with_model(steps)
+}
+
+// Steps that are drawn freely seldom get as far as a decision that turns on a check. Each of these
+// rounds adds at most five lines.
+data Round { fact: Fact, answer: Answer, finding: Answer?, pause: Pause }
+type Rounds = List<Round> where it.size <= 4
+
+test "the server agrees with the model on when checks let a case be decided" (
+  is_marked: Bool,
+  rounds: Rounds,
+) {
+  var steps: List<Step> = [
+    :publish(is_marked),
+    :look_and_check(:in_care, :no),
+    :answer(:low_income, :no),
+  ]
+  for Round { fact, answer, finding, pause } in rounds {
+    steps.extend([
+      :answer(fact, answer),
+      :look_and_check(fact, finding),
+      :pass_time(pause),
+      :look_and_decide,
+      :reopen,
+    ])
+  }
+
+  compare_with_model(steps)
 }

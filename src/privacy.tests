@@ -6,6 +6,7 @@ import server/two_worlds
 import ../share/scheme { Condition, RoutePlan }
 import ./account { joined, mailed_code, signed_in }
 import ./cases { Entry, own_case, reword, say }
+import ./checks { check_as, take_back, target }
 import ./decisions { basis_of, finalize, new_clerk, qualified }
 import ./draft { Workbench, bench }
 import ./history { unread_of }
@@ -26,6 +27,8 @@ type Secret =
   | cleared_message
   | decision
   | reopening
+  | new_check
+  | withdrawn_check
 
 // Does what has to come before the secret, in both worlds.
 fn lead_up_to(secret: Secret, ann: TestClient, bursar: TestClient) {
@@ -34,6 +37,7 @@ fn lead_up_to(secret: Secret, ann: TestClient, bursar: TestClient) {
   say(ann, "In care?", :yes)
   if secret is :cleared_message { ann.send(Server.history.write("Thanks")) }
 
+  if secret is :withdrawn_check { check_as(bursar, ann, "In care?", :no) }
   if secret is :reopening { finalize(bursar, ann, :granted) }
 }
 
@@ -48,6 +52,8 @@ fn make(secret: Secret, ann: TestClient, bursar: TestClient) -> Reply {
     :cleared_message => bursar.post_call(Server.history.mark_read(id, unread_of(ann)))
     :decision => bursar.post_call(Server.decisions.decide(basis_of(ann), :granted, "Good luck"))
     :reopening => bursar.post_call(Server.decisions.reopen(basis_of(ann), "An appeal"))
+    :new_check => bursar.post_call(Server.checks.record(target(ann, "In care?"), :no, "Her council"))
+    :withdrawn_check => bursar.post_call(Server.checks.withdraw(target(ann, "In care?"), "A slip"))
   }
 }
 
@@ -65,7 +71,7 @@ test "another student can't tell anything that happens on Ann's case" {
     (bursar, ann, bo, visitor) = (open_applications(), joined("ann"), qualified("bo"), anonymous())
     _ = joined("cy")
     lead_up_to(secret, ann, bursar)
-    (anns_id, basis) = (own_case(ann).student_id, basis_of(ann))
+    (anns_id, basis, in_care) = (own_case(ann).student_id, basis_of(ann), target(ann, "In care?"))
     made = worlds.secretly(
       owner: ann,
       outsiders: [copy bo, copy visitor],
@@ -77,11 +83,15 @@ test "another student can't tell anything that happens on Ann's case" {
     _ = bo.post_call(Server.history.reply(anns_id, Seen.of(none), "Hello"))
     _ = bo.post_call(Server.decisions.decide(basis, :granted, ""))
     _ = bo.post_call(Server.decisions.reopen(basis, "An appeal"))
+    _ = bo.post_call(Server.checks.record(in_care, :yes, "Hearsay"))
+    _ = bo.post_call(Server.checks.withdraw(in_care, "Hearsay"))
 
     // His own case then goes through everything, including new routes, which touch hers as well.
     bo.send(Server.history.write("Any news?"))
     say(bo, "In care?", :no)
     say(bo, "In care?", :yes)
+    check_as(bursar, bo, "In care?", :no)
+    take_back(bursar, bo, "In care?")
     bursar.send(Server.history.mark_read(own_case(bo).student_id, unread_of(bo)))
     finalize(bursar, bo, :granted)
     bursar.send(Server.decisions.reopen(basis_of(bo), "A mistake"))

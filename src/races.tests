@@ -111,3 +111,25 @@ test "when a student writes as two clerks decide, no decision comes after the me
     expect accepted.count(it => it) == observed.history.size
   })
 }
+
+test "of two checks of one answer and a grant that are sent at once, just one gets through" (
+  delays: [Milliseconds; 3],
+) {
+  play(() => {
+    office = new_office()
+    requests: List<Request> = [
+      :check_fact(:clerk, :in_care, none, :no),
+      :check_fact(:bursar, :in_care, none, :yes),
+      :decide(:clerk, office.look(), :granted),
+    ]
+    accepted = all_at_once(office, requests, delays)
+    expect accepted.count(it => it) == 1
+    winner = accepted.find(true) else never
+    expect explains(
+      [winner, (winner + 1) % 3, (winner + 2) % 3],
+      requests,
+      accepted,
+      office.observed(),
+    )
+  })
+}
