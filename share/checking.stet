@@ -65,6 +65,12 @@ fn objection_ends(question: Str, answers: Answers, checks: Checks) -> Moment? {
 // When the first of the route's definite failures stops being open to objection. Gives none if it
 // has one that doesn't have to wait.
 fn closed_from(route: Route, facts: Answers, answers: Answers, checks: Checks) -> Moment? {
+  proved require identical(facts, facts_from(answers, checks))
+  claim every now: Moment {
+    has_firm_failure(route, answers, checks, now)
+      == (verdict.has_definite_failure(route, facts) and not (result is some(from) and now < from))
+  }
+
   failures = route.conditions.filter(it => condition_standing(it, facts) == :failed)
   if failures.any(it => objection_ends(it.question, answers, checks) is none) { return none }
   failures.filter_map(it => objection_ends(it.question, answers, checks)).min()
@@ -82,7 +88,20 @@ pub fn refusable_from(routes: [Route], answers: Answers, checks: Checks) -> Mome
 
   facts = facts_from(answers, checks)
   if verdict.verdict_for(routes, facts) != :does_not_qualify { return none }
-  routes.filter_map(it => closed_from(it, facts, answers, checks)).max()
+
+  var latest: Moment? = none
+  for done, route in routes {
+    invariant every now: Moment {
+      (every earlier in routes[..done] { has_firm_failure(earlier, answers, checks, now) })
+        == not (latest is some(from) and now < from)
+    }
+
+    if closed_from(route, facts, answers, checks) is some(from) {
+      latest = max(from, latest else from)
+    }
+  }
+
+  latest
 }
 
 pub fn can_be_refused(routes: [Route], answers: Answers, checks: Checks, now: Moment) -> Bool {

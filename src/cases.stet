@@ -79,6 +79,10 @@ pub fn file_of(db: State, user: User, student_id: Str) -> CaseFile? {
 }
 
 fn with_names(changes: Map<Text, CheckChange>, db: State) -> Map<Text, LastChange> {
+  claim every question: Text {
+    result.get(question)?.number == changes.get(question)?.number
+  }
+
   var named = Map<Text, LastChange>()
   for question, change in changes {
     author = account.name_of(db, change.author_id)
@@ -112,6 +116,10 @@ pub spec fn is_as_saved(file: CaseFile, db: State) -> Bool {
     and file.revision == case.revision
     and identical(file.checks, db.saved_checks(file.student_id).checks)
     and file.check_revision == db.saved_checks(file.student_id).revision
+    and (every question: Text {
+      file.check_changes.get(question)?.number
+        == db.saved_checks(file.student_id).last_changes.get(question)?.number
+    })
     and identical(file.facts, db.saved_facts(file.student_id))
     and file.decision?.outcome == decision?.outcome
     and (file.decision is none) == (db.decisions.row(file.student_id) is none)
@@ -203,7 +211,7 @@ spec fn is_wanted(question: Str, routes: [Route], answers: Answers, facts: Answe
     or (answers.has(question) and any route in routes { has_question(route, question) })
 }
 
-spec fn has_question(route: Route, question: Str) -> Bool {
+pub spec fn has_question(route: Route, question: Str) -> Bool {
   any condition in route.conditions { condition.question == question }
 }
 

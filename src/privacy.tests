@@ -52,7 +52,8 @@ fn make(secret: Secret, ann: TestClient, bursar: TestClient) -> Reply {
     :cleared_message => bursar.post_call(Server.history.mark_read(id, unread_of(ann)))
     :decision => bursar.post_call(Server.decisions.decide(basis_of(ann), :granted, "Good luck"))
     :reopening => bursar.post_call(Server.decisions.reopen(basis_of(ann), "An appeal"))
-    :new_check => bursar.post_call(Server.checks.record(target(ann, "In care?"), :no, "Her council"))
+    :new_check =>
+      bursar.post_call(Server.checks.record(target(ann, "In care?"), :no, "Her council"))
     :withdrawn_check => bursar.post_call(Server.checks.withdraw(target(ann, "In care?"), "A slip"))
   }
 }

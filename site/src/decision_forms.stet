@@ -42,6 +42,7 @@ pub view DecisionForm(
       accept: verb,
       is_destructive: is_destructive,
     ) {
+      // allow(unchecked-edit): No refresh changes either of these.
       seen = Seen.of(past_own_checks(@look.seen.value, own_checks))
       await Server.decisions.decide(seen, outcome, @note) catch refusal {
         @look.look_again_after(refusal)
