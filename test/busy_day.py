@@ -1,7 +1,8 @@
 #!/usr/bin/env python3
 """Has many students answer at once on the built server, kills it, and checks the office's counts.
 The bursar then publishes routes that change many results, which the store's rules check one by one,
-and then routes that are far larger. Last, every case is decided and reopened, for the spreadsheet.
+and then routes that are far larger. Every case is then decided and reopened, for the spreadsheet.
+Last, the office overrules every answer.
 
 Set STUDENTS to try more of them.
 """
@@ -144,10 +145,15 @@ def try_large_routes(bursar, count, length):
     publish(bursar)
 
 
-def refuse_and_reopen(signed_in, student, question):
-    # So many calls from the bursar's one address would use up its ports.
+def beside(student, signed_in):
+    """So many calls from the bursar's one address would use up its ports."""
     bursar = Person()
     bursar.source, bursar.cookie = student.source, signed_in.cookie
+    return bursar
+
+
+def refuse_and_reopen(signed_in, student, question):
+    bursar = beside(student, signed_in)
     student.call("cases/answer", seen={"question": question}, answer="no")
     basis = bursar.call("decisions/review", id=student.call("cases/mine")["student_id"])["basis"]
     bursar.call("decisions/decide", seen=basis, outcome="refused", note="語" * 2000)
@@ -165,6 +171,31 @@ def try_full_spreadsheet(bursar, students):
     print(f"The spreadsheet of {len(rows)} reopened cases took {time.monotonic() - began:.3f} s.")
     expected = [(f"Student {number}", "reopened", "refused") for number in range(len(students))]
     assert [(row[0], row[2], row[6]) for row in rows] == expected
+
+
+def overrule(signed_in, student, first_question):
+    bursar = beside(student, signed_in)
+    student.call("cases/answer", seen={"question": first_question, "answer": "no"}, answer="yes")
+    case = student.call("cases/mine")
+    for condition in case["routes"][0]["conditions"]:
+        if condition["question"] in case["answers"]:
+            seen = {"student_id": case["student_id"], "question": condition["question"]}
+            finding = "no" if condition["met_by"] == "yes" else "yes"
+            bursar.call("checks/record", seen=seen, finding=finding, source="語" * 500)
+
+
+def try_many_checks(bursar, students):
+    """Each check has the longest source that's allowed, and every case has to wait for objections."""
+    question = bursar.call("draft/workbench")["conditions"][0]["condition"]["question"]
+    with ThreadPoolExecutor(8) as pool:
+        list(pool.map(lambda student: overrule(bursar, student, question), students))
+
+    began = time.monotonic()
+    queue = bursar.call("queue/list", pile="ready", query={})
+    print(f"The list of {len(students)} checked cases took {time.monotonic() - began:.3f} s.")
+    assert queue["ready"] == len(students), queue
+    assert all(row["refusable_from"] for row in queue["page"]["rows"]), queue
+    assert bursar.call("publishing/impact") == []
 
 
 def main(folder):
@@ -198,6 +229,7 @@ def main(folder):
         for count, length in [(20, 12), (60, 4), (2, 120)]:
             try_large_routes(bursar, count, length)
         try_full_spreadsheet(bursar, students)
+        try_many_checks(bursar, students)
     finally:
         server.kill()
         server.wait()
