@@ -27,6 +27,7 @@ fieldset[name=code] { display: contents }
 .route li > span:first-of-type { flex: 1; overflow-wrap: anywhere }
 .route .badge, .row-buttons { flex: none; white-space: nowrap }
 
+.mark { display: block; font-weight: 600 }
 .conditions > li { align-items: center }
 
 /* The bursar's dialogs */
@@ -73,6 +74,7 @@ fieldset[name=code] { display: contents }
 .entries [aria-pressed=true] { background: var(--primary); color: var(--primary-foreground) }
 .check { display: grid; flex: 1 1 100%; gap: .125rem; max-width: none; margin: 0; padding: .125rem 0 .125rem .75rem; border-inline-start: 3px solid var(--primary); font-size: .875rem }
 .check small { color: var(--muted-foreground) }
+.objection { max-width: none; margin: 0 }
 
 .route-map .route { padding: 1rem }
 .route-map li { font-size: .875rem }

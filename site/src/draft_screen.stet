@@ -72,8 +72,10 @@ view RouteCard(drafted: DraftRoute, route: Route, bench: Workbench) {
     <ul>
       for condition in route.conditions key condition.question {
         <li>
-          <span>{condition.question}</span>
-          if condition.must_be_checked { <span class="badge warning">"Must be checked"</span> }
+          <span>
+            {condition.question}
+            if condition.must_be_checked { <small class="mark warning">"Must be checked"</small> }
+          </span>
           <span class="badge">"Needs {condition.met_by.name}"</span>
         </li>
       }
@@ -125,13 +127,13 @@ view ConditionRow(drafted: DraftCondition, route_names: List<Text>) {
   <li>
     <div>
       {@condition.question}
+      if @condition.must_be_checked { <small class="mark warning">"Must be checked"</small> }
       if route_names.is_empty() {
         <small class="warning">"On no route, so nobody is asked it"</small>
       } else {
         <small>{route_names.join(" · ")}</small>
       }
     </div>
-    if @condition.must_be_checked { <span class="badge warning">"Must be checked"</span> }
     <span class="badge">"Needs {@condition.met_by.name}"</span>
     <RowButtons
       name={@condition.question}

@@ -226,8 +226,9 @@ test "the bursar marks conditions, and a grant then waits for one route's checks
       draft.click("Save to the draft")
     }
 
-    expect draft.texts(css(".conditions .badge"))
-      == ["Needs yes", "Must be checked", "Needs yes", "Must be checked", "Needs yes"]
+    expect draft.texts(css(".conditions small"))
+      == ["Care · Income", "Must be checked", "Care", "Must be checked", "Income"]
+    expect draft.count(css(".routes .mark")) == 2
     draft.click("Review and publish")
     draft.click("Publish")
 
