@@ -1,7 +1,7 @@
 # Notes
 
 ## Open questions
-- **Should the seven days to object run while a student can't act on them?** The ticket counts 168 hours from the check, so they do: while the case is decided, while the question is off the routes, and while the student's account is disabled. A disabled student isn't mailed and can't write, so a bursar should enable them before a check is used to refuse them.
+There are none.
 
 ## Rules that always hold
 
@@ -26,10 +26,12 @@
 - Only a clerk or the bursar decides a case, and never their own.
 - Only a settled case is decided, and the decision agrees with its result.
 - No waiver is granted unless one route is wholly met, with each of its marked conditions checked.
-- I'm never refused because of a check that differs from my answer until I've had seven days to object. Every route needs a definite failure that isn't open to objection, and a check is open to it for 168 hours after it's recorded or replaced, except while my own answer agrees with it.
+- I'm never refused because of a check that differs from my answer until I've had seven days to object. Every route needs a definite failure that isn't open to objection, and a check is open to it for 168 hours after it's recorded or replaced, except while my own answer agrees with it. Those hours run even while my case is decided, its question is off the routes, or my account is disabled. Otherwise someone who has left could never be refused.
 - Only staff check a case, and never their own. They can only check a question that I've answered and that's on the newest routes.
 - No decision is recorded on my case while a message of mine is waiting for a reply.
 - A clerk can't finalize answers that have changed since they saw them, even if they were changed back. The same goes if new routes have been published, or a check has been changed from any other screen.
+- Nobody is granted a waiver by "Grant these" unless its confirmation listed them.
+- A second press, or a lost reply, never gives me a second decision or a second line in my history.
 - A decision is never edited, and the answers and checks behind it are locked. Only the bursar can reopen a case, and never their own. They have to give a reason.
 - Every decision, reopening and changed answer has its line in the case's history, in the name of whoever made it. So does each check that's recorded, replaced or withdrawn.
 - Nothing is ever changed in a case's history, or removed from it.
@@ -66,7 +68,11 @@
 - A student is emailed whenever the office adds to their history. The mail never says what happened.
 - A student's message is under "Needs a reply" until a clerk replies or clears it. If it came after the clerk opened the case, their first try at either is refused and says so.
 - A case that's under "Needs a reply" stays in its other pile too, and can be reopened. An open case's screen warns of the message once, by the decision if one is offered, and only until it's dealt with. A try that's already under way is refused with that same warning, and the clerk's note is kept.
-- If a case gets a new answer, a change to its checks, new routes or a reopening while it's on a clerk's screen, their next try at finalizing it is refused and says why, even if they watched it change. The try after that works. A try that's refused for a waiting message doesn't count as that one. A check that was made on that screen doesn't stop it.
+- If a case gets a new answer, a change to its checks, new routes or a reopening while a clerk has its screen open, their next try at finalizing it is refused and says why, even if they watched it change. The try after that works. A try that's refused for a waiting message doesn't count as that one. A check that was made on that screen doesn't stop it.
+- "Grant these (N)", under "Ready to decide", grants the rows that say "Qualifies" on the page that's showing, as searched and sorted. There's no button if N is 0. Refusals are made one at a time.
+- That button leaves out a case that has ever been reopened, since the bursar's reason has to be read first. It also leaves out the clerk's own case and one that needs a reply, which the rules above don't let them decide.
+- Its confirmation lists each student's name and email address as they were when the button was pressed, and takes one optional note of up to 2,000 characters, which each of them gets. Cancelling changes nothing. Each grant is then like any other by that clerk.
+- If a listed case has since been decided or reopened, or has a new answer, a changed check, new routes or a message that needs a reply, it's passed over and the rest are granted. The screen says how many were granted. It names each student who wasn't, and says why, until the clerk dismisses that or reloads the page.
 - A reopened case comes under the newest routes, and its history says so if they change its result. A clerk's screen from before the reopening can't finalize it.
 - The spreadsheet has one row for each case that has ever been decided, and is offered once there's one. While a case is reopened, "Decision" is `reopened`, the date and "Decided by" are those of its latest reopening, and "Edition" is empty. "Earlier decisions" has each one that a reopening withdrew, oldest first, as in `granted; refused`.
 - No two conditions have the same question, and no two routes the same name. For this, case is ignored, any run of spaces, tabs or line breaks counts as one space, and those at either end and characters with no width count for nothing.
