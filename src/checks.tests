@@ -63,7 +63,7 @@ fn asked_of(student: TestClient) -> List<Text> {
 }
 
 // Oldest first.
-fn history_of(student: TestClient) -> List<Happening> {
+pub fn history_of(student: TestClient) -> List<Happening> {
   page = student.send(Server.history.lines(own_case(student).student_id, ""))
   page.lines.map(it => it.what).reversed()
 }

@@ -1,4 +1,4 @@
-// Recording the final decision on a settled case, and reopening one.
+// Recording the final decision on a settled case, granting several at once, and reopening one.
 import calls { Seen }
 import server/backend { Staff, Tx, User }
 import server/private_rows { Private }
@@ -25,7 +25,7 @@ pub data Basis {
   reopenings: Int,
 }
 
-fn Basis.new(file: CaseFile) -> Basis {
+pub fn Basis.new(file: CaseFile) -> Basis {
   Basis {
     student_id: file.student_id,
     revision: file.revision,
@@ -106,7 +106,10 @@ export mutation decide(
   file = cases.existing_file(db, user, basis.student_id)
   has_unread = access.unread(db, user, basis.student_id) is not none
   check_can_finalize(file, has_unread, basis, outcome, tx.now)
+  record(edit db, edit tx, basis, outcome, note)
+}
 
+fn record(edit db: State, edit tx: Tx, basis: Basis, outcome: Outcome, note: Note) {
   decision = Decision {
     outcome,
     revision: basis.revision,
@@ -192,6 +195,50 @@ fn check_can_finalize(
     (:undecided, _) => fail calls.invalid("This case is still undecided, so it can't be finalized.")
     else => fail calls.invalid("A decision has to agree with the student's answers.")
   }
+}
+
+// A student whom the confirmation listed, and why they weren't granted their waiver.
+pub data PassedOver { student_id: Text, why: Text }
+
+pub data Tally { granted: Int, passed_over: List<PassedOver> }
+
+// `seen` is the cases that the confirmation listed. One that can't be granted doesn't stop the
+// rest.
+export mutation grant_listed(
+  staff: Staff,
+  edit db: State,
+  edit tx: Tx,
+  seen: Seen<List<Basis>>,
+  note: Note,
+) -> Tally {
+  var tally = Tally { granted: 0, passed_over: [] }
+  for basis in seen.value {
+    check_can_grant_unopened(db, tx, User.of_staff(staff), basis) catch refusal {
+      tally.passed_over.push(PassedOver { student_id: basis.student_id, why: refusal.message })
+      continue
+    }
+
+    record(edit db, edit tx, basis, :granted, note)
+    tally.granted += 1
+  }
+
+  tally
+}
+
+// For a clerk who has only seen the case's row.
+fn check_can_grant_unopened(db: State, tx: Tx, user: User, basis: Basis) {
+  access.check_may_decide(tx, basis.student_id)
+  file = cases.existing_file(db, user, basis.student_id)
+  if file.decision is some(decision) {
+    fail calls.invalid("{decision.clerk} had already decided {file.name}'s case.")
+  }
+
+  if file.reopenings > 0 {
+    fail calls.invalid("The bursar has reopened this case. Open it, and read the reason first.")
+  }
+
+  has_unread = access.unread(db, user, basis.student_id) is not none
+  check_can_finalize(file, has_unread, basis, :granted, tx.now)
 }
 
 export mutation reopen(

@@ -13,7 +13,7 @@ import ./draft { draft_route }
 import ./history { unread_of }
 
 // The lines below the heading.
-fn sheet_rows(staff: TestClient) -> List<Text> {
+pub fn sheet_rows(staff: TestClient) -> List<Text> {
   staff.get("/decisions.csv").body.replace("\"", "").lines()[1..].map(it => Text(it))
 }
 
