@@ -99,6 +99,8 @@ pub fn check_may_add_line(db: State, user: User, tx: Tx) {
 
 pub fn no_such_case() -> calls.CallError { calls.not_found("There's no such case.") }
 
+pub fn may_decide(user: User, student_id: Str) -> Bool { student_id != user.id }
+
 pub fn may_reopen(user: User, student_id: Str) -> Bool {
   user.role >= Role.bursar.rank() and student_id != user.id
 }

@@ -11,6 +11,7 @@ import ../share/scheme { Condition }
 import ../share/verdict { route_standing, verdict_for }
 import ./access
 import ./cases { CaseFile }
+import ./decisions { Basis }
 import ./state { State }
 
 // A case with an unread message is in that pile as well as its own.
@@ -35,9 +36,14 @@ pub CaseRow is fields.Fields
 // A question whose "not sure" is keeping some students undecided.
 pub data Holdup { key question: Text, students: Int }
 
-// The counts and the holdups are of every case, whatever is being searched for.
+// A student whose waiver can be granted from the list.
+pub data Candidate { name: Text, email: Text, basis: Basis }
+
+// The candidates are those on this page, in its order. The counts and the holdups are of every case,
+// whatever is being searched for.
 pub data Queue {
   page: data_table.ServerPage<CaseRow>,
+  candidates: List<Candidate>,
   ready: Int,
   to_check: Int,
   undecided: Int,
@@ -62,8 +68,10 @@ export query list(staff: Staff, db: State, pile: Pile, query: Query) -> Queue {
     }
   }
 
+  page = query.page_of(matching(rows.filter(row => is_in(row, pile)), query))
   Queue {
-    page: query.page_of(matching(rows.filter(row => is_in(row, pile)), query)),
+    page,
+    candidates: page.rows.filter_map(row => candidate_in(row, db, user)),
     ready: rows.count(row => is_in(row, :ready)),
     to_check: rows.count(row => is_in(row, :to_check)),
     undecided: rows.count(row => is_in(row, :undecided)),
@@ -74,6 +82,17 @@ export query list(staff: Staff, db: State, pile: Pile, query: Query) -> Queue {
       .sorted_by(it => -it.students),
     has_spreadsheet,
   }
+}
+
+fn candidate_in(row: CaseRow, db: State, user: User) -> Candidate? {
+  if row.stage is not :qualifies or row.has_unread or not access.may_decide(user, row.id) {
+    return none
+  }
+
+  // The bursar's reason for a reopening has to be read first, on the case's own screen.
+  file = cases.existing_file(db, user, row.id)
+  if file.reopenings > 0 { return none }
+  Candidate { name: row.name, email: row.email, basis: Basis(file) }
 }
 
 fn is_in(row: CaseRow, pile: Pile) -> Bool {

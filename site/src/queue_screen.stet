@@ -4,7 +4,8 @@ import extra/data_table
 import extra/data_table { DataTable, Query }
 import widgets/relative_time { RelativeTime }
 import widgets/tabs
-import ../../src/queue { CaseRow, Holdup, Pile, Queue, Stage }
+import ../../src/queue { Candidate, CaseRow, Holdup, Pile, Queue, Stage }
+import ./granting { GrantDialog, GrantReports }
 import ./layout { Shell }
 import ./objections { exact_time, upcoming }
 
@@ -49,6 +50,9 @@ view QueueScreen(
     page_size: @page_size,
   })
 
+  // This is a copy, so that the confirmation doesn't change as the list does.
+  var confirming: List<Candidate>? = none
+
   <title>"Cases"</title>
   <header>
     <h1>"Cases"</h1>
@@ -58,6 +62,7 @@ view QueueScreen(
       </a>
     }
   </header>
+  <GrantReports/>
   <tabs.Tabs
     id="piles"
     aria-label="Cases"
@@ -78,15 +83,23 @@ view QueueScreen(
           (@search, @sort, @page, @page_size) =
             (value.search, value.sort, value.page, value.page_size)
         }
-      />
+      >
+        if not @found.candidates.is_empty() {
+          <button class="primary" on.click={@confirming = @found.candidates}>
+            "Grant these ({@found.candidates.size})"
+          </button>
+        }
+      </CaseTable>
     }
   </tabs.Panel>
+  if @confirming is some(listed) { <GrantDialog listed={listed} on.close={@confirming = none}/> }
   if @pile is :undecided and not @found.holdups.is_empty() {
     <Holdups holdups={@found.holdups} out_of={@found.undecided}/>
   }
 }
 
-view CaseTable(page: data_table.ServerPage<CaseRow>, query: Query, on.query: Query) {
+// `children` goes at the end of the toolbar.
+view CaseTable(page: data_table.ServerPage<CaseRow>, query: Query, on.query: Query, children: view()) {
   live waits = upcoming(page.rows.filter_map(it => it.refusable_from))
   live columns = [
     data_table.column("name", "Student"),
@@ -106,6 +119,7 @@ view CaseTable(page: data_table.ServerPage<CaseRow>, query: Query, on.query: Que
   )
 
   <DataTable table={@table} label="Cases">
+    view buttons() { children() }
     view cell(row, field) {
       match field {
         "name" => <div class="person">

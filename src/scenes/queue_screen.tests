@@ -8,7 +8,7 @@ import ../publishing { open_applications }
 
 with scenarios, test_tabs
 
-fn names(tab: BrowserTab) -> List<Text> { tab.texts(css(".row-link")) }
+pub fn names(tab: BrowserTab) -> List<Text> { tab.texts(css(".row-link")) }
 
 test "each case is in the right pile, with its reason, and the longest wait comes first" {
   play(() => {
