@@ -90,12 +90,15 @@ fieldset[name=code] { display: contents }
 [role=tablist] { flex-wrap: wrap }
 .person { display: grid; line-height: 1.3 }
 .person small { color: var(--muted-foreground); font-weight: 400 }
-.listed { max-height: 40dvh; overflow-y: auto }
+.listed { max-height: 40dvh; overflow-y: auto; margin: 0; border-block: 1px solid var(--border) }
 .listed, .grant-report { overflow-wrap: anywhere }
 .grant-report ul { display: grid; flex: 1 1 100%; gap: .375rem; margin: 0; padding: 0; list-style: none }
 .holdups > li { align-items: center }
 .holdups progress { flex: none; width: min(14rem, 20vw) }
 .holdups span { flex: none; width: 6.5rem; text-align: end }
+
+/* On a phone a row is a card, where this cell gets a line of its own, after the others. */
+td:has(.refusal-time) { flex-basis: 100%; order: 1 }
 
 .history ol { display: grid; gap: .875rem; margin: .5rem 0 0; padding: 0; list-style: none }
 .history li { display: grid; gap: .375rem }

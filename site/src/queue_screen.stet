@@ -133,7 +133,7 @@ view CaseTable(page: data_table.ServerPage<CaseRow>, query: Query, on.query: Que
         "detail" => <span class="detail">
           {row.detail}
           if row.refusable_from is some(moment) and @waits.times.has(moment) {
-            ". It can be refused from {exact_time(moment)}."
+            <span class="refusal-time">". It can be refused from {exact_time(moment)}."</span>
           }
         </span>
         else => <RelativeTime at={row.changed_at} is_past={true}/>

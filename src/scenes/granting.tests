@@ -283,3 +283,34 @@ test "it can't be cancelled while it's being sent, but can be once that has fail
     expect listed(tab).is_empty() and is_untouched(ann)
   })
 }
+
+test "on a phone, the time of refusal has room, and the button and its confirmation fit" {
+  play(() => {
+    (bursar, cal, bo) = (open_care(), new_clerk(), qualified("bo"))
+    check_as(cal, bo, "In care?", :no)
+    bo.send(Server.history.write("I was in care until May."))
+    ann = qualified_as("Ann".repeat(33), "ann".repeat(20))
+    tab = cal.open_tab("/cases")
+    tab.resize(390, 800)
+    (reason, one_line) = (css(".detail", showing: "Every route"), css(".detail", text: "Care"))
+    expect tab.has_text(reason, "Every route is closed. It can be refused from Mar 8, 2027")
+
+    // With the gaps between them, three lines are less high than this, and four are higher.
+    expect tab.bounding_box(reason).height < 4.0 * tab.bounding_box(one_line).height
+    expect fits_phone(tab, "Grant these (1)")
+
+    tab.click("Grant these (1)")
+    expect fits_phone(tab, css("dialog")) and fits_phone(tab, css(".listed"))
+    finalize(bursar, ann, :granted)
+    tab.click("Grant")
+    expect fits_phone(tab, css(".grant-report"))
+  })
+}
+
+fn fits_phone(tab: BrowserTab, target: Str) -> Bool {
+  box = tab.bounding_box(target)
+  box.x >= 0.0
+    and box.x + box.width <= 390.0
+    and not tab.overflows_horizontally(target)
+    and not tab.overflows_horizontally(css("html"))
+}
