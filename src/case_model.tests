@@ -1,5 +1,6 @@
 // A plain model of one student's case, written from NOTES.md. It shares no logic with the server.
 import calls { Seen }
+import extra/data_table { Query }
 import server/scenarios { TestClient, kill, start, wait }
 import ../share/scheme { Condition, Route }
 import ../share/verdict { Answer, Verdict }
@@ -12,6 +13,7 @@ import ./history { Happening, unread_of }
 import ./main { play }
 import ./publishing { Proposal, open_applications, proposal }
 import ./editions
+import ./queue
 
 with scenarios
 
@@ -31,6 +33,7 @@ pub data Unread { id: Text?, written: Int }
 pub type Request =
   | answer(fact: Fact, shown: Answer?, pressed: Answer)
   | decide(by: Officer, shown: Basis, outcome: Outcome)
+  | grant_listed(by: Officer, shown: Basis)
   | reopen(shown: Basis)
   | publish(shown: Proposal)
   | student_writes
@@ -103,6 +106,11 @@ fn Model.is_as_shown(self, shown: Basis) -> Bool {
     and shown.check_revision == @check_revision
 }
 
+// Whether "Grant these" counts the case.
+fn Model.is_offered(self) -> Bool {
+  @decision is none and @reopenings == 0 and not @needs_reply and @is_safe(:granted)
+}
+
 // Returns whether the request is accepted.
 pub fn Model.handle(edit self, request: Request) -> Bool {
   match request {
@@ -122,6 +130,7 @@ pub fn Model.handle(edit self, request: Request) -> Bool {
       @decision = (outcome, @edition)
       @history.push(:decided(outcome, "A note"))
     }
+    :grant_listed(by, shown) => return @reopenings == 0 and @handle(:decide(by, shown, :granted))
     :reopen(shown) => {
       if @decision is none or not @is_as_shown(shown) { return false }
       was: Verdict = if @decision?.0 == :granted { :qualifies } else { :does_not_qualify }
@@ -184,6 +193,10 @@ fn Office.sign_in_again(edit self) {
 
 pub fn Office.look(self) -> Basis { @clerk.send(Server.decisions.review(@student_id)).basis }
 
+fn Office.offered(self) -> List<Basis> {
+  @clerk.send(Server.queue.list(:ready, Query {})).candidates.map(it => it.basis)
+}
+
 // Adds the route for low income to the draft, or takes it out again.
 pub fn Office.draft_next_edition(self, is_marked: Bool = false) -> Proposal {
   if has_marks(bench(@bursar).routes) != is_marked {
@@ -209,6 +222,12 @@ pub fn Office.handle(self, request: Request) -> Bool {
     :decide(by, shown, outcome) => {
       officer = if by is :clerk { @clerk } else { @bursar }
       officer.post_call(Server.decisions.decide(Seen.of(shown), outcome, "A note"))
+    }
+    :grant_listed(by, shown) => {
+      officer = if by is :clerk { @clerk } else { @bursar }
+      tally = officer.send(Server.decisions.grant_listed(Seen.of([shown]), "A note"))
+      expect tally.granted + tally.passed_over.size == 1
+      return tally.granted == 1
     }
     :reopen(shown) => @bursar.post_call(Server.decisions.reopen(Seen.of(shown), "An appeal"))
     :publish(shown) => @bursar.post_call(Server.publishing.publish(Seen.of(shown)))
@@ -267,6 +286,7 @@ type Step =
   | look
   | decide(Officer, Outcome)
   | look_and_decide
+  | grant_listed(Officer)
   | reopen
   | publish(is_marked: Bool)
   | write(by_student: Bool)
@@ -304,6 +324,7 @@ fn compare_with_model(steps: [Step]) {
         :decide(by, outcome) => :decide(by, shown, outcome)
         :look_and_decide =>
           :decide(:clerk, shown, if model.result() is :qualifies { :granted } else { :refused })
+        :grant_listed(by) => :grant_listed(by, shown)
         :reopen => :reopen(shown)
         :publish(is_marked) => :publish(office.draft_next_edition(is_marked: is_marked))
         :write(by_student) => if by_student { :student_writes } else { :clerk_replies(unread) }
@@ -329,6 +350,7 @@ fn compare_with_model(steps: [Step]) {
 
       expect office.handle(request) == model.handle(request)
       expect office.observed() == model
+      expect office.offered() == if model.is_offered() { [office.look()] } else { [] }
     }
   })
 }

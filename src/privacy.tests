@@ -7,7 +7,7 @@ import ../share/scheme { Condition, RoutePlan }
 import ./account { joined, mailed_code, signed_in }
 import ./cases { Entry, own_case, reword, say }
 import ./checks { check_as, take_back, target }
-import ./decisions { basis_of, finalize, new_clerk, qualified }
+import ./decisions { basis_of, finalize, listing, new_clerk, qualified }
 import ./draft { Workbench, bench }
 import ./history { unread_of }
 import ./main { play }
@@ -26,6 +26,7 @@ type Secret =
   | clerks_message
   | cleared_message
   | decision
+  | listed_grant
   | reopening
   | new_check
   | withdrawn_check
@@ -51,6 +52,8 @@ fn make(secret: Secret, ann: TestClient, bursar: TestClient) -> Reply {
       bursar.post_call(Server.history.reply(id, unread_of(ann), "When did you leave care?"))
     :cleared_message => bursar.post_call(Server.history.mark_read(id, unread_of(ann)))
     :decision => bursar.post_call(Server.decisions.decide(basis_of(ann), :granted, "Good luck"))
+    :listed_grant =>
+      bursar.post_call(Server.decisions.grant_listed(listing([copy ann]), "Good luck"))
     :reopening => bursar.post_call(Server.decisions.reopen(basis_of(ann), "An appeal"))
     :new_check =>
       bursar.post_call(Server.checks.record(target(ann, "In care?"), :no, "Her council"))
@@ -83,6 +86,7 @@ test "another student can't tell anything that happens on Ann's case" {
     // Bo tries what he would if he knew all about her case.
     _ = bo.post_call(Server.history.reply(anns_id, Seen.of(none), "Hello"))
     _ = bo.post_call(Server.decisions.decide(basis, :granted, ""))
+    _ = bo.post_call(Server.decisions.grant_listed(Seen.of([basis.value]), ""))
     _ = bo.post_call(Server.decisions.reopen(basis, "An appeal"))
     _ = bo.post_call(Server.checks.record(in_care, :yes, "Hearsay"))
     _ = bo.post_call(Server.checks.withdraw(in_care, "Hearsay"))
@@ -161,6 +165,7 @@ test "neither a clerk nor a student can tell what's in the draft" {
     for outsider in [copy cal, copy bo] { pry_at_draft(outsider, known, seen) }
     _ = bo.post_call(Server.cases.answer(entry("A carer?", none), :yes))
     say(bo, "Enrolled?", :no)
+    _ = cal.send(Server.decisions.grant_listed(listing([copy bo, qualified("di")]), ""))
     finalize(cal, bo, :refused)
     reset_password(visitor, "cy")
   })

@@ -3,6 +3,8 @@
 import tasks
 import server/scenarios { wait }
 import ./case_model { Fact, Model, Office, Request, new_office }
+import ./checks { history_of }
+import ./decisions { listing, qualified }
 import ./main { play }
 
 with scenarios
@@ -131,5 +133,46 @@ test "of two checks of one answer and a grant that are sent at once, just one ge
       accepted,
       office.observed(),
     )
+  })
+}
+
+test "of two lists, a single grant and a changed answer that are sent at once, just one gets through" (
+  delays: [Milliseconds; 4],
+) {
+  play(() => {
+    office = new_office()
+    requests: List<Request> = [
+      :grant_listed(:clerk, office.look()),
+      :grant_listed(:bursar, office.look()),
+      :decide(:clerk, office.look(), :granted),
+      :answer(:in_care, :yes, :no),
+    ]
+    accepted = all_at_once(office, requests, delays)
+    expect accepted.count(it => it) == 1
+    winner = accepted.find(true) else never
+    expect explains(
+      List.filled_by(4, it => (winner + it) % 4),
+      requests,
+      accepted,
+      office.observed(),
+    )
+  })
+}
+
+test "two lists that overlap and are sent at once grant each student once" (
+  delays: [Milliseconds; 2],
+) {
+  play(() => {
+    office = new_office()
+    students = [copy office.student, qualified("bo"), qualified("cy"), qualified("di")]
+    (officers, lists) =
+      ([copy office.clerk, copy office.bursar], [listing(students[..3]), listing(students[1..])])
+    tallies = simulate(only: [], () => tasks.map_index(2, at => {
+      wait(Duration.from_ms(delays[at]))
+      officers[at].send(Server.decisions.grant_listed(lists[at], ""))
+    }))
+
+    expect tallies.map(it => (it.granted, it.passed_over.size)).sorted() == [(1, 2), (3, 0)]
+    for student in students { expect history_of(student) == [:decided(:granted, "")] }
   })
 }
