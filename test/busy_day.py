@@ -2,7 +2,8 @@
 """Has many students answer at once on the built server, kills it, and checks the office's counts.
 The bursar then publishes routes that change many results, which the store's rules check one by one,
 and then routes that are far larger. Every case is then decided and reopened, for the spreadsheet.
-Last, the office overrules every answer.
+The office then overrules every answer. Last, 1,000 new students qualify under large routes, and are
+granted their waivers at once.
 
 Set STUDENTS to try more of them.
 """
@@ -18,6 +19,7 @@ from concurrent.futures import ThreadPoolExecutor
 
 PORT = int(os.environ["PORT"])
 EACH_KIND = int(os.environ.get("STUDENTS", 600)) // 3
+LARGEST_PAGE = 1000
 PASSWORD = "a long enough password"
 
 
@@ -198,6 +200,27 @@ def try_many_checks(bursar, students):
     assert bursar.call("publishing/impact") == []
 
 
+def try_granting_a_page(bursar, students):
+    """The largest page is sent twice, with the longest note that's allowed."""
+    draft_more_routes(bursar, 20, 12)
+    publish(bursar)
+    conditions = bursar.call("editions/current")["routes"][0]["conditions"]
+    with ThreadPoolExecutor(8) as pool:
+        list(pool.map(lambda student: apply(student, 0, conditions), students))
+
+    query = {"sort": "stage", "page_size": LARGEST_PAGE}
+    seen = [it["basis"] for it in bursar.call("queue/list", pile="ready", query=query)["candidates"]]
+    began = time.monotonic()
+    tally = bursar.call("decisions/grant_listed", seen=seen, note="🎓" * 2000)
+    print(f"Granting {len(seen)} waivers took {time.monotonic() - began:.3f} s.")
+    assert tally == {"granted": len(students), "passed_over": []}, tally
+    tally = bursar.call("decisions/grant_listed", seen=seen, note="🎓" * 2000)
+    assert (tally["granted"], len(tally["passed_over"])) == (0, len(students)), tally
+
+    queue = bursar.call("queue/list", pile="ready", query=query)
+    assert (queue["decided"], queue["candidates"]) == (len(students), []), queue
+
+
 def main(folder):
     server = start(folder)
     try:
@@ -230,6 +253,10 @@ def main(folder):
             try_large_routes(bursar, count, length)
         try_full_spreadsheet(bursar, students)
         try_many_checks(bursar, students)
+        with open(f"{folder}/log") as log:
+            log.seek(0, os.SEEK_END)
+            newcomers = [joined(len(students) + number, log) for number in range(LARGEST_PAGE)]
+        try_granting_a_page(bursar, newcomers)
     finally:
         server.kill()
         server.wait()
