@@ -174,6 +174,22 @@ pub fn the_queue_shows_nothing_of_the_draft(
   proof_only(identical(first, second))
 }
 
+// `grant_listed` makes its reply from this, one case at a time.
+pub fn passing_over_shows_nothing_of_the_draft(
+  user: User,
+  edit db: State,
+  other: State,
+  tx: Tx,
+  basis: decisions.Basis,
+) -> ProofOnly<Bool> fails nothing {
+  claim result
+
+  first = outcome(() => decisions.check_can_grant_unopened(db, tx, user, basis))
+  swap_in_draft(edit db, other)
+  second = outcome(() => decisions.check_can_grant_unopened(db, tx, user, basis))
+  proof_only(identical(first, second))
+}
+
 fn swap_in_draft(edit db: State, other: State) {
   db.conditions = copy other.conditions
   db.plans = copy other.plans

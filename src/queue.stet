@@ -39,8 +39,8 @@ pub data Holdup { key question: Text, students: Int }
 // A student whose waiver can be granted from the list.
 pub data Candidate { name: Text, email: Text, basis: Basis }
 
-// The candidates are those on this page, in its order. The counts and the holdups are of every case,
-// whatever is being searched for.
+// The candidates are those on this page, in its order. The counts and the holdups are of every
+// case, whatever is being searched for.
 pub data Queue {
   page: data_table.ServerPage<CaseRow>,
   candidates: List<Candidate>,

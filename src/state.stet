@@ -444,9 +444,22 @@ fn State.gained_line(
   reader: Reader,
   is_wanted: fn(Happening) -> Bool,
 ) -> Bool {
-  not @history.all_changes(before.history, (_, _, new_row) => {
-    not (new_row?.read(reader) is some(event) and is_wanted(event.what))
-  })
+  claim result == any id: Text {
+    @new_line(before, reader.owner, id) is some(what) and is_wanted(what)
+  }
+
+  // The newest lines come first, so this stops at once unless a rule is being broken.
+  for row in @history.all().under(reader.owner).reversed() {
+    invariant every id: Text {
+      _rest.rows_left().has((reader.owner, id))
+        or not (@new_line(before, reader.owner, id) is some(what) and is_wanted(what))
+    }
+
+    if before.history.has(row.key()) { continue }
+    if row.value().read(reader) is some(event) and is_wanted(event.what) { return true }
+  }
+
+  false
 }
 
 // Whether the change since `before` did this to the case of the reader's student.
@@ -567,6 +580,11 @@ pub spec fn State.saved_unread(self, student_id: Str) -> Text? { @unread.row(stu
 
 pub spec fn State.saved_event(self, student_id: Str, line_id: Str) -> Event? {
   @history.row((student_id, line_id))?.read(private_rows.read_as(student_id))
+}
+
+spec fn State.new_line(self, before: State, student_id: Str, line_id: Str) -> Happening? {
+  if before.history.row((student_id, line_id)) is not none { return none }
+  @saved_event(student_id, line_id)?.what
 }
 
 // Only what the student has sent counts, so nobody else can bring them to the limit.

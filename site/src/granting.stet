@@ -23,11 +23,13 @@ pub view GrantDialog(listed: List<Candidate>, on.close) {
 
   fn grant(note: Note) {
     @is_sending = true
-    tally = await Server.decisions.grant_listed(Seen.of(listed.map(it => it.basis)), note)
-      catch refusal {
-        @is_sending = false
-        fail refusal
-      }
+
+    // allow(unchecked-edit): `listed` is a copy, which no refresh changes.
+    seen = Seen.of(listed.map(it => it.basis))
+    tally = await Server.decisions.grant_listed(seen, note) catch refusal {
+      @is_sending = false
+      fail refusal
+    }
 
     if tally.passed_over.is_empty() {
       toasts.show(granted_text(tally.granted), kind: :success)
@@ -38,7 +40,11 @@ pub view GrantDialog(listed: List<Candidate>, on.close) {
     await on.close()
   }
 
-  <dialog.AlertDialog class="editor" aria-label="Grant waivers" on.close={if not @is_sending { on.close() }}>
+  <dialog.AlertDialog
+    class="editor"
+    aria-label="Grant waivers"
+    on.close={if not @is_sending { on.close() }}
+  >
     <h2>"Grant {listed.size.with_noun("waiver", "waivers")}?"</h2>
     <form on.submit={await grant(form)}>
       <p>"This is final, and locks their answers. Only the bursar can reopen a case."</p>

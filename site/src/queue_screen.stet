@@ -92,14 +92,21 @@ view QueueScreen(
       </CaseTable>
     }
   </tabs.Panel>
-  if @confirming is some(listed) { <GrantDialog listed={listed} on.close={@confirming = none}/> }
+  if @confirming is some(listed) {
+    <GrantDialog listed={listed} on.close={@confirming = none}/>
+  }
   if @pile is :undecided and not @found.holdups.is_empty() {
     <Holdups holdups={@found.holdups} out_of={@found.undecided}/>
   }
 }
 
 // `children` goes at the end of the toolbar.
-view CaseTable(page: data_table.ServerPage<CaseRow>, query: Query, on.query: Query, children: view()) {
+view CaseTable(
+  page: data_table.ServerPage<CaseRow>,
+  query: Query,
+  on.query: Query,
+  children: view(),
+) {
   live waits = upcoming(page.rows.filter_map(it => it.refusable_from))
   live columns = [
     data_table.column("name", "Student"),
