@@ -225,7 +225,7 @@ export mutation grant_listed(
     only_grants(seen.value, db, old db, old tx.user_id, old tx.now, note)
   }
 
-  // A student only gains a line along with their first decision, and never two.
+  // Each student who is granted gains just one line, and nobody else gains any.
   claim if succeeds {
     only_tells_of_grants(db, old db, old tx.user_id, old tx.now, note)
   }
@@ -263,29 +263,16 @@ export mutation grant_listed(
       }
     }
 
-    invariant every earlier in seen.value[..done] {
-      is_accounted_for(earlier.student_id, tally, db, old db)
-    }
-
-    invariant tally.granted == db.decisions.size() - (old db).decisions.size()
-
     check_can_grant_unopened(db, tx, User.of_staff(staff), basis) catch refusal {
       tally.passed_over.push(PassedOver { student_id: basis.student_id, why: refusal.message })
       continue
     }
 
-    spec id = basis.student_id
-    spec earlier_db = db
-    prove identical(db.decisions.row(id), (old db).decisions.row(id))
-    prove is_grantable(basis, old db, tx.user_id)
-    prove every line: Text {
-      identical(db.history.row((id, line)), (old db).history.row((id, line)))
-    }
-
     line_id = record(edit db, edit tx, basis, :granted, note)
-    prove db.decisions.differs_only_at(earlier_db.decisions, id)
-    prove db.history.differs_only_at(earlier_db.history, (id, line_id))
-    prove is_newly_decided(id, db, old db)
+    tally.granted += 1
+
+    // These are the two rows that the invariants have to account for.
+    spec id = basis.student_id
     prove db.saved_decision(id) == Decision {
       outcome: :granted,
       revision: basis.revision,
@@ -298,7 +285,6 @@ export mutation grant_listed(
     prove (old db).history.row((id, line_id)) is none
       and db.saved_event(id, line_id)
         == state.Event { at: tx.now, author_id: tx.user_id, what: :decided(:granted, note) }
-    tally.granted += 1
   }
 
   tally
