@@ -3,7 +3,7 @@
 A fee waiver questionnaire that accepts "not sure" as an answer, and chases only the missing facts that could change the result.
 
 - **Students** answer one question at a time, and see at once whether they qualify, don't, or are still undecided. They get a list of what's worth finding out, and can write to the office.
-- **Clerks** see which cases are settled and what's holding up the rest, reply to students, check their answers, and record final decisions, which they can download.
+- **Clerks** see which cases are settled and what's holding up the rest, reply to students, check their answers, and record final decisions, which they can download. They can grant a page of waivers at once.
 - **The bursar** drafts the routes, marks the conditions that must be checked, tries them as a student, sees whose results would change, and publishes them.
 
 NOTES.md has the rules. To admit only invited students, change share/joining.stet.
@@ -13,7 +13,7 @@ NOTES.md has the rules. To admit only invited students, change share/joining.ste
 
 Open http://127.0.0.1:8081 and sign in as that bursar. Press **Start from an example**, then **Review and publish**, and invite clerks under **People**. Students create their own accounts. `stet run` prints the mail that it would send, including their codes. It needs Node 22.15 or later.
 
-The checks are `stet prove --thorough` and `stet test --thorough --scripts`. One of the scripts needs Python 3.9.
+The checks are `stet prove --thorough` and `stet test --thorough --scripts`. One of the scripts needs Python 3.9, and one test needs Chromium.
 
 ## What's proved
 About the functions in share/ that work out a result, for any routes and answers:
@@ -43,6 +43,7 @@ About what each call does with the saved data:
 - **Answering** saves the answer that was sent, and leaves the student's others alone. On an open case, it's accepted if the question is being asked, or was answered before and is still on a route, and the screen showed the answer that's saved. A change also has to be within the daily limit. Anything else is refused, apart from repeating the saved answer.
 - **Checking** is accepted exactly when the case is open and is someone else's, the question has been answered and is on the newest routes, and the number that was sent is that of the check's last change. **Withdrawing** is the same, but needs a check in place of such a question. Each saves what was sent as that check, leaves the others alone, and leaves a message needing its reply.
 - **Finalizing** is accepted exactly when the case is open, needs no reply and is someone else's, it can be granted or refused as was asked, and the answers' number, the checks' number, the edition and the count of reopenings that were sent are the current ones. It saves the outcome and the note that were sent.
+- **Granting a list** ("Grant these") grants exactly those cases in the list that was sent which finalizing would grant, and which have never been reopened. Each gets the clerk's name, the note, and just one line. No other decision or history changes, so a second call can't give anyone a second of either. The reply counts the new grants, and names every listed student who didn't get one. Which rows the button counts, that the page sends just those that its confirmation listed, and the reasons that are given are only tested.
 - **Reopening** is accepted exactly when a bursar sends those numbers for someone else's decided case.
 - A student who has begun is sent their saved answers and checks, and the routes that apply to them. A clerk is sent the same, with the numbers that belong to them. That the page shows these, and sends back the answer that was pressed and the numbers that it showed, is only tested. So are the name that's shown on a check, and that a screen's own checks don't stop its decision.
 - Replying, or saying that no reply is needed, clears only the message that was sent as seen.
@@ -54,7 +55,7 @@ About what each call does with the saved data:
 About what people can find out (src/privacy.stet, and src/access.stet):
 - What a student is sent about their account, their case and the routes doesn't depend on the draft, on anyone else's case or checks, or on whether they have one. Nor does the reply when they answer, write a message, or ask for someone else's history.
 - Each line that a student is sent of their own history is one that's saved there. That its paging and the ids of its lines give nothing away is only tested.
-- A clerk's list of cases and their view of one don't depend on the draft, and nor does the refusal when they ask for the draft or its impact.
+- A clerk's list of cases and their view of one don't depend on the draft, and nor does the refusal when they ask for the draft or its impact, or the test of whether one listed case is passed over.
 - Apart from the store's rules, only one function can open saved answers, checks, decisions, histories, unread messages and counts of reopenings, and it only does so for their student or for staff. Any code can still see who has a case, checks, a decision or a history.
 
 Where the proofs stop:
@@ -64,13 +65,13 @@ Where the proofs stop:
 
 ## What's only tested
 All that the screens show, the order of the questions, the office's lists and counts, the rest of the spreadsheet, mail, all else about accounts and roles, when a reply or a publication is accepted, and editing the draft and turning it into routes.
-- src/privacy.tests looks for a leak in every route, including new ones. It varies whether a case exists, a changed answer, a message each way, clearing one, a decision, a reopening, a check, its withdrawal, the draft and an email address.
-- src/case_model.tests compares the server with a plain model of a case, on generated steps that include checks, marks, passing days and crashes.
+- src/privacy.tests looks for a leak in every route, including new ones. It varies whether a case exists, a changed answer, a message each way, clearing one, a decision, a grant from the list, a reopening, a check, its withdrawal, the draft and an email address.
+- src/case_model.tests compares the server with a plain model of a case, on generated steps that include checks, marks, grants from the list, passing days and crashes.
 - src/spreadsheet.tests compares the spreadsheet with a plain record, on generated days of decisions and reopenings.
-- src/races.tests has two clerks decide, a student change an answer, and the bursar publish and reopen, in all 120 orders and also overlapping. A student also writes as two clerks decide, and two checks race a grant.
-- The other tests include screens that are out of date, a case that changes while the clerk's dialog is open or their own message is being sent, and lost replies.
+- src/races.tests has two clerks decide, a student change an answer, and the bursar publish and reopen, in all 120 orders and also overlapping. A student also writes as two clerks decide, two checks race a grant, and two lists race each other, a single grant and a changed answer.
+- The other tests include screens that are out of date, a case that changes while the clerk's dialog is open or their own message is being sent, and lost replies. One measures the list and its confirmation on a phone.
 
-The office's list works out every case each time that anything is saved. For 10,000 cases, that took 35 ms under 8 routes, and 220 ms under 24. The spreadsheet reads the whole history of each case that's been reopened, which took 130 ms for 10,000 short ones. With up to four checks on each case, all with the longest source, the list of 10,000 took 56 ms. test/busy_day.py takes `STUDENTS=10000`.
+The office's list works out every case each time that anything is saved. For 10,000 cases, that took 35 ms under 8 routes, and 220 ms under 24. The spreadsheet reads the whole history of each case that's been reopened, which took 130 ms for 10,000 short ones. With up to four checks on each case, all with the longest source, the list of 10,000 took 56 ms. Granting the largest page, of 1,000, with the longest note took 0.3 s. test/busy_day.py takes `STUDENTS=10000`.
 
 The daily limit reads back through a history's last day. After 100,000 lines from the office in one day, the student's message took 0.3 s, so some three million would take it past a request's 10 s.
 
@@ -82,6 +83,7 @@ The daily limit reads back through a history's last day. After 100,000 lines fro
 The page uses Stet's look, data tables, tabs, dialogs, menus, toasts and icons. It leaves out these parts:
 - `MultiSelect`, for a route's conditions. They're whole sentences, which read better as checkboxes than as chips.
 - extra/sortable. The order of routes and conditions changes no result, and the app picks the order of the questions.
+- The data table's checkboxes. "Grant these" takes the page that's showing, so there's nothing to select.
 - Shortcuts. A stray key shouldn't be able to answer a question or decide a case.
 
 ## Putting it online
