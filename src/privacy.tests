@@ -11,7 +11,7 @@ import ./decisions { basis_of, finalize, listing, new_clerk, qualified }
 import ./draft { Workbench, bench }
 import ./history { unread_of }
 import ./main { play }
-import ./people { invited }
+import ./people { id_of, invited }
 import ./reset
 import ./publishing { Discarded, Proposal, open_applications, proposal, publish_draft }
 
@@ -167,6 +167,8 @@ test "neither a clerk nor a student can tell what's in the draft" {
     say(bo, "Enrolled?", :no)
     _ = cal.send(Server.decisions.grant_listed(listing([copy bo, qualified("di")]), ""))
     finalize(cal, bo, :refused)
+    cal.send(Server.people.invite("ed", "ed@example.com", :student))
+    cal.send(Server.people.withdraw(id_of(cal, "ed")))
     reset_password(visitor, "cy")
   })
 }
