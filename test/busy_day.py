@@ -74,9 +74,17 @@ def start(folder):
 
 
 def next_code(log):
-    """Reads on through the server's log, where it prints each mail."""
-    found = re.search(r"mail: +(\w{4}-\w{4}-\w{4})$", log.read(), re.M)
-    return found and found[1]
+    """Reads on through the server's log, where it prints each mail.
+
+    A line that the server is still writing is left for the next call.
+    """
+    for line in log:
+        if not line.endswith(b"\n"):
+            log.seek(-len(line), os.SEEK_CUR)
+            break
+        if found := re.search(rb"mail: +(\w{4}-\w{4}-\w{4})$", line):
+            return found[1].decode()
+    return None
 
 
 def joined(number, log):
@@ -230,7 +238,7 @@ def main(folder):
         bursar.call("publishing/load_example")
         routes = bursar.call("draft/workbench")["routes"]
         bursar.call("publishing/publish", seen={"routes": routes, "replaces": 0})
-        with open(f"{folder}/log") as log:
+        with open(f"{folder}/log", "rb") as log:
             students = [joined(number, log) for number in range(3 * EACH_KIND)]
         conditions = routes[0]["conditions"]
         with ThreadPoolExecutor(8) as pool:
@@ -253,7 +261,7 @@ def main(folder):
             try_large_routes(bursar, count, length)
         try_full_spreadsheet(bursar, students)
         try_many_checks(bursar, students)
-        with open(f"{folder}/log") as log:
+        with open(f"{folder}/log", "rb") as log:
             log.seek(0, os.SEEK_END)
             newcomers = [joined(len(students) + number, log) for number in range(LARGEST_PAGE)]
         try_granting_a_page(bursar, newcomers)
