@@ -46,10 +46,10 @@ class Person:
 
 
 def wait_for(attempt):
-    for _ in range(6000):
+    for _ in range(60_000):
         if found := attempt():
             return found
-        time.sleep(0.01)
+        time.sleep(0.001)
     raise TimeoutError
 
 
@@ -87,13 +87,26 @@ def next_code(log):
     return None
 
 
-def joined(number, log):
-    """Students join one at a time, since the log doesn't keep the lines of a mail together."""
+def ask_to_join(number, log):
     student = Person(number)
     details = {"name": f"Student {number}", "email": f"s{number}@example.com", "password": PASSWORD}
     student.call("account/join", **details)
-    student.call("account/join", **details, code=wait_for(lambda: next_code(log)))
+    return student, details | {"code": wait_for(lambda: next_code(log))}
+
+
+def enter_code(student, details):
+    student.call("account/join", **details)
     return student
+
+
+def joined(numbers, log):
+    """Students ask one at a time, since the log doesn't keep the lines of a mail together.
+
+    Each enters the code while the next one asks. One worker keeps them in order.
+    """
+    with ThreadPoolExecutor(1) as pool:
+        joining = [pool.submit(enter_code, *ask_to_join(number, log)) for number in numbers]
+    return [it.result() for it in joining]
 
 
 def apply(student, number, conditions):
@@ -239,7 +252,7 @@ def main(folder):
         routes = bursar.call("draft/workbench")["routes"]
         bursar.call("publishing/publish", seen={"routes": routes, "replaces": 0})
         with open(f"{folder}/log", "rb") as log:
-            students = [joined(number, log) for number in range(3 * EACH_KIND)]
+            students = joined(range(3 * EACH_KIND), log)
         conditions = routes[0]["conditions"]
         with ThreadPoolExecutor(8) as pool:
             list(pool.map(lambda n: apply(students[n], n, conditions), range(len(students))))
@@ -263,7 +276,7 @@ def main(folder):
         try_many_checks(bursar, students)
         with open(f"{folder}/log", "rb") as log:
             log.seek(0, os.SEEK_END)
-            newcomers = [joined(len(students) + number, log) for number in range(LARGEST_PAGE)]
+            newcomers = joined(range(len(students), len(students) + LARGEST_PAGE), log)
         try_granting_a_page(bursar, newcomers)
     finally:
         server.kill()
