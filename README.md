@@ -16,52 +16,54 @@ Open http://127.0.0.1:8081 and sign in as that bursar. Press **Start from an exa
 The checks are `stet prove --thorough` and `stet test --thorough --scripts`. One of the scripts needs Python 3.9, and one test needs Chromium.
 
 ## What's proved
-About the functions in share/ that work out a result, for any routes and answers:
+These are proved of the server, and of the logic in share/. What the page shows and sends is only tested.
+
+A case is *open* while it has no decision. A *check* is what the office found when it looked into an answer. A check that differs from the student's answer is *open to objection* for seven days.
+
+**Results,** for any routes, answers and checks:
+- A check counts in the place of its answer, and of no other.
 - A student qualifies exactly when one route is wholly met, and fails exactly when every route has a definite failure.
 - However each "not sure" and each unanswered question turned out, a settled result would be the same.
-- Every question that's picked is on an open route, and its answer alone could make the difference. A yes or a no to all of them always settles the case. None is picked once it's settled.
+- A question is only asked if it's on a route that hasn't failed, and its answer could make the difference. A yes or a no to all those that are asked always settles the case, and none is asked after that.
+- A case can be granted exactly when one route is wholly met, and the office has checked each condition on it that's marked "Must be checked". What the student answered to those makes no difference.
+- A case can be refused exactly when every route has a definite failure that isn't open to objection. The earliest time of refusal that's worked out is the first moment at which that's true.
+- A student who can be refused still wouldn't qualify if any or all of the last seven days' checks were withdrawn.
 
-About the functions in share/checking.stet, for any routes, answers and checks:
-- A check counts in the place of its answer, and of no other. Below, a result always means the one that this gives.
-- A case can be granted exactly when one route is wholly met, with each of its marked conditions checked. What the student answered to the marked ones makes no difference to that.
-- A case can be refused exactly when every route has a definite failure that isn't open to objection. The time that's worked out for it is the earliest at which that's true.
-- A student who can be refused still wouldn't qualify if any or all of the checks from the last seven days were withdrawn.
-
-About every change that the server can save (`State.rules`, in src/state.stet), which is also checked as each is made:
-- Only its student changes a case, and not while it has a decision. Each change gets the next number, and no answer is ever removed.
-- Only staff record a decision, and never on their own case. It agrees with a settled result, under the newest answers, checks and routes.
-- A grant is only recorded on a case that can be granted, and a refusal on one that can be refused at that moment, as above.
-- Only staff change a case's checks, never their own, and not while it has a decision. A new check is of a question that's been answered and is on the newest routes, and has the time and the author of its change. Each change gets the next number.
-- A decision is never edited, and only a bursar can remove one, by reopening someone else's case. Each reopening adds one to that case's count, and nothing else changes the count.
-- Each decision, reopening, changed answer and change to a check adds its line to the history, and so does a result that a reopening changes. A line names who made the change and when, and never tells of a decision, a reopening, an answer, a check or a result that the change didn't bring. The wording of the reason for a reopening or a withdrawal is only tested.
-- A student's message is marked as needing a reply. Only staff clear that, and no decision is recorded on the case until they have.
-- A student can't add a line once they've added 200 themselves in the last 24 hours, and nobody else's lines count toward that. The count goes back through the history until a line is a day old, and leaves out the first release's lines.
+**Every change that the server saves** keeps these rules (`State.rules`, in src/state.stet), which are also checked as it's made:
+- Only a student changes their own answers, and only while their case is open. No answer is ever removed.
+- Only staff change a case's checks, and only on someone else's open case. A new check is of a question that's been answered and is on the newest routes, and records who made it and when.
+- Only staff decide a case, and never their own. It has to be one that can be granted or refused at that moment, as above, under the newest answers, checks and routes.
+- A student's message needs a reply until staff clear it, and the case can't be decided until then. This doesn't stop a clerk from clearing their own.
+- A decision is never edited. Only a bursar can remove one, by reopening someone else's case.
+- Each change to a case's answers or checks is counted, and so is each reopening. That's how the server can tell that a clerk's screen is out of date.
+- Each decision, reopening, changed answer and change to a check adds a line to the history, and so does a result that a reopening changes. A line says who did it and when, and never tells of one of these that didn't happen. The words of the reason for a reopening or a withdrawal are only tested.
+- A student who has added 200 lines to their history in the last 24 hours can't add another. Nobody else's lines count toward that, and nor do the first release's.
 - Only a bursar changes the draft or publishes. Nothing published, and nothing in a history, is ever changed or removed.
 - Only staff set someone else's name.
 
-About what each call does with the saved data:
-- **Answering** saves the answer that was sent, and leaves the student's others alone. On an open case, it's accepted if the question is being asked, or was answered before and is still on a route, and the screen showed the answer that's saved. A change also has to be within the daily limit. Anything else is refused, apart from repeating the saved answer.
-- **Checking** is accepted exactly when the case is open and is someone else's, the question has been answered and is on the newest routes, and the number that was sent is that of the check's last change. **Withdrawing** is the same, but needs a check in place of such a question. Each saves what was sent as that check, leaves the others alone, and leaves a message needing its reply.
-- **Finalizing** is accepted exactly when the case is open, needs no reply and is someone else's, it can be granted or refused as was asked, and the answers' number, the checks' number, the edition and the count of reopenings that were sent are the current ones. It saves the outcome and the note that were sent.
-- **Granting a list** ("Grant these") grants exactly those cases in the list that was sent which finalizing would grant, and which have never been reopened. Each gets the clerk's name, the note, and just one line. No other decision or history changes, so a second call can't give anyone a second of either. The reply counts the new grants, and names every listed student who didn't get one. Which rows the button counts, that the page sends just those that its confirmation listed, and the reasons that are given are only tested.
-- **Reopening** is accepted exactly when a bursar sends those numbers for someone else's decided case.
-- A student who has begun is sent their saved answers and checks, and the routes that apply to them. A clerk is sent the same, with the numbers that belong to them. That the page shows these, and sends back the answer that was pressed and the numbers that it showed, is only tested. So are the name that's shown on a check, and that a screen's own checks don't stop its decision.
-- Replying, or saying that no reply is needed, clears only the message that was sent as seen.
-- A student who has begun can always write, unless they're at the daily limit. A message that's accepted is saved as it was sent, and what's published is the routes that the bursar sent as seen.
-- **Publishing** adds a line to every open case whose result it changes.
-- A case's row for **the spreadsheet** is made exactly when it has a decision or has ever been reopened, and gives that decision or says `reopened`. Its other cells, and putting the rows in the file, are only tested.
-- Only one call **disables or enables an account**, and it refuses anyone but a bursar.
+**What each call does:**
+- **Answering** saves the answer that was sent, and leaves the student's others alone. It needs an open case, and a question that's being asked, or was answered before and is still on a route. It's then accepted, unless it's a change past the daily limit, or the saved answer is no longer the one that the student's screen showed. Sending the saved answer again changes no answer. Nothing proves that the later of two presses wins, and it doesn't always (REVIEWS.md).
+- **Checking** is accepted exactly when the rule on checks above allows it, and that check hasn't changed since the clerk saw it. **Withdrawing** a check is the same, but works even if its question has left the routes. Each saves what was sent, leaves the other checks alone, and clears no message.
+- **Finalizing** is accepted exactly when the case is open, the rules above allow that decision, and there's been no change to its answers, checks or routes, and no reopening, since the clerk saw it. It saves the outcome and the note that were sent.
+- **"Grant these"** grants exactly those of the cases that it's sent which finalizing would grant, and which have never been reopened. Each gets the clerk's name, the note, and just one line. No other decision or history changes, so a second call can't give anyone a second of either. The reply counts the new grants, and names everyone who was sent and didn't get one. That it names nobody else, and the reasons that it gives, are only tested.
+- **Reopening** is accepted exactly when a bursar asks for it on someone else's decided case, which hasn't changed since they saw it.
+- **Opening a case** gives its saved answers and checks, the routes that apply to it, and whether it was granted or refused. The names, the email address, and the decision's note and date that come with those are only tested.
+- **Reading a history** gives only lines that are saved in it. That it leaves none out and keeps their order is only tested.
+- **Writing** always works for a student who has answered a question, unless they're at the daily limit. A message is saved as it was sent. Replying, or saying that no reply is needed, clears only the message that the clerk saw.
+- **Publishing** gives students the routes that the bursar saw, and adds a line to every open case whose result it changes.
+- **The spreadsheet's** row for a case is made exactly when it has a decision or has ever been reopened, and gives that decision or says `reopened`. Its other cells, and putting the rows in the file, are only tested.
+- **Disabling or enabling an account** is done by one call, which refuses anyone but a bursar. That a clerk can't shut a student out in some other way, such as by removing their account, is only tested.
 
-About what people can find out (src/privacy.stet, and src/access.stet):
-- What a student is sent about their account, their case and the routes doesn't depend on the draft, on anyone else's case or checks, or on whether they have one. Nor does the reply when they answer, write a message, or ask for someone else's history.
-- Each line that a student is sent of their own history is one that's saved there. That its paging and the ids of its lines give nothing away is only tested.
-- A clerk's list of cases and their view of one don't depend on the draft, and nor does the refusal when they ask for the draft or its impact, or the test of whether one listed case is passed over.
-- Apart from the store's rules, only one function can open saved answers, checks, decisions, histories, unread messages and counts of reopenings, and it only does so for their student or for staff. Any code can still see who has a case, checks, a decision or a history.
+**What people can find out** (src/privacy.stet and src/access.stet):
+- What a student is sent about their account, their case and the routes doesn't depend on the draft, on anyone else's case, or on whether anyone else has one. Nor does the reply when they answer, write a message, or ask for someone else's history. That the pages and ids of their own history give nothing away is only tested.
+- The draft has no effect on a clerk's list of cases, their view of one, or whether "Grant these" passes one over. A clerk who asks for the draft, or for whose results it would change, learns nothing of it.
+- Apart from the rules on saving, all code opens saved answers, checks, decisions and histories through one function, which only lets in their student or staff. That doesn't cover what's done with them once they're open, who has any of them, who has a message waiting, or how often a case was reopened.
 
-Where the proofs stop:
-- They take Stet's store and sign-in on trust, including who the caller is, what the time is, and that a student can't call what's for staff.
-- They say nothing of a call that panics or never ends, of how long a reply takes, or of rows that an earlier release saved. A history's lines from the first release have ids that count the other students whose results changed at the same time, and going back to that release puts new lines out of order.
-- The proofs about what people can find out cover the calls that are named above, and not one that's added later.
+**Where the proofs stop:**
+- Wherever these say what someone "saw", the server goes by what their page sends. It's only tested that the page sends what it showed and the answer that was pressed, and that a clerk's own checks don't stop their decision. So is which rows "Grant these" counts, and that it sends just those that its confirmation listed.
+- The proofs about what people can find out cover only the calls that they name.
+- They all take Stet's store and sign-in on trust, including who the caller is, what the time is, and that a student can't call what's for staff.
+- They say nothing of a call that crashes or never ends, of how long a reply takes, or of what an earlier release saved. A history's lines from the first release have ids that count the other students whose results changed at the same time, and going back to that release puts new lines out of order.
 
 ## What's only tested
 All that the screens show, the order of the questions, the office's lists and counts, the rest of the spreadsheet, mail, all else about accounts and roles, when a reply or a publication is accepted, and editing the draft and turning it into routes.
