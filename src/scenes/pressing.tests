@@ -1,0 +1,114 @@
+// A student's presses, on a connection that delays or loses them.
+import test_tabs { BrowserTab, css, role }
+import server/scenarios { wait }
+import ../../share/verdict { Answer }
+import ../account { joined }
+import ../cases { own_case, say }
+import ../checks { history_of }
+import ../decisions { new_clerk, qualified }
+import ../history { Happening }
+import ../main { play }
+import ../publishing { open_care_and_income }
+import ./case_screen { grant, open_case }
+
+with scenarios, test_tabs
+
+table label(answer: Answer) -> Str {
+  :yes      => "Yes"
+  :no       => "No"
+  :not_sure => "Not sure"
+}
+
+fn press(tab: BrowserTab, answer: Answer, question: Str) {
+  tab.click("{label(answer)}: {question}")
+}
+
+fn shows(tab: BrowserTab, answer: Answer, question: Str) -> Bool {
+  tab.attribute("{label(answer)}: {question}", "aria-pressed") == "true"
+}
+
+fn warnings(tab: BrowserTab) -> List<Text> { tab.texts(role(:alert)) }
+
+type Trouble = late_replies | late_requests | first_reply_lost | offline
+
+// The presses are a second apart, and the network is then left to recover.
+fn press_in_turn(tab: BrowserTab, answers: [Answer], question: Str, trouble: Trouble) {
+  for at, answer in answers {
+    match trouble {
+      :late_replies => tab.set_network(:late_reply(1500ms), optional: true)
+      :late_requests => tab.set_network(:late_request(1500ms), optional: true)
+      :first_reply_lost => if at == 0 { tab.set_network(:lost_reply(1)) }
+      :offline => if at == 0 { tab.set_network(:offline) }
+    }
+
+    press(tab, answer, question)
+    wait(1s)
+  }
+
+  wait(6s - 1s * answers.size)
+  tab.set_network(:ok)
+  wait(1m)
+}
+
+test "a correction is saved after the slip that it corrects, with no warning" {
+  (trouble, then) = (each(Trouble.all), each<List<Answer>>([:yes], [:yes, :not_sure], [:yes, :no]))
+  play(() => {
+    (_, ann) = (open_care_and_income(), qualified("ann"))
+    (tab, pressed) = (ann.open_tab("/my-case"), [Answer.no] + then)
+    press_in_turn(tab, pressed, "Enrolled?", trouble)
+
+    last = pressed[pressed.size - 1]
+    expect own_case(ann).answers.get("Enrolled?") == last and shows(tab, last, "Enrolled?")
+    expect tab.is_visible("You qualify") == (last is :yes) and warnings(tab) == []
+    expect history_of(ann) == List.filled_by(pressed.size, at => {
+      Happening.changed_answer(
+        "Enrolled?",
+        if at == 0 { :yes } else { pressed[at - 1] },
+        pressed[at],
+      )
+    })
+  })
+}
+
+test "so is a correction of a first answer, and it answers no other question" {
+  trouble = each(Trouble.all)
+  play(() => {
+    (_, di) = (open_care_and_income(), joined("di"))
+    tab = di.open_tab("/my-case")
+    press_in_turn(tab, [:no, :yes], "Enrolled?", trouble)
+    expect own_case(di).answers.get("Enrolled?") == :yes and own_case(di).answers.size == 1
+    expect tab.texts(css(".question h2")) == ["In care?"] and warnings(tab) == []
+  })
+}
+
+test "a delayed press loses to a later press of the saved answer, and its tab says so" {
+  play(() => {
+    (_, bo) = (open_care_and_income(), joined("bo"))
+    say(bo, "Enrolled?", :yes)
+    say(bo, "In care?", :not_sure)
+    (slow, other) = (bo.open_tab("/my-case"), bo.open_tab("/my-case"))
+    slow.set_network(:late_request(1500ms))
+    press(slow, :no, "In care?")
+    wait(500ms)
+    press(other, :not_sure, "In care?")
+    wait(1m)
+    expect own_case(bo).answers.get("In care?") == :not_sure and history_of(bo) == []
+    expect warnings(slow).any(it => it.contains("wasn't saved")) and warnings(other) == []
+
+    press(slow, :no, "In care?")
+    expect own_case(bo).answers.get("In care?") == :no and warnings(slow) == []
+  })
+}
+
+test "pressing the saved answer adds no line, and doesn't stop a clerk's decision" {
+  play(() => {
+    (_, ann) = (open_care_and_income(), qualified("ann"))
+    (office, before) = (open_case(new_clerk(), ann), own_case(ann))
+    wait(1m)
+    press(ann.open_tab("/my-case"), :yes, "Enrolled?")
+    wait(15s)
+    expect own_case(ann) == before
+    grant(office)
+    expect history_of(ann) == [:decided(:granted, "")]
+  })
+}
