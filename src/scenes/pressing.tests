@@ -112,3 +112,84 @@ test "pressing the saved answer adds no line, and doesn't stop a clerk's decisio
     expect history_of(ann) == [:decided(:granted, "")]
   })
 }
+
+// ## Any presses, in two tabs
+
+table Subject | question: Str {
+  enrolled    | "Enrolled?"
+  in_care     | "In care?"
+}
+
+table Gap | time: Duration {
+  brief   | 200ms
+  second  | 1s
+  long    | 5s
+}
+
+type Line = sound | late_request | late_reply | lost_request | lost_reply | repeating | down
+type OneOfTwo = Int where 0 <= it <= 1
+
+data Press { tab: OneOfTwo, subject: Subject, answer: Answer, line: Line, gap: Gap }
+type Presses = List<Press> where 3 <= it.size <= 6
+
+// Each tab's connection stays as it was set until that tab's next press.
+fn press_all(tabs: [BrowserTab], presses: [Press]) {
+  for it in presses {
+    tabs[it.tab].set_network(
+      match it.line {
+        :sound => :ok
+        :late_request => :late_request(1500ms)
+        :late_reply => :late_reply(1500ms)
+        :lost_request => :lost_request(1)
+        :lost_reply => :lost_reply(1)
+        :repeating => :repeat(3s)
+        :down => :offline
+      },
+      optional: true,
+    )
+    press(tabs[it.tab], it.answer, it.subject.question)
+    wait(it.gap.time)
+  }
+
+  for tab in tabs { tab.set_network(:ok) }
+  wait(1m)
+}
+
+test "in one tab, the last answer that's pressed is saved, and there's no warning" (
+  bursts: [Presses; 4],
+) {
+  play(() => {
+    (_, ann) = (open_care_and_income(), qualified("ann"))
+    tab = ann.open_tab("/my-case")
+    for presses in bursts {
+      press_all([tab, tab], presses)
+      for subject in Subject.all {
+        last = presses.last_where(it => it.subject == subject) else continue
+        expect own_case(ann).answers.get(subject.question) == last.answer
+        expect shows(tab, last.answer, subject.question)
+      }
+
+      expect warnings(tab) == []
+    }
+  })
+}
+
+test "in two tabs, the last answer that's pressed is saved, or its tab says that it wasn't" (
+  bursts: [Presses; 4],
+) {
+  play(() => {
+    (_, ann) = (open_care_and_income(), qualified("ann"))
+    tabs = [ann.open_tab("/my-case"), ann.open_tab("/my-case", browser: "phone")]
+    for presses in bursts {
+      press_all(tabs, presses)
+      for subject in Subject.all {
+        last = presses.last_where(it => it.subject == subject) else continue
+        expect own_case(ann).answers.get(subject.question) == last.answer
+          or warnings(tabs[last.tab]).any(it => it.contains(subject.question))
+      }
+
+      // An old warning mustn't pass for a new one.
+      for tab in tabs { tab.reload() }
+    }
+  })
+}
