@@ -22,7 +22,8 @@ There are none.
 ### Cases
 - No other student can see my case, or tell that I have one.
 - No clerk can lock me out of my case.
-- Nobody but me can change my answers, and a check never does. The answer that I press is the one that's saved, and my others stay as they were.
+- Nobody but me can change my answers, and a check never does. Answering one question leaves my other answers as they were.
+- The last answer that I press in a tab is the one that's saved, or I'm told that it wasn't. My own earlier press of that question in that tab never stops it, even after a reload, unless it took me to the daily limit.
 - Only a clerk or the bursar decides a case, and never their own.
 - Only a settled case is decided, and the decision agrees with its result.
 - No waiver is granted unless one route is wholly met, with each of its marked conditions checked.
@@ -60,8 +61,9 @@ There are none.
 - A check doesn't count as a reply, and doesn't move a case's "Last change".
 - A question on an open route is skipped if another open route needs only some of the same facts, and not that one.
 - Questions that bear on the most routes come first, and then those that are nearest to finishing one.
-- A student can change any answer until the final decision, within the daily limit below. An answer to a question that they haven't been asked is refused.
-- A delayed answer loses to a later one, unless the student has meanwhile changed that answer and changed it back on another device. Then it's saved, and the history shows it.
+- A student can change any answer until the final decision, within the daily limit below. A first answer to a question that's no longer being asked is refused, even if it's their own last press that closed its routes.
+- A press that would change an answer is refused if that question has been pressed in another tab since this screen was last brought up to date. That's so even if the other press changed nothing, or the answer was changed back. The tab says which answer wasn't saved, and the next try works.
+- Pressing the saved answer adds no line, doesn't count toward the daily limit, and doesn't stop a clerk's decision.
 - There's no step to submit. A case begins with its first answer, and the office sees it from then on.
 - A history shows messages, changed answers, checks, decisions, reopenings, and any change of result that new routes caused. The student sees all of it, and can still write after a decision. The first release's lines stay as they are.
 - Once a student has sent 200 messages and changed answers in 24 hours, they have to wait before sending another, so that nobody can fill the disk. They can still answer a new question. The office isn't limited, and its lines don't count against them.

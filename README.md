@@ -30,7 +30,7 @@ A case is *open* while it has no decision. A *check* is what the office found wh
 - A student who can be refused still wouldn't qualify if any or all of the last seven days' checks were withdrawn.
 
 **Every change that the server saves** keeps these rules (`State.rules`, in src/state.stet), which are also checked as it's made:
-- Only a student changes their own answers, and only while their case is open. No answer is ever removed.
+- Only a student changes their own answers, and only while their case is open. No answer is ever removed. Nobody else changes the record of their presses.
 - Only staff change a case's checks, and only on someone else's open case. A new check is of a question that's been answered and is on the newest routes, and records who made it and when.
 - Only staff decide a case, and never their own. It has to be one that can be granted or refused at that moment, as above, under the newest answers, checks and routes.
 - A student's message needs a reply until staff clear it, and the case can't be decided until then. This doesn't stop a clerk from clearing their own.
@@ -42,7 +42,7 @@ A case is *open* while it has no decision. A *check* is what the office found wh
 - Only staff set someone else's name.
 
 **What each call does:**
-- **Answering** saves the answer that was sent, and leaves the student's others alone. It needs an open case, and a question that's being asked, or was answered before and is still on a route. It's then accepted, unless it's a change past the daily limit, or the saved answer is no longer the one that the student's screen showed. Sending the saved answer again changes no answer. Nothing proves that the later of two presses wins, and it doesn't always (REVIEWS.md).
+- **Answering** saves the answer that was sent, and leaves the student's others alone. It needs an open case, and a question that's being asked, or was answered before and is still on a route. It's then accepted, unless it's a change past the daily limit, or a change to a question that another tab has pressed since the student's screen was drawn. Every accepted press counts for that, and a tab's own never do. Sending the saved answer again leaves the case and its history as they were. That a tab sends each press in order, names its own earlier ones, and tells of a refusal is only tested.
 - **Checking** is accepted exactly when the rule on checks above allows it, and that check hasn't changed since the clerk saw it. **Withdrawing** a check is the same, but works even if its question has left the routes. Each saves what was sent, leaves the other checks alone, and clears no message.
 - **Finalizing** is accepted exactly when the case is open, the rules above allow that decision, and there's been no change to its answers, checks or routes, and no reopening, since the clerk saw it. It saves the outcome and the note that were sent.
 - **"Grant these"** grants exactly those of the cases that it's sent which finalizing would grant, and which have never been reopened. Each gets the clerk's name, the note, and just one line. No other decision or history changes, so a second call can't give anyone a second of either. The reply counts the new grants, and names everyone who was sent and didn't get one. That it names nobody else, and the reasons that it gives, are only tested.
@@ -57,7 +57,7 @@ A case is *open* while it has no decision. A *check* is what the office found wh
 **What people can find out** (src/privacy.stet and src/access.stet):
 - What a student is sent about their account, their case and the routes doesn't depend on the draft, on anyone else's case, or on whether anyone else has one. Nor does the reply when they answer, write a message, or ask for someone else's history. That the pages and ids of their own history give nothing away is only tested.
 - The draft has no effect on a clerk's list of cases, their view of one, or whether "Grant these" passes one over. A clerk who asks for the draft, or for whose results it would change, learns nothing of it.
-- Apart from the rules on saving, all code opens saved answers, checks, decisions and histories through one function, which only lets in their student or staff. That doesn't cover what's done with them once they're open, who has any of them, who has a message waiting, or how often a case was reopened.
+- Apart from the rules on saving, all code opens saved answers, presses, checks, decisions and histories through one function, which only lets in their student or staff. That doesn't cover what's done with them once they're open, who has any of them, who has a message waiting, or how often a case was reopened.
 
 **Where the proofs stop:**
 - Wherever these say what someone "saw", the server goes by what their page sends. It's only tested that the page sends what it showed and the answer that was pressed, and that a clerk's own checks don't stop their decision. So is which rows "Grant these" counts, and that it sends just those that its confirmation listed.
@@ -67,8 +67,9 @@ A case is *open* while it has no decision. A *check* is what the office found wh
 
 ## What's only tested
 All that the screens show, the order of the questions, the office's lists and counts, the rest of the spreadsheet, mail, all else about accounts and roles, when a reply or a publication is accepted, and editing the draft and turning it into routes.
-- src/privacy.tests looks for a leak in every route, including new ones. It varies whether a case exists, a changed answer, a message each way, clearing one, a decision, a grant from the list, a reopening, a check, its withdrawal, the draft and an email address.
-- src/case_model.tests compares the server with a plain model of a case, on generated steps that include checks, marks, grants from the list, passing days and crashes.
+- src/privacy.tests looks for a leak in every route, including new ones. It varies whether a case exists, a changed answer, a repeated one, a message each way, clearing one, a decision, a grant from the list, a reopening, a check, its withdrawal, the draft and an email address.
+- src/case_model.tests compares the server with a plain model of a case, on generated steps that include presses from two tabs, checks, marks, grants from the list, passing days and crashes.
+- src/scenes/pressing.tests presses answers in one tab and in two, on generated connections that delay, lose and repeat them.
 - src/spreadsheet.tests compares the spreadsheet with a plain record, on generated days of decisions and reopenings.
 - src/races.tests has two clerks decide, a student change an answer, and the bursar publish and reopen, in all 120 orders and also overlapping. A student also writes as two clerks decide, two checks race a grant, and two lists race each other, a single grant and a changed answer.
 - The other tests include screens that are out of date, a case that changes while the clerk's dialog is open or their own message is being sent, and lost replies. One measures the list and its confirmation on a phone.
@@ -94,5 +95,5 @@ For a hosting service, run `stet release --verify --target x86_64-linux-gnu` and
 - STET_BEHIND_PROXY=https says that a proxy in front of it handles TLS. With no proxy, as on a local network, set it to `none`. Passwords and cookies then travel unencrypted.
 - DATA is the folder that it saves in, which has to be on a disk that lasts. After the first start, set DATA_THERE=1, so that it won't start empty if that disk is missing. Back it up with `out/backup --from FOLDER --to NEW_FOLDER`, and never with cp.
 - ADMIN_EMAIL and ADMIN_PASSWORD add a bursar. Use an address that's yours, since its mail can reset the password. If no bursar can sign in, a new address adds another.
-- A release from before checks won't start on data that has a check or a mark, so going back to one takes a backup.
+- A release from before presses were recorded won't start once a student has pressed an answer, so going back to one takes a backup. The same goes for one from before checks, once there's a check or a mark.
 - SMTP is the mail relay's HOST:PORT, and SMTP_LOGIN is user:password@HOST if it needs a login. MAIL_FROM is the sender's address, and SITE_URL is where a mail's links lead.

@@ -5,6 +5,7 @@ import server/backend { Staff, Tx, User }
 import server/private_rows
 import server/private_rows { Private, Reader }
 import server/store
+import ./presses { Presses }
 import ./roles
 import ./roles { Role }
 import ./state { Case, CaseChecks, Decision, Edition, Event, State }
@@ -29,6 +30,12 @@ fn reader_for(user: User, student_id: Str) -> Reader {
 pub fn case(db: State, user: User, student_id: Str) -> Case? {
   reader = reader_for(user, student_id)
   open(reader, try db.cases.get(student_id))
+}
+
+pub fn past_presses(db: State, user: User, student_id: Str) -> Presses {
+  reader = reader_for(user, student_id)
+  stored = db.presses.get(student_id) else return Presses {}
+  open(reader, stored)
 }
 
 pub fn checks(db: State, user: User, student_id: Str) -> CaseChecks {

@@ -5,12 +5,13 @@ import server/scenarios { TestClient, kill, start, wait }
 import ../share/scheme { Condition, Route }
 import ../share/verdict { Answer, Verdict }
 import ./account { signed_in }
-import ./cases { Entry, own_case }
+import ./cases { Entry, own_case, own_screen }
 import ./checks { Target, set_mark }
 import ./decisions { Basis, Outcome, new_clerk, qualified }
 import ./draft { bench, draft_route }
 import ./history { Happening, unread_of }
 import ./main { play }
+import ./presses { Origin }
 import ./publishing { Proposal, open_applications, proposal }
 import ./editions
 import ./queue
@@ -25,13 +26,14 @@ pub table Fact | question: Str | met_by: Answer {
 }
 
 pub type Officer = clerk | bursar
+pub type Tab = laptop | phone
 
 // The id of the message that needs a reply, if there is one, and how many the student has written.
 pub data Unread { id: Text?, written: Int }
 
 // Each has what its sender's screen showed, which may be out of date.
 pub type Request =
-  | answer(fact: Fact, shown: Answer?, pressed: Answer)
+  | answer(tab: Tab, fact: Fact, shown: Int, pressed: Answer)  // It shows that many presses.
   | decide(by: Officer, shown: Basis, outcome: Outcome)
   | grant_listed(by: Officer, shown: Basis)
   | reopen(shown: Basis)
@@ -47,6 +49,7 @@ pub data Checked { finding: Answer, hours_old: Int }
 pub data Model {
   answers: [Answer?; 4] = [:yes, none, none, :yes],
   revision: Int = 2,
+  presses: List<(Tab, Fact)> = [(:laptop, :enrolled), (:laptop, :in_care)],
   checks: [Checked?; 4] = [none; 4],
   last_changes: [Int?; 4] = [none; 4],
   check_revision: Int = 0,
@@ -114,11 +117,13 @@ fn Model.is_offered(self) -> Bool {
 // Returns whether the request is accepted.
 pub fn Model.handle(edit self, request: Request) -> Bool {
   match request {
-    :answer(fact, shown, pressed) => {
+    :answer(tab, fact, shown, pressed) => {
       saved = @answers[Int(fact)]
-      if @decision is not none { return false }
+      is_overtaken = @presses[shown..].any(((from, about)) => from != tab and about == fact)
+      if @decision is not none or (is_overtaken and saved != pressed) { return false }
+      if saved is none and not @could_hang_on(fact) { return false }
+      @presses.push((tab, fact))
       if saved == pressed { return true }
-      if saved != shown or (saved is none and not @could_hang_on(fact)) { return false }
       if saved is some(was) { @history.push(:changed_answer(fact.question, was, pressed)) }
       @answers[Int(fact)] = pressed
       @revision += 1
@@ -173,6 +178,8 @@ pub fn Model.handle(edit self, request: Request) -> Bool {
   true
 }
 
+pub fn Model.visible(self) -> Model { Model { ..self, presses: [] } }
+
 fn has_marks(routes: [Route]) -> Bool {
   routes.any(route => route.conditions.any(it => it.must_be_checked))
 }
@@ -216,9 +223,11 @@ pub fn Office.draft_next_edition(self, is_marked: Bool = false) -> Proposal {
 // Returns whether the request is accepted. A refusal has to be a deliberate one.
 pub fn Office.handle(self, request: Request) -> Bool {
   reply = match request {
-    :answer(fact, shown, pressed) => @student.post_call(
-      Server.cases.answer(Seen.of(Entry { question: fact.question, answer: shown }), pressed)
-    )
+    :answer(tab, fact, shown, pressed) => {
+      seen = Seen.of(Entry { question: fact.question, press_count: shown })
+      origin = Origin { id: Int(tab), earlier: [Int(tab)] }  // No tab here is a duplicate.
+      @student.post_call(Server.cases.answer(seen, pressed, origin))
+    }
     :decide(by, shown, outcome) => {
       officer = if by is :clerk { @clerk } else { @bursar }
       officer.post_call(Server.decisions.decide(Seen.of(shown), outcome, "A note"))
@@ -251,7 +260,7 @@ pub fn Office.handle(self, request: Request) -> Bool {
   reply.status() == 200
 }
 
-// The case as the student is shown it, in the model's terms.
+// The case as the student is shown it, in the model's terms. That leaves out the presses.
 pub fn Office.observed(self) -> Model {
   (file, page) = (own_case(@student), @student.send(Server.history.lines(@student_id, "")))
   var answers: [Answer?; 4] = [none; 4]
@@ -267,6 +276,7 @@ pub fn Office.observed(self) -> Model {
   Model {
     answers,
     revision: file.revision,
+    presses: [],
     checks,
     last_changes,
     check_revision: file.check_revision,
@@ -280,9 +290,11 @@ pub fn Office.observed(self) -> Model {
   }
 }
 
-// The clerk and the bursar act on whatever they saw at the last look.
+// The clerk and the bursar act on whatever they saw at the last look, and so does
+// `answer_unseeing`.
 type Step =
   | answer(Fact, Answer)
+  | answer_unseeing(Tab, Fact, Answer)
   | look
   | decide(Officer, Outcome)
   | look_and_decide
@@ -310,16 +322,18 @@ fn compare_with_model(steps: [Step]) {
   play(() => {
     var office = new_office()
     var model = Model {}, shown = office.look(), unread = Unread { id: none, written: 0 }
-    var shown_changes = model.last_changes
+    var shown_changes = model.last_changes, shown_presses = model.presses.size
     for step in steps {
       if step is :look | :look_and_decide | :look_and_clear | :look_and_check(_, _) {
         shown = office.look()
         shown_changes = model.last_changes
+        shown_presses = model.presses.size
         unread = Unread { id: unread_of(office.student).value, written: model.written }
       }
 
       request: Request = match step {
-        :answer(fact, pressed) => :answer(fact, model.answers[Int(fact)], pressed)
+        :answer(fact, pressed) => :answer(:laptop, fact, model.presses.size, pressed)
+        :answer_unseeing(tab, fact, pressed) => :answer(tab, fact, shown_presses, pressed)
         :look => continue
         :decide(by, outcome) => :decide(by, shown, outcome)
         :look_and_decide =>
@@ -349,13 +363,27 @@ fn compare_with_model(steps: [Step]) {
       }
 
       expect office.handle(request) == model.handle(request)
-      expect office.observed() == model
+      expect office.observed() == model.visible()
+      expect own_screen(office.student).press_count == model.presses.size
       expect office.offered() == if model.is_offered() { [office.look()] } else { [] }
     }
   })
 }
 
 test "the server agrees with the model, whatever is done to a case" (steps: Steps) {
+  compare_with_model(steps)
+}
+
+// Steps that are drawn freely seldom press one question from both tabs.
+type Presses = List<(Tab, Answer, Bool)> where 6 <= it.size <= 12
+
+test "the server agrees with the model on which of two tabs' presses are saved" (presses: Presses) {
+  var steps = List<Step>()
+  for (tab, answer, has_looked) in presses {
+    if has_looked { steps.push(:look) }
+    steps.push(:answer_unseeing(tab, :enrolled, answer))
+  }
+
   compare_with_model(steps)
 }
 

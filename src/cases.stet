@@ -10,6 +10,7 @@ import ../share/verdict { Answer, Answers }
 import ./access
 import ./account
 import ./history
+import ./presses { Origin }
 import ./state { Case, CheckChange, Outcome, State }
 
 pub data Ruling { outcome: Outcome, clerk: Text, note: Text, at: Moment }
@@ -40,14 +41,24 @@ pub data CaseFile {
 // Only a reopening removes a decision, and the count of those never goes down.
 pub fn CaseFile.was_ever_decided(self) -> Bool { @decision is not none or @reopenings > 0 }
 
+// `press_count` is how many of the student's presses the file takes in.
+pub data OwnCase { file: CaseFile, press_count: Int }
+
 // Gives none until the bursar has published something.
-export query mine(user: User, db: State) -> CaseFile? {
+export query mine(user: User, db: State) -> OwnCase? {
   claim if db.saved_case(user.id) is not none
       and db.editions.row(edition_for(user.id, db)) is not none {
-    succeeds and result is some(file) and file.student_id == user.id and is_as_saved(file, db)
+    succeeds
+      and result is some(own)
+      and own.file.student_id == user.id
+      and is_as_saved(own.file, db)
+      and own.press_count == db.saved_presses(user.id).count
   }
 
-  file_of(db, user, user.id)
+  OwnCase {
+    file: try file_of(db, user, user.id),
+    press_count: access.past_presses(db, user, user.id).count,
+  }
 }
 
 pub fn file_of(db: State, user: User, student_id: Str) -> CaseFile? {
@@ -132,16 +143,26 @@ pub spec fn is_as_saved(file: CaseFile, db: State) -> Bool {
 // For a screen that has to know when the time to object has passed.
 export query current_time(now: Now) -> Moment { now }
 
-// A question, and what the student's screen showed as their answer to it.
-pub data Entry { question: Text, answer: Answer? }
+// A question, and the `press_count` of the screen that showed it.
+pub data Entry { question: Text, press_count: Int }
 
 // A student may answer a question that they're being asked, or change an answer that they've given.
-export mutation answer(user: User, edit db: State, edit tx: Tx, seen: Seen<Entry>, answer: Answer) {
+// Another tab's press that their screen hadn't shown may be the later one, so it stops this.
+export mutation answer(
+  user: User,
+  edit db: State,
+  edit tx: Tx,
+  seen: Seen<Entry>,
+  answer: Answer,
+  origin: Origin,
+) {
   // The server gives `user` and `tx` the same id, which a proof doesn't know.
   spec is_caller = user.id == old tx.user_id
   spec pressed = seen.value.question
   spec earlier = (old db).saved_answers(user.id)
   spec facts = (old db).saved_facts(user.id)
+  spec past = (old db).saved_presses(user.id)
+  spec is_behind = past.last_elsewhere(pressed, origin.earlier) > seen.value.press_count
   spec is_open = (old db).decisions.row(user.id) is none
   spec is_over_limit = earlier.has(pressed) and (old db).is_at_daily_limit(user.id, old tx.now)
 
@@ -159,9 +180,17 @@ export mutation answer(user: User, edit db: State, edit tx: Tx, seen: Seen<Entry
       == (is_open
         and (old db).newest_routes() is some(routes)
         and (earlier.get(pressed) == answer
-          or (earlier.get(pressed) == seen.value.answer
-            and is_wanted(pressed, routes, earlier, facts)
-            and not is_over_limit)))
+          or (not is_behind and is_wanted(pressed, routes, earlier, facts) and not is_over_limit)))
+  }
+
+  // The press is recorded even if the answer is the same, so that an older one can't undo it.
+  claim if succeeds and is_caller {
+    identical(db.saved_presses(user.id), past.with_press(pressed, origin))
+  }
+
+  // Pressing the saved answer leaves the case as a clerk saw it, and adds no line.
+  claim if is_caller and earlier.get(pressed) == answer {
+    identical(db.cases, old db.cases) and identical(db.history, old db.history)
   }
 
   // The office never learns a new fact that's only on closed routes, or once the result is settled.
@@ -180,12 +209,17 @@ export mutation answer(user: User, edit db: State, edit tx: Tx, seen: Seen<Entry
 
   question = seen.value.question
   previous = file.answers.get(question)
+  so_far = access.past_presses(db, user, tx.user_id)
+  if previous != answer
+      and so_far.last_elsewhere(question, origin.earlier) > seen.value.press_count {
+    fail calls.invalid(
+      "You've answered “{question}” somewhere else meanwhile, so your answer here wasn't saved. Check it, and choose again."
+    )
+  }
+
+  db.presses.put(tx.user_id, Private(tx.user_id, so_far.with_press(question, origin)))
   if previous == answer { return }
 
-  seen.check_unchanged(
-    Entry { question, answer: previous },
-    message: "You've answered that somewhere else meanwhile. Check it, and choose again.",
-  )
   check_is_wanted(file, question)
   if previous is not none { access.check_may_add_line(db, user, tx) }
 

@@ -7,16 +7,22 @@ import ./publishing { open_applications, publish_draft }
 
 with scenarios
 
-pub fn own_case(student: TestClient) -> CaseFile {
+pub fn own_screen(student: TestClient) -> OwnCase {
   student.send(Server.cases.mine()) else panic("nothing is published")
 }
 
-pub fn say(student: TestClient, question: Str, answer: Answer) {
-  seen = Entry { question, answer: own_case(student).answers.get(question) }
-  student.send(Server.cases.answer(Seen.of(seen), answer))
+pub fn own_case(student: TestClient) -> CaseFile { own_screen(student).file }
+
+// The question as the student's screen would show it now.
+pub fn entry(student: TestClient, question: Str) -> Seen<Entry> {
+  Seen.of(Entry { question, press_count: own_screen(student).press_count })
 }
 
-fn first_time(question: Str) -> Seen<Entry> { Seen.of(Entry { question, answer: none }) }
+pub fn say(student: TestClient, question: Str, answer: Answer) {
+  student.send(Server.cases.answer(entry(student, question), answer, Origin { id: 0 }))
+}
+
+fn first_time(question: Str) -> Seen<Entry> { Seen.of(Entry { question, press_count: 0 }) }
 
 pub fn reword(bursar: TestClient, question: Str, new_question: Str) {
   row = copy (bench(bursar).conditions.first_where(it => it.condition.question == question)
@@ -38,7 +44,7 @@ test "an answer is saved to the student's own case, and can be changed" {
 
 test "nobody answers before applications open, or without signing in" {
   play(() => {
-    call = Server.cases.answer(first_time("Enrolled?"), :yes)
+    call = Server.cases.answer(first_time("Enrolled?"), :yes, Origin { id: 0 })
     expect joined("ann").send(call) fails e and e.message == "Applications haven't opened yet."
     expect anonymous().send(call) fails e and e.kind is :signed_out
   })
@@ -57,7 +63,7 @@ test "an answer from a screen that's behind doesn't undo a newer one" {
   play(() => {
     (_, ann) = (open_applications(), joined("ann"))
     say(ann, "Enrolled?", :yes)
-    expect ann.send(Server.cases.answer(first_time("Enrolled?"), :no)) fails e
+    expect ann.send(Server.cases.answer(first_time("Enrolled?"), :no, Origin { id: 1 })) fails e
       and e.message.contains("somewhere else")
     expect own_case(ann).answers.get("Enrolled?") == :yes
   })
@@ -83,7 +89,7 @@ test "an answer is saved once, even if the server crashes or its disk fails" {
   play(() => {
     (_, ann) = (open_applications(), joined("ann"))
     same_call = ann.with_header("idempotency-key", "first-answer")
-    call = Server.cases.answer(first_time("Enrolled?"), :yes)
+    call = Server.cases.answer(first_time("Enrolled?"), :yes, Origin { id: 0 })
     _ = simulate(() => same_call.post_call(call))
     same_call.send(call)
     kill()

@@ -79,7 +79,7 @@ test "only a bursar disables or enables a student, whose case can still be decid
     basis = cal.send(Server.decisions.review(id)).basis
     cal.send(Server.decisions.decide(Seen.of(basis), :granted, ""))
     bursar.send(Server.people.set_disabled(id, false))
-    expect signed_in("cy").send(Server.cases.mine())?.decision?.outcome == :granted
+    expect own_case(signed_in("cy")).decision?.outcome == :granted
   })
 }
 

@@ -11,6 +11,7 @@ import ./decisions
 import ./draft
 import ./editions
 import ./history
+import ./presses { Origin }
 import ./publishing
 import ./queue
 import ./roles { Role }
@@ -31,6 +32,7 @@ spec fn is_student_with_same_case(user: User, one: State, other: State) -> Bool 
     and identical(one.names, other.names)
     and identical(one.editions, other.editions)
     and identical(one.cases.row(user.id), other.cases.row(user.id))
+    and identical(one.presses.row(user.id), other.presses.row(user.id))
     and identical(one.checks.row(user.id), other.checks.row(user.id))
     and identical(one.decisions.row(user.id), other.decisions.row(user.id))
     and one.saved_reopenings(user.id) == other.saved_reopenings(user.id)
@@ -99,6 +101,7 @@ pub fn answering_tells_nothing(
   edit other_tx: Tx,
   seen: Seen<cases.Entry>,
   answer: Answer,
+  origin: Origin,
 ) -> ProofOnly<Bool> fails nothing {
   claim result
 
@@ -106,8 +109,8 @@ pub fn answering_tells_nothing(
     and identical(tx, other_tx)
     and tx.user_id == user.id
   proof the_limit_is_the_same(user, one, other, tx.now)
-  first = outcome(() => cases.answer(user, edit one, edit tx, seen, answer))
-  second = outcome(() => cases.answer(user, edit other, edit other_tx, seen, answer))
+  first = outcome(() => cases.answer(user, edit one, edit tx, seen, answer, origin))
+  second = outcome(() => cases.answer(user, edit other, edit other_tx, seen, answer, origin))
   proof_only(not applies or identical(first, second))
 }
 

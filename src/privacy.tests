@@ -5,23 +5,23 @@ import server/scenarios { Reply, TestClient, anonymous, checkpoint }
 import server/two_worlds
 import ../share/scheme { Condition, RoutePlan }
 import ./account { joined, mailed_code, signed_in }
-import ./cases { Entry, own_case, reword, say }
+import ./cases { entry, own_case, reword, say }
 import ./checks { check_as, take_back, target }
 import ./decisions { basis_of, finalize, listing, new_clerk, qualified }
 import ./draft { Workbench, bench }
 import ./history { unread_of }
 import ./main { play }
 import ./people { id_of, invited }
+import ./presses { Origin }
 import ./reset
 import ./publishing { Discarded, Proposal, open_applications, proposal, publish_draft }
 
 with scenarios
 
-fn entry(question: Str, answer: Answer?) -> Seen<Entry> { Seen.of(Entry { question, answer }) }
-
 type Secret =
   | has_case
   | changed_answer
+  | same_answer
   | her_message
   | clerks_message
   | cleared_message
@@ -45,8 +45,11 @@ fn lead_up_to(secret: Secret, ann: TestClient, bursar: TestClient) {
 fn make(secret: Secret, ann: TestClient, bursar: TestClient) -> Reply {
   id = own_case(ann).student_id
   match secret {
-    :has_case => ann.post_call(Server.cases.answer(entry("Enrolled?", none), :no))
-    :changed_answer => ann.post_call(Server.cases.answer(entry("In care?", :yes), :no))
+    :has_case => ann.post_call(Server.cases.answer(entry(ann, "Enrolled?"), :no, Origin { id: 0 }))
+    :changed_answer =>
+      ann.post_call(Server.cases.answer(entry(ann, "In care?"), :no, Origin { id: 0 }))
+    :same_answer =>
+      ann.post_call(Server.cases.answer(entry(ann, "In care?"), :yes, Origin { id: 0 }))
     :her_message => ann.post_call(Server.history.write("I left care in May"))
     :clerks_message =>
       bursar.post_call(Server.history.reply(id, unread_of(ann), "When did you leave care?"))
@@ -163,7 +166,7 @@ test "neither a clerk nor a student can tell what's in the draft" {
     expect made.status() == 200
 
     for outsider in [copy cal, copy bo] { pry_at_draft(outsider, known, seen) }
-    _ = bo.post_call(Server.cases.answer(entry("A carer?", none), :yes))
+    _ = bo.post_call(Server.cases.answer(entry(bo, "A carer?"), :yes, Origin { id: 0 }))
     say(bo, "Enrolled?", :no)
     _ = cal.send(Server.decisions.grant_listed(listing([copy bo, qualified("di")]), ""))
     finalize(cal, bo, :refused)

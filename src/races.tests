@@ -15,7 +15,7 @@ fn rivals(office: Office) -> List<Request> {
   [
     :decide(:clerk, shown, :granted),
     :decide(:bursar, shown, :granted),
-    :answer(:in_care, :yes, :no),
+    :answer(:laptop, :in_care, 2, :no),
     :publish(office.draft_next_edition()),
     :reopen(shown),
   ]
@@ -42,7 +42,7 @@ fn explains(turns: [Int], requests: [Request], accepted: [Bool], observed: Model
     if model.handle(requests[at]) != accepted[at] { return false }
   }
 
-  model == observed
+  model.visible() == observed
 }
 
 // This holds whatever the model says.
@@ -145,7 +145,7 @@ test "of two lists, a single grant and a changed answer that are sent at once, j
       :grant_listed(:clerk, office.look()),
       :grant_listed(:bursar, office.look()),
       :decide(:clerk, office.look(), :granted),
-      :answer(:in_care, :yes, :no),
+      :answer(:laptop, :in_care, 2, :no),
     ]
     accepted = all_at_once(office, requests, delays)
     expect accepted.count(it => it) == 1

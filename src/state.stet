@@ -9,6 +9,7 @@ import server/store
 import ../share/checking { Checks, can_be_granted, can_be_refused, facts_from }
 import ../share/scheme { Condition, RoutePlan, Routes }
 import ../share/verdict { Answer, Answers, Verdict, verdict_for }
+import ./presses { Presses }
 import ./roles { Role }
 
 // A form shows the message that follows each `where`.
@@ -82,6 +83,10 @@ pub type State {
   pub checks: store.Table<Text, Private<CaseChecks>> = store.Table(),
   pub decisions: store.Table<Text, Private<Decision>> = store.Table(),
 
+  // By the student's id too. Pressing the saved answer counts, so these are kept apart from the
+  // case, whose changes stop a decision.
+  pub presses: store.Table<Text, Private<Presses>> = store.Table(),
+
   // How often each student's case has been reopened. This and `unread` aren't `pub`, since even
   // whether a student has a row is private. Reading either takes their Reader (below).
   reopenings: store.Table<Text, Int> = store.Table(),
@@ -124,6 +129,7 @@ pub State is saved_state.Stored {
       cases,
       checks,
       decisions,
+      presses,
       reopenings,
       history,
       unread,
@@ -156,6 +162,14 @@ pub State is saved_state.Stored {
     kept_own_case =
       tx.keeps_rule("only its student changes a case, and it's never removed", only_own_case)
     proved require kept_own_case
+
+    only_own_presses = presses.all_changes(before.presses, (student_id, _, new_row) => {
+      student_id == tx.user_id and new_row?.owner == student_id
+    })
+
+    kept_presses =
+      tx.keeps_rule("only a student changes the record of their presses", only_own_presses)
+    proved require kept_presses
 
     // A clerk's screen says which revision it shows, so a change that kept its number would be
     // missed.
@@ -556,6 +570,10 @@ pub spec fn State.saved_case(self, student_id: Str) -> Case? {
 
 pub spec fn State.saved_answers(self, student_id: Str) -> Answers {
   @saved_case(student_id)?.answers else Answers()
+}
+
+pub spec fn State.saved_presses(self, student_id: Str) -> Presses {
+  @presses.row(student_id)?.read(private_rows.read_as(student_id)) else Presses {}
 }
 
 pub spec fn State.saved_checks(self, student_id: Str) -> CaseChecks {

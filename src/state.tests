@@ -117,6 +117,12 @@ test "only its student changes a case, and it's never removed" {
   }
 }
 
+test "only a student changes the record of their presses" {
+  (rule, row) = ("only a student changes the record of their presses", Private("ann", Presses {}))
+  expect is_allowed("ann", :student, db => db.presses.put("ann", row))
+  expect broken_rule("bo", each(Role.all), db => db.presses.put(each("ann", "bo"), row)) == rule
+}
+
 test "each change to a case gives it the next revision" {
   expect broken_rule("ann", :student, db => change_anns_answer(edit db, revision: each(1, 2, 4)))
     == "each change to a case gives it the next revision"

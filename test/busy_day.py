@@ -28,6 +28,7 @@ class Person:
         # The server limits sign-ups from one address, so students come from several local ones.
         self.source = (f"127.0.0.{1 + number // 250}", 0)
         self.cookie = ""
+        self.presses = []
 
     def request(self, method, path, content=None):
         connection = http.client.HTTPConnection("127.0.0.1", PORT, 60, self.source)
@@ -43,6 +44,13 @@ class Person:
     def call(self, export, **arguments):
         content = json.dumps(arguments, ensure_ascii=False).encode()
         return json.loads(self.request("POST", f"/_calls/{export}", content))
+
+    def press(self, question, answer):
+        """Every press is from one tab, whose screen has shown none of them."""
+        origin = {"id": len(self.presses), "earlier": self.presses}
+        seen = {"question": question, "press_count": 0}
+        self.call("cases/answer", seen=seen, answer=answer, origin=origin)
+        self.presses.append(origin["id"])
 
 
 def wait_for(attempt):
@@ -113,7 +121,7 @@ def apply(student, number, conditions):
     """A third of the students qualify, a third don't, and a third aren't sure."""
     answers = [[it["met_by"] for it in conditions], ["no"], ["not_sure"] * len(conditions)][number % 3]
     for condition, answer in zip(conditions, answers):
-        student.call("cases/answer", seen={"question": condition["question"]}, answer=answer)
+        student.press(condition["question"], answer)
 
 
 def reword_first_question(bursar):
@@ -177,8 +185,8 @@ def beside(student, signed_in):
 
 def refuse_and_reopen(signed_in, student, question):
     bursar = beside(student, signed_in)
-    student.call("cases/answer", seen={"question": question}, answer="no")
-    basis = bursar.call("decisions/review", id=student.call("cases/mine")["student_id"])["basis"]
+    student.press(question, "no")
+    basis = bursar.call("decisions/review", id=student.call("cases/mine")["file"]["student_id"])["basis"]
     bursar.call("decisions/decide", seen=basis, outcome="refused", note="語" * 2000)
     bursar.call("decisions/reopen", seen=basis, reason="語" * 2000)
 
@@ -198,8 +206,8 @@ def try_full_spreadsheet(bursar, students):
 
 def overrule(signed_in, student, first_question):
     bursar = beside(student, signed_in)
-    student.call("cases/answer", seen={"question": first_question, "answer": "no"}, answer="yes")
-    case = student.call("cases/mine")
+    student.press(first_question, "yes")
+    case = student.call("cases/mine")["file"]
     for condition in case["routes"][0]["conditions"]:
         if condition["question"] in case["answers"]:
             seen = {"student_id": case["student_id"], "question": condition["question"]}

@@ -1,6 +1,6 @@
 // A student's own case.
-import calls { Seen }
 import ../../src/cases { CaseFile, Entry }
+import ./answering
 import ./answer_list { AnswerList }
 import ./history_panel { HistoryPanel, LatestNews }
 import ./layout { Shell }
@@ -13,8 +13,8 @@ view MyCaseScreen() at "/my-case" in Shell {
   live mine = await Server.cases.mine()
 
   <title>"Your fee waiver"</title>
-  if @mine is some(file) {
-    <MyCase file={file}/>
+  if @mine is some(own) {
+    <MyCase file={own.file} press_count={own.press_count}/>
   } else {
     <div class="empty">
       <h1>"Applications haven't opened yet"</h1>
@@ -23,7 +23,7 @@ view MyCaseScreen() at "/my-case" in Shell {
   }
 }
 
-view MyCase(file: CaseFile) {
+view MyCase(file: CaseFile, press_count: Int) {
   live wait = refusal_wait(file)
 
   <header>
@@ -54,11 +54,7 @@ view MyCase(file: CaseFile) {
           answers={file.answers}
           checks={file.checks}
           check_changes={file.check_changes}
-          on.choose={
-            shown = Entry { question: value.question, answer: value.was }
-            // allow(unchecked-edit): The student picks the answer itself, and `shown` only stops a late one.
-            await Server.cases.answer(Seen.of(shown), value.answer)
-          }
+          on.choose={answering.press(Entry { question: value.question, press_count }, value.answer)}
         />
       }
       if file.changed_at is not none {

@@ -4,11 +4,11 @@ import ../../share/checking { Check, Checks, facts_from }
 import ../../share/scheme { Condition, Route }
 import ../../share/verdict { Answer, Answers }
 import ../../src/cases { LastChange }
+import ./answering
 import ./answer_list { CheckNote, answered_conditions }
 import ./wording { answer_label }
 
-// `was` is the answer that the screen showed when the student chose.
-pub data Choice { question: Text, was: Answer?, answer: Answer }
+pub data Choice { question: Text, answer: Answer }
 
 pub view Questionnaire(
   routes: List<Route>,
@@ -30,7 +30,7 @@ pub view Questionnaire(
       condition={next}
       left={@unanswered.size}
       takes_focus={not answers.is_empty()}
-      on.choose={await on.choose(value)}
+      on.choose={on.choose(value)}
     />
   }
   if not @to_prove.is_empty() {
@@ -48,7 +48,7 @@ pub view Questionnaire(
             note={condition.hint}
             check={checks.get(condition.question)}
             change={check_changes.get(condition.question)}
-            on.choose={await on.choose(value)}
+            on.choose={on.choose(value)}
           />
         }
       </ul>
@@ -64,7 +64,7 @@ pub view Questionnaire(
             condition={condition}
             answer={:not_sure}
             note={condition.hint}
-            on.choose={await on.choose(value)}
+            on.choose={on.choose(value)}
           />
         }
       </ul>
@@ -87,7 +87,7 @@ pub view Questionnaire(
             note={note}
             check={checks.get(condition.question)}
             change={check_changes.get(condition.question)}
-            on.choose={await on.choose(value)}
+            on.choose={on.choose(value)}
           />
         }
       </ul>
@@ -102,7 +102,7 @@ view QuestionCard(condition: Condition, left: Int, takes_focus: Bool, on.choose:
     </p>
     <h2 tabindex="-1" autofocus={takes_focus}>{condition.question}</h2>
     if not condition.hint.is_blank() { <p>{condition.hint}</p> }
-    <AnswerButtons question={condition.question} chosen={none} on.choose={await on.choose(value)}/>
+    <AnswerButtons question={condition.question} chosen={none} on.choose={on.choose(value)}/>
     <p class="muted">
       "“Not sure” never counts as no. You can change an answer until the final decision."
     </p>
@@ -125,11 +125,7 @@ view EntryRow(
         <small>"You can change your answer, but the office's check counts instead."</small>
       }
     </div>
-    <AnswerButtons
-      question={condition.question}
-      chosen={answer}
-      on.choose={await on.choose(value)}
-    />
+    <AnswerButtons question={condition.question} chosen={answer} on.choose={on.choose(value)}/>
     <CheckNote check={check} change={change}/>
   </li>
 }
@@ -145,7 +141,8 @@ view AnswerButtons(question: Str, chosen: Answer?, on.choose: Choice) {
       <button
         aria-label="{answer_label(answer)}: {question}"
         aria-pressed={chosen.map(it => it == answer)}
-        on.click={await on.choose(Choice { question, was: chosen, answer })}
+        aria-busy={answering.is_being_saved(question, answer)}
+        on.click={on.choose(Choice { question, answer })}
       >
         {answer_label(answer)}
       </button>

@@ -113,6 +113,52 @@ test "pressing the saved answer adds no line, and doesn't stop a clerk's decisio
   })
 }
 
+test "a slip from before a reload doesn't stop its correction" {
+  play(() => {
+    (_, ann) = (open_care_and_income(), qualified("ann"))
+    tab = ann.open_tab("/my-case")
+    tab.set_network(:late_request(1500ms))
+    press(tab, :no, "Enrolled?")
+    tab.reload()
+    tab.set_network(:offline)
+    expect shows(tab, :yes, "Enrolled?")
+    press(tab, :yes, "Enrolled?")
+    wait(5s)
+    expect own_case(ann).answers.get("Enrolled?") == :no
+    tab.set_network(:ok)
+    wait(1m)
+    expect own_case(ann).answers.get("Enrolled?") == :yes and warnings(tab) == []
+  })
+}
+
+test "nor does one in a browser that can't store anything" {
+  play(() => {
+    (_, ann) = (open_care_and_income(), qualified("ann"))
+    tab = ann.open_tab("/my-case")
+    tab.set_storage_full(true)
+    press_in_turn(tab, [:no, :yes], "Enrolled?", :offline)
+    expect own_case(ann).answers.get("Enrolled?") == :yes and warnings(tab) == []
+  })
+}
+
+test "a press is dimmed until it's dealt with, and a warning outlasts the press behind it" {
+  play(() => {
+    (_, ann) = (open_care_and_income(), qualified("ann"))
+    tab = ann.open_tab("/my-case")
+    tab.set_network(:offline)
+    press(tab, :no, "Enrolled?")
+    press(tab, :not_sure, "In care?")
+    say(ann, "Enrolled?", :yes)
+    expect tab.texts(css("[aria-busy=true]")) == ["No", "Not sure"]
+    tab.set_network(:ok)
+    wait(1m)
+    expect tab.count(css("[aria-busy=true]")) == 0 and shows(tab, :not_sure, "In care?")
+    expect warnings(tab) == [
+      "You've answered “Enrolled?” somewhere else meanwhile, so your answer here wasn't saved. Check it, and choose again. Dismiss",
+    ]
+  })
+}
+
 // ## Any presses, in two tabs
 
 table Subject | question: Str {
