@@ -42,15 +42,6 @@ pub fn open_one_route() -> TestClient {
   bursar
 }
 
-// Publishes two routes that begin with "Enrolled?", and returns the bursar.
-pub fn open_care_and_income() -> TestClient {
-  (bursar, enrolled) = (signed_in("bursar"), Condition { question: "Enrolled?" })
-  draft_route(bursar, "Care", [enrolled, Condition { question: "In care?" }])
-  draft_route(bursar, "Income", [enrolled, Condition { question: "Low income?" }])
-  publish_draft(bursar)
-  bursar
-}
-
 fn published_names(person: TestClient) -> List<Text> {
   person.send(Server.editions.current())?.routes.map(it => Text(it.name)) else []
 }

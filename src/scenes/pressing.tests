@@ -4,11 +4,10 @@ import server/scenarios { wait }
 import ../../share/verdict { Answer }
 import ../account { joined }
 import ../cases { own_case, say }
-import ../checks { history_of }
+import ../checks { history_of, open_care_and_income }
 import ../decisions { new_clerk, qualified }
 import ../history { Happening }
 import ../main { play }
-import ../publishing { open_care_and_income }
 import ./case_screen { grant, open_case }
 
 with scenarios, test_tabs
