@@ -11,6 +11,7 @@ import ../main { play }
 import ../people
 import ../publishing { publish_draft }
 import ../reset
+import ../roles { Role }
 import ../spreadsheet { sheet_rows }
 import ./case_screen { open_case }
 import ./queue_screen { names }
@@ -25,11 +26,15 @@ fn open_care() -> TestClient {
   bursar
 }
 
-fn qualified_as(name: Str, login: Str) -> TestClient {
+pub fn invited_as(name: Str, login: Str, role: Role) -> TestClient {
   since = checkpoint()
-  signed_in("bursar").send(Server.people.invite(name, "{login}@example.com", :student))
+  signed_in("bursar").send(Server.people.invite(name, "{login}@example.com", role))
   anonymous().send(Server.reset.set_password(mailed_code(login, since), "a-password"))
-  student = signed_in(login)
+  signed_in(login)
+}
+
+fn qualified_as(name: Str, login: Str) -> TestClient {
+  student = invited_as(name, login, :student)
   for question in ["Enrolled?", "In care?"] { say(student, question, :yes) }
   student
 }

@@ -1,14 +1,17 @@
 // Long text wraps, and never makes a screen wider than the phone that it's on.
 import test_tabs { BrowserTab, css }
-import server/scenarios
+import server/scenarios { wait }
 import ../../share/scheme { Condition }
 import ../account { joined, signed_in }
-import ../checks { open_care_and_income }
-import ../decisions { new_clerk, qualified }
+import ../cases { own_case, say }
+import ../checks { check_as, open_care_and_income, target }
+import ../decisions { basis_of, new_clerk, qualified }
 import ../draft { draft_route }
+import ../history { unread_of }
 import ../main { play }
 import ../publishing { publish_draft }
 import ./case_screen { open_case }
+import ./granting { invited_as }
 
 with scenarios, test_tabs
 
@@ -49,5 +52,90 @@ test "on a phone, the clerk's screen has room for a long email address" {
     office = open_case(new_clerk(), qualified("a".repeat(48)))
     office.resize(width, 800)
     expect fits(office, css("hgroup p", showing: "{"a".repeat(48)}@example.com"), width)
+  })
+}
+
+// ## Every screen, with each text as long as it may be, and no spaces
+
+fn unbroken(first: Str, length: Int) -> Text { first.pad_end(length, 'W') }
+
+// These could cut their text off without making the page any wider. A table's menu overhangs its
+// cell.
+const holders = "h1, h2, h3, p, li, td:not(:has(button)), label, button, blockquote, dialog"
+
+fn all_fits(tab: BrowserTab, width: Int) -> Bool {
+  fits(tab, css(":is({holders}):not(.sr-only)"), width)
+}
+
+test "no screen or dialog is made wider by any text that someone can write" {
+  set_time_limit(3m)
+  width = each(320, 800)
+  play(() => {
+    (bursar, one, two) = (signed_in("bursar"), unbroken("One", 200), unbroken("Two", 200))
+    (hint, route, note) = (unbroken("Hint", 500), unbroken("Route", 60), unbroken("Note", 2_000))
+    draft_route(bursar, route, [one, two].map(it => Condition { question: it, hint }))
+    draft_route(bursar, "Spare", [one, two, "Three?"].map(it => Condition { question: it, hint }))
+    publish_draft(bursar)
+    ann = invited_as(unbroken("Ann", 100), "a".repeat(64), :student)
+    cal = invited_as(unbroken("Cal", 100), "c".repeat(64), :bursar)
+    (home, office) = (ann.open_tab("/my-case"), cal.open_tab("/routes"))
+    for tab in [home, office] { tab.resize(width, 800) }
+
+    expect all_fits(office, width)
+    for button in ["Edit {one}", "Edit {route}", "Remove {one}"] {
+      office.click(button)
+      expect all_fits(office, width)
+      office.press("escape")
+    }
+
+    for address in ["/routes/try", "/people"] {
+      office.visit(address)
+      expect all_fits(office, width)
+    }
+
+    // Ann is undecided, with an answer to find out and another that the office couldn't confirm.
+    say(ann, one, :not_sure)
+    say(ann, two, :yes)
+    check_as(cal, ann, two, :not_sure, source: unbroken("Source", 500))
+    ann.send(Server.history.write(note))
+    case_address = "/cases/{own_case(ann).student_id}"
+    for address in ["/cases?pile=undecided", case_address] {
+      office.visit(address)
+      expect all_fits(office, width)
+    }
+
+    office.click("Replace the check of {two}")
+    expect all_fits(office, width)
+    office.press("escape")
+
+    // She's then told of a press that wasn't saved, under the office's reply.
+    cal.send(Server.history.reply(own_case(ann).student_id, unread_of(ann), note))
+    home.reload()
+    home.set_network(:late_request(1500ms))
+    home.click("No: {one}")
+    say(ann, one, :not_sure)
+    wait(5s)
+    expect home.screen().contains("wasn't saved")
+    expect all_fits(home, width)
+
+    // She qualifies, and is granted her waiver behind the list's confirmation.
+    _ = cal.send(Server.checks.withdraw(target(ann, two), unbroken("Reason", 500)))
+    say(ann, one, :yes)
+    office.visit(case_address)
+    office.click("Grant the waiver")
+    expect all_fits(office, width)
+    office.press("escape")
+    office.visit("/cases")
+    expect all_fits(office, width)
+    office.click("Grant these (1)")
+    expect all_fits(office, width)
+    cal.send(Server.decisions.decide(basis_of(ann), :granted, note))
+    office.click("Grant")
+    expect all_fits(office, width)
+    for (tab, address) in [(home, "/my-case"), (office, case_address)] {
+      tab.visit(address)
+      tab.click("All answers (2)")
+      expect all_fits(tab, width)
+    }
   })
 }
