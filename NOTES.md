@@ -64,6 +64,7 @@ There are none.
 - A student can change any answer until the final decision, within the daily limit below. A first answer to a question that's no longer being asked is refused, even if it's their own last press that closed its routes.
 - A press that would change an answer is refused if that question has been pressed in another tab since this screen was last brought up to date. That's so even if the other press changed nothing, or the answer was changed back. The tab says which answer wasn't saved, and the next try works.
 - Pressing the saved answer adds no line, doesn't count toward the daily limit, and doesn't stop a clerk's decision.
+- Long text wraps, even if it has no spaces, and never widens the page. Only one's own name in the top bar is cut short instead.
 - There's no step to submit. A case begins with its first answer, and the office sees it from then on.
 - A history shows messages, changed answers, checks, decisions, reopenings, and any change of result that new routes caused. The student sees all of it, and can still write after a decision. The first release's lines stay as they are.
 - Once a student has sent 200 messages and changed answers in 24 hours, they have to wait before sending another, so that nobody can fill the disk. They can still answer a new question. The office isn't limited, and its lines don't count against them.

@@ -13,7 +13,7 @@ NOTES.md has the rules. To admit only invited students, change share/joining.ste
 
 Open http://127.0.0.1:8081 and sign in as that bursar. Press **Start from an example**, then **Review and publish**, and invite clerks under **People**. Students create their own accounts. `stet run` prints the mail that it would send, including their codes. It needs Node 22.15 or later.
 
-The checks are `stet prove --thorough` and `stet test --thorough --scripts`. One of the scripts needs Python 3.9, and one test needs Chromium.
+The checks are `stet prove --thorough` and `stet test --thorough --scripts`. One of the scripts needs Python 3.9, and the tests that measure a screen need Chromium.
 
 ## What's proved
 These are proved of the server, and of the logic in share/. What the page shows and sends is only tested.
@@ -70,6 +70,7 @@ All that the screens show, the order of the questions, the office's lists and co
 - src/privacy.tests looks for a leak in every route, including new ones. It varies whether a case exists, a changed answer, a repeated one, a message each way, clearing one, a decision, a grant from the list, a reopening, a check, its withdrawal, the draft and an email address.
 - src/case_model.tests compares the server with a plain model of a case, on generated steps that include presses from two tabs, checks, marks, grants from the list, passing days and crashes.
 - src/scenes/pressing.tests presses answers in one tab and in two, on generated connections that delay, lose and repeat them.
+- src/scenes/long_text.tests measures the screens and dialogs that show what people write, on a phone and in a narrow window, with each text at its longest and no spaces.
 - src/spreadsheet.tests compares the spreadsheet with a plain record, on generated days of decisions and reopenings.
 - src/races.tests has two clerks decide, a student change an answer, and the bursar publish and reopen, in all 120 orders and also overlapping. A student also writes as two clerks decide, two checks race a grant, and two lists race each other, a single grant and a changed answer.
 - The other tests include screens that are out of date, a case that changes while the clerk's dialog is open or their own message is being sent, and lost replies. One measures the list and its confirmation on a phone.

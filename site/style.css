@@ -5,7 +5,11 @@
 
 :root { --font-heading: "Iowan Old Style", "Palatino Linotype", Palatino, Charter, Georgia, serif }
 
+/* A link or an address may have nowhere to break, and would otherwise widen whatever holds it. */
+body { overflow-wrap: anywhere }
+
 .account-link { display: flex; align-items: center; gap: .5rem; color: inherit; text-decoration: none }
+.account-link > .wide-only { max-width: 14vw; overflow: hidden; text-overflow: ellipsis; white-space: nowrap } /* The bar has room for one line. */
 .short-form { max-width: 28rem }
 
 .sign-in { width: 100%; max-width: 24rem; margin-inline: auto }
@@ -20,11 +24,11 @@ fieldset[name=code] { display: contents }
 .routes { display: grid; gap: 1rem; grid-template-columns: repeat(auto-fill, minmax(min(100%, 22rem), 1fr)) }
 .route { display: flex; flex-direction: column; gap: .75rem }
 .route > header { display: flex; margin: 0; align-items: center; justify-content: space-between; gap: .5rem }
-.route h3 { margin: 0; overflow-wrap: anywhere }
+.route h3 { margin: 0 }
 .route ul:empty { display: none }
 .route ul { display: grid; gap: .625rem; margin: 0; padding: 0; list-style: none }
 .route li { display: flex; align-items: start; gap: .625rem }
-.route li > span:first-of-type { flex: 1; overflow-wrap: anywhere }
+.route li > span:first-of-type { flex: 1 }
 .route .badge, .row-buttons { flex: none; white-space: nowrap }
 
 .mark { display: block; font-weight: 600 }
@@ -57,19 +61,19 @@ fieldset[name=code] { display: contents }
 .result { display: flex; gap: 1rem; align-items: center; padding: 1.25rem 1.5rem; border-radius: var(--radius); background: color-mix(in oklab, var(--tone) 11%, var(--background)) }
 .result > svg { flex: none; width: 2.5rem; height: 2.5rem; color: var(--tone) }
 .result h2 { font: 600 1.5rem/1.2 var(--font-heading); color: var(--tone); margin: 0 0 .25rem }
-.result p { margin: 0; overflow-wrap: anywhere }
+.result p { margin: 0 }
 
 .news { display: grid; gap: .25rem }
 .news p { margin: 0; max-width: none }
-.written { margin: 0; white-space: pre-wrap; overflow-wrap: anywhere }
+.written { margin: 0; white-space: pre-wrap }
 
 .question { display: grid; gap: 1rem; padding: 1.75rem }
-.question h2 { font: 600 1.625rem/1.25 var(--font-heading); overflow-wrap: anywhere }
+.question h2 { font: 600 1.625rem/1.25 var(--font-heading) }
 .question p { margin: 0 }
 .question .answer-buttons { display: grid; grid-template-columns: repeat(3, 1fr); gap: .75rem }
 .question .answer-buttons button { min-height: 3.25rem; font-size: 1.0625rem }
 .entries > li { align-items: center; flex-wrap: wrap }
-.entries > li > div:first-child { flex: 1 1 16rem; overflow-wrap: anywhere }
+.entries > li > div:first-child { flex: 1 1 16rem }
 .entries .answer-buttons { flex: none }
 .entries [aria-pressed=true] { background: var(--primary); color: var(--primary-foreground) }
 .check { display: grid; flex: 1 1 100%; gap: .125rem; max-width: none; margin: 0; padding: .125rem 0 .125rem .75rem; border-inline-start: 3px solid var(--primary); font-size: .875rem }
@@ -91,7 +95,6 @@ fieldset[name=code] { display: contents }
 .person { display: grid; line-height: 1.3 }
 .person small { color: var(--muted-foreground); font-weight: 400 }
 .listed { max-height: 40dvh; overflow-y: auto; margin: 0; border-block: 1px solid var(--border) }
-.listed, .grant-report { overflow-wrap: anywhere }
 .grant-report ul { display: grid; flex: 1 1 100%; gap: .375rem; margin: 0; padding: 0; list-style: none }
 .holdups > li { align-items: center }
 .holdups progress { flex: none; width: min(14rem, 20vw) }
@@ -102,7 +105,7 @@ td:has(.refusal-time) { flex-basis: 100%; order: 1 }
 
 .history ol { display: grid; gap: .875rem; margin: .5rem 0 0; padding: 0; list-style: none }
 .history li { display: grid; gap: .375rem }
-.history li > p:first-child { display: flex; justify-content: space-between; gap: 1rem; max-width: none; margin: 0; font-size: .875rem; color: var(--muted-foreground); overflow-wrap: anywhere }
+.history li > p:first-child { display: flex; justify-content: space-between; gap: 1rem; max-width: none; margin: 0; font-size: .875rem; color: var(--muted-foreground) }
 .history b { color: var(--foreground); font-weight: 600 }
 .history time { flex: none }
 .history .written { justify-self: start; padding: .625rem .875rem; border-radius: var(--radius); background: var(--muted) }

@@ -15,8 +15,8 @@ view PeopleScreen() at "/people" in Shell {
   live me = await Server.account.me()
   live is_bursar = @me.role is :bursar
   live columns = [
-    data_table.column("name", "Name"),
-    data_table.column("email", "Email"),
+    data_table.column("name", "Name", cell_class: "wrap"),
+    data_table.column("email", "Email", cell_class: "wrap"),
     data_table.column("role", "Role", filter: true),
     data_table.actions_column("Changes"),
   ]

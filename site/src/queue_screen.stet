@@ -109,7 +109,7 @@ view CaseTable(
 ) {
   live waits = upcoming(page.rows.filter_map(it => it.refusable_from))
   live columns = [
-    data_table.column("name", "Student"),
+    data_table.column("name", "Student", cell_class: "wrap"),
     data_table.column("stage", "Result"),
     data_table.column("detail", "Why", sortable: false, cell_class: "wrap"),
     data_table.column("changed_at", "Last change"),
