@@ -24,6 +24,7 @@ There are none.
 - No clerk can lock me out of my case.
 - Nobody but me can change my answers, and a check never does. Answering one question leaves my other answers as they were.
 - The last answer that I press in a tab is the one that's saved, or I'm told that it wasn't. My own earlier press of that question in that tab never stops it, even after a reload, unless it took me to the daily limit.
+- What I write is saved whole, or I'm told why it wasn't.
 - Only a clerk or the bursar decides a case, and never their own.
 - Only a settled case is decided, and the decision agrees with its result.
 - No waiver is granted unless one route is wholly met, with each of its marked conditions checked.
@@ -69,6 +70,7 @@ There are none.
 - A history shows messages, changed answers, checks, decisions, reopenings, and any change of result that new routes caused. The student sees all of it, and can still write after a decision. The first release's lines stay as they are.
 - Once a student has sent 200 messages and changed answers in 24 hours, they have to wait before sending another, so that nobody can fill the disk. They can still answer a new question. The office isn't limited, and its lines don't count against them.
 - A student is emailed whenever the office adds to their history. The mail never says what happened.
+- A message, a decision's note or a reopening's reason has up to 2,000 characters. Any text that's over its limit is refused, and stays in its field. A question is saved without the spaces at its ends.
 - A student's message is under "Needs a reply" until a clerk replies or clears it. If it came after the clerk opened the case, their first try at either is refused and says so.
 - A case that's under "Needs a reply" stays in its other pile too, and can be reopened. An open case's screen warns of the message once, by the decision if one is offered, and only until it's dealt with. A try that's already under way is refused with that same warning, and the clerk's note is kept.
 - If a case gets a new answer, a change to its checks, new routes or a reopening while a clerk has its screen open, their next try at finalizing it is refused and says why, even if they watched it change. The try after that works. A try that's refused for a waiting message doesn't count as that one. A check that was made on that screen doesn't stop it.

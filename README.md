@@ -71,6 +71,7 @@ All that the screens show, the order of the questions, the office's lists and co
 - src/case_model.tests compares the server with a plain model of a case, on generated steps that include presses from two tabs, checks, marks, grants from the list, passing days and crashes.
 - src/scenes/pressing.tests presses answers in one tab and in two, on generated connections that delay, lose and repeat them.
 - src/scenes/long_text.tests measures the screens and dialogs that show what people write, on a phone and in a narrow window, with each text at its longest and no spaces.
+- src/scenes/writing.tests pastes the longest text, and one that's too long, into each field for a note, a message, a reason, a source, the draft or an invited name.
 - src/spreadsheet.tests compares the spreadsheet with a plain record, on generated days of decisions and reopenings.
 - src/races.tests has two clerks decide, a student change an answer, and the bursar publish and reopen, in all 120 orders and also overlapping. A student also writes as two clerks decide, two checks race a grant, and two lists race each other, a single grant and a changed answer.
 - The other tests include screens that are out of date, a case that changes while the clerk's dialog is open or their own message is being sent, and lost replies. One measures the list and its confirmation on a phone.

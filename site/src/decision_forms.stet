@@ -5,7 +5,7 @@ import widgets/dialog
 import ../../share/checking { needs_checking }
 import ../../share/verdict { verdict_for }
 import ../../src/cases { CaseFile }
-import ../../src/decisions { Basis, Outcome }
+import ../../src/decisions { Basis, Note, Outcome }
 import ./first_look { first_look }
 import ./objections { exact_time, refusal_wait }
 
@@ -31,9 +31,9 @@ pub view DecisionForm(
   live is_granting = @result is :qualifies
   live is_unchecked = needs_checking(file.routes, file.facts, file.checks)
   live wait = refusal_wait(file)
-  var note = ""
+  var typed = ""
 
-  fn finalize(outcome: Outcome) {
+  fn finalize(outcome: Outcome, note: Note) {
     (verb, is_destructive) = if outcome is :granted { ("Grant", false) } else { ("Refuse", true) }
     detail = "This is final, and locks their answers. Only the bursar can reopen the case."
     if await dialog.confirm(
@@ -44,12 +44,12 @@ pub view DecisionForm(
     ) {
       // allow(unchecked-edit): No refresh changes either of these.
       seen = Seen.of(past_own_checks(@look.seen.value, own_checks))
-      await Server.decisions.decide(seen, outcome, @note) catch refusal {
+      await Server.decisions.decide(seen, outcome, note) catch refusal {
         @look.look_again_after(refusal)
         fail refusal
       }
 
-      @note = ""
+      @typed = ""
     }
   }
 
@@ -69,11 +69,14 @@ pub view DecisionForm(
     </p>
   }
   if file.decision is none and @result is not :undecided and not is_own {
-    <form class="card" on.submit={await finalize(if @is_granting { :granted } else { :refused })}>
+    <form
+      class="card"
+      on.submit={await finalize(if @is_granting { :granted } else { :refused }, form)}
+    >
       <h2>"Final decision"</h2>
       <label>
         "Note to the student (optional)"
-        <textarea rows="2" maxlength="2000" value={edit @note}></textarea>
+        <textarea name="note" rows="2" value={edit @typed}></textarea>
       </label>
       if has_unread {
         <p class="alert warning" role="alert">

@@ -28,7 +28,7 @@ test "a decision's note of 2,001 characters is refused and kept, and can be shor
     (before, since) = (history_of(ann), checkpoint())
     paste_over(office, field, "x{note}")
     office.click("{verb} the waiver")
-    if office.is_visible(verb) { office.click(verb) }
+    expect not office.is_visible("{verb} ann's waiver?")
     wait(1m)
     expect own_case(ann).decision is none and history_of(ann) == before
     expect since.outgoing_calls("MAIL").is_empty()
@@ -36,12 +36,13 @@ test "a decision's note of 2,001 characters is refused and kept, and can be shor
 
     paste_over(office, field, note)
     office.click("{verb} the waiver")
+    expect office.is_visible("{verb} ann's waiver?")
     office.click(verb)
     expect own_case(ann).decision is some(it) and it.outcome == outcome and it.note == note
   })
 }
 
-// ## Every field that staff or a student write in
+// ## Every field for text, once someone is signed in
 
 table Field    | label: Str                              | limit: Int | send: Str {
   note         | "Note to the student (optional)"        | 2_000      | "Grant the waiver"
