@@ -1,9 +1,10 @@
 import server/private_rows { Private }
 import server/saved_state
-import server/scenarios { TestClient, kill, start, wait }
+import server/scenarios { TestClient, kill, move_clock, start, wait }
 import ../share/scheme { Condition }
 import ./account { joined }
 import ./cases { own_case, say }
+import ./checks { open_care_and_income }
 import ./decisions { basis_of, finalize, new_clerk, qualified, yes_to_both }
 import ./main { play }
 import ./people { invited }
@@ -55,6 +56,24 @@ test "a reopened case keeps its one row, with the decisions that were withdrawn"
     wait(24h)
     bursar.send(Server.decisions.reopen(basis_of(bo), "An appeal"))
     expect sheet_rows(cal) == ["bo,bo@example.com,reopened,2027-03-05,The Bursar,,granted; refused"]
+  })
+}
+
+test "the decisions keep their order when the server's clock is set back" with scenarios {
+  play(() => {
+    (bursar, cal, ann) = (open_care_and_income(), new_clerk(), qualified("ann"))
+    bea = invited("bea", :bursar).0
+    finalize(cal, ann, :granted)
+    wait(1m)
+    bursar.send(Server.decisions.reopen(basis_of(ann), "A mistake"))
+    move_clock(0s - 5m)
+    say(ann, "Enrolled?", :no)
+    finalize(cal, ann, :refused)
+    expect sheet_rows(cal) == ["ann,ann@example.com,refused,2027-03-01,cal,1,granted"]
+
+    move_clock(0s - 5m)
+    bea.send(Server.decisions.reopen(basis_of(ann), "An appeal"))
+    expect sheet_rows(cal) == ["ann,ann@example.com,reopened,2027-03-01,bea,,granted; refused"]
   })
 }
 
