@@ -93,6 +93,38 @@ test "a row is the same whichever release saved each of its history's lines" {
     == ",,reopened,1970-01-04,Bea,,granted; refused"
 }
 
+// Which release saved a line, and what its clock said.
+data Stamp { is_first_release: Bool, day: u8 }
+
+// A decision, some messages, and the reopening.
+data Round { outcome: Outcome, decided: Stamp, messages: List<Stamp>, reopened: Stamp }
+type Rounds = List<Round> where 2 <= it.size <= 6
+
+test "a row has its decisions in the order that they were made, whatever the clock said" (
+  rounds: Rounds,
+) {
+  var db = state.sample_state(), tx = saved_state.fake_tx("bea", Moment.epoch())
+  var lines = List<(Stamp, Happening, Text)>()
+  for number, round in rounds {
+    db.names.insert("bursar {number}", "Bursar {number}")
+    lines.push((round.decided, :decided(round.outcome, ""), "cal"))
+    for stamp in round.messages { lines.push((stamp, :wrote("Hello"), "bo")) }
+    lines.push((round.reopened, :reopened("An appeal"), "bursar {number}"))
+  }
+
+  db.set_reopening_count("bo", rounds.size)
+  for number, (stamp, what, author_id) in lines {
+    id = if stamp.is_first_release { tx.new_id() } else { state.line_id(number) }
+    event = Event { at: Moment.epoch() + 24h * stamp.day, author_id, what }
+    db.history.insert(("bo", id), Private("bo", event))
+  }
+
+  last = rounds.size - 1
+  day = time.date(Moment.epoch() + 24h * rounds[last].reopened.day)
+  expect row_for(db, backend.fake_user("bo"), "bo")?.join(",")
+    == ",,reopened,{day},Bursar {last},,{rounds.map(it => it.outcome.name).join("; ")}"
+}
+
 type OneOfTwo = Int where 0 <= it <= 1
 type Between = nothing | messages | new_routes | crash
 
