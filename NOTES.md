@@ -38,6 +38,7 @@ There are none.
 - Every decision, reopening and changed answer has its line in the case's history, in the name of whoever made it. So does each check that's recorded, replaced or withdrawn.
 - Nothing is ever changed in a case's history, or removed from it.
 - A case that has once been in the spreadsheet is always in it, and its row says how it stands today.
+- The spreadsheet gives a case's decisions in the order that they were made, whatever the clock said. That includes those from the first release.
 
 ### Routes
 - Only the bursar sees the draft, changes it or publishes it.

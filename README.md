@@ -63,7 +63,7 @@ A case is *open* while it has no decision. A *check* is what the office found wh
 - Wherever these say what someone "saw", the server goes by what their page sends. It's only tested that the page sends what it showed and the answer that was pressed, and that a clerk's own checks don't stop their decision. So is which rows "Grant these" counts, and that it sends just those that its confirmation listed.
 - The proofs about what people can find out cover only the calls that they name.
 - They all take Stet's store and sign-in on trust, including who the caller is, what the time is, and that a student can't call what's for staff.
-- They say nothing of a call that crashes or never ends, of how long a reply takes, or of what an earlier release saved. A history's lines from the first release have ids that count the other students whose results changed at the same time, and going back to that release puts new lines out of order.
+- They say nothing of a call that crashes or never ends, of how long a reply takes, or of what an earlier release saved. A history's lines from the first release have ids that count the other students whose results changed at the same time, and going back to that release puts new lines out of order on the screen, though not in the spreadsheet.
 
 ## What's only tested
 All that the screens show, the order of the questions, the office's lists and counts, the rest of the spreadsheet, mail, all else about accounts and roles, when a reply or a publication is accepted, and editing the draft and turning it into routes.
@@ -72,7 +72,7 @@ All that the screens show, the order of the questions, the office's lists and co
 - src/scenes/pressing.tests presses answers in one tab and in two, on generated connections that delay, lose and repeat them.
 - src/scenes/long_text.tests measures the screens and dialogs that show what people write, on a phone and in a narrow window, with each text at its longest and no spaces.
 - src/scenes/writing.tests pastes the longest text, and one that's too long, into each field for a note, a message, a reason, a source, the draft or an invited name.
-- src/spreadsheet.tests compares the spreadsheet with a plain record, on generated days of decisions and reopenings.
+- src/spreadsheet.tests compares the spreadsheet with a plain record, on generated days of decisions and reopenings. It also checks their order on generated histories, with any times, and lines from the first release anywhere among them.
 - src/races.tests has two clerks decide, a student change an answer, and the bursar publish and reopen, in all 120 orders and also overlapping. A student also writes as two clerks decide, two checks race a grant, and two lists race each other, a single grant and a changed answer.
 - The other tests include screens that are out of date, a case that changes while the clerk's dialog is open or their own message is being sent, and lost replies. One measures the list and its confirmation on a phone.
 

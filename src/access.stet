@@ -83,18 +83,24 @@ pub fn events(
   }
 }
 
-// Each decision and reopening in a case's history, oldest first. A history may be too long to hold,
-// so this keeps no other line.
+// Each decision and reopening in a case's history, in the order that they were made. A history may
+// be too long to hold, so this keeps no other line.
 pub fn decisions_and_reopenings(db: State, user: User, student_id: Str) -> List<Event> {
   reader = reader_for(user, student_id)
-  var found = List<Event>()
+
+  // The times won't do, since a clock can be set back. The first release's lines are in order among
+  // themselves, but the server may have gone back to it, so they fill the gaps in the others'
+  // numbers. A line's place is how many of them came before it, and whether it's one.
+  var found = List<((Int, Bool), Event)>(), numbered = 0, unnumbered = 0
   for row in db.history.all().under(student_id) {
+    number = state.line_number(row.key().1)
+    place = if number is some(it) { (it - numbered, false) } else { (unnumbered, true) }
+    if number is none { unnumbered += 1 } else { numbered += 1 }
     event = open(reader, row.value())
-    if event.what is :decided(_, _) | :reopened(_) { found.push(event) }
+    if event.what is :decided(_, _) | :reopened(_) { found.push((place, event)) }
   }
 
-  // The ids are out of order if the server ever went back to its first release.
-  found.sorted_by(event => event.at)
+  found.sorted_by(it => it.0).map(it => it.1)
 }
 
 // For a line on the caller's own case. The office can always add to someone else's.

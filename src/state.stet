@@ -412,6 +412,9 @@ pub fn State.clear_unread_message(edit self, reader: Reader, seen: Seen<Text?>) 
 // hex, and these sort after them.
 pub fn line_id(number: Int) -> Text { "line-{number.zero_pad(12)}" }
 
+// How many lines came before this one, or none if its id is hex.
+pub fn line_number(id: Str) -> Int? { id.strip_prefix("line-")?.to_int() }
+
 // Anyone can join, and a history is kept for good, so without a limit one account could fill the
 // disk. This is far more than a person needs.
 pub const lines_a_day = 200
