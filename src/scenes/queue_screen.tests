@@ -1,7 +1,8 @@
 import test_tabs { BrowserTab, css }
-import server/scenarios { becomes_true }
+import server/scenarios { becomes_true, wait }
 import ../account { joined }
-import ../cases { say }
+import ../cases { own_case, say }
+import ../checks { open_care_and_income }
 import ../decisions { basis_of, finalize, new_clerk, qualified }
 import ../main { play }
 import ../publishing { open_applications }
@@ -76,5 +77,45 @@ test "a student who opens the list sees nobody" {
   play(() => {
     (_, _, tab) = (open_applications(), qualified("ann"), joined("bo").open_tab("/cases"))
     expect tab.is_visible("Back to the start") and not tab.screen().contains("ann")
+  })
+}
+
+const not_loaded = "This list hasn't loaded yet."
+
+fn panel(tab: BrowserTab) -> List<Text> { tab.texts(css("[role=tabpanel]")) }
+fn selected(tab: BrowserTab) -> List<Text> { tab.texts(css("[role=tab][aria-selected=true]")) }
+
+type Way = its_tab | back | back_after_a_while
+
+test "until a pile has loaded, it says so, and has no row or button from another" {
+  (way, is_offline) = (each(Way.all), each(true, false))
+  play(() => {
+    (_, cal, ann, bo) = (open_care_and_income(), new_clerk(), qualified("ann"), joined("bo"))
+    say(bo, "Enrolled?", :not_sure)
+    tab = cal.open_tab("/cases?pile=undecided")
+    tab.click("Cases")
+    if way is :back_after_a_while { wait(10m) }
+    expect names(tab) == ["ann"] and tab.is_visible("Grant these (1)")
+
+    if is_offline {
+      tab.set_network(:offline)
+    } else {
+      tab.set_network(:late_reply(1500ms), only: "queue/list")
+    }
+
+    if way is :its_tab { tab.click("Undecided (1)") } else { tab.back() }
+    wait(if is_offline { 1m } else { 1s })
+    expect selected(tab) == ["Undecided (1)"]
+    expect not names(tab).has("ann") and not tab.screen().contains("Grant these")
+
+    // Back shows a recent pile at once, as it was.
+    expect if way is :back { names(tab) == ["bo"] } else { panel(tab) == [not_loaded] }
+
+    tab.set_network(:ok)
+    expect becomes_true(1m, () => names(tab) == ["bo"])
+    tab.click("Ready to decide (1)")
+    tab.click("Grant these (1)")
+    tab.click("Grant")
+    expect own_case(ann).decision?.outcome == :granted
   })
 }
