@@ -119,3 +119,70 @@ test "until a pile has loaded, it says so, and has no row or button from another
     expect own_case(ann).decision?.outcome == :granted
   })
 }
+
+// What the scene below has in these piles.
+table Held  | label: Str            | names: Str {
+  ready     | "Ready to decide (1)" | "ann"
+  to_check  | "Needs checking (0)"  | ""
+  undecided | "Undecided (2)"       | "bo cy"
+}
+
+// Whether the address's pile is selected, and has its own rows or else says that it hasn't loaded.
+fn shows_only(tab: BrowserTab, pile: Held) -> Bool {
+  (tab.address().cut_text("pile=").1 else "ready") == pile.name
+    and selected(tab) == [pile.label]
+    and (panel(tab) == [not_loaded]
+      or (names(tab).join(" ") == pile.names
+        and tab.screen().contains("Grant these") == (pile is :ready)))
+}
+
+type Move = press(Held) | back | nav_link
+
+const moves: [Move] = [:press(:ready), :press(:to_check), :press(:undecided), :back, :nav_link]
+
+// Back waits for the server once a screen is five minutes old.
+test "however a clerk moves among the piles, each shows only what's in it" {
+  (two_moves, is_offline) = ([each(moves), each(moves)], each(true, false))
+  age = each(0s, 6m)
+  play(() => {
+    (_, cal, _) = (open_care_and_income(), new_clerk(), qualified("ann"))
+    for name in ["bo", "cy"] { say(joined(name), "Enrolled?", :not_sure) }
+    tab = cal.open_tab("/cases")
+    for pile in [Held.to_check, Held.undecided] {
+      tab.click(pile.label)
+      tab.click("Cases")
+    }
+
+    wait(age, jumps: 2)
+    var visited: List<Held> = [:to_check, :undecided, :ready]
+    if is_offline { tab.set_network(:offline) }
+    for move in two_moves {
+      if not is_offline {
+        tab.set_network(:late_reply(1500ms), only: "queue/list", optional: true)
+      }
+
+      match move {
+        :press(pile) => {
+          tab.click(pile.label)
+          visited[visited.size - 1] = pile
+        }
+        :back => {
+          tab.back()
+          _ = visited.pop()
+        }
+        :nav_link => {
+          tab.click("Cases")
+          if visited.last() != :ready { visited.push(:ready) }
+        }
+      }
+
+      wait(1s)
+      expect shows_only(tab, visited.last() else never)
+    }
+
+    tab.set_network(:ok)
+    expect becomes_true(1m, () => panel(tab) != [not_loaded])
+    wait(5s)
+    expect shows_only(tab, visited.last() else never)
+  })
+}
