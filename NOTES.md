@@ -75,6 +75,7 @@ There are none.
 - A student's message is under "Needs a reply" until a clerk replies or clears it. If it came after the clerk opened the case, their first try at either is refused and says so.
 - A case that's under "Needs a reply" stays in its other pile too, and can be reopened. An open case's screen warns of the message once, by the decision if one is offered, and only until it's dealt with. A try that's already under way is refused with that same warning, and the clerk's note is kept.
 - If a case gets a new answer, a change to its checks, new routes or a reopening while a clerk has its screen open, their next try at finalizing it is refused and says why, even if they watched it change. The try after that works. A try that's refused for a waiting message doesn't count as that one. A check that was made on that screen doesn't stop it.
+- A pile that has been chosen, by its tab or by Back, says so until it has loaded. It never shows another pile's rows or button.
 - "Grant these (N)", under "Ready to decide", grants the rows that say "Qualifies" on the page that's showing, as searched and sorted. There's no button if N is 0. Refusals are made one at a time.
 - That button leaves out a case that has ever been reopened, since the bursar's reason has to be read first. It also leaves out the clerk's own case and one that needs a reply, which the rules above don't let them decide.
 - Its confirmation lists each student's name and email address as they were when the button was pressed, and takes one optional note of up to 2,000 characters, which each of them gets. Cancelling changes nothing. Each grant is then like any other by that clerk.

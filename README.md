@@ -74,7 +74,7 @@ All that the screens show, the order of the questions, the office's lists and co
 - src/scenes/writing.tests pastes the longest text, and one that's too long, into each field for a note, a message, a reason, a source, the draft or an invited name.
 - src/spreadsheet.tests compares the spreadsheet with a plain record, on generated days of decisions and reopenings. It also checks their order on generated histories, with any times, and lines from the first release anywhere among them.
 - src/races.tests has two clerks decide, a student change an answer, and the bursar publish and reopen, in all 120 orders and also overlapping. A student also writes as two clerks decide, two checks race a grant, and two lists race each other, a single grant and a changed answer.
-- The other tests include screens that are out of date, a case that changes while the clerk's dialog is open or their own message is being sent, and lost replies. One measures the list and its confirmation on a phone.
+- The other tests include screens that are out of date, a case that changes while the clerk's dialog is open or their own message is being sent, lost replies, and moving among the piles while offline. One measures the list and its confirmation on a phone.
 
 The office's list works out every case each time that anything is saved. For 10,000 cases, that took 35 ms under 8 routes, and 220 ms under 24. The spreadsheet reads the whole history of each case that's been reopened, which took 130 ms for 10,000 short ones. With up to four checks on each case, all with the longest source, the list of 10,000 took 56 ms. Granting the largest page, of 1,000, with the longest note took 0.3 s. test/busy_day.py takes `STUDENTS=10000`.
 

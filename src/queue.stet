@@ -42,6 +42,7 @@ pub data Candidate { name: Text, email: Text, basis: Basis }
 // The candidates are those on this page, in its order. The counts and the holdups are of every
 // case, whatever is being searched for.
 pub data Queue {
+  pile: Pile,
   page: data_table.ServerPage<CaseRow>,
   candidates: List<Candidate>,
   ready: Int,
@@ -70,6 +71,7 @@ export query list(staff: Staff, db: State, pile: Pile, query: Query) -> Queue {
 
   page = query.page_of(matching(rows.filter(row => is_in(row, pile)), query))
   Queue {
+    pile,
     page,
     candidates: page.rows.filter_map(row => candidate_in(row, db, user)),
     ready: rows.count(row => is_in(row, :ready)),

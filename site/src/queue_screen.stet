@@ -1,5 +1,7 @@
 // The office's list of cases, in piles.
 import icons { Icon }
+import router
+import web
 import extra/data_table
 import extra/data_table { DataTable, Query }
 import widgets/relative_time { RelativeTime }
@@ -35,6 +37,11 @@ fn size_of(pile: Pile, found: Queue) -> Int {
   }
 }
 
+fn pile_at(address: Str) -> Pile {
+  name = web.query_pairs(address).first_where(it => it.0 == "pile")?.1 else return :ready
+  Pile.from_name(name) else :ready
+}
+
 view QueueScreen(
   edit pile: Pile = :ready,
   edit search: Text = "",
@@ -49,6 +56,10 @@ view QueueScreen(
     page: @page,
     page_size: @page_size,
   })
+
+  // The last result stays until the next one comes. After Back so may `pile`, but not the address.
+  live chosen = pile_at(router.shown_url())
+  live has_loaded = @found.pile == @chosen
 
   // This is a copy, so that the confirmation doesn't change as the list does.
   var confirming: List<Candidate>? = none
@@ -67,14 +78,16 @@ view QueueScreen(
     id="piles"
     aria-label="Cases"
     items={Pile.all}
-    selected={@pile}
+    selected={@chosen}
     on.select={(@pile, @page) = (value, 1)}
   >
     view label(each_pile) { "{pile_label(each_pile)} ({size_of(each_pile, @found)})" }
   </tabs.Tabs>
   <tabs.Panel id="piles">
-    if size_of(@pile, @found) == 0 {
-      <p class="empty">{empty_text(@pile)}</p>
+    if not @has_loaded {
+      <p class="empty" role="status">"This list hasn't loaded yet."</p>
+    } else if size_of(@chosen, @found) == 0 {
+      <p class="empty">{empty_text(@chosen)}</p>
     } else {
       <CaseTable
         page={@found.page}
@@ -95,7 +108,7 @@ view QueueScreen(
   if @confirming is some(listed) {
     <GrantDialog listed={listed} on.close={@confirming = none}/>
   }
-  if @pile is :undecided and not @found.holdups.is_empty() {
+  if @has_loaded and @chosen is :undecided and not @found.holdups.is_empty() {
     <Holdups holdups={@found.holdups} out_of={@found.undecided}/>
   }
 }

@@ -120,6 +120,18 @@ test "until a pile has loaded, it says so, and has no row or button from another
   })
 }
 
+test "a pile stays as it is while one of its cases is slow to open" {
+  play(() => {
+    (_, cal) = (open_care_and_income(), new_clerk())
+    say(joined("bo"), "Enrolled?", :not_sure)
+    tab = cal.open_tab("/cases?pile=undecided")
+    tab.set_network(:offline)
+    tab.click("bo")
+    wait(1s)
+    expect selected(tab) == ["Undecided (1)"] and names(tab) == ["bo"]
+  })
+}
+
 // What the scene below has in these piles.
 table Held  | label: Str            | names: Str {
   ready     | "Ready to decide (1)" | "ann"
