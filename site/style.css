@@ -72,6 +72,9 @@ fieldset[name=code] { display: contents }
 .question p { margin: 0 }
 .question .answer-buttons { display: grid; grid-template-columns: repeat(3, 1fr); gap: .75rem }
 .question .answer-buttons button { min-height: 3.25rem; font-size: 1.0625rem }
+/* A spinner would widen the button, and move its neighbors just as a slip is being corrected. */
+.answer-buttons [aria-busy=true] { opacity: .6 }
+.answer-buttons [aria-busy=true]::before { content: none }
 .entries > li { align-items: center; flex-wrap: wrap }
 .entries > li > div:first-child { flex: 1 1 16rem }
 .entries .answer-buttons { flex: none }

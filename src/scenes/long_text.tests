@@ -39,7 +39,15 @@ test "on a phone, all three answers show beside a long link or a long question" 
     expect fits(tab, css(".question p", text: link), width)
       and fits(tab, css(".question h2"), width)
 
+    // A button that's waiting stays where it was, so that a correction doesn't miss.
+    boxes = tab.bounding_boxes(css(".answer-buttons button")).map(it => (it.x, it.width))
+    tab.set_network(:late_reply(1500ms))
     tab.click("Not sure: {question}")
+    expect tab.texts(css("[aria-busy=true]")) == ["Not sure"]
+    wait(1s)
+    expect tab.bounding_boxes(css(".answer-buttons button")).map(it => (it.x, it.width)) == boxes
+
+    wait(5s)
     expect fits(tab, css(".to-find-out button"), width)
     expect fits(tab, css(".to-find-out small", text: link), width)
   })
