@@ -18,7 +18,7 @@ The checks are `stet prove --thorough` and `stet test --thorough --scripts`. One
 ## What's proved
 These are proved of the server, and of the logic in share/. What the page shows and sends is only tested.
 
-A case is *open* while it has no decision. A *check* is what the office found when it looked into an answer. A check that differs from the student's answer is *open to objection* for seven days.
+A case is *open* while it has no decision. A *person* is an account, so someone with two email addresses is two people. A *check* is what the office found when it looked into an answer. A check that differs from the student's answer is *open to objection* for seven days.
 
 **Results,** for any routes, answers and checks:
 - A check counts in the place of its answer, and of no other.
