@@ -1,6 +1,6 @@
 // A student's presses, on a connection that delays or loses them.
 import test_tabs { BrowserTab, css, role }
-import server/scenarios { wait }
+import server/scenarios { becomes_true, wait }
 import ../../share/verdict { Answer }
 import ../account { joined }
 import ../cases { own_case, say }
@@ -197,7 +197,8 @@ fn press_all(tabs: [BrowserTab], presses: [Press]) {
   }
 
   for tab in tabs { tab.set_network(:ok) }
-  wait(1m)
+  expect becomes_true(1m, () => tabs.all(it => it.count(css("[aria-busy=true]")) == 0))
+  wait(5s)  // for the last repeat
 }
 
 test "in one tab, the last answer that's pressed is saved, and there's no warning" (
@@ -234,7 +235,9 @@ test "in two tabs, the last answer that's pressed is saved, or its tab says that
       }
 
       // An old warning mustn't pass for a new one.
-      for tab in tabs { tab.reload() }
+      for tab in tabs {
+        while warnings(tab) != [] { tab.click(css(":nth-child(1 of [role=alert]) button")) }
+      }
     }
   })
 }
