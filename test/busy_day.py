@@ -124,6 +124,16 @@ def apply(student, number, conditions):
         student.press(condition["question"], answer)
 
 
+def try_a_tireless_tab(student, question):
+    """Each press names all of its tab's earlier ones. This changes an answer, and changes it back."""
+    student.presses = [2**48 - number for number in range(20_000)] + student.presses
+    began = time.monotonic()
+    for answer in ["no", "yes"]:
+        student.press(question, answer)
+        assert student.call("cases/mine")["file"]["answers"][question] == answer
+    print(f"After 20,000 presses in one tab, another took {(time.monotonic() - began) / 2:.3f} s.")
+
+
 def reword_first_question(bursar):
     """It's on every route, so this leaves every student undecided."""
     row = bursar.call("draft/workbench")["conditions"][0]
@@ -269,6 +279,7 @@ def main(folder):
         server.wait()
         server = start(folder)
         wait_for(is_up)
+        try_a_tireless_tab(students[0], conditions[0]["question"])
         began = time.monotonic()
         queue = bursar.call("queue/list", pile="ready", query={})
         print(f"The list of {3 * EACH_KIND} cases took {time.monotonic() - began:.3f} s.")
