@@ -1,4 +1,5 @@
-import ./verdict { Answer, answers_of, route_of }
+import ./helpers { answers_of, route_of }
+import ./verdict { Answer }
 
 fn asked(spellings: [Str], answers: Answers) -> Text {
   routes = spellings.map(it => route_of(it))

@@ -1,4 +1,4 @@
-import ./verdict { answers_of, route_of }
+import ./helpers { answers_of, route_of }
 
 // Each of these findings, as a check that was made at that time.
 fn checks_of(findings: Answers, at: Moment = Moment.epoch()) -> Checks {

@@ -1,12 +1,10 @@
 import server/access_test { Customer }
 import server/scenarios
 import ../share/verdict
-import ./account { joined, signed_in }
-import ./cases { say }
+import ./helpers { invited, joined, open_applications, say, signed_in }
 import ./history
 import ./main { play }
-import ./people { invited }
-import ./publishing { open_applications }
+import ./people
 
 // This fails if a user can see or change what's another's, or use what's only for staff. It finds
 // each export by itself. What the app is meant to share is listed here, and

@@ -4,16 +4,19 @@ import extra/data_table { Query }
 import server/scenarios { TestClient, kill, start, wait }
 import ../share/scheme { Condition, Route }
 import ../share/verdict { Answer, Verdict }
-import ./account { signed_in }
-import ./cases { Entry, own_case, own_screen }
-import ./checks { Target, set_mark }
-import ./decisions { Basis, Outcome, new_clerk, qualified }
-import ./draft { bench, draft_route }
-import ./history { Happening, unread_of }
+import ./cases { Entry }
+import ./checks { Target }
+import ./decisions { Basis, Outcome }
+import ./draft
+import ./editions
+import ./helpers {
+  bench, draft_route, new_clerk, open_applications, own_case, own_screen, proposal, qualified,
+  set_mark, signed_in, unread_of,
+}
+import ./history { Happening }
 import ./main { play }
 import ./presses { Origin }
-import ./publishing { Proposal, open_applications, proposal }
-import ./editions
+import ./publishing { Proposal }
 import ./queue
 
 with scenarios

@@ -1,35 +1,10 @@
-import server/scenarios { TestClient, anonymous, kill, start }
-import ../share/scheme { Condition }
-import ./account { joined }
-import ./draft { bench }
+import server/scenarios { anonymous, kill, start }
+import ./helpers { joined, open_applications, own_case, publish_draft, reword, say }
 import ./main { play }
-import ./publishing { open_applications, publish_draft }
 
 with scenarios
 
-pub fn own_screen(student: TestClient) -> OwnCase {
-  student.send(Server.cases.mine()) else panic("nothing is published")
-}
-
-pub fn own_case(student: TestClient) -> CaseFile { own_screen(student).file }
-
-// The question as the student's screen would show it now.
-pub fn entry(student: TestClient, question: Str) -> Seen<Entry> {
-  Seen.of(Entry { question, press_count: own_screen(student).press_count })
-}
-
-pub fn say(student: TestClient, question: Str, answer: Answer) {
-  student.send(Server.cases.answer(entry(student, question), answer, Origin { id: 0 }))
-}
-
 fn first_time(question: Str) -> Seen<Entry> { Seen.of(Entry { question, press_count: 0 }) }
-
-pub fn reword(bursar: TestClient, question: Str, new_question: Str) {
-  row = copy (bench(bursar).conditions.first_where(it => it.condition.question == question)
-    else never)
-  change = calls.Edit.of(row.condition, Condition { ..row.condition, question: new_question })
-  _ = bursar.send(Server.draft.change_condition(row.id, change))
-}
 
 test "an answer is saved to the student's own case, and can be changed" {
   play(() => {

@@ -1,56 +1,18 @@
-import calls { Edit }
 import extra/data_table { Query }
 import server/scenarios { TestClient, checkpoint, wait }
 import ../share/asking
-import ../share/scheme { Condition }
 import ../share/verdict { Verdict, verdict_for }
-import ./account { joined, signed_in }
-import ./cases { own_case, reword, say }
-import ./decisions { basis_of, finalize, new_clerk, qualified }
-import ./draft { bench, draft_route }
-import ./history { Happening }
+import ./decisions
+import ./draft
+import ./helpers {
+  basis_of, bench, check_as, finalize, history_of, joined, new_clerk, open_care_and_income,
+  own_case, publish_draft, qualified, reword, say, take_back, target, whole_draft,
+}
 import ./main { play }
-import ./publishing { Shift, publish_draft, whole_draft }
+import ./publishing { Shift }
 import ./queue
 
 with scenarios
-
-// Publishes the routes of the ticket's cases, and returns the bursar.
-pub fn open_care_and_income() -> TestClient {
-  (bursar, enrolled) = (signed_in("bursar"), Condition { question: "Enrolled?" })
-  draft_route(bursar, "Care", [enrolled, Condition { question: "In care?" }])
-  draft_route(bursar, "Income", [enrolled, Condition { question: "Low income?" }])
-  publish_draft(bursar)
-  bursar
-}
-
-// Marks this condition in the draft, or takes its mark off.
-pub fn set_mark(bursar: TestClient, question: Str, must_be_checked: Bool) {
-  row = copy (bench(bursar).conditions.first_where(it => it.condition.question == question)
-    else never)
-  change = Edit.of(row.condition, Condition { ..row.condition, must_be_checked })
-  _ = bursar.send(Server.draft.change_condition(row.id, change))
-}
-
-pub fn target(student: TestClient, question: Str) -> Seen<Target> {
-  file = own_case(student)
-  last_change = file.check_changes.get(question)?.number
-  Seen.of(Target { student_id: file.student_id, question, last_change })
-}
-
-pub fn check_as(
-  clerk: TestClient,
-  student: TestClient,
-  question: Str,
-  finding: Answer,
-  source: Source = "Registry list",
-) {
-  _ = clerk.send(Server.checks.record(target(student, question), finding, source))
-}
-
-pub fn take_back(clerk: TestClient, student: TestClient, question: Str) {
-  _ = clerk.send(Server.checks.withdraw(target(student, question), "The wrong student"))
-}
 
 fn result_for(student: TestClient) -> Verdict {
   file = own_case(student)
@@ -60,12 +22,6 @@ fn result_for(student: TestClient) -> Verdict {
 fn asked_of(student: TestClient) -> List<Text> {
   file = own_case(student)
   asking.in_asking_order(file.routes, file.facts).map(it => Text(it.question))
-}
-
-// Oldest first.
-pub fn history_of(student: TestClient) -> List<Happening> {
-  page = student.send(Server.history.lines(own_case(student).student_id, ""))
-  page.lines.map(it => it.what).reversed()
 }
 
 fn holdups(clerk: TestClient) -> List<Text> {

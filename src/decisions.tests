@@ -1,40 +1,15 @@
-import tasks
 import server/scenarios { TestClient, checkpoint, wait }
 import ../share/scheme { Condition }
-import ./account { joined }
-import ./cases { own_case, say }
-import ./checks { check_as, history_of, set_mark }
-import ./draft { draft_route }
-import ./history { unread_of }
+import ./helpers {
+  basis_of, check_as, draft_route, finalize, history_of, joined, listing, new_clerk,
+  open_applications, open_one_route, own_case, publish_draft, qualified, say, set_mark, sheet_rows,
+  unread_of, yes_to_both,
+}
+import ./history
 import ./main { play }
-import ./people { invited }
-import ./publishing { open_applications, open_one_route, publish_draft }
-import ./spreadsheet { sheet_rows }
+import ./people
 
 with scenarios
-
-pub fn qualified(name: Str) -> TestClient {
-  student = joined(name)
-  say(student, "Enrolled?", :yes)
-  say(student, "In care?", :yes)
-  student
-}
-
-// For `open_one_route`.
-pub fn yes_to_both(name: Str) -> TestClient {
-  student = joined(name)
-  say(student, "A?", :yes)
-  say(student, "B?", :yes)
-  student
-}
-
-pub fn basis_of(student: TestClient) -> Seen<Basis> { Seen.of(Basis(own_case(student))) }
-
-pub fn finalize(clerk: TestClient, student: TestClient, outcome: Outcome) {
-  clerk.send(Server.decisions.decide(basis_of(student), outcome, ""))
-}
-
-pub fn new_clerk(name: Str = "cal") -> TestClient { invited(name, :clerk).0 }
 
 test "a clerk grants a case that qualifies, which locks it" {
   play(() => {
@@ -141,10 +116,6 @@ test "nobody decides a case while its message needs a reply, though it can be re
 }
 
 // ## Granting several at once
-
-pub fn listing(students: [TestClient]) -> Seen<List<Basis>> {
-  Seen.of(students.map(it => basis_of(it).value))
-}
 
 fn passed_over(student: TestClient, why: Str) -> PassedOver {
   PassedOver { student_id: own_case(student).student_id, why }

@@ -1,24 +1,9 @@
-import server/scenarios { TestClient }
-import ./account { joined, signed_in }
+import server/scenarios
+import ./helpers { bench, draft_route, invited, joined, signed_in }
 import ./main { play }
-import ./people { invited }
 import ./state
 
 with scenarios
-
-pub fn bench(bursar: TestClient) -> Workbench { bursar.send(Server.draft.workbench()) }
-
-// Adds a route to the draft, along with any of its conditions that are new.
-pub fn draft_route(bursar: TestClient, name: Str, conditions: [Condition]) {
-  for condition in conditions {
-    if not bench(bursar).conditions.any(it => it.condition == condition) {
-      bursar.send(Server.draft.add_condition(condition))
-    }
-  }
-
-  chosen = bench(bursar).conditions.filter(it => conditions.has(it.condition))
-  bursar.send(Server.draft.add_route(RoutePlan { name, condition_ids: chosen.map(it => it.id) }))
-}
 
 fn asking(question: Str) -> Condition { Condition { question } }
 

@@ -1,6 +1,6 @@
 import test_tabs
 import server/scenarios { anonymous }
-import ./account { joined }
+import ./helpers { joined }
 import ./main { play }
 
 test "a new server has no routes, and says so to whoever signs in" with scenarios, test_tabs {

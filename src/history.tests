@@ -1,14 +1,12 @@
 import server/saved_state
-import server/scenarios { TestClient, kill, start, wait }
-import ./cases { own_case, reword, say }
-import ./decisions { basis_of, finalize, new_clerk, qualified }
-import ./main { play }
-import ./publishing { open_applications, publish_draft }
-import ./state
-
-pub fn unread_of(student: TestClient) -> Seen<Text?> {
-  Seen.of(student.send(Server.history.lines(own_case(student).student_id, "")).unread)
+import server/scenarios { kill, start, wait }
+import ./decisions
+import ./helpers {
+  basis_of, finalize, new_clerk, open_applications, own_case, publish_draft, qualified, reword, say,
+  unread_of,
 }
+import ./main { play }
+import ./state
 
 test "a line's id doesn't count the other students whose results changed" with scenarios {
   play(() => {

@@ -1,9 +1,7 @@
 import server/scenarios { checkpoint, last_as_reply, wait }
-import ./cases { own_case }
-import ./decisions { finalize, new_clerk, qualified }
-import ./history { unread_of }
+import ./helpers { finalize, new_clerk, open_applications, own_case, qualified, unread_of }
+import ./history
 import ./main { play }
-import ./publishing { open_applications }
 
 test "a student is mailed when the office acts, but not what it did" with scenarios {
   play(() => {

@@ -1,27 +1,15 @@
 import calls { Seen }
 import test_tabs { css, open_tab }
-import server/scenarios { TestClient, anonymous, checkpoint }
-import ./account { joined, mailed_code, signed_in }
-import ./decisions { new_clerk, qualified }
+import server/scenarios { anonymous, checkpoint }
+import ./account
+import ./decisions
+import ./helpers {
+  id_of, invited, joined, mailed_code, new_clerk, open_applications, own_case, qualified, say,
+  signed_in,
+}
 import ./main { play }
 import ./people
-import ./publishing { open_applications }
 import ./reset
-import ./roles { Role }
-import ./cases { own_case, say }
-
-// Returns someone whom the bursar has invited, and their account's id.
-pub fn invited(name: Str, role: Role = :student) -> (TestClient, Text) {
-  (bursar, since) = (signed_in("bursar"), checkpoint())
-  bursar.send(Server.people.invite(name, "{name}@example.com", role))
-  anonymous().send(Server.reset.set_password(mailed_code(name, since), "a-password"))
-  (signed_in(name), id_of(bursar, name))
-}
-
-pub fn id_of(staff: TestClient, name: Str) -> Text {
-  everyone = staff.send(Server.people.list())
-  copy (everyone.first_where(it => it.email == "{name}@example.com") else panic("not listed")).id
-}
 
 test "a bursar invites a clerk, demotes them, and disables them" with scenarios, test_tabs {
   play(() => {

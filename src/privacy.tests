@@ -4,17 +4,21 @@ import calls { Edit }
 import server/scenarios { Reply, TestClient, anonymous, checkpoint }
 import server/two_worlds
 import ../share/scheme { Condition, RoutePlan }
-import ./account { joined, mailed_code, signed_in }
-import ./cases { entry, own_case, reword, say }
-import ./checks { check_as, take_back, target }
-import ./decisions { basis_of, finalize, listing, new_clerk, qualified }
-import ./draft { Workbench, bench }
-import ./history { unread_of }
+import ./cases
+import ./checks
+import ./decisions
+import ./draft { Workbench }
+import ./helpers {
+  basis_of, bench, check_as, entry, finalize, id_of, invited, joined, listing, mailed_code,
+  new_clerk, open_applications, own_case, proposal, publish_draft, qualified, reword, say,
+  take_back, target, unread_of,
+}
+import ./history
 import ./main { play }
-import ./people { id_of, invited }
+import ./people
 import ./presses { Origin }
+import ./publishing { Discarded, Proposal }
 import ./reset
-import ./publishing { Discarded, Proposal, open_applications, proposal, publish_draft }
 
 with scenarios
 

@@ -1,46 +1,13 @@
 import server/scenarios { TestClient }
 import ../share/scheme { Condition }
-import ./account { joined, signed_in }
-import ./draft { bench, draft_route }
 import ./editions
+import ./helpers {
+  bench, draft_route, invited, joined, open_applications, proposal, publish_draft, signed_in,
+  whole_draft,
+}
 import ./main { play }
-import ./people { invited }
 
 with scenarios
-
-pub fn proposal(bursar: TestClient) -> Seen<Proposal> {
-  replaces = bursar.send(Server.editions.current())?.number else 0
-  Seen.of(Proposal { routes: bench(bursar).routes, replaces })
-}
-
-pub fn whole_draft(bursar: TestClient) -> Seen<Discarded> {
-  (shown, back_to) = (bench(bursar), proposal(bursar).value.replaces)
-  Seen.of(Discarded { conditions: shown.conditions, plans: shown.plans, back_to })
-}
-
-pub fn publish_draft(bursar: TestClient) {
-  bursar.send(Server.publishing.publish(proposal(bursar)))
-}
-
-// Publishes the routes that most scenes use, and returns the bursar.
-pub fn open_applications() -> TestClient {
-  bursar = signed_in("bursar")
-  enrolled = Condition { question: "Enrolled?" }
-  income = Condition { question: "Low income?", hint: "See your tax return." }
-  sponsored = Condition { question: "Sponsored?", met_by: :no }
-  draft_route(bursar, "Income", [enrolled, income, sponsored])
-  draft_route(bursar, "Care", [enrolled, Condition { question: "In care?" }])
-  publish_draft(bursar)
-  bursar
-}
-
-// Publishes one route, with "A?" and "B?", and returns the bursar.
-pub fn open_one_route() -> TestClient {
-  bursar = signed_in("bursar")
-  draft_route(bursar, "Both", [Condition { question: "A?" }, Condition { question: "B?" }])
-  publish_draft(bursar)
-  bursar
-}
 
 fn published_names(person: TestClient) -> List<Text> {
   person.send(Server.editions.current())?.routes.map(it => Text(it.name)) else []

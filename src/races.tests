@@ -3,8 +3,8 @@
 import tasks
 import server/scenarios { wait }
 import ./case_model { Fact, Model, Office, Request, new_office }
-import ./checks { history_of }
-import ./decisions { listing, qualified }
+import ./decisions
+import ./helpers { history_of, listing, qualified }
 import ./main { play }
 
 with scenarios

@@ -1,22 +1,16 @@
 import server/private_rows { Private }
 import server/saved_state
-import server/scenarios { TestClient, kill, move_clock, start, wait }
+import server/scenarios { kill, move_clock, start, wait }
 import ../share/scheme { Condition }
-import ./account { joined }
-import ./cases { own_case, say }
-import ./checks { open_care_and_income }
-import ./decisions { basis_of, finalize, new_clerk, qualified, yes_to_both }
-import ./main { play }
-import ./people { invited }
-import ./publishing { open_applications, open_one_route, publish_draft }
-import ./state { Event, Happening, Outcome }
-import ./draft { draft_route }
-import ./history { unread_of }
-
-// The lines below the heading.
-pub fn sheet_rows(staff: TestClient) -> List<Text> {
-  staff.get("/decisions.csv").body.replace("\"", "").lines()[1..].map(it => Text(it))
+import ./decisions
+import ./helpers {
+  basis_of, draft_route, finalize, invited, joined, new_clerk, open_applications,
+  open_care_and_income, open_one_route, own_case, publish_draft, qualified, say, sheet_rows,
+  unread_of, yes_to_both,
 }
+import ./history
+import ./main { play }
+import ./state { Event, Happening, Outcome }
 
 test "the spreadsheet has each final decision, and only staff can get it" with scenarios {
   play(() => {

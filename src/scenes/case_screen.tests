@@ -2,25 +2,16 @@ import test_tabs { BrowserTab, css }
 import server/scenarios { TestClient, becomes_true, wait }
 import ../../share/scheme { Condition }
 import ../../share/verdict
-import ../history { unread_of }
-import ../people
-import ../account { joined }
-import ../cases { own_case, say }
-import ../draft { draft_route }
-import ../decisions { basis_of, finalize, new_clerk, qualified, yes_to_both }
+import ../decisions
+import ../helpers {
+  basis_of, draft_route, finalize, grant, joined, new_clerk, open_applications, open_case,
+  open_one_route, own_case, publish_draft, qualified, say, unread_of, yes_to_both,
+}
+import ../history
 import ../main { play }
-import ../publishing { open_applications, open_one_route, publish_draft }
+import ../people
 
 with scenarios, test_tabs
-
-pub fn open_case(clerk: TestClient, student: TestClient) -> BrowserTab {
-  clerk.open_tab("/cases/{own_case(student).student_id}")
-}
-
-pub fn grant(tab: BrowserTab) {
-  tab.click("Grant the waiver")
-  tab.click("Grant")
-}
 
 test "a clerk grants a waiver, and the student's screen shows it and stops asking" {
   play(() => {

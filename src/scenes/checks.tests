@@ -1,13 +1,11 @@
 import test_tabs { BrowserTab, css }
 import server/scenarios { TestClient, becomes_true, wait }
-import ../account { joined }
-import ../cases { own_case, say }
-import ../checks { check_as, open_care_and_income, set_mark, take_back }
-import ../decisions { finalize, new_clerk, qualified }
+import ../checks
+import ../helpers {
+  check_as, finalize, grant, history_on, joined, new_clerk, open_care_and_income, open_case,
+  own_case, publish_draft, qualified, say, set_mark, take_back,
+}
 import ../main { play }
-import ../publishing { publish_draft }
-import ./case_screen { grant, open_case }
-import ./history_panel { history_on }
 
 with scenarios, test_tabs
 

@@ -2,14 +2,13 @@ import calls { Edit, Seen }
 import test_tabs { BrowserTab, css }
 import server/scenarios { TestClient, wait }
 import ../../share/scheme { Condition, RoutePlan }
-import ../account { joined, signed_in }
-import ../cases { reword, say }
-import ../decisions { finalize, qualified }
-import ../draft { bench, draft_route }
+import ../account
+import ../draft
+import ../helpers {
+  bench, draft_route, finalize, history_on, invited, joined, open_applications, publish_draft,
+  qualified, reword, say, signed_in,
+}
 import ../main { play }
-import ../people { invited }
-import ../publishing { open_applications, publish_draft }
-import ./history_panel { history_on }
 
 with scenarios, test_tabs
 

@@ -1,43 +1,15 @@
 import test_tabs { BrowserTab, css }
-import server/scenarios { TestClient, anonymous, becomes_true, checkpoint, wait }
-import ../../share/scheme { Condition }
-import ../account { joined, mailed_code, signed_in }
-import ../cases { own_case, say }
-import ../checks { check_as, history_of, set_mark }
-import ../decisions { basis_of, finalize, new_clerk, qualified }
-import ../draft { draft_route }
+import server/scenarios { TestClient, becomes_true, checkpoint, wait }
+import ../decisions
+import ../helpers {
+  basis_of, check_as, finalize, history_of, joined, names, new_clerk, open_care, open_case,
+  own_case, publish_draft, qualified, qualified_as, say, set_mark, sheet_rows,
+}
 import ../history
 import ../main { play }
 import ../people
-import ../publishing { publish_draft }
-import ../reset
-import ../roles { Role }
-import ../spreadsheet { sheet_rows }
-import ./case_screen { open_case }
-import ./queue_screen { names }
 
 with scenarios, test_tabs
-
-// Publishes the route of the ticket's cases, and returns the bursar.
-fn open_care() -> TestClient {
-  bursar = signed_in("bursar")
-  draft_route(bursar, "Care", ["Enrolled?", "In care?"].map(it => Condition { question: it }))
-  publish_draft(bursar)
-  bursar
-}
-
-pub fn invited_as(name: Str, login: Str, role: Role) -> TestClient {
-  since = checkpoint()
-  signed_in("bursar").send(Server.people.invite(name, "{login}@example.com", role))
-  anonymous().send(Server.reset.set_password(mailed_code(login, since), "a-password"))
-  signed_in(login)
-}
-
-fn qualified_as(name: Str, login: Str) -> TestClient {
-  student = invited_as(name, login, :student)
-  for question in ["Enrolled?", "In care?"] { say(student, question, :yes) }
-  student
-}
 
 const note_field = "Note to each student (optional)"
 

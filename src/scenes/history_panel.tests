@@ -1,19 +1,14 @@
 import calls { Seen }
 import test_tabs { BrowserTab, css }
 import server/scenarios { becomes_true, wait }
-import ../account { joined }
-import ../cases { own_case, say }
-import ../decisions { finalize, new_clerk, qualified }
-import ../history { unread_of }
+import ../helpers {
+  finalize, history_on, joined, new_clerk, open_applications, open_case, own_case, qualified, say,
+  unread_of,
+}
+import ../history
 import ../main { play }
-import ../publishing { open_applications }
-import ./case_screen { open_case }
 
 with scenarios, test_tabs
-
-pub fn history_on(tab: BrowserTab) -> List<Text> {
-  tab.texts(css(".history li span, .history .written"))
-}
 
 test "a student asks for help, a clerk replies, and both see all that has happened" {
   play(() => {

@@ -2,29 +2,18 @@
 import test_tabs { BrowserTab, css }
 import server/scenarios { wait }
 import ../../share/scheme { Condition }
-import ../account { joined, signed_in }
-import ../cases { own_case, say }
-import ../checks { check_as, open_care_and_income, target }
-import ../decisions { basis_of, new_clerk, qualified }
-import ../draft { draft_route }
-import ../history { unread_of }
+import ../checks
+import ../decisions
+import ../helpers {
+  basis_of, check_as, draft_route, fits, invited_as, joined, new_clerk, open_care_and_income,
+  open_case, own_case, publish_draft, qualified, say, signed_in, target, unread_of,
+}
+import ../history
 import ../main { play }
-import ../publishing { publish_draft }
-import ./case_screen { open_case }
-import ./granting { invited_as }
 
 with scenarios, test_tabs
 
 const link = "See https://www.example.ac.uk/students/registry/letters/enrolment/confirmation"
-
-// Whether every match is wholly within the screen's width, with nothing of it cut off.
-fn fits(tab: BrowserTab, target: Str, width: Int) -> Bool {
-  boxes = tab.bounding_boxes(target)
-  not boxes.is_empty()
-    and boxes.all(box => box.x >= 0.0 and box.x + box.width <= F64(width))
-    and not tab.overflows_horizontally(target)
-    and not tab.overflows_horizontally(css("html"))
-}
 
 test "on a phone, all three answers show beside a long link or a long question" {
   (width, question) = (each(390, 320), each<Text>("Enrolled?", "Q".repeat(200)))

@@ -1,9 +1,7 @@
 import test_tabs { BrowserTab, css }
 import server/scenarios { becomes_true, wait }
-import ../account { joined }
-import ../cases { own_case, reword, say }
+import ../helpers { joined, open_applications, own_case, publish_draft, reword, say }
 import ../main { play }
-import ../publishing { open_applications, publish_draft }
 
 with scenarios, test_tabs
 

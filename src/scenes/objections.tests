@@ -1,13 +1,12 @@
-import test_tabs { BrowserTab, css }
+import test_tabs { css }
 import time
 import server/scenarios { TestClient, becomes_true, move_clock, wait }
-import ../account { joined }
-import ../cases { own_case, say }
-import ../checks { check_as, open_care_and_income }
-import ../decisions { finalize, new_clerk, qualified }
-import ../history { unread_of }
+import ../helpers {
+  check_as, finalize, joined, new_clerk, open_care_and_income, open_case, own_case, qualified, say,
+  unread_of,
+}
+import ../history
 import ../main { play }
-import ./case_screen { open_case }
 
 with scenarios, test_tabs
 

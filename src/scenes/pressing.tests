@@ -2,13 +2,11 @@
 import test_tabs { BrowserTab, css, role }
 import server/scenarios { becomes_true, wait }
 import ../../share/verdict { Answer }
-import ../account { joined }
-import ../cases { own_case, say }
-import ../checks { history_of, open_care_and_income }
-import ../decisions { new_clerk, qualified }
+import ../helpers {
+  grant, history_of, joined, new_clerk, open_care_and_income, open_case, own_case, qualified, say,
+}
 import ../history { Happening }
 import ../main { play }
-import ./case_screen { grant, open_case }
 
 with scenarios, test_tabs
 

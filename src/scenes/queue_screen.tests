@@ -1,15 +1,13 @@
 import test_tabs { BrowserTab, css }
 import server/scenarios { becomes_true, wait }
-import ../account { joined }
-import ../cases { own_case, say }
-import ../checks { open_care_and_income }
-import ../decisions { basis_of, finalize, new_clerk, qualified }
+import ../decisions
+import ../helpers {
+  basis_of, finalize, joined, names, new_clerk, open_applications, open_care_and_income, own_case,
+  qualified, say,
+}
 import ../main { play }
-import ../publishing { open_applications }
 
 with scenarios, test_tabs
-
-pub fn names(tab: BrowserTab) -> List<Text> { tab.texts(css(".row-link")) }
 
 test "each case is in the right pile, with its reason, and the longest wait comes first" {
   play(() => {

@@ -1,13 +1,13 @@
 // What someone writes is saved whole, or they're told why it wasn't.
 import test_tabs { BrowserTab, css }
 import server/scenarios { TestClient, checkpoint, wait }
-import ../cases { own_case, say }
-import ../checks { check_as, history_of, open_care_and_income }
-import ../decisions { Outcome, finalize, new_clerk, qualified }
-import ../draft { bench }
+import ../decisions { Outcome }
+import ../helpers {
+  bench, check_as, finalize, history_of, new_clerk, open_care_and_income, open_case, own_case,
+  qualified, say,
+}
 import ../main { play }
 import ../people
-import ./case_screen { open_case }
 
 with scenarios, test_tabs
 
