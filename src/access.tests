@@ -1,7 +1,7 @@
 import server/access_test { Customer }
 import server/scenarios
 import ../share/verdict
-import ./helpers { invited, joined, open_applications, say, signed_in }
+import ./helpers { id_of, invited, joined, open_applications, say, signed_in }
 import ./history
 import ./main { play }
 import ./people
@@ -38,8 +38,8 @@ fn set_up_users(name: Str) -> Customer {
   for answer in verdict.Answer.all { say(user, "Enrolled?", answer) }
   user.send(Server.history.write("A message from {name}"))
   expect signed_out.post("/_calls/sign_out", "").status() == 204
-  ((clerk, _), (leaver, leaver_id)) =
-    (invited("clerk-{name}", :clerk), invited("left-{name}", :clerk))
+  (clerk, leaver) = (invited("clerk-{name}", :clerk), invited("left-{name}", :clerk))
+  leaver_id = id_of(bursar, "left-{name}")
   Customer {
     people: [user],
     staff: [copy bursar, copy clerk],  // They may see every user's data.

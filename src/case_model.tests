@@ -10,8 +10,8 @@ import ./decisions { Basis, Outcome }
 import ./draft
 import ./editions
 import ./helpers {
-  bench, draft_route, new_clerk, open_applications, own_case, own_screen, proposal, qualified,
-  set_mark, signed_in, unread_of,
+  bench, draft_route, edit_condition, new_clerk, open_applications, own_case, own_screen, proposal,
+  qualified, signed_in, unread_of,
 }
 import ./history { Happening }
 import ./main { play }
@@ -210,7 +210,9 @@ fn Office.offered(self) -> List<Basis> {
 // Adds the route for low income to the draft, or takes it out again.
 pub fn Office.draft_next_edition(self, is_marked: Bool = false) -> Proposal {
   if has_marks(bench(@bursar).routes) != is_marked {
-    for question in ["Sponsored?", "In care?"] { set_mark(@bursar, question, is_marked) }
+    for question in ["Sponsored?", "In care?"] {
+      edit_condition(@bursar, question, it => { it.must_be_checked = is_marked })
+    }
   }
 
   if bench(@bursar).plans.get(2) is some(route) {

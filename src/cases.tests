@@ -1,5 +1,5 @@
 import server/scenarios { anonymous, kill, start }
-import ./helpers { joined, open_applications, own_case, publish_draft, reword, say }
+import ./helpers { edit_condition, joined, open_applications, own_case, publish_draft, say }
 import ./main { play }
 
 with scenarios
@@ -50,7 +50,7 @@ test "a reworded question is asked afresh, and the other answers stand" {
     say(ann, "Enrolled?", :yes)
     say(ann, "Sponsored?", :yes)
     say(ann, "In care?", :yes)
-    reword(bursar, "In care?", "In care for a year?")
+    edit_condition(bursar, "In care?", it => { it.question = "In care for a year?" })
     publish_draft(bursar)
 
     file = own_case(ann)

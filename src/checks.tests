@@ -5,8 +5,8 @@ import ../share/verdict { Verdict, verdict_for }
 import ./decisions
 import ./draft
 import ./helpers {
-  basis_of, bench, check_as, finalize, history_of, joined, new_clerk, open_care_and_income,
-  own_case, publish_draft, qualified, reword, say, take_back, target, whole_draft,
+  basis_of, bench, care, check_as, edit_condition, finalize, history_of, income, joined, new_clerk,
+  open_applications, own_case, publish_draft, qualified, say, take_back, target, whole_draft,
 }
 import ./main { play }
 import ./publishing { Shift }
@@ -30,7 +30,7 @@ fn holdups(clerk: TestClient) -> List<Text> {
 
 test "a check fills in a not sure, is locked by the decision, and outlasts a reopening" {
   play(() => {
-    (bursar, ann, cal) = (open_care_and_income(), joined("ann"), new_clerk())
+    (bursar, ann, cal) = (open_applications([care, income]), joined("ann"), new_clerk())
     say(ann, "Enrolled?", :not_sure)
     say(ann, "In care?", :yes)
     expect holdups(cal) == ["Enrolled?"]
@@ -59,7 +59,7 @@ test "a check fills in a not sure, is locked by the decision, and outlasts a reo
 
 test "a check decides which new answers are taken, and its own answer can still change" {
   play(() => {
-    (_, bo, cal) = (open_care_and_income(), qualified("bo"), new_clerk())
+    (_, bo, cal) = (open_applications([care, income]), qualified("bo"), new_clerk())
     expect say(bo, "Low income?", :no) fails e and e.message.contains("can't change your result")
     check_as(cal, bo, "In care?", :no)
     expect result_for(bo) == :undecided and asked_of(bo) == ["Low income?"]
@@ -72,7 +72,8 @@ test "a check decides which new answers are taken, and its own answer can still 
 
 test "a try from before a check changed is refused, even if it was changed back" {
   play(() => {
-    (_, di, cal, dee) = (open_care_and_income(), qualified("di"), new_clerk(), new_clerk("dee"))
+    (_, di, cal, dee) =
+      (open_applications([care, income]), qualified("di"), new_clerk(), new_clerk("dee"))
     (unchecked, other) = (target(di, "Enrolled?"), target(di, "In care?"))
     check_as(dee, di, "Enrolled?", :yes)
     first = target(di, "Enrolled?")
@@ -92,7 +93,7 @@ test "a try from before a check changed is refused, even if it was changed back"
 
 test "a check stops a decision from before it, even if it's been withdrawn" {
   play(() => {
-    (_, ed, cal) = (open_care_and_income(), qualified("ed"), new_clerk())
+    (_, ed, cal) = (open_applications([care, income]), qualified("ed"), new_clerk())
     seen = basis_of(ed)
     check_as(cal, ed, "Enrolled?", :yes)
     if each(true, false) { take_back(cal, ed, "Enrolled?") }
@@ -104,21 +105,21 @@ test "a check stops a decision from before it, even if it's been withdrawn" {
 
 test "a check counts in the effect of publishing, and belongs to its question's words" {
   play(() => {
-    (bursar, fay, cal) = (open_care_and_income(), qualified("fay"), new_clerk())
+    (bursar, fay, cal) = (open_applications([care, income]), qualified("fay"), new_clerk())
     check_as(cal, fay, "In care?", :no)
     bursar.send(Server.draft.remove_route(Seen.of(bench(bursar).plans[1])))
     expect bursar.send(Server.publishing.impact())
       == [Shift { was: :undecided, now: :does_not_qualify, students: 1 }]
 
     bursar.send(Server.publishing.discard(whole_draft(bursar)))
-    reword(bursar, "In care?", "Ever in care?")
+    edit_condition(bursar, "In care?", it => { it.question = "Ever in care?" })
     publish_draft(bursar)
     expect asked_of(fay) == ["Ever in care?", "Low income?"]
     expect not own_case(fay).facts.has("Ever in care?")
     expect check_as(cal, fay, "In care?", :yes) fails e
       and e.message.contains("has changed that question")
 
-    reword(bursar, "Ever in care?", "In care?")
+    edit_condition(bursar, "Ever in care?", it => { it.question = "In care?" })
     publish_draft(bursar)
     file = own_case(fay)
     expect file.answers.get("In care?") == :yes and file.checks.get("In care?")?.finding == :no
@@ -128,7 +129,8 @@ test "a check counts in the effect of publishing, and belongs to its question's 
 
 test "a student can't check a case, and nor can a clerk whose case it is" {
   play(() => {
-    (bursar, ann, bo, cal) = (open_care_and_income(), qualified("ann"), joined("bo"), new_clerk())
+    (bursar, ann, bo, cal) =
+      (open_applications([care, income]), qualified("ann"), joined("bo"), new_clerk())
     say(cal, "Enrolled?", :not_sure)
     for student in [copy ann, copy cal] { check_as(bursar, student, "Enrolled?", :no) }
     for (checker, student) in [(copy ann, copy ann), (bo, copy ann), (copy cal, copy cal)] {
@@ -142,7 +144,7 @@ test "a student can't check a case, and nor can a clerk whose case it is" {
 test "a source or a reason has from 1 to 500 characters, and isn't blank" {
   (text, status) = each(("", 400), (" \u{a0}", 400), ("é".repeat(501), 400), ("é".repeat(500), 200))
   play(() => {
-    (_, ann, cal) = (open_care_and_income(), qualified("ann"), new_clerk())
+    (_, ann, cal) = (open_applications([care, income]), qualified("ann"), new_clerk())
     check_as(cal, ann, "Enrolled?", :yes)
     id = own_case(ann).student_id
     seen = `"seen":{"student_id":"` + id + `","question":"Enrolled?","last_change":1}`

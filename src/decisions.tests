@@ -1,9 +1,8 @@
 import server/scenarios { TestClient, checkpoint, wait }
 import ../share/scheme { Condition }
 import ./helpers {
-  basis_of, check_as, draft_route, finalize, history_of, joined, listing, new_clerk,
-  open_applications, open_one_route, own_case, publish_draft, qualified, say, set_mark, sheet_rows,
-  unread_of, yes_to_both,
+  basis_of, care, check_as, draft_route, edit_condition, finalize, history_of, joined, listing,
+  new_clerk, open_applications, own_case, publish_draft, qualified, say, sheet_rows, unread_of,
 }
 import ./history
 import ./main { play }
@@ -96,7 +95,7 @@ test "only the bursar reopens a case, and screens from before that can't undo it
 
 test "nobody decides a case while its message needs a reply, though it can be reopened" {
   play(() => {
-    (bursar, di, cal) = (open_one_route(), yes_to_both("di"), new_clerk())
+    (bursar, di, cal) = (open_applications([care]), qualified("di"), new_clerk())
     id = own_case(di).student_id
     di.send(Server.history.write("Thank you"))
     for officer in [copy cal, copy bursar] {
@@ -188,7 +187,7 @@ test "a direct call can't grant a case that the button wouldn't list" {
     say(cy, "Enrolled?", :no)
     say(di, "Enrolled?", :not_sure)
     under_old_routes = listing([copy ed])
-    set_mark(bursar, "In care?", true)
+    edit_condition(bursar, "In care?", it => { it.must_be_checked = true })
     publish_draft(bursar)
     for student in [copy ann, copy bo] { check_as(bursar, student, "In care?", :yes) }
 

@@ -156,7 +156,7 @@ test "a screen that's out of date can't overwrite or remove a route" {
 
 test "clerks and students can't see or change the draft" {
   play(() => {
-    for person in [joined("ann"), invited("cal", :clerk).0] {
+    for person in [joined("ann"), invited("cal", :clerk)] {
       expect person.send(Server.draft.workbench()) fails e and e.kind is :forbidden
       expect person.send(Server.draft.add_condition(asking("Me?"))) fails e and e.kind is :forbidden
     }

@@ -10,7 +10,7 @@ import server/scenarios {
 }
 import ../share/checking { Source }
 import ../share/joining { anyone_may_join }
-import ../share/scheme { Condition, RoutePlan }
+import ../share/scheme { Condition, Route, RoutePlan }
 import ../share/verdict { Answer }
 import ./account
 import ./cases { CaseFile, Entry, OwnCase }
@@ -27,33 +27,27 @@ import ./roles { Role }
 
 // ## Accounts
 
-pub fn joined(name: Str) -> TestClient {
-  if not anyone_may_join { return invited(name).0 }
-  since = checkpoint()
-  _ = post_join(name, none)
-  as_user(name).with_login(post_join(name, mailed_code(name, since)))
+// Their address is `login` at example.com, or else their name there.
+pub fn joined(name: Str, login: Str? = none) -> TestClient {
+  if not anyone_may_join { return invited(name, login: login) }
+  (who, since) = (login else name, checkpoint())
+  _ = post_join(name, who, none)
+  as_user(who).with_login(post_join(name, who, mailed_code(who, since)))
 }
 
-pub fn post_join(name: Str, code: Text?) -> Reply {
-  anonymous().post_call(Server.account.join(name, "{name}@example.com", "a-password", code))
+pub fn post_join(name: Str, login: Str, code: Text?) -> Reply {
+  anonymous().post_call(Server.account.join(name, "{login}@example.com", "a-password", code))
 }
 
-// Returns someone whom the bursar has invited, and their account's id.
-pub fn invited(name: Str, role: Role = :student) -> (TestClient, Text) {
-  (bursar, since) = (signed_in("bursar"), checkpoint())
-  bursar.send(Server.people.invite(name, "{name}@example.com", role))
-  anonymous().send(Server.reset.set_password(mailed_code(name, since), "a-password"))
-  (signed_in(name), id_of(bursar, name))
+// As `joined`, for someone whom the bursar invites.
+pub fn invited(name: Str, role: Role = :student, login: Str? = none) -> TestClient {
+  (who, since) = (login else name, checkpoint())
+  signed_in("bursar").send(Server.people.invite(name, "{who}@example.com", role))
+  anonymous().send(Server.reset.set_password(mailed_code(who, since), "a-password"))
+  signed_in(who)
 }
 
-pub fn invited_as(name: Str, login: Str, role: Role) -> TestClient {
-  since = checkpoint()
-  signed_in("bursar").send(Server.people.invite(name, "{login}@example.com", role))
-  anonymous().send(Server.reset.set_password(mailed_code(login, since), "a-password"))
-  signed_in(login)
-}
-
-pub fn new_clerk(name: Str = "cal") -> TestClient { invited(name, :clerk).0 }
+pub fn new_clerk(name: Str = "cal") -> TestClient { invited(name, :clerk) }
 
 // The settings in `play` add a bursar, who is `signed_in("bursar")`.
 pub fn signed_in(name: Str) -> TestClient {
@@ -77,39 +71,26 @@ pub fn mailed_code(name: Str, since: Checkpoint) -> Text {
 
 // ## The routes
 
-// Publishes the routes that most scenes use, and returns the bursar.
-pub fn open_applications() -> TestClient {
-  bursar = signed_in("bursar")
-  enrolled = Condition { question: "Enrolled?" }
-  income = Condition { question: "Low income?", hint: "See your tax return." }
-  sponsored = Condition { question: "Sponsored?", met_by: :no }
-  draft_route(bursar, "Income", [enrolled, income, sponsored])
-  draft_route(bursar, "Care", [enrolled, Condition { question: "In care?" }])
-  publish_draft(bursar)
-  bursar
+const enrolled = Condition { question: "Enrolled?" }
+const low_income = Condition { question: "Low income?" }
+
+pub const care = Route { name: "Care", conditions: [enrolled, Condition { question: "In care?" }] }
+pub const income = Route { name: "Income", conditions: [enrolled, low_income] }
+
+// This one has a hint, and a condition that's met by a no.
+const unsponsored = Route {
+  name: "Unsponsored",
+  conditions: [
+    enrolled,
+    Condition { ..low_income, hint: "See your tax return." },
+    Condition { question: "Sponsored?", met_by: :no },
+  ],
 }
 
-// Publishes one route, with "A?" and "B?", and returns the bursar.
-pub fn open_one_route() -> TestClient {
+// Publishes these routes, and returns the bursar.
+pub fn open_applications(routes: [Route] = [unsponsored, care]) -> TestClient {
   bursar = signed_in("bursar")
-  draft_route(bursar, "Both", [Condition { question: "A?" }, Condition { question: "B?" }])
-  publish_draft(bursar)
-  bursar
-}
-
-// Publishes the routes of the ticket's cases, and returns the bursar.
-pub fn open_care_and_income() -> TestClient {
-  (bursar, enrolled) = (signed_in("bursar"), Condition { question: "Enrolled?" })
-  draft_route(bursar, "Care", [enrolled, Condition { question: "In care?" }])
-  draft_route(bursar, "Income", [enrolled, Condition { question: "Low income?" }])
-  publish_draft(bursar)
-  bursar
-}
-
-// Publishes the route of the ticket's cases, and returns the bursar.
-pub fn open_care() -> TestClient {
-  bursar = signed_in("bursar")
-  draft_route(bursar, "Care", ["Enrolled?", "In care?"].map(it => Condition { question: it }))
+  for route in routes { draft_route(bursar, route.name, route.conditions) }
   publish_draft(bursar)
   bursar
 }
@@ -128,19 +109,13 @@ pub fn draft_route(bursar: TestClient, name: Str, conditions: [Condition]) {
   bursar.send(Server.draft.add_route(RoutePlan { name, condition_ids: chosen.map(it => it.id) }))
 }
 
-pub fn reword(bursar: TestClient, question: Str, new_question: Str) {
+// Changes the draft's condition that has this question.
+pub fn edit_condition(bursar: TestClient, question: Str, make_edit: fn(edit Condition)) {
   row = copy (bench(bursar).conditions.first_where(it => it.condition.question == question)
     else never)
-  change = calls.Edit.of(row.condition, Condition { ..row.condition, question: new_question })
-  _ = bursar.send(Server.draft.change_condition(row.id, change))
-}
-
-// Marks this condition in the draft, or takes its mark off.
-pub fn set_mark(bursar: TestClient, question: Str, must_be_checked: Bool) {
-  row = copy (bench(bursar).conditions.first_where(it => it.condition.question == question)
-    else never)
-  change = Edit.of(row.condition, Condition { ..row.condition, must_be_checked })
-  _ = bursar.send(Server.draft.change_condition(row.id, change))
+  var edited = copy row.condition
+  make_edit(edit edited)
+  _ = bursar.send(Server.draft.change_condition(row.id, Edit.of(row.condition, edited)))
 }
 
 pub fn proposal(bursar: TestClient) -> Seen<Proposal> {
@@ -159,24 +134,10 @@ pub fn publish_draft(bursar: TestClient) {
 
 // ## A student's case
 
-pub fn qualified(name: Str) -> TestClient {
-  student = joined(name)
-  say(student, "Enrolled?", :yes)
-  say(student, "In care?", :yes)
-  student
-}
-
-// For `open_one_route`.
-pub fn yes_to_both(name: Str) -> TestClient {
-  student = joined(name)
-  say(student, "A?", :yes)
-  say(student, "B?", :yes)
-  student
-}
-
-pub fn qualified_as(name: Str, login: Str) -> TestClient {
-  student = invited_as(name, login, :student)
-  for question in ["Enrolled?", "In care?"] { say(student, question, :yes) }
+// As `joined`, for a student who then meets the route `care`.
+pub fn qualified(name: Str, login: Str? = none) -> TestClient {
+  student = joined(name, login: login)
+  for condition in care.conditions { say(student, condition.question, :yes) }
   student
 }
 

@@ -2,8 +2,8 @@ import server/saved_state
 import server/scenarios { kill, start, wait }
 import ./decisions
 import ./helpers {
-  basis_of, finalize, new_clerk, open_applications, own_case, publish_draft, qualified, reword, say,
-  unread_of,
+  basis_of, edit_condition, finalize, new_clerk, open_applications, own_case, publish_draft,
+  qualified, say, unread_of,
 }
 import ./main { play }
 import ./state
@@ -11,7 +11,7 @@ import ./state
 test "a line's id doesn't count the other students whose results changed" with scenarios {
   play(() => {
     (bursar, students) = (open_applications(), [qualified("ann"), qualified("bo")])
-    reword(bursar, "Enrolled?", "Full time?")
+    edit_condition(bursar, "Enrolled?", it => { it.question = "Full time?" })
     publish_draft(bursar)
     for student in students {
       page = student.send(Server.history.lines(own_case(student).student_id, ""))
@@ -24,7 +24,7 @@ test "a reopening that brings in new routes says that they changed the result" w
   play(() => {
     (bursar, ann) = (open_applications(), qualified("ann"))
     finalize(bursar, ann, :granted)
-    reword(bursar, "Enrolled?", "Full time?")
+    edit_condition(bursar, "Enrolled?", it => { it.question = "Full time?" })
     publish_draft(bursar)
     bursar.send(Server.decisions.reopen(basis_of(ann), "To mend the note"))
     page = ann.send(Server.history.lines(own_case(ann).student_id, ""))

@@ -35,7 +35,7 @@ test "a bursar invites a clerk, demotes them, and disables them" with scenarios,
 
 test "staff can't give a role, or change their equals or a bursar" with scenarios {
   play(() => {
-    ((ann, _), _) = (invited("ann", :clerk), invited("bo", :clerk))
+    (ann, _) = (invited("ann", :clerk), invited("bo", :clerk))
     inviting = Server.people.invite("cy", "cy@example.com", :clerk)
     expect ann.send(inviting) fails e and e.kind is :forbidden
     for person in ann.send(Server.people.list()) {
@@ -46,9 +46,10 @@ test "staff can't give a role, or change their equals or a bursar" with scenario
 
 test "a bursar can disable another, even the first, but not themselves" with scenarios {
   play(() => {
-    ((ann, ann_id), first) = (invited("ann", :bursar), signed_in("bursar"))
+    (ann, first) = (invited("ann", :bursar), signed_in("bursar"))
     ann.send(Server.people.set_disabled(id_of(ann, "bursar"), true))
     expect first.send(Server.people.list()) fails e and e.kind is :signed_out
+    ann_id = id_of(ann, "ann")
     expect ann.send(Server.people.set_disabled(ann_id, true)) fails e and e.kind is :forbidden
   })
 }
@@ -95,7 +96,7 @@ type Meddling = disable | withdraw | invite_again | promote
 test "nothing that a clerk can send about a student's account shuts them out" with scenarios {
   play(() => {
     (_, cal) = (open_applications(), new_clerk())
-    cy = if each(true, false) { joined("cy") } else { invited("cy").0 }
+    cy = if each(true, false) { joined("cy") } else { invited("cy") }
     say(cy, "Enrolled?", :no)
     id = id_of(cal, "cy")
     for attempt in Meddling.all {

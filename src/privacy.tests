@@ -9,8 +9,8 @@ import ./checks
 import ./decisions
 import ./draft { Workbench }
 import ./helpers {
-  basis_of, bench, check_as, entry, finalize, id_of, invited, joined, listing, mailed_code,
-  new_clerk, open_applications, own_case, proposal, publish_draft, qualified, reword, say,
+  basis_of, bench, check_as, edit_condition, entry, finalize, id_of, invited, joined, listing,
+  mailed_code, new_clerk, open_applications, own_case, proposal, publish_draft, qualified, say,
   take_back, target, unread_of,
 }
 import ./history
@@ -107,7 +107,7 @@ test "another student can't tell anything that happens on Ann's case" {
     bursar.send(Server.history.mark_read(own_case(bo).student_id, unread_of(bo)))
     finalize(bursar, bo, :granted)
     bursar.send(Server.decisions.reopen(basis_of(bo), "A mistake"))
-    reword(bursar, "Enrolled?", "Full time?")
+    edit_condition(bursar, "Enrolled?", it => { it.question = "Full time?" })
     publish_draft(bursar)
     say(bo, "Full time?", :no)
     reset_password(visitor, "cy")
@@ -183,7 +183,7 @@ test "neither a clerk nor a student can tell what's in the draft" {
 test "only staff can tell what a member's email address is" {
   set_time_limit(5m)
   two_worlds.run(play, worlds => {
-    (bursar, (bo, _)) = (open_applications(), invited("bo"))
+    (bursar, bo) = (open_applications(), invited("bo"))
     (known, seen) = (bench(bursar), proposal(bursar))
     _ = worlds.secretly_either(
       owner: bursar,

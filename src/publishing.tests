@@ -17,9 +17,9 @@ test "students get a change to the routes only when it's published" {
   play(() => {
     (bursar, ann) = (open_applications(), joined("ann"))
     draft_route(bursar, "Carer", [Condition { question: "A carer?" }])
-    expect published_names(ann) == ["Income", "Care"]
+    expect published_names(ann) == ["Unsponsored", "Care"]
     publish_draft(bursar)
-    expect published_names(ann) == ["Income", "Care", "Carer"]
+    expect published_names(ann) == ["Unsponsored", "Care", "Carer"]
     expect ann.send(Server.editions.current())?.number == 2
   })
 }
@@ -33,7 +33,7 @@ test "a draft isn't published if it's empty, unchanged, or not what the bursar s
 
     draft_route(bursar, "Carer", [Condition { question: "A carer?" }])
     (seen, whole) = (proposal(bursar), whole_draft(bursar))
-    draft_route(invited("bea", :bursar).0, "Anyone", [Condition { question: "A student?" }])
+    draft_route(invited("bea", :bursar), "Anyone", [Condition { question: "A student?" }])
     expect bursar.send(Server.publishing.publish(seen)) fails e and e.code == "changed_elsewhere"
     expect bursar.send(Server.publishing.discard(whole)) fails e and e.code == "changed_elsewhere"
   })
@@ -52,7 +52,7 @@ test "discarding brings back the published routes, and the example overwrites no
 
 test "a clerk can't publish or discard the draft" {
   play(() => {
-    (bursar, (cal, _)) = (open_applications(), invited("cal", :clerk))
+    (bursar, cal) = (open_applications(), invited("cal", :clerk))
     draft_route(bursar, "Carer", [Condition { question: "A carer?" }])
     expect cal.send(Server.publishing.publish(proposal(bursar))) fails e and e.kind is :forbidden
     expect cal.send(Server.publishing.discard(whole_draft(bursar))) fails e and e.kind is :forbidden

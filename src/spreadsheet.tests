@@ -4,9 +4,8 @@ import server/scenarios { kill, move_clock, start, wait }
 import ../share/scheme { Condition }
 import ./decisions
 import ./helpers {
-  basis_of, draft_route, finalize, invited, joined, new_clerk, open_applications,
-  open_care_and_income, open_one_route, own_case, publish_draft, qualified, say, sheet_rows,
-  unread_of, yes_to_both,
+  basis_of, care, draft_route, finalize, income, invited, joined, new_clerk, open_applications,
+  own_case, publish_draft, qualified, say, sheet_rows, unread_of,
 }
 import ./history
 import ./main { play }
@@ -33,15 +32,15 @@ test "the spreadsheet has each final decision, and only staff can get it" with s
 
 test "a reopened case keeps its one row, with the decisions that were withdrawn" with scenarios {
   play(() => {
-    (bursar, cal) = (open_one_route(), new_clerk())
-    (_never_decided, bo) = (yes_to_both("ann"), yes_to_both("bo"))
+    (bursar, cal) = (open_applications([care]), new_clerk())
+    (_never_decided, bo) = (qualified("ann"), qualified("bo"))
     finalize(cal, bo, :granted)
     expect sheet_rows(cal) == ["bo,bo@example.com,granted,2027-03-01,cal,1,"]
     wait(48h)
     bursar.send(Server.decisions.reopen(basis_of(bo), "A mistake"))
     expect sheet_rows(cal) == ["bo,bo@example.com,reopened,2027-03-03,The Bursar,,granted"]
 
-    say(bo, "B?", :no)
+    say(bo, "In care?", :no)
     wait(24h)
     finalize(cal, bo, :refused)
     expect sheet_rows(cal) == ["bo,bo@example.com,refused,2027-03-04,cal,1,granted"]
@@ -55,8 +54,8 @@ test "a reopened case keeps its one row, with the decisions that were withdrawn"
 
 test "the decisions keep their order when the server's clock is set back" with scenarios {
   play(() => {
-    (bursar, cal, ann) = (open_care_and_income(), new_clerk(), qualified("ann"))
-    bea = invited("bea", :bursar).0
+    (bursar, cal, ann) = (open_applications([care, income]), new_clerk(), qualified("ann"))
+    bea = invited("bea", :bursar)
     finalize(cal, ann, :granted)
     wait(1m)
     bursar.send(Server.decisions.reopen(basis_of(ann), "A mistake"))
@@ -132,9 +131,9 @@ data Expected { standing: Text? = none, outcome: Outcome? = none, withdrawn: Lis
 test "a case is in the spreadsheet from its first decision on, as it stands that day" (days: Days)
     with scenarios {
   play(() => {
-    (bursar, bea) = (open_one_route(), invited("bea", :bursar).0)
+    (bursar, bea) = (open_applications([care]), invited("bea", :bursar))
     officers = [(copy bursar, "The Bursar"), (bea, "bea")]
-    students = [(yes_to_both("bo"), "bo"), (yes_to_both("ann"), "ann")]
+    students = [(qualified("bo"), "bo"), (qualified("ann"), "ann")]
     var expected = [Expected {}, Expected {}], edition = 1
     for number, day in days {
       ((student, _), (officer, by)) = (students[day.student], officers[day.officer])
@@ -145,7 +144,7 @@ test "a case is in the spreadsheet from its first decision on, as it stands that
         row.standing = "reopened,{date},{by},"
         row.withdrawn.push(outcome.name)
       } else {
-        say(student, "A?", if day.outcome is :granted { :yes } else { :no })
+        say(student, "Enrolled?", if day.outcome is :granted { :yes } else { :no })
         finalize(officer, student, day.outcome)
         row.standing = "{day.outcome.name},{date},{by},{edition}"
         row.outcome = day.outcome
@@ -160,7 +159,7 @@ test "a case is in the spreadsheet from its first decision on, as it stands that
         }
         :new_routes => {
           edition += 1
-          draft_route(bursar, "Route {edition}", [Condition { question: "A?" }])
+          draft_route(bursar, "Route {edition}", [Condition { question: "Enrolled?" }])
           publish_draft(bursar)
         }
         :crash => {

@@ -4,8 +4,8 @@ import ../../share/scheme { Condition }
 import ../../share/verdict
 import ../decisions
 import ../helpers {
-  basis_of, draft_route, finalize, grant, joined, new_clerk, open_applications, open_case,
-  open_one_route, own_case, publish_draft, qualified, say, unread_of, yes_to_both,
+  basis_of, care, draft_route, finalize, grant, joined, new_clerk, open_applications, open_case,
+  own_case, publish_draft, qualified, say, unread_of,
 }
 import ../history
 import ../main { play }
@@ -225,8 +225,8 @@ const needs_a_reply = "di's message needs a reply first. Reply below, or say tha
 
 test "a message that comes while the clerk is confirming stops the decision, and keeps their note" {
   play(() => {
-    (_, ann) = (open_one_route(), joined("ann"))
-    say(ann, "A?", :no)
+    (_, ann) = (open_applications([care]), joined("ann"))
+    say(ann, "Enrolled?", :no)
     office = open_case(new_clerk(), ann)
     office.type("Note to the student (optional)", "Sorry.")
     office.click("Refuse the waiver")
@@ -237,14 +237,14 @@ test "a message that comes while the clerk is confirming stops the decision, and
     expect office.screen().contains("ann's message needs a reply first.")
     expect office.value("Note to the student (optional)") == "Sorry."
 
-    say(ann, "A?", :yes)
+    say(ann, "Enrolled?", :yes)
     expect ann.open_tab("/").is_visible("Still undecided")
   })
 }
 
 test "a case that needs a reply says so by the decision, and is granted once that's dealt with" {
   play(() => {
-    (_, di) = (open_one_route(), yes_to_both("di"))
+    (_, di) = (open_applications([care]), qualified("di"))
     di.send(Server.history.write("Thank you"))
     office = new_clerk().open_tab("/")
     expect office.texts(css("[role=tab]")) == [
@@ -272,14 +272,14 @@ fn warnings_of_a_message(tab: BrowserTab) -> Int {
 
 test "a waiting message is warned of once, and only until it's dealt with" {
   play(() => {
-    (bursar, di) = (open_one_route(), yes_to_both("di"))
+    (bursar, di) = (open_applications([care]), qualified("di"))
     office = open_case(new_clerk(), di)
     office.click("Grant the waiver")
     di.send(Server.history.write("Wait"))
 
     // An unsettled case loses its form, and its dialog too if the screen has time to follow.
     (answer, pause) = each<(verdict.Answer, Duration)>((:yes, 0s), (:yes, 15s), (:not_sure, 0s))
-    say(di, "B?", answer)
+    say(di, "In care?", answer)
     wait(pause)
     office.click("Grant")
     expect own_case(di).decision is none and warnings_of_a_message(office) == 1

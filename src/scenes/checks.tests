@@ -2,8 +2,8 @@ import test_tabs { BrowserTab, css }
 import server/scenarios { TestClient, becomes_true, wait }
 import ../checks
 import ../helpers {
-  check_as, finalize, grant, history_on, joined, new_clerk, open_care_and_income, open_case,
-  own_case, publish_draft, qualified, say, set_mark, take_back,
+  care, check_as, edit_condition, finalize, grant, history_on, income, joined, new_clerk,
+  open_applications, open_case, own_case, publish_draft, qualified, say, take_back,
 }
 import ../main { play }
 
@@ -14,7 +14,7 @@ fn checks_on(tab: BrowserTab) -> List<Text> { tab.texts(css(".check > *")) }
 
 test "a student sees a check beside their answer, and can still change the answer" {
   play(() => {
-    (_, ed, cal) = (open_care_and_income(), joined("ed"), new_clerk())
+    (_, ed, cal) = (open_applications([care, income]), joined("ed"), new_clerk())
     say(ed, "Enrolled?", :not_sure)
     say(ed, "In care?", :yes)
     home = ed.open_tab("/")
@@ -44,7 +44,7 @@ test "a student sees a check beside their answer, and can still change the answe
 
 test "the office needs proof of what it couldn't confirm, while that could change the result" {
   play(() => {
-    (_, gil, cal) = (open_care_and_income(), qualified("gil"), new_clerk())
+    (_, gil, cal) = (open_applications([care, income]), qualified("gil"), new_clerk())
     check_as(cal, gil, "In care?", :not_sure)
     home = gil.open_tab("/")
     expect result(home) == "Still undecided" and home.is_visible("The office needs proof")
@@ -63,7 +63,7 @@ test "the office needs proof of what it couldn't confirm, while that could chang
 
 test "a history has each check, replacement and withdrawal" {
   play(() => {
-    (bursar, di, cal) = (open_care_and_income(), qualified("di"), new_clerk())
+    (bursar, di, cal) = (open_applications([care, income]), qualified("di"), new_clerk())
     check_as(cal, di, "In care?", :not_sure)
     check_as(bursar, di, "In care?", :no, source: "Council letter")
     take_back(cal, di, "In care?")
@@ -97,7 +97,7 @@ const check_changed = "A check has changed since you looked."
 
 test "a clerk checks a not sure, and their first try grants it from the same screen" {
   play(() => {
-    (_, ann) = (open_care_and_income(), joined("ann"))
+    (_, ann) = (open_applications([care, income]), joined("ann"))
     say(ann, "Enrolled?", :not_sure)
     say(ann, "In care?", :yes)
     office = open_case(new_clerk(), ann)
@@ -117,7 +117,7 @@ test "a clerk checks a not sure, and their first try grants it from the same scr
 
 test "a replacement is refused if a colleague withdraws the check meanwhile" {
   play(() => {
-    (_, di) = (open_care_and_income(), joined("di"))
+    (_, di) = (open_applications([care, income]), joined("di"))
     say(di, "Enrolled?", :no)
     cals = open_case(new_clerk(), di)
     check_on(cals, "Enrolled?", "Yes")
@@ -155,7 +155,7 @@ test "a replacement is refused if a colleague withdraws the check meanwhile" {
 
 test "a check stops a colleague's decision, and doesn't hide a changed answer from its maker" {
   play(() => {
-    (_, ed) = (open_care_and_income(), qualified("ed"))
+    (_, ed) = (open_applications([care, income]), qualified("ed"))
     (cals, dees) = (open_case(new_clerk(), ed), open_case(new_clerk("dee"), ed))
     check_on(cals, "Enrolled?", "Yes")
     wait(each(0s, 15s))
@@ -175,7 +175,7 @@ test "a check stops a colleague's decision, and doesn't hide a changed answer fr
 
 test "a clerk's own check doesn't hide one from another screen, before it or after" {
   play(() => {
-    (bursar, ed, cal) = (open_care_and_income(), qualified("ed"), new_clerk())
+    (bursar, ed, cal) = (open_applications([care, income]), qualified("ed"), new_clerk())
     (office, elsewhere, is_first) =
       (open_case(cal, ed), [bursar, copy cal][each(0, 1)], each(true, false))
     if is_first { check_as(elsewhere, ed, "In care?", :yes) }
@@ -191,7 +191,7 @@ test "a clerk's own check doesn't hide one from another screen, before it or aft
 
 test "the form says what's wrong with a source, and doesn't carry it to another question" {
   play(() => {
-    (_, ed) = (open_care_and_income(), qualified("ed"))
+    (_, ed) = (open_applications([care, income]), qualified("ed"))
     office = open_case(new_clerk(), ed)
     office.click("Check Enrolled?")
     fill_in(office, "No", source: each(" ", "x".repeat(501)))
@@ -215,7 +215,7 @@ fn piles(clerk: TestClient) -> List<Text> {
 
 test "the bursar marks conditions, and a grant then waits for one route's checks" {
   play(() => {
-    (bursar, cal) = (open_care_and_income(), new_clerk())
+    (bursar, cal) = (open_applications([care, income]), new_clerk())
     draft = bursar.open_tab("/routes")
     expect not draft.screen().contains("Must be checked")
     for question in ["In care?", "Low income?"] {
@@ -264,11 +264,12 @@ test "the bursar marks conditions, and a grant then waits for one route's checks
 
 test "a mark applies once it's published, to open cases, and one checked route is enough" {
   play(() => {
-    (bursar, cal, ann, bo) = (open_care_and_income(), new_clerk(), joined("ann"), joined("bo"))
+    (bursar, cal, ann, bo) =
+      (open_applications([care, income]), new_clerk(), joined("ann"), joined("bo"))
     for question in ["In care?", "Low income?", "Enrolled?"] { say(ann, question, :not_sure) }
     for question in ["In care?", "Low income?", "Enrolled?"] {
       say(ann, question, :yes)
-      set_mark(bursar, question, true)
+      edit_condition(bursar, question, it => { it.must_be_checked = true })
     }
 
     say(bo, "Enrolled?", :no)

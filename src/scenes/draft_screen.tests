@@ -5,8 +5,8 @@ import ../../share/scheme { Condition, RoutePlan }
 import ../account
 import ../draft
 import ../helpers {
-  bench, draft_route, finalize, history_on, invited, joined, open_applications, publish_draft,
-  qualified, reword, say, signed_in,
+  bench, draft_route, edit_condition, finalize, history_on, invited, joined, open_applications,
+  publish_draft, qualified, say, signed_in,
 }
 import ../main { play }
 
@@ -93,7 +93,7 @@ test "the bursar sees whose results would change before publishing, and they're 
     (refused, unaffected) = (joined("di"), joined("ed"))
     say(refused, "Enrolled?", :no)
     say(unaffected, "Enrolled?", :not_sure)
-    reword(bursar, "Enrolled?", "Full time?")
+    edit_condition(bursar, "Enrolled?", it => { it.question = "Full time?" })
 
     tab = bursar.open_tab("/routes")
     tab.click("Review and publish")
@@ -110,7 +110,7 @@ test "the bursar sees whose results would change before publishing, and they're 
 test "the bursar tries the draft before it's published, which makes no case" {
   play(() => {
     bursar = open_applications()
-    reword(bursar, "Enrolled?", "Full time?")
+    edit_condition(bursar, "Enrolled?", it => { it.question = "Full time?" })
     tab = bursar.open_tab("/routes")
     tab.click("Try it as a student")
     tab.click("Yes: Full time?")
@@ -124,7 +124,7 @@ test "the bursar tries the draft before it's published, which makes no case" {
 test "a draft that's been emptied can't be published, but can be discarded" {
   play(() => {
     tab = open_applications().open_tab("/routes")
-    for name in ["Income", "Care", "Enrolled?", "Low income?", "Sponsored?", "In care?"] {
+    for name in ["Unsponsored", "Care", "Enrolled?", "Low income?", "Sponsored?", "In care?"] {
       tab.click("Remove {name}")
       tab.click("Remove")
     }
@@ -132,14 +132,14 @@ test "a draft that's been emptied can't be published, but can be discarded" {
     expect tab.is_disabled("Review and publish")
     tab.click("Discard changes")
     tab.click("Discard")
-    expect tab.texts(css(".route h3")) == ["Income", "Care"]
+    expect tab.texts(css(".route h3")) == ["Unsponsored", "Care"]
   })
 }
 
 test "discarding doesn't delete a condition that another bursar has just written" {
   play(() => {
-    (bursar, (bea, _)) = (open_applications(), invited("bea", :bursar))
-    reword(bursar, "Enrolled?", "Full time?")
+    (bursar, bea) = (open_applications(), invited("bea", :bursar))
+    edit_condition(bursar, "Enrolled?", it => { it.question = "Full time?" })
     tab = bursar.open_tab("/routes")
     tab.click("Discard changes")
     bea.send(Server.draft.add_condition(Condition { question: "A carer?" }))
@@ -163,8 +163,8 @@ fn do_work(work: Work, bursar: TestClient) {
   (route, spare) = (copy bench(bursar).plans[0], copy bench(bursar).conditions[4])
   match work {
     :add_condition => bursar.send(Server.draft.add_condition(Condition { question: "A carer?" }))
-    :edit_spare => reword(bursar, "Spare?", "A carer?")
-    :edit_shared => reword(bursar, "In care?", "Ever in care?")
+    :edit_spare => edit_condition(bursar, "Spare?", it => { it.question = "A carer?" })
+    :edit_shared => edit_condition(bursar, "In care?", it => { it.question = "Ever in care?" })
     :remove_spare => bursar.send(Server.draft.remove_condition(Seen.of(spare)))
     :add_route => draft_route(bursar, "Spare", [spare.condition])
     :edit_route => {
@@ -179,8 +179,8 @@ fn do_work(work: Work, bursar: TestClient) {
 test "whatever another bursar does to the draft, it stops a discard that's under way" {
   (work, pause) = (each(Work.all), each(0s, 15s))
   play(() => {
-    (bursar, (bea, _)) = (open_applications(), invited("bea", :bursar))
-    reword(bursar, "Enrolled?", "Full time?")
+    (bursar, bea) = (open_applications(), invited("bea", :bursar))
+    edit_condition(bursar, "Enrolled?", it => { it.question = "Full time?" })
     bursar.send(Server.draft.add_condition(Condition { question: "Spare?" }))
     tab = bursar.open_tab("/routes")
     tab.click("Discard changes")

@@ -2,8 +2,8 @@ import test_tabs { BrowserTab, css }
 import server/scenarios { TestClient, becomes_true, checkpoint, wait }
 import ../decisions
 import ../helpers {
-  basis_of, check_as, finalize, history_of, joined, names, new_clerk, open_care, open_case,
-  own_case, publish_draft, qualified, qualified_as, say, set_mark, sheet_rows,
+  basis_of, care, check_as, edit_condition, finalize, fits, history_of, joined, names, new_clerk,
+  open_applications, open_case, own_case, publish_draft, qualified, say, sheet_rows,
 }
 import ../history
 import ../main { play }
@@ -31,7 +31,7 @@ fn is_untouched(student: TestClient) -> Bool {
 
 test "a clerk cancels, and then grants all who qualify with one note" {
   play(() => {
-    (_, cal) = (open_care(), new_clerk())
+    (_, cal) = (open_applications([care]), new_clerk())
     (students, di) = (["ann", "bo", "cy"].map(it => qualified(it)), joined("di"))
     say(di, "Enrolled?", :no)
     (tab, since, note) = (cal.open_tab("/cases"), checkpoint(), "Your bill will be adjusted.")
@@ -60,7 +60,7 @@ test "a clerk cancels, and then grants all who qualify with one note" {
 
 test "only the page that's showing is granted, and the list then shows the rest" {
   play(() => {
-    (_, cal) = (open_care(), new_clerk())
+    (_, cal) = (open_applications([care]), new_clerk())
     students = List.filled_by(30, number => qualified("s{number}"))
     tab = cal.open_tab("/cases")
     expect tab.is_visible("Grant these (25)")
@@ -81,9 +81,9 @@ test "only the page that's showing is granted, and the list then shows the rest"
 
 test "a search narrows it, and a reopened case is left for its own screen" {
   play(() => {
-    (bursar, cal) = (open_care(), new_clerk())
-    (ann, bo) = (qualified_as("Ann Smith", "ann"), qualified_as("Bo Smith", "bo"))
-    (cy, tab) = (qualified_as("Cy Jones", "cy"), cal.open_tab("/cases"))
+    (bursar, cal) = (open_applications([care]), new_clerk())
+    (ann, bo) = (qualified("Ann Smith", login: "ann"), qualified("Bo Smith", login: "bo"))
+    (cy, tab) = (qualified("Cy Jones", login: "cy"), cal.open_tab("/cases"))
     tab.type(css("[type=search]"), "smith")
     expect becomes_true(2s, () => tab.is_visible("Grant these (2)"))
     tab.click("Grant these (2)")
@@ -106,8 +106,8 @@ test "a search narrows it, and a reopened case is left for its own screen" {
 
 test "a case that needs checking has no button until it's checked" {
   play(() => {
-    (bursar, cal, dee) = (open_care(), new_clerk(), new_clerk(name: "dee"))
-    set_mark(bursar, "In care?", true)
+    (bursar, cal, dee) = (open_applications([care]), new_clerk(), new_clerk(name: "dee"))
+    edit_condition(bursar, "In care?", it => { it.must_be_checked = true })
     publish_draft(bursar)
     (gil, tab) = (qualified("gil"), cal.open_tab("/cases?pile=to_check"))
     expect names(tab) == ["gil"] and not has_button(tab)
@@ -125,7 +125,8 @@ test "a case that needs checking has no button until it's checked" {
 
 test "the clerk's own case and one that needs a reply are left out" {
   play(() => {
-    (bursar, ann, bo, _) = (open_care(), qualified("ann"), qualified("bo"), qualified("cy"))
+    (bursar, ann, bo, _) =
+      (open_applications([care]), qualified("ann"), qualified("bo"), qualified("cy"))
     bursar.send(Server.people.set_role(own_case(ann).student_id, :clerk))
     bo.send(Server.history.write("One moment"))
     tab = ann.open_tab("/cases")
@@ -141,7 +142,7 @@ test "the clerk's own case and one that needs a reply are left out" {
 
 test "the confirmation doesn't follow the list, and a colleague's decision stands" {
   play(() => {
-    (_, cal, dee) = (open_care(), new_clerk(), new_clerk(name: "dee"))
+    (_, cal, dee) = (open_applications([care]), new_clerk(), new_clerk(name: "dee"))
     (ann, bo, tab) = (qualified("ann"), qualified("bo"), cal.open_tab("/cases"))
     tab.click("Grant these (2)")
     dee.send(Server.decisions.decide(basis_of(ann), :granted, "From Dee"))
@@ -172,7 +173,8 @@ test "the confirmation doesn't follow the list, and a colleague's decision stand
 
 test "a clerk who leaves before the reply comes is still told who was passed over" {
   play(() => {
-    (bursar, cal, ann, bo) = (open_care(), new_clerk(), qualified("ann"), qualified("bo"))
+    (bursar, cal, ann, bo) =
+      (open_applications([care]), new_clerk(), qualified("ann"), qualified("bo"))
     tab = cal.open_tab("/people")
     tab.click("Cases")
     tab.click("Grant these (2)")
@@ -192,7 +194,7 @@ test "a clerk who leaves before the reply comes is still told who was passed ove
 
 test "answers that change behind the confirmation aren't finalized until the next press" {
   play(() => {
-    (_, cal, ann) = (open_care(), new_clerk(), qualified("ann"))
+    (_, cal, ann) = (open_applications([care]), new_clerk(), qualified("ann"))
     tab = cal.open_tab("/cases")
     tab.click("Grant these (1)")
     tab.type(note_field, "Well done")
@@ -217,7 +219,7 @@ test "answers that change behind the confirmation aren't finalized until the nex
 
 test "a note of 2,001 characters is refused, and can be shortened" {
   play(() => {
-    (_, cal, ann) = (open_care(), new_clerk(), qualified("ann"))
+    (_, cal, ann) = (open_applications([care]), new_clerk(), qualified("ann"))
     (tab, longest) = (cal.open_tab("/cases"), "🎓".repeat(2_000))
     tab.click("Grant these (1)")
     tab.type(note_field, "{longest}.")
@@ -231,7 +233,7 @@ test "a note of 2,001 characters is refused, and can be shortened" {
 
 test "a second press, or a call that's sent again, grants each student once" {
   play(() => {
-    (_, cal, ann, bo) = (open_care(), new_clerk(), qualified("ann"), qualified("bo"))
+    (_, cal, ann, bo) = (open_applications([care]), new_clerk(), qualified("ann"), qualified("bo"))
     (tab, since) = (cal.open_tab("/cases"), checkpoint())
     tab.click("Grant these (2)")
     tab.set_network(each(:lost_reply(1), :lost_reply(3), :repeat(5s), :late_request(8s)))
@@ -245,7 +247,7 @@ test "a second press, or a call that's sent again, grants each student once" {
 
 test "it can't be cancelled while it's being sent, but can be once that has failed" {
   play(() => {
-    (_, cal, ann) = (open_care(), new_clerk(), qualified("ann"))
+    (_, cal, ann) = (open_applications([care]), new_clerk(), qualified("ann"))
     tab = cal.open_tab("/cases")
     tab.click("Grant these (1)")
     tab.set_network(:lost_request(1_000))
@@ -263,10 +265,10 @@ test "it can't be cancelled while it's being sent, but can be once that has fail
 
 test "on a phone, the time of refusal has room, and the button and its confirmation fit" {
   play(() => {
-    (bursar, cal, bo) = (open_care(), new_clerk(), qualified("bo"))
+    (bursar, cal, bo) = (open_applications([care]), new_clerk(), qualified("bo"))
     check_as(cal, bo, "In care?", :no)
     bo.send(Server.history.write("I was in care until May."))
-    ann = qualified_as("Ann".repeat(33), "ann".repeat(20))
+    ann = qualified("Ann".repeat(33), login: "ann".repeat(20))
     tab = cal.open_tab("/cases")
     tab.resize(390, 800)
     (reason, one_line) = (css(".detail", showing: "Every route"), css(".detail", text: "Care"))
@@ -274,20 +276,12 @@ test "on a phone, the time of refusal has room, and the button and its confirmat
 
     // With the gaps between them, three lines are less high than this, and four are higher.
     expect tab.bounding_box(reason).height < 4.0 * tab.bounding_box(one_line).height
-    expect fits_phone(tab, "Grant these (1)")
+    expect fits(tab, "Grant these (1)", 390)
 
     tab.click("Grant these (1)")
-    expect fits_phone(tab, css("dialog")) and fits_phone(tab, css(".listed"))
+    expect fits(tab, css("dialog"), 390) and fits(tab, css(".listed"), 390)
     finalize(bursar, ann, :granted)
     tab.click("Grant")
-    expect fits_phone(tab, css(".grant-report"))
+    expect fits(tab, css(".grant-report"), 390)
   })
-}
-
-fn fits_phone(tab: BrowserTab, target: Str) -> Bool {
-  box = tab.bounding_box(target)
-  box.x >= 0.0
-    and box.x + box.width <= 390.0
-    and not tab.overflows_horizontally(target)
-    and not tab.overflows_horizontally(css("html"))
 }

@@ -5,8 +5,9 @@ import ../../share/scheme { Condition }
 import ../checks
 import ../decisions
 import ../helpers {
-  basis_of, check_as, draft_route, fits, invited_as, joined, new_clerk, open_care_and_income,
-  open_case, own_case, publish_draft, qualified, say, signed_in, target, unread_of,
+  basis_of, care, check_as, draft_route, fits, income, invited, joined, new_clerk,
+  open_applications, open_case, own_case, publish_draft, qualified, say, signed_in, target,
+  unread_of,
 }
 import ../history
 import ../main { play }
@@ -45,7 +46,7 @@ test "on a phone, all three answers show beside a long link or a long question" 
 test "on a phone, the clerk's screen has room for a long email address" {
   width = each(390, 320)
   play(() => {
-    _ = open_care_and_income()
+    _ = open_applications([care, income])
     office = open_case(new_clerk(), qualified("a".repeat(48)))
     office.resize(width, 800)
     expect fits(office, css("hgroup p", showing: "{"a".repeat(48)}@example.com"), width)
@@ -73,8 +74,8 @@ test "no screen or dialog is made wider by any text that someone can write" {
     draft_route(bursar, route, [one, two].map(it => Condition { question: it, hint }))
     draft_route(bursar, "Spare", [one, two, "Three?"].map(it => Condition { question: it, hint }))
     publish_draft(bursar)
-    ann = invited_as(unbroken("Ann", 100), "a".repeat(64), :student)
-    cal = invited_as(unbroken("Cal", 100), "c".repeat(64), :bursar)
+    ann = invited(unbroken("Ann", 100), :student, login: "a".repeat(64))
+    cal = invited(unbroken("Cal", 100), :bursar, login: "c".repeat(64))
     (home, office) = (ann.open_tab("/my-case"), cal.open_tab("/routes"))
     for tab in [home, office] { tab.resize(width, 800) }
 

@@ -1,6 +1,6 @@
 import test_tabs { BrowserTab, css }
 import server/scenarios { becomes_true, wait }
-import ../helpers { joined, open_applications, own_case, publish_draft, reword, say }
+import ../helpers { edit_condition, joined, open_applications, own_case, publish_draft, say }
 import ../main { play }
 
 with scenarios, test_tabs
@@ -30,7 +30,8 @@ test "a student who isn't sure is chased for that fact, finds it out, and qualif
     expect tab.texts(css(".answered [aria-pressed=true]")) == ["Yes", "No", "No"]
 
     tab.click("Yes: Low income?")
-    expect result(tab)[0] == "You qualify" and result(tab)[1].contains("condition of “Income”.")
+    expect result(tab)[0] == "You qualify"
+      and result(tab)[1].contains("condition of “Unsponsored”.")
     expect badges(tab) == ["Met", "Closed"] and to_find_out(tab).is_empty()
   })
 }
@@ -84,7 +85,7 @@ test "an open screen follows new routes" {
     (bursar, ann) = (open_applications(), joined("ann"))
     say(ann, "Enrolled?", :yes)
     tab = ann.open_tab("/")
-    reword(bursar, "Enrolled?", "Full time?")
+    edit_condition(bursar, "Enrolled?", it => { it.question = "Full time?" })
     publish_draft(bursar)
     expect becomes_true(15s, () => question(tab) == ["Full time?"])
     expect not tab.is_visible("Your answers")

@@ -2,8 +2,8 @@ import test_tabs { css }
 import time
 import server/scenarios { TestClient, becomes_true, move_clock, wait }
 import ../helpers {
-  check_as, finalize, joined, new_clerk, open_care_and_income, open_case, own_case, qualified, say,
-  unread_of,
+  care, check_as, finalize, income, joined, new_clerk, open_applications, open_case, own_case,
+  qualified, say, unread_of,
 }
 import ../history
 import ../main { play }
@@ -43,7 +43,7 @@ const too_early = "It was too early to refuse it, as bo had time left to object.
 
 test "both sides are told when a case can be refused, and it can't be a minute earlier" {
   play(() => {
-    (_, cal) = (open_care_and_income(), new_clerk())
+    (_, cal) = (open_applications([care, income]), new_clerk())
     bo = overruled("bo", cal)
     expect times_given(cal, bo) == List.filled(3, Text("Mar 8, 2027, 10:00:00 AM."))
 
@@ -67,7 +67,7 @@ test "both sides are told when a case can be refused, and it can't be a minute e
 
 test "there's no wait while the student's own answer agrees with the check" {
   play(() => {
-    (_, cal) = (open_care_and_income(), new_clerk())
+    (_, cal) = (open_applications([care, income]), new_clerk())
     bo = overruled("bo", cal)
     wait_until("02T10:00")
     say(bo, "In care?", :no)
@@ -82,7 +82,7 @@ test "there's no wait while the student's own answer agrees with the check" {
 
 test "an objection holds up the refusal, and another check doesn't count as a reply" {
   play(() => {
-    (_, cal) = (open_care_and_income(), new_clerk())
+    (_, cal) = (open_applications([care, income]), new_clerk())
     bo = overruled("bo", cal)
     wait_until("07T10:00")
     bo.send(Server.history.write("I was in care until May."))
@@ -96,7 +96,7 @@ test "an objection holds up the refusal, and another check doesn't count as a re
 
 test "a second check doesn't put the time back, and a replacement starts its own time again" {
   play(() => {
-    (_, cal) = (open_care_and_income(), new_clerk())
+    (_, cal) = (open_applications([care, income]), new_clerk())
     cy = overruled("cy", cal)
     wait_until("04T15:30")
     check_as(cal, cy, "Enrolled?", :no)
@@ -114,7 +114,7 @@ test "a second check doesn't put the time back, and a replacement starts its own
 
 test "a grant doesn't wait for objections" {
   play(() => {
-    (_, cal, di) = (open_care_and_income(), new_clerk(), joined("di"))
+    (_, cal, di) = (open_applications([care, income]), new_clerk(), joined("di"))
     say(di, "Enrolled?", :no)
     check_as(cal, di, "Enrolled?", :yes)
     say(di, "In care?", :yes)
@@ -125,7 +125,7 @@ test "a grant doesn't wait for objections" {
 
 test "an open screen follows a new check, and goes by the server's clock" {
   play(() => {
-    (_, cal, bo) = (open_care_and_income(), new_clerk(), qualified("bo"))
+    (_, cal, bo) = (open_applications([care, income]), new_clerk(), qualified("bo"))
     office = open_case(cal, bo)
     check_as(cal, bo, "Enrolled?", :no)
     expect becomes_true(15s, () => office.count(css(".objection")) == 1)

@@ -3,7 +3,8 @@ import test_tabs { BrowserTab, css, role }
 import server/scenarios { becomes_true, wait }
 import ../../share/verdict { Answer }
 import ../helpers {
-  grant, history_of, joined, new_clerk, open_care_and_income, open_case, own_case, qualified, say,
+  care, grant, history_of, income, joined, new_clerk, open_applications, open_case, own_case,
+  qualified, say,
 }
 import ../history { Happening }
 import ../main { play }
@@ -50,7 +51,7 @@ fn press_in_turn(tab: BrowserTab, answers: [Answer], question: Str, trouble: Tro
 test "a correction is saved after the slip that it corrects, with no warning" {
   (trouble, then) = (each(Trouble.all), each<List<Answer>>([:yes], [:yes, :not_sure], [:yes, :no]))
   play(() => {
-    (_, ann) = (open_care_and_income(), qualified("ann"))
+    (_, ann) = (open_applications([care, income]), qualified("ann"))
     (tab, pressed) = (ann.open_tab("/my-case"), [Answer.no] + then)
     press_in_turn(tab, pressed, "Enrolled?", trouble)
 
@@ -70,7 +71,7 @@ test "a correction is saved after the slip that it corrects, with no warning" {
 test "so is a correction of a first answer, and it answers no other question" {
   trouble = each(Trouble.all)
   play(() => {
-    (_, di) = (open_care_and_income(), joined("di"))
+    (_, di) = (open_applications([care, income]), joined("di"))
     tab = di.open_tab("/my-case")
     press_in_turn(tab, [:no, :yes], "Enrolled?", trouble)
     expect own_case(di).answers.get("Enrolled?") == :yes and own_case(di).answers.size == 1
@@ -80,7 +81,7 @@ test "so is a correction of a first answer, and it answers no other question" {
 
 test "a delayed press loses to a later press of the saved answer, and its tab says so" {
   play(() => {
-    (_, bo) = (open_care_and_income(), joined("bo"))
+    (_, bo) = (open_applications([care, income]), joined("bo"))
     say(bo, "Enrolled?", :yes)
     say(bo, "In care?", :not_sure)
     (slow, other) = (bo.open_tab("/my-case"), bo.open_tab("/my-case"))
@@ -99,7 +100,7 @@ test "a delayed press loses to a later press of the saved answer, and its tab sa
 
 test "pressing the saved answer adds no line, and doesn't stop a clerk's decision" {
   play(() => {
-    (_, ann) = (open_care_and_income(), qualified("ann"))
+    (_, ann) = (open_applications([care, income]), qualified("ann"))
     (office, before) = (open_case(new_clerk(), ann), own_case(ann))
     wait(1m)
     press(ann.open_tab("/my-case"), :yes, "Enrolled?")
@@ -112,7 +113,7 @@ test "pressing the saved answer adds no line, and doesn't stop a clerk's decisio
 
 test "a slip from before a reload doesn't stop its correction" {
   play(() => {
-    (_, ann) = (open_care_and_income(), qualified("ann"))
+    (_, ann) = (open_applications([care, income]), qualified("ann"))
     tab = ann.open_tab("/my-case")
     tab.set_network(:late_request(1500ms))
     press(tab, :no, "Enrolled?")
@@ -130,7 +131,7 @@ test "a slip from before a reload doesn't stop its correction" {
 
 test "nor does one in a browser that can't store anything" {
   play(() => {
-    (_, ann) = (open_care_and_income(), qualified("ann"))
+    (_, ann) = (open_applications([care, income]), qualified("ann"))
     tab = ann.open_tab("/my-case")
     tab.set_storage_full(true)
     press_in_turn(tab, [:no, :yes], "Enrolled?", :offline)
@@ -140,7 +141,7 @@ test "nor does one in a browser that can't store anything" {
 
 test "a press is dimmed until it's dealt with, and a warning outlasts the press behind it" {
   play(() => {
-    (_, ann) = (open_care_and_income(), qualified("ann"))
+    (_, ann) = (open_applications([care, income]), qualified("ann"))
     tab = ann.open_tab("/my-case")
     tab.set_network(:offline)
     press(tab, :no, "Enrolled?")
@@ -203,7 +204,7 @@ test "in one tab, the last answer that's pressed is saved, and there's no warnin
   bursts: [Presses; 4],
 ) {
   play(() => {
-    (_, ann) = (open_care_and_income(), qualified("ann"))
+    (_, ann) = (open_applications([care, income]), qualified("ann"))
     tab = ann.open_tab("/my-case")
     for presses in bursts {
       press_all([tab, tab], presses)
@@ -222,7 +223,7 @@ test "in two tabs, the last answer that's pressed is saved, or its tab says that
   bursts: [Presses; 4],
 ) {
   play(() => {
-    (_, ann) = (open_care_and_income(), qualified("ann"))
+    (_, ann) = (open_applications([care, income]), qualified("ann"))
     tabs = [ann.open_tab("/my-case"), ann.open_tab("/my-case", browser: "phone")]
     for presses in bursts {
       press_all(tabs, presses)

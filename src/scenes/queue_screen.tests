@@ -2,7 +2,7 @@ import test_tabs { BrowserTab, css }
 import server/scenarios { becomes_true, wait }
 import ../decisions
 import ../helpers {
-  basis_of, finalize, joined, names, new_clerk, open_applications, open_care_and_income, own_case,
+  basis_of, care, finalize, income, joined, names, new_clerk, open_applications, own_case,
   qualified, say,
 }
 import ../main { play }
@@ -88,7 +88,8 @@ type Way = its_tab | back | back_after_a_while
 test "until a pile has loaded, it says so, and has no row or button from another" {
   (way, is_offline) = (each(Way.all), each(true, false))
   play(() => {
-    (_, cal, ann, bo) = (open_care_and_income(), new_clerk(), qualified("ann"), joined("bo"))
+    (_, cal, ann, bo) =
+      (open_applications([care, income]), new_clerk(), qualified("ann"), joined("bo"))
     say(bo, "Enrolled?", :not_sure)
     tab = cal.open_tab("/cases?pile=undecided")
     tab.click("Cases")
@@ -120,7 +121,7 @@ test "until a pile has loaded, it says so, and has no row or button from another
 
 test "a pile stays as it is while one of its cases is slow to open" {
   play(() => {
-    (_, cal) = (open_care_and_income(), new_clerk())
+    (_, cal) = (open_applications([care, income]), new_clerk())
     say(joined("bo"), "Enrolled?", :not_sure)
     tab = cal.open_tab("/cases?pile=undecided")
     tab.set_network(:offline)
@@ -155,7 +156,7 @@ test "however a clerk moves among the piles, each shows only what's in it" {
   (two_moves, is_offline) = ([each(moves), each(moves)], each(true, false))
   age = each(0s, 6m)
   play(() => {
-    (_, cal, _) = (open_care_and_income(), new_clerk(), qualified("ann"))
+    (_, cal, _) = (open_applications([care, income]), new_clerk(), qualified("ann"))
     for name in ["bo", "cy"] { say(joined(name), "Enrolled?", :not_sure) }
     tab = cal.open_tab("/cases")
     for pile in [Held.to_check, Held.undecided] {

@@ -3,8 +3,8 @@ import test_tabs { BrowserTab, css }
 import server/scenarios { TestClient, checkpoint, wait }
 import ../decisions { Outcome }
 import ../helpers {
-  bench, check_as, finalize, history_of, new_clerk, open_care_and_income, open_case, own_case,
-  qualified, say,
+  bench, care, check_as, finalize, history_of, income, new_clerk, open_applications, open_case,
+  own_case, qualified, say,
 }
 import ../main { play }
 import ../people
@@ -22,7 +22,7 @@ test "a decision's note of 2,001 characters is refused and kept, and can be shor
   (verb, note) =
     (if outcome is :granted { "Grant" } else { "Refuse" }, ending.pad_start(2_000, 'x'))
   play(() => {
-    (_, cal, ann) = (open_care_and_income(), new_clerk(), qualified("ann"))
+    (_, cal, ann) = (open_applications([care, income]), new_clerk(), qualified("ann"))
     if outcome is :refused { say(ann, "Enrolled?", :no) }
     (office, field) = (open_case(cal, ann), "Note to the student (optional)")
     (before, since) = (history_of(ann), checkpoint())
@@ -109,7 +109,7 @@ fn all_that_is_written(bursar: TestClient, ann: TestClient) -> List<Text> {
 test "in every field, a text is saved whole if it fits, and is otherwise refused and kept" {
   (field, letter) = (each(Field.all), each("x", "🎓"))
   play(() => {
-    (bursar, ann) = (open_care_and_income(), qualified("ann"))
+    (bursar, ann) = (open_applications([care, income]), qualified("ann"))
     (tab, longest) = (open_form(field, bursar, ann), letter.repeat(field.limit))
     before = all_that_is_written(bursar, ann)
     for text in [longest + letter, copy longest] {
