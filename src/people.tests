@@ -1,11 +1,11 @@
 import calls { Seen }
 import test_tabs { css, open_tab }
-import server/scenarios { anonymous, checkpoint }
+import server/scenarios { anonymous, checkpoint, wait }
 import ./account
 import ./decisions
 import ./helpers {
-  id_of, invited, joined, mailed_code, new_clerk, open_applications, own_case, qualified, say,
-  signed_in,
+  care, finalize, id_of, income, invited, joined, mailed_code, new_clerk, open_applications,
+  own_case, qualified, say, sheet_rows, signed_in,
 }
 import ./main { play }
 import ./people
@@ -88,6 +88,34 @@ test "a clerk is only offered inviting a student, and withdrawing that" with sce
     expect office.texts(css("[role=menuitem]")) == ["Withdraw the invitation"]
     office.click("Withdraw the invitation")
     expect not office.is_visible("ed@example.com")
+  })
+}
+
+test "an invitation still works after its sender is disabled" with scenarios {
+  play(() => {
+    (bursar, ann) = (open_applications([care, income]), qualified("ann"))
+    (bea, since) = (invited("bea", :bursar), checkpoint())
+    bea.send(Server.people.invite("eve", "eve@example.com", :clerk))
+    bursar.send(Server.people.set_disabled(id_of(bursar, "bea"), true))
+    anonymous().send(Server.reset.set_password(mailed_code("eve", since), "a-password"))
+    finalize(signed_in("eve"), ann, :granted)
+    expect sheet_rows(bursar) == ["ann,ann@example.com,granted,2027-03-01,eve,1,"]
+  })
+}
+
+test "an invitation that has expired can be sent again" with scenarios {
+  play(() => {
+    (cal, at_first) = (new_clerk(), checkpoint())
+    cal.send(Server.people.invite("di", "di@example.com", :student))
+    expired = mailed_code("di", at_first)
+    wait(24h * 8, jumps: 2)
+    expect anonymous().send(Server.reset.set_password(expired, "a-password")) fails e
+      and e.message == "This link has been used or has expired."
+
+    since = checkpoint()
+    cal.send(Server.people.invite("di", "di@example.com", :student))
+    anonymous().send(Server.reset.set_password(mailed_code("di", since), "a-password"))
+    expect signed_in("di").send(Server.account.me()).role is :student
   })
 }
 

@@ -2,8 +2,9 @@ import test_tabs { BrowserTab, css }
 import server/scenarios { TestClient, becomes_true, checkpoint, wait }
 import ../decisions
 import ../helpers {
-  basis_of, care, check_as, edit_condition, finalize, fits, history_of, joined, names, new_clerk,
-  open_applications, open_case, own_case, publish_draft, qualified, say, sheet_rows,
+  basis_of, care, check_as, edit_condition, finalize, fits, history_of, id_of, income, joined,
+  names, new_clerk, open_applications, open_case, own_case, publish_draft, qualified, say,
+  sheet_rows,
 }
 import ../history
 import ../main { play }
@@ -137,6 +138,24 @@ test "the clerk's own case and one that needs a reply are left out" {
     tab.click("Needs a reply (1)")
     expect names(tab) == ["bo"] and not has_button(tab)
     expect bursar.open_tab("/cases").is_visible("Grant these (2)")
+  })
+}
+
+test "a disabled student is listed and granted, and isn't mailed then or once she's enabled" {
+  play(() => {
+    (bursar, cal, _) = (open_applications([care, income]), new_clerk(), qualified("ann"))
+    id = id_of(bursar, "ann")
+    bursar.send(Server.people.set_disabled(id, true))
+    (tab, since) = (cal.open_tab("/cases"), checkpoint())
+    tab.click("Grant these (1)")
+    expect listed(tab) == ["ann@example.com"]
+    tab.click("Grant")
+    expect sheet_rows(cal) == ["ann,ann@example.com,granted,2027-03-01,cal,1,"]
+
+    wait(1m)
+    bursar.send(Server.people.set_disabled(id, false))
+    wait(1h)
+    expect since.outgoing_calls("MAIL").is_empty()
   })
 }
 

@@ -157,6 +157,57 @@ test "a press is dimmed until it's dealt with, and a warning outlasts the press 
   })
 }
 
+test "a first answer is refused if the press ahead of it has made the question needless" {
+  play(() => {
+    (_, di) = (open_applications([care, income]), joined("di"))
+    say(di, "Enrolled?", :yes)
+    tab = di.open_tab("/my-case")
+    tab.set_network(:late_reply(1500ms))
+    press(tab, :no, "Enrolled?")
+    wait(500ms)
+    tab.set_network(:late_reply(1500ms))
+    press(tab, :yes, "In care?")
+    wait(1m)
+    expect own_case(di).answers.get("Enrolled?") == :no and own_case(di).answers.size == 1
+    expect tab.is_visible("You don't qualify")
+    expect warnings(tab)
+      == ["That question can't change your result now, so your answer wasn't saved. Dismiss"]
+  })
+}
+
+test "a press that's given up in a long outage is never saved, and its warning stays" {
+  play(() => {
+    (_, ann) = (open_applications([care, income]), qualified("ann"))
+    tab = ann.open_tab("/my-case")
+    tab.set_network(:offline)
+    press(tab, :no, "Enrolled?")
+    wait(10m)
+    unreachable: List<Text> = ["The server can't be reached. Please try again. Dismiss"]
+    expect warnings(tab) == unreachable
+    tab.set_network(:ok)
+    wait(2m)
+    expect warnings(tab) == unreachable
+    expect own_case(ann).answers.get("Enrolled?") == :yes and shows(tab, :yes, "Enrolled?")
+    expect tab.count(css("[aria-busy=true]")) == 0 and history_of(ann) == []
+  })
+}
+
+test "a reload loses a press that's waiting its turn, and the student is told" {
+  play(() => {
+    (_, ann) = (open_applications([care, income]), qualified("ann"))
+    tab = ann.open_tab("/my-case")
+    tab.set_network(:late_reply(1500ms))
+    press(tab, :no, "Enrolled?")
+    wait(1s)
+    press(tab, :yes, "Enrolled?")
+    tab.reload()
+    wait(1m)
+    expect own_case(ann).answers.get("Enrolled?") == :no and shows(tab, :no, "Enrolled?")
+    expect warnings(tab)
+      == ["Your last change may not have been saved before you left. Please check. Dismiss"]
+  })
+}
+
 // ## Any presses, in two tabs
 
 table Subject | question: Str {

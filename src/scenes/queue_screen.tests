@@ -60,6 +60,22 @@ test "the list follows students' answers, and can be searched, sorted and paged"
   })
 }
 
+test "the heading “Result” sorts by result and then by the last change, and again in reverse" {
+  play(() => {
+    (_, cal, _) = (open_applications([care, income]), new_clerk(), qualified("ann"))
+    wait(1m)
+    say(joined("bo"), "Enrolled?", :no)
+    wait(1m)
+    _ = qualified("cy")
+    tab = cal.open_tab("/cases")
+    expect names(tab) == ["ann", "bo", "cy"]
+    tab.click("Result")
+    expect names(tab) == ["ann", "cy", "bo"]
+    tab.click("Result")
+    expect names(tab) == ["bo", "cy", "ann"]
+  })
+}
+
 test "the spreadsheet is offered from the first decision on, even if that's reopened" {
   play(() => {
     (bursar, ann) = (open_applications(), qualified("ann"))
@@ -82,6 +98,17 @@ const not_loaded = "This list hasn't loaded yet."
 
 fn panel(tab: BrowserTab) -> List<Text> { tab.texts(css("[role=tabpanel]")) }
 fn selected(tab: BrowserTab) -> List<Text> { tab.texts(css("[role=tab][aria-selected=true]")) }
+
+test "an address with no such pile gives the first, and one with no such page gives the last" {
+  play(() => {
+    (_, cal, _) = (open_applications([care, income]), new_clerk(), qualified("ann"))
+    say(joined("bo"), "Enrolled?", :not_sure)
+    tab = cal.open_tab("/cases?pile=nonsense")
+    expect selected(tab) == ["Ready to decide (1)"] and names(tab) == ["ann"]
+    tab.visit("/cases?pile=undecided&page=9")
+    expect selected(tab) == ["Undecided (1)"] and names(tab) == ["bo"]
+  })
+}
 
 type Way = its_tab | back | back_after_a_while
 
