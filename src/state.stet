@@ -1,5 +1,7 @@
 // What the server saves, and the rules that it follows. Each change is synced to disk before the
 // reply is sent.
+part state/daily_limit, state/for_claims
+
 import calls { Seen }
 import server/members
 import server/private_rows
@@ -415,33 +417,6 @@ pub fn line_id(number: Int) -> Text { "line-{number.zero_pad(12)}" }
 // How many lines came before this one, or none if its id is hex.
 pub fn line_number(id: Str) -> Int? { id.strip_prefix("line-")?.to_int() }
 
-// Anyone can join, and a history is kept for good, so without a limit one account could fill the
-// disk. This is far more than a person needs.
-pub const lines_a_day = 200
-
-// Whether the reader's student has added fewer than that in the last 24 hours. The office's lines
-// don't count, or a clerk could silence a student by writing to them.
-pub fn State.has_room_for_line(self, reader: Reader, now: Moment) -> Bool {
-  claim result == not @is_at_daily_limit(reader.owner, now)
-  claim @history.count_in(:under(reader.owner)) <= Int.max_value()
-
-  count = @history.count_under(reader.owner)
-  var unseen = count, sent = 0
-  while unseen > 0 and sent < lines_a_day {
-    invariant 0 <= sent <= lines_a_day
-    invariant @sent_lately(reader.owner, now, count)
-      == sent + @sent_lately(reader.owner, now, unseen)
-
-    unseen -= 1
-    stored = @history.get((reader.owner, line_id(unseen))) else return true
-    event = stored.read(reader) else panic("a row is kept under its owner's id")
-    if event.at + 24h <= now { return true }
-    if event.author_id == reader.owner { sent += 1 }
-  }
-
-  sent < lines_a_day
-}
-
 // ## For the rules
 
 fn State.supports(self, decision: Decision, case: Case, checks: Checks) -> Bool {
@@ -563,62 +538,4 @@ fn State.checks_of(self, reader: Reader) -> CaseChecks {
 
   stored = @checks.get(reader.owner) else return CaseChecks {}
   stored.read(reader) else CaseChecks {}
-}
-
-// ## What's inside a student's rows, for claims
-
-pub spec fn State.saved_case(self, student_id: Str) -> Case? {
-  @cases.row(student_id)?.read(private_rows.read_as(student_id))
-}
-
-pub spec fn State.saved_answers(self, student_id: Str) -> Answers {
-  @saved_case(student_id)?.answers else Answers()
-}
-
-pub spec fn State.saved_presses(self, student_id: Str) -> Presses {
-  @presses.row(student_id)?.read(private_rows.read_as(student_id)) else Presses {}
-}
-
-pub spec fn State.saved_checks(self, student_id: Str) -> CaseChecks {
-  @checks.row(student_id)?.read(private_rows.read_as(student_id)) else CaseChecks {}
-}
-
-pub spec fn State.saved_facts(self, student_id: Str) -> Answers {
-  facts_from(@saved_answers(student_id), @saved_checks(student_id).checks)
-}
-
-pub spec fn State.newest_routes(self) -> Routes? { @editions.row(@current_edition())?.routes }
-
-pub spec fn State.saved_decision(self, student_id: Str) -> Decision? {
-  @decisions.row(student_id)?.read(private_rows.read_as(student_id))
-}
-
-pub spec fn State.saved_reopenings(self, student_id: Str) -> Int {
-  @reopenings.row(student_id) else 0
-}
-
-pub spec fn State.saved_unread(self, student_id: Str) -> Text? { @unread.row(student_id) }
-
-pub spec fn State.saved_event(self, student_id: Str, line_id: Str) -> Event? {
-  @history.row((student_id, line_id))?.read(private_rows.read_as(student_id))
-}
-
-spec fn State.new_line(self, before: State, student_id: Str, line_id: Str) -> Happening? {
-  if before.history.row((student_id, line_id)) is not none { return none }
-  @saved_event(student_id, line_id)?.what
-}
-
-// Only what the student has sent counts, so nobody else can bring them to the limit.
-pub spec fn State.is_at_daily_limit(self, student_id: Str, now: Moment) -> Bool {
-  @sent_lately(student_id, now, @history.count_in(:under(student_id))) >= lines_a_day
-}
-
-// How many of a history's first `count` lines are by its student, back to one that's a day old.
-pub spec fn State.sent_lately(self, student_id: Str, now: Moment, count: Int) -> Int {
-  claim result >= 0
-
-  if count <= 0 { return 0 }
-  event = @saved_event(student_id, line_id(count - 1)) else return 0
-  if event.at + 24h <= now { return 0 }
-  @sent_lately(student_id, now, count - 1) + if event.author_id == student_id { 1 } else { 0 }
 }
