@@ -294,8 +294,8 @@ test "a line can't tell of something that didn't happen" {
 
 test "a decision can't come with a second line that contradicts it" {
   expect true_lines == broken_rule("cal", :clerk, db => {
-    record(edit db, decision_on("ann", :granted))
-    add_line(edit db, "ann", "cal", each(Happening.decided(:refused, ""), :decided(:granted, "No")))
+    record(edit db, decision_on("bo", :refused))
+    add_line(edit db, "bo", "cal", each(Happening.decided(:granted, ""), :decided(:refused, "No")))
   })
 }
 
