@@ -60,7 +60,7 @@ SPEC.md says when a student qualifies, and when they fail. In these rules, "I" i
   - It would change an answer, and another tab has pressed that question since this screen was last brought up to date. That's so even if the other press changed nothing, or was changed back. The next try works.
   - It's a first answer to a question that's become needless, even through their own last press.
   - It would change an answer, and they're at the daily limit, even through their own last press.
-- The daily limit is 200 messages and changed answers in 24 hours, so that nobody can fill the disk. The office isn't limited, and its lines don't count against the student. Nor do first-release lines, which are those that the first release saved.
+- The daily limit is 200 messages and changed answers in 24 hours, so that nobody can fill the disk. The office isn't limited, and its lines don't count against the student. Nor do first-release lines, which src/line_ids.stet explains.
 - Pressing the saved answer adds no line, doesn't count toward the daily limit, and doesn't stop a clerk's decision.
 
 ### Checks

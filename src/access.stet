@@ -83,24 +83,10 @@ pub fn events(
   }
 }
 
-// Each decision and reopening in a case's history, in the order that they were made. A history may
-// be too long to hold, so this keeps no other line.
-pub fn decisions_and_reopenings(db: State, user: User, student_id: Str) -> List<Event> {
+// Passes each event in a case's history to `visit`, with its id, in the order of their ids.
+pub fn each_event(db: State, user: User, student_id: Str, visit: fn(Str, Event)) {
   reader = reader_for(user, student_id)
-
-  // The times won't do, since a clock can be set back. The first release's lines are in order among
-  // themselves, but the server may have gone back to it, so they fill the gaps in the others'
-  // numbers. A line's place is how many of them came before it, and whether it's one.
-  var found = List<((Int, Bool), Event)>(), numbered = 0, unnumbered = 0
-  for row in db.history.all().under(student_id) {
-    number = state.line_number(row.key().1)
-    place = if number is some(it) { (it - numbered, false) } else { (unnumbered, true) }
-    if number is none { unnumbered += 1 } else { numbered += 1 }
-    event = open(reader, row.value())
-    if event.what is :decided(_, _) | :reopened(_) { found.push((place, event)) }
-  }
-
-  found.sorted_by(it => it.0).map(it => it.1)
+  for row in db.history.all().under(student_id) { visit(row.key().1, open(reader, row.value())) }
 }
 
 // For a line on the caller's own case. The office can always add to someone else's.

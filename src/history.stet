@@ -5,6 +5,7 @@ import server/private_rows { Private }
 import ./access
 import ./account
 import ./cases
+import ./line_ids
 import ./notices
 import ./state { Event, State }
 
@@ -113,7 +114,7 @@ pub fn record(edit db: State, edit tx: Tx, student_id: Str, what: Happening) -> 
   }
 
   // An id from `tx.new_id()` would count the lines that the same change added to other cases.
-  id = state.line_id(db.history.count_under(student_id))
+  id = line_ids.line_id(db.history.count_under(student_id))
   event = Event { at: tx.now, author_id: tx.user_id, what }
   db.history.insert((student_id, id), Private(student_id, event))
   if student_id != tx.user_id { notices.add(edit tx, student_id) }

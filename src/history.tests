@@ -36,7 +36,7 @@ test "a reopening that brings in new routes says that they changed the result" w
   })
 }
 
-test "new lines come after those that an earlier release saved" {
+test "new lines come after first-release lines" {
   var db = state.empty_state(), tx = saved_state.fake_tx("ann", Clock.now())
   first = Event { at: tx.now, author_id: "ann", what: :wrote("0") }
   db.history.insert(("ann", tx.new_id()), Private("ann", first))

@@ -7,7 +7,8 @@ import server/sheets
 import ./access
 import ./account
 import ./cases
-import ./state { database, State }
+import ./line_ids { Place, Placer }
+import ./state { database, Event, State }
 
 const headings: List<Text> = [
   "Student", "Email", "Decision", "Date (UTC)", "Decided by", "Edition", "Earlier decisions",
@@ -45,11 +46,7 @@ fn row_for(db: State, user: User, student_id: Str) -> List<Text>? {
   if not file.was_ever_decided() { return none }
 
   // A reopening removes the decision, which is then only in the history.
-  past = if file.reopenings > 0 {
-    access.decisions_and_reopenings(db, user, student_id)
-  } else {
-    []
-  }
+  past = if file.reopenings > 0 { decisions_and_reopenings(db, user, student_id) } else { [] }
 
   outcomes =
     past.filter_map(it => if it.what is :decided(outcome, _) { some(outcome.name) } else { none })
@@ -62,4 +59,15 @@ fn row_for(db: State, user: User, student_id: Str) -> List<Text>? {
   latest = past.last_where(it => it.what is :reopened(_)) else panic("each reopening has its line")
   (day, bursar) = (time.date(latest.at), account.name_of(db, latest.author_id))
   [file.name, file.email, "reopened", "{day}", bursar, "", withdrawn]
+}
+
+// In the order that they were made. A history may be too long to hold, so this keeps no other line.
+fn decisions_and_reopenings(db: State, user: User, student_id: Str) -> List<Event> {
+  var found = List<(Place, Event)>(), placer = Placer()
+  access.each_event(db, user, student_id, (id, event) => {
+    place = placer.place_next(id)
+    if event.what is :decided(_, _) | :reopened(_) { found.push((place, event)) }
+  })
+
+  found.sorted_by(it => it.0).map(it => it.1)
 }

@@ -9,7 +9,7 @@ import ./helpers {
 }
 import ./history
 import ./main { play }
-import ./state { Event, Happening, Outcome }
+import ./state { Happening, Outcome }
 
 test "the spreadsheet has each final decision, and only staff can get it" with scenarios {
   play(() => {
@@ -77,7 +77,7 @@ test "a row is the same whichever release saved each of its history's lines" {
     :decided(:granted, ""), :reopened("A mistake"), :decided(:refused, ""), :reopened("An appeal"),
   ]
   for number, what in lines {
-    id = if each(true, false) { tx.new_id() } else { state.line_id(number) }
+    id = if each(true, false) { tx.new_id() } else { line_ids.line_id(number) }
     event = Event { at: Moment.epoch() + 24h * number, author_id: "bea", what }
     db.history.insert(("bo", id), Private("bo", event))
   }
@@ -107,7 +107,7 @@ test "a row has its decisions in the order that they were made, whatever the clo
 
   db.set_reopening_count("bo", rounds.size)
   for number, (stamp, what, author_id) in lines {
-    id = if stamp.is_first_release { tx.new_id() } else { state.line_id(number) }
+    id = if stamp.is_first_release { tx.new_id() } else { line_ids.line_id(number) }
     event = Event { at: Moment.epoch() + 24h * stamp.day, author_id, what }
     db.history.insert(("bo", id), Private("bo", event))
   }

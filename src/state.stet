@@ -13,6 +13,7 @@ import server/store
 import ../share/checking { Checks, can_be_granted, can_be_refused, facts_from }
 import ../share/scheme { Condition, RoutePlan, Routes }
 import ../share/verdict { Answer, Answers, Verdict, verdict_for }
+import ./line_ids { line_id }
 import ./presses { Presses }
 import ./roles { Role }
 
@@ -95,7 +96,8 @@ pub type State {
   // whether a student has a row is private. Reading either takes their Reader (below).
   reopenings: store.Table<Text, Int> = store.Table(),
 
-  // By the student's id, and then in order. This only grows, so it's kept out of memory.
+  // By the student's id and the line's (line_ids.stet). This only grows, so it's kept out of
+  // memory.
   pub history: store.Table<(Text, Text), Private<Event>, store.OnDisk> = store.Table(),
 
   // The id of each student's last message, until the office has dealt with it.
@@ -177,10 +179,3 @@ pub fn State.clear_unread_message(edit self, reader: Reader, seen: Seen<Text?>) 
   seen.check_unchanged(some(newest), message: "They've written again since you looked.")
   @unread.remove(reader.owner)
 }
-
-// Students see these, so they only count the lines of one case. Earlier releases saved ids that are
-// hex, and these sort after them.
-pub fn line_id(number: Int) -> Text { "line-{number.zero_pad(12)}" }
-
-// How many lines came before this one, or none if its id is hex.
-pub fn line_number(id: Str) -> Int? { id.strip_prefix("line-")?.to_int() }

@@ -6,7 +6,8 @@ part of state
 pub const lines_a_day = 200
 
 // Whether the reader's student has added fewer than that in the last 24 hours. The office's lines
-// don't count, or a clerk could silence a student by writing to them.
+// don't count, or a clerk could silence a student by writing to them. The count goes back by
+// number, so it stops at a first-release line.
 pub fn State.has_room_for_line(self, reader: Reader, now: Moment) -> Bool {
   claim result == not @is_at_daily_limit(reader.owner, now)
   claim @history.count_in(:under(reader.owner)) <= Int.max_value()
