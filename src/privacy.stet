@@ -187,9 +187,9 @@ pub fn passing_over_shows_nothing_of_the_draft(
 ) -> ProofOnly<Bool> fails nothing {
   claim result
 
-  first = outcome(() => decisions.check_can_grant_unopened(db, tx, user, basis))
+  first = outcome(() => decisions.check_can_grant_from_list(db, tx, user, basis))
   swap_in_draft(edit db, other)
-  second = outcome(() => decisions.check_can_grant_unopened(db, tx, user, basis))
+  second = outcome(() => decisions.check_can_grant_from_list(db, tx, user, basis))
   proof_only(identical(first, second))
 }
 
