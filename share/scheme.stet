@@ -33,5 +33,9 @@ pub fn has_one_condition_per_question(routes: [Route]) -> Bool {
   conditions.all(a => conditions.all(b => a.question != b.question or a == b))
 }
 
+pub fn is_on_a_route(question: Str, routes: [Route]) -> Bool {
+  routes.any(route => route.conditions.any(it => it.question == question))
+}
+
 // A route as the bursar drafts it. It names its conditions, so that routes can share them.
 pub data RoutePlan { name: RouteName, condition_ids: List<Text> }

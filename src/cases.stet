@@ -4,7 +4,7 @@ import server/backend { Now, Tx, User }
 import server/private_rows { Private }
 import ../share/asking
 import ../share/checking { Checks, facts_from }
-import ../share/scheme { Route, Routes }
+import ../share/scheme { Route, Routes, is_on_a_route }
 import ../share/verdict
 import ../share/verdict { Answer, Answers }
 import ./access
@@ -251,7 +251,7 @@ pub spec fn has_question(route: Route, question: Str) -> Bool {
 
 // The office keeps no fact about a student that it had no reason to ask for.
 fn check_is_wanted(file: CaseFile, question: Str) {
-  if not file.routes.any(route => route.conditions.any(it => it.question == question)) {
+  if not is_on_a_route(question, file.routes) {
     fail calls.invalid("The bursar has changed that question, so your answer wasn't saved.")
   }
 

@@ -3,6 +3,7 @@ import calls { Seen }
 import server/backend { Staff, Tx, User }
 import server/private_rows { Private }
 import ../share/checking { Check, Source }
+import ../share/scheme { is_on_a_route }
 import ../share/verdict { Answer }
 import ./access
 import ./cases { CaseFile }
@@ -43,7 +44,7 @@ export mutation record(
 
   question = seen.value.question
   file = file_to_check(db, staff, tx, seen.value)
-  if not file.routes.any(route => route.conditions.any(it => it.question == question)) {
+  if not is_on_a_route(question, file.routes) {
     fail calls.invalid("The bursar has changed that question, so the check wasn't saved.")
   }
 
