@@ -111,7 +111,7 @@ pub fn can_be_refused(routes: [Route], answers: Answers, checks: Checks, now: Mo
     and not (refusable_from(routes, answers, checks) is some(from) and now < from)
 }
 
-// ## The ticket's words, for the claims
+// ## NOTES.md's words, for the claims
 
 pub spec fn fact_for(question: Str, answers: Answers, checks: Checks) -> Answer? {
   answer = try answers.get(question)

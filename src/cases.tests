@@ -54,7 +54,7 @@ test "a reworded question is asked afresh, and the other answers stand" {
     publish_draft(bursar)
 
     file = own_case(ann)
-    expect asking.deciding_conditions(file.routes, file.answers).map(it => Text(it.question))
+    expect asking.deciding_conditions(file.routes, file.facts).map(it => Text(it.question))
       == ["In care for a year?"]
     expect say(ann, "In care?", :no) fails e and e.message.contains("has changed that question")
   })
