@@ -53,13 +53,13 @@ pub fn reopenings(db: State, user: User, student_id: Str) -> Int {
   db.reopening_count(reader_for(user, student_id))
 }
 
-// The id of the student's last message, if the office hasn't dealt with it.
-pub fn unread(db: State, user: User, student_id: Str) -> Text? {
-  db.unread_message(reader_for(user, student_id))
+// The id of the student's last message, if it needs a reply.
+pub fn waiting_message(db: State, user: User, student_id: Str) -> Text? {
+  db.waiting_message(reader_for(user, student_id))
 }
 
-pub fn clear_unread(edit db: State, staff: Staff, student_id: Str, seen: Seen<Text?>) {
-  db.clear_unread_message(reader_for(User.of_staff(staff), student_id), seen)
+pub fn clear_waiting_message(edit db: State, staff: Staff, student_id: Str, seen: Seen<Text?>) {
+  db.clear_waiting_message(reader_for(User.of_staff(staff), student_id), seen)
 }
 
 // A page of a case's history, newest first, with each event's id.
@@ -106,10 +106,11 @@ pub fn may_reopen(user: User, student_id: Str) -> Bool {
 
 pub fn check_may_reopen(tx: Tx, student_id: Str) {
   roles.check_is_bursar(tx.role)
-  check_may_decide(tx, student_id)
+  check_is_not_own_case(tx, student_id)
 }
 
-pub fn check_may_decide(tx: Tx, student_id: Str) {
+// For a decision, a reopening, a check or a reply.
+pub fn check_is_not_own_case(tx: Tx, student_id: Str) {
   if student_id == tx.user_id {
     fail calls.forbidden("A colleague has to deal with your own case.")
   }

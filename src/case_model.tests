@@ -11,7 +11,7 @@ import ./draft
 import ./editions
 import ./helpers {
   bench, draft_route, edit_condition, new_clerk, open_applications, own_case, own_screen, proposal,
-  qualified, signed_in, unread_of,
+  qualified, signed_in, waiting_message_of,
 }
 import ./history { Happening }
 import ./main { play }
@@ -32,7 +32,7 @@ pub type Officer = clerk | bursar
 pub type Tab = laptop | phone
 
 // The id of the message that needs a reply, if there is one, and how many the student has written.
-pub data Unread { id: Text?, written: Int }
+pub data Waiting { id: Text?, written: Int }
 
 // Each has what its sender's screen showed, which may be out of date.
 pub type Request =
@@ -42,8 +42,8 @@ pub type Request =
   | reopen(shown: Basis)
   | publish(shown: Proposal)
   | student_writes
-  | clerk_replies(shown: Unread)
-  | clerk_clears(shown: Unread)
+  | clerk_replies(shown: Waiting)
+  | clerk_clears(shown: Waiting)
   | check_fact(by: Officer, fact: Fact, shown: Int?, finding: Answer?)  // None withdraws it.
 
 pub data Checked { finding: Answer, hours_old: Int }
@@ -326,14 +326,14 @@ type Steps = List<Step> where it.size <= 24
 fn compare_with_model(steps: [Step]) {
   play(() => {
     var office = new_office()
-    var model = Model {}, shown = office.look(), unread = Unread { id: none, written: 0 }
+    var model = Model {}, shown = office.look(), waiting = Waiting { id: none, written: 0 }
     var shown_changes = model.last_changes, shown_presses = model.presses.size
     for step in steps {
       if step is :look | :look_and_decide | :look_and_clear | :look_and_check(_, _) {
         shown = office.look()
         shown_changes = model.last_changes
         shown_presses = model.presses.size
-        unread = Unread { id: unread_of(office.student).value, written: model.written }
+        waiting = Waiting { id: waiting_message_of(office.student).value, written: model.written }
       }
 
       request: Request = match step {
@@ -346,8 +346,8 @@ fn compare_with_model(steps: [Step]) {
         :grant_listed(by) => :grant_listed(by, shown)
         :reopen => :reopen(shown)
         :publish(is_marked) => :publish(office.draft_next_edition(is_marked: is_marked))
-        :write(by_student) => if by_student { :student_writes } else { :clerk_replies(unread) }
-        :look_and_clear => :clerk_clears(unread)
+        :write(by_student) => if by_student { :student_writes } else { :clerk_replies(waiting) }
+        :look_and_clear => :clerk_clears(waiting)
         :check_fact(by, fact, finding) => :check_fact(by, fact, shown_changes[Int(fact)], finding)
         :look_and_check(fact, finding) =>
           :check_fact(:clerk, fact, shown_changes[Int(fact)], finding)

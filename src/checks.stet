@@ -107,7 +107,8 @@ spec fn may_change(target: Target, db: State, clerk_id: Str) -> Bool {
 spec fn sets_only(target: Target, check: Check?, db: State, before: State) -> Bool {
   (was, now) = (before.saved_checks(target.student_id), db.saved_checks(target.student_id))
   db.checks.differs_only_at(before.checks, target.student_id)
-    and db.saved_unread(target.student_id) == before.saved_unread(target.student_id)
+    and db.saved_waiting_message(target.student_id)
+      == before.saved_waiting_message(target.student_id)
     and now.checks.get(target.question) == check
     and every other: Text {
       other == target.question
@@ -118,7 +119,7 @@ spec fn sets_only(target: Target, check: Check?, db: State, before: State) -> Bo
 
 // Refuses the clerk's own case, a check that has changed since they saw it, and a decided case.
 fn file_to_check(db: State, staff: Staff, tx: Tx, target: Target) -> CaseFile {
-  access.check_may_decide(tx, target.student_id)
+  access.check_is_not_own_case(tx, target.student_id)
   file = cases.existing_file(db, User.of_staff(staff), target.student_id)
   last_change = file.check_changes.get(target.question)
   if last_change?.number != target.last_change {

@@ -45,6 +45,7 @@ spec fn is_current(basis: Basis, db: State) -> Bool {
     and basis.reopenings == db.saved_reopenings(basis.student_id)
 }
 
+// `has_unread` is whether a message needs a reply, even one that has been read.
 pub data Review { file: CaseFile, basis: Basis, is_own: Bool, may_reopen: Bool, has_unread: Bool }
 
 export query review(staff: Staff, db: State, id: Text) -> Review {
@@ -62,7 +63,7 @@ export query review(staff: Staff, db: State, id: Text) -> Review {
     basis: Basis(file),
     is_own: id == user.id,
     may_reopen: access.may_reopen(user, id),
-    has_unread: access.unread(db, user, id) is not none,
+    has_unread: access.waiting_message(db, user, id) is not none,
   }
 }
 
@@ -82,7 +83,7 @@ export mutation decide(
     succeeds
       == (id != old tx.user_id
         and (old db).decisions.row(id) is none
-        and (old db).saved_unread(id) is none
+        and (old db).saved_waiting_message(id) is none
         and is_current(seen.value, old db)
         and (old db).newest_routes() is some(routes)
         and verdict_for(routes, (old db).saved_facts(id)) == wanted
@@ -103,11 +104,11 @@ export mutation decide(
   }
 
   basis = seen.value
-  access.check_may_decide(tx, basis.student_id)
+  access.check_is_not_own_case(tx, basis.student_id)
   user = User.of_staff(staff)
   file = cases.existing_file(db, user, basis.student_id)
-  has_unread = access.unread(db, user, basis.student_id) is not none
-  check_can_finalize(file, has_unread, basis, outcome, tx.now)
+  needs_reply = access.waiting_message(db, user, basis.student_id) is not none
+  check_can_finalize(file, needs_reply, basis, outcome, tx.now)
   record(edit db, edit tx, basis, outcome, note)
 }
 
@@ -197,14 +198,14 @@ spec fn allows(
 // The store's rules would all hold if nothing could be decided, so this claims exactly when it can.
 fn check_can_finalize(
   file: CaseFile,
-  has_unread: Bool,
+  needs_reply: Bool,
   basis: Basis,
   outcome: Outcome,
   now: Moment,
 ) {
   claim succeeds
     == (file.decision is none
-      and not has_unread
+      and not needs_reply
       and basis.revision == file.revision
       and basis.check_revision == file.check_revision
       and basis.edition == file.edition
@@ -222,7 +223,7 @@ fn check_can_finalize(
   }
 
   // By its code, the page knows that this hasn't told the clerk of any change below.
-  if has_unread {
+  if needs_reply {
     fail calls.invalid("{file.name}'s message needs a reply first.").with_code("needs_reply")
   }
 

@@ -2,7 +2,8 @@ import server/scenarios { TestClient, checkpoint, wait }
 import ../share/scheme { Condition }
 import ./helpers {
   basis_of, care, check_as, draft_route, edit_condition, finalize, history_of, joined, listing,
-  new_clerk, open_applications, own_case, publish_draft, qualified, say, sheet_rows, unread_of,
+  new_clerk, open_applications, own_case, publish_draft, qualified, say, sheet_rows,
+  waiting_message_of,
 }
 import ./history
 import ./main { play }
@@ -103,13 +104,13 @@ test "nobody decides a case while its message needs a reply, though it can be re
         and e.message == "di's message needs a reply first."
     }
 
-    cal.send(Server.history.mark_read(id, unread_of(di)))
+    cal.send(Server.history.mark_read(id, waiting_message_of(di)))
     finalize(cal, di, :granted)
 
     di.send(Server.history.write("When will my bill change?"))
     bursar.send(Server.decisions.reopen(basis_of(di), "A mistake"))
     expect finalize(cal, di, :granted) fails e and e.message == "di's message needs a reply first."
-    cal.send(Server.history.reply(id, unread_of(di), "Next week."))
+    cal.send(Server.history.reply(id, waiting_message_of(di), "Next week."))
     finalize(cal, di, :granted)
   })
 }

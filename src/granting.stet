@@ -93,7 +93,7 @@ pub fn check_can_grant_from_list(db: State, tx: Tx, user: User, basis: Basis) {
   claim if succeeds { is_grantable(basis, db, tx.user_id) }
   claim if user.role >= Role.clerk.rank() and is_grantable(basis, db, tx.user_id) { succeeds }
 
-  access.check_may_decide(tx, basis.student_id)
+  access.check_is_not_own_case(tx, basis.student_id)
   file = cases.existing_file(db, user, basis.student_id)
   if file.decision is some(decision) {
     fail calls.invalid("{decision.clerk} had already decided {file.name}'s case.")
@@ -103,8 +103,8 @@ pub fn check_can_grant_from_list(db: State, tx: Tx, user: User, basis: Basis) {
     fail calls.invalid("The bursar has reopened this case. Open it, and read the reason first.")
   }
 
-  has_unread = access.unread(db, user, basis.student_id) is not none
-  check_can_finalize(file, has_unread, basis, :granted, tx.now)
+  needs_reply = access.waiting_message(db, user, basis.student_id) is not none
+  check_can_finalize(file, needs_reply, basis, :granted, tx.now)
 }
 
 // ## For the claims
@@ -114,7 +114,7 @@ spec fn is_grantable(basis: Basis, db: State, clerk_id: Str) -> Bool {
   id != clerk_id
     and db.decisions.row(id) is none
     and db.saved_reopenings(id) <= 0
-    and db.saved_unread(id) is none
+    and db.saved_waiting_message(id) is none
     and is_current(basis, db)
     and db.newest_routes() is some(routes)
     and verdict_for(routes, db.saved_facts(id)) == :qualifies

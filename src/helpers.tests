@@ -162,7 +162,7 @@ pub fn history_of(student: TestClient) -> List<Happening> {
   page.lines.map(it => it.what).reversed()
 }
 
-pub fn unread_of(student: TestClient) -> Seen<Text?> {
+pub fn waiting_message_of(student: TestClient) -> Seen<Text?> {
   Seen.of(student.send(Server.history.lines(own_case(student).student_id, "")).unread)
 }
 

@@ -15,7 +15,7 @@ pub type Message = state.Message
 pub data Line { key id: Text, at: Moment, author: Text, is_by_student: Bool, what: Happening }
 
 // `next` is the cursor for the earlier lines. `unread` is the id of the student's last message, if
-// the office hasn't dealt with it.
+// it needs a reply. Reading it changes nothing.
 pub data Lines { lines: List<Line>, next: Text?, unread: Text? }
 
 const page_size = 25
@@ -23,7 +23,7 @@ const page_size = 25
 // Gives the newest lines first. The first cursor is "".
 export query lines(user: User, db: State, student_id: Text, cursor: Text) -> Lines {
   claim if succeeds {
-    result.unread == db.saved_unread(student_id)
+    result.unread == db.saved_waiting_message(student_id)
       and every line in result.lines { is_as_saved(line, db, student_id) }
   }
 
@@ -37,7 +37,7 @@ export query lines(user: User, db: State, student_id: Text, cursor: Text) -> Lin
       what: event.what,
     }),
     next: page.next,
-    unread: access.unread(db, user, student_id),
+    unread: access.waiting_message(db, user, student_id),
   }
 }
 
@@ -62,7 +62,7 @@ export mutation write(user: User, edit db: State, edit tx: Tx, message: Message)
   _ = cases.existing_file(db, user, student_id)
   access.check_may_add_line(db, user, tx)
   id = record(edit db, edit tx, student_id, :wrote(message))
-  db.set_unread_message(student_id, id)
+  db.set_waiting_message(student_id, id)
 }
 
 // `seen` is the id of the message that needed a reply when the clerk looked, if one did.
@@ -77,17 +77,17 @@ export mutation reply(
   claim if succeeds { has_gained(db, old db, student_id, :wrote(message)) }
   claim if succeeds { clears_only(seen.value, db, old db, student_id) }
 
-  access.check_may_decide(tx, student_id)
+  access.check_is_not_own_case(tx, student_id)
   _ = cases.existing_file(db, User.of_staff(staff), student_id)
-  access.clear_unread(edit db, staff, student_id, seen)
+  access.clear_waiting_message(edit db, staff, student_id, seen)
   record(edit db, edit tx, student_id, :wrote(message))
 }
 
-// For a message that needs no reply.
+// This is "No reply needed", which clears a message. It isn't called when one is read.
 export mutation mark_read(staff: Staff, edit db: State, student_id: Text, seen: Seen<Text?>) {
   claim if succeeds { clears_only(seen.value, db, old db, student_id) }
 
-  access.clear_unread(edit db, staff, student_id, seen)
+  access.clear_waiting_message(edit db, staff, student_id, seen)
 }
 
 pub spec fn has_gained(db: State, before: State, student_id: Str, what: Happening) -> Bool {
@@ -98,9 +98,9 @@ pub spec fn has_gained(db: State, before: State, student_id: Str, what: Happenin
 
 // Whether the case now needs no reply, and no message but `seen` has stopped needing one.
 spec fn clears_only(seen: Text?, db: State, before: State, student_id: Str) -> Bool {
-  db.saved_unread(student_id) is none and every id: Text {
-    db.saved_unread(id) == before.saved_unread(id)
-      or (id == student_id and before.saved_unread(id) == seen)
+  db.saved_waiting_message(student_id) is none and every id: Text {
+    db.saved_waiting_message(id) == before.saved_waiting_message(id)
+      or (id == student_id and before.saved_waiting_message(id) == seen)
   }
 }
 

@@ -3,7 +3,7 @@ import server/scenarios { kill, start, wait }
 import ./decisions
 import ./helpers {
   basis_of, edit_condition, finalize, new_clerk, open_applications, own_case, publish_draft,
-  qualified, say, unread_of,
+  qualified, say, waiting_message_of,
 }
 import ./main { play }
 import ./state
@@ -55,7 +55,9 @@ test "one student can't keep adding to the disk" with scenarios {
 
     // It holds up nobody else, and a restart doesn't reset it.
     bo.send(Server.history.write("Hello"))
-    bursar.send(Server.history.reply(own_case(ann).student_id, unread_of(ann), "Please stop."))
+    bursar.send(
+      Server.history.reply(own_case(ann).student_id, waiting_message_of(ann), "Please stop.")
+    )
     kill()
     start([])
     wait(23h)
@@ -89,7 +91,7 @@ test "the busiest real student is never held up" with scenarios {
 
       for _ in 0..30 {
         ann.send(Server.history.write("Does this count?"))
-        bursar.send(Server.history.reply(id, unread_of(ann), "Tell me more."))
+        bursar.send(Server.history.reply(id, waiting_message_of(ann), "Tell me more."))
       }
 
       wait(24h)

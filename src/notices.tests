@@ -1,5 +1,5 @@
 import server/scenarios { checkpoint, last_as_reply, wait }
-import ./helpers { finalize, new_clerk, open_applications, own_case, qualified, unread_of }
+import ./helpers { finalize, new_clerk, open_applications, own_case, qualified, waiting_message_of }
 import ./history
 import ./main { play }
 
@@ -8,7 +8,7 @@ test "a student is mailed when the office acts, but not what it did" with scenar
     (_, ann, cal) = (open_applications(), qualified("ann"), new_clerk())
     (id, since) = (own_case(ann).student_id, checkpoint())
     ann.send(Server.history.write("Hello"))
-    cal.send(Server.history.reply(id, unread_of(ann), "About your time in care"))
+    cal.send(Server.history.reply(id, waiting_message_of(ann), "About your time in care"))
     finalize(cal, ann, :granted)
     wait(1m)
 

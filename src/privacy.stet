@@ -36,7 +36,7 @@ spec fn is_student_with_same_case(user: User, one: State, other: State) -> Bool 
     and identical(one.checks.row(user.id), other.checks.row(user.id))
     and identical(one.decisions.row(user.id), other.decisions.row(user.id))
     and one.saved_reopenings(user.id) == other.saved_reopenings(user.id)
-    and one.saved_unread(user.id) == other.saved_unread(user.id)
+    and one.saved_waiting_message(user.id) == other.saved_waiting_message(user.id)
     and one.history.count_in(:under(user.id)) == other.history.count_in(:under(user.id))
     and every id: Text {
       identical(one.history.row((user.id, id)), other.history.row((user.id, id)))

@@ -11,7 +11,7 @@ import ./draft { Workbench }
 import ./helpers {
   basis_of, bench, check_as, edit_condition, entry, finalize, id_of, invited, joined, listing,
   mailed_code, new_clerk, open_applications, own_case, proposal, publish_draft, qualified, say,
-  take_back, target, unread_of,
+  take_back, target, waiting_message_of,
 }
 import ./history
 import ./main { play }
@@ -55,9 +55,10 @@ fn make(secret: Secret, ann: TestClient, bursar: TestClient) -> Reply {
     :same_answer =>
       ann.post_call(Server.cases.answer(entry(ann, "In care?"), :yes, Origin { id: 0 }))
     :her_message => ann.post_call(Server.history.write("I left care in May"))
-    :clerks_message =>
-      bursar.post_call(Server.history.reply(id, unread_of(ann), "When did you leave care?"))
-    :cleared_message => bursar.post_call(Server.history.mark_read(id, unread_of(ann)))
+    :clerks_message => bursar.post_call(
+      Server.history.reply(id, waiting_message_of(ann), "When did you leave care?")
+    )
+    :cleared_message => bursar.post_call(Server.history.mark_read(id, waiting_message_of(ann)))
     :decision => bursar.post_call(Server.decisions.decide(basis_of(ann), :granted, "Good luck"))
     :listed_grant =>
       bursar.post_call(Server.decisions.grant_listed(listing([copy ann]), "Good luck"))
@@ -104,7 +105,7 @@ test "another student can't tell anything that happens on Ann's case" {
     say(bo, "In care?", :yes)
     check_as(bursar, bo, "In care?", :no)
     take_back(bursar, bo, "In care?")
-    bursar.send(Server.history.mark_read(own_case(bo).student_id, unread_of(bo)))
+    bursar.send(Server.history.mark_read(own_case(bo).student_id, waiting_message_of(bo)))
     finalize(bursar, bo, :granted)
     bursar.send(Server.decisions.reopen(basis_of(bo), "A mistake"))
     edit_condition(bursar, "Enrolled?", it => { it.question = "Full time?" })

@@ -14,12 +14,13 @@ import ./cases { CaseFile }
 import ./decisions { Basis }
 import ./state { State }
 
-// A case with an unread message is in that pile as well as its own.
+// `unread` is the pile "Needs a reply", which a case is in as well as its own. Reading the message
+// doesn't take it out.
 pub type Pile = ready | to_check | undecided | unread | decided
 pub type Stage = qualifies | to_check | does_not_qualify | undecided | granted | refused
 
 // `detail` is the routes that are met, or what the case is waiting for. `refusable_from` may have
-// passed.
+// passed. `has_unread` is whether a message needs a reply.
 pub data CaseRow {
   id: Text,
   name: Text,
@@ -40,7 +41,7 @@ pub data Holdup { key question: Text, students: Int }
 pub data Candidate { name: Text, email: Text, basis: Basis }
 
 // The candidates are those on this page, in its order. The counts and the holdups are of every
-// case, whatever is being searched for.
+// case, whatever is being searched for. `unread` counts those that need a reply.
 pub data Queue {
   pile: Pile,
   page: data_table.ServerPage<CaseRow>,
@@ -61,7 +62,8 @@ export query list(staff: Staff, db: State, pile: Pile, query: Query) -> Queue {
     file = cases.existing_file(db, user, student_id)
     if file.was_ever_decided() { has_spreadsheet = true }
     deciding = asking.deciding_conditions(file.routes, file.facts)
-    rows.push(row_for(file, deciding, has_unread: access.unread(db, user, student_id) is not none))
+    needs_reply = access.waiting_message(db, user, student_id) is not none
+    rows.push(row_for(file, deciding, needs_reply))
     for condition in deciding {
       if file.facts.has(condition.question) {
         unsure_counts.get_or_insert(condition.question, 0) += 1
@@ -107,7 +109,7 @@ fn is_in(row: CaseRow, pile: Pile) -> Bool {
   }
 }
 
-fn row_for(file: CaseFile, deciding: [Condition], has_unread: Bool) -> CaseRow {
+fn row_for(file: CaseFile, deciding: [Condition], needs_reply: Bool) -> CaseRow {
   stage = stage_of(file)
   CaseRow {
     id: file.student_id,
@@ -125,7 +127,7 @@ fn row_for(file: CaseFile, deciding: [Condition], has_unread: Bool) -> CaseRow {
       none
     },
     changed_at: file.decision?.at else file.changed_at else panic("a case has an answer"),
-    has_unread,
+    has_unread: needs_reply,
   }
 }
 

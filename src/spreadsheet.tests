@@ -5,7 +5,7 @@ import ../share/scheme { Condition }
 import ./decisions
 import ./helpers {
   basis_of, care, draft_route, finalize, income, invited, joined, new_clerk, open_applications,
-  own_case, publish_draft, qualified, say, sheet_rows, unread_of,
+  own_case, publish_draft, qualified, say, sheet_rows, waiting_message_of,
 }
 import ./history
 import ./main { play }
@@ -155,7 +155,9 @@ test "a case is in the spreadsheet from its first decision on, as it stands that
         :nothing => {}
         :messages => {
           for _ in 0..26 { student.send(Server.history.write("Hello")) }
-          officer.send(Server.history.reply(own_case(student).student_id, unread_of(student), "Hi"))
+          officer.send(
+            Server.history.reply(own_case(student).student_id, waiting_message_of(student), "Hi")
+          )
         }
         :new_routes => {
           edition += 1

@@ -100,7 +100,8 @@ pub type State {
   // memory.
   pub history: store.Table<(Text, Text), Private<Event>, store.OnDisk> = store.Table(),
 
-  // The id of each student's last message, until the office has dealt with it.
+  // The id of each student's waiting message, which is their last one while it needs a reply.
+  // Reading it changes nothing, but the table is saved under this name.
   unread: store.Table<Text, Text> = store.Table(),
 }
 
@@ -167,14 +168,14 @@ pub fn State.set_reopening_count(edit self, student_id: Str, count: Int) {
   @reopenings.put(student_id, count)
 }
 
-pub fn State.unread_message(self, reader: Reader) -> Text? { @unread.get(reader.owner) }
+pub fn State.waiting_message(self, reader: Reader) -> Text? { @unread.get(reader.owner) }
 
-pub fn State.set_unread_message(edit self, student_id: Str, line_id: Str) {
+pub fn State.set_waiting_message(edit self, student_id: Str, line_id: Str) {
   @unread.put(student_id, line_id)
 }
 
 // This is the only way to clear a message, so one that came after the clerk looked can't be.
-pub fn State.clear_unread_message(edit self, reader: Reader, seen: Seen<Text?>) {
+pub fn State.clear_waiting_message(edit self, reader: Reader, seen: Seen<Text?>) {
   newest = @unread.get(reader.owner) else return
   seen.check_unchanged(some(newest), message: "They've written again since you looked.")
   @unread.remove(reader.owner)

@@ -47,7 +47,7 @@ view CaseScreen(id: Text) at "/cases/{id}" in Shell {
         basis={@review.basis}
         own_checks={@own_checks}
         is_own={@review.is_own}
-        has_unread={@review.has_unread}
+        needs_reply={@review.has_unread}
       />
       if @file.decision is none and not @review.is_own {
         <CheckList file={@file} on.save={@own_checks.push(value)}/>

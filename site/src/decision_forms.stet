@@ -24,7 +24,7 @@ pub view DecisionForm(
   basis: Basis,
   own_checks: List<Int>,
   is_own: Bool,
-  has_unread: Bool,
+  needs_reply: Bool,
 ) {
   live look = first_look(basis)
   live result = verdict_for(file.routes, file.facts)
@@ -78,7 +78,7 @@ pub view DecisionForm(
         "Note to the student (optional)"
         <textarea name="note" rows="2" value={edit @typed}></textarea>
       </label>
-      if has_unread {
+      if needs_reply {
         <p class="alert warning" role="alert">
           "{file.name}'s message needs a reply first. Reply below, or say that none is needed."
         </p>
@@ -87,12 +87,12 @@ pub view DecisionForm(
         <p class="alert warning">"It can't be granted until one route has all its checks."</p>
       }
       <footer>
-        <button class="primary" disabled={has_unread or @is_unchecked or @wait.until is not none}>
+        <button class="primary" disabled={needs_reply or @is_unchecked or @wait.until is not none}>
           if @is_granting { "Grant the waiver" } else { "Refuse the waiver" }
         </button>
       </footer>
     </form>
-  } else if file.decision is none and has_unread {
+  } else if file.decision is none and needs_reply {
     <p class="alert warning">"There's a message below that needs a reply."</p>
   }
 }

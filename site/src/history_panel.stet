@@ -15,7 +15,7 @@ pub view HistoryPanel(student_id: Text, is_office: Bool) {
         on.send={await Server.history.write(value)}
       />
     } else if @newest is some(page) {
-      <ReplyForm student_id={student_id} unread={page.unread}/>
+      <ReplyForm student_id={student_id} waiting_id={page.unread}/>
     }
     <ol><LinesFrom student_id={student_id} cursor=""/></ol>
   </section>
@@ -36,8 +36,9 @@ pub view LatestNews(student_id: Text) {
   }
 }
 
-view ReplyForm(student_id: Text, unread: Text?) {
-  live look = first_look(unread)
+// `waiting_id` is the id of the message that needs a reply, if one does.
+view ReplyForm(student_id: Text, waiting_id: Text?) {
+  live look = first_look(waiting_id)
 
   fn reply(message: Message) {
     await Server.history.reply(student_id, @look.seen, message) catch refusal {
@@ -54,7 +55,7 @@ view ReplyForm(student_id: Text, unread: Text?) {
   }
 
   <MessageForm label="Write to the student" on.send={await reply(value)}>
-    if unread is not none {
+    if waiting_id is not none {
       <button type="button" class="ghost" on.click={await clear()}>"No reply needed"</button>
     }
   </MessageForm>

@@ -22,8 +22,5 @@ pub table verdict_label(result: Verdict) -> Str {
 
 // As in “Income” and “Care”.
 pub fn routes_that_are(standing: Standing, routes: [Route], facts: Answers) -> Text {
-  routes
-    .filter(it => route_standing(it, facts) == standing)
-    .map(it => "“{it.name}”")
-    .join(" and ")
+  routes.filter(it => route_standing(it, facts) == standing).map(it => "“{it.name}”").join(" and ")
 }

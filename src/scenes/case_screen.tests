@@ -5,7 +5,7 @@ import ../../share/verdict
 import ../decisions
 import ../helpers {
   basis_of, care, draft_route, finalize, grant, joined, new_clerk, open_applications, open_case,
-  own_case, publish_draft, qualified, say, unread_of,
+  own_case, publish_draft, qualified, say, waiting_message_of,
 }
 import ../history
 import ../main { play }
@@ -106,7 +106,7 @@ fn cause(upset: Upset, bursar: TestClient, ann: TestClient, pause: Duration = 0s
       publish_draft(bursar)
     }
     :decided_and_reopened => {
-      bursar.send(Server.history.mark_read(own_case(ann).student_id, unread_of(ann)))
+      bursar.send(Server.history.mark_read(own_case(ann).student_id, waiting_message_of(ann)))
       finalize(bursar, ann, :granted)
       wait(pause)
       bursar.send(Server.decisions.reopen(basis_of(ann), "A mistake"))
@@ -284,7 +284,7 @@ test "a waiting message is warned of once, and only until it's dealt with" {
     office.click("Grant")
     expect own_case(di).decision is none and warnings_of_a_message(office) == 1
 
-    bursar.send(Server.history.mark_read(own_case(di).student_id, unread_of(di)))
+    bursar.send(Server.history.mark_read(own_case(di).student_id, waiting_message_of(di)))
     wait(15s)
     expect warnings_of_a_message(office) == 0
   })
@@ -300,7 +300,7 @@ test "a refusal for a message doesn't count as telling the clerk of a change tha
     office.click("Grant")
     expect office.screen().contains("ann's message needs a reply first.")
 
-    bursar.send(Server.history.mark_read(own_case(ann).student_id, unread_of(ann)))
+    bursar.send(Server.history.mark_read(own_case(ann).student_id, waiting_message_of(ann)))
     wait(15s)
     grant(office)
     expect own_case(ann).decision is none and office.screen().contains(refusal_after(upset))

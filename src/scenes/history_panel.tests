@@ -3,7 +3,7 @@ import test_tabs { BrowserTab, css }
 import server/scenarios { becomes_true, wait }
 import ../helpers {
   finalize, history_on, joined, new_clerk, open_applications, open_case, own_case, qualified, say,
-  unread_of,
+  waiting_message_of,
 }
 import ../history
 import ../main { play }
@@ -47,7 +47,7 @@ test "a message can be cleared with no reply, but not one that came after the cl
     (_, ann, cal) = (open_applications(), qualified("ann"), new_clerk())
     id = own_case(ann).student_id
     ann.send(Server.history.write("Thanks!"))
-    seen = unread_of(ann)
+    seen = waiting_message_of(ann)
     ann.send(Server.history.write("Wait, one answer is wrong."))
     expect cal.send(Server.history.mark_read(id, seen)) fails e
       and e.message.contains("written again")

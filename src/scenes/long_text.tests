@@ -7,7 +7,7 @@ import ../decisions
 import ../helpers {
   basis_of, care, check_as, draft_route, fits, income, invited, joined, new_clerk,
   open_applications, open_case, own_case, publish_draft, qualified, say, signed_in, target,
-  unread_of,
+  waiting_message_of,
 }
 import ../history
 import ../main { play }
@@ -107,7 +107,7 @@ test "no screen or dialog is made wider by any text that someone can write" {
     office.press("escape")
 
     // She's then told of a press that wasn't saved, under the office's reply.
-    cal.send(Server.history.reply(own_case(ann).student_id, unread_of(ann), note))
+    cal.send(Server.history.reply(own_case(ann).student_id, waiting_message_of(ann), note))
     home.reload()
     home.set_network(:late_request(1500ms))
     home.click("No: {one}")

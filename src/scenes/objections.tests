@@ -3,7 +3,7 @@ import time
 import server/scenarios { TestClient, becomes_true, move_clock, wait }
 import ../helpers {
   care, check_as, finalize, income, joined, new_clerk, open_applications, open_case, own_case,
-  qualified, say, unread_of,
+  qualified, say, waiting_message_of,
 }
 import ../history
 import ../main { play }
@@ -89,7 +89,9 @@ test "an objection holds up the refusal, and another check doesn't count as a re
     check_as(cal, bo, "Enrolled?", :yes)
     wait_until("08T10:01")
     expect finalize(cal, bo, :refused) fails e and e.code == "needs_reply"
-    cal.send(Server.history.reply(own_case(bo).student_id, unread_of(bo), "That was too short."))
+    cal.send(
+      Server.history.reply(own_case(bo).student_id, waiting_message_of(bo), "That was too short.")
+    )
     finalize(cal, bo, :refused)
   })
 }

@@ -32,7 +32,7 @@ pub spec fn State.saved_reopenings(self, student_id: Str) -> Int {
   @reopenings.row(student_id) else 0
 }
 
-pub spec fn State.saved_unread(self, student_id: Str) -> Text? { @unread.row(student_id) }
+pub spec fn State.saved_waiting_message(self, student_id: Str) -> Text? { @unread.row(student_id) }
 
 pub spec fn State.saved_event(self, student_id: Str, line_id: Str) -> Event? {
   @history.row((student_id, line_id))?.read(private_rows.read_as(student_id))
