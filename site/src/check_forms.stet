@@ -1,8 +1,9 @@
 // Where the office checks a student's answers.
 import widgets/dialog
+import ../../share/checking { Source }
 import ../../share/verdict { Answer }
 import ../../src/cases { CaseFile }
-import ../../src/checks { Target }
+import ../../src/checks { Reason, Target }
 import ./answer_list { CheckNote, answered_conditions }
 import ./first_look { first_look }
 import ./wording { answer_label, finding_label }
@@ -70,6 +71,14 @@ view CheckDialog(file: CaseFile, question: Text, is_withdrawal: Bool, on.save: I
   live look =
     first_look(Target { student_id: file.student_id, question, last_change: @change?.number })
 
+  fn record(finding: Answer, source: Source) -> Int {
+    await @look.send(seen => await Server.checks.record(seen, finding, source))
+  }
+
+  fn withdraw(reason: Reason) -> Int {
+    await @look.send(seen => await Server.checks.withdraw(seen, reason))
+  }
+
   <dialog.AlertDialog class="editor" aria-label="Check" on.close={on.close()}>
     <h2>
       if is_withdrawal { "Withdraw the check of “{question}”" } else { "Check “{question}”" }
@@ -77,15 +86,7 @@ view CheckDialog(file: CaseFile, question: Text, is_withdrawal: Bool, on.save: I
     <form
       key={question}
       on.submit={
-        number = (if is_withdrawal {
-          await Server.checks.withdraw(@look.seen, form)
-        } else {
-          await Server.checks.record(@look.seen, form)
-        }) catch refusal {
-          @look.look_again_after(refusal)
-          fail refusal
-        }
-
+        number = if is_withdrawal { await withdraw(form) } else { await record(form) }
         await on.save(number)
         await on.close()
       }

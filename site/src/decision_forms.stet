@@ -42,12 +42,11 @@ pub view DecisionForm(
       accept: verb,
       is_destructive: is_destructive,
     ) {
-      // allow(unchecked-edit): No refresh changes either of these.
-      seen = Seen.of(past_own_checks(@look.seen.value, own_checks))
-      await Server.decisions.decide(seen, outcome, note) catch refusal {
-        @look.look_again_after(refusal)
-        fail refusal
-      }
+      await @look.send(first => {
+        // allow(unchecked-edit): No refresh changes either of these.
+        seen = Seen.of(past_own_checks(first.value, own_checks))
+        await Server.decisions.decide(seen, outcome, note)
+      })
 
       @typed = ""
     }
@@ -97,6 +96,9 @@ pub view DecisionForm(
   }
 }
 
+// This is the one act on a case that doesn't go by `first_look`. A reopening applies to the
+// decision that's on the screen when it's sent, even if that changed while the reason was being
+// typed.
 pub view ReopenForm(basis: Basis) {
   live decision = calls.deciding_on(basis)
   var is_open = false

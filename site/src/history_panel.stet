@@ -41,17 +41,11 @@ view ReplyForm(student_id: Text, waiting_id: Text?) {
   live look = first_look(waiting_id)
 
   fn reply(message: Message) {
-    await Server.history.reply(student_id, @look.seen, message) catch refusal {
-      @look.look_again_after(refusal)
-      fail refusal
-    }
+    await @look.send(seen => await Server.history.reply(student_id, seen, message))
   }
 
   fn clear() {
-    await Server.history.mark_read(student_id, @look.seen) catch refusal {
-      @look.look_again_after(refusal)
-      fail refusal
-    }
+    await @look.send(seen => await Server.history.mark_read(student_id, seen))
   }
 
   <MessageForm label="Write to the student" on.send={await reply(value)}>
