@@ -50,6 +50,8 @@ view QueueScreen(
   edit page_size: Int = 25,
 ) at "/cases" in Shell {
   live query = Query { search: @search, sort: @sort, page: @page, page_size: @page_size }
+
+  // A query that the screen awaits can only use its parameters, so this can't be given `query`.
   live found = await Server.queue.list(@pile, Query {
     search: @search,
     sort: @sort,
@@ -57,7 +59,10 @@ view QueueScreen(
     page_size: @page_size,
   })
 
-  // The last result stays until the next one comes. After Back so may `pile`, but not the address.
+  // Three piles can differ while a list loads, so draw only by `chosen`:
+  // - `chosen` is the one in the address, which changes at once, by a tab or by Back.
+  // - `pile` is the one to ask the server for. After Back, it may not change until the reply comes.
+  // - `found.pile` is the one whose rows are here. They stay until the next reply.
   live chosen = pile_at(router.shown_url())
   live has_loaded = @found.pile == @chosen
 
