@@ -4,7 +4,8 @@ import ../../share/checking { Source }
 import ../../share/verdict { Answer }
 import ../../src/cases { CaseFile }
 import ../../src/checks { Reason, Target }
-import ./answer_list { CheckNote, answered_conditions }
+import ./answer_list { answered_conditions }
+import ./check_note { CheckNote, signed_checks }
 import ./first_look { first_look }
 import ./wording { answer_label, finding_label }
 
@@ -12,6 +13,7 @@ data Task { question: Text, is_withdrawal: Bool = false }
 
 // `on.save` is given the number of each change that's made here.
 pub view CheckList(file: CaseFile, on.save: Int) {
+  live checks = signed_checks(file)
   var begun: Task? = none
 
   <section class="checks">
@@ -49,7 +51,7 @@ pub view CheckList(file: CaseFile, on.save: Int) {
               </button>
             }
           </span>
-          <CheckNote check={file.checks.get(question)} change={file.check_changes.get(question)}/>
+          <CheckNote signed={@checks.get(question)}/>
         </li>
       }
     </ul>
@@ -67,9 +69,9 @@ pub view CheckList(file: CaseFile, on.save: Int) {
 }
 
 view CheckDialog(file: CaseFile, question: Text, is_withdrawal: Bool, on.save: Int, on.close) {
-  live change = file.check_changes.get(question)
+  live last_change = file.check_changes.get(question)?.number
   live look =
-    first_look(Target { student_id: file.student_id, question, last_change: @change?.number })
+    first_look(Target { student_id: file.student_id, question, last_change: @last_change })
 
   fn record(finding: Answer, source: Source) -> Int {
     await @look.send(seen => await Server.checks.record(seen, finding, source))
@@ -94,7 +96,7 @@ view CheckDialog(file: CaseFile, question: Text, is_withdrawal: Bool, on.save: I
       if file.answers.get(question) is some(answer) {
         <p>"{file.name} answered " <b>{answer_label(answer)}</b> "."</p>
       }
-      <CheckNote check={file.checks.get(question)} change={@change}/>
+      <CheckNote signed={signed_checks(file).get(question)}/>
       if is_withdrawal {
         <label>"Reason" <textarea name="reason" rows="2" required autofocus></textarea></label>
         <p class="muted">"The student sees this, and their own answer counts again."</p>

@@ -2,6 +2,7 @@
 import ../../src/cases { CaseFile, Entry }
 import ./answering
 import ./answer_list { AnswerList }
+import ./check_note { signed_checks }
 import ./history_panel { HistoryPanel, LatestNews }
 import ./layout { Shell }
 import ./objections { exact_time, refusal_wait }
@@ -52,8 +53,8 @@ view MyCase(file: CaseFile, press_count: Int) {
         <Questionnaire
           routes={file.routes}
           answers={file.answers}
-          checks={file.checks}
-          check_changes={file.check_changes}
+          facts={file.facts}
+          checks={signed_checks(file)}
           on.choose={answering.press(Entry { question: value.question, press_count }, value.answer)}
         />
       }

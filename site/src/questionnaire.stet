@@ -1,11 +1,10 @@
 // The next question, the facts that are worth finding out, and the answers so far.
 import ../../share/asking
-import ../../share/checking { Check, Checks, facts_from }
 import ../../share/scheme { Condition, Route }
 import ../../share/verdict { Answer, Answers }
-import ../../src/cases { LastChange }
 import ./answering
-import ./answer_list { CheckNote, answered_conditions }
+import ./answer_list { answered_conditions }
+import ./check_note { CheckNote, SignedCheck, SignedChecks }
 import ./wording { answer_label }
 
 pub data Choice { question: Text, answer: Answer }
@@ -13,11 +12,11 @@ pub data Choice { question: Text, answer: Answer }
 pub view Questionnaire(
   routes: List<Route>,
   answers: Answers,
-  checks: Checks = Checks(),
-  check_changes: Map<Text, LastChange> = Map(),
+  facts: Answers,
+  checks: SignedChecks = SignedChecks(),
   on.choose: Choice,
 ) {
-  live deciding = asking.in_asking_order(routes, facts_from(answers, checks))
+  live deciding = asking.in_asking_order(routes, facts)
   live unanswered = @deciding.filter(it => not answers.has(it.question))
   live to_prove = @deciding.filter(it => checks.has(it.question))
   live to_find_out =
@@ -47,7 +46,6 @@ pub view Questionnaire(
             answer={answer}
             note={condition.hint}
             check={checks.get(condition.question)}
-            change={check_changes.get(condition.question)}
             on.choose={on.choose(value)}
           />
         }
@@ -86,7 +84,6 @@ pub view Questionnaire(
             answer={answer}
             note={note}
             check={checks.get(condition.question)}
-            change={check_changes.get(condition.question)}
             on.choose={on.choose(value)}
           />
         }
@@ -113,8 +110,7 @@ view EntryRow(
   condition: Condition,
   answer: Answer,
   note: Str,
-  check: Check? = none,
-  change: LastChange? = none,
+  check: SignedCheck? = none,
   on.choose: Choice,
 ) {
   <li>
@@ -126,7 +122,7 @@ view EntryRow(
       }
     </div>
     <AnswerButtons question={condition.question} chosen={answer} on.choose={on.choose(value)}/>
-    <CheckNote check={check} change={change}/>
+    <CheckNote signed={check}/>
   </li>
 }
 

@@ -31,6 +31,7 @@ view TrialScreen() at "/routes/try" in Shell {
         <Questionnaire
           routes={@bench.routes}
           answers={@answers}
+          facts={@answers}
           on.choose={@answers[value.question] = value.answer}
         />
       </div>
