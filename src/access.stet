@@ -84,7 +84,7 @@ pub fn events(
 }
 
 // Passes each event in a case's history to `visit`, with its id, in the order of their ids.
-pub fn each_event(db: State, user: User, student_id: Str, visit: fn(Str, Event)) {
+pub fn each_event(db: State, user: User, student_id: Str, visit: fn(Str, take Event)) {
   reader = reader_for(user, student_id)
   for row in db.history.all().under(student_id) { visit(row.key().1, open(reader, row.value())) }
 }
